@@ -1,0 +1,12 @@
+// The numbers from low to high, including both. It's empty if high is less than low.
+pub data Span { low: Int, high: Int }
+
+pub fn Span.is_empty(self) -> Bool { @high < @low }
+
+pub fn Span.has(self, number: Int) -> Bool { @low <= number <= @high }
+
+pub fn Span.intersection(self, other: Span) -> Span {
+  claim every number: Int { result.has(number) == (@has(number) and other.has(number)) }
+
+  Span { low: max(@low, other.low), high: min(@high, other.high) }
+}
