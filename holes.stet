@@ -92,6 +92,7 @@ pub fn Holes.release(edit self, start: Int, size: Int) {
 
 // Only the child that straddles the span's near end can have a large hole and yet no fit, unless
 // the search is over. So this and `last_fit_under` follow at most two paths down the tree.
+// allow(may-not-terminate): each call is one level further down the tree
 fn Holes.first_fit_under(self, id: u32, span: Span, size: Int) -> Int? {
   node = @nodes[id]
   for index in max(node.rank(span.low) - 1, 0)..node.count {
@@ -108,6 +109,7 @@ fn Holes.first_fit_under(self, id: u32, span: Span, size: Int) -> Int? {
   none
 }
 
+// allow(may-not-terminate): each call is one level further down the tree
 fn Holes.last_fit_under(self, id: u32, span: Span, size: Int) -> Int? {
   node = @nodes[id]
   for index in reverse 0..node.rank(span.high) {
@@ -144,6 +146,7 @@ fn Holes.replace(edit self, position: Position, entry: Entry) {
   @refresh_above(position.node)
 }
 
+// allow(may-not-terminate): each call is one level further up the tree
 fn Holes.insert_after(edit self, position: Position, entry: Entry) {
   var id = position.node, index = position.index + 1
   if @nodes[id].count == fanout {
@@ -156,6 +159,7 @@ fn Holes.insert_after(edit self, position: Position, entry: Entry) {
   @refresh_above(id)
 }
 
+// allow(may-not-terminate): each call is one level further up the tree
 fn Holes.remove(edit self, position: Position) {
   @nodes[position.node].remove(position.index)
   if @nodes[position.node].count > 0 { return @refresh_above(position.node) }

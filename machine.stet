@@ -1,0 +1,98 @@
+// The processor's jumps and the region's layout, and the exact arithmetic of what reaches what.
+import ./span { Span }
+
+// How far a jump can go, in bytes from its own first byte. Both limits are included.
+pub data Reach { back: Size, forward: Size }
+
+pub data Machine {
+  // Addresses run from 0 up to this.
+  region_size: Size,
+  // The reach of the jumps inside blocks, and the bytes that each takes.
+  short_reach: Reach,
+  jump_size: Size = 1,
+  // A stub is one jump. If it has no reach, it can go anywhere.
+  stub_reach: Reach? = none,
+  stub_size: Size,
+  // An island starts at each multiple of the spacing that leaves room for all of it.
+  island_spacing: Size,
+  stubs_per_island: Size,
+  // Every block and stub starts at a multiple of this.
+  alignment: Size = 1,
+}
+
+pub table BadMachine | message: Str {
+  zero_size          | "the region, a jump and a stub must each have at least one byte"
+  bad_alignment      | "the alignment must be a power of two"
+  misaligned         | "the region's size, a stub's size and the spacing must be aligned"
+  islands_too_wide   | "an island must be smaller than the spacing, to leave room for blocks"
+}
+
+pub BadMachine is Shown {
+  fn text(self) -> Text { @message }
+}
+
+// The offsets in a block at which a call's jump may start.
+pub data Sites { first: Size, last: Size } where first <= last
+
+// The rule that every jump has to meet.
+pub fn Reach.covers(self, from: Size, to: Size) -> Bool {
+  claim result == (from - @back <= to <= from + @forward)
+
+  if to < from { from - to <= @back } else { to - from <= @forward }
+}
+
+// Returns the addresses that a block's jump can get to from all of its sites.
+pub fn Reach.destinations(self, block: Size, sites: Sites) -> Span {
+  claim every to: Size { result.has(to) == covers_from_all(self, block, sites, to) }
+
+  Span { low: block + sites.last - @back, high: block + sites.first + @forward }
+}
+
+// Returns the addresses at which a block can start, for its jump to get to `to` from all its sites.
+pub fn Reach.origins(self, sites: Sites, to: Size) -> Span {
+  claim every block: Size { result.has(block) == covers_from_all(self, block, sites, to) }
+
+  Span { low: to - @forward - sites.first, high: to + @back - sites.last }
+}
+
+pub spec fn covers_from_all(reach: Reach, block: Int, sites: Sites, to: Int) -> Bool {
+  every offset in sites.first..=sites.last { -reach.back <= to - (block + offset) <= reach.forward }
+}
+
+// A machine that makes sense, and where its islands are.
+pub type Layout { pub readonly machine: Machine, island_count: Size }
+
+pub fn Layout.new(machine: Machine) -> Layout fails BadMachine {
+  if min(machine.region_size, min(machine.jump_size, machine.stub_size)) == 0 { fail :zero_size }
+  if not machine.alignment.is_power_of_two() { fail :bad_alignment }
+  sizes = [machine.region_size, machine.stub_size, machine.island_spacing]
+  if sizes.any(size => size % machine.alignment != 0) { fail :misaligned }
+  if machine.stubs_per_island == 0 { return Layout { machine, island_count: 0 } }
+
+  island_size = machine.stubs_per_island.checked_mul(machine.stub_size) else fail :islands_too_wide
+  if island_size >= machine.island_spacing { fail :islands_too_wide }
+  last_start = machine.region_size - island_size
+  Layout { machine, island_count: last_start.floor_div(machine.island_spacing) + 1 }
+}
+
+// Visits the start and size of each stretch that's left for blocks, in order.
+pub fn Layout.each_gap(self, visit: fn(Int, Int)) {
+  var start = 0
+  for island in 0..@island_count {
+    island_start = island * @machine.island_spacing
+    if start < island_start { visit(start, island_start - start) }
+    start = island_start + @machine.stubs_per_island * @machine.stub_size
+  }
+
+  if start < @machine.region_size { visit(start, @machine.region_size - start) }
+}
+
+// Returns the bytes that a block takes, with the padding that keeps the next one aligned.
+pub fn Layout.padded(self, size: Size) -> Int { size.round_up(@machine.alignment) }
+
+// Narrows a span until both its ends are aligned addresses in the region.
+pub fn Layout.aligned(self, span: Span) -> Span {
+  step = @machine.alignment
+  inside = span.intersection(Span { low: 0, high: @machine.region_size - 1 })
+  Span { low: (inside.low + step - 1) & -step, high: inside.high & -step }
+}
