@@ -41,18 +41,18 @@ pub fn Reach.covers(self, from: Size, to: Size) -> Bool {
   if to < from { from - to <= @back } else { to - from <= @forward }
 }
 
-// Returns the addresses that a block's jump can get to from all of its sites.
-pub fn Reach.destinations(self, block: Size, sites: Sites) -> Span {
-  claim every to: Size { result.has(to) == covers_from_all(self, block, sites, to) }
+// Returns the addresses that a block's jump can get to from all of these sites.
+pub fn Sites.destinations(self, reach: Reach, block: Size) -> Span {
+  claim every to: Size { result.has(to) == covers_from_all(reach, block, self, to) }
 
-  Span { low: block + sites.last - @back, high: block + sites.first + @forward }
+  Span { low: block + @last - reach.back, high: block + @first + reach.forward }
 }
 
-// Returns the addresses at which a block can start, for its jump to get to `to` from all its sites.
-pub fn Reach.origins(self, sites: Sites, to: Size) -> Span {
-  claim every block: Size { result.has(block) == covers_from_all(self, block, sites, to) }
+// Returns the addresses at which a block can start, for its jump to get to `to` from all the sites.
+pub fn Sites.origins(self, reach: Reach, to: Size) -> Span {
+  claim every block: Size { result.has(block) == covers_from_all(reach, block, self, to) }
 
-  Span { low: to - @forward - sites.first, high: to + @back - sites.last }
+  Span { low: to - reach.forward - @first, high: to + reach.back - @last }
 }
 
 pub spec fn covers_from_all(reach: Reach, block: Int, sites: Sites, to: Int) -> Bool {
@@ -75,6 +75,8 @@ pub fn Layout.new(machine: Machine) -> Layout fails BadMachine {
   Layout { machine, island_count: last_start.floor_div(machine.island_spacing) + 1 }
 }
 
+pub fn Layout.region(self) -> Span { Span { low: 0, high: @machine.region_size - 1 } }
+
 // Visits the start and size of each stretch that's left for blocks, in order.
 pub fn Layout.each_gap(self, visit: fn(Int, Int)) {
   var start = 0
@@ -93,6 +95,6 @@ pub fn Layout.padded(self, size: Size) -> Int { size.round_up(@machine.alignment
 // Narrows a span until both its ends are aligned addresses in the region.
 pub fn Layout.aligned(self, span: Span) -> Span {
   step = @machine.alignment
-  inside = span.intersection(Span { low: 0, high: @machine.region_size - 1 })
+  inside = span.intersection(@region())
   Span { low: (inside.low + step - 1) & -step, high: inside.high & -step }
 }

@@ -2,3 +2,136 @@
 // that it calls, and relays the calls that it can't through shared stubs.
 
 pub module
+
+import idmap { IdMap }
+import ./holes { Holes }
+import ./machine { Layout, Sites }
+import ./search { Partner, Wish }
+
+pub type Machine = machine.Machine
+pub type Reach = machine.Reach
+pub type BadMachine = machine.BadMachine
+
+// Names a block in the allocator that placed it. Once the block is freed, its id finds nothing.
+pub type BlockId = idmap.Id<Block>
+
+pub data Call {
+  target: BlockId,
+  // How much it matters that this call is direct, such as how often it runs.
+  weight: Size = 1,
+  // Where in the block the jump starts. Without one, the route works for a jump anywhere in it.
+  offset: Int? = none,
+}
+
+pub data Placement { block: BlockId, address: Size }
+
+// Why a block wasn't placed. The number in a case is the position of the call that's at fault.
+pub type Refusal = bad_size | unknown_target(Int) | jump_outside_block(Int) | no_hole
+
+pub Refusal is Shown {
+  fn text(self) -> Text {
+    match self {
+      :bad_size => "a block must have at least one byte"
+      :unknown_target(call) => "call {call} is to a block that isn't allocated"
+      :jump_outside_block(call) => "the jump of call {call} doesn't fit inside its block"
+      :no_hole => "no hole is large enough for the block"
+    }
+  }
+}
+
+// Why a block wasn't freed. `still_called` has the number of calls that lead to it.
+pub type FreeRefusal = unknown_block | still_called(Size)
+
+pub FreeRefusal is Shown {
+  fn text(self) -> Text {
+    match self {
+      :unknown_block => "the block isn't allocated"
+      :still_called(calls) => "the block is still the target of {calls.with_noun("call", "calls")}"
+    }
+  }
+}
+
+pub type Block { address: Size, padded_size: Size, incoming_calls: Size = 0, links: List<Link> }
+
+// What a block has to remember of a call, to undo it.
+type Link { target: BlockId }
+
+// A call that has been checked: where its jump may be in the block, and the address that it's for.
+type Branch { sites: Sites, target: Size }
+
+pub type Allocator { layout: Layout, holes: Holes, blocks: IdMap<Block> }
+
+// Takes time and memory in proportion to the number of islands.
+pub fn Allocator.new(description: Machine) -> Allocator fails BadMachine {
+  layout = Layout.new(description)
+  var free_bytes = Holes.new()
+  layout.each_gap((start, size) => free_bytes.release(start, size))
+  Allocator { layout, holes: free_bytes, blocks: IdMap.new() }
+}
+
+// Places a block where all its calls are direct. Of those addresses it takes the nearest to `near`,
+// which by default is the target of the heaviest call, or else 0.
+pub fn Allocator.allocate(edit self, size: Int, calls: [Call] = [], near: Int? = none) -> Placement
+    fails Refusal {
+  claim if fails { identical(self, old self) }
+
+  if size < 1 { fail :bad_size }
+  if size > @layout.machine.region_size { fail :no_hole }
+  branches = @checked_branches(size, calls)
+  wish = @wish(size, calls, branches, near)
+  address = search.direct_address(@holes, @layout, wish) else fail :no_hole
+
+  @holes.occupy(address, wish.size)
+  for call in calls { @blocks.at(call.target).incoming_calls += 1 }
+  links = calls.map(call => Link { target: call.target })
+  Placement { block: @blocks.add(Block { address, padded_size: wish.size, links }), address }
+}
+
+// Frees a block that no other block calls.
+pub fn Allocator.free(edit self, id: BlockId) fails FreeRefusal {
+  claim succeeds == ((old self).incoming_calls(id) == 0)
+  claim if fails { identical(self, old self) } else { @address_of(id) is none }
+
+  calls = @incoming_calls(id) else fail :unknown_block
+  if calls > 0 { fail :still_called(calls) }
+
+  block = @blocks.remove(id) else panic("the block was just found")
+  @holes.release(block.address, block.padded_size)
+  for link in block.links { @blocks.at(link.target).incoming_calls -= 1 }
+}
+
+// Returns none if the block has been freed.
+pub fn Allocator.address_of(self, id: BlockId) -> Size? { @blocks.get(id)?.address }
+
+// Counts the calls that lead to a block, or returns none if it has been freed.
+pub fn Allocator.incoming_calls(self, id: BlockId) -> Size? { @blocks.get(id)?.incoming_calls }
+
+fn Allocator.checked_branches(self, size: Size, calls: [Call]) -> List<Branch> fails Refusal {
+  var branches = List<Branch>()
+  last_site = size - @layout.machine.jump_size
+  for index, call in calls {
+    target = @address_of(call.target) else fail :unknown_target(index)
+    (first, last) = if call.offset is some(offset) { (offset, offset) } else { (0, last_site) }
+    if not 0 <= first <= last <= last_site { fail :jump_outside_block(index) }
+    branches.push(Branch { sites: Sites { first, last }, target })
+  }
+
+  branches
+}
+
+fn Allocator.wish(self, size: Size, calls: [Call], branches: [Branch], near: Int?) -> Wish {
+  partners = List.filled_by(calls.size, index => Partner {
+    window: branches[index].sites.origins(@layout.machine.short_reach, branches[index].target),
+    weight: calls[index].weight,
+  })
+
+  heaviest = calls.find_max_by(call => call.weight)
+  anchor = near else heaviest.map(index => branches[index].target) else 0
+
+  // An anchor outside the region ranks the addresses just as the region's nearer end does.
+  Wish {
+    size: @layout.padded(size),
+    anchor: anchor.clamp(0, @layout.machine.region_size),
+    partners,
+  }
+}

@@ -10,3 +10,7 @@ pub fn Span.intersection(self, other: Span) -> Span {
 
   Span { low: max(@low, other.low), high: min(@high, other.high) }
 }
+
+pub fn Span.up_to(self, number: Int) -> Span { Span { low: @low, high: min(@high, number) } }
+
+pub fn Span.after(self, number: Int) -> Span { Span { low: max(@low, number + 1), high: @high } }
