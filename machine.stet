@@ -34,6 +34,9 @@ pub BadMachine is Shown {
 // The offsets in a block at which a call's jump may start.
 pub data Sites { first: Size, last: Size } where first <= last
 
+// A call as the processor sees it: where its jump may be in the block, and the address it's for.
+pub data Branch { sites: Sites, target: Size }
+
 // The rule that every jump has to meet.
 pub fn Reach.covers(self, from: Size, to: Size) -> Bool {
   claim result == (from - @back <= to <= from + @forward)
@@ -97,4 +100,30 @@ pub fn Layout.aligned(self, span: Span) -> Span {
   step = @machine.alignment
   inside = span.intersection(@region())
   Span { low: (inside.low + step - 1) & -step, high: inside.high & -step }
+}
+
+pub fn Layout.stub_reach(self) -> Reach {
+  @machine.stub_reach else Reach { back: @machine.region_size, forward: @machine.region_size }
+}
+
+// A slot is room for one stub. The slots of all the islands are numbered in order of address.
+pub fn Layout.slot_count(self) -> Size { @island_count * @machine.stubs_per_island }
+
+pub fn Layout.slot_address(self, slot: Size) -> Size {
+  island = slot / @machine.stubs_per_island
+  island * @machine.island_spacing + slot % @machine.stubs_per_island * @machine.stub_size
+}
+
+// Counts the slots that start before an address, which for a slot's own address is its number.
+pub fn Layout.slots_before(self, address: Int) -> Size {
+  if address <= 0 or @island_count == 0 { return 0 }
+  island = address / @machine.island_spacing
+  if island >= @island_count { return @slot_count() }
+  in_island = (address % @machine.island_spacing).ceil_div(@machine.stub_size)
+  island * @machine.stubs_per_island + min(in_island, @machine.stubs_per_island)
+}
+
+// Returns the numbers of the slots that start in a span of addresses.
+pub fn Layout.slots_in(self, span: Span) -> Span {
+  Span { low: @slots_before(span.low), high: @slots_before(span.high + 1) - 1 }
 }

@@ -53,3 +53,13 @@ test "aligning a span keeps exactly the region's aligned addresses" (low: i8, hi
     expect span.has(address) == (low <= address <= high and 0 <= address < 100)
   }
 }
+
+test "a span has the slots that start in it" (low: i8, high: i8) {
+  layout = Layout.new(small)
+  addresses = [0, 4, 40, 44, 80, 84]
+  slots = layout.slots_in(Span { low, high })
+  expect layout.slot_count() == 6 and slots.low >= 0 and slots.high < 6
+  for slot, address in addresses {
+    expect layout.slot_address(slot) == address and slots.has(slot) == (low <= address <= high)
+  }
+}

@@ -5,7 +5,7 @@ pub module
 
 import idmap { IdMap }
 import ./holes { Holes }
-import ./machine { Layout, Sites }
+import ./machine { Branch, Layout, Sites }
 import ./search { Partner, Wish }
 
 pub type Machine = machine.Machine
@@ -55,9 +55,6 @@ pub type Block { address: Size, padded_size: Size, incoming_calls: Size = 0, lin
 
 // What a block has to remember of a call, to undo it.
 type Link { target: BlockId }
-
-// A call that has been checked: where its jump may be in the block, and the address that it's for.
-type Branch { sites: Sites, target: Size }
 
 pub type Allocator { layout: Layout, holes: Holes, blocks: IdMap<Block> }
 
