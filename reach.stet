@@ -6,11 +6,14 @@ pub module
 import idmap { IdMap }
 import ./holes { Holes }
 import ./machine { Branch, Layout, Sites }
-import ./search { Partner, Wish }
+import ./search { Partner, Search, Wish }
+import ./stubs { Routing, Stubs }
 
 pub type Machine = machine.Machine
 pub type Reach = machine.Reach
 pub type BadMachine = machine.BadMachine
+pub type Route = stubs.Route
+pub type Jump = stubs.Jump
 
 // Names a block in the allocator that placed it. Once the block is freed, its id finds nothing.
 pub type BlockId = idmap.Id<Block>
@@ -23,10 +26,23 @@ pub data Call {
   offset: Int? = none,
 }
 
-pub data Placement { block: BlockId, address: Size }
+pub data Placement {
+  block: BlockId,
+  address: Size,
+  // There's one for each call, in the same order.
+  routes: List<Route>,
+  // The stubs that were made for this block, which the caller has to write. The rest are shared.
+  new_stubs: List<Jump>,
+}
 
 // Why a block wasn't placed. The number in a case is the position of the call that's at fault.
-pub type Refusal = bad_size | unknown_target(Int) | jump_outside_block(Int) | no_hole
+pub type Refusal =
+  | bad_size
+  | unknown_target(Int)
+  | jump_outside_block(Int)
+  | jump_trapped(Int)
+  | no_hole
+  | no_stub_room
 
 pub Refusal is Shown {
   fn text(self) -> Text {
@@ -34,7 +50,9 @@ pub Refusal is Shown {
       :bad_size => "a block must have at least one byte"
       :unknown_target(call) => "call {call} is to a block that isn't allocated"
       :jump_outside_block(call) => "the jump of call {call} doesn't fit inside its block"
+      :jump_trapped(call) => "the jump of call {call} may be too far inside its block to leave it"
       :no_hole => "no hole is large enough for the block"
+      :no_stub_room => "no hole was found with room nearby for the block's stubs"
     }
   }
 }
@@ -54,38 +72,45 @@ pub FreeRefusal is Shown {
 pub type Block { address: Size, padded_size: Size, incoming_calls: Size = 0, links: List<Link> }
 
 // What a block has to remember of a call, to undo it.
-type Link { target: BlockId }
+type Link { target: BlockId, first_hop: Size }
 
-pub type Allocator { layout: Layout, holes: Holes, blocks: IdMap<Block> }
+pub type Allocator { layout: Layout, holes: Holes, stubs: Stubs, blocks: IdMap<Block> }
 
 // Takes time and memory in proportion to the number of islands.
 pub fn Allocator.new(description: Machine) -> Allocator fails BadMachine {
   layout = Layout.new(description)
   var free_bytes = Holes.new()
   layout.each_gap((start, size) => free_bytes.release(start, size))
-  Allocator { layout, holes: free_bytes, blocks: IdMap.new() }
+  Allocator { layout, holes: free_bytes, stubs: Stubs.new(layout), blocks: IdMap.new() }
 }
 
-// Places a block where all its calls are direct. Of those addresses it takes the nearest to `near`,
-// which by default is the target of the heaviest call, or else 0.
+// Places a block, and routes its calls. If some hole makes every call direct, the block goes in
+// one. Otherwise it goes where the most weight is direct, and the other calls go through stubs.
+// Among equals it takes the address nearest to `near`, which by default is the target of the
+// heaviest call, or else 0.
 pub fn Allocator.allocate(edit self, size: Int, calls: [Call] = [], near: Int? = none) -> Placement
     fails Refusal {
-  claim if fails { identical(self, old self) }
+  claim if fails and not (fails :no_stub_room) { identical(self, old self) }
 
   if size < 1 { fail :bad_size }
   if size > @layout.machine.region_size { fail :no_hole }
   branches = @checked_branches(size, calls)
   wish = @wish(size, calls, branches, near)
-  address = search.direct_address(@holes, @layout, wish) else fail :no_hole
+  Routing { address, routes, new_stubs } = @find_routing(wish, branches)
 
   @holes.occupy(address, wish.size)
   for call in calls { @blocks.at(call.target).incoming_calls += 1 }
-  links = calls.map(call => Link { target: call.target })
-  Placement { block: @blocks.add(Block { address, padded_size: wish.size, links }), address }
+  links = List.filled_by(calls.size, index => Link {
+    target: calls[index].target,
+    first_hop: routes[index].first_hop(),
+  })
+
+  block = @blocks.add(Block { address, padded_size: wish.size, links })
+  Placement { block, address, routes, new_stubs }
 }
 
-// Frees a block that no other block calls.
-pub fn Allocator.free(edit self, id: BlockId) fails FreeRefusal {
+// Frees a block that no other block calls. Returns the addresses of the stubs that went with it.
+pub fn Allocator.free(edit self, id: BlockId) -> ignorable List<Size> fails FreeRefusal {
   claim succeeds == ((old self).incoming_calls(id) == 0)
   claim if fails { identical(self, old self) } else { @address_of(id) is none }
 
@@ -94,7 +119,14 @@ pub fn Allocator.free(edit self, id: BlockId) fails FreeRefusal {
 
   block = @blocks.remove(id) else panic("the block was just found")
   @holes.release(block.address, block.padded_size)
-  for link in block.links { @blocks.at(link.target).incoming_calls -= 1 }
+  var freed = List<Size>()
+  for link in block.links {
+    edit target = @blocks.at(link.target)
+    target.incoming_calls -= 1
+    @stubs.disconnect(@layout, link.first_hop, target.address, edit freed)
+  }
+
+  freed
 }
 
 // Returns none if the block has been freed.
@@ -103,6 +135,8 @@ pub fn Allocator.address_of(self, id: BlockId) -> Size? { @blocks.get(id)?.addre
 // Counts the calls that lead to a block, or returns none if it has been freed.
 pub fn Allocator.incoming_calls(self, id: BlockId) -> Size? { @blocks.get(id)?.incoming_calls }
 
+pub fn Allocator.stub_count(self) -> Size { @stubs.count() }
+
 fn Allocator.checked_branches(self, size: Size, calls: [Call]) -> List<Branch> fails Refusal {
   var branches = List<Branch>()
   last_site = size - @layout.machine.jump_size
@@ -110,7 +144,11 @@ fn Allocator.checked_branches(self, size: Size, calls: [Call]) -> List<Branch> f
     target = @address_of(call.target) else fail :unknown_target(index)
     (first, last) = if call.offset is some(offset) { (offset, offset) } else { (0, last_site) }
     if not 0 <= first <= last <= last_site { fail :jump_outside_block(index) }
-    branches.push(Branch { sites: Sites { first, last }, target })
+
+    sites = Sites { first, last }
+    reachable = sites.destinations(@layout.machine.short_reach, 0)
+    if reachable.low >= 0 and reachable.high < size { fail :jump_trapped(index) }
+    branches.push(Branch { sites, target })
   }
 
   branches
@@ -131,4 +169,15 @@ fn Allocator.wish(self, size: Size, calls: [Call], branches: [Branch], near: Int
     anchor: anchor.clamp(0, @layout.machine.region_size),
     partners,
   }
+}
+
+// Chooses the block's address, and makes the stubs that it needs there.
+fn Allocator.find_routing(edit self, wish: Wish, branches: [Branch]) -> Routing fails Refusal {
+  if search.direct_address(@holes, @layout, wish) is some(address) {
+    return Routing { address, routes: branches.map(branch => Route { target: branch.target }) }
+  }
+
+  var candidates = Search.new(@layout, wish)
+  address = candidates.best(@holes) else fail :no_hole
+  @stubs.connect_all(@layout, address, branches) catch _ { fail :no_stub_room }
 }

@@ -74,3 +74,66 @@ test "sizes and offsets that can't be right are refused" {
   expect code.allocate(2, [Call { target }]) fails :jump_outside_block(0)
   expect code.allocate(8, [Call { target, offset: 5 }]).address == 10
 }
+
+// There are slots at 0, 4, 100, 104, 200, 204 and so on.
+const with_islands = Machine { ..no_islands, island_spacing: 100, stubs_per_island: 2 }
+
+fn call_at_start(target: BlockId, weight: Size = 1) -> Call { Call { target, weight, offset: 0 } }
+
+test "one byte decides between the only direct address and a stub" {
+  var code = Allocator.new(with_islands)
+  low = call_at_start(code.place_at(320))
+  just_in_reach = code.allocate(10, [low, call_at_start(code.place_at(480, 1))])
+  expect just_in_reach.address == 420 and code.stub_count() == 0
+
+  code.free(just_in_reach.block)
+  too_far = code.allocate(10, [low, call_at_start(code.place_at(481))])
+  expect too_far.routes == [Route { target: 320 }, Route { stubs: [304], target: 481 }]
+  expect too_far.new_stubs == [Jump { from: 304, to: 481 }]
+}
+
+test "the side with more weight stays direct, even against the heaviest call" {
+  var code = Allocator.new(with_islands)
+  heaviest = call_at_start(code.place_at(120), 3)
+  pair = [820, 840].map(address => call_at_start(code.place_at(address), 2))
+  placed = code.allocate(10, [heaviest] + pair)
+  expect placed.address == 780 and placed.routes.map(route => route.first_hop()) == [800, 820, 840]
+}
+
+test "weights too large to add up in an Int are still compared exactly" {
+  var code = Allocator.new(with_islands)
+  heavy = call_at_start(code.place_at(120), 1 << 56)
+  heavier = call_at_start(code.place_at(820), 1 << 56)
+  calls = List.filled(200, heavy)
+    + List.filled(199, heavier)
+    + [Call { ..heavier, weight: (1 << 56) - 1 }, Call { ..heavier, weight: 2 }]
+  expect code.allocate(10, calls).address == 760
+}
+
+test "a shared stub is freed with its last user, and keeps its target alive until then" {
+  var code = Allocator.new(with_islands)
+  calls = [call_at_start(code.place_at(120), 9), call_at_start(code.place_at(820))]
+  first = code.allocate(10, calls)
+  second = code.allocate(10, calls)
+  expect second.routes == first.routes and second.new_stubs.is_empty()
+  expect code.free(first.block) == [] and code.stub_count() == 1
+  expect code.free(calls[1].target) fails :still_called(1)
+  expect code.free(second.block) == [104] and code.stub_count() == 0
+}
+
+test "a block whose stubs fit nowhere takes none of them" {
+  var code = Allocator.new(with_islands)
+  calls = [20, 220, 420, 620, 820, 980].map(address => call_at_start(code.place_at(address)))
+  extra = [240, 640].map(address => call_at_start(code.place_at(address)))
+  expect code.allocate(10, calls + extra) fails :no_stub_room
+  expect code.stub_count() == 0 and calls.all(call => code.incoming_calls(call.target) == 0)
+  expect code.allocate(93, calls) fails :no_hole
+}
+
+test "a jump that can't get out of its own block is refused" {
+  var code = Allocator.new(no_islands)
+  target = code.place_at(500)
+  expect code.allocate(102, [Call { target }]) fails :jump_trapped(0)
+  expect code.allocate(161, [Call { target, offset: 100 }]) fails :jump_trapped(0)
+  expect code.allocate(160, [Call { target, offset: 100 }]).address == 340
+}

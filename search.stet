@@ -27,3 +27,87 @@ pub fn direct_address(holes: Holes, layout: Layout, wish: Wish) -> Int? {
 
   holes.first_fit(layout.aligned(common.after(wish.anchor)), wish.size) else below
 }
+
+// Offers the addresses from which only some calls are direct, best first. The ends of the windows
+// cut the region into stretches, in each of which the same calls are direct. A stretch's holes are
+// only searched once no other stretch can beat it.
+pub type Search { size: Size, anchor: Size, stretches: Heap<Stretch> }
+
+// A stretch is all on one side of the anchor. `address` is its end on that side, which is the best
+// that it could offer.
+type Stretch { span: Span, direct_weight: i128, direct_calls: Int, address: Int, distance: Int }
+
+// Where a window opens or closes, and what that adds to the totals of the direct calls.
+type Edge { address: Int, weight: Int, calls: Int }
+
+pub fn Search.new(layout: Layout, wish: Wish) -> Search {
+  var edges = List<Edge>()
+  edges.reserve(2 * wish.partners.size + 1)
+  for partner in wish.partners {
+    window = partner.window.intersection(layout.region())
+    if window.is_empty() { continue }
+    edges.push(Edge { address: window.low, weight: partner.weight, calls: 1 })
+    edges.push(Edge { address: window.high + 1, weight: -partner.weight, calls: -1 })
+  }
+
+  edges.push(Edge { address: layout.machine.region_size, weight: 0, calls: 0 })
+  edges.sort_by(edge => edge.address)
+
+  var search = Search { size: wish.size, anchor: wish.anchor, stretches: Heap() }
+  var low = 0, direct_weight: i128 = 0, direct_calls = 0
+  for edge in edges {
+    if direct_calls < wish.partners.size {
+      whole = Span { low, high: edge.address - 1 }
+      for side in [whole.up_to(wish.anchor), whole.after(wish.anchor)] {
+        search.add(layout.aligned(side), direct_weight, direct_calls)
+      }
+    }
+
+    low = edge.address
+    direct_weight += edge.weight
+    direct_calls += edge.calls
+  }
+
+  search
+}
+
+// Returns the free address with the most direct weight, and then the most direct calls.
+pub fn Search.best(edit self, holes: Holes) -> Int? {
+  while @stretches.peek() is some(best) {
+    is_upward = best.address > @anchor
+    fit = if is_upward {
+      holes.first_fit(best.span, @size)
+    } else {
+      holes.last_fit(best.span, @size)
+    }
+
+    if fit == best.address { return fit }
+    @skip(if fit is some(address) { (address - best.address).abs() } else { best.span.size() })
+  }
+
+  none
+}
+
+// Drops this many addresses from the near end of the best stretch.
+fn Search.skip(edit self, count: Int) {
+  best = @stretches.pop(is_better) else panic("an address came from some stretch")
+  rest = if best.address > @anchor {
+    Span { ..best.span, low: best.address + count }
+  } else {
+    Span { ..best.span, high: best.address - count }
+  }
+
+  @add(rest, best.direct_weight, best.direct_calls)
+}
+
+fn Search.add(edit self, span: Span, direct_weight: i128, direct_calls: Int) {
+  if span.is_empty() { return }
+  address = if span.low > @anchor { span.low } else { span.high }
+  distance = (address - @anchor).abs()
+  @stretches.push(Stretch { span, direct_weight, direct_calls, address, distance }, is_better)
+}
+
+fn is_better(a: Stretch, b: Stretch) -> Bool {
+  (b.direct_weight, b.direct_calls, a.distance, a.address)
+    < (a.direct_weight, a.direct_calls, b.distance, b.address)
+}

@@ -3,6 +3,8 @@ pub data Span { low: Int, high: Int }
 
 pub fn Span.is_empty(self) -> Bool { @high < @low }
 
+pub fn Span.size(self) -> Int { max(@high - @low + 1, 0) }
+
 pub fn Span.has(self, number: Int) -> Bool { @low <= number <= @high }
 
 pub fn Span.intersection(self, other: Span) -> Span {

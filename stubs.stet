@@ -14,6 +14,12 @@ pub fn Route.first_hop(self) -> Size { @stubs.first() else @target }
 // The stub at `from` is a jump to `to`.
 pub data Jump { from: Size, to: Size }
 
+// A block's address, and the routes of its calls from there.
+pub data Routing { address: Size, routes: List<Route> = [], new_stubs: List<Jump> = [] }
+
+// The call that found no route.
+pub data Blocked { branch: Branch }
+
 // Its users are the calls and the other stubs that jump straight to it.
 type Stub { next: Size, users: Size }
 
@@ -30,9 +36,29 @@ pub fn Stubs.new(layout: Layout) -> Stubs {
 
 pub fn Stubs.count(self) -> Size { @live.size }
 
+// Routes all the calls of a block at this address, or else none of them.
+pub fn Stubs.connect_all(edit self, layout: Layout, address: Size, branches: [Branch]) -> Routing
+    fails Blocked {
+  var routing = Routing { address }
+  for branch in branches {
+    route = @connect(layout, address, branch, edit routing.new_stubs) else {
+      var freed = List<Size>()
+      for made in routing.routes {
+        @disconnect(layout, made.first_hop(), made.target, edit freed)
+      }
+
+      fail Blocked { branch }
+    }
+
+    routing.routes.push(route)
+  }
+
+  routing
+}
+
 // Routes a call from a block at this address, and adds the stubs that it makes to `created`. If
 // there's no route, it changes nothing.
-pub fn Stubs.connect(
+fn Stubs.connect(
   edit self,
   layout: Layout,
   block: Size,
