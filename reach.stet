@@ -177,7 +177,14 @@ fn Allocator.find_routing(edit self, wish: Wish, branches: [Branch]) -> Routing 
     return Routing { address, routes: branches.map(branch => Route { target: branch.target }) }
   }
 
-  var candidates = Search.new(@layout, wish)
-  address = candidates.best(@holes) else fail :no_hole
-  @stubs.connect_all(@layout, address, branches) catch _ { fail :no_stub_room }
+  var candidates = Search.new(@layout, wish), refusal = Refusal.no_hole
+  while candidates.best(@holes) is some(address) {
+    return @stubs.connect_all(@layout, address, branches) catch blocked {
+      candidates.reject(@layout, @stubs.hopeless_around(@layout, address, blocked.branch))
+      refusal = :no_stub_room
+      continue
+    }
+  }
+
+  fail refusal
 }

@@ -137,3 +137,65 @@ test "a jump that can't get out of its own block is refused" {
   expect code.allocate(161, [Call { target, offset: 100 }]) fails :jump_trapped(0)
   expect code.allocate(160, [Call { target, offset: 100 }]).address == 340
 }
+
+// A region of 200 islands, each with one slot. `target` is at the start, with no hole in its reach.
+type Crowded { code: Allocator, target: BlockId }
+
+fn Crowded.new() -> Crowded {
+  var code = Allocator.new(Machine { ..with_islands, region_size: 20_000, stubs_per_island: 1 })
+  target = code.place_at(4, 96)
+  _ = code.place_at(104, 96)
+  Crowded { code, target }
+}
+
+// Takes an island's slot, for a stub to a block at the other end of the region.
+fn Crowded.fill_island(edit self, island: Int) {
+  far = call_at_start(@code.allocate(1, near: if island < 100 { 19_990 } else { 290 }).block, 0)
+  beside = call_at_start(@code.allocate(1, near: 100 * max(island, 2) + 4).block)
+  expect @code.allocate(1, [beside, far]).new_stubs[0].from == 100 * island
+}
+
+test "a block passes any number of full islands to get to the only one with room" {
+  room = each(20, 77, 150)
+  var crowded = Crowded.new()
+  for island in 2..200 {
+    if island != room { crowded.fill_island(island) }
+  }
+
+  upward = crowded.code.allocate(1, [call_at_start(crowded.target)], near: 0)
+  expect upward.address == 100 * room - 60 and upward.routes[0].stubs == [100 * room]
+
+  // The island is now full too, but its stub can be shared.
+  downward = crowded.code.allocate(1, [call_at_start(crowded.target)], near: 20_000)
+  expect downward.address == 100 * room + 100 - 1 and downward.routes == upward.routes
+}
+
+test "a block that needs two slots gets past a long run of islands that can only give it one" {
+  var crowded = Crowded.new()
+  for island in 2..196 {
+    if island % 2 == 1 { crowded.fill_island(island) }
+  }
+
+  other = crowded.code.allocate(1, near: 10_050).block
+  for address in [9_904, 10_004, 10_104] {
+    while crowded.code.allocate(1, near: address).address < 10_200 {}
+  }
+
+  placed = crowded.code.allocate(1, [crowded.target, other].map(id => call_at_start(id)), near: 0)
+  expect placed.address > 19_500 and placed.new_stubs.size == 2
+}
+
+test "a block moves to its target's side of an island that no chain can pass" {
+  var code =
+    Allocator.new(Machine { ..with_islands, stub_reach: Reach { back: 110, forward: 110 } })
+  target = call_at_start(code.place_at(908, 92))
+  _ = code.place_at(808, 92)
+  beside = call_at_start(code.place_at(480), 9)
+  for address in [680, 690] {
+    _ = code.allocate(1, [beside, call_at_start(code.place_at(address))])
+  }
+
+  expect code.stub_count() == 4  // They fill the islands at 500 and 600.
+  placed = code.allocate(10, [target], near: 0)
+  expect placed.address >= 640 and placed.routes[0].stubs[0] >= 700
+}

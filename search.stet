@@ -33,9 +33,17 @@ pub fn direct_address(holes: Holes, layout: Layout, wish: Wish) -> Int? {
 // only searched once no other stretch can beat it.
 pub type Search { size: Size, anchor: Size, stretches: Heap<Stretch> }
 
-// A stretch is all on one side of the anchor. `address` is its end on that side, which is the best
-// that it could offer.
-type Stretch { span: Span, direct_weight: i128, direct_calls: Int, address: Int, distance: Int }
+// A stretch is all on one side of the anchor.
+type Stretch {
+  span: Span,
+  direct_weight: i128,
+  direct_calls: Int,
+  // The end of the span that's nearer to the anchor, which is the best that it could offer.
+  address: Int = 0,
+  distance: Int = 0,
+  // How far to move on if that address is rejected.
+  stride: Int = 1,
+}
 
 // Where a window opens or closes, and what that adds to the totals of the direct calls.
 type Edge { address: Int, weight: Int, calls: Int }
@@ -59,7 +67,7 @@ pub fn Search.new(layout: Layout, wish: Wish) -> Search {
     if direct_calls < wish.partners.size {
       whole = Span { low, high: edge.address - 1 }
       for side in [whole.up_to(wish.anchor), whole.after(wish.anchor)] {
-        search.add(layout.aligned(side), direct_weight, direct_calls)
+        search.add(Stretch { span: layout.aligned(side), direct_weight, direct_calls })
       }
     }
 
@@ -82,29 +90,45 @@ pub fn Search.best(edit self, holes: Holes) -> Int? {
     }
 
     if fit == best.address { return fit }
-    @skip(if fit is some(address) { (address - best.address).abs() } else { best.span.size() })
+    stretch = @pop()
+    if fit is some(address) { @add_rest(stretch, (address - stretch.address).abs()) }
   }
 
   none
 }
 
-// Drops this many addresses from the near end of the best stretch.
-fn Search.skip(edit self, count: Int) {
-  best = @stretches.pop(is_better) else panic("an address came from some stretch")
-  rest = if best.address > @anchor {
-    Span { ..best.span, low: best.address + count }
-  } else {
-    Span { ..best.span, high: best.address - count }
-  }
-
-  @add(rest, best.direct_weight, best.direct_calls)
+// Moves on from the address that `best` returned, which had no room for stubs, and past the
+// addresses around it that are known to be no better off.
+//
+// Trying every other hole could walk the whole region, so a stretch's stride doubles with each
+// rejection. It never takes more than half of what's left, so that room at the far end is found. A
+// stretch of n bytes thus gets about 2 log n tries at most.
+pub fn Search.reject(edit self, layout: Layout, hopeless: Span) {
+  best = @pop()
+  known = (if best.address > @anchor { hopeless.high } else { hopeless.low }) - best.address
+  stride = min(best.stride, best.span.size() / 2)
+  @add_rest(Stretch { ..best, stride: 2 * stride }, layout.padded(max(known.abs() + 1, stride)))
 }
 
-fn Search.add(edit self, span: Span, direct_weight: i128, direct_calls: Int) {
-  if span.is_empty() { return }
-  address = if span.low > @anchor { span.low } else { span.high }
-  distance = (address - @anchor).abs()
-  @stretches.push(Stretch { span, direct_weight, direct_calls, address, distance }, is_better)
+fn Search.pop(edit self) -> Stretch {
+  @stretches.pop(is_better) else panic("an address came from some stretch")
+}
+
+// Adds what's left of a stretch without this many bytes at its near end.
+fn Search.add_rest(edit self, stretch: Stretch, skipped: Int) {
+  span = if stretch.address > @anchor {
+    Span { ..stretch.span, low: stretch.address + skipped }
+  } else {
+    Span { ..stretch.span, high: stretch.address - skipped }
+  }
+
+  @add(Stretch { ..stretch, span })
+}
+
+fn Search.add(edit self, stretch: Stretch) {
+  if stretch.span.is_empty() { return }
+  address = if stretch.span.low > @anchor { stretch.span.low } else { stretch.span.high }
+  @stretches.push(Stretch { ..stretch, address, distance: (address - @anchor).abs() }, is_better)
 }
 
 fn is_better(a: Stretch, b: Stretch) -> Bool {

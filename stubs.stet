@@ -56,6 +56,24 @@ pub fn Stubs.connect_all(edit self, layout: Layout, address: Size, branches: [Br
   routing
 }
 
+// Returns the addresses around a block's from which a call would have no free slot or stub in reach
+// that it doesn't have there.
+pub fn Stubs.hopeless_around(self, layout: Layout, block: Size, branch: Branch) -> Span {
+  window = branch.sites.destinations(layout.machine.short_reach, block)
+  below = layout.region().up_to(window.low - 1)
+  above = layout.region().after(window.high)
+  var hopeless = layout.region()
+  for usable in [@last_free(layout, below), @last_stub(below, branch.target)] {
+    if usable is some(slot) { hopeless = hopeless.after(block - (window.low - slot)) }
+  }
+
+  for usable in [@first_free(layout, above), @first_stub(above, branch.target)] {
+    if usable is some(slot) { hopeless = hopeless.up_to(block + (slot - window.high) - 1) }
+  }
+
+  hopeless
+}
+
 // Routes a call from a block at this address, and adds the stubs that it makes to `created`. If
 // there's no route, it changes nothing.
 fn Stubs.connect(
