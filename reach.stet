@@ -180,6 +180,7 @@ fn Allocator.find_routing(edit self, wish: Wish, branches: [Branch]) -> Routing 
   var candidates = Search.new(@layout, wish), refusal = Refusal.no_hole
   while candidates.best(@holes) is some(address) {
     return @stubs.connect_all(@layout, address, branches) catch blocked {
+      candidates.restrict(@layout, @stubs.past_dead_end(@layout, address, blocked.branch))
       candidates.reject(@layout, @stubs.hopeless_around(@layout, address, blocked.branch))
       refusal = :no_stub_room
       continue

@@ -197,5 +197,5 @@ test "a block moves to its target's side of an island that no chain can pass" {
 
   expect code.stub_count() == 4  // They fill the islands at 500 and 600.
   placed = code.allocate(10, [target], near: 0)
-  expect placed.address >= 640 and placed.routes[0].stubs[0] >= 700
+  expect placed.address == 640 and placed.routes[0].stubs == [700, 800]
 }

@@ -31,7 +31,7 @@ pub fn direct_address(holes: Holes, layout: Layout, wish: Wish) -> Int? {
 // Offers the addresses from which only some calls are direct, best first. The ends of the windows
 // cut the region into stretches, in each of which the same calls are direct. A stretch's holes are
 // only searched once no other stretch can beat it.
-pub type Search { size: Size, anchor: Size, stretches: Heap<Stretch> }
+pub type Search { size: Size, anchor: Size, allowed: Span, stretches: Heap<Stretch> }
 
 // A stretch is all on one side of the anchor.
 type Stretch {
@@ -61,7 +61,13 @@ pub fn Search.new(layout: Layout, wish: Wish) -> Search {
   edges.push(Edge { address: layout.machine.region_size, weight: 0, calls: 0 })
   edges.sort_by(edge => edge.address)
 
-  var search = Search { size: wish.size, anchor: wish.anchor, stretches: Heap() }
+  var search = Search {
+    size: wish.size,
+    anchor: wish.anchor,
+    allowed: layout.aligned(layout.region()),
+    stretches: Heap(),
+  }
+
   var low = 0, direct_weight: i128 = 0, direct_calls = 0
   for edge in edges {
     if direct_calls < wish.partners.size {
@@ -82,11 +88,11 @@ pub fn Search.new(layout: Layout, wish: Wish) -> Search {
 // Returns the free address with the most direct weight, and then the most direct calls.
 pub fn Search.best(edit self, holes: Holes) -> Int? {
   while @stretches.peek() is some(best) {
-    is_upward = best.address > @anchor
-    fit = if is_upward {
-      holes.first_fit(best.span, @size)
+    span = best.span.intersection(@allowed)
+    fit = if best.address > @anchor {
+      holes.first_fit(span, @size)
     } else {
-      holes.last_fit(best.span, @size)
+      holes.last_fit(span, @size)
     }
 
     if fit == best.address { return fit }
@@ -95,6 +101,11 @@ pub fn Search.best(edit self, holes: Holes) -> Int? {
   }
 
   none
+}
+
+// Rules out every address that's outside a span.
+pub fn Search.restrict(edit self, layout: Layout, span: Span) {
+  @allowed = @allowed.intersection(layout.aligned(span))
 }
 
 // Moves on from the address that `best` returned, which had no room for stubs, and past the
@@ -106,7 +117,7 @@ pub fn Search.best(edit self, holes: Holes) -> Int? {
 pub fn Search.reject(edit self, layout: Layout, hopeless: Span) {
   best = @pop()
   known = (if best.address > @anchor { hopeless.high } else { hopeless.low }) - best.address
-  stride = min(best.stride, best.span.size() / 2)
+  stride = min(best.stride, best.span.intersection(@allowed).size() / 2)
   @add_rest(Stretch { ..best, stride: 2 * stride }, layout.padded(max(known.abs() + 1, stride)))
 }
 

@@ -27,6 +27,10 @@ type Stub { next: Size, users: Size }
 // on the route of some call to it.
 pub type Stubs { slots: Slots, live: SortedMap<(Int, Int), Stub> }
 
+// The free slots that a call would go through, and the address that it would get to from the last
+// of them. That's its target or a stub that's already there, or none at a dead end.
+type Plan { path: List<Size>, end: Size? }
+
 // A stub's jump is at its first byte.
 const stub_sites = Sites { first: 0, last: 0 }
 
@@ -74,6 +78,22 @@ pub fn Stubs.hopeless_around(self, layout: Layout, block: Size, branch: Branch) 
   hopeless
 }
 
+// If a call's chain runs into full islands that no stub can jump over, returns the addresses from
+// which the block's own jump would land beyond them. Otherwise it returns the whole region.
+pub fn Stubs.past_dead_end(self, layout: Layout, block: Size, branch: Branch) -> Span {
+  plan = @plan(layout, block, branch)
+  if plan.end is not none { return layout.region() }
+  last = plan.path.last() else return layout.region()
+
+  full = stub_sites.destinations(layout.stub_reach(), last)
+  short_reach = layout.machine.short_reach
+  if branch.target > last {
+    Span { ..layout.region(), low: branch.sites.origins(short_reach, full.high + 1).low }
+  } else {
+    Span { ..layout.region(), high: branch.sites.origins(short_reach, full.low - 1).high }
+  }
+}
+
 // Routes a call from a block at this address, and adds the stubs that it makes to `created`. If
 // there's no route, it changes nothing.
 fn Stubs.connect(
@@ -84,7 +104,8 @@ fn Stubs.connect(
   edit created: List<Jump>,
 ) -> Route? {
   target = branch.target
-  var (stubs, joined) = try @plan(layout, block, branch)
+  plan = @plan(layout, block, branch)
+  var joined = try plan.end, stubs = take plan.path
   for index, from in stubs {
     to = stubs.get(index + 1) else joined
     @slots.occupy(layout.slots_before(from))
@@ -123,9 +144,7 @@ pub fn Stubs.disconnect(
   }
 }
 
-// Returns the free slots that a call would go through, and the address that it would get to from
-// the last of them, which is its target or a stub that's already there.
-fn Stubs.plan(self, layout: Layout, block: Size, branch: Branch) -> (List<Size>, Size)? {
+fn Stubs.plan(self, layout: Layout, block: Size, branch: Branch) -> Plan {
   target = branch.target
   var path = List<Size>(), from = block + branch.sites.first
   var window = branch.sites.destinations(layout.machine.short_reach, block)
@@ -136,15 +155,15 @@ fn Stubs.plan(self, layout: Layout, block: Size, branch: Branch) -> (List<Size>,
       @first_stub(window, target)
     }
 
-    if shared is some(stub) { return (path, stub) }
-    from = try @best_free_slot(layout, window, from, target)
+    if shared is some(stub) { return Plan { path, end: stub } }
+    from = @best_free_slot(layout, window, from, target) else return Plan { path, end: none }
     path.push(from)
 
     onward = stub_sites.destinations(layout.stub_reach(), from)
     window = if target > from { onward.after(from) } else { onward.up_to(from - 1) }
   }
 
-  (path, target)
+  Plan { path, end: target }
 }
 
 // Of the slots in the window that reach the target, the nearest to the jump is the likeliest to be

@@ -68,3 +68,18 @@ test "a chain that can't get past a full island takes no slots" {
   expect rig.connect(480, 560) == [500] and rig.connect(480, 570) == [504]
   expect rig.connect(120, 850) is none and rig.stubs.count() == 2 and rig.created.size == 2
 }
+
+test "a dead end rules out the addresses behind it, and no others" {
+  var rig = Rig(Reach { back: 110, forward: 110 })
+  expect rig.connect(480, 560) == [500] and rig.connect(480, 570) == [504]
+  sites = Sites { first: 0, last: 0 }
+
+  // A stub at 404 gets as far as 514, and one at 600 as far as 490.
+  upward = rig.stubs.past_dead_end(rig.layout, 120, Branch { sites, target: 850 })
+  downward = rig.stubs.past_dead_end(rig.layout, 920, Branch { sites, target: 50 })
+  expect upward == Span { low: 515 - 60, high: 999 } and downward == Span { low: 0, high: 489 + 60 }
+  for (block, target) in [(120, 350), (500, 850)] {
+    expect rig.stubs.past_dead_end(rig.layout, block, Branch { sites, target })
+      == rig.layout.region()
+  }
+}
