@@ -7,7 +7,7 @@ import idmap { IdMap }
 import ./holes { Holes }
 import ./machine { Branch, Layout, Sites }
 import ./search { Partner, Search, Wish }
-import ./stubs { Routing, Stubs }
+import ./stubs { Routing, Stubs, is_in_range, stubs_in_range }
 
 pub type Machine = machine.Machine
 pub type Reach = machine.Reach
@@ -91,12 +91,18 @@ pub fn Allocator.new(description: Machine) -> Allocator fails BadMachine {
 pub fn Allocator.allocate(edit self, size: Int, calls: [Call] = [], near: Int? = none) -> Placement
     fails Refusal {
   claim if fails and not (fails :no_stub_room) { identical(self, old self) }
+  claim if succeeds {
+    result.routes.size == calls.size and every index, call in calls {
+      (old self).is_sound(result.routes[index], call, result.address, size)
+    }
+  }
 
   if size < 1 { fail :bad_size }
   if size > @layout.machine.region_size { fail :no_hole }
   branches = @checked_branches(size, calls)
   wish = @wish(size, calls, branches, near)
   Routing { address, routes, new_stubs } = @find_routing(wish, branches)
+  check_routes(@layout.machine, address, branches, routes)
 
   @holes.occupy(address, wish.size)
   for call in calls { @blocks.at(call.target).incoming_calls += 1 }
@@ -138,6 +144,14 @@ pub fn Allocator.incoming_calls(self, id: BlockId) -> Size? { @blocks.get(id)?.i
 pub fn Allocator.stub_count(self) -> Size { @stubs.count() }
 
 fn Allocator.checked_branches(self, size: Size, calls: [Call]) -> List<Branch> fails Refusal {
+  claim if succeeds {
+    result.size == calls.size and every index, call in calls {
+      @address_of(call.target) == result[index].target
+        and result[index].sites.first == (call.offset else 0)
+        and result[index].sites.last == (call.offset else size - @layout.machine.jump_size)
+    }
+  }
+
   var branches = List<Branch>()
   last_site = size - @layout.machine.jump_size
   for index, call in calls {
@@ -188,4 +202,32 @@ fn Allocator.find_routing(edit self, wish: Wish, branches: [Branch]) -> Routing 
   }
 
   fail refusal
+}
+
+// A jump that's out of range would silently run the wrong code, so none leaves unchecked.
+fn check_routes(description: Machine, address: Size, branches: [Branch], routes: [Route]) {
+  require routes.size == branches.size
+  claim every index, branch in branches {
+    routes[index].target == branch.target
+      and is_in_range(routes[index], description, address, branch.sites)
+  }
+
+  for index, branch in branches {
+    route = routes[index]
+    if route.target != branch.target or not is_in_range(route, description, address, branch.sites) {
+      panic("a route leads to its target by jumps that are in range")
+    }
+  }
+}
+
+// Whether a route ends at a call's target, and each of its jumps is in range, from every place in
+// the block where the call's jump may be.
+spec fn Allocator.is_sound(self, route: Route, call: Call, address: Int, size: Int) -> Bool {
+  limit = @layout.machine.short_reach
+  first_hop = if route.stubs.is_empty() { route.target } else { route.stubs[0] }
+  @address_of(call.target) == route.target
+    and stubs_in_range(route, @layout.machine)
+    and every offset in (call.offset else 0)..=(call.offset else size - @layout.machine.jump_size) {
+      -limit.back <= first_hop - (address + offset) <= limit.forward
+    }
 }

@@ -1,7 +1,7 @@
 // The stubs in the islands, and the routes through them. Each stub serves one target, and jumps to
 // it or to another of its stubs that's nearer. So a target's stubs form a tree, with no cycles.
 import sorted { SortedMap }
-import ./machine { Branch, Layout, Sites }
+import ./machine { Branch, Layout, Machine, Sites, covers_from_all }
 import ./slots { Slots }
 import ./span { Span }
 
@@ -10,6 +10,32 @@ pub data Route { stubs: List<Size> = [], target: Size }
 
 // Returns the address that the block's own jump has to go to.
 pub fn Route.first_hop(self) -> Size { @stubs.first() else @target }
+
+// Tests each jump of a call's route by the rule itself, with none of the search's arithmetic.
+pub fn is_in_range(route: Route, machine: Machine, block: Size, sites: Sites) -> Bool {
+  claim result
+    == (covers_from_all(machine.short_reach, block, sites, route.first_hop())
+      and stubs_in_range(route, machine))
+
+  reach = machine.short_reach
+  if not reach.covers(block + sites.first, route.first_hop()) { return false }
+  if not reach.covers(block + sites.last, route.first_hop()) { return false }
+  stub_reach = machine.stub_reach else return true
+  for index, stub in route.stubs {
+    if not stub_reach.covers(stub, route.stubs.get(index + 1) else route.target) { return false }
+  }
+
+  true
+}
+
+pub spec fn stubs_in_range(route: Route, machine: Machine) -> Bool {
+  limit = machine.stub_reach else return true
+  every index, stub in route.stubs {
+    -limit.back
+      <= (if index + 1 < route.stubs.size { route.stubs[index + 1] } else { route.target }) - stub
+      <= limit.forward
+  }
+}
 
 // The stub at `from` is a jump to `to`.
 pub data Jump { from: Size, to: Size }
