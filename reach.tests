@@ -199,3 +199,19 @@ test "a block moves to its target's side of an island that no chain can pass" {
   placed = code.allocate(10, [target], near: 0)
   expect placed.address == 640 and placed.routes[0].stubs == [700, 800]
 }
+
+test "the largest region works up to its last byte" {
+  most = 1 << 56
+  var code = Allocator.new(Machine {
+    ..with_islands,
+    region_size: most,
+    island_spacing: most / 4,
+    short_reach: Reach { back: most / 8, forward: most / 8 },
+    stub_reach: each(none, some(Reach { back: most, forward: most })),
+  })
+
+  calls = [call_at_start(code.place_at(most - 1, 1), 0), call_at_start(code.place_at(8, 1))]
+  placed = code.allocate(10, calls)
+  expect placed.address == 9 and placed.new_stubs == [Jump { from: 4, to: most - 1 }]
+  expect code.allocate(most) fails :no_hole
+}

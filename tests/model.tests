@@ -235,7 +235,7 @@ fn run(seed: Int) -> Map<Text, Int> {
 test "every answer is what the spec asks for" {
   set_time_limit(120s)
   var totals = Map<Text, Int>()
-  for seed in 0..60 {
+  for seed in 0..400 {
     for outcome, count in run(seed) { totals.get_or_insert(outcome, 0) += count }
   }
 
