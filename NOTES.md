@@ -8,6 +8,10 @@
   the whole region. If it reaches less, a route is a chain of stubs.
 - **What are the weights for?** They're taken to say how often each call runs. When no hole reaches
   every target, the block goes where the most weight is direct.
+- **May a request be refused while some hole could still serve it?** Trying every hole for room for
+  stubs would walk the region, which the spec forbids. So once the best hole's islands prove full,
+  the others are sampled, and `no_stub_room` can miss an isolated spot. A block whose calls could
+  all be direct is never refused.
 
 ## Rules that must always hold
 1. Every jump that I'm given, from a block or from a stub, is within its range to the byte, and each
@@ -19,3 +23,19 @@
 5. I can't free a block that another still calls, and I can free any other.
 6. A refused request changes nothing.
 7. Finding a hole never walks the whole region.
+
+## Other rules
+- A block can only call blocks that are already placed, so calls never form a cycle. Jumps within a
+  block are the translator's business.
+- Blocks and stubs never move, and a route never changes.
+- Among addresses with the same direct weight, the one with the most direct calls wins, then the
+  one nearest to `near`, then the lower. So a call of weight 0 is still direct where that's free.
+- `near` only breaks ties, and may be outside the region. By default it's the target of the first of
+  the heaviest calls, or 0 for a block with no calls.
+- A call shares a stub that's in reach, even if a new one would make a shorter chain. Calls take
+  free slots in the order that they're listed.
+- A block's size is rounded up to the alignment. A call's offset needn't be aligned.
+- There's no island where only part of one would fit, and none at all if `stubs_per_island` is 0.
+- A call is refused as `jump_trapped` if its jump may be too deep in its block to reach outside.
+  Giving the jump's offset often cures that.
+- Sizes, reaches and weights go up to 2^56.

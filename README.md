@@ -1,4 +1,86 @@
 # reach
 
 An allocator for simulated machine code, as a Stet package. It places each block within short-branch
-distance of the blocks that it calls, and relays the calls that it can't through shared stubs.
+distance of the blocks that it calls. When no hole reaches them all, it keeps the heaviest set of
+calls direct, and relays the rest through shared stubs in reserved islands. It only hands out
+addresses, and writing the code is up to you.
+
+Add it to a project with `stet add PATH/TO/THIS/FOLDER local/reach`.
+
+```stet
+import local/reach { Allocator, Call, Machine, Reach }
+
+fn main() {
+  var code = Allocator.new(Machine {
+    region_size: 65_536,
+    short_reach: Reach { back: 1024, forward: 1020 },
+    jump_size: 4,
+    stub_size: 8,
+    island_spacing: 1024,
+    stubs_per_island: 8,
+    alignment: 4,
+  })
+
+  hot = code.allocate(200).block
+  cold = code.allocate(80, near: 50_000).block
+  placed = code.allocate(48, [Call { target: hot, weight: 90, offset: 8 }, Call { target: cold }])
+
+  Console.print("block at {placed.address}")  // 264
+  for route in placed.routes { Console.print("jump to {route.first_hop()}") }  // 64, then 56
+  for stub in placed.new_stubs { Console.print("stub at {stub.from} to {stub.to}") }  // 56 to 50000
+
+  code.free(placed.block)  // The stub goes too, and now hot and cold can be freed.
+}
+```
+
+demo/main.stet is a longer example, with a chain of stubs that two routines share.
+
+| Call | What it does |
+|-|-|
+| `Allocator.new(machine)` | Starts with an empty region, or fails with a `BadMachine`. |
+| `allocate(size, calls, near)` | Returns the block's id and address, a route for each call, and the new stubs to write. It fails with a `Refusal`. |
+| `free(block)` | Returns the addresses of the stubs that were freed with it. It fails if the block is still called, or is already free. |
+| `address_of(block)`, `incoming_calls(block)` | Return none once the block has been freed. |
+| `stub_count()` | Counts the stubs in use. |
+
+- **A reach** is measured from the jump's first byte, and includes both limits. If your processor
+  measures from the end of an n-byte jump, take n from `back` and add it to `forward`.
+- **A call's `offset`** says where its jump is in the block. Without one, the route works for a jump
+  anywhere in the block, which leaves fewer places for it.
+- **A stub** reaches the whole region, unless the machine has a `stub_reach`. Then a route may be a
+  chain of stubs.
+- **An island** starts at each multiple of `island_spacing`, and a block has to fit between two. So
+  make the spacing larger than your largest block, and no larger than the short reach.
+- **`no_stub_room`** means that the islands were full near every hole that was tried. The best hole
+  is always tried, but the rest are sampled, so that a request never walks the region. More
+  `stubs_per_island` is the cure.
+- **A block's id** is only good in the allocator that gave it out.
+
+## Speed
+Finding a hole takes logarithmic time. With a million blocks of up to four calls each, a request
+takes about 0.5 µs when its calls are local, and about 1 µs when half are distant. Freeing takes
+half as long. Refusing a block that needs a thousand stubs of its own can take a second or two. A
+new allocator takes time and memory in proportion to its number of islands.
+
+    mkdir -p tmp && stet build bench/main.stet -o tmp/bench && tmp/bench 1000000
+
+## What's proved, checked and tested
+**Proved:**
+- The range of addresses that's worked out for a call is exactly those from which its jump reaches,
+  to the byte. So is the range that a jump reaches from a given address.
+- `free` succeeds exactly when the block is allocated and its count of incoming calls is zero. Its
+  id then finds nothing. Keeping that count right is only tested.
+- A refused `free` changes nothing. Nor does a refused `allocate`, though for `no_stub_room` that's
+  only tested.
+
+**Checked on every call:** each call gets a route that ends at its target, with every jump in range.
+It's proved that `allocate` can't return without that, but not that the check never panics.
+
+**Only tested,** against a model that tries every byte of 400 small random machines:
+- No stub is used when some hole reaches all the targets directly. Otherwise the block goes where
+  the most weight is direct, if its stubs are sure to fit there.
+- Blocks and stubs never overlap or leave the region, and only stubs are in islands.
+- The stubs that you were told to write form the routes that you're given. They're shared when
+  they're in reach, and each is freed with its last user.
+
+That requests don't walk the region is tested by a time limit, on half a million holes.
