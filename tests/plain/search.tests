@@ -1,0 +1,148 @@
+// Chooses among the holes that a block could go in.
+import ./holes { Holes }
+import /machine { Layout }
+import /span { Span }
+
+// What a block asks of its address. Of two that are equally good, it takes the one that's nearer
+// to the anchor, and then the lower.
+pub data Wish {
+  // The block's size, with its padding.
+  size: Size,
+  anchor: Size,
+  partners: List<Partner>,
+}
+
+// A call is direct exactly if the block starts in its window.
+pub data Partner { window: Span, weight: Size }
+
+// Returns the best free address from which every call is direct.
+pub fn direct_address(holes: Holes, layout: Layout, wish: Wish) -> Int? {
+  var common = layout.region()
+  for partner in wish.partners { common = common.intersection(partner.window) }
+
+  below = holes.last_fit(layout.aligned(common.up_to(wish.anchor)), wish.size)
+  if below is some(address) {
+    common = common.up_to(wish.anchor + (wish.anchor - address) - 1)
+  }
+
+  holes.first_fit(layout.aligned(common.after(wish.anchor)), wish.size) else below
+}
+
+// Offers the addresses from which only some calls are direct, best first. The ends of the windows
+// cut the region into stretches, in each of which the same calls are direct. A stretch's holes are
+// only searched once no other stretch can beat it.
+pub type Search { size: Size, anchor: Size, allowed: Span, stretches: Heap<Stretch> }
+
+// A stretch is all on one side of the anchor.
+type Stretch {
+  span: Span,
+  direct_weight: i128,
+  direct_calls: Int,
+  // The end of the span that's nearer to the anchor, which is the best that it could offer.
+  address: Int = 0,
+  distance: Int = 0,
+  // How far to move on if that address is rejected.
+  stride: Int = 1,
+}
+
+// Where a window opens or closes, and what that adds to the totals of the direct calls.
+type Edge { address: Int, weight: Int, calls: Int }
+
+pub fn Search.new(layout: Layout, wish: Wish) -> Search {
+  var edges = List<Edge>()
+  edges.reserve(2 * wish.partners.size + 1)
+  for partner in wish.partners {
+    window = partner.window.intersection(layout.region())
+    if window.is_empty() { continue }
+    edges.push(Edge { address: window.low, weight: partner.weight, calls: 1 })
+    edges.push(Edge { address: window.high + 1, weight: -partner.weight, calls: -1 })
+  }
+
+  edges.push(Edge { address: layout.machine.region_size, weight: 0, calls: 0 })
+  edges.sort_by(edge => edge.address)
+
+  var search = Search {
+    size: wish.size,
+    anchor: wish.anchor,
+    allowed: layout.aligned(layout.region()),
+    stretches: Heap(),
+  }
+
+  var low = 0, direct_weight: i128 = 0, direct_calls = 0
+  for edge in edges {
+    if direct_calls < wish.partners.size {
+      whole = Span { low, high: edge.address - 1 }
+      for side in [whole.up_to(wish.anchor), whole.after(wish.anchor)] {
+        search.add(Stretch { span: layout.aligned(side), direct_weight, direct_calls })
+      }
+    }
+
+    low = edge.address
+    direct_weight += edge.weight
+    direct_calls += edge.calls
+  }
+
+  search
+}
+
+// Returns the free address with the most direct weight, and then the most direct calls.
+pub fn Search.best(edit self, holes: Holes) -> Int? {
+  while @stretches.peek() is some(best) {
+    span = best.span.intersection(@allowed)
+    fit = if best.address > @anchor {
+      holes.first_fit(span, @size)
+    } else {
+      holes.last_fit(span, @size)
+    }
+
+    if fit == best.address { return fit }
+    stretch = @pop()
+    if fit is some(address) { @add_rest(stretch, (address - stretch.address).abs()) }
+  }
+
+  none
+}
+
+// Rules out every address that's outside a span.
+pub fn Search.restrict(edit self, layout: Layout, span: Span) {
+  @allowed = @allowed.intersection(layout.aligned(span))
+}
+
+// Moves on from the address that `best` returned, which had no room for stubs, and past the
+// addresses around it that are known to be no better off.
+//
+// Trying every other hole could walk the whole region, so a stretch's stride doubles with each
+// rejection. It never takes more than half of what's left, so that room at the far end is found. A
+// stretch of n bytes thus gets about 2 log n tries at most.
+pub fn Search.reject(edit self, layout: Layout, hopeless: Span) {
+  best = @pop()
+  known = (if best.address > @anchor { hopeless.high } else { hopeless.low }) - best.address
+  stride = min(best.stride, best.span.intersection(@allowed).size() / 2)
+  @add_rest(Stretch { ..best, stride: 2 * stride }, layout.padded(max(known.abs() + 1, stride)))
+}
+
+fn Search.pop(edit self) -> Stretch {
+  @stretches.pop(is_better) else panic("an address came from some stretch")
+}
+
+// Adds what's left of a stretch without this many bytes at its near end.
+fn Search.add_rest(edit self, stretch: Stretch, skipped: Int) {
+  span = if stretch.address > @anchor {
+    Span { ..stretch.span, low: stretch.address + skipped }
+  } else {
+    Span { ..stretch.span, high: stretch.address - skipped }
+  }
+
+  @add(Stretch { ..stretch, span })
+}
+
+fn Search.add(edit self, stretch: Stretch) {
+  if stretch.span.is_empty() { return }
+  address = if stretch.span.low > @anchor { stretch.span.low } else { stretch.span.high }
+  @stretches.push(Stretch { ..stretch, address, distance: (address - @anchor).abs() }, is_better)
+}
+
+fn is_better(a: Stretch, b: Stretch) -> Bool {
+  (b.direct_weight, b.direct_calls, a.distance, a.address)
+    < (a.direct_weight, a.direct_calls, b.distance, b.address)
+}

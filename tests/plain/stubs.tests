@@ -1,0 +1,195 @@
+// The stubs in the islands, and the routes through them. Each stub serves one target, and jumps to
+// it or to another of its stubs that's nearer. So a target's stubs form a tree, with no cycles.
+import sorted { SortedMap }
+import /reach { Jump, Route }
+import /machine { Branch, Layout, Sites }
+import /slots { Slots }
+import /span { Span }
+
+// A block's address, and the routes of its calls from there.
+pub data Routing { address: Size, routes: List<Route> = [], new_stubs: List<Jump> = [] }
+
+// The call that found no route.
+pub data Blocked { branch: Branch }
+
+// Its users are the calls and the other stubs that jump straight to it.
+type Stub { next: Size, users: Size }
+
+// The key is the target's address and then the stub's. A target outlives its stubs, since each is
+// on the route of some call to it.
+pub type Stubs { slots: Slots, live: SortedMap<(Int, Int), Stub> }
+
+// The free slots that a call would go through, and the address that it would get to from the last
+// of them. That's its target or a stub that's already there, or none at a dead end.
+type Plan { path: List<Size>, end: Size? }
+
+// A stub's jump is at its first byte.
+const stub_sites = Sites { first: 0, last: 0 }
+
+pub fn Stubs.new(layout: Layout) -> Stubs {
+  Stubs { slots: Slots.new(layout.slot_count()), live: SortedMap.new() }
+}
+
+pub fn Stubs.count(self) -> Size { @live.size }
+
+// Routes all the calls of a block at this address, or else none of them.
+pub fn Stubs.connect_all(edit self, layout: Layout, address: Size, branches: [Branch]) -> Routing
+    fails Blocked {
+  var routing = Routing { address }
+  for branch in branches {
+    route = @connect(layout, address, branch, edit routing.new_stubs) else {
+      var freed = List<Size>()
+      for made in routing.routes {
+        @disconnect(layout, made.first_hop(), made.target, edit freed)
+      }
+
+      fail Blocked { branch }
+    }
+
+    routing.routes.push(route)
+  }
+
+  routing
+}
+
+// Returns the addresses around a block's from which a call would have no free slot or stub in reach
+// that it doesn't have there.
+pub fn Stubs.hopeless_around(self, layout: Layout, block: Size, branch: Branch) -> Span {
+  window = branch.sites.destinations(layout.machine.short_reach, block)
+  below = layout.region().up_to(window.low - 1)
+  above = layout.region().after(window.high)
+  var hopeless = layout.region()
+  for usable in [@last_free(layout, below), @last_stub(below, branch.target)] {
+    if usable is some(slot) { hopeless = hopeless.after(block - (window.low - slot)) }
+  }
+
+  for usable in [@first_free(layout, above), @first_stub(above, branch.target)] {
+    if usable is some(slot) { hopeless = hopeless.up_to(block + (slot - window.high) - 1) }
+  }
+
+  hopeless
+}
+
+// If a call's chain runs into full islands that no stub can jump over, returns the addresses from
+// which the block's own jump would land beyond them. Otherwise it returns the whole region.
+pub fn Stubs.past_dead_end(self, layout: Layout, block: Size, branch: Branch) -> Span {
+  plan = @plan(layout, block, branch)
+  if plan.end is not none { return layout.region() }
+  last = plan.path.last() else return layout.region()
+
+  full = stub_sites.destinations(layout.stub_reach(), last)
+  short_reach = layout.machine.short_reach
+  if branch.target > last {
+    Span { ..layout.region(), low: branch.sites.origins(short_reach, full.high + 1).low }
+  } else {
+    Span { ..layout.region(), high: branch.sites.origins(short_reach, full.low - 1).high }
+  }
+}
+
+// Routes a call from a block at this address, and adds the stubs that it makes to `created`. If
+// there's no route, it changes nothing.
+fn Stubs.connect(
+  edit self,
+  layout: Layout,
+  block: Size,
+  branch: Branch,
+  edit created: List<Jump>,
+) -> Route? {
+  target = branch.target
+  plan = @plan(layout, block, branch)
+  var joined = try plan.end, stubs = take plan.path
+  for index, from in stubs {
+    to = stubs.get(index + 1) else joined
+    @slots.occupy(layout.slots_before(from))
+    _ = @live.put((target, from), Stub { next: to, users: 1 })
+    created.push(Jump { from, to })
+  }
+
+  if joined != target { @stub(target, joined).users += 1 }
+  while joined != target {
+    stubs.push(joined)
+    joined = @stub(target, joined).next
+  }
+
+  Route { stubs, target }
+}
+
+// Undoes `connect`, and adds the addresses of the stubs that lost their last user to `freed`.
+pub fn Stubs.disconnect(
+  edit self,
+  layout: Layout,
+  first_hop: Size,
+  target: Size,
+  edit freed: List<Size>,
+) {
+  var address = first_hop
+  while address != target {
+    edit stub = @stub(target, address)
+    stub.users -= 1
+    if stub.users > 0 { return }
+
+    next = stub.next
+    _ = @live.remove((target, address))
+    @slots.release(layout.slots_before(address))
+    freed.push(address)
+    address = next
+  }
+}
+
+fn Stubs.plan(self, layout: Layout, block: Size, branch: Branch) -> Plan {
+  target = branch.target
+  var path = List<Size>(), from = block + branch.sites.first
+  var window = branch.sites.destinations(layout.machine.short_reach, block)
+  while not window.has(target) {
+    shared = if target > window.high {
+      @last_stub(window, target)
+    } else {
+      @first_stub(window, target)
+    }
+
+    if shared is some(stub) { return Plan { path, end: stub } }
+    from = @best_free_slot(layout, window, from, target) else return Plan { path, end: none }
+    path.push(from)
+
+    onward = stub_sites.destinations(layout.stub_reach(), from)
+    window = if target > from { onward.after(from) } else { onward.up_to(from - 1) }
+  }
+
+  Plan { path, end: target }
+}
+
+// Of the slots in the window that reach the target, the nearest to the jump is the likeliest to be
+// shared by its neighbors. If none does, the nearest to the target makes the shortest chain.
+fn Stubs.best_free_slot(self, layout: Layout, window: Span, from: Size, target: Size) -> Int? {
+  finishing = window.intersection(stub_sites.origins(layout.stub_reach(), target))
+  below = @last_free(layout, finishing.up_to(from))
+  above = @first_free(layout, finishing.after(from))
+  if below is some(low) and above is some(high) {
+    return if from - low <= high - from { low } else { high }
+  }
+
+  if (below else above) is some(address) { return address }
+  if target > window.high { @last_free(layout, window) } else { @first_free(layout, window) }
+}
+
+fn Stubs.stub(self, target: Size, address: Size) -> edit Stub {
+  @live.get((target, address)) else panic("a stub stays until its last user has gone")
+}
+
+fn Stubs.first_stub(self, span: Span, target: Size) -> Int? {
+  key = (try @live.iter().at_least((target, span.low)).first()).key
+  if key <= (target, span.high) { key.1 } else { none }
+}
+
+fn Stubs.last_stub(self, span: Span, target: Size) -> Int? {
+  key = (try @live.iter().at_most((target, span.high)).descending().first()).key
+  if key >= (target, span.low) { key.1 } else { none }
+}
+
+fn Stubs.first_free(self, layout: Layout, span: Span) -> Int? {
+  layout.slot_address(try @slots.first_free(layout.slots_in(span)))
+}
+
+fn Stubs.last_free(self, layout: Layout, span: Span) -> Int? {
+  layout.slot_address(try @slots.last_free(layout.slots_in(span)))
+}

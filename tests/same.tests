@@ -1,0 +1,133 @@
+// Gives the same requests to the package and to the plain allocator, and compares every answer.
+import random { Rng }
+import reach { Allocator, BlockId, Call, FreeRefusal, Machine, Placement, Reach, Refusal }
+import ./plain/allocator as plain
+
+type Answer = placed(Placement) | refused(Refusal) | freed(List<Size>) | kept(FreeRefusal)
+
+type Pair {
+  fast: Allocator,
+  plain: plain.Allocator,
+  live: List<BlockId> = [],
+  gone: List<BlockId> = [],
+}
+
+fn Pair.new(machine: Machine) -> Pair {
+  Pair { fast: Allocator.new(machine), plain: plain.Allocator.new(machine) }
+}
+
+fn Pair.allocate(edit self, size: Int, calls: [Call], near: Int? = none) {
+  answer = Answer.placed(@fast.allocate(size, calls, near)) catch refusal { :refused(refusal) }
+  expected = Answer.placed(@plain.allocate(size, calls, near)) catch refusal { :refused(refusal) }
+  expect answer == expected and @fast.stub_count() == @plain.stub_count()
+  if answer is :placed(placed) { @live.push(placed.block) }
+}
+
+// Returns true if the block was freed.
+fn Pair.free(edit self, id: BlockId) -> Bool {
+  expect @fast.address_of(id) == @plain.address_of(id)
+  expect @fast.incoming_calls(id) == @plain.incoming_calls(id)
+  answer = Answer.freed(@fast.free(id)) catch refusal { :kept(refusal) }
+  expected = Answer.freed(@plain.free(id)) catch refusal { :kept(refusal) }
+  expect answer == expected and @fast.stub_count() == @plain.stub_count()
+  answer is :freed(_)
+}
+
+fn Pair.free_at_random(edit self, edit rng: Rng) -> Bool {
+  index = rng.below(@live.size)
+  is_freed = @free(@live[index])
+  if is_freed { @gone.push(@live.remove(index)) }
+  is_freed
+}
+
+// An id that was freed, or one that's made up and may never have been given out.
+fn Pair.doubtful_id(self, edit rng: Rng) -> BlockId {
+  if rng.chance(0.5) and rng.choice(@gone) is some(id) { return id }
+  if rng.chance(0.1) { return BlockId.from_number(rng.next()) }
+  BlockId.from_number(u64((rng.below(4) << 32) + rng.below(@live.size + 3)))
+}
+
+// Every length is a multiple of `unit`, so a large one gives addresses that need over 32 bits.
+fn random_machine(edit rng: Rng, unit: Int) -> Machine {
+  alignment = 1 << rng.below(3)
+  step = unit * alignment
+  stub_reach = Reach { back: unit * rng.below(900), forward: unit * rng.below(900) }
+  Machine {
+    region_size: step * ((200 + rng.below(4000)) / alignment),
+    short_reach: Reach { back: unit * rng.below(200), forward: unit * rng.below(200) },
+    jump_size: 1 + rng.below(3),
+    stub_reach: if rng.chance(0.5) { stub_reach } else { none },
+    stub_size: step * (1 + rng.below(2)),
+    island_spacing: step * ((100 + rng.below(100)) / alignment),
+    stubs_per_island: rng.below(12),
+    alignment,
+  }
+}
+
+test "random machines give the plain allocator's answers" (seed: u32) {
+  var rng = random.new(seed)
+  unit = if rng.chance(0.3) { 1 << rng.below(44) } else { 1 }
+  machine = random_machine(edit rng, unit)
+  most_calls = if rng.chance(0.2) { 40 } else { 9 }
+  var pair = Pair.new(machine)
+  for _ in 0..300 {
+    if rng.chance(0.4) and not pair.live.is_empty() {
+      _ = pair.free_at_random(edit rng)
+      continue
+    }
+
+    size = rng.below(unit * if rng.chance(0.1) { 120 } else { 20 })
+    var calls = List<Call>()
+    for _ in 0..rng.below(1 + rng.below(most_calls)) {
+      live = rng.choice(pair.live.first_items(if rng.chance(0.4) { 3 } else { 300 })) else break
+      calls.push(Call {
+        target: if rng.chance(0.02) { pair.doubtful_id(edit rng) } else { live },
+        weight: if rng.chance(0.1) { 1 << 56 } else { rng.below(4) },
+        offset: if rng.chance(0.7) { some(rng.below(max(size - 2, 1))) } else { none },
+      })
+    }
+
+    near = rng.below(machine.region_size + 40) - 20
+    pair.allocate(size, calls, if rng.chance(0.5) { near } else { none })
+    doubtful = pair.doubtful_id(edit rng)
+    if not pair.live.has(doubtful) { _ = pair.free(doubtful) }
+  }
+
+  for id in reverse copy pair.live { expect pair.free(id) }
+}
+
+fn Pair.place_routine(edit self, edit rng: Rng, helper_count: Int) {
+  size = 4 * rng.between(4, if rng.below(50) == 0 { 1024 } else { 64 })
+  var calls = List<Call>()
+  for _ in 0..rng.below(7) {
+    kind = rng.below(10)
+    among = if kind < 3 { @live.first_items(helper_count) } else { @live.last_items(50) }
+    target = rng.choice(if kind < 9 { among } else { @live[..] }) else break
+    calls.push(Call { target, weight: 1 << rng.below(10), offset: 4 * rng.below(size / 4) })
+  }
+
+  @allocate(size, calls)
+}
+
+test "a translator's code cache gets the plain allocator's answers" {
+  set_time_limit(120s)
+  var rng = random.new(1)
+  var pair = Pair.new(Machine {
+    region_size: 2 << 20,
+    short_reach: Reach { back: 32 << 10, forward: 32 << 10 },
+    jump_size: 4,
+    stub_reach: each(none, some(Reach { back: 256 << 10, forward: 256 << 10 })),
+    stub_size: 8,
+    island_spacing: 16 << 10,
+    stubs_per_island: 256,
+    alignment: 4,
+  })
+
+  for _ in 0..8000 { pair.place_routine(edit rng, 20) }
+  for _ in 0..2000 {
+    while not pair.free_at_random(edit rng) {}
+    pair.place_routine(edit rng, 20)
+  }
+
+  expect pair.fast.stub_count() > 2000
+}
