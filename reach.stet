@@ -3,9 +3,12 @@
 
 pub module
 
-import idmap { IdMap }
+import hint
+import idmap
+import ./blocks { Blocks, row_of }
 import ./holes { Holes }
 import ./machine { Branch, Layout, Sites }
+import ./runs { Runs }
 import ./search { Partner, Search, Wish }
 import ./stubs { Routing, Stubs, is_in_range, stubs_in_range }
 
@@ -14,6 +17,7 @@ pub type Reach = machine.Reach
 pub type BadMachine = machine.BadMachine
 pub type Route = stubs.Route
 pub type Jump = stubs.Jump
+pub type Block = blocks.Block
 
 // Names a block in the allocator that placed it. Once the block is freed, its id finds nothing.
 pub type BlockId = idmap.Id<Block>
@@ -69,19 +73,22 @@ pub FreeRefusal is Shown {
   }
 }
 
-pub type Block { address: Size, padded_size: Size, incoming_calls: Size = 0, links: List<Link> }
-
-// What a block has to remember of a call, to undo it.
-type Link { target: BlockId, first_hop: Size }
-
-pub type Allocator { layout: Layout, holes: Holes, stubs: Stubs, blocks: IdMap<Block> }
+// A block's links are what it has to remember of its calls, to undo them: the row of each one's
+// target, and then the address that it jumps to.
+pub type Allocator { layout: Layout, holes: Holes, stubs: Stubs, blocks: Blocks, links: Runs }
 
 // Takes time and memory in proportion to the number of islands.
 pub fn Allocator.new(description: Machine) -> Allocator fails BadMachine {
   layout = Layout.new(description)
   var free_bytes = Holes.new()
   layout.each_gap((start, size) => free_bytes.release(start, size))
-  Allocator { layout, holes: free_bytes, stubs: Stubs.new(layout), blocks: IdMap.new() }
+  Allocator {
+    layout,
+    holes: free_bytes,
+    stubs: Stubs.new(layout),
+    blocks: Blocks.new(),
+    links: Runs.new(),
+  }
 }
 
 // Places a block, and routes its calls. If some hole makes every call direct, the block goes in
@@ -90,8 +97,8 @@ pub fn Allocator.new(description: Machine) -> Allocator fails BadMachine {
 // heaviest call, or else 0.
 pub fn Allocator.allocate(edit self, size: Int, calls: [Call] = [], near: Int? = none) -> Placement
     fails Refusal {
-  claim if fails and not (fails :no_stub_room) { identical(self, old self) }
-  claim if succeeds {
+  tested claim if fails and not (fails :no_stub_room) { identical(self, old self) }
+  tested claim if succeeds {
     result.routes.size == calls.size and every index, call in calls {
       (old self).is_sound(result.routes[index], call, result.address, size)
     }
@@ -105,46 +112,62 @@ pub fn Allocator.allocate(edit self, size: Int, calls: [Call] = [], near: Int? =
   check_routes(@layout.machine, address, branches, routes)
 
   @holes.occupy(address, wish.size)
-  for call in calls { @blocks.at(call.target).incoming_calls += 1 }
-  links = List.filled_by(calls.size, index => Link {
-    target: calls[index].target,
-    first_hop: routes[index].first_hop(),
+  rows = calls.map(call => row_of(call.target))
+  for row in rows { @blocks.add_call(row) }
+  links = @links.add(2 * calls.size, index => {
+    if index % 2 == 0 { rows[index / 2] } else { routes[index / 2].first_hop() }
   })
 
-  block = @blocks.add(Block { address, padded_size: wish.size, links })
+  block = @blocks.add(address, wish.size, links)
   Placement { block, address, routes, new_stubs }
 }
 
 // Frees a block that no other block calls. Returns the addresses of the stubs that went with it.
-pub fn Allocator.free(edit self, id: BlockId) -> ignorable List<Size> fails FreeRefusal {
-  claim succeeds == ((old self).incoming_calls(id) == 0)
-  claim if fails { identical(self, old self) } else { @address_of(id) is none }
+//
+// It's inlined so that a caller who ignores the reason for a refusal doesn't pay to look it up.
+pub inline fn Allocator.free(edit self, id: BlockId) -> ignorable List<Size> fails FreeRefusal {
+  tested claim succeeds == ((old self).incoming_calls(id) == 0)
+  tested claim if fails { identical(self, old self) } else { @address_of(id) is none }
 
-  calls = @incoming_calls(id) else fail :unknown_block
-  if calls > 0 { fail :still_called(calls) }
-
-  block = @blocks.remove(id) else panic("the block was just found")
-  @holes.release(block.address, block.padded_size)
-  var freed = List<Size>()
-  for link in block.links {
-    edit target = @blocks.at(link.target)
-    target.incoming_calls -= 1
-    @stubs.disconnect(@layout, link.first_hop, target.address, edit freed)
-  }
-
-  freed
+  if @blocks.is_uncalled(row_of(id)) { return @free_uncalled(id) }
+  if not @blocks.has(id) { fail :unknown_block }
+  fail :still_called(@blocks.calls_if_called(row_of(id)))
 }
 
 // Returns none if the block has been freed.
-pub fn Allocator.address_of(self, id: BlockId) -> Size? { @blocks.get(id)?.address }
+pub fn Allocator.address_of(self, id: BlockId) -> Size? {
+  if @blocks.has(id) { @blocks.address(row_of(id)) } else { none }
+}
 
 // Counts the calls that lead to a block, or returns none if it has been freed.
-pub fn Allocator.incoming_calls(self, id: BlockId) -> Size? { @blocks.get(id)?.incoming_calls }
+pub fn Allocator.incoming_calls(self, id: BlockId) -> Size? {
+  if @blocks.has(id) { @blocks.incoming_calls(row_of(id)) } else { none }
+}
 
 pub fn Allocator.stub_count(self) -> Size { @stubs.count() }
 
+fn Allocator.free_uncalled(edit self, id: BlockId) -> List<Size> fails FreeRefusal {
+  hint.no_inline()
+  if not @blocks.has(id) { fail :unknown_block }
+
+  row = row_of(id)
+  @holes.release(@blocks.address(row), @blocks.size(row))
+  var freed = List<Size>(), pending: Int? = none
+  @links.remove(@blocks.links(row), number => {
+    if pending.take() is some(target) {
+      @blocks.remove_call(target)
+      @stubs.disconnect(@layout, number, @blocks.address(target), edit freed)
+    } else {
+      pending = number
+    }
+  })
+
+  @blocks.remove(row)
+  freed
+}
+
 fn Allocator.checked_branches(self, size: Size, calls: [Call]) -> List<Branch> fails Refusal {
-  claim if succeeds {
+  tested claim if succeeds {
     result.size == calls.size and every index, call in calls {
       @address_of(call.target) == result[index].target
         and result[index].sites.first == (call.offset else 0)

@@ -215,3 +215,9 @@ test "the largest region works up to its last byte" {
   expect placed.address == 9 and placed.new_stubs == [Jump { from: 4, to: most - 1 }]
   expect code.allocate(most) fails :no_hole
 }
+
+test "one block can fill the largest region" {
+  var code = Allocator.new(Machine { ..no_islands, region_size: 1 << 56 })
+  code.free(code.allocate(1 << 56).block)
+  expect code.allocate(1 << 56).address == 0
+}
