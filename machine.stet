@@ -35,7 +35,8 @@ pub BadMachine is Shown {
 pub data Sites { first: Size, last: Size } where first <= last
 
 // A call as the processor sees it: where its jump may be in the block, and the address it's for.
-pub data Branch { sites: Sites, target: Size }
+// The block at that address has this row in the table of blocks.
+pub data Branch { sites: Sites, target: Size, target_row: Size }
 
 // The rule that every jump has to meet.
 pub fn Reach.covers(self, from: Size, to: Size) -> Bool {

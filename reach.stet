@@ -10,7 +10,7 @@ import ./holes { Holes }
 import ./machine { Branch, Layout, Sites }
 import ./runs { Runs }
 import ./search { Partner, Search, Wish }
-import ./stubs { Routing, Stubs, is_in_range, stubs_in_range }
+import ./stubs { Hop, Routing, Stubs, hop_to_block, is_in_range, stubs_in_range }
 
 pub type Machine = machine.Machine
 pub type Reach = machine.Reach
@@ -73,8 +73,7 @@ pub FreeRefusal is Shown {
   }
 }
 
-// A block's links are what it has to remember of its calls, to undo them: the row of each one's
-// target, and then the address that it jumps to.
+// A block's links are what it has to remember of its calls, to undo them: where each jump lands.
 pub type Allocator { layout: Layout, holes: Holes, stubs: Stubs, blocks: Blocks, links: Runs }
 
 // Takes time and memory in proportion to the number of islands.
@@ -108,17 +107,14 @@ pub fn Allocator.allocate(edit self, size: Int, calls: [Call] = [], near: Int? =
   if size > @layout.machine.region_size { fail :no_hole }
   branches = @checked_branches(size, calls)
   wish = @wish(size, calls, branches, near)
-  Routing { address, routes, new_stubs } = @find_routing(wish, branches)
+  var hops = List<Hop>()
+  hops.reserve(calls.size)
+  Routing { address, routes, new_stubs } = @find_routing(wish, branches, edit hops)
   check_routes(@layout.machine, address, branches, routes)
 
   @holes.occupy(address, wish.size)
-  rows = calls.map(call => row_of(call.target))
-  for row in rows { @blocks.add_call(row) }
-  links = @links.add(2 * calls.size, index => {
-    if index % 2 == 0 { rows[index / 2] } else { routes[index / 2].first_hop() }
-  })
-
-  block = @blocks.add(address, wish.size, links)
+  for branch in branches { @blocks.add_call(branch.target_row) }
+  block = @blocks.add(address, wish.size, @links.add(hops.size, index => hops[index]))
   Placement { block, address, routes, new_stubs }
 }
 
@@ -152,14 +148,9 @@ fn Allocator.free_uncalled(edit self, id: BlockId) -> List<Size> fails FreeRefus
 
   row = row_of(id)
   @holes.release(@blocks.address(row), @blocks.size(row))
-  var freed = List<Size>(), pending: Int? = none
-  @links.remove(@blocks.links(row), number => {
-    if pending.take() is some(target) {
-      @blocks.remove_call(target)
-      @stubs.disconnect(@layout, number, @blocks.address(target), edit freed)
-    } else {
-      pending = number
-    }
+  var freed = List<Size>()
+  @links.remove(@blocks.links(row), hop => {
+    @blocks.remove_call(@stubs.disconnect(@layout, hop, edit freed))
   })
 
   @blocks.remove(row)
@@ -185,7 +176,7 @@ fn Allocator.checked_branches(self, size: Size, calls: [Call]) -> List<Branch> f
     sites = Sites { first, last }
     reachable = sites.destinations(@layout.machine.short_reach, 0)
     if reachable.low >= 0 and reachable.high < size { fail :jump_trapped(index) }
-    branches.push(Branch { sites, target })
+    branches.push(Branch { sites, target, target_row: row_of(call.target) })
   }
 
   branches
@@ -209,14 +200,20 @@ fn Allocator.wish(self, size: Size, calls: [Call], branches: [Branch], near: Int
 }
 
 // Chooses the block's address, and makes the stubs that it needs there.
-fn Allocator.find_routing(edit self, wish: Wish, branches: [Branch]) -> Routing fails Refusal {
+fn Allocator.find_routing(
+  edit self,
+  wish: Wish,
+  branches: [Branch],
+  edit hops: List<Hop>,
+) -> Routing fails Refusal {
   if search.direct_address(@holes, @layout, wish) is some(address) {
+    for branch in branches { hops.push(hop_to_block(branch.target_row)) }
     return Routing { address, routes: branches.map(branch => Route { target: branch.target }) }
   }
 
   var candidates = Search.new(@layout, wish), refusal = Refusal.no_hole
   while candidates.best(@holes) is some(address) {
-    return @stubs.connect_all(@layout, address, branches) catch blocked {
+    return @stubs.connect_all(@layout, address, branches, edit hops) catch blocked {
       candidates.restrict(@layout, @stubs.past_dead_end(@layout, address, blocked.branch))
       candidates.reject(@layout, @stubs.hopeless_around(@layout, address, blocked.branch))
       refusal = :no_stub_room

@@ -26,6 +26,15 @@ pub inline fn Rows.add_many(edit self, count: Size) {
   if not @high.is_empty() { @high.grow_by(count, [0; n]) }
 }
 
+// These keep a list of spare rows, linked by their first column. Row 0 ends it, so is never spare.
+pub inline fn Rows.reuse(edit self, edit first_spare: Int) -> Int {
+  if first_spare == 0 { @add() } else { replace(edit first_spare, @get(first_spare, 0)) }
+}
+
+pub inline fn Rows.discard(edit self, row: Int, edit first_spare: Int) {
+  @set(row, 0, replace(edit first_spare, row))
+}
+
 pub inline fn Rows.get(self, row: Int, column: Int) -> Cell {
   low = Int(@low[row][column])
   high = @high.get(row) else return low

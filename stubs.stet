@@ -1,9 +1,9 @@
 // The stubs in the islands, and the routes through them. Each stub serves one target, and jumps to
 // it or to another of its stubs that's nearer. So a target's stubs form a tree, with no cycles.
-import sorted { SortedMap }
 import ./machine { Branch, Layout, Machine, Sites, covers_from_all }
 import ./slots { Slots }
 import ./span { Span }
+import ./tries { Tries }
 
 // The way that a call takes: through the stubs at these addresses in turn, and then to its target.
 pub data Route { stubs: List<Size> = [], target: Size }
@@ -46,41 +46,51 @@ pub data Routing { address: Size, routes: List<Route> = [], new_stubs: List<Jump
 // The call that found no route.
 pub data Blocked { branch: Branch }
 
-// Its users are the calls and the other stubs that jump straight to it.
-type Stub { next: Size, users: Size }
+// What a jump lands on, as one number: twice the row of a block, or twice that of a stub, plus 1.
+// A target outlives its stubs, since each is on the route of some call to it.
+pub type Hop = Int
 
-// The key is the target's address and then the stub's. A target outlives its stubs, since each is
-// on the route of some call to it.
-pub type Stubs { slots: Slots, live: SortedMap<(Int, Int), Stub> }
+pub fn hop_to_block(row: Int) -> Hop { 2 * row }
 
-// The free slots that a call would go through, and the address that it would get to from the last
-// of them. That's its target or a stub that's already there, or none at a dead end.
-type Plan { path: List<Size>, end: Size? }
+fn hop_to_stub(row: Int) -> Hop { 2 * row + 1 }
+
+fn is_to_stub(hop: Hop) -> Bool { hop & 1 == 1 }
+
+pub type Stubs { slots: Slots, live: Tries }
 
 // A stub's jump is at its first byte.
 const stub_sites = Sites { first: 0, last: 0 }
 
 pub fn Stubs.new(layout: Layout) -> Stubs {
-  Stubs { slots: Slots.new(layout.slot_count()), live: SortedMap.new() }
+  Stubs { slots: Slots.new(layout.slot_count()), live: Tries.new(layout.region()) }
 }
 
-pub fn Stubs.count(self) -> Size { @live.size }
+pub fn Stubs.count(self) -> Size { @live.count }
 
-// Routes all the calls of a block at this address, or else none of them.
-pub fn Stubs.connect_all(edit self, layout: Layout, address: Size, branches: [Branch]) -> Routing
-    fails Blocked {
+// Routes all the calls of a block at this address, or else none of them. Fills `hops` with where
+// the block's own jumps land.
+pub fn Stubs.connect_all(
+  edit self,
+  layout: Layout,
+  address: Size,
+  branches: [Branch],
+  edit hops: List<Hop>,
+) -> Routing fails Blocked {
   var routing = Routing { address }
+  routing.routes.reserve_exact(branches.size)
+  hops.clear()
   for branch in branches {
-    route = @connect(layout, address, branch, edit routing.new_stubs) else {
-      var freed = List<Size>()
-      for made in routing.routes {
-        @disconnect(layout, made.first_hop(), made.target, edit freed)
+    var route = Route { target: branch.target }, hop = hop_to_block(branch.target_row)
+    if not branch.sites.destinations(layout.machine.short_reach, address).has(branch.target) {
+      hop = @connect(layout, address, branch, edit route.stubs, edit routing.new_stubs) else {
+        var freed = List<Size>()
+        for made in hops { @disconnect(layout, made, edit freed) }
+        fail Blocked { branch }
       }
-
-      fail Blocked { branch }
     }
 
     routing.routes.push(route)
+    hops.push(hop)
   }
 
   routing
@@ -93,11 +103,13 @@ pub fn Stubs.hopeless_around(self, layout: Layout, block: Size, branch: Branch) 
   below = layout.region().up_to(window.low - 1)
   above = layout.region().after(window.high)
   var hopeless = layout.region()
-  for usable in [@last_free(layout, below), @last_stub(below, branch.target)] {
+  stub_below = @live.last_in(branch.target_row, below)
+  for usable in [@last_free(layout, below), stub_below.map(stub => Int(@live.address(stub)))] {
     if usable is some(slot) { hopeless = hopeless.after(block - (window.low - slot)) }
   }
 
-  for usable in [@first_free(layout, above), @first_stub(above, branch.target)] {
+  stub_above = @live.first_in(branch.target_row, above)
+  for usable in [@first_free(layout, above), stub_above.map(stub => Int(@live.address(stub)))] {
     if usable is some(slot) { hopeless = hopeless.up_to(block + (slot - window.high) - 1) }
   }
 
@@ -107,9 +119,9 @@ pub fn Stubs.hopeless_around(self, layout: Layout, block: Size, branch: Branch) 
 // If a call's chain runs into full islands that no stub can jump over, returns the addresses from
 // which the block's own jump would land beyond them. Otherwise it returns the whole region.
 pub fn Stubs.past_dead_end(self, layout: Layout, block: Size, branch: Branch) -> Span {
-  plan = @plan(layout, block, branch)
-  if plan.end is not none { return layout.region() }
-  last = plan.path.last() else return layout.region()
+  var path = List<Size>()
+  if @plan(layout, block, branch, edit path) is not none { return layout.region() }
+  last = path.last() else return layout.region()
 
   full = stub_sites.destinations(layout.stub_reach(), last)
   short_reach = layout.machine.short_reach
@@ -120,76 +132,91 @@ pub fn Stubs.past_dead_end(self, layout: Layout, block: Size, branch: Branch) ->
   }
 }
 
-// Routes a call from a block at this address, and adds the stubs that it makes to `created`. If
-// there's no route, it changes nothing.
+// Routes a call from a block at this address, and returns where the block's own jump lands. It puts
+// the route's stubs in `path`, which starts empty, and adds those that it makes to `created`. If
+// there's no route, no stub changes.
 fn Stubs.connect(
   edit self,
   layout: Layout,
   block: Size,
   branch: Branch,
+  edit path: List<Size>,
   edit created: List<Jump>,
-) -> Route? {
-  target = branch.target
-  plan = @plan(layout, block, branch)
-  var joined = try plan.end, stubs = take plan.path
-  for index, from in stubs {
-    to = stubs.get(index + 1) else joined
-    @slots.occupy(layout.slots_before(from))
-    _ = @live.put((target, from), Stub { next: to, users: 1 })
-    created.push(Jump { from, to })
+) -> Hop? {
+  end = try @plan(layout, block, branch, edit path)
+  var first = end
+  for address in reverse path {
+    @slots.occupy(layout.slots_before(address))
+    first = hop_to_stub(@live.add(branch.target_row, address, first))
   }
 
-  if joined != target { @stub(target, joined).users += 1 }
-  while joined != target {
-    stubs.push(joined)
-    joined = @stub(target, joined).next
+  new_count = path.size
+  if is_to_stub(end) { @live.add_users(end >> 1, 1) }
+  var hop = end
+  while is_to_stub(hop) {
+    path.push(@live.address(hop >> 1))
+    hop = @live.next(hop >> 1)
   }
 
-  Route { stubs, target }
+  for index in 0..new_count {
+    created.push(Jump { from: path[index], to: path.get(index + 1) else branch.target })
+  }
+
+  first
 }
 
 // Undoes `connect`, and adds the addresses of the stubs that lost their last user to `freed`.
-pub fn Stubs.disconnect(
+// Returns the row of the call's target.
+pub inline fn Stubs.disconnect(
   edit self,
   layout: Layout,
-  first_hop: Size,
-  target: Size,
+  first: Hop,
   edit freed: List<Size>,
-) {
-  var address = first_hop
-  while address != target {
-    edit stub = @stub(target, address)
-    stub.users -= 1
-    if stub.users > 0 { return }
+) -> ignorable Size {
+  var last = first
+  while is_to_stub(last) { last = @live.next(last >> 1) }
 
-    next = stub.next
-    _ = @live.remove((target, address))
+  var hop = first
+  while is_to_stub(hop) and @live.add_users(hop >> 1, -1) == 0 {
+    stub = hop >> 1
+    address = @live.address(stub)
+    hop = @live.next(stub)
+    @live.remove(last >> 1, stub)
     @slots.release(layout.slots_before(address))
     freed.push(address)
-    address = next
   }
+
+  last >> 1
 }
 
-fn Stubs.plan(self, layout: Layout, block: Size, branch: Branch) -> Plan {
+// Adds the free slots that a call would go through to `path`, and returns where it would get to
+// from the last of them. That's its target or a stub that's already there, or none at a dead end.
+inline fn Stubs.plan(
+  self,
+  layout: Layout,
+  block: Size,
+  branch: Branch,
+  edit path: List<Size>,
+) -> Hop? {
   target = branch.target
-  var path = List<Size>(), from = block + branch.sites.first
+  var from = block + branch.sites.first
   var window = branch.sites.destinations(layout.machine.short_reach, block)
   while not window.has(target) {
     shared = if target > window.high {
-      @last_stub(window, target)
+      @live.last_in(branch.target_row, window)
     } else {
-      @first_stub(window, target)
+      @live.first_in(branch.target_row, window)
     }
 
-    if shared is some(stub) { return Plan { path, end: stub } }
-    from = @best_free_slot(layout, window, from, target) else return Plan { path, end: none }
+    if shared is some(stub) { return hop_to_stub(stub) }
+    from = try @best_free_slot(layout, window, from, target)
     path.push(from)
 
     onward = stub_sites.destinations(layout.stub_reach(), from)
     window = if target > from { onward.after(from) } else { onward.up_to(from - 1) }
   }
 
-  Plan { path, end: target }
+  hop_to_block(branch.target_row)
 }
 
 // Of the slots in the window that reach the target, the nearest to the jump is the likeliest to be
@@ -204,20 +231,6 @@ fn Stubs.best_free_slot(self, layout: Layout, window: Span, from: Size, target: 
 
   if (below else above) is some(address) { return address }
   if target > window.high { @last_free(layout, window) } else { @first_free(layout, window) }
-}
-
-fn Stubs.stub(self, target: Size, address: Size) -> edit Stub {
-  @live.get((target, address)) else panic("a stub stays until its last user has gone")
-}
-
-fn Stubs.first_stub(self, span: Span, target: Size) -> Int? {
-  key = (try @live.iter().at_least((target, span.low)).first()).key
-  if key <= (target, span.high) { key.1 } else { none }
-}
-
-fn Stubs.last_stub(self, span: Span, target: Size) -> Int? {
-  key = (try @live.iter().at_most((target, span.high)).descending().first()).key
-  if key >= (target, span.low) { key.1 } else { none }
 }
 
 fn Stubs.first_free(self, layout: Layout, span: Span) -> Int? {

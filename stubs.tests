@@ -1,6 +1,7 @@
 import ./machine { Machine, Reach }
 
 // There are slots at 0, 4, 100, 104, 200, 204 and so on.
+// A target's row is the same as its address.
 type Rig { layout: Layout, stubs: Stubs, created: List<Jump> = [] }
 
 fn Rig.new(stub_reach: Reach?) -> Rig {
@@ -16,14 +17,21 @@ fn Rig.new(stub_reach: Reach?) -> Rig {
   Rig { layout, stubs: Stubs.new(layout) }
 }
 
+fn branch_to(target: Size) -> Branch {
+  Branch { sites: Sites { first: 0, last: 0 }, target, target_row: target }
+}
+
 fn Rig.connect(edit self, from: Size, target: Size) -> List<Size>? {
-  branch = Branch { sites: Sites { first: 0, last: 0 }, target }
-  @stubs.connect(@layout, from, branch, edit @created)?.stubs
+  var path = List<Size>()
+  _ = try @stubs.connect(@layout, from, branch_to(target), edit path, edit @created)
+  path
 }
 
 fn Rig.disconnect(edit self, first_hop: Size, target: Size) -> List<Size> {
+  stub = @stubs.live.first_in(target, Span { low: first_hop, high: first_hop })
   var freed = List<Size>()
-  @stubs.disconnect(@layout, first_hop, target, edit freed)
+  expect @stubs.disconnect(@layout, hop_to_stub(stub else panic("no such stub")), edit freed)
+    == target
   freed
 }
 
@@ -72,15 +80,13 @@ test "a chain that can't get past a full island takes no slots" {
 test "a dead end rules out the addresses behind it, and no others" {
   var rig = Rig(Reach { back: 110, forward: 110 })
   expect rig.connect(480, 560) == [500] and rig.connect(480, 570) == [504]
-  sites = Sites { first: 0, last: 0 }
 
   // A stub at 404 gets as far as 514, and one at 600 as far as 490.
-  upward = rig.stubs.past_dead_end(rig.layout, 120, Branch { sites, target: 850 })
-  downward = rig.stubs.past_dead_end(rig.layout, 920, Branch { sites, target: 50 })
+  upward = rig.stubs.past_dead_end(rig.layout, 120, branch_to(850))
+  downward = rig.stubs.past_dead_end(rig.layout, 920, branch_to(50))
   expect upward == Span { low: 515 - 60, high: 999 } and downward == Span { low: 0, high: 489 + 60 }
   for (block, target) in [(120, 350), (500, 850)] {
-    expect rig.stubs.past_dead_end(rig.layout, block, Branch { sites, target })
-      == rig.layout.region()
+    expect rig.stubs.past_dead_end(rig.layout, block, branch_to(target)) == rig.layout.region()
   }
 }
 

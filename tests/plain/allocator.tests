@@ -2,10 +2,10 @@
 // give the same answers, down to which slot each stub gets and each id's number.
 import idmap { IdMap }
 import /reach { BlockId, Call, FreeRefusal, Machine, Placement, Refusal, Route }
-import /machine { Branch, Layout, Sites }
+import /machine { Layout, Sites }
 import ./holes { Holes }
 import ./search { Partner, Search, Wish }
-import ./stubs { Routing, Stubs }
+import ./stubs { Branch, Routing, Stubs }
 
 type Block { address: Size, padded_size: Size, incoming_calls: Size = 0, links: List<Link> }
 

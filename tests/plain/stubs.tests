@@ -2,9 +2,11 @@
 // it or to another of its stubs that's nearer. So a target's stubs form a tree, with no cycles.
 import sorted { SortedMap }
 import /reach { Jump, Route }
-import /machine { Branch, Layout, Sites }
+import /machine { Layout, Sites }
 import /slots { Slots }
 import /span { Span }
+
+pub data Branch { sites: Sites, target: Size }
 
 // A block's address, and the routes of its calls from there.
 pub data Routing { address: Size, routes: List<Route> = [], new_stubs: List<Jump> = [] }
