@@ -5,14 +5,15 @@ fn Holes.checked_holes(self, id: u32) -> List<(Int, Int)> {
   node = @nodes[id]
   var found = List<(Int, Int)>()
   for index in 0..node.count {
-    entry = node.entry(index)
-    if node.is_leaf {
+    entry = @entry(Position { node: id, index })
+    row = node.children_row else {
       found.push((entry.start, entry.size))
       continue
     }
 
-    below = @checked_holes(entry.child)
-    expect @nodes[entry.child].parent == id
+    child = u32(@children.get(row, index))
+    below = @checked_holes(child)
+    expect @nodes[child].parent == id
     expect entry.start == below[0].0 and below.map(hole => hole.1).max() == entry.size
     found.append(below)
   }
@@ -20,11 +21,14 @@ fn Holes.checked_holes(self, id: u32) -> List<(Int, Int)> {
   found
 }
 
-fn Holes.list(self) -> List<(Int, Int)> { copy @checked_holes(@root)[1..] }
+fn Holes.list(self) -> List<(Int, Int)> { @checked_holes(@root) }
 
 fn Holes.height(self) -> Int {
   var id = @root, height = 1
-  while not @nodes[id].is_leaf { (id, height) = (@nodes[id].children[0], height + 1) }
+  while @nodes[id].children_row is some(row) {
+    (id, height) = (u32(@children.get(row, 0)), height + 1)
+  }
+
   height
 }
 

@@ -47,6 +47,88 @@ pub inline fn Rows.set(edit self, row: Int, column: Int, number: Int) {
   if (number >> 32 != 0) | (row < @high.size) { @set_high(row, column, number) }
 }
 
+// Returns a bit for each of a row's columns, which is set if its number is at most the limit.
+pub inline fn Rows.at_most(self, row: Int, limit: Int) -> u32 {
+  if limit < 0 { return 0 }
+  if not @high.is_empty() or limit >> 32 != 0 { return @wide_at_most(row, limit) }
+  numbers = @low[row]
+  narrow_limit = u32(limit)
+  var mask: u32 = 0
+  for column in 0..n {
+    mask |= if numbers[column] <= narrow_limit { u32(1) << column } else { 0 }
+  }
+
+  mask
+}
+
+pub inline fn Rows.largest(self, row: Int) -> Int {
+  if not @high.is_empty() { return @wide_largest(row) }
+  var largest: u32 = 0
+  for number in @low[row] { largest = max(largest, number) }
+  largest
+}
+
+// Moves a row's numbers up a column, from this one on, and drops the last.
+pub inline fn Rows.open_column(edit self, row: Int, column: Int) {
+  @low[row] = opened(@low[row], column)
+  if row < @high.size { @high[row] = opened(@high[row], column) }
+}
+
+// Drops a number from a row, moves those after it down a column, and puts 0 in the last.
+pub inline fn Rows.close_column(edit self, row: Int, column: Int) {
+  @low[row] = closed(@low[row], column, 0)
+  if row < @high.size { @high[row] = closed(@high[row], column, 0) }
+}
+
+inline fn opened<T: Plain + Copy, n>(numbers: [T; n], column: Int) -> [T; n] {
+  var moved = numbers
+  from = u32(column)
+  for to in 1..n {
+    moved[to] = if u32(to) > from { numbers[to - 1] } else { numbers[to] }
+  }
+
+  moved
+}
+
+inline fn closed<T: Plain + Copy, n>(numbers: [T; n], column: Int, zero: T) -> [T; n] {
+  var moved = [zero; n]
+  from = u32(column)
+  for to in 0..n - 1 {
+    moved[to] = if u32(to) >= from { numbers[to + 1] } else { numbers[to] }
+  }
+
+  moved
+}
+
+simd fn Rows.wide_at_most(self, row: Int, limit: Int) -> u32 {
+  hint.no_inline()
+  numbers = @wide_row(row)
+  var mask: u32 = 0
+  for column in 0..n {
+    mask |= if numbers[column] <= limit { u32(1) << column } else { 0 }
+  }
+
+  mask
+}
+
+simd fn Rows.wide_largest(self, row: Int) -> Int {
+  hint.no_inline()
+  var largest = 0
+  for number in @wide_row(row) { largest = max(largest, number) }
+  largest
+}
+
+inline fn Rows.wide_row(self, row: Int) -> [Int; n] {
+  low = @low[row]
+  var numbers = [0; n]
+  for column in 0..n { numbers[column] = low[column] }
+  if @high.get(row) is some(high) {
+    for column in 0..n { numbers[column] |= Int(high[column]) << 32 }
+  }
+
+  numbers
+}
+
 fn Rows.set_high(edit self, row: Int, column: Int, number: Cell) {
   hint.no_inline()
   @high.grow_to(@low.size, [0; n])

@@ -168,7 +168,7 @@ fn Tries.with_stub(edit self, trie: Trie, shift: Shift, stub: Int) -> Trie {
 // Moves the stubs of a list to a new node.
 fn Tries.burst(edit self, first: Int, shift: Shift) -> Trie {
   node = @nodes.reuse(edit @spare_node)
-  @nodes.set(node, 0, 0)
+  @nodes.set(node, 0, 0)  // A spare node is empty, apart from its link to the next.
   var stub = first
   while stub != 0 {
     following = @stubs.get(stub, sibling)
