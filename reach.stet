@@ -10,7 +10,7 @@ import ./holes { Holes }
 import ./machine { Branch, Layout, Sites }
 import ./runs { Runs }
 import ./search { Partner, Search, Wish }
-import ./stubs { Hop, Routing, Stubs, hop_to_block, is_in_range, stubs_in_range }
+import ./stubs { Hop, Routing, Stubs, is_in_range, stubs_in_range }
 
 pub type Machine = machine.Machine
 pub type Reach = machine.Reach
@@ -167,6 +167,7 @@ fn Allocator.checked_branches(self, size: Size, calls: [Call]) -> List<Branch> f
   }
 
   var branches = List<Branch>()
+  branches.reserve_exact(calls.size)
   last_site = size - @layout.machine.jump_size
   for index, call in calls {
     target = @address_of(call.target) else fail :unknown_target(index)
@@ -206,11 +207,23 @@ fn Allocator.find_routing(
   branches: [Branch],
   edit hops: List<Hop>,
 ) -> Routing fails Refusal {
-  if search.direct_address(@holes, @layout, wish) is some(address) {
-    for branch in branches { hops.push(hop_to_block(branch.target_row)) }
-    return Routing { address, routes: branches.map(branch => Route { target: branch.target }) }
+  if search.quick_address(@holes, @layout, wish) is some(address) {
+    return @stubs.connect_all(@layout, address, branches, edit hops) catch _ {
+      @search_for_routing(wish, branches, edit hops)
+    }
   }
 
+  @search_for_routing(wish, branches, edit hops)
+}
+
+// Tries the addresses from which only some calls are direct, until one has room for the stubs.
+fn Allocator.search_for_routing(
+  edit self,
+  wish: Wish,
+  branches: [Branch],
+  edit hops: List<Hop>,
+) -> Routing fails Refusal {
+  hint.no_inline()
   var candidates = Search.new(@layout, wish), refusal = Refusal.no_hole
   while candidates.best(@holes) is some(address) {
     return @stubs.connect_all(@layout, address, branches, edit hops) catch blocked {

@@ -1,4 +1,5 @@
 // Chooses among the holes that a block could go in.
+import masks
 import ./holes { Holes }
 import ./machine { Layout }
 import ./span { Span }
@@ -15,18 +16,74 @@ pub data Wish {
 // A call is direct exactly if the block starts in its window.
 pub data Partner { window: Span, weight: Size }
 
-// Returns the best free address from which every call is direct.
-pub fn direct_address(holes: Holes, layout: Layout, wish: Wish) -> Int? {
+// With this many calls, both ends of every window have a lane, and a score fits in an Int.
+const few_calls = 7
+const lane_count = 16
+
+// Returns the best free address, without the sorting and the heap that a Search needs. For a block
+// with more than a few calls, it only looks where all of them are direct.
+pub inline fn quick_address(holes: Holes, layout: Layout, wish: Wish) -> Int? {
+  if wish.partners.size <= few_calls { return best_for_few(holes, layout, wish) }
+
   var common = layout.region()
   for partner in wish.partners { common = common.intersection(partner.window) }
+  nearest_fit(holes, layout, wish, common)
+}
 
-  below = holes.last_fit(layout.aligned(common.up_to(wish.anchor)), wish.size)
-  if below is some(address) {
-    common = common.up_to(wish.anchor + (wish.anchor - address) - 1)
+// The set of direct calls only changes at the end of a window. So each end gets a lane, with the
+// score of the calls that are direct just after it, and the span in which they all are. The spans
+// are searched from the highest score down.
+simd fn best_for_few(holes: Holes, layout: Layout, wish: Wish) -> Int? {
+  require wish.partners.size <= few_calls
+
+  region = layout.region()
+  var ends = [Int.max_value(); lane_count], scores = [0; lane_count]
+  var lows = [region.low; lane_count], highs = [region.high; lane_count]
+  for index, partner in wish.partners {
+    (low, past) = (partner.window.low, partner.window.high + 1)
+    for lane in 0..lane_count {
+      ends[lane] = if lane >> 1 != index { ends[lane] } else if lane & 1 == 0 { low } else { past }
+    }
   }
 
-  holes.first_fit(layout.aligned(common.after(wish.anchor)), wish.size) else below
+  for partner in wish.partners {
+    (low, high) = (partner.window.low, partner.window.high)
+    score = partner.weight * (few_calls + 1) + 1
+    for lane in 0..lane_count {
+      is_direct = (low <= ends[lane]) & (ends[lane] <= high)
+      scores[lane] += if is_direct { score } else { 0 }
+      lows[lane] = if is_direct { max(lows[lane], low) } else { lows[lane] }
+      highs[lane] = if is_direct { min(highs[lane], high) } else { highs[lane] }
+    }
+  }
+
+  var best: Int? = none, best_score = 0
+  loop {
+    var top = 0
+    for lane in 0..lane_count { top = max(top, scores[lane]) }
+    if top < best_score { return best }
+    if top == 0 { return nearest_fit(holes, layout, wish, region) }
+
+    chosen = masks.bitmask_x16(lane => scores[lane] == top).trailing_zeros()
+    (low, high) = (lows[chosen], highs[chosen])
+    for lane in 0..lane_count {
+      scores[lane] = if (lows[lane] == low) & (highs[lane] == high) { 0 } else { scores[lane] }
+    }
+
+    address = nearest_fit(holes, layout, wish, Span { low, high }) else continue
+    if best is some(rival) and wish.rank(rival) < wish.rank(address) { continue }
+    (best, best_score) = (address, top)
+  }
 }
+
+// Returns the free address in a span that's nearest to the anchor.
+inline fn nearest_fit(holes: Holes, layout: Layout, wish: Wish, span: Span) -> Int? {
+  below = holes.last_fit(layout.aligned(span.up_to(wish.anchor)), wish.size)
+  nearer = if below is some(address) { span.up_to(2 * wish.anchor - address - 1) } else { span }
+  holes.first_fit(layout.aligned(nearer.after(wish.anchor)), wish.size) else below
+}
+
+fn Wish.rank(self, address: Int) -> (Int, Int) { ((address - @anchor).abs(), address) }
 
 // Offers the addresses from which only some calls are direct, best first. The ends of the windows
 // cut the region into stretches, in each of which the same calls are direct. A stretch's holes are

@@ -50,7 +50,7 @@ pub data Blocked { branch: Branch }
 // A target outlives its stubs, since each is on the route of some call to it.
 pub type Hop = Int
 
-pub fn hop_to_block(row: Int) -> Hop { 2 * row }
+fn hop_to_block(row: Int) -> Hop { 2 * row }
 
 fn hop_to_stub(row: Int) -> Hop { 2 * row + 1 }
 
