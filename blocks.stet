@@ -51,6 +51,11 @@ pub inline fn Blocks.is_uncalled(self, row: Size) -> Bool {
   @uncalled.get(row >> 6) is some(word) and (word >> (row & 63)) & 1 == 1
 }
 
+pub inline fn Blocks.prefetch(self, row: Size) {
+  @rows.prefetch(row)
+  @briefs.prefetch(row)
+}
+
 pub inline fn Blocks.address(self, row: Int) -> Size { @rows.get(row, first_byte) }
 
 // The size includes the block's padding.

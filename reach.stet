@@ -10,7 +10,7 @@ import ./holes { Holes }
 import ./machine { Branch, Layout, Sites }
 import ./runs { Runs }
 import ./search { Partner, Search, Wish }
-import ./stubs { Hop, Routing, Stubs, is_in_range, stubs_in_range }
+import ./stubs { Hop, Routing, Stubs, is_to_stub, is_in_range, stubs_in_range }
 
 pub type Machine = machine.Machine
 pub type Reach = machine.Reach
@@ -105,6 +105,11 @@ pub fn Allocator.allocate(edit self, size: Int, calls: [Call] = [], near: Int? =
 
   if size < 1 { fail :bad_size }
   if size > @layout.machine.region_size { fail :no_hole }
+  for call in calls {
+    @blocks.prefetch(row_of(call.target))
+    @stubs.prefetch_target(row_of(call.target))
+  }
+
   branches = @checked_branches(size, calls)
   wish = @wish(size, calls, branches, near)
   var hops = List<Hop>()
@@ -144,9 +149,14 @@ pub fn Allocator.stub_count(self) -> Size { @stubs.count() }
 
 fn Allocator.free_uncalled(edit self, id: BlockId) -> List<Size> fails FreeRefusal {
   hint.no_inline()
+  @blocks.prefetch(row_of(id))
   if not @blocks.has(id) { fail :unknown_block }
 
   row = row_of(id)
+  @links.each(@blocks.links(row), hop => {
+    if is_to_stub(hop) { @stubs.prefetch_hop(hop) } else { @blocks.prefetch(hop >> 1) }
+  })
+
   @holes.release(@blocks.address(row), @blocks.size(row))
   var freed = List<Size>()
   @links.remove(@blocks.links(row), hop => {

@@ -35,6 +35,9 @@ pub inline fn Rows.discard(edit self, row: Int, edit first_spare: Int) {
   @set(row, 0, replace(edit first_spare, row))
 }
 
+// Starts loading a row that will soon be needed. It needn't exist.
+pub inline fn Rows.prefetch(self, row: Int) { @low.prefetch(row) }
+
 pub inline fn Rows.get(self, row: Int, column: Int) -> Cell {
   low = Int(@low[row][column])
   high = @high.get(row) else return low

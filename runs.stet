@@ -25,18 +25,26 @@ pub inline fn Runs.add(edit self, length: Size, number_at: fn(Int) -> Int) -> In
   run
 }
 
-// Removes a run, and visits its numbers in order.
-pub inline fn Runs.remove(edit self, run: Int, visit: fn(Int)) {
-  if run == 0 { return }
+pub inline fn Runs.prefetch(self, run: Int) { @cells.prefetch(run) }
+
+// Visits a run's numbers in order, and returns its length.
+pub inline fn Runs.each(self, run: Int, visit: fn(Int)) -> ignorable Int {
+  if run == 0 { return 0 }
   var length = 0
   loop {
     cell = @cells.get(run + length, 0)
     length += 1
     visit(cell >> 1)
-    if cell & 1 == 1 { break }
+    if cell & 1 == 1 { return length }
   }
+}
 
-  @cells.set(run, 0, replace(edit @first_spares[size_class(length)], run))
+// Removes a run, and visits its numbers in order.
+pub inline fn Runs.remove(edit self, run: Int, visit: fn(Int)) {
+  length = @each(run, visit)
+  if length > 0 {
+    @cells.set(run, 0, replace(edit @first_spares[size_class(length)], run))
+  }
 }
 
 fn Runs.claim_cells(edit self, length: Size) -> Int {

@@ -54,7 +54,7 @@ fn hop_to_block(row: Int) -> Hop { 2 * row }
 
 fn hop_to_stub(row: Int) -> Hop { 2 * row + 1 }
 
-fn is_to_stub(hop: Hop) -> Bool { hop & 1 == 1 }
+pub fn is_to_stub(hop: Hop) -> Bool { hop & 1 == 1 }
 
 pub type Stubs { slots: Slots, live: Tries }
 
@@ -66,6 +66,10 @@ pub fn Stubs.new(layout: Layout) -> Stubs {
 }
 
 pub fn Stubs.count(self) -> Size { @live.count }
+
+pub inline fn Stubs.prefetch_target(self, row: Size) { @live.prefetch_root(row) }
+
+pub inline fn Stubs.prefetch_hop(self, hop: Hop) { @live.prefetch_stub(hop >> 1) }
 
 // Routes all the calls of a block at this address, or else none of them. Fills `hops` with where
 // the block's own jumps land.
@@ -223,8 +227,10 @@ inline fn Stubs.plan(
 // shared by its neighbors. If none does, the nearest to the target makes the shortest chain.
 fn Stubs.best_free_slot(self, layout: Layout, window: Span, from: Size, target: Size) -> Int? {
   finishing = window.intersection(stub_sites.origins(layout.stub_reach(), target))
-  below = @last_free(layout, finishing.up_to(from))
-  above = @first_free(layout, finishing.after(from))
+  slots = layout.slots_in(finishing)
+  last_below = layout.slots_before(from + 1) - 1
+  below = @slots.last_free(slots.up_to(last_below)).map(slot => Int(layout.slot_address(slot)))
+  above = @slots.first_free(slots.after(last_below)).map(slot => Int(layout.slot_address(slot)))
   if below is some(low) and above is some(high) {
     return if from - low <= high - from { low } else { high }
   }

@@ -54,6 +54,10 @@ pub inline fn Tries.add_users(edit self, stub: Int, change: Int) -> ignorable In
   count
 }
 
+pub inline fn Tries.prefetch_root(self, target: Int) { @roots.prefetch(target) }
+
+pub inline fn Tries.prefetch_stub(self, stub: Int) { @stubs.prefetch(stub) }
+
 // Returns the lowest of a target's stubs that's in a span.
 pub inline fn Tries.first_in(self, target: Int, span: Span) -> Int? {
   inside = span.intersection(@region)
