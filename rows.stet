@@ -6,6 +6,11 @@ import hint
 // Any address fits, and so does any index.
 pub type Cell = Int where 0 <= it < 1 << 56
 
+// A list that doubles leaves a trail of gaps in the heap. So a table that outgrows the first size
+// moves straight to the second, whose pages take no memory until they're written.
+const small_bytes = 1 << 20
+const large_bytes = 32 << 20
+
 type UpperHalf = u32 where it < 1 << 24
 
 pub type Rows<n> { low: List<[u32; n]> = [], high: List<[UpperHalf; n]> = [] }
@@ -16,12 +21,14 @@ pub fn Rows.count(self) -> Size { @low.size }
 
 // Adds a row of zeros, and returns its index.
 pub inline fn Rows.add(edit self) -> Size {
+  @prepare_for(1)
   @low.push([0; n])
   if not @high.is_empty() { @high.push([0; n]) }
   @low.size - 1
 }
 
 pub inline fn Rows.add_many(edit self, count: Size) {
+  @prepare_for(count)
   @low.grow_by(count, [0; n])
   if not @high.is_empty() { @high.grow_by(count, [0; n]) }
 }
@@ -81,6 +88,11 @@ pub inline fn Rows.open_column(edit self, row: Int, column: Int) {
 pub inline fn Rows.close_column(edit self, row: Int, column: Int) {
   @low[row] = closed(@low[row], column, 0)
   if row < @high.size { @high[row] = closed(@high[row], column, 0) }
+}
+
+inline fn Rows.prepare_for(edit self, more: Size) {
+  small_count = small_bytes / (4 * n)
+  if @low.size <= small_count < @low.size + more { @low.reserve(large_bytes / (4 * n)) }
 }
 
 inline fn opened<T: Plain + Copy, n>(numbers: [T; n], column: Int) -> [T; n] {
