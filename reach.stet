@@ -96,8 +96,8 @@ pub fn Allocator.new(description: Machine) -> Allocator fails BadMachine {
 // heaviest call, or else 0.
 pub fn Allocator.allocate(edit self, size: Int, calls: [Call] = [], near: Int? = none) -> Placement
     fails Refusal {
-  tested claim if fails and not (fails :no_stub_room) { identical(self, old self) }
-  tested claim if succeeds {
+  claim if fails and not (fails :no_stub_room) { identical(self, old self) }
+  claim if succeeds {
     result.routes.size == calls.size and every index, call in calls {
       (old self).is_sound(result.routes[index], call, result.address, size)
     }
@@ -127,8 +127,9 @@ pub fn Allocator.allocate(edit self, size: Int, calls: [Call] = [], near: Int? =
 //
 // It's inlined so that a caller who ignores the reason for a refusal doesn't pay to look it up.
 pub inline fn Allocator.free(edit self, id: BlockId) -> ignorable List<Size> fails FreeRefusal {
-  tested claim succeeds == ((old self).incoming_calls(id) == 0)
-  tested claim if fails { identical(self, old self) } else { @address_of(id) is none }
+  claim succeeds == ((old self).incoming_calls(id) == 0)
+  claim if fails { identical(self, old self) }
+  tested claim if succeeds { @address_of(id) is none }
 
   if @blocks.is_uncalled(row_of(id)) { return @free_uncalled(id) }
   if not @blocks.has(id) { fail :unknown_block }
@@ -168,7 +169,7 @@ fn Allocator.free_uncalled(edit self, id: BlockId) -> List<Size> fails FreeRefus
 }
 
 fn Allocator.checked_branches(self, size: Size, calls: [Call]) -> List<Branch> fails Refusal {
-  tested claim if succeeds {
+  claim if succeeds {
     result.size == calls.size and every index, call in calls {
       @address_of(call.target) == result[index].target
         and result[index].sites.first == (call.offset else 0)
@@ -217,24 +218,16 @@ fn Allocator.find_routing(
   branches: [Branch],
   edit hops: List<Hop>,
 ) -> Routing fails Refusal {
+  var refusal = Refusal.no_hole
   if search.quick_address(@holes, @layout, wish) is some(address) {
-    return @stubs.connect_all(@layout, address, branches, edit hops) catch _ {
-      @search_for_routing(wish, branches, edit hops)
+    {
+      return @stubs.connect_all(@layout, address, branches, edit hops)
+    } catch _ {
+      refusal = :no_stub_room
     }
   }
 
-  @search_for_routing(wish, branches, edit hops)
-}
-
-// Tries the addresses from which only some calls are direct, until one has room for the stubs.
-fn Allocator.search_for_routing(
-  edit self,
-  wish: Wish,
-  branches: [Branch],
-  edit hops: List<Hop>,
-) -> Routing fails Refusal {
-  hint.no_inline()
-  var candidates = Search.new(@layout, wish), refusal = Refusal.no_hole
+  var candidates = Search.new(@layout, wish)
   while candidates.best(@holes) is some(address) {
     return @stubs.connect_all(@layout, address, branches, edit hops) catch blocked {
       candidates.restrict(@layout, @stubs.past_dead_end(@layout, address, blocked.branch))
