@@ -3,7 +3,6 @@
 
 pub module
 
-import hint
 import idmap
 import ./blocks { Blocks, row_of }
 import ./holes { Holes }
@@ -149,7 +148,6 @@ pub fn Allocator.incoming_calls(self, id: BlockId) -> Size? {
 pub fn Allocator.stub_count(self) -> Size { @stubs.count() }
 
 fn Allocator.free_uncalled(edit self, id: BlockId) -> List<Size> fails FreeRefusal {
-  hint.no_inline()
   @blocks.prefetch(row_of(id))
   if not @blocks.has(id) { fail :unknown_block }
 

@@ -1,8 +1,6 @@
 // A table of numbers with n columns, in half the memory that Ints would take. The upper halves of
 // the numbers are only stored once one of them needs more than 32 bits, which few machines do.
 
-import hint
-
 // Any address fits, and so does any index.
 pub type Cell = Int where 0 <= it < 1 << 56
 
@@ -116,7 +114,6 @@ inline fn closed<T: Plain + Copy, n>(numbers: [T; n], column: Int, zero: T) -> [
 }
 
 simd fn Rows.wide_at_most(self, row: Int, limit: Int) -> u32 {
-  hint.no_inline()
   numbers = @wide_row(row)
   var mask: u32 = 0
   for column in 0..n {
@@ -127,7 +124,6 @@ simd fn Rows.wide_at_most(self, row: Int, limit: Int) -> u32 {
 }
 
 simd fn Rows.wide_largest(self, row: Int) -> Int {
-  hint.no_inline()
   var largest = 0
   for number in @wide_row(row) { largest = max(largest, number) }
   largest
@@ -145,7 +141,6 @@ inline fn Rows.wide_row(self, row: Int) -> [Int; n] {
 }
 
 fn Rows.set_high(edit self, row: Int, column: Int, number: Cell) {
-  hint.no_inline()
   @high.grow_to(@low.size, [0; n])
   @high[row][column] = u32(number >> 32)
 }
