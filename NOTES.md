@@ -12,6 +12,10 @@
   stubs would walk the region, which the spec forbids. So once the best hole's islands prove full,
   the others are sampled, and `no_stub_room` can miss an isolated spot. A block whose calls could
   all be direct is never refused.
+- **Is the code cache's load meant to be nearly all refusals?** The tuning ticket frees "live
+  routines at random until one goes". After about 260,000 of its two million replacements hardly any
+  routine is uncalled, so a run makes 100 billion refused frees, whatever the allocator.
+  bench/cache.stet does just that, and takes "the 50 latest routines" to mean ones that are live.
 
 ## Rules that must always hold
 1. Every jump that I'm given, from a block or from a stub, is within its range to the byte, and each

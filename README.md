@@ -58,18 +58,37 @@ demo/main.stet is a longer example, with a chain of stubs that two routines shar
 
 ## Speed
 Finding a hole takes logarithmic time. With a million blocks of up to four calls each, a request
-takes about 0.5 µs when its calls are local, and about 1 µs when half are distant. Freeing takes
-half as long. Refusing a block that needs a thousand stubs of its own can take a second or two. A
-new allocator takes time and memory in proportion to its number of islands.
+takes about 0.25 µs when its calls are local, and about 0.45 µs when half are distant. Freeing takes
+a third as long. Refusing a block that needs a thousand stubs of its own can take a second or two.
+
+A block takes 25 bytes, a call 4 and a stub about 20. They take up to twice as much in a region of
+over 4 GiB. A new allocator takes time and memory in proportion to its number of islands.
+
+bench/cache.stet is a translator's code cache of a million routines, run with and without a limit on
+a stub's reach. These times are from a machine where they vary by half between runs.
+
+| Step | Stubs reach anywhere | Stubs reach 32 MiB |
+|-|-|-|
+| Place a million routines | 0.6 s | 0.8 s |
+| Replace the first 200,000, each after freeing one at random | 0.5 s | 0.8 s |
+| Replace two million | 13 minutes | 13 minutes |
+| Peak memory, with the caller's list of ids | about 70 MB | 85 to 100 MB |
+
+**Don't look for a block to free by trying ids at random.** After some 260,000 replacements, fewer
+than twenty of those million routines are uncalled, and finding one takes 60,000 tries. A refused
+`free` adds only 1 or 2 ns to the 4 or 5 that it takes to pick the id (or 10, if you look at the
+reason), but the last row has 100 billion of them. Instead, keep a list of the uncalled blocks: a
+new block is one, and after a `free`, so is each of its targets whose `incoming_calls` is 0.
 
     mkdir -p tmp && stet build bench/main.stet -o tmp/bench && tmp/bench 1000000
+    stet build bench/cache.stet -o tmp/cache && tmp/cache 1000000 200000
 
 ## What's proved, checked and tested
 **Proved:**
 - The range of addresses that's worked out for a call is exactly those from which its jump reaches,
   to the byte. So is the range that a jump reaches from a given address.
-- `free` succeeds exactly when the block is allocated and its count of incoming calls is zero. Its
-  id then finds nothing. Keeping that count right is only tested.
+- `free` succeeds exactly when the block is allocated and its count of incoming calls is zero.
+  Keeping that count right is only tested, and so is that a freed block's id finds nothing.
 - A refused `free` changes nothing. Nor does a refused `allocate`, though for `no_stub_room` that's
   only tested.
 
@@ -82,5 +101,8 @@ It's proved that `allocate` can't return without that, but not that the check ne
 - Blocks and stubs never overlap or leave the region, and only stubs are in islands.
 - The stubs that you were told to write form the routes that you're given. They're shared when
   they're in reach, and each is freed with its last user.
+
+Every answer is also compared with that of the plain allocator in tests/plain, on random machines
+and a small code cache. test/cache.sh compares a digest of a full-size cache's answers.
 
 That requests don't walk the region is tested by a time limit, on half a million holes.
