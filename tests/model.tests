@@ -1,9 +1,12 @@
-// Checks each of the allocator's answers against the spec, by trying every byte of a small region.
-// The model uses none of the package's arithmetic.
+// Checks each of the allocator's answers against the spec. It tries every byte of a small region,
+// and in a large one, each address at which anything changes. The model uses none of the package's
+// arithmetic.
 import random { Rng }
 import reach { Allocator, BlockId, Call, Machine, Placement, Reach, Refusal }
 
-data Request { size: Int, calls: List<Call>, near: Int }
+const largest_small_region = 500
+
+data Request { size: Int, calls: List<Call>, near: Int? }
 
 type Block { address: Int, size: Int, targets: List<BlockId>, stubs: List<Int> }
 
@@ -11,11 +14,14 @@ type Block { address: Int, size: Int, targets: List<BlockId>, stubs: List<Int> }
 type Model {
   machine: Machine,
   blocks: Map<BlockId, Block> = Map(),
+  freed: List<BlockId> = [],
   stubs: Map<Int, Int> = Map(),
   outcomes: Map<Text, Int> = Map(),
 }
 
 fn is_within(limit: Reach, from: Int, to: Int) -> Bool { -limit.back <= to - from <= limit.forward }
+
+fn Model.is_small(self) -> Bool { @machine.region_size <= largest_small_region }
 
 fn Model.stub_reaches(self, from: Int, to: Int) -> Bool {
   if @machine.stub_reach is some(limit) { is_within(limit, from, to) } else { true }
@@ -23,7 +29,8 @@ fn Model.stub_reaches(self, from: Int, to: Int) -> Bool {
 
 fn Model.call_reaches(self, address: Int, size: Int, call: Call, to: Int) -> Bool {
   if call.offset is some(offset) { return is_within(@machine.short_reach, address + offset, to) }
-  for offset in 0..=size - @machine.jump_size {
+  last = size - @machine.jump_size
+  for offset in 0..=last by if @is_small() { 1 } else { max(last, 1) } {
     if not is_within(@machine.short_reach, address + offset, to) { return false }
   }
 
@@ -47,7 +54,7 @@ fn Model.slots(self) -> List<Int> {
 }
 
 // Returns every address at which a block would overlap no block and no island.
-fn Model.fits(self, size: Int) -> List<Int> {
+fn Model.every_fit(self, size: Int) -> List<Int> {
   var is_used = List.filled(@machine.region_size, false), fits = List<Int>(), run = 0
   for slot in @slots() { is_used[slot..slot + @machine.stub_size].fill(true) }
   for _, block in @blocks {
@@ -62,10 +69,64 @@ fn Model.fits(self, size: Int) -> List<Int> {
   fits
 }
 
+// Returns the first and last aligned address of each gap at which a block would fit.
+fn Model.ranges_that_fit(self, size: Int) -> List<(Int, Int)> {
+  var used = @slots().map(slot => (slot, slot + @machine.stub_size))
+  for _, block in @blocks { used.push((block.address, block.address + block.size)) }
+  used.push((@machine.region_size, @machine.region_size))
+
+  var ranges = List<(Int, Int)>(), gap = 0
+  for (start, end) in used.sorted() {
+    low = gap + (-gap).floor_mod(@machine.alignment)
+    high = start - size - (start - size).floor_mod(@machine.alignment)
+    if low <= high { ranges.push((low, high)) }
+    gap = end
+  }
+
+  ranges
+}
+
+// The best fit is at the end of a gap, at the end of some call's reach, or beside the anchor.
+fn Model.likely_fits(self, request: Request) -> List<Int> {
+  var marks: List<Int> = [@anchor(request)]
+  for call in request.calls {
+    target = @blocks[call.target].address
+    marks.push(target - @machine.short_reach.forward - (call.offset else 0))
+    last = call.offset else request.size - @machine.jump_size
+    marks.push(target + @machine.short_reach.back - last)
+  }
+
+  var fits = List<Int>()
+  for (low, high) in @ranges_that_fit(request.size) {
+    fits.extend([low, high])
+    for mark in marks {
+      below = mark - mark.floor_mod(@machine.alignment)
+      fits.extend([below, below + @machine.alignment].filter(address => low < address < high))
+    }
+  }
+
+  fits
+}
+
+fn Model.fits(self, request: Request) -> List<Int> {
+  if @is_small() { @every_fit(request.size) } else { @likely_fits(request) }
+}
+
+fn Model.anchor(self, request: Request) -> Int {
+  if request.near is some(near) { return near }
+  var anchor = 0, most = -1
+  for call in request.calls {
+    if call.weight > most { (anchor, most) = (@blocks[call.target].address, call.weight) }
+  }
+
+  anchor
+}
+
 fn Model.best(self, request: Request, fits: [Int]) -> Int? {
+  anchor = @anchor(request)
   fits.min_by(address => {
     distant = @distant_calls(request, address)
-    (distant.sum(call => Int(call.weight)), distant.size, (address - request.near).abs(), address)
+    (distant.sum(call => Int(call.weight)), distant.size, (address - anchor).abs(), address)
   })
 }
 
@@ -106,7 +167,7 @@ fn Model.check_refusal(edit self, request: Request, refusal: Refusal) {
     expect not [-1, request.size].any(
       to => @call_reaches(0, request.size, request.calls[index], to)
     )
-  } else if @best(request, @fits(request.size)) is some(best) {
+  } else if @best(request, @fits(request)) is some(best) {
     expect refusal == :no_stub_room and not @is_surely_routable(request, best)
     @outcomes.increment("no stub room")
   } else {
@@ -116,14 +177,23 @@ fn Model.check_refusal(edit self, request: Request, refusal: Refusal) {
 }
 
 fn Model.check_placement(edit self, request: Request, placed: Placement) {
-  fits = @fits(request.size)
-  expect fits.has(placed.address) and placed.routes.size == request.calls.size
+  fits = @fits(request)
+  expect placed.address % @machine.alignment == 0 and placed.routes.size == request.calls.size
+  expect @ranges_that_fit(request.size).any(((low, high)) => low <= placed.address <= high)
+  expect fits.has(placed.address) or not @is_small()
+  expect not @blocks.has(placed.block) and not @freed.has(placed.block)
   if fits.any(address => @distant_calls(request, address).is_empty()) {
     expect placed.routes.all(route => route.stubs.is_empty())
+    if request.calls.size > 7 { @outcomes.increment("many calls, all direct") }
+  } else if request.calls.size > 7 {
+    @outcomes.increment("many calls, some distant")
   }
 
   best = @best(request, fits) else panic("the block's own address fits")
-  if @is_surely_routable(request, best) { expect placed.address == best }
+  if @is_surely_routable(request, best) {
+    expect placed.address == best
+    if request.near is none { @outcomes.increment("no near") }
+  }
 
   older_stubs = @stubs.keys()
   for jump in placed.new_stubs {
@@ -175,32 +245,67 @@ fn Model.check_free(edit self, edit code: Allocator, id: BlockId) -> Bool {
   }
 
   _ = @blocks.swap_remove(id)
+  @freed.push(id)
   for stub in code.free(id) { expect @stubs.swap_remove(stub) is not none }
   true
 }
 
-fn Model.random_request(self, edit rng: Rng) -> Request {
-  size = @machine.jump_size + rng.below(if rng.chance(0.1) { 60 } else { 14 })
-  var calls = List<Call>()
-  for _ in 0..rng.below(5) {
-    target = rng.choice(@blocks.keys()) else break
-    offset = if rng.chance(0.7) { some(rng.below(size - @machine.jump_size + 1)) } else { none }
-    calls.push(Call { target, weight: rng.below(4), offset })
+// Asks about every block that there has ever been.
+fn Model.check_state(self, code: Allocator) {
+  in_use = Set.of(@blocks.values().flat_map(block => block.stubs))
+  expect Set.of(@stubs.keys()) == in_use and code.stub_count() == in_use.size
+
+  targets = @blocks.values().flat_map(block => block.targets)
+  for id, block in @blocks {
+    expect code.address_of(id) == block.address
+    expect code.incoming_calls(id) == targets.count(target => target == id)
   }
 
-  Request { size, calls, near: rng.below(@machine.region_size + 40) - 20 }
+  for id in @freed {
+    expect code.address_of(id) is none and code.incoming_calls(id) is none
+  }
 }
 
-fn random_machine(edit rng: Rng) -> Machine {
-  alignment = 1 << rng.below(3)
-  stub_reach = Reach { back: rng.below(200), forward: rng.below(200) }
+// Many calls can seldom all be direct, unless their targets are close together.
+fn Model.random_targets(self, edit rng: Rng) -> List<BlockId> {
+  var among = @blocks.keys()
+  count = if rng.chance(0.25) { rng.between(5, 12) } else { rng.below(5) }
+  if count > 4 and rng.chance(0.7) and rng.choice(among) is some(id) {
+    center = @blocks[id].address
+    among.retain(other => is_within(@machine.short_reach, center, @blocks[other].address))
+  }
+
+  var targets = List<BlockId>()
+  for _ in 0..count { targets.push(rng.choice(among) else break) }
+  targets
+}
+
+fn Model.random_request(self, edit rng: Rng, scale: Scale) -> Request {
+  size = @machine.jump_size + rng.below(scale.unit * if rng.chance(0.1) { 60 } else { 14 })
+  calls = @random_targets(edit rng).map(target => Call {
+    target,
+    weight: rng.below(4),
+    offset: if rng.chance(0.7) { some(rng.below(size - @machine.jump_size + 1)) } else { none },
+  })
+
+  near = rng.below(@machine.region_size + 40 * scale.unit) - 20 * scale.unit
+  Request { size, calls, near: if rng.chance(0.7) { near } else { none } }
+}
+
+// Lengths grow with the unit, but aren't multiples of it. `spread` adds islands.
+data Scale { unit: Int = 1, spread: Int = 1 }
+
+fn random_machine(edit rng: Rng, scale: Scale) -> Machine {
+  unit = scale.unit
+  alignment = 1 << rng.below(2 + u64(unit).bit_width())
+  stub_reach = Reach { back: rng.below(200 * unit), forward: rng.below(200 * unit) }
   Machine {
-    region_size: alignment * ((100 + rng.below(400)) / alignment),
-    short_reach: Reach { back: rng.below(70), forward: rng.below(70) },
+    region_size: alignment * (scale.spread * (100 * unit + rng.below(400 * unit)) / alignment),
+    short_reach: Reach { back: rng.below(70 * unit), forward: rng.below(70 * unit) },
     jump_size: 1 + rng.below(3),
     stub_reach: if rng.chance(0.5) { stub_reach } else { none },
-    stub_size: alignment * (1 + rng.below(2)),
-    island_spacing: alignment * ((44 + rng.below(50)) / alignment),
+    stub_size: alignment * (1 + rng.below(max(2 * unit / alignment, 2))),
+    island_spacing: alignment * ((44 * unit + rng.below(50 * unit)) / alignment),
     stubs_per_island: rng.below(6),
     alignment,
   }
@@ -208,14 +313,15 @@ fn random_machine(edit rng: Rng) -> Machine {
 
 // Runs a random machine, and returns how often each outcome came up. The twin is never given a
 // request that's refused, so it would drift if a refusal changed anything.
-fn run(seed: Int) -> Map<Text, Int> {
-  var rng = random.new(seed), model = Model { machine: random_machine(edit rng) }
+fn run(seed: Int, scale: Scale) -> Map<Text, Int> {
+  var rng = random.new(seed), model = Model { machine: random_machine(edit rng, scale) }
   var code = Allocator.new(model.machine), twin = Allocator.new(model.machine)
+  if model.slots().size > 64 { model.outcomes.increment("over 64 slots") }
   for _ in 0..80 {
     if rng.chance(0.4) and rng.choice(model.blocks.keys()) is some(id) {
       if model.check_free(edit code, id) { twin.free(id) }
     } else {
-      request = model.random_request(edit rng)
+      request = model.random_request(edit rng, scale)
       {
         placed = code.allocate(request.size, request.calls, request.near)
         expect twin.allocate(request.size, request.calls, request.near) == placed
@@ -225,22 +331,33 @@ fn run(seed: Int) -> Map<Text, Int> {
       }
     }
 
-    in_use = Set.of(model.blocks.values().flat_map(block => block.stubs))
-    expect Set.of(model.stubs.keys()) == in_use and code.stub_count() == in_use.size
+    model.check_state(code)
   }
 
   model.outcomes
 }
 
-test "every answer is what the spec asks for" {
-  set_time_limit(120s)
-  var totals = Map<Text, Int>()
-  for seed in 0..400 {
-    for outcome, count in run(seed) { totals.get_or_insert(outcome, 0) += count }
+// The runs would show little if they never got to some outcome.
+fn expect_every_outcome(runs: [Map<Text, Int>]) {
+  routes = ["direct", "one stub", "chain", "shared"]
+  requests = ["no near", "many calls, all direct", "many calls, some distant"]
+  for outcome in routes[..] + requests + ["no hole", "no stub room"] {
+    expect runs.sum(outcomes => outcomes.get(outcome) else 0) >= 50
   }
+}
 
-  // The runs would show little if they never got to some outcome.
-  for outcome in ["direct", "one stub", "chain", "shared", "no hole", "no stub room"] {
-    expect totals[outcome] >= 50
-  }
+test "every answer on a small machine is what the spec asks for" {
+  set_time_limit(120s)
+  expect_every_outcome(List.filled_by(400, seed => run(seed, Scale {})))
+}
+
+// The regions have up to 2^55 bytes, and some straddle 2^32.
+test "every answer on a large machine is what the spec asks for" {
+  set_time_limit(120s)
+  runs = List.filled_by(200, seed => {
+    run(seed, Scale { unit: 1 << [4, 12, 22, 24, 32, 42][seed % 6], spread: 1 + seed % 13 })
+  })
+
+  expect_every_outcome(runs)
+  expect runs.count(outcomes => outcomes.has("over 64 slots")) >= 50
 }
