@@ -1,9 +1,11 @@
-// The allocator as it was before it was tuned, but with a plain list of holes. The package has to
-// give the same answers, down to which slot each stub gets and each id's number.
+// The allocator as it was before it was tuned, but with plain lists of holes and of slots. The
+// package has to give the same answers, down to which slot each stub gets and each id's number. All
+// that they share is spans and the ranges of a jump, which are proved.
 import idmap { IdMap }
 import /reach { BlockId, Call, FreeRefusal, Machine, Placement, Refusal, Route }
-import /machine { Layout, Sites }
+import /machine { Sites }
 import ./holes { Holes }
+import ./layout { Layout }
 import ./search { Partner, Search, Wish }
 import ./stubs { Branch, Routing, Stubs }
 
@@ -17,7 +19,8 @@ pub type Allocator { layout: Layout, holes: Holes, stubs: Stubs, blocks: IdMap<B
 pub fn Allocator.new(description: Machine) -> Allocator {
   layout = Layout.new(description)
   var free_bytes = Holes.new()
-  layout.each_gap((start, size) => free_bytes.release(start, size))
+  free_bytes.release(0, description.region_size)
+  for slot in layout.slots { free_bytes.occupy(slot, description.stub_size) }
   Allocator { layout, holes: free_bytes, stubs: Stubs.new(layout), blocks: IdMap.new() }
 }
 
@@ -50,7 +53,7 @@ pub fn Allocator.free(edit self, id: BlockId) -> ignorable List<Size> fails Free
   for link in block.links {
     edit target = @blocks.at(key(link.target))
     target.incoming_calls -= 1
-    @stubs.disconnect(@layout, link.first_hop, target.address, edit freed)
+    @stubs.disconnect(link.first_hop, target.address, edit freed)
   }
 
   freed

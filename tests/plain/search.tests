@@ -1,6 +1,6 @@
 // Chooses among the holes that a block could go in.
 import ./holes { Holes }
-import /machine { Layout }
+import ./layout { Layout }
 import /span { Span }
 
 // What a block asks of its address. Of two that are equally good, it takes the one that's nearer

@@ -2,9 +2,9 @@
 // it or to another of its stubs that's nearer. So a target's stubs form a tree, with no cycles.
 import sorted { SortedMap }
 import /reach { Jump, Route }
-import /machine { Layout, Sites }
-import /slots { Slots }
+import /machine { Sites }
 import /span { Span }
+import ./layout { Layout }
 
 pub data Branch { sites: Sites, target: Size }
 
@@ -18,8 +18,8 @@ pub data Blocked { branch: Branch }
 type Stub { next: Size, users: Size }
 
 // The key is the target's address and then the stub's. A target outlives its stubs, since each is
-// on the route of some call to it.
-pub type Stubs { slots: Slots, live: SortedMap<(Int, Int), Stub> }
+// on the route of some call to it. The free slots are a sorted list of addresses.
+pub type Stubs { free: List<Int>, live: SortedMap<(Int, Int), Stub> }
 
 // The free slots that a call would go through, and the address that it would get to from the last
 // of them. That's its target or a stub that's already there, or none at a dead end.
@@ -28,9 +28,7 @@ type Plan { path: List<Size>, end: Size? }
 // A stub's jump is at its first byte.
 const stub_sites = Sites { first: 0, last: 0 }
 
-pub fn Stubs.new(layout: Layout) -> Stubs {
-  Stubs { slots: Slots.new(layout.slot_count()), live: SortedMap.new() }
-}
+pub fn Stubs.new(layout: Layout) -> Stubs { Stubs { free: layout.slots, live: SortedMap.new() } }
 
 pub fn Stubs.count(self) -> Size { @live.size }
 
@@ -41,9 +39,7 @@ pub fn Stubs.connect_all(edit self, layout: Layout, address: Size, branches: [Br
   for branch in branches {
     route = @connect(layout, address, branch, edit routing.new_stubs) else {
       var freed = List<Size>()
-      for made in routing.routes {
-        @disconnect(layout, made.first_hop(), made.target, edit freed)
-      }
+      for made in routing.routes { @disconnect(made.first_hop(), made.target, edit freed) }
 
       fail Blocked { branch }
     }
@@ -61,11 +57,11 @@ pub fn Stubs.hopeless_around(self, layout: Layout, block: Size, branch: Branch) 
   below = layout.region().up_to(window.low - 1)
   above = layout.region().after(window.high)
   var hopeless = layout.region()
-  for usable in [@last_free(layout, below), @last_stub(below, branch.target)] {
+  for usable in [@last_free(below), @last_stub(below, branch.target)] {
     if usable is some(slot) { hopeless = hopeless.after(block - (window.low - slot)) }
   }
 
-  for usable in [@first_free(layout, above), @first_stub(above, branch.target)] {
+  for usable in [@first_free(above), @first_stub(above, branch.target)] {
     if usable is some(slot) { hopeless = hopeless.up_to(block + (slot - window.high) - 1) }
   }
 
@@ -102,7 +98,7 @@ fn Stubs.connect(
   var joined = try plan.end, stubs = take plan.path
   for index, from in stubs {
     to = stubs.get(index + 1) else joined
-    @slots.occupy(layout.slots_before(from))
+    _ = @free.remove(@free.partition_point(slot => slot < from))
     _ = @live.put((target, from), Stub { next: to, users: 1 })
     created.push(Jump { from, to })
   }
@@ -117,13 +113,7 @@ fn Stubs.connect(
 }
 
 // Undoes `connect`, and adds the addresses of the stubs that lost their last user to `freed`.
-pub fn Stubs.disconnect(
-  edit self,
-  layout: Layout,
-  first_hop: Size,
-  target: Size,
-  edit freed: List<Size>,
-) {
+pub fn Stubs.disconnect(edit self, first_hop: Size, target: Size, edit freed: List<Size>) {
   var address = first_hop
   while address != target {
     edit stub = @stub(target, address)
@@ -132,7 +122,7 @@ pub fn Stubs.disconnect(
 
     next = stub.next
     _ = @live.remove((target, address))
-    @slots.release(layout.slots_before(address))
+    @free.insert(@free.partition_point(slot => slot < address), address)
     freed.push(address)
     address = next
   }
@@ -164,14 +154,14 @@ fn Stubs.plan(self, layout: Layout, block: Size, branch: Branch) -> Plan {
 // shared by its neighbors. If none does, the nearest to the target makes the shortest chain.
 fn Stubs.best_free_slot(self, layout: Layout, window: Span, from: Size, target: Size) -> Int? {
   finishing = window.intersection(stub_sites.origins(layout.stub_reach(), target))
-  below = @last_free(layout, finishing.up_to(from))
-  above = @first_free(layout, finishing.after(from))
+  below = @last_free(finishing.up_to(from))
+  above = @first_free(finishing.after(from))
   if below is some(low) and above is some(high) {
     return if from - low <= high - from { low } else { high }
   }
 
   if (below else above) is some(address) { return address }
-  if target > window.high { @last_free(layout, window) } else { @first_free(layout, window) }
+  if target > window.high { @last_free(window) } else { @first_free(window) }
 }
 
 fn Stubs.stub(self, target: Size, address: Size) -> edit Stub {
@@ -188,10 +178,12 @@ fn Stubs.last_stub(self, span: Span, target: Size) -> Int? {
   if key >= (target, span.low) { key.1 } else { none }
 }
 
-fn Stubs.first_free(self, layout: Layout, span: Span) -> Int? {
-  layout.slot_address(try @slots.first_free(layout.slots_in(span)))
+fn Stubs.first_free(self, span: Span) -> Int? {
+  slot = try @free.get(@free.partition_point(slot => slot < span.low))
+  if slot <= span.high { slot } else { none }
 }
 
-fn Stubs.last_free(self, layout: Layout, span: Span) -> Int? {
-  layout.slot_address(try @slots.last_free(layout.slots_in(span)))
+fn Stubs.last_free(self, span: Span) -> Int? {
+  slot = try @free.get(@free.partition_point(slot => slot <= span.high) - 1)
+  if slot >= span.low { slot } else { none }
 }
