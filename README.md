@@ -88,7 +88,8 @@ new block is one, and after a `free`, so is each of its targets whose `incoming_
 - The range of addresses that's worked out for a call is exactly those from which its jump reaches,
   to the byte. So is the range that a jump reaches from a given address.
 - `free` succeeds exactly when the block is allocated and its count of incoming calls is zero.
-  Keeping that count right is only tested, and so is that a freed block's id finds nothing.
+  Keeping that count right is only tested.
+- A freed block's id never finds anything again, and no other block moves or goes.
 - A refused `free` changes nothing. Nor does a refused `allocate`, though for `no_stub_room` that's
   only tested.
 

@@ -4,7 +4,7 @@
 pub module
 
 import idmap
-import ./blocks { Blocks, row_of }
+import ./blocks { Blocks, row_of, stamp_of }
 import ./holes { Holes }
 import ./machine { Branch, Layout, Sites }
 import ./runs { Runs }
@@ -74,6 +74,12 @@ pub FreeRefusal is Shown {
 
 // A block's links are what it has to remember of its calls, to undo them: where each jump lands.
 pub type Allocator { layout: Layout, holes: Holes, stubs: Stubs, blocks: Blocks, links: Runs }
+  // Once a block has been freed, its id never finds anything again.
+  claim every pub method {
+    every id: BlockId {
+      if (old self).was_freed(id) { @was_freed(id) and @address_of(id) is none }
+    }
+  }
 
 // Takes time and memory in proportion to the number of islands.
 pub fn Allocator.new(description: Machine) -> Allocator fails BadMachine {
@@ -95,6 +101,14 @@ pub fn Allocator.new(description: Machine) -> Allocator fails BadMachine {
 // heaviest call, or else 0.
 pub fn Allocator.allocate(edit self, size: Int, calls: [Call] = [], near: Int? = none) -> Placement
     fails Refusal {
+  // The block's id is new, and no other block moves or goes.
+  claim if succeeds {
+    (old self).address_of(result.block) is none and every id: BlockId {
+      @address_of(id)
+        == if id == result.block { some(result.address) } else { (old self).address_of(id) }
+    }
+  }
+
   claim if fails and not (fails :no_stub_room) { identical(self, old self) }
   claim if succeeds {
     result.routes.size == calls.size and every index, call in calls {
@@ -117,8 +131,15 @@ pub fn Allocator.allocate(edit self, size: Int, calls: [Call] = [], near: Int? =
   check_routes(@layout.machine, address, branches, routes)
 
   @holes.occupy(address, wish.size)
-  for branch in branches { @blocks.add_call(branch.target_row) }
+  prove every branch in branches { @blocks.entry(branch.target_row).is_live() }
+  for branch in branches {
+    invariant every row: Int { @blocks.keeps_block(old @blocks, row) }
+
+    @blocks.add_call(branch.target_row)
+  }
+
   block = @blocks.add(address, wish.size, @links.add(hops.size, index => hops[index]))
+  proof blocks.only_one_id_matches(block)
   Placement { block, address, routes, new_stubs }
 }
 
@@ -128,8 +149,12 @@ pub fn Allocator.allocate(edit self, size: Int, calls: [Call] = [], near: Int? =
 pub inline fn Allocator.free(edit self, id: BlockId) -> ignorable List<Size> fails FreeRefusal {
   claim succeeds == ((old self).incoming_calls(id) == 0)
   claim if fails { identical(self, old self) }
-  tested claim if succeeds { @address_of(id) is none }
+  claim if succeeds { @address_of(id) is none and @was_freed(id) }
+  claim every other: BlockId {
+    other == id or @address_of(other) == (old self).address_of(other)
+  }
 
+  proof blocks.only_one_id_matches(id)
   if @blocks.is_uncalled(row_of(id)) { return @free_uncalled(id) }
   if not @blocks.has(id) { fail :unknown_block }
   fail :still_called(@blocks.calls_if_called(row_of(id)))
@@ -148,6 +173,14 @@ pub fn Allocator.incoming_calls(self, id: BlockId) -> Size? {
 pub fn Allocator.stub_count(self) -> Size { @stubs.count() }
 
 fn Allocator.free_uncalled(edit self, id: BlockId) -> List<Size> fails FreeRefusal {
+  proved require @blocks.is_uncalled(row_of(id))
+  claim succeeds == (old @blocks).has(id)
+  claim if fails { identical(self, old self) }
+  claim if succeeds {
+    @blocks.entry(row_of(id)).stamp == stamp_of(id) + 1
+      and every row: Int { row == row_of(id) or @blocks.keeps_block(old @blocks, row) }
+  }
+
   @blocks.prefetch(row_of(id))
   if not @blocks.has(id) { fail :unknown_block }
 
@@ -159,6 +192,9 @@ fn Allocator.free_uncalled(edit self, id: BlockId) -> List<Size> fails FreeRefus
   @holes.release(@blocks.address(row), @blocks.size(row))
   var freed = List<Size>()
   @links.remove(@blocks.links(row), hop => {
+    invariant @blocks.entry(row).calls == 0
+    invariant every other: Int { @blocks.keeps_block(old @blocks, other) }
+
     @blocks.remove_call(@stubs.disconnect(@layout, hop, edit freed))
   })
 
@@ -170,6 +206,7 @@ fn Allocator.checked_branches(self, size: Size, calls: [Call]) -> List<Branch> f
   claim if succeeds {
     result.size == calls.size and every index, call in calls {
       @address_of(call.target) == result[index].target
+        and result[index].target_row == row_of(call.target)
         and result[index].sites.first == (call.offset else 0)
         and result[index].sites.last == (call.offset else size - @layout.machine.jump_size)
     }
@@ -216,6 +253,9 @@ fn Allocator.find_routing(
   branches: [Branch],
   edit hops: List<Hop>,
 ) -> Routing fails Refusal {
+  claim identical(self, Allocator { ..old self, stubs: @stubs })
+  claim if fails and not (fails :no_stub_room) { identical(@stubs, old @stubs) }
+
   var refusal = Refusal.no_hole
   if search.quick_address(@holes, @layout, wish) is some(address) {
     {
@@ -227,6 +267,8 @@ fn Allocator.find_routing(
 
   var candidates = Search.new(@layout, wish)
   while candidates.best(@holes) is some(address) {
+    invariant refusal is :no_stub_room or identical(@stubs, old @stubs)
+
     return @stubs.connect_all(@layout, address, branches, edit hops) catch blocked {
       candidates.restrict(@layout, @stubs.past_dead_end(@layout, address, blocked.branch))
       candidates.reject(@layout, @stubs.hopeless_around(@layout, address, blocked.branch))
@@ -252,6 +294,10 @@ fn check_routes(description: Machine, address: Size, branches: [Branch], routes:
       panic("a route leads to its target by jumps that are in range")
     }
   }
+}
+
+spec fn Allocator.was_freed(self, id: BlockId) -> Bool {
+  @blocks.entry(row_of(id)).stamp > stamp_of(id)
 }
 
 // Whether a route ends at a call's target, and each of its jumps is in range, from every place in

@@ -12,13 +12,53 @@ const large_bytes = 32 << 20
 type UpperHalf = u32 where it < 1 << 24
 
 pub type Rows<n> { low: List<[u32; n]> = [], high: List<[UpperHalf; n]> = [] }
+  claim @high.is_empty() or @high.size == @low.size
 
-pub fn Rows.new() -> Rows<n> { Rows {} }
+// The number in a cell, which is 0 outside the table.
+pub spec fn Rows.at(self, row: Int, column: Int) -> Int {
+  opaque
+
+  claim 0 <= result < 1 << 56
+  claim result == 0 or (0 <= row < @low.size and 0 <= column < n)
+
+  if not (0 <= row < @low.size and 0 <= column < n) { return 0 }
+  @low[row][column] + if row < @high.size { @high[row][column] * (1 << 32) } else { 0 }
+}
+
+// Whether every cell but one has the same number in both tables.
+pub spec fn Rows.agrees_apart_from(self, other: Rows<n>, row: Int, column: Int) -> Bool {
+  every r: Int, c: Int { (r == row and c == column) or @at(r, c) == other.at(r, c) }
+}
+
+pub spec fn Rows.agrees_with(self, other: Rows<n>) -> Bool {
+  every r: Int, c: Int { @at(r, c) == other.at(r, c) }
+}
+
+// Whether these rows, which are all different, are linked by a column from the last to the first.
+pub spec fn Rows.links_spares(self, spares: [Int], first: Int, column: Int, end: Int) -> Bool {
+  first == (spares.last() else end)
+    and (every i, row in spares {
+      0 <= row < @count()
+        and row != end
+        and @at(row, column) == if i > 0 { spares[i - 1] } else { end }
+    })
+    and every j in 0..spares.size {
+      every i in 0..j { spares[i] != spares[j] }
+    }
+}
+
+pub fn Rows.new() -> Rows<n> {
+  claim result.count() == 0
+
+  Rows {}
+}
 
 pub fn Rows.count(self) -> Size { @low.size }
 
 // Adds a row of zeros, and returns its index.
 pub inline fn Rows.add(edit self) -> Size {
+  claim result == (old self).count(), @count() == result + 1, @agrees_with(old self)
+
   @prepare_for(1)
   @low.push([0; n])
   if not @high.is_empty() { @high.push([0; n]) }
@@ -26,6 +66,8 @@ pub inline fn Rows.add(edit self) -> Size {
 }
 
 pub inline fn Rows.add_many(edit self, count: Size) {
+  claim @count() == (old self).count() + count, @agrees_with(old self)
+
   @prepare_for(count)
   @low.grow_by(count, [0; n])
   if not @high.is_empty() { @high.grow_by(count, [0; n]) }
@@ -44,6 +86,8 @@ pub inline fn Rows.discard(edit self, row: Int, edit first_spare: Int) {
 pub inline fn Rows.prefetch(self, row: Int) { @low.prefetch(row) }
 
 pub inline fn Rows.get(self, row: Int, column: Int) -> Cell {
+  claim 0 <= row < @count(), result == @at(row, column)
+
   low = Int(@low[row][column])
   high = @high.get(row) else return low
   (Int(high[column]) << 32) + low
@@ -51,6 +95,9 @@ pub inline fn Rows.get(self, row: Int, column: Int) -> Cell {
 
 // The number has to be a Cell, which only needs testing if it has an upper half.
 pub inline fn Rows.set(edit self, row: Int, column: Int, number: Int) {
+  claim 0 <= row < @count(), @count() == (old self).count()
+  claim @at(row, column) == number, @agrees_apart_from(old self, row, column)
+
   @low[row][column] = u32.wrap(number)
   if (number >> 32 != 0) | (row < @high.size) { @set_high(row, column, number) }
 }
