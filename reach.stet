@@ -74,6 +74,15 @@ pub FreeRefusal is Shown {
 
 // A block's links are what it has to remember of its calls, to undo them: where each jump lands.
 pub type Allocator { layout: Layout, holes: Holes, stubs: Stubs, blocks: Blocks, links: Runs }
+  // No two blocks have the same run of links.
+  claim every row: Int {
+    @blocks.entry(row).links == 0 or not @links.numbers(@blocks.entry(row).links).is_empty()
+  }
+  claim every row: Int, other: Int {
+    row == other
+      or @blocks.entry(row).links == 0
+      or @blocks.entry(row).links != @blocks.entry(other).links
+  }
   // Once a block has been freed, its id never finds anything again.
   claim every pub method {
     every id: BlockId {
@@ -138,7 +147,7 @@ pub fn Allocator.allocate(edit self, size: Int, calls: [Call] = [], near: Int? =
     @blocks.add_call(branch.target_row)
   }
 
-  block = @blocks.add(address, wish.size, @links.add(hops.size, index => hops[index]))
+  block = @blocks.add(address, wish.size, @links.add(hops))
   proof blocks.only_one_id_matches(block)
   Placement { block, address, routes, new_stubs }
 }
@@ -185,19 +194,21 @@ fn Allocator.free_uncalled(edit self, id: BlockId) -> List<Size> fails FreeRefus
   if not @blocks.has(id) { fail :unknown_block }
 
   row = row_of(id)
-  @links.each(@blocks.links(row), hop => {
+  run = @blocks.links(row)
+  length = @links.each(run, hop => {
     if is_to_stub(hop) { @stubs.prefetch_hop(hop) } else { @blocks.prefetch(hop >> 1) }
   })
 
   @holes.release(@blocks.address(row), @blocks.size(row))
   var freed = List<Size>()
-  @links.remove(@blocks.links(row), hop => {
+  for index in 0..length {
     invariant @blocks.entry(row).calls == 0
     invariant every other: Int { @blocks.keeps_block(old @blocks, other) }
 
-    @blocks.remove_call(@stubs.disconnect(@layout, hop, edit freed))
-  })
+    @blocks.remove_call(@stubs.disconnect(@layout, @links.get(run, index), edit freed))
+  }
 
+  @links.remove(run, length)
   @blocks.remove(row)
   freed
 }

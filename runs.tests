@@ -1,6 +1,8 @@
 fn Runs.take_list(edit self, run: Int) -> List<Int> {
   var numbers = List<Int>()
-  @remove(run, number => numbers.push(number))
+  length = @each(run, number => numbers.push(number))
+  expect List.filled_by(length, index => @get(run, index)) == numbers
+  @remove(run, length)
   numbers
 }
 
@@ -12,7 +14,7 @@ test "each run keeps its own numbers, as others come and go" (steps: List<(u8, u
       expect runs.take_list(run) == numbers
     } else {
       numbers = List.filled_by(pick % 40, index => Int(first) + index)
-      plain.push((runs.add(numbers.size, index => numbers[index]), numbers))
+      plain.push((runs.add(numbers), numbers))
     }
   }
 
@@ -22,7 +24,7 @@ test "each run keeps its own numbers, as others come and go" (steps: List<(u8, u
 test "runs of ever greater length reuse each other's cells" {
   var runs = Runs.new()
   for length in 0..=512 {
-    expect runs.take_list(runs.add(length, index => index)).size == length
+    expect runs.take_list(runs.add(List.filled_by(length, index => index))).size == length
   }
 
   expect runs.cells.count() < 1200
