@@ -7,7 +7,8 @@ pub spec fn has_bit_at(words: [u64], number: Int) -> Bool {
 
 // It takes a condition so that the caller needn't branch.
 pub inline fn set_bit(edit words: List<u64>, number: Int, should_set: Bool = true) {
-  claim words.size == old words.size
+  claim words == (old words).with_item_at(number >> 6, words[number >> 6]),
+    words[number >> 6] != 0 or not should_set
   claim every other: Int {
     has_bit_at(words, other) == (has_bit_at(old words, other) or (other == number and should_set))
   }
@@ -16,7 +17,7 @@ pub inline fn set_bit(edit words: List<u64>, number: Int, should_set: Bool = tru
 }
 
 pub inline fn clear_bit(edit words: List<u64>, number: Int) {
-  claim words.size == old words.size
+  claim words == (old words).with_item_at(number >> 6, words[number >> 6])
   claim every other: Int {
     has_bit_at(words, other) == (has_bit_at(old words, other) and other != number)
   }

@@ -20,6 +20,25 @@ pub data Machine {
   alignment: Size = 1,
 }
 
+pub spec fn Machine.island_size(self) -> Int { @stubs_per_island * @stub_size }
+
+pub spec fn Machine.is_in_island(self, byte: Int) -> Bool {
+  opaque
+  byte >= 0
+    and @island_spacing > 0
+    and byte % @island_spacing < @island_size()
+    and byte - byte % @island_spacing + @island_size() <= @region_size
+}
+
+// Whether a stub may start at an address.
+pub spec fn Machine.is_slot(self, address: Int) -> Bool {
+  opaque
+  @is_in_island(address)
+    and @island_spacing > 0
+    and @stub_size > 0
+    and address % @island_spacing % @stub_size == 0
+}
+
 pub table BadMachine | message: Str {
   zero_size          | "the region, a jump and a stub must each have at least one byte"
   bad_alignment      | "the alignment must be a power of two"
@@ -65,8 +84,21 @@ pub spec fn covers_from_all(reach: Reach, block: Int, sites: Sites, to: Int) -> 
 
 // A machine that makes sense, and where its islands are.
 pub type Layout { pub readonly machine: Machine, island_count: Size }
+  claim @machine.region_size > 0, @machine.stub_size > 0, @machine.alignment.is_power_of_two()
+  claim counts_islands(@machine, @island_count)
+
+spec fn counts_islands(machine: Machine, count: Int) -> Bool {
+  opaque
+  if machine.stubs_per_island == 0 { return count == 0 }
+  spacing = machine.island_spacing
+  0 < machine.island_size() < spacing
+    and (count - 1) * spacing + machine.island_size() <= machine.region_size
+    and machine.region_size < count * spacing + machine.island_size()
+}
 
 pub fn Layout.new(machine: Machine) -> Layout fails BadMachine {
+  claim if succeeds { result.machine == machine }
+
   if min(machine.region_size, min(machine.jump_size, machine.stub_size)) == 0 { fail :zero_size }
   if not machine.alignment.is_power_of_two() { fail :bad_alignment }
   sizes = [machine.region_size, machine.stub_size, machine.island_spacing]
@@ -110,13 +142,61 @@ pub fn Layout.stub_reach(self) -> Reach {
 // A slot is room for one stub. The slots of all the islands are numbered in order of address.
 pub fn Layout.slot_count(self) -> Size { @island_count * @machine.stubs_per_island }
 
+pub spec fn Layout.has_slot(self, slot: Int) -> Bool {
+  0 <= slot < @island_count * @machine.stubs_per_island
+}
+
+pub spec fn Layout.start_of(self, slot: Int) -> Int {
+  opaque
+  if @machine.stubs_per_island == 0 { return 0 }
+  slot / @machine.stubs_per_island * @machine.island_spacing
+    + slot % @machine.stubs_per_island * @machine.stub_size
+}
+
+// The inverse of `start_of`.
+pub spec fn Layout.count_before(self, address: Int) -> Int {
+  opaque
+  if address <= 0 or @island_count == 0 or @machine.island_spacing == 0 { return 0 }
+  island = address / @machine.island_spacing
+  if island >= @island_count { return @island_count * @machine.stubs_per_island }
+  in_island = (address % @machine.island_spacing).ceil_div(@machine.stub_size)
+  island * @machine.stubs_per_island + min(in_island, @machine.stubs_per_island)
+}
+
+pub proof fn slot_is_in_place(layout: Layout, slot: Int) {
+  require layout.has_slot(slot)
+  claim layout.machine.is_slot(layout.start_of(slot)),
+    0 <= layout.start_of(slot) < layout.machine.region_size
+  claim layout.count_before(layout.start_of(slot)) == slot
+}
+
+pub proof fn slots_are_in_order(layout: Layout, slot: Int, address: Int) {
+  require layout.has_slot(slot)
+  claim (slot < layout.count_before(address)) == (layout.start_of(slot) < address)
+}
+
+// A stub is all inside an island, and so inside the region.
+pub proof fn slot_is_in_island(layout: Layout, address: Int, byte: Int) {
+  require layout.machine.is_slot(address), address <= byte < address + layout.machine.stub_size
+  claim layout.machine.is_in_island(byte), 0 <= byte < layout.machine.region_size
+}
+
+pub proof fn slots_are_apart(layout: Layout, low: Int, high: Int) {
+  require layout.machine.is_slot(low), layout.machine.is_slot(high), low < high
+  claim low + layout.machine.stub_size <= high
+}
+
 pub fn Layout.slot_address(self, slot: Size) -> Size {
+  claim result == @start_of(slot)
+
   island = slot / @machine.stubs_per_island
   island * @machine.island_spacing + slot % @machine.stubs_per_island * @machine.stub_size
 }
 
 // Counts the slots that start before an address, which for a slot's own address is its number.
 pub fn Layout.slots_before(self, address: Int) -> Size {
+  claim result == @count_before(address), result <= @island_count * @machine.stubs_per_island
+
   if address <= 0 or @island_count == 0 { return 0 }
   island = address / @machine.island_spacing
   if island >= @island_count { return @slot_count() }
@@ -126,5 +206,14 @@ pub fn Layout.slots_before(self, address: Int) -> Size {
 
 // Returns the numbers of the slots that start in a span of addresses.
 pub fn Layout.slots_in(self, span: Span) -> Span {
+  claim every slot: Int {
+    result.has(slot) == (@has_slot(slot) and span.has(@start_of(slot)))
+  } by {
+    if @has_slot(slot) {
+      slots_are_in_order(self, slot, span.low)
+      slots_are_in_order(self, slot, span.high + 1)
+    }
+  }
+
   Span { low: @slots_before(span.low), high: @slots_before(span.high + 1) - 1 }
 }
