@@ -47,6 +47,13 @@ pub spec fn Rows.links_spares(self, spares: [Int], first: Int, column: Int, end:
     }
 }
 
+// A table's spare rows, which are linked by their first column. Row 0 ends them, so is never spare.
+pub data Spares { first: Int = 0, rows: ProofOnly<List<Int>> = proof_only([]) }
+
+pub spec fn Rows.has_spares(self, spares: Spares) -> Bool {
+  @links_spares(spares.rows, spares.first, 0, 0)
+}
+
 pub fn Rows.new() -> Rows<n> {
   claim result.count() == 0
 
@@ -73,13 +80,28 @@ pub inline fn Rows.add_many(edit self, count: Size) {
   if not @high.is_empty() { @high.grow_by(count, [0; n]) }
 }
 
-// These keep a list of spare rows, linked by their first column. Row 0 ends it, so is never spare.
-pub inline fn Rows.reuse(edit self, edit first_spare: Int) -> Int {
-  if first_spare == 0 { @add() } else { replace(edit first_spare, @get(first_spare, 0)) }
+// Returns a spare row, or else a new one.
+pub inline fn Rows.reuse(edit self, edit spares: Spares) -> Int {
+  proved require @count() > 0 and @has_spares(spares)
+  claim @has_spares(spares),
+    @agrees_with(old self),
+    0 < result < @count(),
+    @count() >= (old self).count()
+  claim not spares.rows.has(result), result == (old self).count() or (old spares.rows).has(result)
+  claim every row in spares.rows { (old spares.rows).has(row) }
+
+  if spares.first == 0 { return @add() }
+  spares.rows = proof_only(spares.rows[..spares.rows.size - 1])
+  replace(edit spares.first, @get(spares.first, 0))
 }
 
-pub inline fn Rows.discard(edit self, row: Int, edit first_spare: Int) {
-  @set(row, 0, replace(edit first_spare, row))
+pub inline fn Rows.discard(edit self, row: Int, edit spares: Spares) {
+  proved require @has_spares(spares) and row != 0 and not spares.rows.has(row)
+  claim @has_spares(spares), spares.rows == old spares.rows + [row]
+  claim @agrees_apart_from(old self, row, 0), @count() == (old self).count()
+
+  @set(row, 0, replace(edit spares.first, row))
+  spares.rows = proof_only(spares.rows + [row])
 }
 
 // Starts loading a row that will soon be needed. It needn't exist.
