@@ -39,6 +39,11 @@ pub spec fn Machine.is_slot(self, address: Int) -> Bool {
     and address % @island_spacing % @stub_size == 0
 }
 
+pub spec fn Machine.stub_reaches(self, from: Int, to: Int) -> Bool {
+  limit = @stub_reach else return true
+  -limit.back <= to - from <= limit.forward
+}
+
 pub table BadMachine | message: Str {
   zero_size          | "the region, a jump and a stub must each have at least one byte"
   bad_alignment      | "the alignment must be a power of two"

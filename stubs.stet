@@ -1,9 +1,11 @@
 // The stubs in the islands, and the routes through them. Each stub serves one target, and jumps to
 // it or to another of its stubs that's nearer. So a target's stubs form a tree, with no cycles.
+part proofs/stubs
+
 import ./machine { Branch, Layout, Machine, Sites, covers_from_all }
 import ./slots { Slots }
 import ./span { Span }
-import ./tries { Tries }
+import ./tries { Stub, Tries }
 
 // The way that a call takes: through the stubs at these addresses in turn, and then to its target.
 pub data Route { stubs: List<Size> = [], target: Size }
@@ -54,18 +56,158 @@ fn hop_to_block(row: Int) -> Hop { 2 * row }
 
 fn hop_to_stub(row: Int) -> Hop { 2 * row + 1 }
 
-pub fn is_to_stub(hop: Hop) -> Bool { hop & 1 == 1 }
+pub fn is_to_stub(hop: Hop) -> Bool {
+  claim hop < 0 or result == (hop % 2 == 1)
 
-pub type Stubs { slots: Slots, live: Tries }
+  hop & 1 == 1
+}
+
+pub type Stubs {
+  slots: Slots,
+  live: Tries,
+  pub readonly layout: ProofOnly<Layout>,
+  // Where the stub at each address jumps, as a translator would have written it.
+  pub readonly jumps: ProofOnly<SpecMap<Int, Int>> = proof_only(SpecMap<Int, Int>()),
+  // The row of the stub at each address, and for each such row, its next hop and its whole way.
+  rows: ProofOnly<SpecMap<Int, Int>> = proof_only(SpecMap<Int, Int>()),
+  nexts: ProofOnly<SpecMap<Int, Hop>> = proof_only(SpecMap<Int, Hop>()),
+  ways: ProofOnly<List<Way>> = proof_only([]),
+}
+  // A slot is free exactly when it has no stub.
+  claim every slot: Int {
+    @slots.is_free(slot) == (@layout.has_slot(slot) and not @jumps.has(@layout.start_of(slot)))
+  }
+  claim every from, to in @jumps {
+    is_numbered(@layout, from) and @layout.machine.stub_reaches(from, to)
+  }
+  claim every from, _ in @jumps {
+    @rows.get(from) is some(row) and @live.stub(row).is_live() and @live.stub(row).address == from
+  }
+  claim @jumps.size() == @live.count
+  claim every row: Int { @nexts.has(row) == @live.stub(row).is_live() }
+  claim every row, next in @nexts {
+    stub = @live.stub(row)
+    stub.next == next and stub.users > 0 and @rows.get(stub.address) == row and row < @ways.size
+  }
+  claim every row, _ in @nexts { @has_true_way(row) }
+  // A stub's count of users takes in every stub that jumps to it. The rest of its users are calls.
+  claim every row: Int { @feeders(row) <= @live.stub(row).users }
+
+// The addresses of some stubs, and the row and the address of the block that they lead to.
+pub spec data Way { stubs: List<Int> = [], target_row: Int = 0, target: Int = 0 }
+
+// The way from a live stub onward.
+pub spec fn Stubs.way(self, hop: Int) -> Way? {
+  if hop % 2 == 1 and @nexts.has(hop / 2) { @ways.get(hop / 2) } else { none }
+}
+
+// Whether a jump that lands on a hop goes on by this way.
+pub spec fn Stubs.leads(self, hop: Int, way: Way) -> Bool {
+  if hop % 2 == 1 {
+    @way(hop) == way
+  } else {
+    hop == 2 * way.target_row >= 0 and way.stubs.is_empty()
+  }
+}
+
+pub spec fn way_of(route: Route, target_row: Int) -> Way {
+  Way { stubs: route.stubs, target_row, target: route.target }
+}
+
+// Counts the calls whose own jumps land on a stub.
+pub spec fn Stubs.calls_via(self, hop: Int) -> Int {
+  claim result >= 0, result == 0 or @way(hop) is not none
+
+  if hop % 2 == 1 { @live.stub(hop / 2).users - @feeders(hop / 2) } else { 0 }
+}
+
+// Whether every stub of `fewer` is here too, and leads the same way.
+pub spec fn Stubs.includes(self, fewer: Stubs) -> Bool {
+  identical(@layout, fewer.layout)
+    and (every hop: Int { fewer.way(hop) is none or @way(hop) == fewer.way(hop) })
+    and every from, to in fewer.jumps { @jumps.get(from) == to }
+}
+
+// Whether any stubs that serve a call's target have its address right.
+pub spec fn Stubs.agrees_with(self, branch: Branch) -> Bool {
+  every hop: Int {
+    if @way(hop) is some(way) and way.target_row == branch.target_row {
+      way.target == branch.target
+    }
+  }
+}
+
+// Whether the calls are those of `fewer`, and one more for each of these hops.
+pub spec fn Stubs.has_more_calls(self, fewer: Stubs, hops: [Int]) -> Bool {
+  every hop: Int {
+    hop % 2 != 1 or @calls_via(hop) == fewer.calls_via(hop) + hops.count_of(hop)
+  }
+}
+
+// Whether a call from a block at this address can jump to a hop, and then follows this route.
+pub spec fn Stubs.routes(self, block: Int, branch: Branch, hop: Int, route: Route) -> Bool {
+  route.target == branch.target
+    and @leads(hop, way_of(route, branch.target_row))
+    and covers_from_all(
+      @layout.machine.short_reach,
+      block,
+      branch.sites,
+      route.stubs.first() else route.target,
+    )
+}
+
+pub spec fn is_direct(layout: Layout, block: Int, branch: Branch) -> Bool {
+  covers_from_all(layout.machine.short_reach, block, branch.sites, branch.target)
+}
+
+// Whether the stubs are those that there were, and these new ones at other addresses.
+pub spec fn adds_jumps(before: SpecMap<Int, Int>, added: [Jump], after: SpecMap<Int, Int>) -> Bool {
+  after.size() == before.size() + added.size
+    and (every from, to in before { after.get(from) == to })
+    and (every jump in added {
+      not before.has(jump.from) and after.get(jump.from) == jump.to
+    })
+    and every from, _ in after {
+      before.has(from) or any jump in added { jump.from == from }
+    }
+}
+
+// Whether the addresses that were added to a list are exactly those of the stubs that went.
+pub spec fn removes_jumps(
+  before: SpecMap<Int, Int>,
+  listed: [Int],
+  after: SpecMap<Int, Int>,
+  freed: [Int],
+) -> Bool {
+  every from: Int {
+    freed.count_of(from) + Int(after.has(from)) == listed.count_of(from) + Int(before.has(from))
+  }
+}
+
+// Whether each of a way's stubs has been written, as a jump to the next or else to the target.
+pub spec fn is_written(jumps: SpecMap<Int, Int>, stubs: [Int], target: Int) -> Bool {
+  every index, stub in stubs { jumps.get(stub) == (stubs.get(index + 1) else target) }
+}
 
 // A stub's jump is at its first byte.
 const stub_sites = Sites { first: 0, last: 0 }
 
 pub fn Stubs.new(layout: Layout) -> Stubs {
-  Stubs { slots: Slots.new(layout.slot_count()), live: Tries.new(layout.region()) }
+  claim identical(result.layout, layout), result.jumps.is_empty()
+  claim every hop: Int { result.calls_via(hop) == 0 }
+
+  Stubs {
+    slots: Slots.new(layout.slot_count()),
+    live: Tries.new(layout.region()),
+    layout: proof_only(layout),
+  }
 }
 
-pub fn Stubs.count(self) -> Size { @live.count }
+pub fn Stubs.count(self) -> Size {
+  claim result == @jumps.size()
+
+  @live.count
+}
 
 pub inline fn Stubs.prefetch_target(self, row: Size) { @live.prefetch_root(row) }
 
@@ -80,15 +222,58 @@ pub fn Stubs.connect_all(
   branches: [Branch],
   edit hops: List<Hop>,
 ) -> Routing fails Blocked {
+  proved require identical(layout, @layout) and every branch in branches { @agrees_with(branch) }
+  proved require every a in branches {
+    every b in branches { a.target_row != b.target_row or a.target == b.target }
+  }
+
+  claim @includes(old self)
+  claim if fails {
+    (old self).includes(self) and @jumps == old @jumps and @has_more_calls(old self, [])
+  }
+
+  claim if succeeds {
+    result.address == address
+      and hops.size == branches.size == result.routes.size
+      and @has_more_calls(old self, hops)
+      and adds_jumps(old @jumps, result.new_stubs, @jumps)
+      and every index, branch in branches {
+        @routes(address, branch, hops[index], result.routes[index])
+      }
+  }
+
+  // Direct calls need no room, and take none.
+  claim if every branch in branches { is_direct(layout, address, branch) } {
+    succeeds
+      and identical(self, old self)
+      and result.new_stubs.is_empty()
+      and every route in result.routes { route.stubs.is_empty() }
+  }
+
   var routing = Routing { address }
   routing.routes.reserve_exact(branches.size)
   hops.clear()
-  for branch in branches {
+  for done, branch in branches {
+    invariant routing.address == address and hops.size == routing.routes.size == done
+    invariant @includes(old self), @has_more_calls(old self, hops)
+    invariant every other in branches { @agrees_with(other) }
+    invariant adds_jumps(old @jumps, routing.new_stubs, @jumps)
+    invariant every index in 0..done {
+      @routes(address, branches[index], hops[index], routing.routes[index])
+    }
+
+    invariant if every other in branches { is_direct(layout, address, other) } {
+      identical(self, old self)
+        and routing.new_stubs.is_empty()
+        and every route in routing.routes { route.stubs.is_empty() }
+    }
+
     var route = Route { target: branch.target }, hop = hop_to_block(branch.target_row)
     if not branch.sites.destinations(layout.machine.short_reach, address).has(branch.target) {
       hop = @connect(layout, address, branch, edit route.stubs, edit routing.new_stubs) else {
-        var freed = List<Size>()
-        for made in hops { @disconnect(layout, made, edit freed) }
+        spec fullest = self
+        @disconnect_all(layout, hops)
+        proof same_calls_keep_same_stubs(old self, self, fullest)
         fail Blocked { branch }
       }
     }
@@ -123,6 +308,8 @@ pub fn Stubs.hopeless_around(self, layout: Layout, block: Size, branch: Branch) 
 // If a call's chain runs into full islands that no stub can jump over, returns the addresses from
 // which the block's own jump would land beyond them. Otherwise it returns the whole region.
 pub fn Stubs.past_dead_end(self, layout: Layout, block: Size, branch: Branch) -> Span {
+  proved require identical(layout, @layout)
+
   var path = List<Size>()
   if @plan(layout, block, branch, edit path) is not none { return layout.region() }
   last = path.last() else return layout.region()
@@ -147,22 +334,60 @@ fn Stubs.connect(
   edit path: List<Size>,
   edit created: List<Jump>,
 ) -> Hop? {
-  end = try @plan(layout, block, branch, edit path)
-  var first = end
-  for address in reverse path {
-    @slots.occupy(layout.slots_before(address))
-    first = hop_to_stub(@live.add(branch.target_row, address, first))
+  proved require identical(layout, @layout) and path.is_empty() and @agrees_with(branch)
+  claim if result is none { identical(self, old self) and created == old created }
+  claim if result is some(first) {
+    route = Route { stubs: path, target: branch.target }
+    @leads(first, way_of(route, branch.target_row))
+      and covers_from_all(layout.machine.short_reach, block, branch.sites, route.first_hop())
+      and @moves_call(old self, 0, first)
   }
 
+  claim @includes(old self), @adds_only_for(old self, branch)
+  claim (old created).is_prefix_of(created),
+    adds_jumps(old @jumps, created[old created.size..], @jumps)
+
+  end = try @plan(layout, block, branch, edit path)
+  spec onward = @way_for(end, branch)
+  if is_to_stub(end) { @add_calls(end, 1) }
+  var first = end
+  for index, address in reverse path {
+    invariant @leads(first, Way { ..onward, stubs: path[index..] + onward.stubs }),
+      @leads(end, onward)
+    invariant @includes(old self), @adds_only_for(old self, branch), @moves_call(old self, 0, first)
+    invariant every at in 0..index { not @jumps.has(path[at]) }
+    invariant every from, _ in @jumps {
+      (old @jumps).has(from) or any at in index..path.size { path[at] == from }
+    }
+
+    invariant @jumps.size() == (old @jumps).size() + path.size - index
+
+    first = @put_in_front(layout, address, branch, first)
+  }
+
+  spec made = path
+  spec whole = Way { ..onward, stubs: made + onward.stubs }
+  proof way_is_written(self, first, whole)
+
   new_count = path.size
-  if is_to_stub(end) { @live.add_users(end >> 1, 1) }
   var hop = end
   while is_to_stub(hop) {
+    invariant new_count <= path.size <= whole.stubs.size and path == whole.stubs[..path.size]
+    invariant @leads(hop, Way { ..whole, stubs: whole.stubs[path.size..] })
+
+    prove @has_true_way(hop / 2)
     path.push(@live.address(hop >> 1))
     hop = @live.next(hop >> 1)
   }
 
+  prove path == whole.stubs
   for index in 0..new_count {
+    invariant created.size == old created.size + index and (old created).is_prefix_of(created)
+    invariant every at in 0..index {
+      jump = created[old created.size + at]
+      jump.from == made[at] and @jumps.get(jump.from) == jump.to
+    }
+
     created.push(Jump { from: path[index], to: path.get(index + 1) else branch.target })
   }
 
@@ -177,20 +402,129 @@ pub inline fn Stubs.disconnect(
   first: Hop,
   edit freed: List<Size>,
 ) -> ignorable Size {
-  var last = first
-  while is_to_stub(last) { last = @live.next(last >> 1) }
+  proved require identical(layout, @layout)
+    and first >= 0
+    and (not is_to_stub(first) or @calls_via(first) > 0)
+  claim result == ((old self).way(first)?.target_row else first / 2)
+  claim (old self).includes(self), @moves_call(old self, first, 0)
+  claim removes_jumps(old @jumps, old freed, @jumps, freed)
 
-  var hop = first
-  while is_to_stub(hop) and @live.add_users(hop >> 1, -1) == 0 {
-    stub = hop >> 1
-    address = @live.address(stub)
-    hop = @live.next(stub)
-    @live.remove(last >> 1, stub)
-    @slots.release(layout.slots_before(address))
-    freed.push(address)
+  spec target_row = @way(first)?.target_row else first / 2
+  var last = first
+  while is_to_stub(last) {
+    invariant if is_to_stub(last) {
+      @way(last)?.target_row == target_row
+    } else {
+      last / 2 == target_row
+    }
+
+    last = @live.next(last >> 1)
   }
 
+  var hop = first
+  while is_to_stub(hop) and @live.users(hop >> 1) == 1 {
+    invariant (old self).includes(self), @moves_call(old self, first, hop)
+    invariant not is_to_stub(hop) or @calls_via(hop) > 0
+    invariant removes_jumps(old @jumps, old freed, @jumps, freed)
+
+    freed.push(@live.address(hop >> 1))
+    hop = @take_from_front(layout, hop, last >> 1)
+  }
+
+  if is_to_stub(hop) { @add_calls(hop, -1) }
   last >> 1
+}
+
+fn Stubs.disconnect_all(edit self, layout: Layout, hops: [Hop]) {
+  proved require identical(layout, @layout)
+  proved require every hop: Int { hop % 2 != 1 or @calls_via(hop) >= hops.count_of(hop) }
+  proved require every hop in hops { hop >= 0 }
+  claim (old self).includes(self), (old self).has_more_calls(self, hops)
+
+  var freed = List<Size>()
+  for done, hop in hops {
+    invariant (old self).includes(self), (old self).has_more_calls(self, hops[..done])
+
+    @disconnect(layout, hop, edit freed)
+  }
+}
+
+inline fn Stubs.add_calls(edit self, hop: Hop, change: Int) {
+  proved require @way(hop) is not none and @calls_via(hop) + change >= 0
+  proved require @live.stub(hop / 2).users + change > 0
+  claim @includes(old self), (old self).includes(self), identical(@jumps, old @jumps)
+  claim every other: Int {
+    @calls_via(other) == (old self).calls_via(other) + if other == hop { change } else { 0 }
+  }
+
+  @live.add_users(hop >> 1, change)
+}
+
+// Makes a stub that jumps to a hop, and has a call that landed there land on the stub instead.
+fn Stubs.put_in_front(edit self, layout: Layout, address: Size, branch: Branch, hop: Hop) -> Hop {
+  spec onward = (old self).way_for(hop, branch)
+
+  proved require identical(layout, @layout)
+    and is_numbered(layout, address)
+    and not @jumps.has(address)
+  proved require @serves(hop, branch) and (not is_to_stub(hop) or @calls_via(hop) > 0)
+  proved require layout.machine.stub_reaches(address, onward.first_hop())
+  claim @includes(old self), identical(@jumps, (old @jumps).with_entry(address, onward.first_hop()))
+  claim (old self).way(result) is none,
+    @way(result) == Way { ..onward, stubs: [address] + onward.stubs }
+  claim every other: Int { other == result or @way(other) == (old self).way(other) }
+  claim @moves_call(old self, hop, result)
+
+  prove every row: Int {
+    @feeders(row) + Int(2 * row + 1 == hop) <= @live.stub(row).users
+  }
+
+  @slots.occupy(layout.slots_before(address))
+  stub = @live.add(branch.target_row, address, hop)
+  @jumps = proof_only(@jumps.with_entry(address, onward.first_hop()))
+  @rows = proof_only(@rows.with_entry(address, stub))
+  @nexts = proof_only(@nexts.with_entry(stub, hop))
+  @ways = proof_only(with_way(@ways, stub, Way { ..onward, stubs: [address] + onward.stubs }))
+  proof slots_differ(layout, address)
+  proof counts_new_entry(old @nexts, stub, hop)
+  prove (old self).feeders(stub) == 0 and hop != 2 * stub + 1
+  prove every row: Int {
+    @feeders(row) == (old self).feeders(row) + Int(2 * row + 1 == hop)
+  }
+
+  prove every row: Int {
+    @live.stub(row).users == (old @live).stub(row).users + Int(row == stub)
+  }
+
+  hop_to_stub(stub)
+}
+
+// Frees a stub whose only user is a call, and has the call land on the stub's next hop instead.
+fn Stubs.take_from_front(edit self, layout: Layout, hop: Hop, target_row: Int) -> Hop {
+  spec was = (old self).live.stub(hop / 2)
+
+  proved require identical(layout, @layout) and @calls_via(hop) > 0 and was.users == 1
+  claim (old self).includes(self), identical(@jumps, (old @jumps).without(was.address))
+  claim result == was.next, @moves_call(old self, hop, result)
+
+  proof counts_every_entry(@nexts)
+  prove every _, other in @nexts { other != hop }
+  stub = hop >> 1
+  address = @live.address(stub)
+  next = @live.next(stub)
+  @live.remove(target_row, stub)
+  @slots.release(layout.slots_before(address))
+  @jumps = proof_only(@jumps.without(address))
+  @rows = proof_only(@rows.without(address))
+  @nexts = proof_only(@nexts.without(stub))
+  proof slots_differ(layout, address)
+  proof counts_lost_entry(old @nexts, stub)
+  prove every row, _ in @nexts { @has_true_way(row) } by {
+    prove (old self).has_true_way(row) and (old @nexts).get(row) == @live.stub(row).next
+    prove @live.stub(row).address != address and @live.stub(row).next != hop
+  }
+
+  next
 }
 
 // Adds the free slots that a call would go through to `path`, and returns where it would get to
@@ -202,10 +536,52 @@ inline fn Stubs.plan(
   branch: Branch,
   edit path: List<Size>,
 ) -> Hop? {
+  proved require identical(layout, @layout) and path.is_empty()
+  claim every address in path { is_numbered(layout, address) and not @jumps.has(address) }
+  claim every j in 0..path.size {
+    every i in 0..j { path[i] != path[j] }
+  }
+
+  claim if result is some(end) and @agrees_with(branch) {
+    last = @way_for(end, branch).first_hop()
+    @serves(end, branch)
+      and covers_from_all(layout.machine.short_reach, block, branch.sites, path.first() else last)
+      and every index, address in path {
+        layout.machine.stub_reaches(address, path.get(index + 1) else last)
+      }
+  }
+
   target = branch.target
   var from = block + branch.sites.first
   var window = branch.sites.destinations(layout.machine.short_reach, block)
   while not window.has(target) {
+    invariant every address in path { is_numbered(layout, address) and not @jumps.has(address) }
+    invariant every j in 0..path.size {
+      every i in 0..j { path[i] != path[j] }
+    }
+
+    invariant every index in 1..path.size {
+      layout.machine.stub_reaches(path[index - 1], path[index])
+    }
+
+    invariant if path.last() is some(last) {
+      covers_from_all(layout.machine.short_reach, block, branch.sites, path[0])
+        and (window.is_empty()
+          or (layout.machine.stub_reaches(last, window.low)
+            and layout.machine.stub_reaches(last, window.high)))
+    } else {
+      window == branch.sites.destinations(layout.machine.short_reach, block)
+    }
+
+    // Each slot is nearer to the target, so none is taken twice.
+    invariant window.is_empty() or window.has(target) or every address in path {
+      if target > window.high {
+        not window.low <= address <= target
+      } else {
+        not target <= address <= window.high
+      }
+    }
+
     shared = if target > window.high {
       @live.last_in(branch.target_row, window)
     } else {
@@ -226,6 +602,12 @@ inline fn Stubs.plan(
 // Of the slots in the window that reach the target, the nearest to the jump is the likeliest to be
 // shared by its neighbors. If none does, the nearest to the target makes the shortest chain.
 fn Stubs.best_free_slot(self, layout: Layout, window: Span, from: Size, target: Size) -> Int? {
+  proved require identical(layout, @layout)
+  claim if result is some(address) {
+    window.has(address) and is_numbered(layout, address) and not @jumps.has(address)
+  }
+
+  proof slots_are_numbered(layout)
   finishing = window.intersection(stub_sites.origins(layout.stub_reach(), target))
   slots = layout.slots_in(finishing)
   last_below = layout.slots_before(from + 1) - 1

@@ -106,18 +106,21 @@ pub inline fn Tries.next(self, stub: Int) -> Int {
   @stubs.get(stub, next)
 }
 
-// Adds to the number of a stub's users, and returns the new number.
-pub inline fn Tries.add_users(edit self, stub: Int, change: Int) -> ignorable Int {
+pub inline fn Tries.users(self, stub: Int) -> Int {
+  claim if @stub(stub).is_live() { result == @stub(stub).users }
+
+  @stubs.get(stub, users)
+}
+
+pub inline fn Tries.add_users(edit self, stub: Int, change: Int) {
   spec was = (old self).stub(stub)
 
   claim @count == old @count
   claim if was.is_live() {
-    result == was.users + change and @is_update_of(old self, stub, Stub { ..was, users: result })
+    @is_update_of(old self, stub, Stub { ..was, users: was.users + change })
   }
 
-  count = @stubs.get(stub, users) + change
-  @stubs.set(stub, users, count)
-  count
+  @stubs.set(stub, users, @stubs.get(stub, users) + change)
 }
 
 pub inline fn Tries.prefetch_root(self, target: Int) { @roots.prefetch(target) }

@@ -1,0 +1,176 @@
+// The words and lemmas behind the claims in stubs.stet.
+part of stubs
+
+// Whether an address is that of one of the layout's slots.
+spec fn is_numbered(layout: Layout, address: Int) -> Bool {
+  layout.has_slot(layout.count_before(address))
+    and layout.start_of(layout.count_before(address)) == address
+}
+
+// Counts the stubs that jump straight to the one in a row.
+spec fn Stubs.feeders(self, row: Int) -> Int { jumps_to(@nexts, 2 * row + 1) }
+
+spec fn jumps_to(nexts: SpecMap<Int, Hop>, hop: Int) -> Int {
+  opaque
+
+  claim result >= 0
+
+  nexts.entry_list().count(entry => entry.value == hop)
+}
+
+proof fn counts_new_entry(nexts: SpecMap<Int, Hop>, row: Int, next: Hop) {
+  require not nexts.has(row)
+  claim every hop in -(1 << 65)..1 << 65 {
+    jumps_to(nexts.with_entry(row, next), hop) == jumps_to(nexts, hop) + Int(hop == next)
+  }
+}
+
+proof fn counts_every_entry(nexts: SpecMap<Int, Hop>) {
+  claim every _, next in nexts { jumps_to(nexts, next) > 0 }
+}
+
+proof fn counts_lost_entry(nexts: SpecMap<Int, Hop>, row: Int) {
+  require nexts.has(row)
+  claim every hop in -(1 << 65)..1 << 65 {
+    jumps_to(nexts.without(row), hop) == jumps_to(nexts, hop) - Int(hop == nexts[row])
+  }
+}
+
+spec fn Way.first_hop(self) -> Int { @stubs.first() else @target }
+
+// Whether a live stub's way is its own address and then the way from its next hop, where it jumps.
+spec fn Stubs.has_true_way(self, row: Int) -> Bool {
+  stub = @live.stub(row)
+  way = @ways.get(row) else return false
+  if way.stubs.first() != stub.address { return false }
+  onward = Way { ..way, stubs: way.stubs[1..] }
+  way.target_row == stub.target
+    and @leads(stub.next, onward)
+    and @jumps.get(stub.address) == onward.first_hop()
+}
+
+// The way that a call takes if its jump lands on a hop.
+spec fn Stubs.way_for(self, hop: Int, branch: Branch) -> Way {
+  @way(hop) else Way { target_row: branch.target_row, target: branch.target }
+}
+
+spec fn Stubs.serves(self, hop: Int, branch: Branch) -> Bool {
+  way = @way_for(hop, branch)
+  @leads(hop, way) and way.target_row == branch.target_row and way.target == branch.target
+}
+
+// Whether one call that landed on `from` now lands on `to`. A block's calls aren't counted here.
+spec fn Stubs.moves_call(self, before: Stubs, from: Int, to: Int) -> Bool {
+  every hop: Int {
+    hop % 2 != 1 or @calls_via(hop) == before.calls_via(hop) - Int(hop == from) + Int(hop == to)
+  }
+}
+
+spec fn with_way(ways: [Way], row: Int, way: Way) -> [Way] {
+  range_list(0, max(ways.size, row + 1))
+    .map(at => if at == row { way } else { ways.get(at) else Way {} })
+}
+
+proof fn slots_are_numbered(layout: Layout) {
+  claim every slot: Int {
+    if layout.has_slot(slot) {
+      is_numbered(layout, layout.start_of(slot)) and 0 <= layout.start_of(slot) < 1 << 56
+    }
+  } by {
+    machine.slot_is_in_place(layout, slot)
+  }
+}
+
+proof fn slots_differ(layout: Layout, address: Int) {
+  claim every slot: Int {
+    if layout.has_slot(slot) and layout.start_of(slot) == address {
+      slot == layout.count_before(address)
+    }
+  } by {
+    machine.slot_is_in_place(layout, slot)
+  }
+}
+
+// Whether any new stubs serve a call's target.
+spec fn Stubs.adds_only_for(self, before: Stubs, branch: Branch) -> Bool {
+  every hop: Int {
+    if before.way(hop) is none and @way(hop) is some(way) {
+      way.target_row == branch.target_row and way.target == branch.target
+    }
+  }
+}
+
+pub proof fn way_is_written(stubs: Stubs, hop: Int, way: Way) {
+  require stubs.leads(hop, way)
+  decreases way.stubs.size
+  claim is_written(stubs.jumps, way.stubs, way.target)
+
+  if hop % 2 == 1 {
+    prove stubs.has_true_way(hop / 2)
+    way_is_written(stubs, stubs.live.stub(hop / 2).next, Way { ..way, stubs: way.stubs[1..] })
+  }
+}
+
+// Every stub has a user, so going back from user to user ends at a call. This is where it lands.
+pub spec fn Stubs.call_through(self, hop: Int) -> Int {
+  require @way(hop) is not none
+  decreases @ways.sum(way => way.stubs.size) - (@way(hop)?.stubs.size else 0)
+  claim @calls_via(result) > 0 and 0 <= result < 1 << 57
+  claim @way(hop) is some(short)
+    and @way(result) is some(long)
+    and long.target_row == short.target_row
+    and long.target == short.target
+    and every stub in short.stubs { long.stubs.has(stub) }
+
+  feeder = @nexts.entry_list().first_where(entry => entry.value == hop) else return hop
+  @call_through(2 * feeder.key + 1)
+}
+
+// Returns where a call lands that goes through the stub at an address.
+pub spec fn Stubs.call_at(self, address: Int) -> Int {
+  opaque
+
+  require @jumps.has(address)
+  claim @calls_via(result) > 0 and 0 <= result < 1 << 57
+  claim @way(result) is some(way) and way.stubs.has(address)
+
+  @call_through(2 * @rows[address] + 1)
+}
+
+proof fn keeps_used_stubs(before: Stubs, after: Stubs, both: Stubs) {
+  require both.includes(before), both.includes(after), after.has_more_calls(before, [])
+  claim every from, to in before.jumps { after.jumps.get(from) == to } by {
+    hop = before.call_at(from)
+    if before.way(hop) is some(way) {
+      prove after.calls_via(hop) > 0 and after.way(hop) == way
+      way_is_written(after, hop, way)
+    }
+  }
+}
+
+proof fn same_calls_keep_same_stubs(before: Stubs, after: Stubs, both: Stubs) {
+  require both.includes(before), both.includes(after), after.has_more_calls(before, [])
+  claim after.jumps == before.jumps, after.includes(before), before.includes(after)
+
+  keeps_used_stubs(before, after, both)
+  keeps_used_stubs(after, before, both)
+  keeps_ways(before, after, both)
+  keeps_ways(after, before, both)
+}
+
+proof fn keeps_ways(before: Stubs, after: Stubs, both: Stubs) {
+  require both.includes(before),
+    both.includes(after),
+    every from, _ in before.jumps { after.jumps.has(from) }
+  claim every hop: Int { before.way(hop) is none or after.way(hop) == before.way(hop) } by {
+    if before.way(hop) is some(way) {
+      prove before.has_true_way(hop / 2) and both.has_true_way(hop / 2)
+      address = way.stubs[0]
+      prove before.jumps.has(address)
+      row = after.rows[address]
+      prove after.has_true_way(row) and after.way(2 * row + 1) is not none
+      prove both.way(2 * row + 1) == after.way(2 * row + 1) and both.has_true_way(row)
+      prove row == hop / 2
+    }
+  }
+}
