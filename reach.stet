@@ -3,13 +3,15 @@
 
 pub module
 
+part proofs/calls, rules
+
 import idmap
 import ./blocks { Blocks, row_of, stamp_of }
 import ./holes { Holes }
 import ./machine { Branch, Layout, Sites }
 import ./runs { Runs }
 import ./search { Partner, Search, Wish }
-import ./stubs { Hop, Routing, Stubs, is_to_stub, is_in_range, stubs_in_range }
+import ./stubs { Hop, Routing, Stubs, adds_jumps, is_to_stub, is_written, way_of }
 
 pub type Machine = machine.Machine
 pub type Reach = machine.Reach
@@ -73,16 +75,19 @@ pub FreeRefusal is Shown {
 }
 
 // A block's links are what it has to remember of its calls, to undo them: where each jump lands.
-pub type Allocator { layout: Layout, holes: Holes, stubs: Stubs, blocks: Blocks, links: Runs }
-  // No two blocks have the same run of links.
-  claim every row: Int {
-    @blocks.entry(row).links == 0 or not @links.numbers(@blocks.entry(row).links).is_empty()
-  }
-  claim every row: Int, other: Int {
-    row == other
-      or @blocks.entry(row).links == 0
-      or @blocks.entry(row).links != @blocks.entry(other).links
-  }
+pub type Allocator {
+  layout: Layout,
+  holes: Holes,
+  stubs: Stubs,
+  blocks: Blocks,
+  links: Runs,
+  // Every call of every block that's allocated. The tables all agree with this one list.
+  calls: ProofOnly<List<LiveCall>> = proof_only([]),
+}
+  claim identical(@stubs.layout, @layout)
+  claim counts_calls(@blocks, @calls),
+    links_calls(@blocks, @links, @calls),
+    routes_calls(@stubs, @calls)
   // Once a block has been freed, its id never finds anything again.
   claim every pub method {
     every id: BlockId {
@@ -92,6 +97,14 @@ pub type Allocator { layout: Layout, holes: Holes, stubs: Stubs, blocks: Blocks,
 
 // Takes time and memory in proportion to the number of islands.
 pub fn Allocator.new(description: Machine) -> Allocator fails BadMachine {
+  claim if succeeds {
+    result.layout.machine == description and result.calls.is_empty() and result.jumps().is_empty()
+  }
+
+  claim if succeeds {
+    every id: BlockId { result.address_of(id) is none }
+  }
+
   layout = Layout.new(description)
   var free_bytes = Holes.new()
   layout.each_gap((start, size) => free_bytes.release(start, size))
@@ -118,12 +131,35 @@ pub fn Allocator.allocate(edit self, size: Int, calls: [Call] = [], near: Int? =
     }
   }
 
-  claim if fails and not (fails :no_stub_room) { identical(self, old self) }
+  // Its calls are recorded with the routes that it returns, and their jumps are in range.
   claim if succeeds {
-    result.routes.size == calls.size and every index, call in calls {
-      (old self).is_sound(result.routes[index], call, result.address, size)
-    }
+    result.routes.size == calls.size
+      and @calls.size == old @calls.size + calls.size
+      and @calls[..old @calls.size] == old @calls
+      and every index, call in calls {
+        live = @calls[old @calls.size + index]
+        live.caller == result.block
+          and live.target == call.target
+          and live.route == result.routes[index]
+          and (old self).is_sound(result.routes[index], call, result.address, size)
+      }
   }
+
+  // Writing the new stubs makes every route work, and overwrites no other stub.
+  claim if succeeds {
+    adds_jumps((old self).jumps(), result.new_stubs, @jumps())
+      and (every jump in result.new_stubs {
+        @layout.machine.is_slot(jump.from) and @layout.machine.stub_reaches(jump.from, jump.to)
+      })
+      and every route in result.routes { is_written(@jumps(), route.stubs, route.target) }
+  }
+
+  // A refusal changes nothing. If it tried some stubs, it leaves exactly those that there were.
+  claim if fails {
+    identical(self, Allocator { ..old self, stubs: @stubs }) and @jumps() == (old self).jumps()
+  }
+
+  claim if fails and not (fails :no_stub_room) { identical(self, old self) }
 
   if size < 1 { fail :bad_size }
   if size > @layout.machine.region_size { fail :no_hole }
@@ -136,19 +172,34 @@ pub fn Allocator.allocate(edit self, size: Int, calls: [Call] = [], near: Int? =
   wish = @wish(size, calls, branches, near)
   var hops = List<Hop>()
   hops.reserve(calls.size)
-  Routing { address, routes, new_stubs } = @find_routing(wish, branches, edit hops)
-  check_routes(@layout.machine, address, branches, routes)
+  proof targets_are_known(@blocks, @stubs, @calls, branches)
+  Routing { address, routes, new_stubs } =
+    find_routing(@layout, @holes, edit @stubs, wish, branches, edit hops)
 
   @holes.occupy(address, wish.size)
-  prove every branch in branches { @blocks.entry(branch.target_row).is_live() }
-  for branch in branches {
-    invariant every row: Int { @blocks.keeps_block(old @blocks, row) }
+  add_calls(edit @blocks, branches)
+  spec counted = @blocks
+  block = @blocks.add(address, wish.size, @links.add(hops))
+  spec added = range_list(0, calls.size).map(index => LiveCall {
+    caller: block,
+    target: calls[index].target,
+    route: routes[index],
+    hop: hops[index],
+  })
 
-    @blocks.add_call(branch.target_row)
+  @calls = proof_only(@calls + added)
+  proof {
+    blocks.only_one_id_matches(block)
+    counts_added_calls(old @blocks, counted, @blocks, old @calls, added, branches, block)
+    links_added_calls(old @blocks, @blocks, old @links, @links, old @calls, added, hops, block)
+    routes_added_calls(old @stubs, @stubs, old @calls, added, hops)
+    prove every index, route in routes { is_written(@stubs.jumps, route.stubs, route.target) } by {
+      stubs.way_is_written(@stubs, hops[index], way_of(route, branches[index].target_row))
+    }
+
+    stubs.jumps_are_sound(@stubs)
   }
 
-  block = @blocks.add(address, wish.size, @links.add(hops))
-  proof blocks.only_one_id_matches(block)
   Placement { block, address, routes, new_stubs }
 }
 
@@ -157,7 +208,12 @@ pub fn Allocator.allocate(edit self, size: Int, calls: [Call] = [], near: Int? =
 // It's inlined so that a caller who ignores the reason for a refusal doesn't pay to look it up.
 pub inline fn Allocator.free(edit self, id: BlockId) -> ignorable List<Size> fails FreeRefusal {
   claim succeeds == ((old self).incoming_calls(id) == 0)
+  claim if fails :still_called(count) { (old self).incoming_calls(id) == count }
   claim if fails { identical(self, old self) }
+
+  // The block's own calls go with it, and it returns each stub that went, once.
+  claim if succeeds { @calls == (old @calls).filter(call => call.caller != id) }
+  claim if succeeds { loses_jumps((old self).jumps(), result, @jumps()) }
   claim if succeeds { @address_of(id) is none and @was_freed(id) }
   claim every other: BlockId {
     other == id or @address_of(other) == (old self).address_of(other)
@@ -179,15 +235,21 @@ pub fn Allocator.incoming_calls(self, id: BlockId) -> Size? {
   if @blocks.has(id) { @blocks.incoming_calls(row_of(id)) } else { none }
 }
 
-pub fn Allocator.stub_count(self) -> Size { @stubs.count() }
+pub fn Allocator.stub_count(self) -> Size {
+  claim result == @jumps().size()
+
+  @stubs.count()
+}
 
 fn Allocator.free_uncalled(edit self, id: BlockId) -> List<Size> fails FreeRefusal {
   proved require @blocks.is_uncalled(row_of(id))
-  claim succeeds == (old @blocks).has(id)
+  claim if (old @blocks).has(id) { succeeds } else { fails :unknown_block }
   claim if fails { identical(self, old self) }
   claim if succeeds {
     @blocks.entry(row_of(id)).stamp == stamp_of(id) + 1
-      and every row: Int { row == row_of(id) or @blocks.keeps_block(old @blocks, row) }
+      and (every row: Int { row == row_of(id) or @blocks.keeps_block(old @blocks, row) })
+      and @calls == (old @calls).filter(call => call.caller != id)
+      and loses_jumps((old self).jumps(), result, @jumps())
   }
 
   @blocks.prefetch(row_of(id))
@@ -195,22 +257,54 @@ fn Allocator.free_uncalled(edit self, id: BlockId) -> List<Size> fails FreeRefus
 
   row = row_of(id)
   run = @blocks.links(row)
+  proof own_calls_are_counted(@blocks, @links, @stubs, @calls, id)
   length = @links.each(run, hop => {
     if is_to_stub(hop) { @stubs.prefetch_hop(hop) } else { @blocks.prefetch(hop >> 1) }
   })
 
   @holes.release(@blocks.address(row), @blocks.size(row))
+  spec own = calls_from(@calls, row)
   var freed = List<Size>()
   for index in 0..length {
-    invariant @blocks.entry(row).calls == 0
-    invariant every other: Int { @blocks.keeps_block(old @blocks, other) }
+    invariant has_fewer_calls(@blocks, old @blocks, own[..index])
+    invariant (old @stubs).includes(@stubs),
+      (old @stubs).has_more_calls(@stubs, @links.numbers(run)[..index])
+    invariant stubs.removes_jumps((old @stubs).jumps, [], @stubs.jumps, freed)
 
+    proof next_call_is_counted(
+      old @blocks,
+      @blocks,
+      old @stubs,
+      @stubs,
+      own,
+      @links.numbers(run),
+      index,
+    )
     @blocks.remove_call(@stubs.disconnect(@layout, @links.get(run, index), edit freed))
   }
 
+  spec counted = @blocks
   @links.remove(run, length)
   @blocks.remove(row)
+  @calls = proof_only(@calls.filter(call => call.caller != id))
+  proof {
+    counts_other_calls(old @blocks, counted, @blocks, old @calls, id)
+    links_other_calls(old @blocks, @blocks, old @links, @links, old @calls, id)
+    routes_other_calls(old @stubs, @stubs, old @calls, row)
+  }
+
   freed
+}
+
+inline fn add_calls(edit table: Blocks, branches: [Branch]) {
+  proved require every branch in branches { table.entry(branch.target_row).is_live() }
+  claim has_more_calls(table, old table, branches)
+
+  for done, branch in branches {
+    invariant has_more_calls(table, old table, branches[..done])
+
+    table.add_call(branch.target_row)
+  }
 }
 
 fn Allocator.checked_branches(self, size: Size, calls: [Call]) -> List<Branch> fails Refusal {
@@ -258,67 +352,40 @@ fn Allocator.wish(self, size: Size, calls: [Call], branches: [Branch], near: Int
 }
 
 // Chooses the block's address, and makes the stubs that it needs there.
-fn Allocator.find_routing(
-  edit self,
+fn find_routing(
+  layout: Layout,
+  free_bytes: Holes,
+  edit relays: Stubs,
   wish: Wish,
   branches: [Branch],
   edit hops: List<Hop>,
 ) -> Routing fails Refusal {
-  claim identical(self, Allocator { ..old self, stubs: @stubs })
-  claim if fails and not (fails :no_stub_room) { identical(@stubs, old @stubs) }
+  proved require identical(layout, relays.layout) and relays.agrees_with_all(branches)
+  claim if succeeds { relays.has_connected(old relays, branches, hops, result) }
+  claim if fails { relays.is_same_as(old relays) }
+  claim if fails and not (fails :no_stub_room) { identical(relays, old relays) }
 
   var refusal = Refusal.no_hole
-  if search.quick_address(@holes, @layout, wish) is some(address) {
+  if search.quick_address(free_bytes, layout, wish) is some(address) {
     {
-      return @stubs.connect_all(@layout, address, branches, edit hops)
+      return relays.connect_all(layout, address, branches, edit hops)
     } catch _ {
       refusal = :no_stub_room
     }
   }
 
-  var candidates = Search.new(@layout, wish)
-  while candidates.best(@holes) is some(address) {
-    invariant refusal is :no_stub_room or identical(@stubs, old @stubs)
+  var candidates = Search.new(layout, wish)
+  while candidates.best(free_bytes) is some(address) {
+    invariant relays.is_same_as(old relays)
+    invariant refusal is :no_stub_room or identical(relays, old relays)
 
-    return @stubs.connect_all(@layout, address, branches, edit hops) catch blocked {
-      candidates.restrict(@layout, @stubs.past_dead_end(@layout, address, blocked.branch))
-      candidates.reject(@layout, @stubs.hopeless_around(@layout, address, blocked.branch))
+    return relays.connect_all(layout, address, branches, edit hops) catch blocked {
+      candidates.restrict(layout, relays.past_dead_end(layout, address, blocked.branch))
+      candidates.reject(layout, relays.hopeless_around(layout, address, blocked.branch))
       refusal = :no_stub_room
       continue
     }
   }
 
   fail refusal
-}
-
-// A jump that's out of range would silently run the wrong code, so none leaves unchecked.
-fn check_routes(description: Machine, address: Size, branches: [Branch], routes: [Route]) {
-  require routes.size == branches.size
-  claim every index, branch in branches {
-    routes[index].target == branch.target
-      and is_in_range(routes[index], description, address, branch.sites)
-  }
-
-  for index, branch in branches {
-    route = routes[index]
-    if route.target != branch.target or not is_in_range(route, description, address, branch.sites) {
-      panic("a route leads to its target by jumps that are in range")
-    }
-  }
-}
-
-spec fn Allocator.was_freed(self, id: BlockId) -> Bool {
-  @blocks.entry(row_of(id)).stamp > stamp_of(id)
-}
-
-// Whether a route ends at a call's target, and each of its jumps is in range, from every place in
-// the block where the call's jump may be.
-spec fn Allocator.is_sound(self, route: Route, call: Call, address: Int, size: Int) -> Bool {
-  limit = @layout.machine.short_reach
-  first_hop = if route.stubs.is_empty() { route.target } else { route.stubs[0] }
-  @address_of(call.target) == route.target
-    and stubs_in_range(route, @layout.machine)
-    and every offset in (call.offset else 0)..=(call.offset else size - @layout.machine.jump_size) {
-      -limit.back <= first_hop - (address + offset) <= limit.forward
-    }
 }

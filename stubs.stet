@@ -2,7 +2,7 @@
 // it or to another of its stubs that's nearer. So a target's stubs form a tree, with no cycles.
 part proofs/stubs
 
-import ./machine { Branch, Layout, Machine, Sites, covers_from_all }
+import ./machine { Branch, Layout, Sites, covers_from_all }
 import ./slots { Slots }
 import ./span { Span }
 import ./tries { Stub, Tries }
@@ -12,32 +12,6 @@ pub data Route { stubs: List<Size> = [], target: Size }
 
 // Returns the address that the block's own jump has to go to.
 pub fn Route.first_hop(self) -> Size { @stubs.first() else @target }
-
-// Tests each jump of a call's route by the rule itself, with none of the search's arithmetic.
-pub fn is_in_range(route: Route, machine: Machine, block: Size, sites: Sites) -> Bool {
-  claim result
-    == (covers_from_all(machine.short_reach, block, sites, route.first_hop())
-      and stubs_in_range(route, machine))
-
-  reach = machine.short_reach
-  if not reach.covers(block + sites.first, route.first_hop()) { return false }
-  if not reach.covers(block + sites.last, route.first_hop()) { return false }
-  stub_reach = machine.stub_reach else return true
-  for index, stub in route.stubs {
-    if not stub_reach.covers(stub, route.stubs.get(index + 1) else route.target) { return false }
-  }
-
-  true
-}
-
-pub spec fn stubs_in_range(route: Route, machine: Machine) -> Bool {
-  limit = machine.stub_reach else return true
-  every index, stub in route.stubs {
-    -limit.back
-      <= (if index + 1 < route.stubs.size { route.stubs[index + 1] } else { route.target }) - stub
-      <= limit.forward
-  }
-}
 
 // The stub at `from` is a jump to `to`.
 pub data Jump { from: Size, to: Size }
@@ -137,6 +111,40 @@ pub spec fn Stubs.agrees_with(self, branch: Branch) -> Bool {
   }
 }
 
+pub spec fn Stubs.agrees_with_all(self, branches: [Branch]) -> Bool {
+  every branch in branches {
+    @agrees_with(branch) and every other in branches {
+      other.target_row != branch.target_row or other.target == branch.target
+    }
+  }
+}
+
+// Whether it has the same stubs and calls, though its spare rows may be in another order.
+pub spec fn Stubs.is_same_as(self, other: Stubs) -> Bool {
+  @includes(other)
+    and other.includes(self)
+    and @jumps == other.jumps
+    and @count() == other.count()
+    and @has_more_calls(other, [])
+}
+
+// Whether it's as it was, but for the calls and the new stubs of one more block.
+pub spec fn Stubs.has_connected(
+  self,
+  before: Stubs,
+  branches: [Branch],
+  hops: [Int],
+  routing: Routing,
+) -> Bool {
+  hops.size == branches.size == routing.routes.size
+    and @includes(before)
+    and @has_more_calls(before, hops)
+    and adds_jumps(before.jumps, routing.new_stubs, @jumps)
+    and every index, branch in branches {
+      @routes(routing.address, branch, hops[index], routing.routes[index])
+    }
+}
+
 // Whether the calls are those of `fewer`, and one more for each of these hops.
 pub spec fn Stubs.has_more_calls(self, fewer: Stubs, hops: [Int]) -> Bool {
   every hop: Int {
@@ -222,25 +230,12 @@ pub fn Stubs.connect_all(
   branches: [Branch],
   edit hops: List<Hop>,
 ) -> Routing fails Blocked {
-  proved require identical(layout, @layout) and every branch in branches { @agrees_with(branch) }
-  proved require every a in branches {
-    every b in branches { a.target_row != b.target_row or a.target == b.target }
-  }
-
-  claim @includes(old self)
-  claim if fails {
-    (old self).includes(self) and @jumps == old @jumps and @has_more_calls(old self, [])
-  }
-
+  proved require identical(layout, @layout) and @agrees_with_all(branches)
   claim if succeeds {
-    result.address == address
-      and hops.size == branches.size == result.routes.size
-      and @has_more_calls(old self, hops)
-      and adds_jumps(old @jumps, result.new_stubs, @jumps)
-      and every index, branch in branches {
-        @routes(address, branch, hops[index], result.routes[index])
-      }
+    result.address == address and @has_connected(old self, branches, hops, result)
   }
+
+  claim if fails { @is_same_as(old self) }
 
   // Direct calls need no room, and take none.
   claim if every branch in branches { is_direct(layout, address, branch) } {

@@ -89,14 +89,3 @@ test "a dead end rules out the addresses behind it, and no others" {
     expect rig.stubs.past_dead_end(rig.layout, block, branch_to(target)) == rig.layout.region()
   }
 }
-
-test "the check refuses a route with any jump that's a byte too long" {
-  machine = Rig(Reach { back: 0, forward: 200 }).layout.machine
-  sites = Sites { first: 2, last: 9 }
-  expect is_in_range(Route { stubs: [162, 362], target: 562 }, machine, 100, sites)
-  expect not is_in_range(Route { stubs: [163, 362], target: 562 }, machine, 100, sites)
-  expect not is_in_range(Route { stubs: [162, 363], target: 562 }, machine, 100, sites)
-  expect not is_in_range(Route { stubs: [162, 362], target: 563 }, machine, 100, sites)
-  expect is_in_range(Route { target: 49 }, machine, 100, sites)
-  expect not is_in_range(Route { target: 48 }, machine, 100, sites)
-}

@@ -100,6 +100,14 @@ spec fn Stubs.adds_only_for(self, before: Stubs, branch: Branch) -> Bool {
   }
 }
 
+pub proof fn jumps_are_sound(stubs: Stubs) {
+  claim every from, to in stubs.jumps {
+    stubs.layout.machine.is_slot(from) and stubs.layout.machine.stub_reaches(from, to)
+  } by {
+    machine.slot_is_in_place(stubs.layout, stubs.layout.count_before(from))
+  }
+}
+
 pub proof fn way_is_written(stubs: Stubs, hop: Int, way: Way) {
   require stubs.leads(hop, way)
   decreases way.stubs.size

@@ -1,0 +1,71 @@
+// The rules that hold of every allocator, whatever has been done to it, and the words that the
+// claims in reach.stet use. None of this is built.
+part of reach
+
+// A call of a block that's allocated, with the route that it was given, and where its jump lands.
+spec data LiveCall { caller: BlockId, target: BlockId, route: Route, hop: Int }
+
+// Where the stub at each address jumps, for a translator that writes the new stubs that `allocate`
+// returns, and erases those that `free` returns.
+spec fn Allocator.jumps(self) -> SpecMap<Int, Int> { @stubs.jumps }
+
+// A block's count of incoming calls is right, so it can be freed exactly when nothing calls it.
+pub proof fn incoming_calls_are_counted(code: Allocator, id: BlockId) {
+  claim if code.address_of(id) is not none {
+    code.incoming_calls(id) == code.calls.count(call => call.target == id)
+  }
+
+  blocks.only_one_id_matches(id)
+  unfold counts_calls(code.blocks, code.calls)
+}
+
+// For as long as its block is allocated, a call's route leads through live stubs to its target.
+pub proof fn every_route_works(code: Allocator, call: LiveCall) {
+  require code.calls.has(call)
+  claim code.address_of(call.caller) is not none
+    and code.address_of(call.target) == call.route.target
+  claim is_written(code.jumps(), call.route.stubs, call.route.target)
+
+  stubs.way_is_written(code.stubs, call.hop, way_of(call.route, row_of(call.target)))
+}
+
+// There's a stub at an address exactly when some call goes through it. So a stub is freed with its
+// last user, and no sooner.
+pub proof fn stubs_are_those_in_use(code: Allocator, address: Size) {
+  claim code.jumps().has(address) == code.calls.any(call => call.route.stubs.has(address))
+
+  prove every call in code.calls {
+    is_written(code.jumps(), call.route.stubs, call.route.target)
+  } by {
+    every_route_works(code, call)
+  }
+
+  if code.jumps().has(address) {
+    some_call_lands_on(code.stubs, code.calls, code.stubs.call_at(address))
+  }
+}
+
+spec fn Allocator.was_freed(self, id: BlockId) -> Bool {
+  @blocks.entry(row_of(id)).stamp > stamp_of(id)
+}
+
+// Whether the stubs are those that there were, less these, each of which is listed once.
+spec fn loses_jumps(before: SpecMap<Int, Int>, lost: [Int], after: SpecMap<Int, Int>) -> Bool {
+  (every from, to in after { before.get(from) == to }) and every from: Int {
+    lost.count_of(from) == Int(before.has(from) and not after.has(from))
+  }
+}
+
+// Whether a route ends at a call's target, and each of its jumps is in range, from every place in
+// the block where the call's jump may be.
+spec fn Allocator.is_sound(self, route: Route, call: Call, address: Int, size: Int) -> Bool {
+  limit = @layout.machine.short_reach
+  first_hop = if route.stubs.is_empty() { route.target } else { route.stubs[0] }
+  @address_of(call.target) == route.target
+    and (every index, stub in route.stubs {
+      @layout.machine.stub_reaches(stub, route.stubs.get(index + 1) else route.target)
+    })
+    and every offset in (call.offset else 0)..=(call.offset else size - @layout.machine.jump_size) {
+      -limit.back <= first_hop - (address + offset) <= limit.forward
+    }
+}
