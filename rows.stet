@@ -34,6 +34,13 @@ pub spec fn Rows.agrees_with(self, other: Rows<n>) -> Bool {
   every r: Int, c: Int { @at(r, c) == other.at(r, c) }
 }
 
+// Whether a mask has a bit for just those of a row's first columns that are at most a limit.
+pub spec fn Rows.marks_at_most(self, mask: u32, row: Int, limit: Int, columns: Int) -> Bool {
+  every column in 0..32 {
+    has_bit32(mask, column) == (column < columns and @at(row, column) <= limit)
+  }
+}
+
 // Whether these rows, which are all different, are linked by a column from the last to the first.
 pub spec fn Rows.links_spares(self, spares: [Int], first: Int, column: Int, end: Int) -> Bool {
   first == (spares.last() else end)
@@ -126,12 +133,17 @@ pub inline fn Rows.set(edit self, row: Int, column: Int, number: Int) {
 
 // Returns a bit for each of a row's columns, which is set if its number is at most the limit.
 pub inline fn Rows.at_most(self, row: Int, limit: Int) -> u32 {
+  claim @marks_at_most(result, row, limit, n)
+
   if limit < 0 { return 0 }
   if not @high.is_empty() or limit >> 32 != 0 { return @wide_at_most(row, limit) }
   numbers = @low[row]
   narrow_limit = u32(limit)
   var mask: u32 = 0
   for column in 0..n {
+    invariant @marks_at_most(mask, row, limit, column)
+
+    proof set_bit_if32(mask, column, numbers[column] <= narrow_limit)
     mask |= if numbers[column] <= narrow_limit { u32(1) << column } else { 0 }
   }
 
@@ -139,6 +151,8 @@ pub inline fn Rows.at_most(self, row: Int, limit: Int) -> u32 {
 }
 
 pub inline fn Rows.largest(self, row: Int) -> Int {
+  claim every column in 0..n { @at(row, column) <= result }
+
   if not @high.is_empty() { return @wide_largest(row) }
   var largest: u32 = 0
   for number in @low[row] { largest = max(largest, number) }
@@ -147,12 +161,22 @@ pub inline fn Rows.largest(self, row: Int) -> Int {
 
 // Moves a row's numbers up a column, from this one on, and drops the last.
 pub inline fn Rows.open_column(edit self, row: Int, column: Int) {
+  claim @count() == (old self).count(), column >= 0
+  claim every r: Int, c: Int {
+    @at(r, c) == (old self).at(r, if r == row and column < c < n { c - 1 } else { c })
+  }
+
   @low[row] = opened(@low[row], column)
   if row < @high.size { @high[row] = opened(@high[row], column) }
 }
 
 // Drops a number from a row, moves those after it down a column, and puts 0 in the last.
 pub inline fn Rows.close_column(edit self, row: Int, column: Int) {
+  claim @count() == (old self).count(), column >= 0
+  claim every r: Int, c: Int {
+    column >= n or @at(r, c) == (old self).at(r, if r == row and column <= c { c + 1 } else { c })
+  }
+
   @low[row] = closed(@low[row], column, 0)
   if row < @high.size { @high[row] = closed(@high[row], column, 0) }
 }
@@ -163,6 +187,10 @@ inline fn Rows.prepare_for(edit self, more: Size) {
 }
 
 inline fn opened<T: Plain + Copy, n>(numbers: [T; n], column: Int) -> [T; n] {
+  claim every to in 0..n {
+    identical(result[to], numbers[if to > column >= 0 { to - 1 } else { to }])
+  }
+
   var moved = numbers
   from = u32(column)
   for to in 1..n {
@@ -173,6 +201,12 @@ inline fn opened<T: Plain + Copy, n>(numbers: [T; n], column: Int) -> [T; n] {
 }
 
 inline fn closed<T: Plain + Copy, n>(numbers: [T; n], column: Int, zero: T) -> [T; n] {
+  claim every to in 0..n - 1 {
+    identical(result[to], numbers[if to >= column { to + 1 } else { to }])
+  }
+
+  claim identical(result[n - 1], zero)
+
   var moved = [zero; n]
   from = u32(column)
   for to in 0..n - 1 {
@@ -183,9 +217,14 @@ inline fn closed<T: Plain + Copy, n>(numbers: [T; n], column: Int, zero: T) -> [
 }
 
 simd fn Rows.wide_at_most(self, row: Int, limit: Int) -> u32 {
+  claim @marks_at_most(result, row, limit, n)
+
   numbers = @wide_row(row)
   var mask: u32 = 0
   for column in 0..n {
+    invariant @marks_at_most(mask, row, limit, column)
+
+    proof set_bit_if32(mask, column, numbers[column] <= limit)
     mask |= if numbers[column] <= limit { u32(1) << column } else { 0 }
   }
 
@@ -193,17 +232,21 @@ simd fn Rows.wide_at_most(self, row: Int, limit: Int) -> u32 {
 }
 
 simd fn Rows.wide_largest(self, row: Int) -> Int {
+  claim every column in 0..n { @at(row, column) <= result }
+
   var largest = 0
   for number in @wide_row(row) { largest = max(largest, number) }
   largest
 }
 
 inline fn Rows.wide_row(self, row: Int) -> [Int; n] {
+  claim every column in 0..n { result[column] == @at(row, column) }
+
   low = @low[row]
   var numbers = [0; n]
   for column in 0..n { numbers[column] = low[column] }
   if @high.get(row) is some(high) {
-    for column in 0..n { numbers[column] |= Int(high[column]) << 32 }
+    for column in 0..n { numbers[column] += Int(high[column]) << 32 }
   }
 
   numbers
