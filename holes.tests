@@ -2,18 +2,17 @@ import random
 
 // Returns the holes below a node in order, and checks each link and summary on the way.
 fn Holes.checked_holes(self, id: u32) -> List<(Int, Int)> {
-  node = @nodes[id]
   var found = List<(Int, Int)>()
-  for index in 0..node.count {
-    entry = @entry(Position { node: id, index })
-    row = node.children_row else {
+  for index in 0..@nodes.count(id) {
+    position = Position { node: id, index }
+    entry = @nodes.entry(position)
+    child = @nodes.child(position) else {
       found.push((entry.start, entry.size))
       continue
     }
 
-    child = u32(@children.get(row, index))
     below = @checked_holes(child)
-    expect @nodes[child].parent == id
+    expect @nodes.position_in_parent(child) == position
     expect entry.start == below[0].0 and below.map(hole => hole.1).max() == entry.size
     found.append(below)
   }
@@ -25,8 +24,8 @@ fn Holes.list(self) -> List<(Int, Int)> { @checked_holes(@root) }
 
 fn Holes.height(self) -> Int {
   var id = @root, height = 1
-  while @nodes[id].children_row is some(row) {
-    (id, height) = (u32(@children.get(row, 0)), height + 1)
+  while @nodes.child(Position { node: id, index: 0 }) is some(child) {
+    (id, height) = (child, height + 1)
   }
 
   height
@@ -108,7 +107,7 @@ test "the tree stays shallow, and reuses the nodes that it empties" {
     expect holes.height() == 4
     for number in 0..5000 { holes.occupy(2 * number, 1) }
     expect holes.list().is_empty()
-    node_counts.push(holes.nodes.size)
+    node_counts.push(holes.nodes.total())
   }
 
   expect node_counts[2] == node_counts[0]
