@@ -39,6 +39,14 @@ pub spec fn Machine.is_slot(self, address: Int) -> Bool {
     and address % @island_spacing % @stub_size == 0
 }
 
+pub spec fn Machine.may_start_at(self, address: Int) -> Bool {
+  0 <= address < @region_size and @alignment > 0 and address % @alignment == 0
+}
+
+pub spec fn Machine.padded(self, size: Int) -> Int {
+  if @alignment > 0 { size.ceil_div(@alignment) * @alignment } else { size }
+}
+
 pub spec fn Machine.stub_reaches(self, from: Int, to: Int) -> Bool {
   limit = @stub_reach else return true
   -limit.back <= to - from <= limit.forward
@@ -118,23 +126,57 @@ pub fn Layout.new(machine: Machine) -> Layout fails BadMachine {
 
 pub fn Layout.region(self) -> Span { Span { low: 0, high: @machine.region_size - 1 } }
 
-// Visits the start and size of each stretch that's left for blocks, in order.
-pub fn Layout.each_gap(self, visit: fn(Int, Int)) {
-  var start = 0
-  for island in 0..@island_count {
-    island_start = island * @machine.island_spacing
-    if start < island_start { visit(start, island_start - start) }
-    start = island_start + @machine.stubs_per_island * @machine.stub_size
+// The stretches that are left for blocks are numbered from 0, and there's one before each island
+// and one after the last. Any of them may be empty.
+pub fn Layout.gap_count(self) -> Int { @island_count + 1 }
+
+pub fn Layout.gap(self, number: Size) -> Span {
+  proved require number < @gap_count()
+  claim result.low == @gap_start(number),
+    0 <= result.low <= @gap_start(number + 1) <= @machine.region_size
+  claim every byte: Int {
+    result.has(byte)
+      == (result.low <= byte < @gap_start(number + 1) and not @machine.is_in_island(byte))
   }
 
-  if start < @machine.region_size { visit(start, @machine.region_size - start) }
+  island = number * @machine.island_spacing
+  island_size = @machine.stubs_per_island * @machine.stub_size
+  Span {
+    low: if number == 0 { 0 } else { island - @machine.island_spacing + island_size },
+    high: (if number < @island_count { island } else { @machine.region_size }) - 1,
+  }
+}
+
+pub spec fn Layout.gap_start(self, number: Int) -> Int {
+  opaque
+
+  claim number != 0 or result == 0, number != @island_count + 1 or result == @machine.region_size
+
+  if number > @island_count { return @machine.region_size }
+  if number == 0 {
+    0
+  } else {
+    (number - 1) * @machine.island_spacing + @machine.island_size()
+  }
 }
 
 // Returns the bytes that a block takes, with the padding that keeps the next one aligned.
-pub fn Layout.padded(self, size: Size) -> Int { size.round_up(@machine.alignment) }
+pub fn Layout.padded(self, size: Size) -> Int {
+  claim result == @machine.padded(size), result >= size
+
+  size.round_up(@machine.alignment)
+}
 
 // Narrows a span until both its ends are aligned addresses in the region.
 pub fn Layout.aligned(self, span: Span) -> Span {
+  claim every address: Int {
+    if result.has(address) {
+      span.has(address)
+    } else {
+      not (span.has(address) and @machine.may_start_at(address))
+    }
+  }
+
   step = @machine.alignment
   inside = span.intersection(@region())
   Span { low: (inside.low + step - 1) & -step, high: inside.high & -step }

@@ -8,9 +8,9 @@ const small = Machine {
 }
 
 fn gaps(machine: Machine) -> List<(Int, Int)> {
-  var found = List<(Int, Int)>()
-  Layout.new(machine).each_gap((start, size) => found.push((start, size)))
-  found
+  layout = Layout.new(machine)
+  spans = List.filled_by(layout.gap_count(), number => layout.gap(number))
+  spans.filter(span => not span.is_empty()).map(span => (span.low, span.size()))
 }
 
 test "a reach includes both its limits, and not a byte more" {

@@ -3,7 +3,7 @@
 
 pub module
 
-part proofs/calls, rules
+part proofs/bytes, proofs/calls, rules
 
 import idmap
 import ./blocks { Blocks, row_of, stamp_of }
@@ -84,10 +84,11 @@ pub type Allocator {
   // Every call of every block that's allocated. The tables all agree with this one list.
   calls: ProofOnly<List<LiveCall>> = proof_only([]),
 }
-  claim identical(@stubs.layout, @layout)
+  claim identical(@stubs.layout, @layout), @holes.is_valid(), shares_bytes(@layout, @holes, @blocks)
   claim counts_calls(@blocks, @calls),
     links_calls(@blocks, @links, @calls),
     routes_calls(@stubs, @calls)
+  claim every pub method { @layout.machine == old @layout.machine }
   // Once a block has been freed, its id never finds anything again.
   claim every pub method {
     every id: BlockId {
@@ -107,7 +108,16 @@ pub fn Allocator.new(description: Machine) -> Allocator fails BadMachine {
 
   layout = Layout.new(description)
   var free_bytes = Holes.new()
-  layout.each_gap((start, size) => free_bytes.release(start, size))
+  for number in 0..layout.gap_count() {
+    invariant free_bytes.is_valid() and every byte: Int {
+      free_bytes.is_free(byte)
+        == (0 <= byte < layout.gap_start(number) and not layout.machine.is_in_island(byte))
+    }
+
+    gap = layout.gap(number)
+    if not gap.is_empty() { free_bytes.release(gap.low, gap.size()) }
+  }
+
   Allocator {
     layout,
     holes: free_bytes,
@@ -128,6 +138,13 @@ pub fn Allocator.allocate(edit self, size: Int, calls: [Call] = [], near: Int? =
     (old self).address_of(result.block) is none and every id: BlockId {
       @address_of(id)
         == if id == result.block { some(result.address) } else { (old self).address_of(id) }
+    }
+  }
+
+  claim if succeeds {
+    every id: BlockId {
+      @size_of(id)
+        == if id == result.block { @layout.machine.padded(size) } else { (old self).size_of(id) }
     }
   }
 
@@ -190,6 +207,7 @@ pub fn Allocator.allocate(edit self, size: Int, calls: [Call] = [], near: Int? =
   @calls = proof_only(@calls + added)
   proof {
     blocks.only_one_id_matches(block)
+    takes_free_bytes(@layout, old @holes, @holes, old @blocks, @blocks, row_of(block))
     counts_added_calls(old @blocks, counted, @blocks, old @calls, added, branches, block)
     links_added_calls(old @blocks, @blocks, old @links, @links, old @calls, added, hops, block)
     routes_added_calls(old @stubs, @stubs, old @calls, added, hops)
@@ -216,7 +234,9 @@ pub inline fn Allocator.free(edit self, id: BlockId) -> ignorable List<Size> fai
   claim if succeeds { loses_jumps((old self).jumps(), result, @jumps()) }
   claim if succeeds { @address_of(id) is none and @was_freed(id) }
   claim every other: BlockId {
-    other == id or @address_of(other) == (old self).address_of(other)
+    other == id
+      or (@address_of(other) == (old self).address_of(other)
+        and @size_of(other) == (old self).size_of(other))
   }
 
   proof blocks.only_one_id_matches(id)
@@ -262,6 +282,7 @@ fn Allocator.free_uncalled(edit self, id: BlockId) -> List<Size> fails FreeRefus
     if is_to_stub(hop) { @stubs.prefetch_hop(hop) } else { @blocks.prefetch(hop >> 1) }
   })
 
+  proof block_has_its_bytes(@layout, @holes, @blocks, row)
   @holes.release(@blocks.address(row), @blocks.size(row))
   spec own = calls_from(@calls, row)
   var freed = List<Size>()
@@ -288,6 +309,7 @@ fn Allocator.free_uncalled(edit self, id: BlockId) -> List<Size> fails FreeRefus
   @blocks.remove(row)
   @calls = proof_only(@calls.filter(call => call.caller != id))
   proof {
+    gives_back_bytes(@layout, old @holes, @holes, old @blocks, @blocks, row)
     counts_other_calls(old @blocks, counted, @blocks, old @calls, id)
     links_other_calls(old @blocks, @blocks, old @links, @links, old @calls, id)
     routes_other_calls(old @stubs, @stubs, old @calls, row)
@@ -335,6 +357,8 @@ fn Allocator.checked_branches(self, size: Size, calls: [Call]) -> List<Branch> f
 }
 
 fn Allocator.wish(self, size: Size, calls: [Call], branches: [Branch], near: Int?) -> Wish {
+  claim result.size == @layout.machine.padded(size) >= size
+
   partners = List.filled_by(calls.size, index => Partner {
     window: branches[index].sites.origins(@layout.machine.short_reach, branches[index].target),
     weight: calls[index].weight,
@@ -360,8 +384,10 @@ fn find_routing(
   branches: [Branch],
   edit hops: List<Hop>,
 ) -> Routing fails Refusal {
+  proved require free_bytes.is_valid()
   proved require identical(layout, relays.layout) and relays.agrees_with_all(branches)
   claim if succeeds { relays.has_connected(old relays, branches, hops, result) }
+  claim if succeeds { free_bytes.fits(result.address, wish.size) }
   claim if fails { relays.is_same_as(old relays) }
   claim if fails and not (fails :no_stub_room) { identical(relays, old relays) }
 
@@ -376,7 +402,7 @@ fn find_routing(
 
   var candidates = Search.new(layout, wish)
   while candidates.best(free_bytes) is some(address) {
-    invariant relays.is_same_as(old relays)
+    invariant relays.is_same_as(old relays) and candidates.size == wish.size
     invariant refusal is :no_stub_room or identical(relays, old relays)
 
     return relays.connect_all(layout, address, branches, edit hops) catch blocked {

@@ -9,6 +9,44 @@ spec data LiveCall { caller: BlockId, target: BlockId, route: Route, hop: Int }
 // returns, and erases those that `free` returns.
 spec fn Allocator.jumps(self) -> SpecMap<Int, Int> { @stubs.jumps }
 
+// The bytes that a block takes, with its padding, or 0 if it isn't allocated.
+spec fn Allocator.size_of(self, id: BlockId) -> Int {
+  if @blocks.has(id) { @blocks.entry(row_of(id)).size } else { 0 }
+}
+
+spec fn Allocator.is_in_block(self, byte: Int, id: BlockId) -> Bool {
+  @address_of(id) is some(address) and address <= byte < address + @size_of(id)
+}
+
+spec fn Allocator.is_in_stub(self, byte: Int, stub: Int) -> Bool {
+  @jumps().has(stub) and stub <= byte < stub + @layout.machine.stub_size
+}
+
+// Each byte of a block is in the region, and isn't in an island or in another block.
+pub proof fn blocks_never_overlap(code: Allocator, byte: Int, id: BlockId, other: BlockId) {
+  require code.is_in_block(byte, id)
+  claim 0 <= byte < code.layout.machine.region_size and not code.layout.machine.is_in_island(byte)
+  claim other == id or not code.is_in_block(byte, other)
+
+  blocks.only_one_id_matches(id)
+  prove covers(code.blocks, row_of(id), byte)
+  prove not code.is_in_block(byte, other) or covers(code.blocks, row_of(other), byte)
+}
+
+// Each byte of a stub is in the region and in an island, and so in no block. Nor is it in another
+// stub.
+pub proof fn stubs_never_overlap(code: Allocator, byte: Int, stub: Int, other: Int) {
+  require code.is_in_stub(byte, stub)
+  claim 0 <= byte < code.layout.machine.region_size and code.layout.machine.is_in_island(byte)
+  claim other == stub or not code.is_in_stub(byte, other)
+
+  stubs.jumps_are_sound(code.stubs)
+  machine.slot_is_in_island(code.layout, stub, byte)
+  if other != stub and code.jumps().has(other) {
+    machine.slots_are_apart(code.layout, min(stub, other), max(stub, other))
+  }
+}
+
 // A block's count of incoming calls is right, so it can be freed exactly when nothing calls it.
 pub proof fn incoming_calls_are_counted(code: Allocator, id: BlockId) {
   claim if code.address_of(id) is not none {

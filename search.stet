@@ -23,6 +23,9 @@ const lane_count = 16
 // Returns the best free address, without the sorting and the heap that a Search needs. For a block
 // with more than a few calls, it only looks where all of them are direct.
 pub inline fn quick_address(holes: Holes, layout: Layout, wish: Wish) -> Int? {
+  proved require holes.is_valid()
+  claim if result is some(address) { holes.fits(address, wish.size) }
+
   if wish.partners.size <= few_calls { return best_for_few(holes, layout, wish) }
 
   var common = layout.region()
@@ -35,6 +38,8 @@ pub inline fn quick_address(holes: Holes, layout: Layout, wish: Wish) -> Int? {
 // are searched from the highest score down.
 simd fn best_for_few(holes: Holes, layout: Layout, wish: Wish) -> Int? {
   require wish.partners.size <= few_calls
+  proved require holes.is_valid()
+  claim if result is some(address) { holes.fits(address, wish.size) }
 
   region = layout.region()
   var ends = [Int.max_value(); lane_count], scores = [0; lane_count]
@@ -59,6 +64,8 @@ simd fn best_for_few(holes: Holes, layout: Layout, wish: Wish) -> Int? {
 
   var best: Int? = none, best_score = 0
   loop {
+    invariant if best is some(address) { holes.fits(address, wish.size) }
+
     var top = 0
     for lane in 0..lane_count { top = max(top, scores[lane]) }
     if top < best_score { return best }
@@ -78,6 +85,16 @@ simd fn best_for_few(holes: Holes, layout: Layout, wish: Wish) -> Int? {
 
 // Returns the free address in a span that's nearest to the anchor.
 inline fn nearest_fit(holes: Holes, layout: Layout, wish: Wish, span: Span) -> Int? {
+  proved require holes.is_valid()
+  claim if result is some(address) { span.has(address) and holes.fits(address, wish.size) }
+  claim if result is none {
+    every address: Int {
+      not (span.has(address)
+        and layout.machine.may_start_at(address)
+        and holes.fits(address, wish.size))
+    }
+  }
+
   below = holes.last_fit(layout.aligned(span.up_to(wish.anchor)), wish.size)
   nearer = if below is some(address) { span.up_to(2 * wish.anchor - address - 1) } else { span }
   holes.first_fit(layout.aligned(nearer.after(wish.anchor)), wish.size) else below
@@ -88,7 +105,7 @@ fn Wish.rank(self, address: Int) -> (Int, Int) { ((address - @anchor).abs(), add
 // Offers the addresses from which only some calls are direct, best first. The ends of the windows
 // cut the region into stretches, in each of which the same calls are direct. A stretch's holes are
 // only searched once no other stretch can beat it.
-pub type Search { size: Size, anchor: Size, allowed: Span, stretches: Heap<Stretch> }
+pub type Search { pub readonly size: Size, anchor: Size, allowed: Span, stretches: Heap<Stretch> }
 
 // A stretch is all on one side of the anchor.
 type Stretch {
@@ -106,6 +123,8 @@ type Stretch {
 type Edge { address: Int, weight: Int, calls: Int }
 
 pub fn Search.new(layout: Layout, wish: Wish) -> Search {
+  claim result.size == wish.size
+
   var edges = List<Edge>()
   edges.reserve(2 * wish.partners.size + 1)
   for partner in wish.partners {
@@ -144,6 +163,9 @@ pub fn Search.new(layout: Layout, wish: Wish) -> Search {
 
 // Returns the free address with the most direct weight, and then the most direct calls.
 pub fn Search.best(edit self, holes: Holes) -> Int? {
+  proved require holes.is_valid()
+  claim @size == old @size, if result is some(address) { holes.fits(address, @size) }
+
   while @stretches.peek() is some(best) {
     span = best.span.intersection(@allowed)
     fit = if best.address > @anchor {
