@@ -3,7 +3,7 @@
 
 pub module
 
-part proofs/bytes, proofs/calls, rules
+part proofs/bytes, proofs/calls, proofs/direct, rules
 
 import idmap
 import ./blocks { Blocks, row_of, stamp_of }
@@ -171,6 +171,13 @@ pub fn Allocator.allocate(edit self, size: Int, calls: [Call] = [], near: Int? =
       and every route in result.routes { is_written(@jumps(), route.stubs, route.target) }
   }
 
+  // If some hole reaches all the targets directly, the request is granted, and uses no stub.
+  claim if any address: Size { (old self).is_direct_hole(address, size, calls) } {
+    succeeds
+      and result.new_stubs.is_empty()
+      and every route in result.routes { route.stubs.is_empty() }
+  }
+
   // A refusal changes nothing. If it tried some stubs, it leaves exactly those that there were.
   claim if fails {
     identical(self, Allocator { ..old self, stubs: @stubs }) and @jumps() == (old self).jumps()
@@ -178,6 +185,7 @@ pub fn Allocator.allocate(edit self, size: Int, calls: [Call] = [], near: Int? =
 
   claim if fails and not (fails :no_stub_room) { identical(self, old self) }
 
+  proof direct_hole_is_usable(self, size, calls)
   if size < 1 { fail :bad_size }
   if size > @layout.machine.region_size { fail :no_hole }
   for call in calls {
@@ -189,7 +197,11 @@ pub fn Allocator.allocate(edit self, size: Int, calls: [Call] = [], near: Int? =
   wish = @wish(size, calls, branches, near)
   var hops = List<Hop>()
   hops.reserve(calls.size)
-  proof targets_are_known(@blocks, @stubs, @calls, branches)
+  proof {
+    targets_are_known(@blocks, @stubs, @calls, branches)
+    direct_hole_meets_wish(self, size, calls, branches, wish)
+  }
+
   Routing { address, routes, new_stubs } =
     find_routing(@layout, @holes, edit @stubs, wish, branches, edit hops)
 
@@ -330,6 +342,7 @@ inline fn add_calls(edit table: Blocks, branches: [Branch]) {
 }
 
 fn Allocator.checked_branches(self, size: Size, calls: [Call]) -> List<Branch> fails Refusal {
+  claim if every call in calls { @is_fair(call, size) } { succeeds }
   claim if succeeds {
     result.size == calls.size and every index, call in calls {
       @address_of(call.target) == result[index].target
@@ -357,7 +370,8 @@ fn Allocator.checked_branches(self, size: Size, calls: [Call]) -> List<Branch> f
 }
 
 fn Allocator.wish(self, size: Size, calls: [Call], branches: [Branch], near: Int?) -> Wish {
-  claim result.size == @layout.machine.padded(size) >= size
+  proved require branches.size == calls.size
+  claim result.size == @layout.machine.padded(size) >= size, has_windows(result, @layout, branches)
 
   partners = List.filled_by(calls.size, index => Partner {
     window: branches[index].sites.origins(@layout.machine.short_reach, branches[index].target),
@@ -387,12 +401,23 @@ fn find_routing(
   proved require free_bytes.is_valid()
   proved require identical(layout, relays.layout) and relays.agrees_with_all(branches)
   claim if succeeds { relays.has_connected(old relays, branches, hops, result) }
+  proved require has_windows(wish, layout, branches)
   claim if succeeds { free_bytes.fits(result.address, wish.size) }
+  claim if wish.can_be_met(free_bytes, layout) {
+    succeeds
+      and result.new_stubs.is_empty()
+      and every route in result.routes { route.stubs.is_empty() }
+  }
+
   claim if fails { relays.is_same_as(old relays) }
   claim if fails and not (fails :no_stub_room) { identical(relays, old relays) }
 
   var refusal = Refusal.no_hole
   if search.quick_address(free_bytes, layout, wish) is some(address) {
+    prove if wish.is_direct_at(address) {
+      every branch in branches { stubs.is_direct(layout, address, branch) }
+    }
+
     {
       return relays.connect_all(layout, address, branches, edit hops)
     } catch _ {
@@ -400,6 +425,7 @@ fn find_routing(
     }
   }
 
+  prove not wish.can_be_met(free_bytes, layout)
   var candidates = Search.new(layout, wish)
   while candidates.best(free_bytes) is some(address) {
     invariant relays.is_same_as(old relays) and candidates.size == wish.size

@@ -87,6 +87,32 @@ spec fn Allocator.was_freed(self, id: BlockId) -> Bool {
   @blocks.entry(row_of(id)).stamp > stamp_of(id)
 }
 
+// Whether a block could go at an address, and reach each of its targets directly from there.
+spec fn Allocator.is_direct_hole(self, address: Int, size: Int, calls: [Call]) -> Bool {
+  size > 0
+    and @layout.machine.may_start_at(address)
+    and (every byte in address..address + @layout.machine.padded(size) { @is_vacant(byte) })
+    and every call in calls {
+      @address_of(call.target) is some(target)
+        and 0 <= (call.offset else 0) <= size - @layout.machine.jump_size
+        and @reaches(call, address, size, target)
+    }
+}
+
+spec fn Allocator.is_vacant(self, byte: Int) -> Bool {
+  0 <= byte < @layout.machine.region_size
+    and not @layout.machine.is_in_island(byte)
+    and every id: BlockId { not @is_in_block(byte, id) }
+}
+
+// Whether a call's own jump can get to an address, from every place in the block where it may be.
+spec fn Allocator.reaches(self, call: Call, address: Int, size: Int, to: Int) -> Bool {
+  limit = @layout.machine.short_reach
+  every offset in (call.offset else 0)..=(call.offset else size - @layout.machine.jump_size) {
+    -limit.back <= to - (address + offset) <= limit.forward
+  }
+}
+
 // Whether the stubs are those that there were, less these, each of which is listed once.
 spec fn loses_jumps(before: SpecMap<Int, Int>, lost: [Int], after: SpecMap<Int, Int>) -> Bool {
   (every from, to in after { before.get(from) == to }) and every from: Int {
@@ -94,16 +120,11 @@ spec fn loses_jumps(before: SpecMap<Int, Int>, lost: [Int], after: SpecMap<Int, 
   }
 }
 
-// Whether a route ends at a call's target, and each of its jumps is in range, from every place in
-// the block where the call's jump may be.
+// Whether a route ends at a call's target, and each of its jumps is in range.
 spec fn Allocator.is_sound(self, route: Route, call: Call, address: Int, size: Int) -> Bool {
-  limit = @layout.machine.short_reach
-  first_hop = if route.stubs.is_empty() { route.target } else { route.stubs[0] }
   @address_of(call.target) == route.target
-    and (every index, stub in route.stubs {
+    and @reaches(call, address, size, route.stubs.first() else route.target)
+    and every index, stub in route.stubs {
       @layout.machine.stub_reaches(stub, route.stubs.get(index + 1) else route.target)
-    })
-    and every offset in (call.offset else 0)..=(call.offset else size - @layout.machine.jump_size) {
-      -limit.back <= first_hop - (address + offset) <= limit.forward
     }
 }

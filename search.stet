@@ -16,6 +16,19 @@ pub data Wish {
 // A call is direct exactly if the block starts in its window.
 pub data Partner { window: Span, weight: Size }
 
+pub spec fn Wish.is_direct_at(self, address: Int) -> Bool {
+  every partner in @partners { partner.window.has(address) }
+}
+
+// Whether the block could go at an address, with every call direct.
+pub spec fn Wish.is_met_at(self, holes: Holes, layout: Layout, address: Int) -> Bool {
+  layout.machine.may_start_at(address) and holes.fits(address, @size) and @is_direct_at(address)
+}
+
+pub spec fn Wish.can_be_met(self, holes: Holes, layout: Layout) -> Bool {
+  any address: Int { @is_met_at(holes, layout, address) }
+}
+
 // With this many calls, both ends of every window have a lane, and a score fits in an Int.
 const few_calls = 7
 const lane_count = 16
@@ -25,11 +38,17 @@ const lane_count = 16
 pub inline fn quick_address(holes: Holes, layout: Layout, wish: Wish) -> Int? {
   proved require holes.is_valid()
   claim if result is some(address) { holes.fits(address, wish.size) }
+  claim if wish.can_be_met(holes, layout) { result is some(address) and wish.is_direct_at(address) }
 
   if wish.partners.size <= few_calls { return best_for_few(holes, layout, wish) }
 
   var common = layout.region()
-  for partner in wish.partners { common = common.intersection(partner.window) }
+  for done, partner in wish.partners {
+    invariant is_common(common, layout, wish.partners[..done])
+
+    common = common.intersection(partner.window)
+  }
+
   nearest_fit(holes, layout, wish, common)
 }
 
@@ -40,20 +59,38 @@ simd fn best_for_few(holes: Holes, layout: Layout, wish: Wish) -> Int? {
   require wish.partners.size <= few_calls
   proved require holes.is_valid()
   claim if result is some(address) { holes.fits(address, wish.size) }
+  claim if wish.can_be_met(holes, layout) { result is some(address) and wish.is_direct_at(address) }
 
   region = layout.region()
   var ends = [Int.max_value(); lane_count], scores = [0; lane_count]
   var lows = [region.low; lane_count], highs = [region.high; lane_count]
   for index, partner in wish.partners {
+    invariant every done in 0..index { ends[2 * done] == wish.partners[done].window.low }
+
     (low, past) = (partner.window.low, partner.window.high + 1)
     for lane in 0..lane_count {
       ends[lane] = if lane >> 1 != index { ends[lane] } else if lane & 1 == 0 { low } else { past }
     }
   }
 
-  for partner in wish.partners {
+  // Only a lane where every call is direct gets the full score, and its span is the common one.
+  spec var full = 0
+  spec var common = region
+  for done, partner in wish.partners {
+    invariant is_common(common, layout, wish.partners[..done]),
+      full >= 0,
+      (full == 0) == (done == 0)
+    invariant every lane in 0..lane_count {
+      0 <= scores[lane] <= full
+        and (scores[lane] == full)
+          == (every index in 0..done { wish.partners[index].window.has(ends[lane]) })
+        and if scores[lane] == full { lows[lane] == common.low and highs[lane] == common.high }
+    }
+
     (low, high) = (partner.window.low, partner.window.high)
     score = partner.weight * (few_calls + 1) + 1
+    spec full += score
+    spec common = common.intersection(partner.window)
     for lane in 0..lane_count {
       is_direct = (low <= ends[lane]) & (ends[lane] <= high)
       scores[lane] += if is_direct { score } else { 0 }
@@ -62,16 +99,32 @@ simd fn best_for_few(holes: Holes, layout: Layout, wish: Wish) -> Int? {
     }
   }
 
+  // If the windows have an address in common, they all have the start of the one that starts last.
+  spec last = 2 * (wish.partners.find_max_by(partner => partner.window.low) else 0)
+  prove if wish.can_be_met(holes, layout) { scores[last] == full }
+
   var best: Int? = none, best_score = 0
   loop {
+    invariant every lane in 0..lane_count {
+      0 <= scores[lane] <= full
+        and if scores[lane] == full > 0 { lows[lane] == common.low and highs[lane] == common.high }
+    }
+
+    invariant if wish.can_be_met(holes, layout) {
+      if best is some(address) {
+        best_score == full > 0 and common.has(address)
+      } else {
+        best_score == 0 and scores[last] == full
+      }
+    }
+
     invariant if best is some(address) { holes.fits(address, wish.size) }
 
-    var top = 0
-    for lane in 0..lane_count { top = max(top, scores[lane]) }
+    top = highest(scores)
     if top < best_score { return best }
     if top == 0 { return nearest_fit(holes, layout, wish, region) }
 
-    chosen = masks.bitmask_x16(lane => scores[lane] == top).trailing_zeros()
+    chosen = lane_with(scores, top)
     (low, high) = (lows[chosen], highs[chosen])
     for lane in 0..lane_count {
       scores[lane] = if (lows[lane] == low) & (highs[lane] == high) { 0 } else { scores[lane] }
@@ -81,6 +134,21 @@ simd fn best_for_few(holes: Holes, layout: Layout, wish: Wish) -> Int? {
     if best is some(rival) and wish.rank(rival) < wish.rank(address) { continue }
     (best, best_score) = (address, top)
   }
+}
+
+inline fn highest(scores: [Int; lane_count]) -> Int {
+  claim every score in scores { score <= result }
+  claim result == 0 or scores.has(result), result >= 0
+
+  var top = 0
+  for lane in 0..lane_count { top = max(top, scores[lane]) }
+  top
+}
+
+inline fn lane_with(scores: [Int; lane_count], score: Int) -> Int {
+  claim if scores.has(score) { 0 <= result < lane_count and scores[result] == score }
+
+  masks.bitmask_x16(lane => scores[lane] == score).trailing_zeros()
 }
 
 // Returns the free address in a span that's nearest to the anchor.
@@ -98,6 +166,15 @@ inline fn nearest_fit(holes: Holes, layout: Layout, wish: Wish, span: Span) -> I
   below = holes.last_fit(layout.aligned(span.up_to(wish.anchor)), wish.size)
   nearer = if below is some(address) { span.up_to(2 * wish.anchor - address - 1) } else { span }
   holes.first_fit(layout.aligned(nearer.after(wish.anchor)), wish.size) else below
+}
+
+// Whether a span has just the region's addresses that are in all of these windows.
+spec fn is_common(span: Span, layout: Layout, partners: [Partner]) -> Bool {
+  every address: Int {
+    span.has(address)
+      == (0 <= address < layout.machine.region_size
+        and every partner in partners { partner.window.has(address) })
+  }
 }
 
 fn Wish.rank(self, address: Int) -> (Int, Int) { ((address - @anchor).abs(), address) }
