@@ -93,6 +93,8 @@ pub inline fn Runs.each(self, run: Int, visit: fn(Int)) -> ignorable Size {
     invariant 0 <= length < @numbers(run).size
 
     cell = @cells.get(run + length, 0)
+    prove cell == cell_for(@numbers(run), length)
+    prove (cell & 1 == 1) == (length == @numbers(run).size - 1)
     length += 1
     visit(cell >> 1)
     if cell & 1 == 1 { return length }
