@@ -86,7 +86,7 @@ pub simd fn Holes.occupy(edit self, start: Int, size: Int) {
 
   if before.size > 0 {
     @replace(position, before)
-    proof covers_gap(self, position)
+    proof position_is_hole(self, position)
     if after.size > 0 { @insert_after(position, after) }
   } else if after.size > 0 {
     @replace(position, after)

@@ -418,8 +418,7 @@ proof fn step_leads_on(holes: Holes, id: u32, index: Int, address: Int) {
   }
 }
 
-// A hole is the last before any address, if no byte between them is free.
-proof fn covers_gap(holes: Holes, at: Position) {
+proof fn position_is_hole(holes: Holes, at: Position) {
   spec item = holes.nodes.item(at.node, at.index)
 
   require holes.is_valid(), holes.has_hole(at)
