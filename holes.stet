@@ -57,7 +57,6 @@ pub inline fn Holes.first_fit(self, span: Span, size: Int) -> Int? {
   proved require @is_valid()
   claim @answers(span, size, result)
 
-  proof root_has_everything(self)
   if span.is_empty() { none } else { @first_fit_under(@root, span, size) }
 }
 
@@ -67,7 +66,6 @@ pub inline fn Holes.last_fit(self, span: Span, size: Int) -> Int? {
   proved require @is_valid()
   claim @answers(span, size, result)
 
-  proof root_has_everything(self)
   if span.is_empty() { none } else { @last_fit_under(@root, span, size) }
 }
 
@@ -77,7 +75,6 @@ pub simd fn Holes.occupy(edit self, start: Int, size: Int) {
   proved require @is_valid() and @fits(start, size)
   claim @is_valid(), @has_marked(old self, start, size, false)
 
-  prove @is_free(start)
   position = @seek(start)
   hole = @nodes.entry(position)
   before = Entry { start: hole.start, size: start - hole.start }
@@ -106,7 +103,6 @@ pub simd fn Holes.release(edit self, start: Int, size: Int) {
   if position.index >= 0 and @nodes.entry(position).start == end {
     (next, end) = (position, @nodes.entry(position).end())
     position = if position.index > 0 {
-      proof entry_is_hole(self, position.node, position.index - 1)
       Position { ..position, index: position.index - 1 }
     } else {
       @seek(start)
@@ -193,10 +189,7 @@ inline fn Holes.candidates(self, id: u32, span: Span, size: Int) -> u32 {
   by_low = @nodes.starting_by(id, span.low)
   by_high = @nodes.starting_by(id, span.high)
   too_small = @nodes.smaller_than(id, size)
-  proof {
-    combines_bits(by_high, by_low, too_small)
-    fits_are_in_entries(self, id, size)
-  }
+  proof fits_are_in_entries(self, id, size)
 
   by_high & ~(by_low >> 1) & ~too_small
 }
@@ -206,9 +199,9 @@ inline fn Holes.seek(self, address: Int) -> Position {
   proved require @is_valid() and address <= most_bytes
   claim @covers(result, address)
 
-  proof root_has_everything(self)
   var id = @root
   loop {
+    // The hole that's wanted is under this node.
     invariant @is_on_way_to(id, address)
 
     starting = @nodes.starting_by(id, address)
@@ -273,6 +266,7 @@ simd fn Holes.remove(edit self, position: Position) {
 
   var id = position.node
   while @nodes.count(id) == 0 {
+    // Only this node's entry in its parent may be out of date.
     invariant @is_ordered() and @is_fresh(id) and @nodes.header(id).is_live
     invariant @keeps_holes_but(old self, position)
 
@@ -286,7 +280,6 @@ simd fn Holes.remove(edit self, position: Position) {
       return
     }
 
-    proof parent_is_above(self, id)
     @nodes.remove(above, id)
     spec detached = @nodes
     @nodes.discard(id)
@@ -313,7 +306,6 @@ fn Holes.split(edit self, id: u32) -> u32 {
 
   prove @keeps_levels(old self, (old self).extent(id).level)
   position = @nodes.position_in_parent(id) else panic("the node now has a parent")
-  proof parent_is_above(self, id)
   spec before = self
   upper = @nodes.split(id)
   spec halved = @nodes
@@ -334,7 +326,6 @@ fn Holes.add_root(edit self) {
   claim @is_valid(), @keeps_levels(old self, (old self).extent(old @root).level)
   claim @nodes.header(old @root).parent == @root, @nodes.header(@root).count == 1
 
-  proof root_has_everything(self)
   below = replace(edit @root, @nodes.add(is_leaf: false))
   spec added = @nodes
   summary = @nodes.summary(below)
@@ -352,6 +343,7 @@ simd fn Holes.refresh_above(edit self, changed: u32) {
 
   var id = changed
   while @nodes.position_in_parent(id) is some(position) {
+    // Only this node's entry in its parent may be out of date.
     invariant @is_ordered() and @is_fresh(id) and @nodes.header(id).count > 0
     invariant @has_same_shape(old self, @extent(changed).level)
       and @extent(id).level >= @extent(changed).level

@@ -256,10 +256,7 @@ pub fn Layout.slots_in(self, span: Span) -> Span {
   claim every slot: Int {
     result.has(slot) == (@has_slot(slot) and span.has(@start_of(slot)))
   } by {
-    if @has_slot(slot) {
-      slots_are_in_order(self, slot, span.low)
-      slots_are_in_order(self, slot, span.high + 1)
-    }
+    if @has_slot(slot) { slots_are_in_order(self, slot, span.low) }
   }
 
   Span { low: @slots_before(span.low), high: @slots_before(span.high + 1) - 1 }

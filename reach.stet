@@ -218,7 +218,6 @@ pub fn Allocator.allocate(edit self, size: Int, calls: [Call] = [], near: Int? =
 
   @calls = proof_only(@calls + added)
   proof {
-    blocks.only_one_id_matches(block)
     takes_free_bytes(@layout, old @holes, @holes, old @blocks, @blocks, row_of(block))
     counts_added_calls(old @blocks, counted, @blocks, old @calls, added, branches, block)
     links_added_calls(old @blocks, @blocks, old @links, @links, old @calls, added, hops, block)
@@ -251,7 +250,6 @@ pub inline fn Allocator.free(edit self, id: BlockId) -> ignorable List<Size> fai
         and @size_of(other) == (old self).size_of(other))
   }
 
-  proof blocks.only_one_id_matches(id)
   if @blocks.is_uncalled(row_of(id)) { return @free_uncalled(id) }
   if not @blocks.has(id) { fail :unknown_block }
   fail :still_called(@blocks.calls_if_called(row_of(id)))
@@ -334,11 +332,7 @@ inline fn add_calls(edit table: Blocks, branches: [Branch]) {
   proved require every branch in branches { table.entry(branch.target_row).is_live() }
   claim has_more_calls(table, old table, branches)
 
-  for done, branch in branches {
-    invariant has_more_calls(table, old table, branches[..done])
-
-    table.add_call(branch.target_row)
-  }
+  for branch in branches { table.add_call(branch.target_row) }
 }
 
 fn Allocator.checked_branches(self, size: Size, calls: [Call]) -> List<Branch> fails Refusal {

@@ -141,9 +141,6 @@ pub inline fn Rows.at_most(self, row: Int, limit: Int) -> u32 {
   narrow_limit = u32(limit)
   var mask: u32 = 0
   for column in 0..n {
-    invariant @marks_at_most(mask, row, limit, column)
-
-    proof set_bit_if32(mask, column, numbers[column] <= narrow_limit)
     mask |= if numbers[column] <= narrow_limit { u32(1) << column } else { 0 }
   }
 
@@ -222,9 +219,6 @@ simd fn Rows.wide_at_most(self, row: Int, limit: Int) -> u32 {
   numbers = @wide_row(row)
   var mask: u32 = 0
   for column in 0..n {
-    invariant @marks_at_most(mask, row, limit, column)
-
-    proof set_bit_if32(mask, column, numbers[column] <= limit)
     mask |= if numbers[column] <= limit { u32(1) << column } else { 0 }
   }
 

@@ -53,6 +53,7 @@ pub proof fn incoming_calls_are_counted(code: Allocator, id: BlockId) {
     code.incoming_calls(id) == code.calls.count(call => call.target == id)
   }
 
+  // The table counts calls by row, and a row has one live id.
   blocks.only_one_id_matches(id)
   unfold counts_calls(code.blocks, code.calls)
 }

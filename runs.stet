@@ -58,13 +58,7 @@ pub inline fn Runs.add(edit self, numbers: [Int]) -> Int {
 
   if numbers.is_empty() { return 0 }
   run = @claim_cells(numbers.size)
-  spec before = @cells
   for index, number in numbers {
-    invariant @cells.count() == before.count()
-    invariant every cell: Int {
-      run <= cell < run + index or @cells.at(cell, 0) == before.at(cell, 0)
-    }
-
     invariant every cell in run..run + index { @cells.at(cell, 0) == cell_for(numbers, cell - run) }
 
     @cells.set(run + index, 0, 2 * number + Int(index == numbers.size - 1))

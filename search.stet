@@ -101,6 +101,8 @@ simd fn best_for_few(holes: Holes, layout: Layout, wish: Wish) -> Int? {
 
   // If the windows have an address in common, they all have the start of the one that starts last.
   spec last = 2 * (wish.partners.find_max_by(partner => partner.window.low) else 0)
+
+  // So that lane has the full score, and is tried before any that needs a stub.
   prove if wish.can_be_met(holes, layout) { scores[last] == full }
 
   var best: Int? = none, best_score = 0
@@ -117,8 +119,6 @@ simd fn best_for_few(holes: Holes, layout: Layout, wish: Wish) -> Int? {
         best_score == 0 and scores[last] == full
       }
     }
-
-    invariant if best is some(address) { holes.fits(address, wish.size) }
 
     top = highest(scores)
     if top < best_score { return best }

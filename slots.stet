@@ -17,8 +17,6 @@ pub fn Slots.new(count: Size) -> Slots {
   var levels: List<List<u64>> = [ones(count)]
   while levels[levels.size - 1].size > 1 {
     invariant levels.size > 0 and every word in levels[levels.size - 1] { word != 0 }
-    invariant every slot: Int { has_bit_at(levels[0], slot) == (0 <= slot < count) }
-    invariant every level in 1..levels.size { sums_up(levels[level], levels[level - 1]) }
 
     levels.push(ones(levels[levels.size - 1].size))
   }
@@ -90,11 +88,14 @@ pub fn Slots.occupy(edit self, slot: Size) {
   var bit = slot
   for level in 0..@levels.size {
     invariant @levels.size == old @levels.size and bit == bit_for(slot, level)
+
+    // The levels from here up haven't been touched yet.
     invariant every above in level..@levels.size { @levels[above] == (old @levels)[above] }
     invariant every other: Int {
       has_bit_at(@levels[0], other) == ((old self).is_free(other) and (other != slot or level == 0))
     }
 
+    // Only this level may be out of date, and only in one bit.
     invariant every at in 1..@levels.size { at == level or sums_up(@levels[at], @levels[at - 1]) }
     invariant if 0 < level < @levels.size {
       every index: Int {
@@ -122,7 +123,6 @@ pub fn Slots.release(edit self, slot: Size) {
       has_bit_at(@levels[0], other) == ((old self).is_free(other) or (other == slot and level > 0))
     }
 
-    invariant every at in 1..@levels.size { sums_up(@levels[at], @levels[at - 1]) }
     invariant level == 0 or (@levels[level - 1].get(bit) else 0) != 0
 
     set_bit(edit @levels[level], bit)

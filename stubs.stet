@@ -419,7 +419,6 @@ pub inline fn Stubs.disconnect(
   var hop = first
   while is_to_stub(hop) and @live.users(hop >> 1) == 1 {
     invariant (old self).includes(self), @moves_call(old self, first, hop)
-    invariant not is_to_stub(hop) or @calls_via(hop) > 0
     invariant removes_jumps(old @jumps, old freed, @jumps, freed)
 
     freed.push(@live.address(hop >> 1))
@@ -550,6 +549,7 @@ inline fn Stubs.plan(
   var from = block + branch.sites.first
   var window = branch.sites.destinations(layout.machine.short_reach, block)
   while not window.has(target) {
+    // The path so far takes only free slots, and none of them twice.
     invariant every address in path { is_numbered(layout, address) and not @jumps.has(address) }
     invariant every j in 0..path.size {
       every i in 0..j { path[i] != path[j] }

@@ -218,8 +218,6 @@ fn Tries.last_under(self, trie: Trie, shift: Shift, span: Span) -> Int {
     var stub = trie >> 1, last = 0
     while stub != 0 and @address(stub) <= span.high {
       invariant stub == 0 or @is_for(2 * stub, @targets.get(trie))
-      invariant last == 0
-        or (@is_for(2 * last, @targets.get(trie)) and span.has(@stub(last).address))
 
       if @address(stub) >= span.low { last = stub }
       stub = @sibling(stub)

@@ -63,11 +63,7 @@ proof fn block_has_its_bytes(layout: Layout, free_bytes: Holes, table: Blocks, r
   require shares_bytes(layout, free_bytes, table), block.is_live()
 
   claim block.size > 0, block.address + block.size <= layout.machine.region_size
-  claim every byte in block.address..block.address + block.size {
-    not free_bytes.is_free(byte)
-  } by {
-    prove covers(table, row, byte)
-  }
+  claim every byte in block.address..block.address + block.size { not free_bytes.is_free(byte) }
 
   prove covers(table, row, block.address + block.size - 1)
 }

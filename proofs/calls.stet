@@ -154,7 +154,6 @@ proof fn links_added_calls(
       == if row == row_of(block) { hops } else { hops_of(calls_from(calls, row)) }
   } by {
     prove calls_from(added, row) == if row == row_of(block) { added } else { [] }
-    prove calls_from(calls + added, row) == calls_from(calls, row) + calls_from(added, row)
   }
 }
 
@@ -172,8 +171,6 @@ proof fn routes_added_calls(
   }
 
   claim routes_calls(relays, calls + added)
-
-  prove hops_of(calls + added) == hops_of(calls) + hops
 }
 
 // Whether the tables count at least these calls.
@@ -226,9 +223,6 @@ proof fn next_call_is_counted(
   claim hops[index] >= 0, hops[index] % 2 != 1 or relays.calls_via(hops[index]) > 0
   claim (relays.way(hops[index])?.target_row else hops[index] / 2) == row_of(own[index].target)
   claim table.entry(row_of(own[index].target)).calls > 0
-
-  prove hops.count_of(hops[index]) > hops[..index].count_of(hops[index])
-  prove calls_to(own, row_of(own[index].target)) > calls_to(own[..index], row_of(own[index].target))
 }
 
 spec fn other_calls(calls: [LiveCall], row: Int) -> [LiveCall] {
@@ -327,7 +321,4 @@ proof fn routes_other_calls(before: Stubs, relays: Stubs, calls: [LiveCall], cal
   splits_counts(calls, caller)
   others = other_calls(calls, caller)
   prove every call in others { hops_of(others).count_of(call.hop) > 0 }
-  prove every call in others {
-    calls.has(call) and (call.hop % 2 != 1 or relays.calls_via(call.hop) > 0)
-  }
 }

@@ -32,10 +32,7 @@ proof fn direct_call_is_fair(code: Allocator, address: Size, size: Int, calls: [
   claim code.is_fair(call, size)
 
   target = code.address_of(call.target) else return
-  block_has_its_bytes(code.layout, code.holes, code.blocks, row_of(call.target))
   prove code.is_in_block(target, call.target) and not code.is_vacant(target)
-  prove code.layout.machine.padded(size) >= size
-  prove not address <= target < address + size
 }
 
 proof fn direct_hole_is_usable(code: Allocator, size: Int, calls: [Call]) {
@@ -72,10 +69,6 @@ proof fn direct_hole_meets_wish(
   } by {
     prove every byte in address..address + wish.size { code.holes.is_free(byte) } by {
       vacant_byte_is_free(code, byte)
-    }
-
-    prove every index, partner in wish.partners { partner.window.has(address) } by {
-      prove code.reaches(calls[index], address, size, branches[index].target)
     }
   }
 }

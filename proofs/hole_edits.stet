@@ -254,10 +254,6 @@ proof fn hole_stays(
   require before.is_leaf(id), 0 <= index < before.nodes.header(id).count, item.start != touched
 
   claim is_hole(after.flags, item.start, item.size, moved(limit, from, to))
-
-  entry_fills_piece(before, id, index)
-  prove is_whole_hole(before.flags, item.start, item.size, limit)
-  prove is_whole_hole(after.flags, item.start, item.size, moved(limit, from, to))
 }
 
 // What's left to show after a leaf has changed is that the leaf itself is cut up.
@@ -331,17 +327,13 @@ proof fn holes_rise(holes: Holes, leaf: Int, low: Int, high: Int) {
   decreases high
   claim holes.bound(leaf, low) + (high - low) <= holes.bound(leaf, high)
 
-  if low < high {
-    holes_rise(holes, leaf, low, high - 1)
-    prove holes.fills_piece(leaf, high - 1)
-  }
+  if low < high { holes_rise(holes, leaf, low, high - 1) }
 }
 
 proof fn starts_differ(holes: Holes, leaf: Int, i: Int, j: Int) {
   require holes.is_ordered(), holes.is_leaf(leaf), 0 <= i < j <= holes.nodes.header(leaf).count
   claim holes.bound(leaf, i) < holes.bound(leaf, j)
 
-  node_is_in_tree(holes, leaf)
   holes_rise(holes, leaf, i, j)
 }
 
@@ -352,17 +344,6 @@ proof fn replacing_moves_one_start(holes: Holes, was: Item, limit: Int, hole: En
 
   claim moves_one_start(holes.flags, after, was.start, was.start, hole.start),
     is_hole(after, hole.start, hole.size, limit)
-
-  prove every start: Int, size: Int, next: Int {
-    if start != was.start and is_whole_hole(holes.flags, start, size, next) {
-      is_whole_hole(after, start, size, moved(next, was.start, hole.start))
-    }
-  } by {
-    prove is_hole(holes.flags, start, size, next)
-    prove next <= was.start or limit <= start
-    prove start + size < hole.start or hole.start + hole.size < start
-    prove is_hole(after, start, size, moved(next, was.start, hole.start))
-  }
 }
 
 proof fn replacing_keeps_order(before: Holes, after: Holes, at: Position, hole: Entry) {
@@ -386,7 +367,6 @@ proof fn replacing_keeps_order(before: Holes, after: Holes, at: Position, hole: 
   claim after.is_ordered(), after.is_fresh(at.node)
 
   root_has_everything(before)
-  node_is_in_tree(before, before.root)
   node_is_in_tree(before, at.node)
   entry_fills_piece(before, at.node, at.index)
   replacing_moves_one_start(before, was, before.bound(at.node, at.index + 1), hole)
@@ -400,8 +380,6 @@ proof fn replacing_keeps_order(before: Holes, after: Holes, at: Position, hole: 
   }
 
   prove every index in 0..count { after.fills_piece(at.node, index) } by {
-    prove after.bound(at.node, index + 1)
-      == moved(before.bound(at.node, index + 1), was.start, hole.start)
     entry_fills_piece(before, at.node, index)
     if index != at.index {
       hole_stays(before, after, was.start, was.start, hole.start, at.node, index)
@@ -418,16 +396,6 @@ proof fn removing_moves_one_start(flags: [Bool], was: Item, limit: Int) {
   require is_hole(flags, was.start, was.size, limit)
 
   claim moves_one_start(flags, after, was.start, was.start, limit)
-
-  prove every start: Int, size: Int, next: Int {
-    if start != was.start and is_whole_hole(flags, start, size, next) {
-      is_whole_hole(after, start, size, moved(next, was.start, limit))
-    }
-  } by {
-    prove is_hole(flags, start, size, next)
-    prove next <= was.start or limit <= start
-    prove is_hole(after, start, size, moved(next, was.start, limit))
-  }
 }
 
 proof fn removing_keeps_order(before: Holes, after: Holes, at: Position) {
@@ -445,8 +413,6 @@ proof fn removing_keeps_order(before: Holes, after: Holes, at: Position) {
     after.keeps_holes_but(before, at),
     after.is_leaf(at.node)
 
-  root_has_everything(before)
-  node_is_in_tree(before, before.root)
   node_is_in_tree(before, at.node)
   entry_fills_piece(before, at.node, at.index)
   removing_moves_one_start(before.flags, was, limit)
@@ -466,9 +432,6 @@ proof fn removing_keeps_order(before: Holes, after: Holes, at: Position) {
   prove every index in 0..count { after.fills_piece(at.node, index) } by {
     source = index + Int(index >= at.index)
     entry_fills_piece(before, at.node, source)
-    prove after.bound(at.node, index + 1)
-      == moved(before.bound(at.node, source + 1), was.start, limit)
-    hole_stays(before, after, was.start, was.start, limit, at.node, source)
   }
 
   leaf_is_cut_up(after, at.node)
@@ -492,19 +455,6 @@ proof fn inserting_moves_one_start(holes: Holes, previous: Item, limit: Int, hol
       and is_hole(after, previous.start, previous.size, hole.start)
   } else {
     moves_one_start(holes.flags, after, -1, limit, hole.start)
-  }
-
-  prove hole.start + hole.size < limit
-  prove previous.size <= 0 or previous.start + previous.size < hole.start
-  touched = if previous.size > 0 { previous.start } else { -1 }
-  prove every start: Int, size: Int, next: Int {
-    if start != touched and is_whole_hole(holes.flags, start, size, next) {
-      is_whole_hole(after, start, size, next) and (previous.size > 0 or next != limit)
-    }
-  } by {
-    prove is_hole(holes.flags, start, size, next)
-    prove next <= touched or limit <= start
-    prove is_hole(after, start, size, next)
   }
 }
 
@@ -538,10 +488,8 @@ proof fn inserting_keeps_order(before: Holes, after: Holes, leaf: u32, at: Int, 
     (previous.start, previous.start, previous.start)
   }
 
-  root_has_everything(before)
   node_is_in_tree(before, leaf)
   prove is_summed_up(before.nodes, leaf)
-  parent_is_above(before, leaf)
   if count > 1 { entry_fills_piece(before, leaf, max(at - 1, 0)) }
   inserting_moves_one_start(before, previous, limit, hole)
   prove after.has_edited(before, leaf) and count == before.nodes.header(leaf).count + 1
@@ -556,14 +504,9 @@ proof fn inserting_keeps_order(before: Holes, after: Holes, leaf: u32, at: Int, 
     if index != at and index != at - 1 {
       source = index - Int(index > at)
       entry_fills_piece(before, leaf, source)
-      if at > 0 {
-        starts_differ(before, leaf, min(source, at - 1), max(source, at - 1))
-      }
 
       prove after.bound(leaf, index + 1) == moved(before.bound(leaf, source + 1), from, to)
       hole_stays(before, after, touched, from, to, leaf, source)
-    } else {
-      prove after.bound(leaf, index + 1) == if index == at { limit } else { hole.start }
     }
   }
 
@@ -579,13 +522,6 @@ proof fn halves_cover(before: Holes, after: Holes, at: Position, upper: u32, add
     if at.index >= half { Position { node: upper, index: at.index - half } } else { at },
     address,
   )
-
-  prove before.bound(at.node, at.index + 1)
-    == if at.index >= half {
-      after.bound(upper, at.index + 1 - half)
-    } else {
-      after.bound(at.node, at.index + 1)
-    }
 }
 
 // A node stays cut up if it has the same holes, or children with the same extents.
@@ -611,10 +547,6 @@ proof fn same_node_stays_cut_up(before: Holes, after: Holes, id: Int) {
 
   node_is_in_tree(before, id)
   prove every index in 0..node.count + 1 { after.bound(id, index) == before.bound(id, index) }
-  prove every index in 0..node.count { after.fills_piece(id, index) } by {
-    prove before.fills_piece(id, index)
-      and after.bound(id, index + 1) == before.bound(id, index + 1)
-  }
 }
 
 proof fn summing_up_keeps_order(before: Holes, after: Holes, id: Int, summary: Entry) {
@@ -629,15 +561,11 @@ proof fn summing_up_keeps_order(before: Holes, after: Holes, id: Int, summary: E
 
   claim after.is_ordered(), after.is_fresh(node.parent)
 
-  root_has_everything(before)
   parent_is_above(before, id)
   prove every other: Int {
     not after.nodes.header(other).is_live or (after.is_in_tree(other) and after.is_cut_up(other))
   } by {
-    if before.nodes.header(other).is_live {
-      node_is_in_tree(before, other)
-      same_node_stays_cut_up(before, after, other)
-    }
+    if before.nodes.header(other).is_live { same_node_stays_cut_up(before, after, other) }
   }
 
   prove every a: Int, b: Int { after.are_apart(a, b) } by { prove before.are_apart(a, b) }
@@ -647,7 +575,6 @@ proof fn summing_up_keeps_order(before: Holes, after: Holes, id: Int, summary: E
       or is_summed_up(after.nodes, other)
   } by {
     if before.nodes.header(other).is_live and other != id {
-      parent_is_above(before, other)
       prove is_summed_up(before.nodes, other)
     }
   }
@@ -674,8 +601,6 @@ proof fn nothing_is_stale(holes: Holes, id: Int) {
     node.parent == -1 or sums_up(holes.nodes, id, above.start, above.size)
 
   claim holes.is_fresh(-1)
-
-  prove is_summed_up(holes.nodes, id)
 }
 
 proof fn root_is_above(holes: Holes, id: Int) {
@@ -683,7 +608,6 @@ proof fn root_is_above(holes: Holes, id: Int) {
   decreases holes.extent(holes.root).level - holes.extent(id).level
   claim holes.nodes.header(holes.root).count > 0
 
-  node_is_in_tree(holes, id)
   parent_is_above(holes, id)
   if holes.nodes.header(id).parent != holes.root {
     root_is_above(holes, holes.nodes.header(id).parent)
@@ -699,9 +623,6 @@ proof fn empty_root_is_alone(holes: Holes, id: Int) {
   claim every other: Int { other == id or not holes.nodes.header(other).is_live } by {
     if other != id and holes.nodes.header(other).is_live { root_is_above(holes, other) }
   }
-
-  root_has_everything(holes)
-  node_is_in_tree(holes, id)
 }
 
 proof fn empty_tree_is_valid(holes: Holes) {
@@ -711,9 +632,6 @@ proof fn empty_tree_is_valid(holes: Holes) {
   }
 
   claim holes.is_valid()
-
-  leaf_is_cut_up(holes, holes.root)
-  prove is_summed_up(holes.nodes, holes.root)
 }
 
 // An empty node's piece of its parent is empty, so taking it out moves no other bound.
@@ -735,12 +653,9 @@ proof fn dropping_keeps_order(before: Holes, detached: Nodes, after: Holes, id: 
 
   claim after.is_ordered(), after.is_fresh(parent), after.nodes.header(parent).is_live
 
-  root_has_everything(before)
   parent_is_above(before, id)
-  node_is_in_tree(before, id)
   node_is_in_tree(before, parent)
   entry_fills_piece(before, parent, at)
-  bounds_rise(before, parent)
   prove count == before.nodes.header(parent).count - 1
     and before.bound(parent, at) == before.bound(parent, at + 1)
   prove every index in 0..count + 1 {
@@ -750,14 +665,18 @@ proof fn dropping_keeps_order(before: Holes, detached: Nodes, after: Holes, id: 
   prove every index in 0..count { after.fills_piece(parent, index) } by {
     source = index + Int(index >= at)
     entry_fills_piece(before, parent, source)
+
+    // The dropped node's piece was empty, so every other piece ends where it did.
     prove after.bound(parent, index + 1) == before.bound(parent, source + 1)
   }
 
+  // The parent is the only node whose entries changed.
   prove after.is_cut_up(parent)
   prove every other: Int {
     not after.nodes.header(other).is_live or (after.is_in_tree(other) and after.is_cut_up(other))
   } by {
     if after.nodes.header(other).is_live {
+      // Each of the others keeps its place under its own parent.
       node_is_in_tree(before, other)
       parent_is_above(before, other)
       if other != parent { same_node_stays_cut_up(before, after, other) }
@@ -803,20 +722,15 @@ proof fn new_root_keeps_order(before: Holes, added: Nodes, after: Holes, summary
 
   claim after.is_valid(), after.keeps_levels(before, below.level)
 
-  root_has_everything(before)
   node_is_in_tree(before, before.root)
-  prove after.bound(after.root, 0) == below.low and after.bound(after.root, 1) == below.high
-  prove after.fills_piece(after.root, 0)
   prove after.is_cut_up(after.root)
   prove every id: Int {
     not after.nodes.header(id).is_live
       or (after.is_in_tree(id) and after.is_cut_up(id) and is_summed_up(after.nodes, id))
   } by {
     if before.nodes.header(id).is_live {
-      node_is_in_tree(before, id)
       parent_is_above(before, id)
       same_node_stays_cut_up(before, after, id)
-      prove is_summed_up(before.nodes, id)
     }
   }
 
@@ -903,11 +817,7 @@ proof fn half_is_cut_up(
 
   prove after.nodes.header(node).count == half
     and after.nodes.header(node).is_leaf == before.nodes.header(id).is_leaf
-  prove every index in 0..half + 1 {
-    after.bound(node, index) == before.bound(id, first + index)
-  } by {
-    if index < half { entry_fills_piece(before, id, first + index) }
-  }
+  prove every index in 0..half + 1 { after.bound(node, index) == before.bound(id, first + index) }
 
   prove every index in 0..half { after.fills_piece(node, index) } by {
     entry_fills_piece(before, id, first + index)
@@ -1054,7 +964,6 @@ proof fn splitting_keeps_order(
 
   root_has_everything(before)
   parent_is_above(before, id)
-  prove after.has_split(before, id, upper, lower_entry, upper_entry)
   halves_are_ordered(before, after, id, upper, lower_entry, upper_entry)
   halves_are_fresh(before, after, id, upper, lower_entry, upper_entry)
 }

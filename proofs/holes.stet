@@ -259,19 +259,7 @@ proof fn entry_fills_piece(holes: Holes, id: Int, index: Int) {
   }
 
   node_is_in_tree(holes, id)
-  bounds_rise(holes, id)
   prove holes.fills_piece(id, index)
-}
-
-proof fn entry_is_hole(holes: Holes, id: Int, index: Int) {
-  spec item = holes.nodes.item(id, index)
-
-  require holes.is_ordered(), holes.is_leaf(id), 0 <= index < holes.nodes.header(id).count - 1
-
-  claim holes.bound(id, index + 1) == holes.nodes.item(id, index + 1).start
-  claim is_hole(holes.flags, item.start, item.size, holes.bound(id, index + 1))
-
-  entry_fills_piece(holes, id, index)
 }
 
 proof fn parent_is_above(holes: Holes, id: Int) {
@@ -287,12 +275,7 @@ proof fn parent_is_above(holes: Holes, id: Int) {
       and holes.nodes.item(node.parent, node.index).child == id
   }
 
-  root_has_everything(holes)
-  node_is_in_tree(holes, id)
-  if node.parent != -1 {
-    nodes.is_in_parent(holes.nodes, id)
-    entry_fills_piece(holes, node.parent, node.index)
-  }
+  if node.parent != -1 { entry_fills_piece(holes, node.parent, node.index) }
 }
 
 proof fn start_is_bound(holes: Holes, id: Int, index: Int) {
@@ -303,13 +286,11 @@ proof fn start_is_bound(holes: Holes, id: Int, index: Int) {
 
   claim item.start == holes.bound(id, index) < holes.bound(id, index + 1)
 
-  node_is_in_tree(holes, id)
   entry_fills_piece(holes, id, index)
   if not holes.nodes.header(id).is_leaf {
     prove is_summed_up(holes.nodes, item.child)
     node_is_in_tree(holes, item.child)
     start_is_bound(holes, item.child, 0)
-    entry_fills_piece(holes, item.child, 0)
   }
 }
 
@@ -329,12 +310,8 @@ proof fn fit_is_in_entry(holes: Holes, id: Int, address: Int, size: Int) {
   node_is_in_tree(holes, id)
   entry_fills_piece(holes, id, index)
   start_is_bound(holes, id, index)
-  if index + 1 < holes.nodes.header(id).count { start_is_bound(holes, id, index + 1) }
-  if holes.nodes.header(id).is_leaf {
-    prove holes.is_free(address) and not holes.is_free(item.start + item.size)
-  } else {
+  if not holes.nodes.header(id).is_leaf {
     prove is_summed_up(holes.nodes, item.child)
-    node_is_in_tree(holes, item.child)
     fit_is_in_entry(holes, item.child, address, size)
   }
 }
@@ -379,8 +356,6 @@ proof fn entry_has_its_fits(holes: Holes, id: Int, index: Int, size: Int) {
     }
   } by {
     bounds_rise(holes, id)
-    prove holes.is_free(address)
-    prove holes.bound(id, holes.index_for(id, address) + 1) <= holes.bound(id, index + 1)
   }
 
   claim every address: Int {
@@ -408,14 +383,9 @@ proof fn step_leads_on(holes: Holes, id: u32, index: Int, address: Int) {
     count > 0 and holes.is_on_way_to(holes.nodes.item(id, max(index, 0)).child, address)
   }
 
-  root_has_everything(holes)
-  node_is_in_tree(holes, id)
   prove is_summed_up(holes.nodes, id)
   if index + 1 < count { start_is_bound(holes, id, index + 1) }
-  if count > 0 {
-    entry_fills_piece(holes, id, max(index, 0))
-    start_is_bound(holes, id, max(index, 0))
-  }
+  if count > 0 { entry_fills_piece(holes, id, max(index, 0)) }
 }
 
 proof fn position_is_hole(holes: Holes, at: Position) {
@@ -424,8 +394,6 @@ proof fn position_is_hole(holes: Holes, at: Position) {
   require holes.is_valid(), holes.has_hole(at)
 
   claim is_hole(holes.flags, item.start, item.size, holes.bound(at.node, at.index + 1))
-
-  entry_fills_piece(holes, at.node, at.index)
 }
 
 proof fn drops_lowest_bit(mask: u32) {
@@ -445,14 +413,5 @@ proof fn drops_highest_bit(mask: u32) {
   claim every index in 0..32 {
     mask == 0
       or has_bit32(mask ^ (u32(1) << top), index) == (has_bit32(mask, index) and index != top)
-  } by bits
-}
-
-proof fn combines_bits(wanted: u32, next_is_too_low: u32, too_small: u32) {
-  claim every index in 0..32 {
-    has_bit32(wanted & ~(next_is_too_low >> 1) & ~too_small, index)
-      == (has_bit32(wanted, index)
-        and not has_bit32(next_is_too_low, index + 1)
-        and not has_bit32(too_small, index))
   } by bits
 }

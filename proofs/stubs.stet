@@ -149,10 +149,7 @@ proof fn keeps_used_stubs(before: Stubs, after: Stubs, both: Stubs) {
   require both.includes(before), both.includes(after), after.has_more_calls(before, [])
   claim every from, to in before.jumps { after.jumps.get(from) == to } by {
     hop = before.call_at(from)
-    if before.way(hop) is some(way) {
-      prove after.calls_via(hop) > 0 and after.way(hop) == way
-      way_is_written(after, hop, way)
-    }
+    if before.way(hop) is some(way) { way_is_written(after, hop, way) }
   }
 }
 
@@ -160,7 +157,6 @@ proof fn same_calls_keep_same_stubs(before: Stubs, after: Stubs, both: Stubs) {
   require both.includes(before), both.includes(after), after.has_more_calls(before, [])
   claim after.jumps == before.jumps, after.includes(before), before.includes(after)
 
-  keeps_used_stubs(before, after, both)
   keeps_used_stubs(after, before, both)
   keeps_ways(before, after, both)
   keeps_ways(after, before, both)
