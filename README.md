@@ -84,26 +84,48 @@ new block is one, and after a `free`, so is each of its targets whose `incoming_
     stet build bench/cache.stet -o tmp/cache && tmp/cache 1000000 200000
 
 ## What's proved, checked and tested
-**Proved:**
-- The range of addresses that's worked out for a call is exactly those from which its jump reaches,
-  to the byte. So is the range that a jump reaches from a given address.
-- `free` succeeds exactly when the block is allocated and its count of incoming calls is zero.
-  Keeping that count right is only tested.
-- A freed block's id never finds anything again, and no other block moves or goes.
-- A refused `free` changes nothing. Nor does a refused `allocate`, though for `no_stub_room` that's
-  only tested.
+**Proved,** for every machine and any series of operations, by claims in reach.stet and rules.stet:
+- **Jumps are in range.** Each call gets a route that ends at its target, and every jump on it is in
+  range to the byte, including the jumps in `new_stubs`.
+- **The stubs that you write form the routes.** If you write each of `new_stubs`, and erase those
+  that `free` returns, every route works for as long as its block is allocated. A new stub never
+  overwrites one that's in use.
+- **No stub is used when some hole reaches all the targets directly,** however many there are, and
+  such a request is never refused. A hole here is any aligned run of bytes that's in no block or
+  island and has room for the padded block.
+- **Blocks and stubs never overlap** or leave the region. Stubs are in islands, and blocks never
+  are. A block never moves.
+- **A stub is freed with its last user, and no sooner.** `free` returns exactly the stubs that went,
+  and `stub_count` counts those that are left.
+- **`incoming_calls` is right.** It's the number of calls to the block from blocks that are
+  allocated. `free` succeeds exactly when the block is allocated and that number is zero.
+- **A freed block's id never finds anything again,** and no other block moves or goes.
+- **A refusal changes nothing.** After `no_stub_room`, that means the same blocks, holes, routes and
+  stubs.
 
-**Checked on every call:** each call gets a route that ends at its target, with every jump in range.
-It's proved that `allocate` can't return without that, but not that the check never panics.
+**Where the proofs stop:**
+- They're about operations that return. It isn't proved that one always ends, or never panics. Some
+  things are still checked at run time, and it's only tested that they pass: indexes, overflow, and
+  the tables' consistency, such as that a stub that's being freed is listed under its target.
+- They promise that a request is granted if all its calls can be direct. Granting one that needs
+  stubs is only tested, and so is the reason that `allocate` gives for a refusal.
+- They say that a block's bytes were free, but not which free bytes it gets, or that its address is
+  aligned.
+- `no_stub_room` may leave the stubs' private tables arranged differently. It's only tested that no
+  later answer shows this, against a twin that's never given the refused requests.
 
-**Only tested,** against a model that tries every byte of 400 small random machines:
-- No stub is used when some hole reaches all the targets directly. Otherwise the block goes where
-  the most weight is direct, if its stubs are sure to fit there.
-- Blocks and stubs never overlap or leave the region, and only stubs are in islands.
-- The stubs that you were told to write form the routes that you're given. They're shared when
-  they're in reach, and each is freed with its last user.
+**Only tested,** by the model in tests/model.tests, which also checks the rules above:
+- A block goes at the aligned address where the most weight is direct, if its stubs are sure to fit
+  there. Ties are broken by `near`, or by its default.
+- A call that can be direct from there is, even when the block's other calls need stubs.
+- A stub that's in reach is shared.
+- `no_hole` means that no hole fits, and `no_stub_room` that the best one may lack room for stubs.
+
+The model's requests have up to twelve calls. It tries every byte of 400 small random machines. On
+200 large ones, of up to 2^55 bytes, it tries each address at which anything changes.
 
 Every answer is also compared with that of the plain allocator in tests/plain, on random machines
-and a small code cache. test/cache.sh compares a digest of a full-size cache's answers.
+and a small code cache. That has its own islands, slots and holes, and shares only the arithmetic of
+spans and of a jump's range. test/cache.sh compares a digest of a full-size cache's answers.
 
 That requests don't walk the region is tested by a time limit, on half a million holes.
