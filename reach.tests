@@ -185,6 +185,20 @@ test "a block that needs two slots gets past a long run of islands that can only
   expect placed.address > 19_500 and placed.new_stubs.size == 2
 }
 
+test "a block that needs two slots finds the tenth of the region where the stubs are unused" {
+  unused = each(30, 60, 90, 120, 150)
+  var crowded = Crowded.new()
+  for island in 3..200 by 2 {
+    if not unused <= island < unused + 20 { crowded.fill_island(island) }
+  }
+
+  other = crowded.code.allocate(1, near: 19_850).block
+  while crowded.code.allocate(1, near: 20_000).address >= 19_600 {}
+
+  placed = crowded.code.allocate(1, [crowded.target, other].map(id => call_at_start(id)), near: 0)
+  expect unused - 1 <= placed.address / 100 < unused + 20 and placed.new_stubs.size == 2
+}
+
 test "a block moves to its target's side of an island that no chain can pass" {
   var code =
     Allocator.new(Machine { ..with_islands, stub_reach: Reach { back: 110, forward: 110 } })
