@@ -1,26 +1,56 @@
+import random
 import ./machine { Machine, Reach }
 
-test "however large the region, a search that's always rejected soon ends, at its far end" {
-  bits = each(10, 30, 56)
-  layout = Layout.new(Machine {
-    region_size: 1 << bits,
-    short_reach: Reach { back: 0, forward: 0 },
-    stub_size: 4,
-    island_spacing: 0,
-    stubs_per_island: 0,
-    alignment: 4,
-  })
+const wide = Machine {
+  region_size: 1 << 30,
+  short_reach: Reach { back: 0, forward: 0 },
+  stub_size: 4,
+  island_spacing: 0,
+  stubs_per_island: 0,
+  alignment: 4,
+}
 
-  var holes = Holes.new()
-  holes.release(0, 1 << bits)
-  unreachable = Partner { window: Span { low: -9, high: -1 }, weight: 1 }
-  var search = Search.new(layout, Wish { size: 4, anchor: 0, partners: [unreachable] })
-  var offered = List<Int>()
+const unreachable = Partner { window: Span { low: -9, high: -1 }, weight: 1 }
+
+// Returns what a search offers if every byte is free, and every address is rejected.
+fn offers(machine: Machine, wish: Wish) -> List<Int> {
+  layout = Layout.new(machine)
+  var holes = Holes.new(), search = Search.new(layout, wish), offered = List<Int>()
+  holes.release(0, machine.region_size)
   while search.best(holes) is some(address) {
     offered.push(address)
     search.reject(layout, Span { low: address, high: address })
   }
 
+  offered
+}
+
+// Its calls can't all be direct.
+fn random_wish(edit rng: random.Rng, region_size: Int, calls: Int) -> Wish {
+  partners = List.filled_by(calls, _ => {
+    low = rng.below(region_size)
+    Partner { window: Span { low, high: low + rng.below(region_size / 8) }, weight: rng.below(9) }
+  })
+
+  Wish { size: 4, anchor: rng.below(region_size), partners: partners + [unreachable] }
+}
+
+test "however large the region, a search that's always rejected soon ends, at its far end" {
+  bits = each(10, 30, 56)
+  wish = Wish { size: 4, anchor: 0, partners: [unreachable] }
+  offered = offers(Machine { ..wide, region_size: 1 << bits }, wish)
   expect offered.size <= 2 * bits and offered.is_sorted() and offered.all(at => at % 4 == 0)
   expect offered[..3] == [0, 4, 8] and offered.last() == (1 << bits) - 4
+}
+
+// How many slots a block has in reach can depend on where it is between two islands.
+test "a search tries every part of the region, at varied distances from the islands" (seed: u32) {
+  var rng = random.new(seed)
+  spacing = 64 << rng.below(30)
+  region_size = spacing
+    * if rng.chance(0.5) { 1000 * rng.between(1, 9) } else { 1024 << rng.below(9) }
+  machine = Machine { ..wide, region_size, island_spacing: spacing, stubs_per_island: 1 }
+  offered = offers(machine, random_wish(edit rng, region_size, rng.below(1 << rng.below(12))))
+  expect Set.of(offered.map(at => at * 80 / region_size)).size == 80
+  expect Set.of(offered.map(at => (at * 10 / region_size, at % spacing * 3 / spacing))).size == 30
 }
