@@ -10,7 +10,8 @@
   every target, the block goes where the most weight is direct.
 - **May a request be refused while some hole could still serve it?** Trying every hole for room for
   stubs would walk the region, which the spec forbids. So once the best hole's islands prove full,
-  the others are sampled, and `no_stub_room` can miss an isolated spot. A block whose calls could
+  the others are sampled, at steps of up to about a hundredth of the region (or one spacing, if
+  that's more). `no_stub_room` can miss room that lies between two samples. A block whose calls could
   all be direct is never refused.
 - **Is the code cache's load meant to be nearly all refusals?** The tuning ticket frees "live
   routines at random until one goes". After about 260,000 of its two million replacements hardly any

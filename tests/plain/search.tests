@@ -112,13 +112,22 @@ pub fn Search.restrict(edit self, layout: Layout, span: Span) {
 // addresses around it that are known to be no better off.
 //
 // Trying every other hole could walk the whole region, so a stretch's stride doubles with each
-// rejection. It never takes more than half of what's left, so that room at the far end is found. A
-// stretch of n bytes thus gets about 2 log n tries at most.
+// rejection, up to a limit. It never takes more than half of what's left, so that room at the far
+// end is found. A stretch of n bytes thus gets about 2 log n tries, and the limit adds about a
+// hundred to the whole search.
 pub fn Search.reject(edit self, layout: Layout, hopeless: Span) {
   best = @pop()
   known = (if best.address > @anchor { hopeless.high } else { hopeless.low }) - best.address
   stride = min(best.stride, best.span.intersection(@allowed).size() / 2)
-  @add_rest(Stretch { ..best, stride: 2 * stride }, layout.padded(max(known.abs() + 1, stride)))
+  rest = Stretch { ..best, stride: min(2 * stride, longest_stride(layout)) }
+  @add_rest(rest, layout.padded(max(known.abs() + 1, stride)))
+}
+
+// It's about a hundredth of the region, so no larger part is passed over. It isn't a whole number
+// of spacings, or every try would be at the same distance from an island, and see as few slots.
+fn longest_stride(layout: Layout) -> Int {
+  spacing = max(layout.machine.island_spacing, 1)
+  layout.machine.region_size / 100 / spacing * spacing + spacing * 8 / 13
 }
 
 fn Search.pop(edit self) -> Stretch {
