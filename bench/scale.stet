@@ -51,9 +51,27 @@ fn run_out_of_stubs(machine: Machine) {
   check(code.stub_count() == 0, "no stub outlives its users")
 }
 
+// A dispatcher calls more scattered blocks than it has slots in reach, each by a long chain.
+fn refuse_many_calls() {
+  stub_reach = Reach { back: 1 << 20, forward: 1 << 20 }
+  var code = Allocator.new(Machine { ..large, stubs_per_island: 256, stub_reach })
+  var rng = random.new(1)
+  calls = List.filled_by(1500, index => Call {
+    target: code.allocate(64, near: rng.below(large.region_size)).block,
+    offset: 4 * index,
+  })
+
+  _ = code.allocate(4 * calls.size, calls) catch refusal {
+    return check(refusal == :no_stub_room, "only stubs run short")
+  }
+
+  fail Wrong { what: "1500 stubs don't fit in four islands" }
+}
+
 fn main() {
   pass_small_holes()
   run_out_of_stubs(large)
   stub_reach = Reach { back: 1 << 20, forward: 1 << 20 }
   run_out_of_stubs(Machine { ..large, stubs_per_island: 128, stub_reach })
+  refuse_many_calls()
 }
