@@ -54,3 +54,12 @@ test "a search tries every part of the region, at varied distances from the isla
   expect Set.of(offered.map(at => at * 80 / region_size)).size == 80
   expect Set.of(offered.map(at => (at * 10 / region_size, at % spacing * 3 / spacing))).size == 30
 }
+
+// A try may route every call, so the tries mustn't multiply with the calls.
+test "a search's work only grows in proportion to the number of calls" (seed: u32) {
+  var rng = random.new(seed)
+  region_size = 1 << rng.between(10, 56)
+  calls = rng.below(1 << rng.below(13))
+  tries = offers(Machine { ..wide, region_size }, random_wish(edit rng, region_size, calls)).size
+  expect tries * calls <= 150_000 + 400 * calls
+}
