@@ -35,8 +35,11 @@
 - Blocks and stubs never move, and a route never changes.
 - Among addresses with the same direct weight, the one with the most direct calls wins, then the
   one nearest to `near`, then the lower. So a call of weight 0 is still direct where that's free.
-- `near` only breaks ties, and may be outside the region. By default it's the target of the first of
-  the heaviest calls, or 0 for a block with no calls.
+- If many holes turn out to have no room for a block's stubs (at least 32, at a cost of 65,536
+  jumps), the search stops going by weight, and tries where the most calls are direct. After as many
+  again, it takes any room that it finds, working outward from `near`.
+- Otherwise `near` only breaks ties. It may be outside the region. By default it's the target of the
+  first of the heaviest calls, or 0 for a block with no calls.
 - A call shares a stub that's in reach, even if a new one would make a shorter chain. Calls take
   free slots in the order that they're listed.
 - A block's size is rounded up to the alignment. A call's offset needn't be aligned.

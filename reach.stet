@@ -427,7 +427,8 @@ fn find_routing(
 
     return relays.connect_all(layout, address, branches, edit hops) catch blocked {
       candidates.restrict(layout, relays.past_dead_end(layout, address, blocked.branch))
-      candidates.reject(layout, relays.hopeless_around(layout, address, blocked.branch))
+      hopeless = relays.hopeless_around(layout, address, blocked.branch)
+      candidates.reject(layout, hopeless, jumps: branches.size + blocked.stubs_made)
       refusal = :no_stub_room
       continue
     }

@@ -199,6 +199,21 @@ test "a block that needs two slots finds the tenth of the region where the stubs
   expect unused - 1 <= placed.address / 100 < unused + 20 and placed.new_stubs.size == 2
 }
 
+test "a block with thousands of calls to one cluster goes there, despite heavier ones elsewhere" {
+  var code = Allocator.new(Machine {
+    ..with_islands,
+    region_size: 1 << 24,
+    short_reach: Reach { back: 4096, forward: 4096 },
+    island_spacing: 4096,
+    stubs_per_island: 64,
+  })
+
+  light = List.filled_by(2000, _ => call_at_start(code.allocate(1, near: 5_000_000).block))
+  heavy = List.filled_by(40, i => call_at_start(code.allocate(1, near: i << 16).block, 1 << 20))
+  placed = code.allocate(10, light + heavy)
+  expect placed.new_stubs.size == 40 and (placed.address - 5_000_000).abs() < 4096
+}
+
 test "a block moves to its target's side of an island that no chain can pass" {
   var code =
     Allocator.new(Machine { ..with_islands, stub_reach: Reach { back: 110, forward: 110 } })

@@ -13,13 +13,13 @@ const wide = Machine {
 const unreachable = Partner { window: Span { low: -9, high: -1 }, weight: 1 }
 
 // Returns what a search offers if every byte is free, and every address is rejected.
-fn offers(machine: Machine, wish: Wish) -> List<Int> {
+fn offers(machine: Machine, wish: Wish, jumps_per_call: Int = 1) -> List<Int> {
   layout = Layout.new(machine)
   var holes = Holes.new(), search = Search.new(layout, wish), offered = List<Int>()
   holes.release(0, machine.region_size)
   while search.best(holes) is some(address) {
     offered.push(address)
-    search.reject(layout, Span { low: address, high: address })
+    search.reject(layout, Span { low: address, high: address }, wish.partners.size * jumps_per_call)
   }
 
   offered
@@ -55,11 +55,13 @@ test "a search tries every part of the region, at varied distances from the isla
   expect Set.of(offered.map(at => (at * 10 / region_size, at % spacing * 3 / spacing))).size == 30
 }
 
-// A try may route every call, so the tries mustn't multiply with the calls.
-test "a search's work only grows in proportion to the number of calls" (seed: u32) {
+// A try may plan every jump of every route, so the tries mustn't multiply with those.
+test "a search's work only grows in proportion to the block's jumps" (seed: u32) {
   var rng = random.new(seed)
   region_size = 1 << rng.between(10, 56)
   calls = rng.below(1 << rng.below(13))
-  tries = offers(Machine { ..wide, region_size }, random_wish(edit rng, region_size, calls)).size
-  expect tries * calls <= 150_000 + 400 * calls
+  jumps_per_call = if rng.chance(0.5) { 1 } else { 1 << rng.below(14) }
+  wish = random_wish(edit rng, region_size, calls)
+  tries = offers(Machine { ..wide, region_size }, wish, jumps_per_call).size
+  expect tries * calls * jumps_per_call <= 150_000 + 400 * calls * jumps_per_call
 }

@@ -77,6 +77,17 @@ test "a chain that can't get past a full island takes no slots" {
   expect rig.connect(120, 850) is none and rig.stubs.count() == 2 and rig.created.size == 2
 }
 
+test "a block that's refused says how many stubs were made in vain" {
+  var rig = Rig(Reach { back: 200, forward: 200 }), hops = List<Hop>()
+  branches = [850, 350, 950].map(target => branch_to(target))
+  expect rig.stubs.connect_all(rig.layout, 120, branches, edit hops) fails Blocked {
+    stubs_made: 6,
+    ..,
+  }
+
+  expect rig.stubs.count() == 0
+}
+
 test "a dead end rules out the addresses behind it, and no others" {
   var rig = Rig(Reach { back: 110, forward: 110 })
   expect rig.connect(480, 560) == [500] and rig.connect(480, 570) == [504]

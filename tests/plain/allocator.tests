@@ -109,7 +109,8 @@ fn Allocator.find_routing(edit self, wish: Wish, branches: [Branch]) -> Routing 
   while candidates.best(@holes) is some(address) {
     return @stubs.connect_all(@layout, address, branches) catch blocked {
       candidates.restrict(@layout, @stubs.past_dead_end(@layout, address, blocked.branch))
-      candidates.reject(@layout, @stubs.hopeless_around(@layout, address, blocked.branch))
+      hopeless = @stubs.hopeless_around(@layout, address, blocked.branch)
+      candidates.reject(@layout, hopeless, jumps: branches.size + blocked.stubs_made)
       refusal = :no_stub_room
       continue
     }

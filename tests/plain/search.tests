@@ -31,7 +31,26 @@ pub fn direct_address(holes: Holes, layout: Layout, wish: Wish) -> Int? {
 // Offers the addresses from which only some calls are direct, best first. The ends of the windows
 // cut the region into stretches, in each of which the same calls are direct. A stretch's holes are
 // only searched once no other stretch can beat it.
-pub type Search { size: Size, anchor: Size, allowed: Span, stretches: Heap<Stretch> }
+//
+// A block with n calls has about 2n stretches, and each try may route all n. So once a ranking has
+// cost too much, a search turns to the next, which has less to try.
+pub type Search {
+  size: Size,
+  anchor: Size,
+  allowed: Span,
+  stretches: Heap<Stretch>,
+  ranking: Ranking = :by_weight,
+  // The tries that have been rejected under this ranking, and the jumps that they planned.
+  tries: Int = 0,
+  jumps: Int = 0,
+}
+
+// After the most direct weight, it looks for the most direct calls, and then for any room at all.
+type Ranking = by_weight | by_calls | by_distance
+
+// A ranking is kept until it has cost both this many tries and this many jumps.
+const least_tries = 32
+const least_jumps = 1 << 16
 
 // A stretch is all on one side of the anchor.
 type Stretch {
@@ -71,10 +90,8 @@ pub fn Search.new(layout: Layout, wish: Wish) -> Search {
   var low = 0, direct_weight: i128 = 0, direct_calls = 0
   for edge in edges {
     if direct_calls < wish.partners.size {
-      whole = Span { low, high: edge.address - 1 }
-      for side in [whole.up_to(wish.anchor), whole.after(wish.anchor)] {
-        search.add(Stretch { span: layout.aligned(side), direct_weight, direct_calls })
-      }
+      span = Span { low, high: edge.address - 1 }
+      search.add_sides(layout, Stretch { span, direct_weight, direct_calls })
     }
 
     low = edge.address
@@ -85,7 +102,7 @@ pub fn Search.new(layout: Layout, wish: Wish) -> Search {
   search
 }
 
-// Returns the free address with the most direct weight, and then the most direct calls.
+// Returns the free address that ranks highest.
 pub fn Search.best(edit self, holes: Holes) -> Int? {
   while @stretches.peek() is some(best) {
     span = best.span.intersection(@allowed)
@@ -109,18 +126,36 @@ pub fn Search.restrict(edit self, layout: Layout, span: Span) {
 }
 
 // Moves on from the address that `best` returned, which had no room for stubs, and past the
-// addresses around it that are known to be no better off.
+// addresses around it that are known to be no better off. `jumps` is how many the try planned.
 //
 // Trying every other hole could walk the whole region, so a stretch's stride doubles with each
 // rejection, up to a limit. It never takes more than half of what's left, so that room at the far
 // end is found. A stretch of n bytes thus gets about 2 log n tries, and the limit adds about a
 // hundred to the whole search.
-pub fn Search.reject(edit self, layout: Layout, hopeless: Span) {
+pub fn Search.reject(edit self, layout: Layout, hopeless: Span, jumps: Int) {
   best = @pop()
   known = (if best.address > @anchor { hopeless.high } else { hopeless.low }) - best.address
   stride = min(best.stride, best.span.intersection(@allowed).size() / 2)
   rest = Stretch { ..best, stride: min(2 * stride, longest_stride(layout)) }
   @add_rest(rest, layout.padded(max(known.abs() + 1, stride)))
+  @charge(layout, jumps)
+}
+
+// Counts a rejected try, and turns to the next ranking if this one has cost enough.
+fn Search.charge(edit self, layout: Layout, jumps: Int) {
+  @tries += 1
+  @jumps += jumps
+  if @tries < least_tries or @jumps < least_jumps or @ranking is :by_distance { return }
+
+  (@tries, @jumps) = (0, 0)
+  untried = replace(edit @stretches, Heap())
+  if @ranking is :by_weight {
+    @ranking = :by_calls
+    for stretch in untried.unordered() { @add(Stretch { ..stretch, direct_weight: 0 }) }
+  } else {
+    @ranking = :by_distance
+    @add_sides(layout, Stretch { span: @allowed, direct_weight: 0, direct_calls: 0 })
+  }
 }
 
 // It's about a hundredth of the region, so no larger part is passed over. It isn't a whole number
@@ -143,6 +178,13 @@ fn Search.add_rest(edit self, stretch: Stretch, skipped: Int) {
   }
 
   @add(Stretch { ..stretch, span })
+}
+
+// Adds the parts of a span that are on each side of the anchor.
+fn Search.add_sides(edit self, layout: Layout, whole: Stretch) {
+  for side in [whole.span.up_to(@anchor), whole.span.after(@anchor)] {
+    @add(Stretch { ..whole, span: layout.aligned(side) })
+  }
 }
 
 fn Search.add(edit self, stretch: Stretch) {

@@ -11,8 +11,8 @@ pub data Branch { sites: Sites, target: Size }
 // A block's address, and the routes of its calls from there.
 pub data Routing { address: Size, routes: List<Route> = [], new_stubs: List<Jump> = [] }
 
-// The call that found no route.
-pub data Blocked { branch: Branch }
+// The call that found no route, and how many stubs had been made for the calls before it.
+pub data Blocked { branch: Branch, stubs_made: Size }
 
 // Its users are the calls and the other stubs that jump straight to it.
 type Stub { next: Size, users: Size }
@@ -41,7 +41,7 @@ pub fn Stubs.connect_all(edit self, layout: Layout, address: Size, branches: [Br
       var freed = List<Size>()
       for made in routing.routes { @disconnect(made.first_hop(), made.target, edit freed) }
 
-      fail Blocked { branch }
+      fail Blocked { branch, stubs_made: routing.new_stubs.size }
     }
 
     routing.routes.push(route)
