@@ -130,6 +130,16 @@ test "a block whose stubs fit nowhere takes none of them" {
   expect code.allocate(93, calls) fails :no_hole
 }
 
+test "a call leaves a slot to another that can reach no other, whichever is listed first" {
+  var code = Allocator.new(Machine { ..with_islands, stubs_per_island: 1 })
+  reaches_both = Call { target: code.place_at(104, 96), offset: 40 }
+  reaches_one = Call { target: code.place_at(4, 96), offset: 0 }
+  calls = each([reaches_one, reaches_both], [reaches_both, reaches_one])
+  placed = code.allocate(90, calls, near: 504)
+  expect placed.address == 504
+  expect placed.new_stubs.map(stub => (stub.from, stub.to)).sorted() == [(500, 4), (600, 104)]
+}
+
 test "a jump that can't get out of its own block is refused" {
   var code = Allocator.new(no_islands)
   target = code.place_at(500)
