@@ -151,15 +151,38 @@ fn Model.has_route(self, address: Int, size: Int, call: Call) -> Bool {
   false
 }
 
-// Whether the calls can be routed from an address, however they compete for slots.
+// Finds a call one of its choices of slot, if need be by moving the calls that have those.
+// allow(may-not-terminate): each call has tried one more slot
+fn seat(call: Int, choices: [List<Int>], edit owners: Map<Int, Int>, edit tried: Set<Int>) -> Bool {
+  for slot in choices[call] {
+    if tried.has(slot) { continue }
+    tried.add(slot)
+    owner = copy owners.get(slot)
+    if owner is some(other) and not seat(other, choices, edit owners, edit tried) { continue }
+    owners[slot] = call
+    return true
+  }
+
+  false
+}
+
+// Whether there's a route from an address for the only distant call. Or, if stubs reach anywhere,
+// whether each such call can have a stub that's already there or a free slot of its own.
 fn Model.is_surely_routable(self, request: Request, address: Int) -> Bool {
   distant = @distant_calls(request, address)
   if distant.size == 1 { return @has_route(address, request.size, distant[0]) }
-  free = @slots().filter(slot => not @stubs.has(slot))
-  distant.all(call => {
-    @machine.stub_reach is none
-      and free.count(slot => @call_reaches(address, request.size, call, slot)) >= distant.size
-  })
+  if @machine.stub_reach is not none { return distant.is_empty() }
+
+  var choices = List<List<Int>>(), owners = Map<Int, Int>()
+  for call in distant {
+    slots = @slots().filter(slot => @call_reaches(address, request.size, call, slot))
+    if slots.any(slot => @stubs.get(slot) == @blocks[call.target].address) { continue }
+    choices.push(slots.filter(slot => not @stubs.has(slot)))
+    var tried = Set<Int>()
+    if not seat(choices.size - 1, choices, edit owners, edit tried) { return false }
+  }
+
+  true
 }
 
 fn Model.check_refusal(edit self, request: Request, refusal: Refusal) {
