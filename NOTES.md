@@ -41,7 +41,8 @@
 - Otherwise `near` only breaks ties. It may be outside the region. By default it's the target of the
   first of the heaviest calls, or 0 for a block with no calls.
 - A call shares a stub that's in reach, even if a new one would make a shorter chain. Calls take
-  free slots in the order that they're listed.
+  the nearest free slots in the order that they're listed. If that leaves one without, the slots are
+  shared out afresh, so that each has one if that's possible. That only covers a chain's first stub.
 - A block's size is rounded up to the alignment. A call's offset needn't be aligned.
 - There's no island where only part of one would fit, and none at all if `stubs_per_island` is 0.
 - A call is refused as `jump_trapped` if its jump may be too deep in its block to reach outside.

@@ -60,7 +60,7 @@ demo/main.stet is a longer example, with a chain of stubs that two routines shar
 Finding a hole takes logarithmic time. With a million blocks of up to four calls each, a request
 takes about 0.25 µs when its calls are local, and about 0.45 µs when half are distant. Freeing takes
 a third as long. A large request that's refused can cost a few hundred times as much as granting it
-would: 20 ms for a thousand calls, or 2 s if each needs a chain of a hundred stubs.
+would: 40 ms for a thousand calls, or 2 s if each needs a chain of a hundred stubs.
 
 A block takes 25 bytes, a call 4 and a stub about 20. They take up to twice as much in a region of
 over 4 GiB. A new allocator takes time and memory in proportion to its number of islands.

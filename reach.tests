@@ -140,6 +140,21 @@ test "a call leaves a slot to another that can reach no other, whichever is list
   expect placed.new_stubs.map(stub => (stub.from, stub.to)).sorted() == [(500, 4), (600, 104)]
 }
 
+test "calls that leave a slot to another still share a stub" {
+  var code = Allocator.new(Machine { ..with_islands, stubs_per_island: 1 })
+  shared_target = code.place_at(104, 96)
+  calls = [40, 42, 44].map(offset => Call { target: shared_target, offset })
+  placed = code.allocate(90, calls + [call_at_start(code.place_at(4, 96))], near: 504)
+  expect placed.routes.map(route => route.first_hop()) == [600, 600, 600, 500]
+}
+
+test "a block whose calls want the same slot moves until either has another" {
+  var code = Allocator.new(Machine { ..with_islands, stubs_per_island: 1 })
+  ahead = Call { target: code.place_at(104, 96), offset: 9 }
+  behind = call_at_start(code.place_at(4, 96))
+  expect code.allocate(62, each([ahead, behind], [behind, ahead]), near: 0).address == 300 - 60 - 9
+}
+
 test "a jump that can't get out of its own block is refused" {
   var code = Allocator.new(no_islands)
   target = code.place_at(500)

@@ -222,13 +222,14 @@ pub inline fn Stubs.prefetch_target(self, row: Size) { @live.prefetch_root(row) 
 pub inline fn Stubs.prefetch_hop(self, hop: Hop) { @live.prefetch_stub(hop >> 1) }
 
 // Routes all the calls of a block at this address, or else none of them. Fills `hops` with where
-// the block's own jumps land.
+// the block's own jumps land. Calls take free slots in turn, unless `share_out` has chosen them.
 pub fn Stubs.connect_all(
   edit self,
   layout: Layout,
   address: Size,
   branches: [Branch],
   edit hops: List<Hop>,
+  shares: [Span] = [],
 ) -> Routing fails Blocked {
   proved require identical(layout, @layout) and @agrees_with_all(branches)
   claim if succeeds {
@@ -265,7 +266,15 @@ pub fn Stubs.connect_all(
 
     var route = Route { target: branch.target }, hop = hop_to_block(branch.target_row)
     if not branch.sites.destinations(layout.machine.short_reach, address).has(branch.target) {
-      hop = @connect(layout, address, branch, edit route.stubs, edit routing.new_stubs) else {
+      share = shares.get(done) else layout.region()
+      hop = @connect(
+        layout,
+        address,
+        branch,
+        share,
+        edit route.stubs,
+        edit routing.new_stubs,
+      ) else {
         spec fullest = self
         @disconnect_all(layout, hops)
         proof same_calls_keep_same_stubs(old self, self, fullest)
@@ -280,9 +289,70 @@ pub fn Stubs.connect_all(
   routing
 }
 
+// A call that has neither its target nor a stub in its window, which is what its jump reaches.
+data Need { call: Int, target_row: Size, window: Span }
+
+fn is_more_urgent(a: Need, b: Need) -> Bool { (a.window.high, a.call) < (b.window.high, b.call) }
+
+// Returns where each call's first new stub should go, so that none takes a slot that another needs.
+// From the lowest up, each free slot goes to the call whose window ends first. That only fails if
+// there's no way to give each call a slot of its own.
+pub fn Stubs.share_out(self, layout: Layout, block: Size, branches: [Branch]) -> List<Span>? {
+  var needs = List<Need>()
+  for call, branch in branches {
+    window = branch.sites.destinations(layout.machine.short_reach, block)
+    if not window.has(branch.target) and @live.first_in(branch.target_row, window) is none {
+      needs.push(Need { call, target_row: branch.target_row, window })
+    }
+  }
+
+  needs.sort_by(need => need.window.low)
+  var shares = List.filled(branches.size, layout.region()), latest_for = Map<Int, Int>()
+  var unused = layout.region(), waiting = Heap<Need>(), arrived = 0
+  for _ in 0..needs.size {
+    if waiting.is_empty() { unused = unused.after(needs[arrived].window.low - 1) }
+    free = @first_free(layout, unused) else Int.max_value()
+    while arrived < needs.size and needs[arrived].window.low <= free {
+      waiting.push(needs[arrived], is_more_urgent)
+      arrived += 1
+    }
+
+    need = waiting.pop(is_more_urgent) else panic("some call's window starts by the free slot")
+    var slot = latest_for.get(need.target_row) else free
+    if not need.window.has(slot) { slot = free }
+    if not need.window.has(slot) { return none }
+    latest_for[need.target_row] = slot
+    shares[need.call] = Span { low: slot, high: slot }
+    unused = unused.after(slot)
+  }
+
+  shares
+}
+
+// Returns the addresses around a block's at which one of its calls would be just as stuck. If that
+// only lost its slots to the other calls, then a new one for any of them may be enough.
+pub fn Stubs.hopeless_around(
+  self,
+  layout: Layout,
+  block: Size,
+  stuck: Branch,
+  branches: [Branch],
+) -> Span {
+  short_reach = layout.machine.short_reach
+  var hopeless = @nothing_new_around(layout, block, stuck)
+  if @first_free(layout, stuck.sites.destinations(short_reach, block)) is none { return hopeless }
+
+  for branch in branches {
+    if branch.sites.destinations(short_reach, block).has(branch.target) { continue }
+    hopeless = hopeless.intersection(@nothing_new_around(layout, block, branch))
+  }
+
+  hopeless
+}
+
 // Returns the addresses around a block's from which a call would have no free slot or stub in reach
 // that it doesn't have there.
-pub fn Stubs.hopeless_around(self, layout: Layout, block: Size, branch: Branch) -> Span {
+fn Stubs.nothing_new_around(self, layout: Layout, block: Size, branch: Branch) -> Span {
   window = branch.sites.destinations(layout.machine.short_reach, block)
   below = layout.region().up_to(window.low - 1)
   above = layout.region().after(window.high)
@@ -306,7 +376,7 @@ pub fn Stubs.past_dead_end(self, layout: Layout, block: Size, branch: Branch) ->
   proved require identical(layout, @layout)
 
   var path = List<Size>()
-  if @plan(layout, block, branch, edit path) is not none { return layout.region() }
+  if @plan(layout, block, branch, layout.region(), edit path) is not none { return layout.region() }
   last = path.last() else return layout.region()
 
   full = stub_sites.destinations(layout.stub_reach(), last)
@@ -326,6 +396,7 @@ fn Stubs.connect(
   layout: Layout,
   block: Size,
   branch: Branch,
+  share: Span,
   edit path: List<Size>,
   edit created: List<Jump>,
 ) -> Hop? {
@@ -342,7 +413,7 @@ fn Stubs.connect(
   claim (old created).is_prefix_of(created),
     adds_jumps(old @jumps, created[old created.size..], @jumps)
 
-  end = try @plan(layout, block, branch, edit path)
+  end = try @plan(layout, block, branch, share, edit path)
   spec onward = @way_for(end, branch)
   if is_to_stub(end) { @add_calls(end, 1) }
   var first = end
@@ -523,11 +594,13 @@ fn Stubs.take_from_front(edit self, layout: Layout, hop: Hop, target_row: Int) -
 
 // Adds the free slots that a call would go through to `path`, and returns where it would get to
 // from the last of them. That's its target or a stub that's already there, or none at a dead end.
+// The first of the slots has to be in the call's share of the region.
 inline fn Stubs.plan(
   self,
   layout: Layout,
   block: Size,
   branch: Branch,
+  share: Span,
   edit path: List<Size>,
 ) -> Hop? {
   proved require identical(layout, @layout) and path.is_empty()
@@ -584,7 +657,8 @@ inline fn Stubs.plan(
     }
 
     if shared is some(stub) { return hop_to_stub(stub) }
-    from = try @best_free_slot(layout, window, from, target)
+    choices = if path.is_empty() { window.intersection(share) } else { window }
+    from = try @best_free_slot(layout, choices, from, target)
     path.push(from)
 
     onward = stub_sites.destinations(layout.stub_reach(), from)

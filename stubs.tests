@@ -23,7 +23,14 @@ fn branch_to(target: Size) -> Branch {
 
 fn Rig.connect(edit self, from: Size, target: Size) -> List<Size>? {
   var path = List<Size>()
-  _ = try @stubs.connect(@layout, from, branch_to(target), edit path, edit @created)
+  _ = try @stubs.connect(
+    @layout,
+    from,
+    branch_to(target),
+    @layout.region(),
+    edit path,
+    edit @created,
+  )
   path
 }
 

@@ -32,12 +32,18 @@ pub fn Stubs.new(layout: Layout) -> Stubs { Stubs { free: layout.slots, live: So
 
 pub fn Stubs.count(self) -> Size { @live.size }
 
-// Routes all the calls of a block at this address, or else none of them.
-pub fn Stubs.connect_all(edit self, layout: Layout, address: Size, branches: [Branch]) -> Routing
-    fails Blocked {
+// Routes all the calls of a block at this address, or else none of them. `shares` has the slots
+// that some of them have to take.
+pub fn Stubs.connect_all(
+  edit self,
+  layout: Layout,
+  address: Size,
+  branches: [Branch],
+  shares: Map<Int, Int> = Map(),
+) -> Routing fails Blocked {
   var routing = Routing { address }
-  for branch in branches {
-    route = @connect(layout, address, branch, edit routing.new_stubs) else {
+  for call, branch in branches {
+    route = @connect(layout, address, branch, shares.get(call), edit routing.new_stubs) else {
       var freed = List<Size>()
       for made in routing.routes { @disconnect(made.first_hop(), made.target, edit freed) }
 
@@ -50,9 +56,55 @@ pub fn Stubs.connect_all(edit self, layout: Layout, address: Size, branches: [Br
   routing
 }
 
+// Chooses a slot for each call that needs one. From the lowest up, each goes to the call whose
+// window ends first, unless that can share the latest slot that was chosen for its target.
+pub fn Stubs.share_out(self, layout: Layout, block: Size, branches: [Branch]) -> Map<Int, Int>? {
+  windows = branches.map(branch => branch.sites.destinations(layout.machine.short_reach, block))
+  var needy = List.filled_by(branches.size, call => call).filter(call => {
+    not windows[call].has(branches[call].target)
+      and @first_stub(windows[call], branches[call].target) is none
+  })
+
+  var shares = Map<Int, Int>(), latest_for = Map<Int, Int>(), unused = layout.region()
+  while needy.map(call => windows[call].low).min() is some(lowest) {
+    free = @first_free(unused.after(lowest - 1)) else Int.max_value()
+    call =
+      try needy.filter(other => windows[other].low <= free).min_by(other => windows[other].high)
+    target = branches[call].target
+    slot = try [latest_for.get(target) else free, free].first_where(at => windows[call].has(at))
+    shares[call] = slot
+    latest_for[target] = slot
+    unused = unused.after(slot)
+    needy.retain(other => other != call)
+  }
+
+  shares
+}
+
+// Returns the addresses around a block's at which one of its calls would be just as stuck. If that
+// only lost its slots to the other calls, then a new one for any of them may be enough.
+pub fn Stubs.hopeless_around(
+  self,
+  layout: Layout,
+  block: Size,
+  stuck: Branch,
+  branches: [Branch],
+) -> Span {
+  short_reach = layout.machine.short_reach
+  var hopeless = @nothing_new_around(layout, block, stuck)
+  if @first_free(stuck.sites.destinations(short_reach, block)) is none { return hopeless }
+
+  for branch in branches {
+    if branch.sites.destinations(short_reach, block).has(branch.target) { continue }
+    hopeless = hopeless.intersection(@nothing_new_around(layout, block, branch))
+  }
+
+  hopeless
+}
+
 // Returns the addresses around a block's from which a call would have no free slot or stub in reach
 // that it doesn't have there.
-pub fn Stubs.hopeless_around(self, layout: Layout, block: Size, branch: Branch) -> Span {
+fn Stubs.nothing_new_around(self, layout: Layout, block: Size, branch: Branch) -> Span {
   window = branch.sites.destinations(layout.machine.short_reach, block)
   below = layout.region().up_to(window.low - 1)
   above = layout.region().after(window.high)
@@ -71,7 +123,7 @@ pub fn Stubs.hopeless_around(self, layout: Layout, block: Size, branch: Branch) 
 // If a call's chain runs into full islands that no stub can jump over, returns the addresses from
 // which the block's own jump would land beyond them. Otherwise it returns the whole region.
 pub fn Stubs.past_dead_end(self, layout: Layout, block: Size, branch: Branch) -> Span {
-  plan = @plan(layout, block, branch)
+  plan = @plan(layout, block, branch, none)
   if plan.end is not none { return layout.region() }
   last = plan.path.last() else return layout.region()
 
@@ -91,10 +143,11 @@ fn Stubs.connect(
   layout: Layout,
   block: Size,
   branch: Branch,
+  share: Int?,
   edit created: List<Jump>,
 ) -> Route? {
   target = branch.target
-  plan = @plan(layout, block, branch)
+  plan = @plan(layout, block, branch, share)
   var joined = try plan.end, stubs = take plan.path
   for index, from in stubs {
     to = stubs.get(index + 1) else joined
@@ -128,7 +181,7 @@ pub fn Stubs.disconnect(edit self, first_hop: Size, target: Size, edit freed: Li
   }
 }
 
-fn Stubs.plan(self, layout: Layout, block: Size, branch: Branch) -> Plan {
+fn Stubs.plan(self, layout: Layout, block: Size, branch: Branch, share: Int?) -> Plan {
   target = branch.target
   var path = List<Size>(), from = block + branch.sites.first
   var window = branch.sites.destinations(layout.machine.short_reach, block)
@@ -140,6 +193,7 @@ fn Stubs.plan(self, layout: Layout, block: Size, branch: Branch) -> Plan {
     }
 
     if shared is some(stub) { return Plan { path, end: stub } }
+    if path.is_empty() and share is some(slot) { window = Span { low: slot, high: slot } }
     from = @best_free_slot(layout, window, from, target) else return Plan { path, end: none }
     path.push(from)
 
