@@ -163,6 +163,16 @@ test "a jump that can't get out of its own block is refused" {
   expect code.allocate(160, [Call { target, offset: 100 }]).address == 340
 }
 
+test "a jump that only gets as far as its padding, or the end of a neighbor, is trapped too" {
+  var code = Allocator.new(Machine { ..with_islands, island_spacing: 400, alignment: 4 })
+  target = code.place_at(500, 12)
+
+  // These jumps get from byte 1 to the padding, and from 3 bytes before the block to its last byte.
+  expect code.allocate(161, [Call { target, offset: 101 }]) fails :jump_trapped(0)
+  expect code.allocate(158, [Call { target, offset: 97 }]) fails :jump_trapped(0)
+  expect code.allocate(158, [Call { target, offset: 96 }]).routes[0].stubs == [804]
+}
+
 // A region of 200 islands, each with one slot. `target` is at the start, with no hole in its reach.
 type Crowded { code: Allocator, target: BlockId }
 
