@@ -185,11 +185,17 @@ fn Model.is_surely_routable(self, request: Request, address: Int) -> Bool {
   true
 }
 
+// Whether a call would reach its target or a stub that was right beside its block, on either side.
+fn Model.can_get_out(self, size: Int, call: Call) -> Bool {
+  padded =
+    [size, @blocks[call.target].size].map(bytes => bytes + (-bytes).floor_mod(@machine.alignment))
+  [padded[0], -padded[1], -@machine.stub_size].any(to => @call_reaches(0, size, call, to))
+}
+
 fn Model.check_refusal(edit self, request: Request, refusal: Refusal) {
-  if refusal is :jump_trapped(index) {
-    expect not [-1, request.size].any(
-      to => @call_reaches(0, request.size, request.calls[index], to)
-    )
+  if request.calls.find_where(call => not @can_get_out(request.size, call)) is some(index) {
+    expect refusal == :jump_trapped(index)
+    @outcomes.increment("trapped")
   } else if @best(request, @fits(request)) is some(best) {
     expect refusal == :no_stub_room and not @is_surely_routable(request, best)
     @outcomes.increment("no stub room")
@@ -364,7 +370,7 @@ fn run(seed: Int, scale: Scale) -> Map<Text, Int> {
 fn expect_every_outcome(runs: [Map<Text, Int>]) {
   routes = ["direct", "one stub", "chain", "shared"]
   requests = ["no near", "many calls, all direct", "many calls, some distant"]
-  for outcome in routes[..] + requests + ["no hole", "no stub room"] {
+  for outcome in routes[..] + requests + ["no hole", "no stub room", "trapped"] {
     expect runs.sum(outcomes => outcomes.get(outcome) else 0) >= 50
   }
 }
