@@ -45,6 +45,6 @@
   shared out afresh, so that each has one if that's possible. That only covers a chain's first stub.
 - A block's size is rounded up to the alignment. A call's offset needn't be aligned.
 - There's no island where only part of one would fit, and none at all if `stubs_per_island` is 0.
-- A call is refused as `jump_trapped` if its jump may be too deep in its block to reach outside.
-  Giving the jump's offset often cures that.
+- A call is refused as `jump_trapped` if its jump may be too deep in its block to reach its
+  target or a stub, even one that's right beside the block. Giving the jump's offset often cures that.
 - Sizes, reaches and weights go up to 2^56.

@@ -349,15 +349,22 @@ fn Allocator.checked_branches(self, size: Size, calls: [Call]) -> List<Branch> f
   var branches = List<Branch>()
   branches.reserve_exact(calls.size)
   last_site = size - @layout.machine.jump_size
+  padded = @layout.padded(size)
   for index, call in calls {
     target = @address_of(call.target) else fail :unknown_target(index)
     (first, last) = if call.offset is some(offset) { (offset, offset) } else { (0, last_site) }
     if not 0 <= first <= last <= last_site { fail :jump_outside_block(index) }
 
+    // The jump has to get past the block's padding, or else back over all of its target or a stub.
     sites = Sites { first, last }
+    target_row = row_of(call.target)
     reachable = sites.destinations(@layout.machine.short_reach, 0)
-    if reachable.low >= 0 and reachable.high < size { fail :jump_trapped(index) }
-    branches.push(Branch { sites, target, target_row: row_of(call.target) })
+    if reachable.high < padded
+        and -reachable.low < min(@blocks.size(target_row), @layout.machine.stub_size) {
+      fail :jump_trapped(index)
+    }
+
+    branches.push(Branch { sites, target, target_row })
   }
 
   branches

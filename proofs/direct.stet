@@ -8,7 +8,8 @@ spec fn Allocator.is_fair(self, call: Call, size: Int) -> Bool {
   last = call.offset else size - @layout.machine.jump_size
   @address_of(call.target) is not none
     and 0 <= first <= last <= size - @layout.machine.jump_size
-    and (last - reach.back < 0 or first + reach.forward >= size)
+    and (reach.back - last >= @size_of(call.target)
+      or first + reach.forward >= @layout.machine.padded(size))
 }
 
 spec fn has_windows(wish: Wish, layout: Layout, branches: [Branch]) -> Bool {
@@ -26,13 +27,14 @@ proof fn vacant_byte_is_free(code: Allocator, byte: Int) {
   }
 }
 
-// The target isn't in the hole, so a jump that reaches it isn't trapped.
+// No part of the target is in the hole, so a jump that reaches it isn't trapped.
 proof fn direct_call_is_fair(code: Allocator, address: Size, size: Int, calls: [Call], call: Call) {
   require code.is_direct_hole(address, size, calls), calls.has(call)
   claim code.is_fair(call, size)
 
   target = code.address_of(call.target) else return
   prove code.is_in_block(target, call.target) and not code.is_vacant(target)
+  prove code.is_vacant(address) and not code.is_in_block(address, call.target)
 }
 
 proof fn direct_hole_is_usable(code: Allocator, size: Int, calls: [Call]) {

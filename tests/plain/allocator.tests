@@ -75,7 +75,11 @@ fn Allocator.checked_branches(self, size: Size, calls: [Call]) -> List<Branch> f
 
     sites = Sites { first, last }
     reachable = sites.destinations(@layout.machine.short_reach, 0)
-    if reachable.low >= 0 and reachable.high < size { fail :jump_trapped(index) }
+    shortest = min(@blocks.at(key(call.target)).padded_size, @layout.machine.stub_size)
+    if reachable.low > -shortest and reachable.high < @layout.padded(size) {
+      fail :jump_trapped(index)
+    }
+
     branches.push(Branch { sites, target })
   }
 
