@@ -238,6 +238,7 @@ pub fn Allocator.allocate(edit self, size: Int, calls: [Call] = [], near: Int? =
 pub inline fn Allocator.free(edit self, id: BlockId) -> ignorable List<Size> fails FreeRefusal {
   claim succeeds == ((old self).incoming_calls(id) == 0)
   claim if fails :still_called(count) { (old self).incoming_calls(id) == count }
+  claim if fails :unknown_block { (old self).address_of(id) is none }
   claim if fails { identical(self, old self) }
 
   // The block's own calls go with it, and it returns each stub that went, once.
