@@ -51,10 +51,12 @@ demo/main.stet is a longer example, with a chain of stubs that two routines shar
   chain of stubs.
 - **An island** starts at each multiple of `island_spacing`, and a block has to fit between two. So
   make the spacing larger than your largest block, and no larger than the short reach.
-- **`no_stub_room`** means that the islands were full near every hole that was tried. The best hole
-  is always tried, but the rest are sampled, so that a request never walks the region. More
-  `stubs_per_island` is the cure.
-- **A block's id** is only good in the allocator that gave it out.
+- **`no_stub_room`** means that the islands were too full near every hole that was tried, or on a
+  chain's way from it. The best hole is always tried, but the rest are sampled, so that a request
+  never walks the region. More `stubs_per_island` is the cure, unless a jump or a stub is too short
+  to get to the next island.
+- **A block's id** is only good in the allocator that gave it out. Another may take it for one of
+  its own blocks.
 
 ## Speed
 Finding a hole takes logarithmic time. With a million blocks of up to four calls each, a request
@@ -63,7 +65,8 @@ a third as long. A large request that's refused can cost a few hundred times as 
 would: 40 ms for a thousand calls, or 2 s if each needs a chain of a hundred stubs.
 
 A block takes 25 bytes, a call 4 and a stub about 20. They take up to twice as much in a region of
-over 4 GiB. A new allocator takes time and memory in proportion to its number of islands.
+over 4 GiB. A new allocator takes about 0.1 µs and 20 bytes for each island, and a bit for each
+slot, however little of the region you use.
 
 bench/cache.stet is a translator's code cache of a million routines, run with and without a limit on
 a stub's reach. These times are from a machine where they vary by half between runs.
@@ -99,7 +102,8 @@ new block is one, and after a `free`, so is each of its targets whose `incoming_
 - **A stub is freed with its last user, and no sooner.** `free` returns exactly the stubs that went,
   and `stub_count` counts those that are left.
 - **`incoming_calls` is right.** It's the number of calls to the block from blocks that are
-  allocated. `free` succeeds exactly when the block is allocated and that number is zero.
+  allocated. `free` succeeds exactly when the block is allocated and that number is zero, and
+  otherwise gives the right reason.
 - **A freed block's id never finds anything again,** and no other block moves or goes.
 - **A refusal changes nothing.** After `no_stub_room`, that means the same blocks, holes, routes and
   stubs.
@@ -109,7 +113,8 @@ new block is one, and after a `free`, so is each of its targets whose `incoming_
   things are still checked at run time, and it's only tested that they pass: indexes, overflow, and
   the tables' consistency, such as that a stub that's being freed is listed under its target.
 - They promise that a request is granted if all its calls can be direct. Granting one that needs
-  stubs is only tested, and so is the reason that `allocate` gives for a refusal.
+  stubs is only tested, and so is the reason that `allocate` gives for a refusal, and which machines
+  `Allocator.new` accepts.
 - They say that a block's bytes were free, but not which free bytes it gets, or that its address is
   aligned.
 - `no_stub_room` may leave the stubs' private tables arranged differently. It's only tested that no
@@ -117,10 +122,13 @@ new block is one, and after a `free`, so is each of its targets whose `incoming_
 
 **Only tested,** by the model in tests/model.tests, which also checks the rules above:
 - A block goes at the aligned address where the most weight is direct, if its stubs are sure to fit
-  there. Ties are broken by `near`, or by its default.
+  there. They are if it has one distant call and that has a route, or if stubs reach anywhere and
+  each distant call can have an existing stub or a slot of its own. Ties are broken by `near`, or by
+  its default.
 - A call that can be direct from there is, even when the block's other calls need stubs.
 - A stub that's in reach is shared.
 - `no_hole` means that no hole fits, and `no_stub_room` that the best one may lack room for stubs.
+- `jump_trapped` means that a call could land on neither its target nor a stub, wherever they were.
 
 The model's requests have up to twelve calls. It tries every byte of 400 small random machines. On
 200 large ones, of up to 2^55 bytes, it tries each address at which anything changes.
@@ -129,4 +137,6 @@ Every answer is also compared with that of the plain allocator in tests/plain, o
 and a small code cache. That has its own islands, slots and holes, and shares only the arithmetic of
 spans and of a jump's range. test/cache.sh compares a digest of a full-size cache's answers.
 
-That requests don't walk the region is tested by a time limit, on half a million holes.
+That requests don't walk the region is tested by a time limit, on half a million holes. Other
+tests check that the sampling visits every part of the region, and that its work only grows in
+proportion to the block's jumps.

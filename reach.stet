@@ -96,7 +96,7 @@ pub type Allocator {
     }
   }
 
-// Takes time and memory in proportion to the number of islands.
+// Takes time and memory in proportion to the number of islands, and a bit for each slot.
 pub fn Allocator.new(description: Machine) -> Allocator fails BadMachine {
   claim if succeeds {
     result.layout.machine == description and result.calls.is_empty() and result.jumps().is_empty()
@@ -130,7 +130,7 @@ pub fn Allocator.new(description: Machine) -> Allocator fails BadMachine {
 // Places a block, and routes its calls. If some hole makes every call direct, the block goes in
 // one. Otherwise it goes where the most weight is direct, and the other calls go through stubs.
 // Among equals it takes the address nearest to `near`, which by default is the target of the
-// heaviest call, or else 0.
+// heaviest call, or else 0. If the stubs don't fit there, it samples the other holes.
 pub fn Allocator.allocate(edit self, size: Int, calls: [Call] = [], near: Int? = none) -> Placement
     fails Refusal {
   // The block's id is new, and no other block moves or goes.
