@@ -434,16 +434,20 @@ fn find_routing(
     invariant refusal is :no_stub_room or identical(relays, old relays)
 
     return relays.connect_all(layout, address, branches, edit hops) catch blocked {
+      var jumps = branches.size + blocked.stubs_made
+
       // The calls before it may have taken slots that they could have done without.
       if blocked.stubs_made > 0 and relays.share_out(layout, address, branches) is some(shares) {
         {
           return relays.connect_all(layout, address, branches, edit hops, shares)
-        } catch _ {}
+        } catch again {
+          jumps += again.stubs_made
+        }
       }
 
       candidates.restrict(layout, relays.past_dead_end(layout, address, blocked.branch))
       hopeless = relays.hopeless_around(layout, address, blocked.branch, branches)
-      candidates.reject(layout, hopeless, jumps: branches.size + blocked.stubs_made)
+      candidates.reject(layout, hopeless, jumps)
       refusal = :no_stub_room
       continue
     }

@@ -112,15 +112,18 @@ fn Allocator.find_routing(edit self, wish: Wish, branches: [Branch]) -> Routing 
   var candidates = Search.new(@layout, wish), refusal = Refusal.no_hole
   while candidates.best(@holes) is some(address) {
     return @stubs.connect_all(@layout, address, branches) catch blocked {
+      var jumps = branches.size + blocked.stubs_made
       if blocked.stubs_made > 0 and @stubs.share_out(@layout, address, branches) is some(shares) {
         {
           return @stubs.connect_all(@layout, address, branches, shares)
-        } catch _ {}
+        } catch again {
+          jumps += again.stubs_made
+        }
       }
 
       candidates.restrict(@layout, @stubs.past_dead_end(@layout, address, blocked.branch))
       hopeless = @stubs.hopeless_around(@layout, address, blocked.branch, branches)
-      candidates.reject(@layout, hopeless, jumps: branches.size + blocked.stubs_made)
+      candidates.reject(@layout, hopeless, jumps)
       refusal = :no_stub_room
       continue
     }
