@@ -55,7 +55,6 @@ pub proof fn incoming_calls_are_counted(code: Allocator, id: BlockId) {
 
   // The table counts calls by row, and a row has one live id.
   blocks.only_one_id_matches(id)
-  unfold counts_calls(code.blocks, code.calls)
 }
 
 // For as long as its block is allocated, a call's route leads through live stubs to its target.

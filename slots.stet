@@ -91,6 +91,8 @@ pub fn Slots.occupy(edit self, slot: Size) {
 
     // The levels from here up haven't been touched yet.
     invariant every above in level..@levels.size { @levels[above] == (old @levels)[above] }
+
+    // The first pass takes the slot, and no pass changes another.
     invariant every other: Int {
       has_bit_at(@levels[0], other) == ((old self).is_free(other) and (other != slot or level == 0))
     }

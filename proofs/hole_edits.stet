@@ -381,9 +381,6 @@ proof fn replacing_keeps_order(before: Holes, after: Holes, at: Position, hole: 
 
   prove every index in 0..count { after.fills_piece(at.node, index) } by {
     entry_fills_piece(before, at.node, index)
-    if index != at.index {
-      hole_stays(before, after, was.start, was.start, hole.start, at.node, index)
-    }
   }
 
   leaf_is_cut_up(after, at.node)
@@ -504,9 +501,6 @@ proof fn inserting_keeps_order(before: Holes, after: Holes, leaf: u32, at: Int, 
     if index != at and index != at - 1 {
       source = index - Int(index > at)
       entry_fills_piece(before, leaf, source)
-
-      prove after.bound(leaf, index + 1) == moved(before.bound(leaf, source + 1), from, to)
-      hole_stays(before, after, touched, from, to, leaf, source)
     }
   }
 
@@ -678,7 +672,6 @@ proof fn dropping_keeps_order(before: Holes, detached: Nodes, after: Holes, id: 
     if after.nodes.header(other).is_live {
       // Each of the others keeps its place under its own parent.
       node_is_in_tree(before, other)
-      parent_is_above(before, other)
       if other != parent { same_node_stays_cut_up(before, after, other) }
     }
   }
@@ -735,7 +728,6 @@ proof fn new_root_keeps_order(before: Holes, added: Nodes, after: Holes, summary
   }
 
   prove every a: Int, b: Int { after.are_apart(a, b) } by { prove before.are_apart(a, b) }
-  prove after.is_ordered()
 }
 
 // The whole of a split, in terms of the nodes as they were.

@@ -354,8 +354,6 @@ proof fn entry_has_its_fits(holes: Holes, id: Int, index: Int, size: Int) {
         holes.index_for(id, address) < index or holes.fits_under(item.child, address, size)
       }
     }
-  } by {
-    bounds_rise(holes, id)
   }
 
   claim every address: Int {
