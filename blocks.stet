@@ -137,7 +137,7 @@ pub inline fn Blocks.address(self, row: Int) -> Size {
   @rows.get(row, first_byte)
 }
 
-// The size includes the block's padding.
+// This is the size that was asked for, without the block's padding.
 pub inline fn Blocks.size(self, row: Int) -> Int {
   claim if @entry(row).is_live() { result == @entry(row).size }
 

@@ -208,7 +208,7 @@ pub fn Allocator.allocate(edit self, size: Int, calls: [Call] = [], near: Int? =
   @holes.occupy(address, wish.size)
   add_calls(edit @blocks, branches)
   spec counted = @blocks
-  block = @blocks.add(address, wish.size, @links.add(hops))
+  block = @blocks.add(address, size, @links.add(hops))
   spec added = range_list(0, calls.size).map(index => LiveCall {
     caller: block,
     target: calls[index].target,
@@ -294,7 +294,7 @@ fn Allocator.free_uncalled(edit self, id: BlockId) -> List<Size> fails FreeRefus
   })
 
   proof block_has_its_bytes(@layout, @holes, @blocks, row)
-  @holes.release(@blocks.address(row), @blocks.size(row))
+  @holes.release(@blocks.address(row), @layout.padded(@blocks.size(row)))
   spec own = calls_from(@calls, row)
   var freed = List<Size>()
   for index in 0..length {
@@ -361,7 +361,8 @@ fn Allocator.checked_branches(self, size: Size, calls: [Call]) -> List<Branch> f
     target_row = row_of(call.target)
     reachable = sites.destinations(@layout.machine.short_reach, 0)
     if reachable.high < padded
-        and -reachable.low < min(@blocks.size(target_row), @layout.machine.stub_size) {
+        and -reachable.low
+          < min(@layout.padded(@blocks.size(target_row)), @layout.machine.stub_size) {
       fail :jump_trapped(index)
     }
 

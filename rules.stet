@@ -11,7 +11,7 @@ spec fn Allocator.jumps(self) -> SpecMap<Int, Int> { @stubs.jumps }
 
 // The bytes that a block takes, with its padding, or 0 if it isn't allocated.
 spec fn Allocator.size_of(self, id: BlockId) -> Int {
-  if @blocks.has(id) { @blocks.entry(row_of(id)).size } else { 0 }
+  if @blocks.has(id) { @layout.machine.padded(@blocks.entry(row_of(id)).size) } else { 0 }
 }
 
 spec fn Allocator.is_in_block(self, byte: Int, id: BlockId) -> Bool {
@@ -29,8 +29,8 @@ pub proof fn blocks_never_overlap(code: Allocator, byte: Int, id: BlockId, other
   claim other == id or not code.is_in_block(byte, other)
 
   blocks.only_one_id_matches(id)
-  prove covers(code.blocks, row_of(id), byte)
-  prove not code.is_in_block(byte, other) or covers(code.blocks, row_of(other), byte)
+  prove covers(code.layout, code.blocks, row_of(id), byte)
+  prove not code.is_in_block(byte, other) or covers(code.layout, code.blocks, row_of(other), byte)
 }
 
 // Each byte of a stub is in the region and in an island, and so in no block. Nor is it in another

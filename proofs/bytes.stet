@@ -1,12 +1,13 @@
 // How the region's bytes are shared out, and why they still are after a block comes or goes.
 part of reach
 
-spec fn covers(table: Blocks, row: Int, byte: Int) -> Bool {
+spec fn covers(layout: Layout, table: Blocks, row: Int, byte: Int) -> Bool {
   opaque
 
   claim not result or table.entry(row).is_live()
 
-  table.entry(row).address <= byte < table.entry(row).address + table.entry(row).size
+  block = table.entry(row)
+  block.is_live() and block.address <= byte < block.address + layout.machine.padded(block.size)
 }
 
 spec fn is_for_blocks(layout: Layout, byte: Int) -> Bool {
@@ -18,15 +19,17 @@ spec fn shares_bytes(layout: Layout, free_bytes: Holes, table: Blocks) -> Bool {
   opaque
   (every byte: Int { not free_bytes.is_free(byte) or is_for_blocks(layout, byte) })
     and (every row: Int, byte: Int {
-      if covers(table, row, byte) { is_for_blocks(layout, byte) and not free_bytes.is_free(byte) }
+      if covers(layout, table, row, byte) {
+        is_for_blocks(layout, byte) and not free_bytes.is_free(byte)
+      }
     })
     and (every row: Int, other: Int, byte: Int {
-      row == other or not (covers(table, row, byte) and covers(table, other, byte))
+      row == other or not (covers(layout, table, row, byte) and covers(layout, table, other, byte))
     })
     and (every row: Int { not table.entry(row).is_live() or table.entry(row).size > 0 })
     and every byte: Int {
       if is_for_blocks(layout, byte) and not free_bytes.is_free(byte) {
-        any row: Int { covers(table, row, byte) }
+        any row: Int { covers(layout, table, row, byte) }
       }
     }
 }
@@ -40,32 +43,34 @@ proof fn takes_free_bytes(
   row: Size,
 ) {
   spec block = table.entry(row)
+  spec size = layout.machine.padded(block.size)
 
   require shares_bytes(layout, old_holes, before), not before.entry(row).is_live(), block.size > 0
   require every other: Int { other == row or table.keeps_block(before, other) }
-  require old_holes.fits(block.address, block.size),
-    new_holes.has_marked(old_holes, block.address, block.size, false)
+  require old_holes.fits(block.address, size),
+    new_holes.has_marked(old_holes, block.address, size, false)
 
   claim shares_bytes(layout, new_holes, table)
 
   prove every other: Int, byte: Int {
-    other == row or covers(table, other, byte) == covers(before, other, byte)
+    other == row or covers(layout, table, other, byte) == covers(layout, before, other, byte)
   }
 
   prove every byte: Int {
-    covers(table, row, byte) == (old_holes.is_free(byte) and not new_holes.is_free(byte))
+    covers(layout, table, row, byte) == (old_holes.is_free(byte) and not new_holes.is_free(byte))
   }
 }
 
 proof fn block_has_its_bytes(layout: Layout, free_bytes: Holes, table: Blocks, row: Size) {
   spec block = table.entry(row)
+  spec size = layout.machine.padded(block.size)
 
   require shares_bytes(layout, free_bytes, table), block.is_live()
 
-  claim block.size > 0, block.address + block.size <= layout.machine.region_size
-  claim every byte in block.address..block.address + block.size { not free_bytes.is_free(byte) }
+  claim size > 0, block.address + size <= layout.machine.region_size
+  claim every byte in block.address..block.address + size { not free_bytes.is_free(byte) }
 
-  prove covers(table, row, block.address + block.size - 1)
+  prove covers(layout, table, row, block.address + size - 1)
 }
 
 proof fn gives_back_bytes(
@@ -77,18 +82,19 @@ proof fn gives_back_bytes(
   row: Size,
 ) {
   spec block = before.entry(row)
+  spec size = layout.machine.padded(block.size)
 
-  require shares_bytes(layout, old_holes, before), not table.entry(row).is_live()
+  require shares_bytes(layout, old_holes, before), block.is_live(), not table.entry(row).is_live()
   require every other: Int { other == row or table.keeps_block(before, other) }
-  require new_holes.has_marked(old_holes, block.address, block.size, true)
+  require new_holes.has_marked(old_holes, block.address, size, true)
 
   claim shares_bytes(layout, new_holes, table)
 
   prove every other: Int, byte: Int {
-    covers(table, other, byte) == (other != row and covers(before, other, byte))
+    covers(layout, table, other, byte) == (other != row and covers(layout, before, other, byte))
   }
 
   prove every byte: Int {
-    new_holes.is_free(byte) == (old_holes.is_free(byte) or covers(before, row, byte))
+    new_holes.is_free(byte) == (old_holes.is_free(byte) or covers(layout, before, row, byte))
   }
 }

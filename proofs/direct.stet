@@ -22,8 +22,10 @@ proof fn vacant_byte_is_free(code: Allocator, byte: Int) {
   require code.is_vacant(byte)
   claim code.holes.is_free(byte)
 
-  prove every row: Int { not covers(code.blocks, row, byte) } by {
-    if covers(code.blocks, row, byte) { prove code.is_in_block(byte, code.blocks.id_in(row)) }
+  prove every row: Int { not covers(code.layout, code.blocks, row, byte) } by {
+    if covers(code.layout, code.blocks, row, byte) {
+      prove code.is_in_block(byte, code.blocks.id_in(row))
+    }
   }
 }
 
