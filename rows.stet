@@ -87,6 +87,13 @@ pub inline fn Rows.add_many(edit self, count: Size) {
   if not @high.is_empty() { @high.grow_by(count, [0; n]) }
 }
 
+// Adds rows of zeros until there are at least this many.
+pub inline fn Rows.grow_to(edit self, count: Int) {
+  claim @count() == max((old self).count(), count), @agrees_with(old self)
+
+  if count > @count() { @add_many(count - @count()) }
+}
+
 // Returns a spare row, or else a new one.
 pub inline fn Rows.reuse(edit self, edit spares: Spares) -> Int {
   proved require @count() > 0 and @has_spares(spares)

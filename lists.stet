@@ -1,0 +1,116 @@
+// Many doubly linked lists, which share two tables. Lists are numbered from 0 and items from 1. An
+// item is on at most one list, and joins or leaves it in constant time.
+import ./rows { Rows }
+
+// The columns of an item's row. Item 0 stands for none, and what's written to its row is ignored.
+const next = 0
+const previous = 1
+
+pub type Lists {
+  firsts: Rows<1> = Rows.new(),
+  items: Rows<2> = Rows.new(),
+  places: ProofOnly<List<Place>> = proof_only([]),
+}
+  claim @is_linked()
+
+// An item's list, or -1 if it has none. Ranks go down along a list, and may have gaps.
+spec data Place { list: Int = -1, rank: Int = 0 }
+
+// The list that an item is on, or -1.
+pub spec fn Lists.list_of(self, item: Int) -> Int { @place(item).list }
+
+pub fn Lists.new() -> Lists {
+  claim every item: Int { result.list_of(item) == -1 }
+
+  Lists {}
+}
+
+pub inline fn Lists.prefetch_list(self, list: Int) { @firsts.prefetch(list) }
+
+pub inline fn Lists.prefetch_item(self, item: Int) { @items.prefetch(item) }
+
+pub inline fn Lists.add(edit self, list: Size, item: Int) {
+  proved require item > 0 and @list_of(item) == -1
+  claim every other: Int {
+    @list_of(other) == if other == item { list } else { (old self).list_of(other) }
+  }
+
+  @firsts.grow_to(list + 1)
+  @items.grow_to(item + 1)
+  first = @firsts.get(list, 0)
+  @items.set(item, next, first)
+  @items.set(item, previous, 0)
+  @items.set(first, previous, item)
+  @firsts.set(list, 0, item)
+  @places = proof_only(with_place(@places, item, Place { list, rank: @place(first).rank + 1 }))
+}
+
+pub inline fn Lists.remove(edit self, list: Size, item: Int) {
+  proved require @list_of(item) == list
+  claim every other: Int {
+    @list_of(other) == if other == item { -1 } else { (old self).list_of(other) }
+  }
+
+  (before, after) = (@items.get(item, previous), @items.get(item, next))
+  if before == 0 { @firsts.set(list, 0, after) } else { @items.set(before, next, after) }
+  @items.set(after, previous, before)
+  @places = proof_only(with_place(@places, item, Place {}))
+}
+
+// Returns a list's items, with the latest to join it first.
+pub fn Lists.items_of(self, list: Size) -> List<Int> {
+  claim every item: Int { result.has(item) == (@list_of(item) == list) }
+  claim every j in 0..result.size {
+    every i in 0..j { result[i] != result[j] }
+  }
+
+  var found = List<Int>()
+  var item = if list < @firsts.count() { @firsts.get(list, 0) } else { 0 }
+  while item != 0 {
+    invariant item == 0 or @list_of(item) == list
+    invariant every other: Int {
+      found.has(other) == (@list_of(other) == list and @place(other).rank > @place(item).rank)
+    }
+
+    found.push(item)
+    item = @items.get(item, next)
+  }
+
+  found
+}
+
+spec fn Lists.place(self, item: Int) -> Place { @places.get(item) else Place {} }
+
+spec fn with_place(places: [Place], item: Int, place: Place) -> [Place] {
+  range_list(0, max(places.size, item + 1))
+    .map(at => if at == item { place } else { places.get(at) else Place {} })
+}
+
+// Whether each list's links visit all of its items, in order of rank.
+spec fn Lists.is_linked(self) -> Bool {
+  opaque
+  @place(0) == Place {}
+    and (every list: Size {
+      first = @firsts.at(list, 0)
+      first == 0 or (@list_of(first) == list and @items.at(first, previous) == 0)
+    })
+    and (every item: Int {
+      Place { list, rank } = @place(item)
+      (before, after) = (@items.at(item, previous), @items.at(item, next))
+      list == -1
+        or (0 < rank <= @place(@firsts.at(list, 0)).rank
+          and (after == 0 or (@list_of(after) == list and @items.at(after, previous) == item))
+          and @place(after).rank < rank
+          and if before == 0 {
+            @firsts.at(list, 0) == item
+          } else {
+            @list_of(before) == list and @items.at(before, next) == item
+          })
+    })
+    and every item: Int, other: Int {
+      if @list_of(item) == @list_of(other) >= 0 and other != item {
+        @place(other).rank > @place(item).rank
+          or @place(other).rank <= @place(@items.at(item, next)).rank
+      }
+    }
+}
