@@ -13,7 +13,6 @@ const stamp = 0
 const extra_calls = 1
 const first_byte = 2
 const last_byte = 3
-const links = 4
 
 // An id has 32 bits for its row, and 32 for its generation.
 const id_half = (1 << 32) - 1
@@ -30,7 +29,7 @@ const many_calls = 7
 // - `briefs` has a byte for each row, which is usually enough to say why the block has to stay.
 // The functions that read them have no guards, so the compiler can drop any whose result is unused.
 pub type Blocks {
-  rows: Rows<5> = Rows.new(),
+  rows: Rows<4> = Rows.new(),
   uncalled: List<u64> = [],
   briefs: List<u8> = [],
   first_spare: Int = no_row,
@@ -52,7 +51,7 @@ pub type Blocks {
   }
 
 // What a row says, however it's stored. A row with no block has only its stamp.
-pub spec data Entry { stamp: Int, address: Int = 0, size: Int = 0, links: Int = 0, calls: Int = 0 }
+pub spec data Entry { stamp: Int, address: Int = 0, size: Int = 0, calls: Int = 0 }
 
 pub spec fn Entry.is_live(self) -> Bool { @stamp % 2 == 1 }
 
@@ -63,7 +62,6 @@ pub spec fn Blocks.entry(self, row: Int) -> Entry {
     stamp: @rows.at(row, stamp),
     address: @rows.at(row, first_byte),
     size: @rows.at(row, last_byte) + 1 - @rows.at(row, first_byte),
-    links: @rows.at(row, links),
     calls: if has_bit_at(@uncalled, row) { 0 } else { 1 + @rows.at(row, extra_calls) },
   }
 }
@@ -144,12 +142,6 @@ pub inline fn Blocks.size(self, row: Int) -> Int {
   @rows.get(row, last_byte) + 1 - @address(row)
 }
 
-pub inline fn Blocks.links(self, row: Int) -> Int {
-  claim if @entry(row).is_live() { result == @entry(row).links }
-
-  @rows.get(row, links)
-}
-
 pub inline fn Blocks.incoming_calls(self, row: Size) -> Size {
   claim if @entry(row).is_live() { result == @entry(row).calls }
 
@@ -183,14 +175,9 @@ pub inline fn Blocks.remove_call(edit self, row: Size) {
   set_bit(edit @uncalled, row, extra == 0)
 }
 
-pub fn Blocks.add(edit self, address: Int, size: Int, link_run: Int) -> Id<Block> {
+pub fn Blocks.add(edit self, address: Int, size: Int) -> Id<Block> {
   claim (old self).entry(row_of(result)) == Entry { stamp: stamp_of(result) - 1 }
-  claim @is_update_of(old self, row_of(result), Entry {
-    stamp: stamp_of(result),
-    address,
-    size,
-    links: link_run,
-  })
+  claim @is_update_of(old self, row_of(result), Entry { stamp: stamp_of(result), address, size })
 
   var row = @first_spare
   if row == no_row {
@@ -205,7 +192,6 @@ pub fn Blocks.add(edit self, address: Int, size: Int, link_run: Int) -> Id<Block
 
   @rows.set(row, first_byte, address)
   @rows.set(row, last_byte, address + size - 1)
-  @rows.set(row, links, link_run)
   generation = @restamp(row)
   set_bit(edit @uncalled, row)
   Id<Block>.from_number((u64(generation) << 32) + u64(row))

@@ -1,18 +1,18 @@
 test "a row is retired when its generations run out, so that no id comes back" {
   var blocks = Blocks.new()
-  first = blocks.add(0, 4, 0)
+  first = blocks.add(0, 4)
   blocks.remove(0)
   blocks.rows.set(0, stamp, 2 * id_half)
-  last = blocks.add(0, 4, 0)
+  last = blocks.add(0, 4)
   expect blocks.has(last) and row_of(last) == 0
   blocks.remove(0)
-  expect row_of(blocks.add(0, 4, 0)) == 1
+  expect row_of(blocks.add(0, 4)) == 1
   expect not blocks.has(first) and not blocks.has(last)
 }
 
 test "a count of calls goes past 32 bits, and back" {
   var blocks = Blocks.new()
-  id = blocks.add(0, 4, 0)
+  id = blocks.add(0, 4)
   blocks.add_call(0)
   blocks.set_extra_calls(0, (1 << 32) - 1)
   blocks.add_call(0)
@@ -24,7 +24,7 @@ test "a count of calls goes past 32 bits, and back" {
 test "stamps and counts stay exact when they outgrow a brief" {
   var blocks = Blocks.new(), ids = List<Id<Block>>()
   for _ in 0..40 {
-    id = blocks.add(0, 4, 0)
+    id = blocks.add(0, 4)
     for count in 1..20 {
       blocks.add_call(0)
       expect blocks.incoming_calls(0) == count and blocks.has(id)

@@ -8,8 +8,8 @@ part proofs/bytes, proofs/calls, proofs/direct, rules
 import idmap
 import ./blocks { Blocks, row_of, stamp_of }
 import ./holes { Holes }
+import ./links { Link, Links, LiveCall, LiveCalls }
 import ./machine { Branch, Layout, Sites }
-import ./runs { Runs }
 import ./search { Partner, Search, Wish }
 import ./stubs { Hop, Routing, Stubs, adds_jumps, is_to_stub, is_written, way_of }
 
@@ -74,20 +74,10 @@ pub FreeRefusal is Shown {
   }
 }
 
-// A block's links are what it has to remember of its calls, to undo them: where each jump lands.
-pub type Allocator {
-  layout: Layout,
-  holes: Holes,
-  stubs: Stubs,
-  blocks: Blocks,
-  links: Runs,
-  // Every call of every block that's allocated. The tables all agree with this one list.
-  calls: ProofOnly<List<LiveCall>> = proof_only([]),
-}
+// The other tables all agree with the calls in `links`.
+pub type Allocator { layout: Layout, holes: Holes, stubs: Stubs, blocks: Blocks, links: Links }
   claim identical(@stubs.layout, @layout), @holes.is_valid(), shares_bytes(@layout, @holes, @blocks)
-  claim counts_calls(@blocks, @calls),
-    links_calls(@blocks, @links, @calls),
-    routes_calls(@stubs, @calls)
+  claim counts_calls(@blocks, @links.calls), routes_calls(@stubs, @links.calls)
   claim every pub method { @layout.machine == old @layout.machine }
   // Once a block has been freed, its id never finds anything again.
   claim every pub method {
@@ -99,7 +89,7 @@ pub type Allocator {
 // Takes time and memory in proportion to the number of islands, and a bit for each slot.
 pub fn Allocator.new(description: Machine) -> Allocator fails BadMachine {
   claim if succeeds {
-    result.layout.machine == description and result.calls.is_empty() and result.jumps().is_empty()
+    result.layout.machine == description and result.calls().is_empty() and result.jumps().is_empty()
   }
 
   claim if succeeds {
@@ -123,7 +113,7 @@ pub fn Allocator.new(description: Machine) -> Allocator fails BadMachine {
     holes: free_bytes,
     stubs: Stubs.new(layout),
     blocks: Blocks.new(),
-    links: Runs.new(),
+    links: Links.new(),
   }
 }
 
@@ -148,18 +138,19 @@ pub fn Allocator.allocate(edit self, size: Int, calls: [Call] = [], near: Int? =
     }
   }
 
-  // Its calls are recorded with the routes that it returns, and their jumps are in range.
+  // Its calls are numbered in order, with the routes that it returns, and their jumps are in range.
   claim if succeeds {
-    result.routes.size == calls.size
-      and @calls.size == old @calls.size + calls.size
-      and @calls[..old @calls.size] == old @calls
-      and every index, call in calls {
-        live = @calls[old @calls.size + index]
-        live.caller == result.block
-          and live.target == call.target
-          and live.route == result.routes[index]
-          and (old self).is_sound(result.routes[index], call, result.address, size)
-      }
+    result.routes.size == calls.size and every index, call in calls {
+      @has_call(result.block, index, call.target, call.offset, result.routes[index])
+        and (old self).is_sound(result.routes[index], call, result.address, size)
+    }
+  }
+
+  claim if succeeds {
+    every id: BlockId, number: Int {
+      (id == result.block and 0 <= number < calls.size)
+        or @call(id, number) == (old self).call(id, number)
+    }
   }
 
   // Writing the new stubs makes every route work, and overwrites no other stub.
@@ -197,36 +188,16 @@ pub fn Allocator.allocate(edit self, size: Int, calls: [Call] = [], near: Int? =
   wish = @wish(size, calls, branches, near)
   var hops = List<Hop>()
   hops.reserve(calls.size)
-  proof {
-    targets_are_known(@blocks, @stubs, @calls, branches)
-    direct_hole_meets_wish(self, size, calls, branches, wish)
-  }
+  proof { direct_hole_meets_wish(self, size, calls, branches, wish) }
 
   Routing { address, routes, new_stubs } =
     find_routing(@layout, @holes, edit @stubs, wish, branches, edit hops)
 
   @holes.occupy(address, wish.size)
-  add_calls(edit @blocks, branches)
-  spec counted = @blocks
-  block = @blocks.add(address, size, @links.add(hops))
-  spec added = range_list(0, calls.size).map(index => LiveCall {
-    caller: block,
-    target: calls[index].target,
-    route: routes[index],
-    hop: hops[index],
-  })
-
-  @calls = proof_only(@calls + added)
-  proof {
-    takes_free_bytes(@layout, old @holes, @holes, old @blocks, @blocks, row_of(block))
-    counts_added_calls(old @blocks, counted, @blocks, old @calls, added, branches, block)
-    links_added_calls(old @blocks, @blocks, old @links, @links, old @calls, added, hops, block)
-    routes_added_calls(old @stubs, @stubs, old @calls, added, hops)
-    prove every index, route in routes { is_written(@stubs.jumps, route.stubs, route.target) } by {
-      stubs.way_is_written(@stubs, hops[index], way_of(route, branches[index].target_row))
-    }
-
-    stubs.jumps_are_sound(@stubs)
+  block = @blocks.add(address, size)
+  @links.open(row_of(block), calls.size)
+  for number, call in calls {
+    add_call(edit @blocks, edit @links, block, number, call, hops[number], routes[number])
   }
 
   Placement { block, address, routes, new_stubs }
@@ -242,7 +213,7 @@ pub inline fn Allocator.free(edit self, id: BlockId) -> ignorable List<Size> fai
   claim if fails { identical(self, old self) }
 
   // The block's own calls go with it, and it returns each stub that went, once.
-  claim if succeeds { @calls == (old @calls).filter(call => call.caller != id) }
+  claim if succeeds { @keeps_calls_apart_from(old self, [id]) }
   claim if succeeds { loses_jumps((old self).jumps(), result, @jumps()) }
   claim if succeeds { @address_of(id) is none and @was_freed(id) }
   claim every other: BlockId {
@@ -279,61 +250,67 @@ fn Allocator.free_uncalled(edit self, id: BlockId) -> List<Size> fails FreeRefus
   claim if succeeds {
     @blocks.entry(row_of(id)).stamp == stamp_of(id) + 1
       and (every row: Int { row == row_of(id) or @blocks.keeps_block(old @blocks, row) })
-      and @calls == (old @calls).filter(call => call.caller != id)
+      and @keeps_calls_apart_from(old self, [id])
       and loses_jumps((old self).jumps(), result, @jumps())
   }
 
-  @blocks.prefetch(row_of(id))
+  row = row_of(id)
+  @blocks.prefetch(row)
+  @links.prefetch_block(row)
   if not @blocks.has(id) { fail :unknown_block }
 
-  row = row_of(id)
-  run = @blocks.links(row)
-  proof own_calls_are_counted(@blocks, @links, @stubs, @calls, id)
-  length = @links.each(run, hop => {
-    if is_to_stub(hop) { @stubs.prefetch_hop(hop) } else { @blocks.prefetch(hop >> 1) }
-  })
-
-  proof block_has_its_bytes(@layout, @holes, @blocks, row)
-  @holes.release(@blocks.address(row), @layout.padded(@blocks.size(row)))
-  spec own = calls_from(@calls, row)
   var freed = List<Size>()
-  for index in 0..length {
-    invariant has_fewer_calls(@blocks, old @blocks, own[..index])
-    invariant (old @stubs).includes(@stubs),
-      (old @stubs).has_more_calls(@stubs, @links.numbers(run)[..index])
-    invariant stubs.removes_jumps((old @stubs).jumps, [], @stubs.jumps, freed)
-
-    proof next_call_is_counted(
-      old @blocks,
-      @blocks,
-      old @stubs,
-      @stubs,
-      own,
-      @links.numbers(run),
-      index,
-    )
-    @blocks.remove_call(@stubs.disconnect(@layout, @links.get(run, index), edit freed))
-  }
-
-  spec counted = @blocks
-  @links.remove(run, length)
-  @blocks.remove(row)
-  @calls = proof_only(@calls.filter(call => call.caller != id))
-  proof {
-    gives_back_bytes(@layout, old @holes, @holes, old @blocks, @blocks, row)
-    counts_other_calls(old @blocks, counted, @blocks, old @calls, id)
-    links_other_calls(old @blocks, @blocks, old @links, @links, old @calls, id)
-    routes_other_calls(old @stubs, @stubs, old @calls, row)
-  }
-
+  @remove_calls(row, edit freed)
+  @remove_block(row)
   freed
 }
 
-inline fn add_calls(edit table: Blocks, branches: [Branch]) {
-  proved require every branch in branches { table.entry(branch.target_row).is_live() }
-  claim has_more_calls(table, old table, branches)
+// Removes all of a block's own calls, and adds the stubs that went with them to `freed`.
+inline fn Allocator.remove_calls(edit self, row: Size, edit freed: List<Size>) {
+  @links.each_placed_hop(row, hop => {
+    if is_to_stub(hop) { @stubs.prefetch_hop(hop) } else { @blocks.prefetch(hop >> 1) }
+  })
 
-  for branch in branches { table.add_call(branch.target_row) }
+  var lowest = 0
+  while @links.first_from(row, lowest) is some(link) {
+    remove_call(@layout, edit @blocks, edit @stubs, edit @links, link, edit freed)
+    lowest = link.number + 1
+  }
+}
+
+// Removes a block that has no calls, in either direction.
+inline fn Allocator.remove_block(edit self, row: Size) {
+  @holes.release(@blocks.address(row), @layout.padded(@blocks.size(row)))
+  @links.close(row)
+  @blocks.remove(row)
+}
+
+// Records a call whose stubs have been made.
+inline fn add_call(
+  edit table: Blocks,
+  edit known: Links,
+  caller: BlockId,
+  number: Int,
+  call: Call,
+  hop: Hop,
+  route: Route,
+) {
+  known.add(caller, number, call.target, call.offset, hop, route)
+  table.add_call(row_of(call.target))
+}
+
+// Forgets a call, and adds the stubs that lost their last user to `freed`.
+inline fn remove_call(
+  layout: Layout,
+  edit table: Blocks,
+  edit relays: Stubs,
+  edit known: Links,
+  link: Link,
+  edit freed: List<Size>,
+) {
+  target_row = relays.disconnect(layout, link.hop, edit freed)
+  known.remove(link)
+  table.remove_call(target_row)
 }
 
 fn Allocator.checked_branches(self, size: Size, calls: [Call]) -> List<Branch> fails Refusal {

@@ -2,8 +2,34 @@
 // claims in reach.stet use. None of this is built.
 part of reach
 
-// A call of a block that's allocated, with the route that it was given, and where its jump lands.
-spec data LiveCall { caller: BlockId, target: BlockId, route: Route, hop: Int }
+// Every call of every block that's allocated.
+spec fn Allocator.calls(self) -> [LiveCall] { @links.calls.entry_list().map(entry => entry.value) }
+
+// The call that has a number, if its block is allocated and has one.
+spec fn Allocator.call(self, caller: BlockId, number: Int) -> LiveCall? {
+  if @blocks.has(caller) { @links.calls.get((row_of(caller), number)) } else { none }
+}
+
+spec fn Allocator.has_call(
+  self,
+  caller: BlockId,
+  number: Int,
+  target: BlockId,
+  offset: Int?,
+  route: Route,
+) -> Bool {
+  @call(caller, number) is some(call)
+    and call.target == target
+    and call.offset == offset
+    and call.route == route
+}
+
+// Whether the calls of these blocks have gone, and all others are as they were.
+spec fn Allocator.keeps_calls_apart_from(self, before: Allocator, gone: [BlockId]) -> Bool {
+  every id: BlockId, number: Int {
+    @call(id, number) == if gone.has(id) { none } else { before.call(id, number) }
+  }
+}
 
 // Where the stub at each address jumps, for a translator that writes the new stubs that `allocate`
 // returns, and erases those that `free` returns.
@@ -50,7 +76,7 @@ pub proof fn stubs_never_overlap(code: Allocator, byte: Int, stub: Int, other: I
 // A block's count of incoming calls is right, so it can be freed exactly when nothing calls it.
 pub proof fn incoming_calls_are_counted(code: Allocator, id: BlockId) {
   claim if code.address_of(id) is not none {
-    code.incoming_calls(id) == code.calls.count(call => call.target == id)
+    code.incoming_calls(id) == code.calls().count(call => call.target == id)
   }
 
   // The table counts calls by row, and a row has one live id.
@@ -58,29 +84,20 @@ pub proof fn incoming_calls_are_counted(code: Allocator, id: BlockId) {
 }
 
 // For as long as its block is allocated, a call's route leads through live stubs to its target.
-pub proof fn every_route_works(code: Allocator, call: LiveCall) {
-  require code.calls.has(call)
-  claim code.address_of(call.caller) is not none
-    and code.address_of(call.target) == call.route.target
-  claim is_written(code.jumps(), call.route.stubs, call.route.target)
+pub proof fn every_route_works(code: Allocator, caller: BlockId, number: Int) {
+  claim if code.call(caller, number) is some(call) {
+    code.address_of(call.target) == call.route.target
+      and is_written(code.jumps(), call.route.stubs, call.route.target)
+  }
 
+  call = code.call(caller, number) else return
   stubs.way_is_written(code.stubs, call.hop, way_of(call.route, row_of(call.target)))
 }
 
 // There's a stub at an address exactly when some call goes through it. So a stub is freed with its
 // last user, and no sooner.
 pub proof fn stubs_are_those_in_use(code: Allocator, address: Size) {
-  claim code.jumps().has(address) == code.calls.any(call => call.route.stubs.has(address))
-
-  prove every call in code.calls {
-    is_written(code.jumps(), call.route.stubs, call.route.target)
-  } by {
-    every_route_works(code, call)
-  }
-
-  if code.jumps().has(address) {
-    some_call_lands_on(code.stubs, code.calls, code.stubs.call_at(address))
-  }
+  claim code.jumps().has(address) == code.calls().any(call => call.route.stubs.has(address))
 }
 
 spec fn Allocator.was_freed(self, id: BlockId) -> Bool {

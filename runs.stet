@@ -1,18 +1,19 @@
-// Many short lists of numbers, kept in one table so that none needs an allocation of its own.
-import ./rows { Rows }
+// Many short runs of cells, kept in one table so that none needs an allocation of its own. A cell
+// has n numbers.
+import ./rows { Cell, Rows }
 
-// A run of up to this many numbers takes just that many cells. A longer one takes a power of two,
+// A run of up to this length takes just that many cells. A longer one takes a power of two,
 // so that its cells can be reused by runs of other lengths.
 const longest_exact = 16
 
-// A cell holds twice its number, plus 1 if it's the last of its run. A run is named by its first
-// cell, and 0 names the empty run. The spare runs of each capacity are linked by their first cells.
-pub type Runs {
-  cells: Rows<1> = Rows.new(),
+// A run is named by its first cell, and 0 names the empty run. The spare runs of each capacity are
+// linked by their first cells.
+pub type Runs<n> {
+  cells: Rows<n> = Rows.new(),
   first_spares: List<Int> = [],
-  // The size class of every run that has been made, and the numbers of those that are in use.
+  // The size class of every run that has been made, and the length of those that are in use.
   classes: ProofOnly<SpecMap<Int, Int>> = proof_only(SpecMap<Int, Int>()),
-  held: ProofOnly<SpecMap<Int, List<Int>>> = proof_only(SpecMap<Int, List<Int>>()),
+  held: ProofOnly<SpecMap<Int, Int>> = proof_only(SpecMap<Int, Int>()),
   spares: ProofOnly<List<List<Int>>> = proof_only([]),
 }
   claim @cells.count() > 0 and @spares.size == @first_spares.size
@@ -22,82 +23,84 @@ pub type Runs {
   claim every run, class in @classes {
     every later, _ in @classes { later <= run or run + capacity(class) <= later }
   }
-  claim every run, numbers in @held {
-    0 < numbers.size <= 1 << 56
-      and @classes.get(run) == size_class(numbers.size)
-      and spells(@cells, run, numbers)
+  claim every run, length in @held {
+    0 < length <= 1 << 56 and @classes.get(run) == size_class(length)
   }
   claim every class, runs in @spares {
     @cells.links_spares(runs, @first_spares[class], 0, 0)
       and every run in runs { @classes.get(run) == class and not @held.has(run) }
   }
 
-// The numbers of a run, which has none unless it's in use.
-pub spec fn Runs.numbers(self, run: Int) -> [Int] {
+// The length of a run, which is 0 unless it's in use.
+pub spec fn Runs.length(self, run: Int) -> Int { @held.get(run) else 0 }
+
+// Whether a cell is in a run that's in use.
+pub spec fn Runs.is_taken(self, cell: Int) -> Bool {
   opaque
 
-  claim run != 0 or result.is_empty()
+  claim not result or cell > 0
 
-  @held.get(run) else []
+  any run, length in @held { run <= cell < run + length }
 }
 
-pub fn Runs.new() -> Runs {
-  claim every run: Int { result.numbers(run).is_empty() }
+pub spec fn Runs.at(self, cell: Int, column: Int) -> Int { @cells.at(cell, column) }
 
-  var cells = Rows<1>.new()
+// Whether one run is now of this length, and the others are as they were.
+pub spec fn Runs.is_update_of(self, before: Runs<n>, run: Int, length: Int) -> Bool {
+  (every other: Int {
+    @length(other) == if other == run { length } else { before.length(other) }
+  })
+    and (every cell: Int {
+      @is_taken(cell)
+        == (run <= cell < run + length
+          or (before.is_taken(cell) and not run <= cell < run + before.length(run)))
+    })
+    and every cell: Int, column: Int {
+      not @is_taken(cell) or @at(cell, column) == before.at(cell, column)
+    }
+}
+
+pub fn Runs.new() -> Runs<n> {
+  claim every run: Int { result.length(run) == 0 and not result.is_taken(run) }
+
+  var cells = Rows<n>.new()
   _ = cells.add()
   Runs { cells }
 }
 
-pub inline fn Runs.add(edit self, numbers: [Int]) -> Int {
-  claim (result == 0) == numbers.is_empty(), (old self).numbers(result).is_empty()
-  claim @numbers(result) == numbers
-  claim every other: Int {
-    other == result or @numbers(other) == (old self).numbers(other)
-  }
+// Returns a new run, whose cells may hold anything.
+pub inline fn Runs.add(edit self, length: Size) -> Int {
+  claim (old self).length(result) == 0, @is_update_of(old self, result, length)
+  claim every cell in result..result + length { not (old self).is_taken(cell) }
 
-  if numbers.is_empty() { return 0 }
-  run = @claim_cells(numbers.size)
-  for index, number in numbers {
-    invariant every cell in run..run + index { @cells.at(cell, 0) == cell_for(numbers, cell - run) }
-
-    @cells.set(run + index, 0, 2 * number + Int(index == numbers.size - 1))
-  }
-
-  @held = proof_only(@held.with_entry(run, numbers))
+  if length == 0 { return 0 }
+  run = @claim_cells(length)
+  @held = proof_only(@held.with_entry(run, length))
   run
 }
 
-pub inline fn Runs.prefetch(self, run: Int) { @cells.prefetch(run) }
+pub inline fn Runs.get(self, cell: Int, column: Int) -> Cell {
+  claim result == @at(cell, column)
 
-pub inline fn Runs.get(self, run: Int, index: Size) -> Int {
-  claim if index < @numbers(run).size { result == @numbers(run)[index] }
-
-  @cells.get(run + index, 0) >> 1
+  @cells.get(cell, column)
 }
 
-// Visits a run's numbers in order, and returns its length.
-pub inline fn Runs.each(self, run: Int, visit: fn(Int)) -> ignorable Size {
-  proved require run == 0 or not @numbers(run).is_empty()
-  claim result == @numbers(run).size
-
-  if run == 0 { return 0 }
-  var length = 0
-  loop {
-    invariant 0 <= length < @numbers(run).size
-
-    cell = @cells.get(run + length, 0)
-    prove cell == cell_for(@numbers(run), length)
-    prove (cell & 1 == 1) == (length == @numbers(run).size - 1)
-    length += 1
-    visit(cell >> 1)
-    if cell & 1 == 1 { return length }
+pub inline fn Runs.set(edit self, cell: Int, column: Int, number: Int) {
+  proved require @is_taken(cell)
+  claim every other: Int {
+    @length(other) == (old self).length(other) and @is_taken(other) == (old self).is_taken(other)
   }
+
+  claim every other: Int, c: Int {
+    @at(other, c) == if other == cell and c == column { number } else { (old self).at(other, c) }
+  }
+
+  @cells.set(cell, column, number)
 }
 
 pub inline fn Runs.remove(edit self, run: Int, length: Size) {
-  proved require length == @numbers(run).size
-  claim every other: Int { other == run or @numbers(other) == (old self).numbers(other) }
+  proved require length == @length(run)
+  claim @is_update_of(old self, run, 0)
 
   if length == 0 { return }
   class = size_class(length)
@@ -144,12 +147,4 @@ spec fn capacity(class: Int) -> Int {
   claim class <= 0 or result > 0
 
   if class <= longest_exact { class } else { 1 << (class - longest_exact) }
-}
-
-spec fn spells(cells: Rows<1>, run: Int, numbers: [Int]) -> Bool {
-  every cell in run..run + numbers.size { cells.at(cell, 0) == cell_for(numbers, cell - run) }
-}
-
-spec fn cell_for(numbers: [Int], index: Int) -> Int {
-  2 * (numbers.get(index) else 0) + Int(index == numbers.size - 1)
 }

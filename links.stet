@@ -1,0 +1,126 @@
+// The calls of the blocks that are allocated. A call is named by its block's row and its number.
+//
+// The calls that a block was placed with have a run of cells, in order, so their numbers needn't be
+// stored.
+import idmap { Id }
+import ./blocks { Block, row_of }
+import ./rows { Rows }
+import ./runs { Runs }
+import ./stubs { Hop, Route }
+
+// The columns of a cell. `tag` is 4 times the caller's row, plus one of the kinds below.
+const tag = 0
+const hop = 1
+const offset = 2
+
+const vacant = 0
+const anywhere = 1
+const at_offset = 2
+
+// The columns of a block's row in `placed`.
+const run = 0
+const length = 1
+
+// A call, with the route that it was given, and where its jump lands. Only proofs have these.
+pub data LiveCall { caller: Id<Block>, target: Id<Block>, offset: Int?, route: Route, hop: Hop }
+
+pub type LiveCalls = SpecMap<(Int, Int), LiveCall>
+
+// What's stored of a call. It's only good until the call is removed.
+pub type Link {
+  cell: Int,
+  pub readonly caller_row: Size,
+  pub readonly number: Int,
+  pub readonly hop: Hop,
+  pub readonly offset: Int?,
+}
+
+pub type Links {
+  cells: Runs<3> = Runs.new(),
+  placed: Rows<2> = Rows.new(),
+  pub readonly calls: ProofOnly<LiveCalls> = proof_only(SpecMap<(Int, Int), LiveCall>()),
+}
+
+// The number that a block's next call would get.
+pub spec fn Links.numbers_used(self, row: Int) -> Int { @placed.at(row, length) }
+
+pub fn Links.new() -> Links {
+  claim result.calls.is_empty() and every row: Int { result.numbers_used(row) == 0 }
+
+  Links {}
+}
+
+pub inline fn Links.prefetch_block(self, row: Size) { @placed.prefetch(row) }
+
+// Visits where each call that a block was placed with lands, or last landed.
+pub inline fn Links.each_placed_hop(self, row: Size, visit: fn(Hop)) {
+  first = @placed.get(row, run)
+  for cell in first..first + @placed.get(row, length) { visit(@cells.get(cell, hop)) }
+}
+
+// Returns the first of a block's calls that has at least this number.
+pub inline fn Links.first_from(self, row: Size, lowest: Int) -> Link? {
+  for number in lowest..@placed.get(row, length) {
+    if @link_in(@placed.get(row, run) + number, number) is some(link) { return link }
+  }
+
+  none
+}
+
+// Takes the first numbers of a new block, for the calls that it's placed with.
+pub inline fn Links.open(edit self, row: Size, count: Size) {
+  first = @cells.add(count)
+  for cell in first..first + count { @cells.set(cell, tag, 4 * row + vacant) }
+  @placed.grow_to(row + 1)
+  @placed.set(row, run, first)
+  @placed.set(row, length, count)
+}
+
+// Forgets a block that has no calls left.
+pub inline fn Links.close(edit self, row: Size) {
+  @cells.remove(@placed.get(row, run), @placed.get(row, length))
+  @placed.set(row, length, 0)
+}
+
+// Records a call, under a number that its block has taken.
+pub inline fn Links.add(
+  edit self,
+  caller: Id<Block>,
+  number: Int,
+  _target: Id<Block>,
+  site: Int?,
+  landing: Hop,
+  _route: Route,
+) {
+  row = row_of(caller)
+  cell = @placed.get(row, run) + number
+  @cells.set(cell, tag, 4 * row + if site is none { anywhere } else { at_offset })
+  @cells.set(cell, hop, landing)
+  @cells.set(cell, offset, site else 0)
+  @calls = proof_only(
+    @calls.with_entry((row, number), LiveCall {
+      caller,
+      target: _target,
+      offset: site,
+      route: _route,
+      hop: landing,
+    })
+  )
+}
+
+pub inline fn Links.remove(edit self, link: Link) {
+  @cells.set(link.cell, tag, 4 * link.caller_row + vacant)
+  @calls = proof_only(@calls.without((link.caller_row, link.number)))
+}
+
+inline fn Links.link_in(self, cell: Int, number: Int) -> Link? {
+  (caller_row, kind) = (@cells.get(cell, tag) >> 2, @cells.get(cell, tag) & 3)
+  if kind == vacant { return none }
+  Link {
+    cell,
+    caller_row,
+    number,
+    hop: @cells.get(cell, hop),
+    offset: if kind == at_offset { some(Int(@cells.get(cell, offset))) } else { none },
+  }
+}
