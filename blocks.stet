@@ -79,16 +79,6 @@ pub spec fn Blocks.keeps_block(self, before: Blocks, row: Int) -> Bool {
 // The stamp that a row has while this block is in it.
 pub spec fn stamp_of(id: Id<Block>) -> Int { 2 * (Int(id.number()) / (1 << 32)) + 1 }
 
-// The id of the block in a row.
-pub spec fn Blocks.id_in(self, row: Int) -> Id<Block> {
-  opaque
-
-  require @entry(row).is_live()
-  claim row_of(result) == row and @has(result)
-
-  Id<Block>.from_number(u64(@entry(row).stamp / 2 * (1 << 32) + row))
-}
-
 pub proof fn only_one_id_matches(id: Id<Block>) {
   claim every other: Id<Block> {
     if row_of(other) == row_of(id) and stamp_of(other) == stamp_of(id) { other == id }
@@ -114,6 +104,13 @@ pub inline fn Blocks.has(self, id: Id<Block>) -> Bool {
   if row >= @briefs.size or row >= @rows.count() { return false }
   brief = Int(@briefs[row] >> 3)
   (if brief < long_stamp { brief } else { @rows.get(row, stamp) }) == 2 * Int(id.number() >> 32) + 1
+}
+
+// The id of the block in a row.
+pub inline fn Blocks.id_in(self, row: Size) -> Id<Block> {
+  claim if @entry(row).is_live() { row_of(result) == row and @has(result) }
+
+  Id<Block>.from_number((u64(@rows.get(row, stamp) >> 1) << 32) + u64(row))
 }
 
 // Whether a row has a block that nothing calls.

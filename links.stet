@@ -4,6 +4,7 @@
 // stored.
 import idmap { Id }
 import ./blocks { Block, row_of }
+import ./lists { Lists }
 import ./rows { Rows }
 import ./runs { Runs }
 import ./stubs { Hop, Route }
@@ -38,6 +39,8 @@ pub type Link {
 pub type Links {
   cells: Runs<3> = Runs.new(),
   placed: Rows<2> = Rows.new(),
+  // Each block's row has a list of the cells whose calls lead to it.
+  callers: Lists = Lists.new(),
   pub readonly calls: ProofOnly<LiveCalls> = proof_only(SpecMap<(Int, Int), LiveCall>()),
 }
 
@@ -52,6 +55,8 @@ pub fn Links.new() -> Links {
 
 pub inline fn Links.prefetch_block(self, row: Size) { @placed.prefetch(row) }
 
+pub inline fn Links.prefetch_target(self, row: Size) { @callers.prefetch_list(row) }
+
 // Visits where each call that a block was placed with lands, or last landed.
 pub inline fn Links.each_placed_hop(self, row: Size, visit: fn(Hop)) {
   first = @placed.get(row, run)
@@ -65,6 +70,14 @@ pub inline fn Links.first_from(self, row: Size, lowest: Int) -> Link? {
   }
 
   none
+}
+
+// Returns the calls that lead to a block, in no particular order.
+pub fn Links.leading_to(self, target_row: Size) -> List<Link> {
+  @callers.items_of(target_row).map(cell => {
+    number = cell - @placed.get(@cells.get(cell, tag) >> 2, run)
+    @link_in(cell, number) else panic("a cell that's on a list has a call")
+  })
 }
 
 // Takes the first numbers of a new block, for the calls that it's placed with.
@@ -87,7 +100,7 @@ pub inline fn Links.add(
   edit self,
   caller: Id<Block>,
   number: Int,
-  _target: Id<Block>,
+  target: Id<Block>,
   site: Int?,
   landing: Hop,
   _route: Route,
@@ -97,10 +110,11 @@ pub inline fn Links.add(
   @cells.set(cell, tag, 4 * row + if site is none { anywhere } else { at_offset })
   @cells.set(cell, hop, landing)
   @cells.set(cell, offset, site else 0)
+  @callers.add(row_of(target), cell)
   @calls = proof_only(
     @calls.with_entry((row, number), LiveCall {
       caller,
-      target: _target,
+      target,
       offset: site,
       route: _route,
       hop: landing,
@@ -108,7 +122,8 @@ pub inline fn Links.add(
   )
 }
 
-pub inline fn Links.remove(edit self, link: Link) {
+pub inline fn Links.remove(edit self, link: Link, target_row: Size) {
+  @callers.remove(target_row, link.cell)
   @cells.set(link.cell, tag, 4 * link.caller_row + vacant)
   @calls = proof_only(@calls.without((link.caller_row, link.number)))
 }

@@ -40,6 +40,9 @@ pub data Placement {
   new_stubs: List<Jump>,
 }
 
+// A call that leads to some block. A caller's calls are numbered from 0, in the order it got them.
+pub data ListedCall { caller: BlockId, number: Int, offset: Int?, route: Route }
+
 // Why a block wasn't placed. The number in a case is the position of the call that's at fault.
 pub type Refusal =
   | bad_size
@@ -182,6 +185,7 @@ pub fn Allocator.allocate(edit self, size: Int, calls: [Call] = [], near: Int? =
   for call in calls {
     @blocks.prefetch(row_of(call.target))
     @stubs.prefetch_target(row_of(call.target))
+    @links.prefetch_target(row_of(call.target))
   }
 
   branches = @checked_branches(size, calls)
@@ -235,6 +239,23 @@ pub fn Allocator.address_of(self, id: BlockId) -> Size? {
 // Counts the calls that lead to a block, or returns none if it has been freed.
 pub fn Allocator.incoming_calls(self, id: BlockId) -> Size? {
   if @blocks.has(id) { @blocks.incoming_calls(row_of(id)) } else { none }
+}
+
+// Lists the calls that lead to a block, by their callers' addresses and then by number. Returns
+// none if it has been freed.
+pub fn Allocator.callers_of(self, id: BlockId) -> List<ListedCall>? {
+  claim (result is none) == (@address_of(id) is none)
+  claim if result is some(listed) { @lists_calls(listed, id) and @is_in_order(listed) }
+
+  target = try @address_of(id)
+  var found = @links.leading_to(row_of(id))
+  found.sort_by(link => (@blocks.address(link.caller_row), link.number))
+  found.map(link => {
+    var route = Route { target }
+    @stubs.follow(link.hop, edit route.stubs)
+    caller = @blocks.id_in(link.caller_row)
+    ListedCall { caller, number: link.number, offset: link.offset, route }
+  })
 }
 
 pub fn Allocator.stub_count(self) -> Size {
@@ -309,7 +330,7 @@ inline fn remove_call(
   edit freed: List<Size>,
 ) {
   target_row = relays.disconnect(layout, link.hop, edit freed)
-  known.remove(link)
+  known.remove(link, target_row)
   table.remove_call(target_row)
 }
 

@@ -285,3 +285,25 @@ test "one block can fill the largest region" {
   code.free(code.allocate(1 << 56).block)
   expect code.allocate(1 << 56).address == 0
 }
+
+test "a block's callers are listed by address and then by number, until it's freed" {
+  var code = Allocator.new(with_islands)
+  (near, far) = (code.place_at(120), code.place_at(820))
+  high = code.allocate(10, [Call { target: far }, call_at_start(near, 9), call_at_start(far)]).block
+  low = code.allocate(10, [call_at_start(near, 9), Call { target: far, offset: 3 }], near: 20).block
+  last = code.allocate(10, [call_at_start(far)]).block
+  expect [low, high, last].map(id => code.address_of(id) else 0) == [60, 110, 810]
+
+  relayed = Route { stubs: [104], target: 820 }
+  expect code.callers_of(far) == [
+    ListedCall { caller: low, number: 1, offset: 3, route: relayed },
+    ListedCall { caller: high, number: 0, offset: none, route: relayed },
+    ListedCall { caller: high, number: 2, offset: 0, route: relayed },
+    ListedCall { caller: last, number: 0, offset: 0, route: Route { target: 820 } },
+  ]
+
+  for id in [high, low, last] { code.free(id) }
+  expect code.callers_of(far) == []
+  code.free(far)
+  expect code.callers_of(far) is none
+}

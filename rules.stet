@@ -24,6 +24,29 @@ spec fn Allocator.has_call(
     and call.route == route
 }
 
+// Whether a list has all the calls that lead to a block, as they are, and no others.
+spec fn Allocator.lists_calls(self, listed: [ListedCall], target: BlockId) -> Bool {
+  (every call in listed {
+    @has_call(call.caller, call.number, target, call.offset, call.route)
+  })
+    and every id: BlockId, number: Int {
+      @call(id, number)?.target != target or names_call(listed, id, number)
+    }
+}
+
+spec fn names_call(listed: [ListedCall], caller: BlockId, number: Int) -> Bool {
+  any call in listed { call.caller == caller and call.number == number }
+}
+
+// Whether calls are ordered by their callers' addresses and then by number, with none twice.
+spec fn Allocator.is_in_order(self, listed: [ListedCall]) -> Bool {
+  every later, b in listed {
+    every a in listed[..later] {
+      (@address_of(a.caller) else 0, a.number) < (@address_of(b.caller) else 0, b.number)
+    }
+  }
+}
+
 // Whether the calls of these blocks have gone, and all others are as they were.
 spec fn Allocator.keeps_calls_apart_from(self, before: Allocator, gone: [BlockId]) -> Bool {
   every id: BlockId, number: Int {

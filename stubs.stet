@@ -436,16 +436,7 @@ fn Stubs.connect(
   proof way_is_written(self, first, whole)
 
   new_count = path.size
-  var hop = end
-  while is_to_stub(hop) {
-    invariant new_count <= path.size <= whole.stubs.size and path == whole.stubs[..path.size]
-    invariant @leads(hop, Way { ..whole, stubs: whole.stubs[path.size..] })
-
-    prove @has_true_way(hop / 2)
-    path.push(@live.address(hop >> 1))
-    hop = @live.next(hop >> 1)
-  }
-
+  @follow(end, edit path)
   prove path == whole.stubs
   for index in 0..new_count {
     invariant created.size == old created.size + index and (old created).is_prefix_of(created)
@@ -458,6 +449,24 @@ fn Stubs.connect(
   }
 
   first
+}
+
+// Adds the stubs that a call goes through to `path`, from where its jump lands.
+pub inline fn Stubs.follow(self, first: Hop, edit path: List<Size>) {
+  spec onward = @way(first)?.stubs else []
+
+  proved require first >= 0 and (not is_to_stub(first) or @way(first) is not none)
+  claim path == old path + onward
+
+  var hop = first
+  while is_to_stub(hop) {
+    invariant hop >= 0 and (not is_to_stub(hop) or @way(hop) is not none)
+    invariant path + (@way(hop)?.stubs else []) == old path + onward
+
+    prove @has_true_way(hop / 2)
+    path.push(@live.address(hop >> 1))
+    hop = @live.next(hop >> 1)
+  }
 }
 
 // Undoes `connect`, and adds the addresses of the stubs that lost their last user to `freed`.

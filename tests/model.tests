@@ -2,18 +2,23 @@
 // and in a large one, each address at which anything changes. The model uses none of the package's
 // arithmetic.
 import random { Rng }
-import reach { Allocator, BlockId, Call, Machine, Placement, Reach, Refusal }
+import reach {
+  Allocator, BlockId, Call, Jump, ListedCall, Machine, Placement, Reach, Refusal, Route,
+}
 
 const largest_small_region = 500
 
 data Request { size: Int, calls: List<Call>, near: Int? }
 
-type Block { address: Int, size: Int, targets: List<BlockId>, stubs: List<Int> }
+type Block { address: Int, size: Int }
+
+data Routed { caller: BlockId, number: Int, call: Call, route: Route }
 
 // `stubs` has what a translator would have written: where the stub at each address jumps.
 type Model {
   machine: Machine,
   blocks: Map<BlockId, Block> = Map(),
+  calls: List<Routed> = [],
   freed: List<BlockId> = [],
   stubs: Map<Int, Int> = Map(),
   outcomes: Map<Text, Int> = Map(),
@@ -224,56 +229,77 @@ fn Model.check_placement(edit self, request: Request, placed: Placement) {
     if request.near is none { @outcomes.increment("no near") }
   }
 
+  @blocks[placed.block] = Block { address: placed.address, size: request.size }
+  older_stubs = @write_stubs(placed.new_stubs)
+  for number, call in request.calls {
+    @add_call(
+      Routed { caller: placed.block, number, call, route: placed.routes[number] },
+      older_stubs,
+    )
+  }
+}
+
+// Returns the stubs that were there before.
+fn Model.write_stubs(edit self, new_stubs: [Jump]) -> List<Int> {
   older_stubs = @stubs.keys()
-  for jump in placed.new_stubs {
+  for jump in new_stubs {
     expect @slots().has(jump.from) and not @stubs.has(jump.from)
     @stubs[jump.from] = jump.to
   }
 
-  for index, call in request.calls {
-    route = placed.routes[index]
-    target = @blocks[call.target].address
-    expect route.target == target
-    expect @call_reaches(placed.address, request.size, call, route.first_hop())
-    expect route.stubs.is_empty() == @call_reaches(placed.address, request.size, call, target)
+  older_stubs
+}
 
-    var at: Int = route.first_hop()
-    for stub in route.stubs {
-      expect at == stub and @stub_reaches(stub, @stubs[stub])
-      at = @stubs[stub]
-    }
+fn Model.add_call(edit self, routed: Routed, older_stubs: [Int]) {
+  Routed { caller, call, route, .. } = routed
+  Block { address, size, .. } = copy @blocks[caller]
+  target = @blocks[call.target].address
+  expect route.target == target
+  expect @call_reaches(address, size, call, route.first_hop())
+  expect route.stubs.is_empty() == @call_reaches(address, size, call, target)
 
-    expect at == target
-    can_share = at != route.first_hop() and older_stubs.any(stub => {
-      @final_target(stub) == target and @call_reaches(placed.address, request.size, call, stub)
+  var at: Int = route.first_hop()
+  for stub in route.stubs {
+    expect at == stub and @stub_reaches(stub, @stubs[stub])
+    at = @stubs[stub]
+  }
+
+  expect at == target
+  can_share = at != route.first_hop() and older_stubs.any(stub => {
+    @final_target(stub) == target and @call_reaches(address, size, call, stub)
+  })
+
+  if can_share {
+    expect @calls.any(earlier => earlier.route.stubs.has(route.first_hop()))
+    @outcomes.increment("shared")
+  }
+
+  @outcomes.increment(["direct", "one stub", "chain"][min(route.stubs.size, 2)])
+  @calls.push(routed)
+}
+
+fn Model.callers_of(self, id: BlockId) -> List<ListedCall> {
+  @calls
+    .filter(routed => routed.call.target == id)
+    .sorted_by(routed => (@blocks[routed.caller].address, routed.number))
+    .map(routed => ListedCall {
+      caller: routed.caller,
+      number: routed.number,
+      offset: routed.call.offset,
+      route: routed.route,
     })
-
-    if can_share {
-      expect older_stubs.has(route.first_hop())
-        or placed.routes[..index].any(earlier => earlier.stubs.has(route.first_hop()))
-      @outcomes.increment("shared")
-    }
-
-    @outcomes.increment(["direct", "one stub", "chain"][min(route.stubs.size, 2)])
-  }
-
-  @blocks[placed.block] = Block {
-    address: placed.address,
-    size: request.size,
-    targets: request.calls.map(call => call.target),
-    stubs: placed.routes.flat_map(route => route.stubs.map(stub => Int(stub))),
-  }
 }
 
 // Returns true if the block was freed.
 fn Model.check_free(edit self, edit code: Allocator, id: BlockId) -> Bool {
-  calls = @blocks.values().sum(block => block.targets.count(target => target == id))
+  calls = @callers_of(id).size
   if calls > 0 {
     expect code.free(id) fails :still_called(count) and count == calls
     return false
   }
 
   _ = @blocks.swap_remove(id)
+  @calls.retain(routed => routed.caller != id)
   @freed.push(id)
   for stub in code.free(id) { expect @stubs.swap_remove(stub) is not none }
   true
@@ -281,17 +307,18 @@ fn Model.check_free(edit self, edit code: Allocator, id: BlockId) -> Bool {
 
 // Asks about every block that there has ever been.
 fn Model.check_state(self, code: Allocator) {
-  in_use = Set.of(@blocks.values().flat_map(block => block.stubs))
+  in_use = Set.of(@calls.flat_map(routed => routed.route.stubs.map(stub => Int(stub))))
   expect Set.of(@stubs.keys()) == in_use and code.stub_count() == in_use.size
 
-  targets = @blocks.values().flat_map(block => block.targets)
   for id, block in @blocks {
     expect code.address_of(id) == block.address
-    expect code.incoming_calls(id) == targets.count(target => target == id)
+    listed = @callers_of(id)
+    expect code.callers_of(id) == listed and code.incoming_calls(id) == listed.size
   }
 
   for id in @freed {
     expect code.address_of(id) is none and code.incoming_calls(id) is none
+    expect code.callers_of(id) is none
   }
 }
 
