@@ -1,8 +1,9 @@
 // The calls of the blocks that are allocated. A call is named by its block's row and its number.
 //
 // The calls that a block was placed with have a run of cells, in order, so their numbers needn't be
-// stored.
+// stored. A call that's linked later has a run of one cell, which maps tie to its number.
 import idmap { Id }
+import sorted { SortedMap }
 import ./blocks { Block, row_of }
 import ./lists { Lists }
 import ./rows { Rows }
@@ -39,13 +40,20 @@ pub type Link {
 pub type Links {
   cells: Runs<3> = Runs.new(),
   placed: Rows<2> = Rows.new(),
+  // The cell of each linked call, and the number of the call in each such cell.
+  linked: SortedMap<(Int, Int), Int> = SortedMap.new(),
+  numbers: Map<Int, Int> = Map(),
+  // Only a block that has linked a call is here.
+  next_numbers: Map<Int, Int> = Map(),
   // Each block's row has a list of the cells whose calls lead to it.
   callers: Lists = Lists.new(),
   pub readonly calls: ProofOnly<LiveCalls> = proof_only(SpecMap<(Int, Int), LiveCall>()),
 }
 
 // The number that a block's next call would get.
-pub spec fn Links.numbers_used(self, row: Int) -> Int { @placed.at(row, length) }
+pub spec fn Links.numbers_used(self, row: Int) -> Int {
+  @next_numbers.get(row) else @placed.at(row, length)
+}
 
 pub fn Links.new() -> Links {
   claim result.calls.is_empty() and every row: Int { result.numbers_used(row) == 0 }
@@ -69,13 +77,15 @@ pub inline fn Links.first_from(self, row: Size, lowest: Int) -> Link? {
     if @link_in(@placed.get(row, run) + number, number) is some(link) { return link }
   }
 
-  none
+  if not @next_numbers.has(row) { return none }
+  entry = try @linked.iter().at_least((row, lowest)).first()
+  if entry.key.0 == row { @link_in(entry.value, entry.key.1) } else { none }
 }
 
 // Returns the calls that lead to a block, in no particular order.
 pub fn Links.leading_to(self, target_row: Size) -> List<Link> {
   @callers.items_of(target_row).map(cell => {
-    number = cell - @placed.get(@cells.get(cell, tag) >> 2, run)
+    number = @numbers.get(cell) else (cell - @placed.get(@cells.get(cell, tag) >> 2, run))
     @link_in(cell, number) else panic("a cell that's on a list has a call")
   })
 }
@@ -89,10 +99,18 @@ pub inline fn Links.open(edit self, row: Size, count: Size) {
   @placed.set(row, length, count)
 }
 
+// Takes a block's next number, for a call that's being linked.
+pub fn Links.take_number(edit self, row: Size) -> Int {
+  number = @next_numbers.get(row) else @placed.get(row, length)
+  @next_numbers[row] = number + 1
+  number
+}
+
 // Forgets a block that has no calls left.
 pub inline fn Links.close(edit self, row: Size) {
   @cells.remove(@placed.get(row, run), @placed.get(row, length))
   @placed.set(row, length, 0)
+  @next_numbers.swap_remove(row)
 }
 
 // Records a call, under a number that its block has taken.
@@ -106,7 +124,13 @@ pub inline fn Links.add(
   _route: Route,
 ) {
   row = row_of(caller)
-  cell = @placed.get(row, run) + number
+  is_placed = number < @placed.get(row, length)
+  cell = if is_placed { @placed.get(row, run) + number } else { @cells.add(1) }
+  if not is_placed {
+    _ = @linked.put((row, number), cell)
+    @numbers[cell] = number
+  }
+
   @cells.set(cell, tag, 4 * row + if site is none { anywhere } else { at_offset })
   @cells.set(cell, hop, landing)
   @cells.set(cell, offset, site else 0)
@@ -125,6 +149,12 @@ pub inline fn Links.add(
 pub inline fn Links.remove(edit self, link: Link, target_row: Size) {
   @callers.remove(target_row, link.cell)
   @cells.set(link.cell, tag, 4 * link.caller_row + vacant)
+  if link.number >= @placed.get(link.caller_row, length) {
+    _ = @linked.remove((link.caller_row, link.number))
+    @numbers.swap_remove(link.cell)
+    @cells.remove(link.cell, 1)
+  }
+
   @calls = proof_only(@calls.without((link.caller_row, link.number)))
 }
 

@@ -167,6 +167,13 @@ pub fn Layout.padded(self, size: Size) -> Int {
   size.round_up(@machine.alignment)
 }
 
+// Returns where a call's jump may start in a block of this size, or none if it doesn't fit inside.
+pub inline fn Layout.sites(self, size: Size, offset: Int?) -> Sites? {
+  last_site = size - @machine.jump_size
+  (first, last) = if offset is some(given) { (given, given) } else { (0, last_site) }
+  if 0 <= first <= last <= last_site { Sites { first, last } } else { none }
+}
+
 // Narrows a span until both its ends are aligned addresses in the region.
 pub fn Layout.aligned(self, span: Span) -> Span {
   claim every address: Int {

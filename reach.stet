@@ -40,6 +40,10 @@ pub data Placement {
   new_stubs: List<Jump>,
 }
 
+// A call that was added to a block, and the stubs that were made for it, which the caller has to
+// write.
+pub data Linked { number: Int, route: Route, new_stubs: List<Jump> }
+
 // A call that leads to some block. A caller's calls are numbered from 0, in the order it got them.
 pub data ListedCall { caller: BlockId, number: Int, offset: Int?, route: Route }
 
@@ -75,6 +79,18 @@ pub FreeRefusal is Shown {
       :still_called(calls) => "the block is still the target of {calls.with_noun("call", "calls")}"
     }
   }
+}
+
+pub table LinkRefusal | message: Str {
+  unknown_caller      | "the calling block isn't allocated"
+  unknown_target      | "the call is to a block that isn't allocated"
+  jump_outside_block  | "the jump doesn't fit inside its block"
+  jump_trapped        | "the jump may be too far inside its block to leave it"
+  no_stub_room        | "every way to the target needs a stub where there's no room for one"
+}
+
+pub LinkRefusal is Shown {
+  fn text(self) -> Text { @message }
 }
 
 // The other tables all agree with the calls in `links`.
@@ -207,6 +223,31 @@ pub fn Allocator.allocate(edit self, size: Int, calls: [Call] = [], near: Int? =
   Placement { block, address, routes, new_stubs }
 }
 
+// Adds a call to a block that has been placed, which may be its own target. The call is direct if
+// it's in range from there, and otherwise it shares or makes stubs.
+pub fn Allocator.link(edit self, caller: BlockId, target: BlockId, offset: Int? = none) -> Linked
+    fails LinkRefusal {
+  address = @address_of(caller) else fail :unknown_caller
+  target_address = @address_of(target) else fail :unknown_target
+  size = @blocks.size(row_of(caller))
+  sites = @layout.sites(size, offset) else fail :jump_outside_block
+  branch = Branch { sites, target: target_address, target_row: row_of(target) }
+  var hops = List<Hop>()
+  Routing { routes, new_stubs, .. } = @stubs.connect_all(
+    @layout,
+    address,
+    [branch],
+    edit hops,
+  ) catch _ {
+    if @is_trapped(size, sites, row_of(target)) { fail :jump_trapped }
+    fail :no_stub_room
+  }
+
+  number = @links.take_number(row_of(caller))
+  add_call(edit @blocks, edit @links, caller, number, Call { target, offset }, hops[0], routes[0])
+  Linked { number, route: routes[0], new_stubs }
+}
+
 // Frees a block that no other block calls. Returns the addresses of the stubs that went with it.
 //
 // It's inlined so that a caller who ignores the reason for a refusal doesn't pay to look it up.
@@ -236,7 +277,7 @@ pub fn Allocator.address_of(self, id: BlockId) -> Size? {
   if @blocks.has(id) { @blocks.address(row_of(id)) } else { none }
 }
 
-// Counts the calls that lead to a block, or returns none if it has been freed.
+// Counts the calls that lead to a block from others, or returns none if it has been freed.
 pub fn Allocator.incoming_calls(self, id: BlockId) -> Size? {
   if @blocks.has(id) { @blocks.incoming_calls(row_of(id)) } else { none }
 }
@@ -317,7 +358,7 @@ inline fn add_call(
   route: Route,
 ) {
   known.add(caller, number, call.target, call.offset, hop, route)
-  table.add_call(row_of(call.target))
+  if row_of(call.target) != row_of(caller) { table.add_call(row_of(call.target)) }
 }
 
 // Forgets a call, and adds the stubs that lost their last user to `freed`.
@@ -331,7 +372,7 @@ inline fn remove_call(
 ) {
   target_row = relays.disconnect(layout, link.hop, edit freed)
   known.remove(link, target_row)
-  table.remove_call(target_row)
+  if target_row != link.caller_row { table.remove_call(target_row) }
 }
 
 fn Allocator.checked_branches(self, size: Size, calls: [Call]) -> List<Branch> fails Refusal {
@@ -347,27 +388,23 @@ fn Allocator.checked_branches(self, size: Size, calls: [Call]) -> List<Branch> f
 
   var branches = List<Branch>()
   branches.reserve_exact(calls.size)
-  last_site = size - @layout.machine.jump_size
-  padded = @layout.padded(size)
   for index, call in calls {
     target = @address_of(call.target) else fail :unknown_target(index)
-    (first, last) = if call.offset is some(offset) { (offset, offset) } else { (0, last_site) }
-    if not 0 <= first <= last <= last_site { fail :jump_outside_block(index) }
-
-    // The jump has to get past the block's padding, or else back over all of its target or a stub.
-    sites = Sites { first, last }
+    sites = @layout.sites(size, call.offset) else fail :jump_outside_block(index)
     target_row = row_of(call.target)
-    reachable = sites.destinations(@layout.machine.short_reach, 0)
-    if reachable.high < padded
-        and -reachable.low
-          < min(@layout.padded(@blocks.size(target_row)), @layout.machine.stub_size) {
-      fail :jump_trapped(index)
-    }
-
+    if @is_trapped(size, sites, target_row) { fail :jump_trapped(index) }
     branches.push(Branch { sites, target, target_row })
   }
 
   branches
+}
+
+// A jump has to get past its block's padding, or else back over all of its target or a stub. That
+// doesn't go for one that reaches the start of its own block, if that's its target.
+inline fn Allocator.is_trapped(self, size: Size, sites: Sites, target_row: Size) -> Bool {
+  reachable = sites.destinations(@layout.machine.short_reach, 0)
+  reachable.high < @layout.padded(size)
+    and -reachable.low < min(@layout.padded(@blocks.size(target_row)), @layout.machine.stub_size)
 }
 
 fn Allocator.wish(self, size: Size, calls: [Call], branches: [Branch], near: Int?) -> Wish {

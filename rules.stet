@@ -99,7 +99,7 @@ pub proof fn stubs_never_overlap(code: Allocator, byte: Int, stub: Int, other: I
 // A block's count of incoming calls is right, so it can be freed exactly when nothing calls it.
 pub proof fn incoming_calls_are_counted(code: Allocator, id: BlockId) {
   claim if code.address_of(id) is not none {
-    code.incoming_calls(id) == code.calls().count(call => call.target == id)
+    code.incoming_calls(id) == code.calls().count(call => call.target == id and call.caller != id)
   }
 
   // The table counts calls by row, and a row has one live id.

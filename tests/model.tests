@@ -3,14 +3,15 @@
 // arithmetic.
 import random { Rng }
 import reach {
-  Allocator, BlockId, Call, Jump, ListedCall, Machine, Placement, Reach, Refusal, Route,
+  Allocator, BlockId, Call, Jump, LinkRefusal, Linked, ListedCall, Machine, Placement, Reach,
+  Refusal, Route,
 }
 
 const largest_small_region = 500
 
 data Request { size: Int, calls: List<Call>, near: Int? }
 
-type Block { address: Int, size: Int }
+type Block { address: Int, size: Int, next_number: Int }
 
 data Routed { caller: BlockId, number: Int, call: Call, route: Route }
 
@@ -229,7 +230,12 @@ fn Model.check_placement(edit self, request: Request, placed: Placement) {
     if request.near is none { @outcomes.increment("no near") }
   }
 
-  @blocks[placed.block] = Block { address: placed.address, size: request.size }
+  @blocks[placed.block] = Block {
+    address: placed.address,
+    size: request.size,
+    next_number: request.calls.size,
+  }
+
   older_stubs = @write_stubs(placed.new_stubs)
   for number, call in request.calls {
     @add_call(
@@ -278,6 +284,36 @@ fn Model.add_call(edit self, routed: Routed, older_stubs: [Int]) {
   @calls.push(routed)
 }
 
+// Why a call from a block that has been placed can't be routed, if it can't.
+fn Model.obstacle(self, caller: BlockId, call: Call) -> LinkRefusal? {
+  Block { address, size, .. } = @blocks.get(caller) else return :unknown_caller
+  target = @blocks.get(call.target) else return :unknown_target
+  if not 0 <= (call.offset else 0) <= size - @machine.jump_size { return :jump_outside_block }
+  if @call_reaches(address, size, call, target.address) or @has_route(address, size, call) {
+    return none
+  }
+
+  if @can_get_out(size, call) { :no_stub_room } else { :jump_trapped }
+}
+
+// Returns none if the link was refused.
+fn Model.check_link(edit self, edit code: Allocator, caller: BlockId, call: Call) -> Linked? {
+  if @obstacle(caller, call) is some(expected) {
+    expect code.link(caller, call.target, call.offset) fails refusal and refusal == expected
+    @outcomes.increment("link: {expected.name}")
+    return none
+  }
+
+  linked = code.link(caller, call.target, call.offset)
+  expect linked.number == @blocks[caller].next_number
+  @blocks[caller].next_number += 1
+  older_stubs = @write_stubs(linked.new_stubs)
+  @add_call(Routed { caller, number: linked.number, call, route: linked.route }, older_stubs)
+  @outcomes.increment(if caller == call.target { "link: to itself" } else { "link: to another" })
+  if linked.new_stubs.size > 1 { @outcomes.increment("link: chain") }
+  linked
+}
+
 fn Model.callers_of(self, id: BlockId) -> List<ListedCall> {
   @calls
     .filter(routed => routed.call.target == id)
@@ -292,7 +328,7 @@ fn Model.callers_of(self, id: BlockId) -> List<ListedCall> {
 
 // Returns true if the block was freed.
 fn Model.check_free(edit self, edit code: Allocator, id: BlockId) -> Bool {
-  calls = @callers_of(id).size
+  calls = @callers_of(id).count(call => call.caller != id)
   if calls > 0 {
     expect code.free(id) fails :still_called(count) and count == calls
     return false
@@ -313,7 +349,8 @@ fn Model.check_state(self, code: Allocator) {
   for id, block in @blocks {
     expect code.address_of(id) == block.address
     listed = @callers_of(id)
-    expect code.callers_of(id) == listed and code.incoming_calls(id) == listed.size
+    expect code.callers_of(id) == listed
+    expect code.incoming_calls(id) == listed.count(call => call.caller != id)
   }
 
   for id in @freed {
@@ -348,6 +385,23 @@ fn Model.random_request(self, edit rng: Rng, scale: Scale) -> Request {
   Request { size, calls, near: if rng.chance(0.7) { near } else { none } }
 }
 
+// It's usually a block that's allocated.
+fn Model.random_block(self, edit rng: Rng) -> BlockId {
+  among = if rng.chance(0.05) { @freed } else { @blocks.keys() }
+  rng.choice(among) else BlockId.from_number(u64(1 << 20))
+}
+
+// Links a call at random. The twin is only given it if it isn't refused.
+fn Model.edit_calls(edit self, edit rng: Rng, edit code: Allocator, edit twin: Allocator) {
+  block = @random_block(edit rng)
+  other = if rng.chance(0.15) { block } else { @random_block(edit rng) }
+  size = @blocks.get(block)?.size else 1
+  offset = if rng.chance(0.7) { some(rng.between(-1, size)) } else { none }
+  if @check_link(edit code, block, Call { target: other, offset }) is some(linked) {
+    expect twin.link(block, other, offset) == linked
+  }
+}
+
 // Lengths grow with the unit, but aren't multiples of it. `spread` adds islands.
 data Scale { unit: Int = 1, spread: Int = 1 }
 
@@ -368,8 +422,9 @@ fn random_machine(edit rng: Rng, scale: Scale) -> Machine {
 }
 
 // Runs a random machine, and returns how often each outcome came up. The twin is never given a
-// request that's refused, so it would drift if a refusal changed anything.
-fn run(seed: Int, scale: Scale) -> Map<Text, Int> {
+// request that's refused, so it would drift if a refusal changed anything. `edits` is how often
+// calls are changed after each block that comes or goes.
+fn run(seed: Int, scale: Scale, edits: Int = 0) -> Map<Text, Int> {
   var rng = random.new(seed), model = Model { machine: random_machine(edit rng, scale) }
   var code = Allocator.new(model.machine), twin = Allocator.new(model.machine)
   if model.slots().size > 64 { model.outcomes.increment("over 64 slots") }
@@ -388,6 +443,10 @@ fn run(seed: Int, scale: Scale) -> Map<Text, Int> {
     }
 
     model.check_state(code)
+    for _ in 0..edits {
+      model.edit_calls(edit rng, edit code, edit twin)
+      model.check_state(code)
+    }
   }
 
   model.outcomes
@@ -416,4 +475,17 @@ test "every answer on a large machine is what the spec asks for" {
 
   expect_every_outcome(runs)
   expect runs.count(outcomes => outcomes.has("over 64 slots")) >= 50
+}
+
+test "every answer is what the spec asks for when calls are changed after placement" {
+  set_time_limit(120s)
+  runs = List.filled_by(240, seed => {
+    unit = 1 << [0, 0, 0, 12, 24, 42][seed % 6]
+    run(seed, Scale { unit, spread: if unit > 1 { 1 + seed % 5 } else { 1 } }, edits: 1 + seed % 4)
+  })
+
+  links = ["to itself", "to another", "chain"][..] + LinkRefusal.all.map(refusal => refusal.name)
+  for outcome in links.map(name => "link: {name}") {
+    expect runs.sum(outcomes => outcomes.get(outcome) else 0) >= 50
+  }
 }

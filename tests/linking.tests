@@ -1,0 +1,110 @@
+// Calls that are added, removed and moved after their blocks have been placed.
+import reach { Allocator, BlockId, Call, Jump, Linked, ListedCall, Machine, Reach, Route }
+
+// There are slots at 0, 256, 512 and so on.
+const machine = Machine {
+  region_size: 4096,
+  short_reach: Reach { back: 128, forward: 124 },
+  jump_size: 4,
+  stub_size: 8,
+  island_spacing: 256,
+  stubs_per_island: 1,
+  alignment: 4,
+}
+
+fn place_at(edit code: Allocator, address: Int, size: Int = 40) -> BlockId {
+  placed = code.allocate(size, near: address)
+  expect placed.address == address
+  placed.block
+}
+
+// Places the blocks P, Q, R and S, with which most tests start.
+fn place_four(edit code: Allocator) -> (BlockId, BlockId, BlockId, BlockId) {
+  (
+    place_at(edit code, 8, 38),
+    place_at(edit code, 140),
+    place_at(edit code, 1032),
+    place_at(edit code, 2056),
+  )
+}
+
+fn direct(number: Int, target: Size) -> Linked {
+  Linked { number, route: Route { target }, new_stubs: [] }
+}
+
+fn by_new_stub(number: Int, stub: Size, target: Size) -> Linked {
+  Linked {
+    number,
+    route: Route { stubs: [stub], target },
+    new_stubs: [Jump { from: stub, to: target }],
+  }
+}
+
+test "links are numbered in order, and are direct or inside their block to the byte" {
+  var code = Allocator.new(machine)
+  (p, q, r, _) = place_four(edit code)
+  expect code.link(p, q, 8) == direct(0, 140)
+  expect code.link(p, q, 7) == by_new_stub(1, 0, 140)
+  expect code.link(p, q) == Linked { ..by_new_stub(2, 0, 140), new_stubs: [] }
+  expect code.link(p, q, 35) fails :jump_outside_block
+  expect code.link(p, r, 0) fails :no_stub_room
+  expect code.incoming_calls(q) == 3
+}
+
+test "a link is refused for a freed block, or an offset that can't be right" {
+  var code = Allocator.new(machine)
+  (p, q, r, _) = place_four(edit code)
+  code.free(r)
+  expect code.link(r, each(p, r), -1) fails :unknown_caller
+  expect code.link(p, r, -1) fails :unknown_target
+  expect code.link(p, q, each(-1, Int.min_value(), Int.max_value())) fails :jump_outside_block
+  expect code.link(place_at(edit code, 48, 3), q) fails :jump_outside_block
+  expect code.link(p, q, 34) == direct(0, 140)
+}
+
+test "a block's calls to itself are listed, but aren't counted and don't stop a free" {
+  var code = Allocator.new(machine)
+  _ = place_four(edit code)
+  t = place_at(edit code, 264, 240)
+  expect code.link(t, t, 128) == direct(0, 264)
+  expect code.link(t, t, 132) == by_new_stub(1, 512, 264)
+  expect code.link(t, t) fails :jump_trapped
+  expect code.callers_of(t) == [
+    ListedCall { caller: t, number: 0, offset: 128, route: Route { target: 264 } },
+    ListedCall { caller: t, number: 1, offset: 132, route: Route { stubs: [512], target: 264 } },
+  ]
+
+  expect code.incoming_calls(t) == 0 and code.free(t) == [512] and code.callers_of(t) is none
+}
+
+test "a jump that can't leave its block can still call the block's own start" {
+  var code = Allocator.new(Machine { ..machine, stubs_per_island: 0 })
+  (other, large) = (place_at(edit code, 0), place_at(edit code, 40, 1000))
+  expect code.link(large, other, 128) fails :jump_trapped
+  expect code.link(large, large, 128) == direct(0, 40)
+  expect code.link(large, large, 129) fails :jump_trapped
+}
+
+test "a block that takes a freed one's place numbers its calls from 0 again" {
+  var code = Allocator.new(machine)
+  (p, q, _, _) = place_four(edit code)
+  for number in 0..3 { expect code.link(p, q, 8).number == number }
+  code.free(p)
+  expect code.link(code.allocate(40, [Call { target: q }]).block, q).number == 1
+}
+
+test "a link works from the last byte of the largest region" {
+  most = 1 << 56
+  short_reach = Reach { back: most, forward: 0 }
+  var code = Allocator.new(Machine {
+    ..machine,
+    region_size: most,
+    short_reach,
+    jump_size: 1,
+    stubs_per_island: 0,
+  })
+
+  whole = place_at(edit code, 0, most)
+  expect code.link(whole, whole, most - 1) == direct(0, 0)
+  expect code.callers_of(whole)?.map(call => call.offset) == [some(most - 1)]
+}
