@@ -71,6 +71,14 @@ pub inline fn Links.each_placed_hop(self, row: Size, visit: fn(Hop)) {
   for cell in first..first + @placed.get(row, length) { visit(@cells.get(cell, hop)) }
 }
 
+pub fn Links.get(self, row: Size, number: Int) -> Link? {
+  if 0 <= number < @placed.get(row, length) {
+    @link_in(@placed.get(row, run) + number, number)
+  } else {
+    @link_in(try @linked.get((row, number)), number)
+  }
+}
+
 // Returns the first of a block's calls that has at least this number.
 pub inline fn Links.first_from(self, row: Size, lowest: Int) -> Link? {
   for number in lowest..@placed.get(row, length) {

@@ -93,6 +93,15 @@ pub LinkRefusal is Shown {
   fn text(self) -> Text { @message }
 }
 
+pub table UnlinkRefusal | message: Str {
+  unknown_block         | "the block isn't allocated"
+  unknown_call          | "the block has no call with that number"
+}
+
+pub UnlinkRefusal is Shown {
+  fn text(self) -> Text { @message }
+}
+
 // The other tables all agree with the calls in `links`.
 pub type Allocator { layout: Layout, holes: Holes, stubs: Stubs, blocks: Blocks, links: Links }
   claim identical(@stubs.layout, @layout), @holes.is_valid(), shares_bytes(@layout, @holes, @blocks)
@@ -246,6 +255,16 @@ pub fn Allocator.link(edit self, caller: BlockId, target: BlockId, offset: Int? 
   number = @links.take_number(row_of(caller))
   add_call(edit @blocks, edit @links, caller, number, Call { target, offset }, hops[0], routes[0])
   Linked { number, route: routes[0], new_stubs }
+}
+
+// Removes one of a block's calls. Returns the addresses of the stubs that went with it.
+pub fn Allocator.unlink(edit self, caller: BlockId, number: Int) -> ignorable List<Size>
+    fails UnlinkRefusal {
+  if not @blocks.has(caller) { fail :unknown_block }
+  found = @links.get(row_of(caller), number) else fail :unknown_call
+  var freed = List<Size>()
+  remove_call(@layout, edit @blocks, edit @stubs, edit @links, found, edit freed)
+  freed
 }
 
 // Frees a block that no other block calls. Returns the addresses of the stubs that went with it.

@@ -49,6 +49,10 @@ test "links are numbered in order, and are direct or inside their block to the b
   expect code.link(p, q, 35) fails :jump_outside_block
   expect code.link(p, r, 0) fails :no_stub_room
   expect code.incoming_calls(q) == 3
+
+  expect code.unlink(p, 1) == [] and code.unlink(p, 2) == [0]
+  expect code.unlink(p, 2) fails :unknown_call
+  expect code.link(p, r, 34) == by_new_stub(3, 0, 1032)
 }
 
 test "a link is refused for a freed block, or an offset that can't be right" {
@@ -107,4 +111,28 @@ test "a link works from the last byte of the largest region" {
   whole = place_at(edit code, 0, most)
   expect code.link(whole, whole, most - 1) == direct(0, 0)
   expect code.callers_of(whole)?.map(call => call.offset) == [some(most - 1)]
+}
+
+test "only a call that's there can be unlinked, and the others keep their numbers" {
+  var code = Allocator.new(machine)
+  (p, q, _, _) = place_four(edit code)
+  t = code.allocate(8, [Call { target: q }, Call { target: q }]).block
+  expect code.link(t, q).number == 2 and code.unlink(t, 0) == []
+  expect code.unlink(t, each(0, 3, -1, Int.min_value(), Int.max_value())) fails :unknown_call
+  expect code.unlink(p, 0) fails :unknown_call
+  expect code.callers_of(q)?.map(call => call.number) == [1, 2]
+  code.free(t)
+  expect code.unlink(t, 1) fails :unknown_block
+}
+
+test "links share a chain, whose stubs each go with their last user" {
+  var code = Allocator.new(Machine { ..machine, stub_reach: Reach { back: 256, forward: 256 } })
+  (p, _, r, _) = place_four(edit code)
+  t = place_at(edit code, 520)
+  whole = code.link(p, r, 0)
+  expect whole.route.stubs == [0, 256, 512, 768, 1024]
+  expect whole.new_stubs.map(stub => stub.from) == whole.route.stubs
+  joined = code.link(t, r, 0)
+  expect joined.route.stubs == [512, 768, 1024] and joined.new_stubs == []
+  expect code.unlink(p, whole.number) == [0, 256] and code.free(t) == [512, 768, 1024]
 }

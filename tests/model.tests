@@ -314,6 +314,26 @@ fn Model.check_link(edit self, edit code: Allocator, caller: BlockId, call: Call
   linked
 }
 
+// Returns true if the call was removed.
+fn Model.check_unlink(edit self, edit code: Allocator, caller: BlockId, number: Int) -> Bool {
+  index = @calls.find_where(routed => routed.caller == caller and routed.number == number) else {
+    expect code.unlink(caller, number) fails refusal
+      and refusal == if @blocks.has(caller) { :unknown_call } else { :unknown_block }
+    @outcomes.increment("unlink: refused")
+    return false
+  }
+
+  _ = @calls.remove(index)
+  freed = code.unlink(caller, number)
+  @erase_stubs(freed)
+  @outcomes.increment(if freed.is_empty() { "unlink: no stub" } else { "unlink: stubs" })
+  true
+}
+
+fn Model.erase_stubs(edit self, freed: [Size]) {
+  for stub in freed { expect @stubs.swap_remove(stub) is not none }
+}
+
 fn Model.callers_of(self, id: BlockId) -> List<ListedCall> {
   @calls
     .filter(routed => routed.call.target == id)
@@ -337,7 +357,7 @@ fn Model.check_free(edit self, edit code: Allocator, id: BlockId) -> Bool {
   _ = @blocks.swap_remove(id)
   @calls.retain(routed => routed.caller != id)
   @freed.push(id)
-  for stub in code.free(id) { expect @stubs.swap_remove(stub) is not none }
+  @erase_stubs(code.free(id))
   true
 }
 
@@ -391,14 +411,22 @@ fn Model.random_block(self, edit rng: Rng) -> BlockId {
   rng.choice(among) else BlockId.from_number(u64(1 << 20))
 }
 
-// Links a call at random. The twin is only given it if it isn't refused.
+// Makes a random change to the calls. The twin is only given it if it isn't refused.
 fn Model.edit_calls(edit self, edit rng: Rng, edit code: Allocator, edit twin: Allocator) {
   block = @random_block(edit rng)
   other = if rng.chance(0.15) { block } else { @random_block(edit rng) }
-  size = @blocks.get(block)?.size else 1
-  offset = if rng.chance(0.7) { some(rng.between(-1, size)) } else { none }
-  if @check_link(edit code, block, Call { target: other, offset }) is some(linked) {
-    expect twin.link(block, other, offset) == linked
+  match rng.below(10) {
+    0..=2 => {
+      number = rng.between(-1, @blocks.get(block)?.next_number else 0)
+      if @check_unlink(edit code, block, number) { twin.unlink(block, number) }
+    }
+    else => {
+      size = @blocks.get(block)?.size else 1
+      offset = if rng.chance(0.7) { some(rng.between(-1, size)) } else { none }
+      if @check_link(edit code, block, Call { target: other, offset }) is some(linked) {
+        expect twin.link(block, other, offset) == linked
+      }
+    }
   }
 }
 
@@ -477,6 +505,12 @@ test "every answer on a large machine is what the spec asks for" {
   expect runs.count(outcomes => outcomes.has("over 64 slots")) >= 50
 }
 
+fn expect_outcomes(runs: [Map<Text, Int>], operation: Str, names: [Str]) {
+  for name in names {
+    expect runs.sum(outcomes => outcomes.get("{operation}: {name}") else 0) >= 50
+  }
+}
+
 test "every answer is what the spec asks for when calls are changed after placement" {
   set_time_limit(120s)
   runs = List.filled_by(240, seed => {
@@ -485,7 +519,6 @@ test "every answer is what the spec asks for when calls are changed after placem
   })
 
   links = ["to itself", "to another", "chain"][..] + LinkRefusal.all.map(refusal => refusal.name)
-  for outcome in links.map(name => "link: {name}") {
-    expect runs.sum(outcomes => outcomes.get(outcome) else 0) >= 50
-  }
+  expect_outcomes(runs, "link", links)
+  expect_outcomes(runs, "unlink", ["no stub", "stubs", "refused"])
 }
