@@ -47,6 +47,15 @@ pub data Linked { number: Int, route: Route, new_stubs: List<Jump> }
 // A call that leads to some block. A caller's calls are numbered from 0, in the order it got them.
 pub data ListedCall { caller: BlockId, number: Int, offset: Int?, route: Route }
 
+// To keep every call working throughout, write the new stubs, then patch the calls' jumps, and then
+// erase the stubs that were freed.
+pub data Redirection {
+  // The calls that were moved, with their new routes, in the order that they're listed.
+  calls: List<ListedCall> = [],
+  new_stubs: List<Jump> = [],
+  freed_stubs: List<Size> = [],
+}
+
 // Why a block wasn't placed. The number in a case is the position of the call that's at fault.
 pub type Refusal =
   | bad_size
@@ -100,6 +109,25 @@ pub table UnlinkRefusal | message: Str {
 
 pub UnlinkRefusal is Shown {
   fn text(self) -> Text { @message }
+}
+
+// Why no call was moved. The last two cases have the caller and number of the first that can't be.
+pub type RedirectRefusal =
+  | unknown_source
+  | unknown_target
+  | jump_trapped(BlockId, Int)
+  | no_stub_room(BlockId, Int)
+
+pub RedirectRefusal is Shown {
+  fn text(self) -> Text {
+    match self {
+      :unknown_source => "the block that the calls lead to isn't allocated"
+      :unknown_target => "the block that the calls would move to isn't allocated"
+      :jump_trapped(_, call) =>
+        "call {call} of a caller may be too far inside its block to leave it"
+      :no_stub_room(_, call) => "call {call} of a caller needs a stub where there's no room for one"
+    }
+  }
 }
 
 // The other tables all agree with the calls in `links`.
@@ -267,6 +295,51 @@ pub fn Allocator.unlink(edit self, caller: BlockId, number: Int) -> ignorable Li
   freed
 }
 
+// Moves every call that leads to one block over to another, or else none. They're routed in turn as
+// links would be, and only then give up their old routes.
+pub fn Allocator.redirect(edit self, source: BlockId, target: BlockId) -> Redirection
+    fails RedirectRefusal {
+  if not @blocks.has(source) { fail :unknown_source }
+  if not @blocks.has(target) { fail :unknown_target }
+  if source == target { return Redirection {} }
+
+  var calls = @callers_of(source) else panic("the source is allocated")
+  branches = calls.map(call => @branch_in_region(call, target))
+  var hops = List<Hop>()
+  Routing { routes, new_stubs, .. } = @stubs.connect_all(
+    @layout,
+    0,
+    branches,
+    edit hops,
+  ) catch blocked {
+    stuck = calls[blocked.position]
+    if @is_trapped(@blocks.size(row_of(stuck.caller)), @sites_of(stuck), row_of(target)) {
+      fail :jump_trapped(stuck.caller, stuck.number)
+    }
+
+    fail :no_stub_room(stuck.caller, stuck.number)
+  }
+
+  var freed_stubs = List<Size>()
+  for index in 0..calls.size {
+    ListedCall { caller, number, offset, .. } = calls[index]
+    found = @links.get(row_of(caller), number) else panic("the call was just listed")
+    remove_call(@layout, edit @blocks, edit @stubs, edit @links, found, edit freed_stubs)
+    add_call(
+      edit @blocks,
+      edit @links,
+      caller,
+      number,
+      Call { target, offset },
+      hops[index],
+      routes[index],
+    )
+    calls[index].route = routes[index]
+  }
+
+  Redirection { calls, new_stubs, freed_stubs }
+}
+
 // Frees a block that no other block calls. Returns the addresses of the stubs that went with it.
 //
 // It's inlined so that a caller who ignores the reason for a refusal doesn't pay to look it up.
@@ -416,6 +489,22 @@ fn Allocator.checked_branches(self, size: Size, calls: [Call]) -> List<Branch> f
   }
 
   branches
+}
+
+fn Allocator.sites_of(self, call: ListedCall) -> Sites {
+  size = @blocks.size(row_of(call.caller))
+  @layout.sites(size, call.offset) else panic("a call's jump is inside its block")
+}
+
+// Measures a call's sites from the start of the region, so that the calls of many blocks can be
+// routed together, as if they were those of one block at 0.
+fn Allocator.branch_in_region(self, call: ListedCall, target: BlockId) -> Branch {
+  (address, sites) = (@blocks.address(row_of(call.caller)), @sites_of(call))
+  Branch {
+    sites: Sites { first: address + sites.first, last: address + sites.last },
+    target: @blocks.address(row_of(target)),
+    target_row: row_of(target),
+  }
 }
 
 // A jump has to get past its block's padding, or else back over all of its target or a stub. That

@@ -19,8 +19,8 @@ pub data Jump { from: Size, to: Size }
 // A block's address, and the routes of its calls from there.
 pub data Routing { address: Size, routes: List<Route> = [], new_stubs: List<Jump> = [] }
 
-// The call that found no route, and how many stubs had been made for the calls before it.
-pub data Blocked { branch: Branch, stubs_made: Size }
+// The call that found no route, its position, and how many stubs were made for the calls before it.
+pub data Blocked { branch: Branch, position: Size, stubs_made: Size }
 
 // What a jump lands on, as one number: twice the row of a block, or twice that of a stub, plus 1.
 // A target outlives its stubs, since each is on the route of some call to it.
@@ -278,7 +278,7 @@ pub fn Stubs.connect_all(
         spec fullest = self
         @disconnect_all(layout, hops)
         proof same_calls_keep_same_stubs(old self, self, fullest)
-        fail Blocked { branch, stubs_made: routing.new_stubs.size }
+        fail Blocked { branch, position: done, stubs_made: routing.new_stubs.size }
       }
     }
 

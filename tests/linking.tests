@@ -1,5 +1,7 @@
 // Calls that are added, removed and moved after their blocks have been placed.
-import reach { Allocator, BlockId, Call, Jump, Linked, ListedCall, Machine, Reach, Route }
+import reach {
+  Allocator, BlockId, Call, Jump, Linked, ListedCall, Machine, Reach, Redirection, Route,
+}
 
 // There are slots at 0, 256, 512 and so on.
 const machine = Machine {
@@ -135,4 +137,71 @@ test "links share a chain, whose stubs each go with their last user" {
   joined = code.link(t, r, 0)
   expect joined.route.stubs == [512, 768, 1024] and joined.new_stubs == []
   expect code.unlink(p, whole.number) == [0, 256] and code.free(t) == [512, 768, 1024]
+}
+
+test "a redirect moves every call or none" {
+  var code = Allocator.new(machine)
+  (p, q, r, s) = place_four(edit code)
+  t = place_at(edit code, 1100)
+  expect code.link(r, q, 0) == by_new_stub(0, 1024, 140) and code.link(p, q, 8) == direct(0, 140)
+  from_p = ListedCall { caller: p, number: 0, offset: 8, route: Route { target: 140 } }
+  from_r = ListedCall {
+    caller: r,
+    number: 0,
+    offset: 0,
+    route: Route { stubs: [1024], target: 140 },
+  }
+
+  expect code.callers_of(q) == [from_p, from_r]
+
+  expect code.redirect(q, s) fails :no_stub_room(caller, 0) and caller == r
+  expect code.callers_of(q) == [from_p, from_r] and code.stub_count() == 1
+
+  moved = code.redirect(q, t)
+  expect moved == Redirection {
+    calls: [
+      ListedCall { ..from_p, route: Route { stubs: [0], target: 1100 } },
+      ListedCall { ..from_r, route: Route { target: 1100 } },
+    ],
+    new_stubs: [Jump { from: 0, to: 1100 }],
+    freed_stubs: [1024],
+  }
+
+  expect code.incoming_calls(t) == 2 and code.callers_of(t) == moved.calls
+  expect code.callers_of(q) == [] and code.free(q) == []
+}
+
+test "the calls that a block was placed with can be unlinked and redirected, even to itself" {
+  var code = Allocator.new(machine)
+  (_, _, _, s) = place_four(edit code)
+  placed = code.allocate(40, [Call { target: s, offset: 0 }, Call { target: s, offset: 12 }])
+  t = placed.block
+  expect placed.address == 2096 and code.link(t, s, 20) == direct(2, 2056)
+  code.unlink(t, 0)
+  expect code.redirect(s, s) == Redirection {}
+
+  route = Route { target: 2096 }
+  expect code.redirect(s, t) == Redirection {
+    calls: [
+      ListedCall { caller: t, number: 1, offset: 12, route },
+      ListedCall { caller: t, number: 2, offset: 20, route },
+    ],
+  }
+
+  expect code.incoming_calls(s) == 0 and code.incoming_calls(t) == 0
+  for id in each([s, t], [t, s]) { code.free(id) }
+}
+
+test "a redirect names a call that's trapped, and needs both of its blocks" {
+  var code = Allocator.new(Machine { ..machine, stubs_per_island: 0 })
+  (other, large, freed) =
+    (place_at(edit code, 0), place_at(edit code, 40, 1000), place_at(edit code, 2000))
+  for offset in [0, 128] { _ = code.link(large, large, offset) }
+  expect code.redirect(large, other) fails :jump_trapped(caller, 1) and caller == large
+  code.unlink(large, 1)
+  expect code.redirect(large, other).calls.size == 1 and code.incoming_calls(other) == 1
+
+  code.free(freed)
+  expect code.redirect(freed, each(other, freed)) fails :unknown_source
+  expect code.redirect(other, freed) fails :unknown_target
 }

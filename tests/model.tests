@@ -4,7 +4,7 @@
 import random { Rng }
 import reach {
   Allocator, BlockId, Call, Jump, LinkRefusal, Linked, ListedCall, Machine, Placement, Reach,
-  Refusal, Route,
+  RedirectRefusal, Redirection, Refusal, Route,
 }
 
 const largest_small_region = 500
@@ -330,6 +330,60 @@ fn Model.check_unlink(edit self, edit code: Allocator, caller: BlockId, number: 
   true
 }
 
+// A redirect has to do just what linking each call would, and then unlinking the old ones. So
+// that's done to a copy, under a copy of the model. Returns true if it wasn't refused.
+fn Model.check_redirect(edit self, edit code: Allocator, source: BlockId, target: BlockId) -> Bool {
+  if not @blocks.has(source) or not @blocks.has(target) {
+    expect code.redirect(source, target) fails refusal
+      and refusal == if @blocks.has(source) { :unknown_target } else { :unknown_source }
+    @outcomes.increment("redirect: unknown block")
+    return false
+  }
+
+  listed = if source == target { List<ListedCall>() } else { @callers_of(source) }
+  var by_hand = copy code, judge = copy self, expected = Redirection {}
+  for call in listed {
+    moved = Call { target, offset: call.offset }
+    linked = judge.check_link(edit by_hand, call.caller, moved) else {
+      is_trapped = judge.obstacle(call.caller, moved) == :jump_trapped
+      (caller, number) = (call.caller, call.number)
+      reason: RedirectRefusal = if is_trapped {
+        :jump_trapped(caller, number)
+      } else {
+        :no_stub_room(caller, number)
+      }
+
+      expect code.redirect(source, target) fails refusal and refusal == reason
+      @outcomes.increment(if is_trapped { "redirect: trapped" } else { "redirect: no stub room" })
+      if not expected.new_stubs.is_empty() { @outcomes.increment("redirect: stubs made in vain") }
+      return false
+    }
+
+    expected.calls.push(ListedCall { ..call, route: linked.route })
+    expected.new_stubs.extend(linked.new_stubs)
+  }
+
+  for call in listed {
+    expected.freed_stubs.extend(by_hand.unlink(call.caller, call.number))
+  }
+
+  expect code.redirect(source, target) == expected
+
+  older_stubs = @write_stubs(expected.new_stubs)
+  @calls.retain(routed => source == target or routed.call.target != source)
+  for call in expected.calls {
+    ListedCall { caller, number, offset, route } = call
+    @add_call(Routed { caller, number, call: Call { target, offset }, route }, older_stubs)
+  }
+
+  @erase_stubs(expected.freed_stubs)
+  if expected.new_stubs.size > 0 and expected.freed_stubs.size > 0 {
+    @outcomes.increment("redirect: stubs come and go")
+  }
+
+  true
+}
+
 fn Model.erase_stubs(edit self, freed: [Size]) {
   for stub in freed { expect @stubs.swap_remove(stub) is not none }
 }
@@ -413,16 +467,33 @@ fn Model.random_block(self, edit rng: Rng) -> BlockId {
 
 // Makes a random change to the calls. The twin is only given it if it isn't refused.
 fn Model.edit_calls(edit self, edit rng: Rng, edit code: Allocator, edit twin: Allocator) {
-  block = @random_block(edit rng)
-  other = if rng.chance(0.15) { block } else { @random_block(edit rng) }
+  var block = @random_block(edit rng)
+  if rng.chance(0.25) {
+    block = @blocks.keys().max_by(id => @blocks[id].size) else block
+  }
+
+  other = if rng.chance(0.25) { block } else { @random_block(edit rng) }
   match rng.below(10) {
     0..=2 => {
       number = rng.between(-1, @blocks.get(block)?.next_number else 0)
       if @check_unlink(edit code, block, number) { twin.unlink(block, number) }
     }
+    3..=4 => {
+      // Most blocks have no callers, and only a call to its own block is likely to become trapped.
+      among = if rng.chance(0.3) {
+        @calls.filter(routed => routed.caller == routed.call.target)
+      } else {
+        @calls
+      }
+
+      source = if rng.chance(0.8) { rng.choice(among)?.call.target else block } else { block }
+      if @check_redirect(edit code, source, other) { _ = twin.redirect(source, other) }
+    }
     else => {
       size = @blocks.get(block)?.size else 1
-      offset = if rng.chance(0.7) { some(rng.between(-1, size)) } else { none }
+      edge = @machine.short_reach.back + rng.between(-1, 1)
+      given = if edge < size and rng.chance(0.5) { edge } else { rng.between(-1, size) }
+      offset = if rng.chance(0.7) { some(given) } else { none }
       if @check_link(edit code, block, Call { target: other, offset }) is some(linked) {
         expect twin.link(block, other, offset) == linked
       }
@@ -506,14 +577,13 @@ test "every answer on a large machine is what the spec asks for" {
 }
 
 fn expect_outcomes(runs: [Map<Text, Int>], operation: Str, names: [Str]) {
-  for name in names {
-    expect runs.sum(outcomes => outcomes.get("{operation}: {name}") else 0) >= 50
-  }
+  expect names.filter(name => runs.sum(outcomes => outcomes.get("{operation}: {name}") else 0) < 50)
+    == []
 }
 
 test "every answer is what the spec asks for when calls are changed after placement" {
   set_time_limit(120s)
-  runs = List.filled_by(240, seed => {
+  runs = List.filled_by(500, seed => {
     unit = 1 << [0, 0, 0, 12, 24, 42][seed % 6]
     run(seed, Scale { unit, spread: if unit > 1 { 1 + seed % 5 } else { 1 } }, edits: 1 + seed % 4)
   })
@@ -521,4 +591,6 @@ test "every answer is what the spec asks for when calls are changed after placem
   links = ["to itself", "to another", "chain"][..] + LinkRefusal.all.map(refusal => refusal.name)
   expect_outcomes(runs, "link", links)
   expect_outcomes(runs, "unlink", ["no stub", "stubs", "refused"])
+  refusals = ["unknown block", "trapped", "no stub room", "stubs made in vain"]
+  expect_outcomes(runs, "redirect", refusals[..] + ["stubs come and go"])
 }
