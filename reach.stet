@@ -90,6 +90,20 @@ pub FreeRefusal is Shown {
   }
 }
 
+// Why a group wasn't freed. Each case has the position of the first block that's at fault, and
+// `still_called` then has the number of calls that lead to it from outside the group.
+pub type GroupRefusal = unknown_block(Int) | still_called(Int, Size)
+
+pub GroupRefusal is Shown {
+  fn text(self) -> Text {
+    match self {
+      :unknown_block(position) => "block {position} of the group isn't allocated"
+      :still_called(position, calls) =>
+        "block {position} is still the target of {calls.with_noun("call", "calls")} from outside"
+    }
+  }
+}
+
 pub table LinkRefusal | message: Str {
   unknown_caller      | "the calling block isn't allocated"
   unknown_target      | "the call is to a block that isn't allocated"
@@ -364,6 +378,28 @@ pub inline fn Allocator.free(edit self, id: BlockId) -> ignorable List<Size> fai
   fail :still_called(@blocks.calls_if_called(row_of(id)))
 }
 
+// Frees blocks that are only called by each other, or else none of them. Repeats count once.
+// Returns the addresses of the stubs that went with them.
+pub fn Allocator.free_group(edit self, group: [BlockId]) -> ignorable List<Size>
+    fails GroupRefusal {
+  var outside_calls = Map<Size, Int>()
+  for position, id in group {
+    outside_calls[row_of(id)] = @incoming_calls(id) else fail :unknown_block(position)
+  }
+
+  rows = outside_calls.keys()
+  for row in rows { @discount_calls(row, edit outside_calls) }
+  for position, id in group {
+    count = outside_calls[row_of(id)]
+    if count > 0 { fail :still_called(position, count) }
+  }
+
+  var freed = List<Size>()
+  for row in rows { @remove_calls(row, edit freed) }
+  for row in rows { @remove_block(row) }
+  freed
+}
+
 // Returns none if the block has been freed.
 pub fn Allocator.address_of(self, id: BlockId) -> Size? {
   if @blocks.has(id) { @blocks.address(row_of(id)) } else { none }
@@ -417,6 +453,17 @@ fn Allocator.free_uncalled(edit self, id: BlockId) -> List<Size> fails FreeRefus
   @remove_calls(row, edit freed)
   @remove_block(row)
   freed
+}
+
+// Takes a block's calls off the counts of any other blocks that they lead to. Going by the targets'
+// lists instead would visit all the calls from outside a group, just to refuse it.
+fn Allocator.discount_calls(self, row: Size, edit counts: Map<Size, Int>) {
+  var lowest = 0
+  while @links.first_from(row, lowest) is some(link) {
+    target_row = @stubs.target_row(link.hop)
+    if target_row != row and counts.has(target_row) { counts[target_row] -= 1 }
+    lowest = link.number + 1
+  }
 }
 
 // Removes all of a block's own calls, and adds the stubs that went with them to `freed`.

@@ -469,6 +469,23 @@ pub inline fn Stubs.follow(self, first: Hop, edit path: List<Size>) {
   }
 }
 
+// Returns the row of the block that a call leads to, from where its jump lands.
+pub inline fn Stubs.target_row(self, first: Hop) -> Size {
+  spec row = @way(first)?.target_row else first / 2
+
+  proved require first >= 0 and (not is_to_stub(first) or @way(first) is not none)
+  claim result == row
+
+  var last = first
+  while is_to_stub(last) {
+    invariant if is_to_stub(last) { @way(last)?.target_row == row } else { last / 2 == row }
+
+    last = @live.next(last >> 1)
+  }
+
+  last >> 1
+}
+
 // Undoes `connect`, and adds the addresses of the stubs that lost their last user to `freed`.
 // Returns the row of the call's target.
 pub inline fn Stubs.disconnect(
@@ -484,29 +501,18 @@ pub inline fn Stubs.disconnect(
   claim (old self).includes(self), @moves_call(old self, first, 0)
   claim removes_jumps(old @jumps, old freed, @jumps, freed)
 
-  spec target_row = @way(first)?.target_row else first / 2
-  var last = first
-  while is_to_stub(last) {
-    invariant if is_to_stub(last) {
-      @way(last)?.target_row == target_row
-    } else {
-      last / 2 == target_row
-    }
-
-    last = @live.next(last >> 1)
-  }
-
+  target_row = @target_row(first)
   var hop = first
   while is_to_stub(hop) and @live.users(hop >> 1) == 1 {
     invariant (old self).includes(self), @moves_call(old self, first, hop)
     invariant removes_jumps(old @jumps, old freed, @jumps, freed)
 
     freed.push(@live.address(hop >> 1))
-    hop = @take_from_front(layout, hop, last >> 1)
+    hop = @take_from_front(layout, hop, target_row)
   }
 
   if is_to_stub(hop) { @add_calls(hop, -1) }
-  last >> 1
+  target_row
 }
 
 fn Stubs.disconnect_all(edit self, layout: Layout, hops: [Hop]) {

@@ -205,3 +205,25 @@ test "a redirect names a call that's trapped, and needs both of its blocks" {
   expect code.redirect(freed, each(other, freed)) fails :unknown_source
   expect code.redirect(other, freed) fails :unknown_target
 }
+
+test "a cycle is freed as a group, once nothing outside calls it" {
+  var code = Allocator.new(machine)
+  (p, q, r, s) = place_four(edit code)
+  expect code.link(p, r, 0) == by_new_stub(0, 0, 1032)
+  expect code.link(r, p, 0) == by_new_stub(0, 1024, 8)
+  expect code.link(s, r, 0) == by_new_stub(0, 2048, 1032)
+  expect code.free(p) fails :still_called(1)
+  expect code.free_group([p, r]) fails :still_called(1, 1)
+  expect code.free_group([s, p, r, p]) == [2048, 0, 1024]
+  expect code.free_group([q, p]) fails :unknown_block(1)
+  expect code.free_group([]) == [] and code.address_of(q) == 140
+}
+
+test "a group's repeats have positions, but neither they nor its calls to itself hide a caller" {
+  var code = Allocator.new(machine)
+  (p, q, r, s) = place_four(edit code)
+  for (caller, target) in [(p, q), (q, q), (r, q), (r, q)] { _ = code.link(caller, target, 8) }
+  expect code.free_group([p, p, p, q]) fails :still_called(3, 2)
+  code.free(s)
+  expect code.free_group([q, s]) fails :unknown_block(1)
+}

@@ -415,6 +415,35 @@ fn Model.check_free(edit self, edit code: Allocator, id: BlockId) -> Bool {
   true
 }
 
+// Returns true if the blocks were freed.
+fn Model.check_free_group(edit self, edit code: Allocator, group: [BlockId]) -> Bool {
+  if group.find_where(id => not @blocks.has(id)) is some(first) {
+    expect code.free_group(group) fails :unknown_block(position) and position == first
+    @outcomes.increment("group: unknown block")
+    return false
+  }
+
+  outside = group.map(id => @callers_of(id).count(call => not group.has(call.caller)))
+  if outside.find_where(count => count > 0) is some(first) {
+    expect code.free_group(group) fails :still_called(position, count)
+      and (position, count) == (first, outside[first])
+    @outcomes.increment("group: still called")
+    return false
+  }
+
+  if group.all(id => code.incoming_calls(id) != 0) and not group.is_empty() {
+    @outcomes.increment("group: cycle")
+  }
+
+  for id in group {
+    if @blocks.swap_remove(id) is not none { @freed.push(id) }
+  }
+
+  @calls.retain(routed => not group.has(routed.caller))
+  @erase_stubs(code.free_group(group))
+  true
+}
+
 // Asks about every block that there has ever been.
 fn Model.check_state(self, code: Allocator) {
   in_use = Set.of(@calls.flat_map(routed => routed.route.stubs.map(stub => Int(stub))))
@@ -465,6 +494,17 @@ fn Model.random_block(self, edit rng: Rng) -> BlockId {
   rng.choice(among) else BlockId.from_number(u64(1 << 20))
 }
 
+// It's often a block and all that leads to it, with repeats.
+fn Model.random_group(self, edit rng: Rng) -> List<BlockId> {
+  var group = List.filled_by(rng.below(3), _ => @random_block(edit rng))
+  for _ in 0..rng.below(4) {
+    group.append(Set.of(group).keys().flat_map(id => @callers_of(id).map(call => call.caller)))
+  }
+
+  rng.shuffle(edit group)
+  group
+}
+
 // Makes a random change to the calls. The twin is only given it if it isn't refused.
 fn Model.edit_calls(edit self, edit rng: Rng, edit code: Allocator, edit twin: Allocator) {
   var block = @random_block(edit rng)
@@ -473,12 +513,12 @@ fn Model.edit_calls(edit self, edit rng: Rng, edit code: Allocator, edit twin: A
   }
 
   other = if rng.chance(0.25) { block } else { @random_block(edit rng) }
-  match rng.below(10) {
-    0..=2 => {
+  match rng.below(24) {
+    0..=4 => {
       number = rng.between(-1, @blocks.get(block)?.next_number else 0)
       if @check_unlink(edit code, block, number) { twin.unlink(block, number) }
     }
-    3..=4 => {
+    5..=10 => {
       // Most blocks have no callers, and only a call to its own block is likely to become trapped.
       among = if rng.chance(0.3) {
         @calls.filter(routed => routed.caller == routed.call.target)
@@ -488,6 +528,10 @@ fn Model.edit_calls(edit self, edit rng: Rng, edit code: Allocator, edit twin: A
 
       source = if rng.chance(0.8) { rng.choice(among)?.call.target else block } else { block }
       if @check_redirect(edit code, source, other) { _ = twin.redirect(source, other) }
+    }
+    11 => {
+      group = @random_group(edit rng)
+      if @check_free_group(edit code, group) { twin.free_group(group) }
     }
     else => {
       size = @blocks.get(block)?.size else 1
@@ -593,4 +637,5 @@ test "every answer is what the spec asks for when calls are changed after placem
   expect_outcomes(runs, "unlink", ["no stub", "stubs", "refused"])
   refusals = ["unknown block", "trapped", "no stub room", "stubs made in vain"]
   expect_outcomes(runs, "redirect", refusals[..] + ["stubs come and go"])
+  expect_outcomes(runs, "group", ["unknown block", "still called", "cycle"])
 }
