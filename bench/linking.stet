@@ -1,0 +1,103 @@
+// Loads for test/linking.sh. Each takes under a second, and would take many minutes if an operation
+// walked the calls or the blocks that it doesn't touch.
+import random { Rng }
+import reach { Allocator, BlockId, Call, Machine, Reach }
+
+const cache = Machine {
+  region_size: 64 << 20,
+  short_reach: Reach { back: 32 << 10, forward: 32 << 10 },
+  jump_size: 4,
+  stub_size: 8,
+  island_spacing: 16 << 10,
+  stubs_per_island: 256,
+  alignment: 4,
+}
+
+const busy_count = 200_000
+
+data Wrong { what: Text }
+
+fn check(holds: Bool, what: Str) {
+  if not holds { fail Wrong { what } }
+}
+
+// Every block calls the helper, and the dispatcher is linked to every block.
+type Busy { code: Allocator, helper: BlockId, dispatcher: BlockId, blocks: List<BlockId> }
+
+fn Busy.new() -> Busy {
+  everywhere = Reach { back: cache.region_size, forward: cache.region_size }
+  var code = Allocator.new(Machine { ..cache, short_reach: everywhere })
+  (helper, dispatcher) = (code.allocate(64).block, code.allocate(64).block)
+  blocks = List.filled_by(busy_count, _ => code.allocate(32, [Call { target: helper }]).block)
+  for block in blocks { _ = code.link(dispatcher, block) }
+  Busy { code, helper, dispatcher, blocks }
+}
+
+fn take_apart_busy_blocks() {
+  var busy = Busy.new(), rng = random.new(1)
+  edit code = busy.code
+  second_helper = code.allocate(64).block
+  check(code.callers_of(busy.helper)?.size == busy_count, "every call is listed")
+  check(code.redirect(busy.helper, second_helper).calls.size == busy_count, "every call is moved")
+
+  var calls = busy.blocks.map(block => (block, 0))
+  for number in 0..busy_count { calls.push((busy.dispatcher, number)) }
+  rng.shuffle(edit calls)
+  for (block, number) in calls { code.unlink(block, number) }
+  for block in busy.blocks + [busy.helper, second_helper, busy.dispatcher] { code.free(block) }
+}
+
+// Each of these touches only a call or two of the helper's and the dispatcher's.
+fn work_beside_busy_blocks() {
+  var busy = Busy.new(), refusals = 0
+  edit code = busy.code
+  for block in busy.blocks {
+    code.unlink(busy.dispatcher, code.link(busy.dispatcher, busy.helper).number)
+    check(code.redirect(busy.helper, busy.helper).calls.is_empty(), "nothing is moved")
+    code.free_group([busy.helper, block]) catch _ { refusals += 1 }
+
+    better = code.allocate(32, [Call { target: busy.helper }]).block
+    check(code.redirect(block, better).calls.size == 1, "only the dispatcher's call is moved")
+    code.free_group([block])
+  }
+
+  check(refusals == busy_count, "the helper is always called from outside")
+}
+
+fn place_routine(edit code: Allocator, edit rng: Rng, edit live: List<BlockId>) {
+  size = rng.between(16, 256)
+  calls = List.filled_by(min(rng.below(5), live.size), _ => Call {
+    target: live[rng.below(live.size)],
+    offset: rng.below(size - 3),
+  })
+
+  live.push(code.allocate(size, calls).block)
+}
+
+fn evict_at_random() {
+  var code = Allocator.new(cache), rng = random.new(1), live = List<BlockId>()
+  for _ in 0..50_000 { place_routine(edit code, edit rng, edit live) }
+  for _ in 0..200_000 {
+    victim = live.swap_remove(rng.below(live.size))
+    callers = code.callers_of(victim) else fail Wrong { what: "a live routine has a list" }
+    for call in callers { code.unlink(call.caller, call.number) }
+    code.free(victim)
+    place_routine(edit code, edit rng, edit live)
+  }
+
+  stubs = code.stub_count()
+  check(stubs > 10_000 and code.free_group(live).size == stubs, "every stub is returned")
+  check(code.stub_count() == 0, "no stub outlives its users")
+}
+
+fn timed<E>(name: Str, load: fn() fails E) {
+  start = Clock.monotonic()
+  load()
+  Console.print("{name}: {(Clock.monotonic() - start).ms()} ms")
+}
+
+fn main() {
+  timed("take apart busy blocks", () => take_apart_busy_blocks())
+  timed("work beside busy blocks", () => work_beside_busy_blocks())
+  timed("evict at random", () => evict_at_random())
+}
