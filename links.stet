@@ -65,10 +65,16 @@ pub inline fn Links.prefetch_block(self, row: Size) { @placed.prefetch(row) }
 
 pub inline fn Links.prefetch_target(self, row: Size) { @callers.prefetch_list(row) }
 
-// Visits where each call that a block was placed with lands, or last landed.
-pub inline fn Links.each_placed_hop(self, row: Size, visit: fn(Hop)) {
+pub inline fn Links.prefetch_caller_of(self, row: Size) { @callers.prefetch_first(row) }
+
+// Starts loading what it takes to remove the calls that a block was placed with. `prefetch_hop`
+// gets where each lands, or last landed.
+pub inline fn Links.prefetch_calls(self, row: Size, prefetch_hop: fn(Hop)) {
   first = @placed.get(row, run)
-  for cell in first..first + @placed.get(row, length) { visit(@cells.get(cell, hop)) }
+  for cell in first..first + @placed.get(row, length) {
+    prefetch_hop(@cells.get(cell, hop))
+    @callers.prefetch_neighbors(cell)
+  }
 }
 
 pub fn Links.get(self, row: Size, number: Int) -> Link? {

@@ -27,7 +27,16 @@ pub fn Lists.new() -> Lists {
 
 pub inline fn Lists.prefetch_list(self, list: Int) { @firsts.prefetch(list) }
 
-pub inline fn Lists.prefetch_item(self, item: Int) { @items.prefetch(item) }
+// Starts loading the item that adding to a list would change.
+pub inline fn Lists.prefetch_first(self, list: Size) {
+  if list < @firsts.count() { @items.prefetch(@firsts.get(list, 0)) }
+}
+
+// Starts loading the items that removing this one would change.
+pub inline fn Lists.prefetch_neighbors(self, item: Size) {
+  @items.prefetch(@items.get(item, previous))
+  @items.prefetch(@items.get(item, next))
+}
 
 pub inline fn Lists.add(edit self, list: Size, item: Int) {
   proved require item > 0 and @list_of(item) == -1

@@ -256,6 +256,7 @@ pub fn Allocator.allocate(edit self, size: Int, calls: [Call] = [], near: Int? =
   }
 
   branches = @checked_branches(size, calls)
+  for branch in branches { @links.prefetch_caller_of(branch.target_row) }
   wish = @wish(size, calls, branches, near)
   var hops = List<Hop>()
   hops.reserve(calls.size)
@@ -395,8 +396,14 @@ pub fn Allocator.free_group(edit self, group: [BlockId]) -> ignorable List<Size>
   }
 
   var freed = List<Size>()
-  for row in rows { @remove_calls(row, edit freed) }
-  for row in rows { @remove_block(row) }
+  for row in rows {
+    remove_calls(@layout, edit @blocks, edit @stubs, edit @links, row, edit freed)
+  }
+
+  for row in rows {
+    @free(@blocks.id_in(row)) catch _ { panic("only the group called the block") }
+  }
+
   freed
 }
 
@@ -449,9 +456,21 @@ fn Allocator.free_uncalled(edit self, id: BlockId) -> List<Size> fails FreeRefus
   @links.prefetch_block(row)
   if not @blocks.has(id) { fail :unknown_block }
 
+  @links.prefetch_calls(row, hop => {
+    if is_to_stub(hop) {
+      @stubs.prefetch_hop(hop)
+    } else {
+      @blocks.prefetch(hop >> 1)
+      @links.prefetch_target(hop >> 1)
+    }
+  })
+
+  // The bytes go first, while all that is loading.
+  @holes.release(@blocks.address(row), @layout.padded(@blocks.size(row)))
   var freed = List<Size>()
-  @remove_calls(row, edit freed)
-  @remove_block(row)
+  remove_calls(@layout, edit @blocks, edit @stubs, edit @links, row, edit freed)
+  @links.close(row)
+  @blocks.remove(row)
   freed
 }
 
@@ -467,23 +486,19 @@ fn Allocator.discount_calls(self, row: Size, edit counts: Map<Size, Int>) {
 }
 
 // Removes all of a block's own calls, and adds the stubs that went with them to `freed`.
-inline fn Allocator.remove_calls(edit self, row: Size, edit freed: List<Size>) {
-  @links.each_placed_hop(row, hop => {
-    if is_to_stub(hop) { @stubs.prefetch_hop(hop) } else { @blocks.prefetch(hop >> 1) }
-  })
-
+inline fn remove_calls(
+  layout: Layout,
+  edit table: Blocks,
+  edit relays: Stubs,
+  edit known: Links,
+  row: Size,
+  edit freed: List<Size>,
+) {
   var lowest = 0
-  while @links.first_from(row, lowest) is some(link) {
-    remove_call(@layout, edit @blocks, edit @stubs, edit @links, link, edit freed)
+  while known.first_from(row, lowest) is some(link) {
+    remove_call(layout, edit table, edit relays, edit known, link, edit freed)
     lowest = link.number + 1
   }
-}
-
-// Removes a block that has no calls, in either direction.
-inline fn Allocator.remove_block(edit self, row: Size) {
-  @holes.release(@blocks.address(row), @layout.padded(@blocks.size(row)))
-  @links.close(row)
-  @blocks.remove(row)
 }
 
 // Records a call whose stubs have been made.
