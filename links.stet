@@ -2,6 +2,8 @@
 //
 // The calls that a block was placed with have a run of cells, in order, so their numbers needn't be
 // stored. A call that's linked later has a run of one cell, which maps tie to its number.
+part proofs/links
+
 import idmap { Id }
 import sorted { SortedMap }
 import ./blocks { Block, row_of }
@@ -50,13 +52,42 @@ pub type Links {
   pub readonly calls: ProofOnly<LiveCalls> = proof_only(SpecMap<(Int, Int), LiveCall>()),
 }
 
+pub spec fn Links.is_valid(self) -> Bool {
+  @is_sound() and every key, call in @calls {
+    key.0 == row_of(call.caller) and 0 <= key.1 < @numbers_used(key.0)
+  }
+}
+
 // The number that a block's next call would get.
 pub spec fn Links.numbers_used(self, row: Int) -> Int {
+  opaque
   @next_numbers.get(row) else @placed.at(row, length)
 }
 
+pub spec fn Link.key(self) -> (Int, Int) { (@caller_row, @number) }
+
+// Whether a link is that of a call which hasn't been removed.
+pub spec fn Links.has(self, link: Link) -> Bool {
+  @calls.get(link.key()) is some(call)
+    and call.hop == link.hop
+    and call.offset == link.offset
+    and link.cell == @cell_of(link.key())
+}
+
+// Whether a block has now used this many numbers, and the others as many as before.
+pub spec fn Links.renumbers(self, before: Links, row: Int, count: Int) -> Bool {
+  every other: Int {
+    @numbers_used(other) == if other == row { count } else { before.numbers_used(other) }
+  }
+}
+
+pub spec fn Links.keeps_numbers(self, before: Links) -> Bool {
+  every row: Int { @numbers_used(row) == before.numbers_used(row) }
+}
+
 pub fn Links.new() -> Links {
-  claim result.calls.is_empty() and every row: Int { result.numbers_used(row) == 0 }
+  claim result.is_valid(),
+    result.calls.is_empty() and every row: Int { result.numbers_used(row) == 0 }
 
   Links {}
 }
@@ -78,6 +109,14 @@ pub inline fn Links.prefetch_calls(self, row: Size, prefetch_hop: fn(Hop)) {
 }
 
 pub fn Links.get(self, row: Size, number: Int) -> Link? {
+  proved require @is_valid()
+  claim if result is some(link) {
+    @has(link) and link.key() == (row, number)
+  } else {
+    not @calls.has((row, number))
+  }
+
+  proof key_has_cell(self, (row, number))
   if 0 <= number < @placed.get(row, length) {
     @link_in(@placed.get(row, run) + number, number)
   } else {
@@ -87,44 +126,112 @@ pub fn Links.get(self, row: Size, number: Int) -> Link? {
 
 // Returns the first of a block's calls that has at least this number.
 pub inline fn Links.first_from(self, row: Size, lowest: Int) -> Link? {
+  proved require @is_valid() and lowest >= 0
+  claim if result is some(link) {
+    @has(link) and link.caller_row == row and link.number >= lowest
+  }
+
+  claim every key, _ in @calls {
+    if key.0 == row and key.1 >= lowest { result is some(link) and link.number <= key.1 }
+  }
+
   for number in lowest..@placed.get(row, length) {
+    invariant every key, _ in @calls { not (key.0 == row and lowest <= key.1 < number) }
+
+    proof key_has_cell(self, (row, number))
     if @link_in(@placed.get(row, run) + number, number) is some(link) { return link }
+  }
+
+  prove every key, _ in @calls {
+    if key.0 == row and key.1 >= lowest { @linked.has(key) and @next_numbers.has(row) }
+  } by {
+    key_has_cell(self, key)
   }
 
   if not @next_numbers.has(row) { return none }
   entry = try @linked.iter().at_least((row, lowest)).first()
+  prove @linked.get(entry.key) == entry.value and entry.key >= (row, lowest)
+  prove every key: (Int, Int) {
+    if @linked.has(key) and key >= (row, lowest) { entry.key <= key }
+  }
+
+  proof key_has_cell(self, entry.key)
   if entry.key.0 == row { @link_in(entry.value, entry.key.1) } else { none }
 }
 
 // Returns the calls that lead to a block, in no particular order.
 pub fn Links.leading_to(self, target_row: Size) -> List<Link> {
-  @callers.items_of(target_row).map(cell => {
-    number = @numbers.get(cell) else (cell - @placed.get(@cells.get(cell, tag) >> 2, run))
-    @link_in(cell, number) else panic("a cell that's on a list has a call")
-  })
+  proved require @is_valid()
+  claim every link in result {
+    @has(link) and row_of(@calls[link.key()].target) == target_row
+  }
+
+  claim every key, call in @calls {
+    row_of(call.target) != target_row or any link in result { link.key() == key }
+  }
+
+  claim every j in 0..result.size {
+    every i in 0..j { result[i].key() != result[j].key() }
+  }
+
+  listed = @callers.items_of(target_row)
+  found = listed.map(cell => @listed_link(cell))
+  prove every key, call in @calls {
+    if row_of(call.target) == target_row {
+      any link in found { link.key() == key }
+    }
+  } by {
+    key_has_cell(self, key)
+    prove listed.has(@cell_of(key))
+    prove found[listed.find(@cell_of(key)) else 0].key() == key
+  }
+
+  found
 }
 
 // Takes the first numbers of a new block, for the calls that it's placed with.
 pub inline fn Links.open(edit self, row: Size, count: Size) {
+  proved require @is_valid() and @numbers_used(row) == 0
+  claim @is_valid(), identical(@calls, old @calls), @renumbers(old self, row, count)
+
+  prove @is_sound_row(row) and not @next_numbers.has(row) and @placed.at(row, length) == 0
   first = @cells.add(count)
-  for cell in first..first + count { @cells.set(cell, tag, 4 * row + vacant) }
+  for cell in first..first + count {
+    invariant @cells.is_update_of(old @cells, first, count)
+    invariant every done in first..cell { @cells.at(done, tag) == 4 * row }
+
+    @cells.set(cell, tag, 4 * row + vacant)
+  }
+
   @placed.grow_to(row + 1)
   @placed.set(row, run, first)
   @placed.set(row, length, count)
+  proof edits_run(old self, self, row)
 }
 
 // Takes a block's next number, for a call that's being linked.
 pub fn Links.take_number(edit self, row: Size) -> Int {
+  proved require @is_valid()
+  claim result == (old self).numbers_used(row) >= 0, @renumbers(old self, row, result + 1)
+  claim @is_valid(), identical(@calls, old @calls)
+
   number = @next_numbers.get(row) else @placed.get(row, length)
   @next_numbers[row] = number + 1
+  proof takes_number(old self, self, row, number + 1)
   number
 }
 
 // Forgets a block that has no calls left.
 pub inline fn Links.close(edit self, row: Size) {
+  proved require @is_valid() and every key, _ in @calls { key.0 != row }
+  claim @is_valid(), identical(@calls, old @calls), @renumbers(old self, row, 0)
+
+  prove @is_sound_row(row)
   @cells.remove(@placed.get(row, run), @placed.get(row, length))
+  @placed.set(row, run, 0)
   @placed.set(row, length, 0)
   @next_numbers.swap_remove(row)
+  proof edits_run(old self, self, row)
 }
 
 // Records a call, under a number that its block has taken.
@@ -137,9 +244,20 @@ pub inline fn Links.add(
   landing: Hop,
   _route: Route,
 ) {
+  spec key = (row_of(caller), number)
+  spec call = LiveCall { caller, target, offset: site, route: _route, hop: landing }
+
+  proved require @is_valid() and 0 <= number < @numbers_used(key.0) and not @calls.has(key)
+  claim @is_valid(), identical(@calls, (old @calls).with_entry(key, call)), @keeps_numbers(old self)
+
   row = row_of(caller)
   is_placed = number < @placed.get(row, length)
   cell = if is_placed { @placed.get(row, run) + number } else { @cells.add(1) }
+  proof {
+    key_has_cell(old self, key)
+    cell_has_key(old self, cell)
+  }
+
   if not is_placed {
     _ = @linked.put((row, number), cell)
     @numbers[cell] = number
@@ -149,18 +267,16 @@ pub inline fn Links.add(
   @cells.set(cell, hop, landing)
   @cells.set(cell, offset, site else 0)
   @callers.add(row_of(target), cell)
-  @calls = proof_only(
-    @calls.with_entry((row, number), LiveCall {
-      caller,
-      target,
-      offset: site,
-      route: _route,
-      hop: landing,
-    })
-  )
+  @calls = proof_only(@calls.with_entry(key, call))
+  prove @cell_of(key) == cell and @key_in(cell) == key and @stores(cell, call)
+  proof edits_call(old self, self, key, cell)
 }
 
 pub inline fn Links.remove(edit self, link: Link, target_row: Size) {
+  proved require @is_valid() and @has(link) and row_of(@calls[link.key()].target) == target_row
+  claim @is_valid(), identical(@calls, (old @calls).without(link.key())), @keeps_numbers(old self)
+
+  proof key_has_cell(self, link.key())
   @callers.remove(target_row, link.cell)
   @cells.set(link.cell, tag, 4 * link.caller_row + vacant)
   if link.number >= @placed.get(link.caller_row, length) {
@@ -169,7 +285,22 @@ pub inline fn Links.remove(edit self, link: Link, target_row: Size) {
     @cells.remove(link.cell, 1)
   }
 
-  @calls = proof_only(@calls.without((link.caller_row, link.number)))
+  @calls = proof_only(@calls.without(link.key()))
+  proof edits_call(old self, self, link.key(), link.cell)
+}
+
+fn Links.listed_link(self, cell: Int) -> Link {
+  proved require @is_valid() and @callers.list_of(cell) >= 0
+  claim @has(result), result.cell == cell, result.key() == @key_in(cell)
+  claim row_of(@calls[result.key()].target) == @callers.list_of(cell)
+
+  proof {
+    cell_has_key(self, cell)
+    key_has_cell(self, @key_in(cell))
+  }
+
+  number = @numbers.get(cell) else (cell - @placed.get(@cells.get(cell, tag) >> 2, run))
+  @link_in(cell, number) else panic("a cell that's on a list has a call")
 }
 
 inline fn Links.link_in(self, cell: Int, number: Int) -> Link? {

@@ -11,7 +11,7 @@ pub type Lists {
   items: Rows<2> = Rows.new(),
   places: ProofOnly<List<Place>> = proof_only([]),
 }
-  claim @is_linked()
+  claim @place(0) == Place {}, @has_true_firsts(), @has_true_links(), @skips_no_item()
 
 // An item's list, or -1 if it has none. Ranks go down along a list, and may have gaps.
 spec data Place { list: Int = -1, rank: Int = 0 }
@@ -47,11 +47,13 @@ pub inline fn Lists.add(edit self, list: Size, item: Int) {
   @firsts.grow_to(list + 1)
   @items.grow_to(item + 1)
   first = @firsts.get(list, 0)
+  prove first != item and every other: Size { (old @firsts).at(other, 0) != item }
   @items.set(item, next, first)
   @items.set(item, previous, 0)
   @items.set(first, previous, item)
   @firsts.set(list, 0, item)
-  @places = proof_only(with_place(@places, item, Place { list, rank: @place(first).rank + 1 }))
+  @places =
+    proof_only(with_place(@places, item, Place { list, rank: (old self).place(first).rank + 1 }))
 }
 
 pub inline fn Lists.remove(edit self, list: Size, item: Int) {
@@ -88,38 +90,64 @@ pub fn Lists.items_of(self, list: Size) -> List<Int> {
   found
 }
 
-spec fn Lists.place(self, item: Int) -> Place { @places.get(item) else Place {} }
+spec fn Lists.place(self, item: Int) -> Place { place_in(@places, item) }
 
-spec fn with_place(places: [Place], item: Int, place: Place) -> [Place] {
-  range_list(0, max(places.size, item + 1))
-    .map(at => if at == item { place } else { places.get(at) else Place {} })
+spec fn place_in(places: [Place], item: Int) -> Place {
+  opaque
+  places.get(item) else Place {}
 }
 
-// Whether each list's links visit all of its items, in order of rank.
-spec fn Lists.is_linked(self) -> Bool {
+spec fn with_place(places: [Place], item: Int, place: Place) -> [Place] {
   opaque
-  @place(0) == Place {}
-    and (every list: Size {
-      first = @firsts.at(list, 0)
-      first == 0 or (@list_of(first) == list and @items.at(first, previous) == 0)
-    })
-    and (every item: Int {
+
+  require item >= 0
+  claim every other: Int {
+    place_in(result, other) == if other == item { place } else { place_in(places, other) }
+  }
+
+  range_list(0, max(places.size, item + 1))
+    .map(at => if at == item { place } else { place_in(places, at) })
+}
+
+// Each list starts with the item that has its highest rank.
+spec fn Lists.has_true_firsts(self) -> Bool {
+  (every list: Size {
+    first = @firsts.at(list, 0)
+    first == 0 or (@list_of(first) == list and @items.at(first, previous) == 0)
+  })
+    and every item: Int {
       Place { list, rank } = @place(item)
-      (before, after) = (@items.at(item, previous), @items.at(item, next))
-      list == -1
-        or (0 < rank <= @place(@firsts.at(list, 0)).rank
-          and (after == 0 or (@list_of(after) == list and @items.at(after, previous) == item))
-          and @place(after).rank < rank
-          and if before == 0 {
-            @firsts.at(list, 0) == item
-          } else {
-            @list_of(before) == list and @items.at(before, next) == item
-          })
-    })
-    and every item: Int, other: Int {
-      if @list_of(item) == @list_of(other) >= 0 and other != item {
-        @place(other).rank > @place(item).rank
-          or @place(other).rank <= @place(@items.at(item, next)).rank
-      }
+      list == -1 or (0 <= list <= 1 << 56 and 0 < rank <= @place(@firsts.at(list, 0)).rank)
     }
+}
+
+// An item's neighbors are on its list, and link back to it.
+spec fn Lists.has_true_links(self) -> Bool {
+  (every item: Int {
+    after = @items.at(item, next)
+    if @list_of(item) >= 0 and after != 0 {
+      @list_of(after) == @list_of(item)
+        and @items.at(after, previous) == item
+        and @place(after).rank < @place(item).rank
+    }
+  })
+    and every item: Int {
+      before = @items.at(item, previous)
+      @list_of(item) < 0
+        or if before == 0 {
+          @firsts.at(@list_of(item), 0) == item
+        } else {
+          @list_of(before) == @list_of(item) and @items.at(before, next) == item
+        }
+    }
+}
+
+// No item of a list ranks between another and its next.
+spec fn Lists.skips_no_item(self) -> Bool {
+  every item: Int, other: Int {
+    if @list_of(item) == @list_of(other) >= 0 and other != item {
+      @place(other).rank > @place(item).rank
+        or @place(other).rank <= @place(@items.at(item, next)).rank
+    }
+  }
 }

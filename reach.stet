@@ -3,7 +3,7 @@
 
 pub module
 
-part proofs/bytes, proofs/calls, proofs/direct, rules
+part bookkeeping, proofs/bytes, proofs/calls, proofs/direct, proofs/groups, proofs/redirect, rules
 
 import idmap
 import ./blocks { Blocks, row_of, stamp_of }
@@ -147,12 +147,21 @@ pub RedirectRefusal is Shown {
 // The other tables all agree with the calls in `links`.
 pub type Allocator { layout: Layout, holes: Holes, stubs: Stubs, blocks: Blocks, links: Links }
   claim identical(@stubs.layout, @layout), @holes.is_valid(), shares_bytes(@layout, @holes, @blocks)
-  claim counts_calls(@blocks, @links.calls), routes_calls(@stubs, @links.calls)
+  claim agree(@layout, @blocks, @stubs, @links)
+  claim records_routes(@stubs, @links.calls), numbers_blocks(@blocks, @links)
   claim every pub method { @layout.machine == old @layout.machine }
   // Once a block has been freed, its id never finds anything again.
   claim every pub method {
     every id: BlockId {
       if (old self).was_freed(id) { @was_freed(id) and @address_of(id) is none }
+    }
+  }
+  // A block never takes back a number.
+  claim every pub method {
+    every id: BlockId {
+      if @address_of(id) is not none and (old self).address_of(id) is not none {
+        @numbers_used(id) >= (old self).numbers_used(id)
+      }
     }
   }
 
@@ -178,13 +187,16 @@ pub fn Allocator.new(description: Machine) -> Allocator fails BadMachine {
     if not gap.is_empty() { free_bytes.release(gap.low, gap.size()) }
   }
 
-  Allocator {
-    layout,
-    holes: free_bytes,
-    stubs: Stubs.new(layout),
-    blocks: Blocks.new(),
-    links: Links.new(),
+  (relays, table, known) = (Stubs.new(layout), Blocks.new(), Links.new())
+  prove every row: Int {
+    calls_to(known.calls, row) == 0 and calls_onto(known.calls, row) == 0
   }
+
+  prove counts_calls(layout, table, known.calls)
+  prove routes_calls(relays, known.calls)
+  prove shares_bytes(layout, free_bytes, table)
+  prove known.calls.entry_list().is_empty()
+  Allocator { layout, holes: free_bytes, stubs: relays, blocks: table, links: known }
 }
 
 // Places a block, and routes its calls. If some hole makes every call direct, the block goes in
@@ -203,14 +215,13 @@ pub fn Allocator.allocate(edit self, size: Int, calls: [Call] = [], near: Int? =
 
   claim if succeeds {
     every id: BlockId {
-      @size_of(id)
-        == if id == result.block { @layout.machine.padded(size) } else { (old self).size_of(id) }
+      @size_asked(id) == if id == result.block { size } else { (old self).size_asked(id) }
     }
   }
 
   // Its calls are numbered in order, with the routes that it returns, and their jumps are in range.
   claim if succeeds {
-    result.routes.size == calls.size and every index, call in calls {
+    result.routes.size == calls.size == @numbers_used(result.block) and every index, call in calls {
       @has_call(result.block, index, call.target, call.offset, result.routes[index])
         and (old self).is_sound(result.routes[index], call, result.address, size)
     }
@@ -260,16 +271,44 @@ pub fn Allocator.allocate(edit self, size: Int, calls: [Call] = [], near: Int? =
   wish = @wish(size, calls, branches, near)
   var hops = List<Hop>()
   hops.reserve(calls.size)
-  proof { direct_hole_meets_wish(self, size, calls, branches, wish) }
+  proof {
+    targets_are_known(self, branches)
+    direct_hole_meets_wish(self, size, calls, branches, wish)
+  }
 
   Routing { address, routes, new_stubs } =
     find_routing(@layout, @holes, edit @stubs, wish, branches, edit hops)
 
   @holes.occupy(address, wish.size)
   block = @blocks.add(address, size)
-  @links.open(row_of(block), calls.size)
-  for number, call in calls {
-    add_call(edit @blocks, edit @links, block, number, call, hops[number], routes[number])
+  proof {
+    takes_free_bytes(@layout, old @holes, @holes, old @blocks, @blocks, row_of(block))
+    changes_unused_row(@layout, old @blocks, @blocks, @links.calls, row_of(block))
+    keeps_routes(old @stubs, @stubs, @links.calls, hops)
+    prove every index, call in calls {
+      jump_reaches(@layout, address, size, call.offset, routes[index].first_hop())
+    } by {
+      sites_reach(
+        @layout,
+        address,
+        size,
+        call.offset,
+        branches[index].sites,
+        routes[index].first_hop(),
+      )
+    }
+  }
+
+  spec uncounted = @blocks
+  add_calls(@layout, edit @blocks, @stubs, edit @links, block, calls, hops, routes)
+  proof {
+    keeps_bytes(@layout, @holes, uncounted, @blocks)
+    blocks.only_one_id_matches(block)
+    prove every index, route in routes { is_written(@stubs.jumps, route.stubs, route.target) } by {
+      stubs.way_is_written(@stubs, hops[index], way_of(route, branches[index].target_row))
+    }
+
+    stubs.jumps_are_sound(@stubs)
   }
 
   Placement { block, address, routes, new_stubs }
@@ -279,34 +318,92 @@ pub fn Allocator.allocate(edit self, size: Int, calls: [Call] = [], near: Int? =
 // it's in range from there, and otherwise it shares or makes stubs.
 pub fn Allocator.link(edit self, caller: BlockId, target: BlockId, offset: Int? = none) -> Linked
     fails LinkRefusal {
+  // The call gets a number that its block has never used. No other call changes, nor any block.
+  claim if succeeds {
+    result.number == (old self).numbers_used(caller)
+      and @numbers_used(caller) == result.number + 1
+      and @has_call(caller, result.number, target, offset, result.route)
+      and @keeps_other_calls(old self, caller, result.number)
+  }
+
+  claim @keeps_blocks_apart_from(old self, [])
+  claim if succeeds { adds_jumps((old self).jumps(), result.new_stubs, @jumps()) }
+  claim if (old self).is_direct(caller, Call { target, offset }) {
+    succeeds and result.route.stubs.is_empty() and result.new_stubs.is_empty()
+  }
+
+  claim if fails :unknown_caller { (old self).address_of(caller) is none }
+  claim if fails :unknown_target { (old self).address_of(target) is none }
+  claim if fails :jump_outside_block {
+    not (old self).is_inside(Call { target, offset }, (old self).size_asked(caller))
+  }
+
+  claim if fails {
+    identical(self, Allocator { ..old self, stubs: @stubs }) and @jumps() == (old self).jumps()
+  }
+
   address = @address_of(caller) else fail :unknown_caller
   target_address = @address_of(target) else fail :unknown_target
   size = @blocks.size(row_of(caller))
   sites = @layout.sites(size, offset) else fail :jump_outside_block
-  branch = Branch { sites, target: target_address, target_row: row_of(target) }
+  branches = [Branch { sites, target: target_address, target_row: row_of(target) }]
   var hops = List<Hop>()
+  proof targets_are_known(self, branches)
   Routing { routes, new_stubs, .. } = @stubs.connect_all(
     @layout,
     address,
-    [branch],
+    branches,
     edit hops,
   ) catch _ {
+    proof keeps_routes(old @stubs, @stubs, @links.calls, [])
     if @is_trapped(size, sites, row_of(target)) { fail :jump_trapped }
     fail :no_stub_room
   }
 
+  proof {
+    keeps_routes(old @stubs, @stubs, @links.calls, hops)
+    sites_reach(@layout, address, size, offset, sites, routes[0].first_hop())
+  }
+
   number = @links.take_number(row_of(caller))
-  add_call(edit @blocks, edit @links, caller, number, Call { target, offset }, hops[0], routes[0])
+  add_call(
+    @layout,
+    edit @blocks,
+    @stubs,
+    edit @links,
+    caller,
+    number,
+    Call { target, offset },
+    hops[0],
+    routes[0],
+  )
+  proof {
+    keeps_bytes(@layout, @holes, old @blocks, @blocks)
+    blocks.only_one_id_matches(caller)
+  }
+
   Linked { number, route: routes[0], new_stubs }
 }
 
 // Removes one of a block's calls. Returns the addresses of the stubs that went with it.
 pub fn Allocator.unlink(edit self, caller: BlockId, number: Int) -> ignorable List<Size>
     fails UnlinkRefusal {
+  claim succeeds == ((old self).call(caller, number) is not none)
+  claim (fails :unknown_block) == ((old self).address_of(caller) is none)
+  claim if fails { identical(self, old self) }
+  claim @call(caller, number) is none, @keeps_other_calls(old self, caller, number)
+  claim @keeps_blocks_apart_from(old self, [])
+  claim if succeeds { loses_jumps((old self).jumps(), result, @jumps()) }
+
   if not @blocks.has(caller) { fail :unknown_block }
   found = @links.get(row_of(caller), number) else fail :unknown_call
   var freed = List<Size>()
   remove_call(@layout, edit @blocks, edit @stubs, edit @links, found, edit freed)
+  proof {
+    keeps_bytes(@layout, @holes, old @blocks, @blocks)
+    blocks.only_one_id_matches(caller)
+  }
+
   freed
 }
 
@@ -314,20 +411,48 @@ pub fn Allocator.unlink(edit self, caller: BlockId, number: Int) -> ignorable Li
 // links would be, and only then give up their old routes.
 pub fn Allocator.redirect(edit self, source: BlockId, target: BlockId) -> Redirection
     fails RedirectRefusal {
+  // Every call to the source is moved, with its number and offset, and no other call changes.
+  claim if succeeds and source != target {
+    @has_moved(old self, result.calls, source, target) and @is_in_order(result.calls)
+  }
+
+  claim if succeeds and source == target { identical(self, old self) and result == Redirection {} }
+  claim @keeps_blocks_apart_from(old self, [])
+
+  // No new stub takes the slot of one that was there, even one that goes.
+  claim if succeeds {
+    swaps_jumps((old self).jumps(), result.new_stubs, result.freed_stubs, @jumps())
+  }
+
+  claim if succeeds {
+    every call in result.calls {
+      call.route.stubs.is_empty()
+        or not @is_direct(call.caller, Call { target, offset: call.offset })
+    }
+  }
+
+  claim (fails :unknown_source) == ((old self).address_of(source) is none)
+  claim if fails :unknown_target { (old self).address_of(target) is none }
+  claim if fails {
+    identical(self, Allocator { ..old self, stubs: @stubs }) and @jumps() == (old self).jumps()
+  }
+
   if not @blocks.has(source) { fail :unknown_source }
   if not @blocks.has(target) { fail :unknown_target }
   if source == target { return Redirection {} }
 
-  var calls = @callers_of(source) else panic("the source is allocated")
-  branches = calls.map(call => @branch_in_region(call, target))
+  listed = @callers_of(source) else panic("the source is allocated")
+  branches = listed.map(call => @branch_in_region(call, target))
   var hops = List<Hop>()
+  proof targets_are_known(self, branches)
   Routing { routes, new_stubs, .. } = @stubs.connect_all(
     @layout,
     0,
     branches,
     edit hops,
   ) catch blocked {
-    stuck = calls[blocked.position]
+    proof keeps_routes(old @stubs, @stubs, @links.calls, [])
+    stuck = listed[blocked.position]
     if @is_trapped(@blocks.size(row_of(stuck.caller)), @sites_of(stuck), row_of(target)) {
       fail :jump_trapped(stuck.caller, stuck.number)
     }
@@ -335,21 +460,18 @@ pub fn Allocator.redirect(edit self, source: BlockId, target: BlockId) -> Redire
     fail :no_stub_room(stuck.caller, stuck.number)
   }
 
-  var freed_stubs = List<Size>()
-  for index in 0..calls.size {
-    ListedCall { caller, number, offset, .. } = calls[index]
-    found = @links.get(row_of(caller), number) else panic("the call was just listed")
-    remove_call(@layout, edit @blocks, edit @stubs, edit @links, found, edit freed_stubs)
-    add_call(
-      edit @blocks,
-      edit @links,
-      caller,
-      number,
-      Call { target, offset },
-      hops[index],
-      routes[index],
-    )
-    calls[index].route = routes[index]
+  calls = List.filled_by(listed.size, index => ListedCall { ..listed[index], route: routes[index] })
+  spec fullest = @stubs
+  proof {
+    keeps_routes(old @stubs, @stubs, @links.calls, hops)
+    routes_suit_calls(old self, @stubs, listed, calls, source, target, branches, hops)
+  }
+
+  freed_stubs = move_calls(@layout, edit @blocks, edit @stubs, edit @links, calls, target, hops)
+  proof {
+    keeps_bytes(@layout, @holes, old @blocks, @blocks)
+    moves_listed_calls(old self, self, listed, calls, source, target, hops)
+    new_stubs_stay(old @stubs, fullest, @stubs, hops, new_stubs, freed_stubs)
   }
 
   Redirection { calls, new_stubs, freed_stubs }
@@ -367,12 +489,7 @@ pub inline fn Allocator.free(edit self, id: BlockId) -> ignorable List<Size> fai
   // The block's own calls go with it, and it returns each stub that went, once.
   claim if succeeds { @keeps_calls_apart_from(old self, [id]) }
   claim if succeeds { loses_jumps((old self).jumps(), result, @jumps()) }
-  claim if succeeds { @address_of(id) is none and @was_freed(id) }
-  claim every other: BlockId {
-    other == id
-      or (@address_of(other) == (old self).address_of(other)
-        and @size_of(other) == (old self).size_of(other))
-  }
+  claim if succeeds { @keeps_blocks_apart_from(old self, [id]) }
 
   if @blocks.is_uncalled(row_of(id)) { return @free_uncalled(id) }
   if not @blocks.has(id) { fail :unknown_block }
@@ -383,28 +500,40 @@ pub inline fn Allocator.free(edit self, id: BlockId) -> ignorable List<Size> fai
 // Returns the addresses of the stubs that went with them.
 pub fn Allocator.free_group(edit self, group: [BlockId]) -> ignorable List<Size>
     fails GroupRefusal {
-  var outside_calls = Map<Size, Int>()
-  for position, id in group {
-    outside_calls[row_of(id)] = @incoming_calls(id) else fail :unknown_block(position)
+  claim succeeds == every id in group {
+    (old self).address_of(id) is not none and (old self).outside_calls(id, group) == 0
   }
 
+  claim if fails :unknown_block(position) {
+    group.find_where(id => (old self).address_of(id) is none) == position
+  }
+
+  claim if fails :still_called(position, count) {
+    (every id in group { (old self).address_of(id) is not none })
+      and 0 <= position < group.size
+      and (old self).outside_calls(group[position], group) == count > 0
+      and every id in group[..position] { (old self).outside_calls(id, group) == 0 }
+  }
+
+  claim if fails { identical(self, old self) }
+  claim if succeeds {
+    @keeps_blocks_apart_from(old self, group) and @keeps_calls_apart_from(old self, group)
+  }
+
+  claim if succeeds { loses_jumps((old self).jumps(), result, @jumps()) }
+
+  if group.find_where(id => not @blocks.has(id)) is some(position) { fail :unknown_block(position) }
+  outside_calls = @count_outside_calls(group)
   rows = outside_calls.keys()
-  for row in rows { @discount_calls(row, edit outside_calls) }
+  proof rows_name_group(self, group, rows)
   for position, id in group {
+    invariant every earlier in group[..position] { @outside_calls(earlier, group) == 0 }
+
     count = outside_calls[row_of(id)]
     if count > 0 { fail :still_called(position, count) }
   }
 
-  var freed = List<Size>()
-  for row in rows {
-    remove_calls(@layout, edit @blocks, edit @stubs, edit @links, row, edit freed)
-  }
-
-  for row in rows {
-    @free(@blocks.id_in(row)) catch _ { panic("only the group called the block") }
-  }
-
-  freed
+  @remove_blocks(rows)
 }
 
 // Returns none if the block has been freed.
@@ -425,13 +554,32 @@ pub fn Allocator.callers_of(self, id: BlockId) -> List<ListedCall>? {
 
   target = try @address_of(id)
   var found = @links.leading_to(row_of(id))
+  spec unsorted = found
   found.sort_by(link => (@blocks.address(link.caller_row), link.number))
-  found.map(link => {
-    var route = Route { target }
-    @stubs.follow(link.hop, edit route.stubs)
-    caller = @blocks.id_in(link.caller_row)
-    ListedCall { caller, number: link.number, offset: link.offset, route }
-  })
+  prove every link in unsorted { found.has(link) }
+  prove every link in found {
+    @links.has(link)
+      and row_of(@links.calls[link.key()].target) == row_of(id)
+      and joins_blocks(@layout, @blocks, @links.calls[link.key()])
+      and @blocks.entry(link.caller_row).is_live()
+  } by {
+    call_is_counted(@layout, @blocks, @stubs, @links.calls, link.key())
+  }
+
+  prove every j in 0..found.size {
+    every i in 0..j { found[i].key() != found[j].key() }
+  }
+
+  prove every j in 0..found.size {
+    every i in 0..j {
+      (@blocks.entry(found[i].caller_row).address, found[i].number)
+        <= (@blocks.entry(found[j].caller_row).address, found[j].number)
+    }
+  }
+
+  listed = found.map(link => @listed_call(link, target))
+  proof links_are_listed(self, id, found, listed)
+  listed
 }
 
 pub fn Allocator.stub_count(self) -> Size {
@@ -451,82 +599,14 @@ fn Allocator.free_uncalled(edit self, id: BlockId) -> List<Size> fails FreeRefus
       and loses_jumps((old self).jumps(), result, @jumps())
   }
 
-  row = row_of(id)
-  @blocks.prefetch(row)
-  @links.prefetch_block(row)
+  @blocks.prefetch(row_of(id))
+  @links.prefetch_block(row_of(id))
   if not @blocks.has(id) { fail :unknown_block }
 
-  @links.prefetch_calls(row, hop => {
-    if is_to_stub(hop) {
-      @stubs.prefetch_hop(hop)
-    } else {
-      @blocks.prefetch(hop >> 1)
-      @links.prefetch_target(hop >> 1)
-    }
-  })
-
-  // The bytes go first, while all that is loading.
-  @holes.release(@blocks.address(row), @layout.padded(@blocks.size(row)))
   var freed = List<Size>()
-  remove_calls(@layout, edit @blocks, edit @stubs, edit @links, row, edit freed)
-  @links.close(row)
-  @blocks.remove(row)
+  @remove_block(row_of(id), edit freed)
+  proof blocks.only_one_id_matches(id)
   freed
-}
-
-// Takes a block's calls off the counts of any other blocks that they lead to. Going by the targets'
-// lists instead would visit all the calls from outside a group, just to refuse it.
-fn Allocator.discount_calls(self, row: Size, edit counts: Map<Size, Int>) {
-  var lowest = 0
-  while @links.first_from(row, lowest) is some(link) {
-    target_row = @stubs.target_row(link.hop)
-    if target_row != row and counts.has(target_row) { counts[target_row] -= 1 }
-    lowest = link.number + 1
-  }
-}
-
-// Removes all of a block's own calls, and adds the stubs that went with them to `freed`.
-inline fn remove_calls(
-  layout: Layout,
-  edit table: Blocks,
-  edit relays: Stubs,
-  edit known: Links,
-  row: Size,
-  edit freed: List<Size>,
-) {
-  var lowest = 0
-  while known.first_from(row, lowest) is some(link) {
-    remove_call(layout, edit table, edit relays, edit known, link, edit freed)
-    lowest = link.number + 1
-  }
-}
-
-// Records a call whose stubs have been made.
-inline fn add_call(
-  edit table: Blocks,
-  edit known: Links,
-  caller: BlockId,
-  number: Int,
-  call: Call,
-  hop: Hop,
-  route: Route,
-) {
-  known.add(caller, number, call.target, call.offset, hop, route)
-  if row_of(call.target) != row_of(caller) { table.add_call(row_of(call.target)) }
-}
-
-// Forgets a call, and adds the stubs that lost their last user to `freed`.
-inline fn remove_call(
-  layout: Layout,
-  edit table: Blocks,
-  edit relays: Stubs,
-  edit known: Links,
-  link: Link,
-  edit freed: List<Size>,
-) {
-  target_row = relays.disconnect(layout, link.hop, edit freed)
-  known.remove(link, target_row)
-  if target_row != link.caller_row { table.remove_call(target_row) }
 }
 
 fn Allocator.checked_branches(self, size: Size, calls: [Call]) -> List<Branch> fails Refusal {
@@ -537,6 +617,7 @@ fn Allocator.checked_branches(self, size: Size, calls: [Call]) -> List<Branch> f
         and result[index].target_row == row_of(call.target)
         and result[index].sites.first == (call.offset else 0)
         and result[index].sites.last == (call.offset else size - @layout.machine.jump_size)
+        and @is_inside(call, size)
     }
   }
 
@@ -553,6 +634,18 @@ fn Allocator.checked_branches(self, size: Size, calls: [Call]) -> List<Branch> f
   branches
 }
 
+inline fn Allocator.listed_call(self, found: Link, target: Size) -> ListedCall {
+  proved require @links.has(found) and @links.calls[found.key()].route.target == target
+  claim @describes(result, found)
+
+  proof call_is_counted(@layout, @blocks, @stubs, @links.calls, found.key())
+  var route = Route { target }
+  @stubs.follow(found.hop, edit route.stubs)
+  caller = @blocks.id_in(found.caller_row)
+  proof blocks.only_one_id_matches(caller)
+  ListedCall { caller, number: found.number, offset: found.offset, route }
+}
+
 fn Allocator.sites_of(self, call: ListedCall) -> Sites {
   size = @blocks.size(row_of(call.caller))
   @layout.sites(size, call.offset) else panic("a call's jump is inside its block")
@@ -561,6 +654,8 @@ fn Allocator.sites_of(self, call: ListedCall) -> Sites {
 // Measures a call's sites from the start of the region, so that the calls of many blocks can be
 // routed together, as if they were those of one block at 0.
 fn Allocator.branch_in_region(self, call: ListedCall, target: BlockId) -> Branch {
+  claim @is_branch_in_region(result, call, target)
+
   (address, sites) = (@blocks.address(row_of(call.caller)), @sites_of(call))
   Branch {
     sites: Sites { first: address + sites.first, last: address + sites.last },

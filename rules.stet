@@ -24,6 +24,18 @@ spec fn Allocator.has_call(
     and call.route == route
 }
 
+// Whether every call but one is as it was.
+spec fn Allocator.keeps_other_calls(
+  self,
+  before: Allocator,
+  caller: BlockId,
+  changed: Int,
+) -> Bool {
+  every id: BlockId, number: Int {
+    (id == caller and number == changed) or @call(id, number) == before.call(id, number)
+  }
+}
+
 // Whether a list has all the calls that lead to a block, as they are, and no others.
 spec fn Allocator.lists_calls(self, listed: [ListedCall], target: BlockId) -> Bool {
   (every call in listed {
@@ -47,6 +59,35 @@ spec fn Allocator.is_in_order(self, listed: [ListedCall]) -> Bool {
   }
 }
 
+// Whether the calls that led to one block are these, and now lead to another by these routes. They
+// keep their numbers and offsets, and all other calls are as they were.
+spec fn Allocator.has_moved(
+  self,
+  before: Allocator,
+  moved: [ListedCall],
+  source: BlockId,
+  target: BlockId,
+) -> Bool {
+  (every call in moved {
+    before.call(call.caller, call.number) is some(was)
+      and was.target == source
+      and was.offset == call.offset
+      and @has_call(call.caller, call.number, target, call.offset, call.route)
+  })
+    and every id: BlockId, number: Int {
+      if before.call(id, number)?.target == source {
+        names_call(moved, id, number)
+      } else {
+        @call(id, number) == before.call(id, number)
+      }
+    }
+}
+
+// Counts the calls that lead to a block from blocks that aren't in a group.
+spec fn Allocator.outside_calls(self, id: BlockId, group: [BlockId]) -> Int {
+  @calls().count(call => call.target == id and not group.has(call.caller))
+}
+
 // Whether the calls of these blocks have gone, and all others are as they were.
 spec fn Allocator.keeps_calls_apart_from(self, before: Allocator, gone: [BlockId]) -> Bool {
   every id: BlockId, number: Int {
@@ -58,9 +99,26 @@ spec fn Allocator.keeps_calls_apart_from(self, before: Allocator, gone: [BlockId
 // returns, and erases those that `free` returns.
 spec fn Allocator.jumps(self) -> SpecMap<Int, Int> { @stubs.jumps }
 
-// The bytes that a block takes, with its padding, or 0 if it isn't allocated.
-spec fn Allocator.size_of(self, id: BlockId) -> Int {
-  if @blocks.has(id) { @layout.machine.padded(@blocks.entry(row_of(id)).size) } else { 0 }
+// The size that a block was given, or 0 if it isn't allocated.
+spec fn Allocator.size_asked(self, id: BlockId) -> Int {
+  if @blocks.has(id) { @blocks.entry(row_of(id)).size } else { 0 }
+}
+
+// The bytes that a block takes, with its padding.
+spec fn Allocator.size_of(self, id: BlockId) -> Int { @layout.machine.padded(@size_asked(id)) }
+
+// How many numbers a block has given to calls, including those that have gone.
+spec fn Allocator.numbers_used(self, id: BlockId) -> Int { @links.numbers_used(row_of(id)) }
+
+// Whether these blocks have been freed, and no other has come, gone, moved or changed its size.
+spec fn Allocator.keeps_blocks_apart_from(self, before: Allocator, gone: [BlockId]) -> Bool {
+  every id: BlockId {
+    if gone.has(id) {
+      @address_of(id) is none and @was_freed(id)
+    } else {
+      @address_of(id) == before.address_of(id) and @size_asked(id) == before.size_asked(id)
+    }
+  }
 }
 
 spec fn Allocator.is_in_block(self, byte: Int, id: BlockId) -> Bool {
@@ -104,23 +162,54 @@ pub proof fn incoming_calls_are_counted(code: Allocator, id: BlockId) {
 
   // The table counts calls by row, and a row has one live id.
   blocks.only_one_id_matches(id)
-}
-
-// For as long as its block is allocated, a call's route leads through live stubs to its target.
-pub proof fn every_route_works(code: Allocator, caller: BlockId, number: Int) {
-  claim if code.call(caller, number) is some(call) {
-    code.address_of(call.target) == call.route.target
-      and is_written(code.jumps(), call.route.stubs, call.route.target)
+  prove every key, call in code.links.calls {
+    code.address_of(id) is none
+      or (call.target == id and call.caller != id) == is_incoming(key.0, call, row_of(id))
+  } by {
+    call_is_counted(code.layout, code.blocks, code.stubs, code.links.calls, key)
   }
 
-  call = code.call(caller, number) else return
-  stubs.way_is_written(code.stubs, call.hop, way_of(call.route, row_of(call.target)))
+  prove if code.address_of(id) is not none {
+    code.blocks.entry(row_of(id)).calls == calls_to(code.links.calls, row_of(id))
+  }
+}
+
+// For as long as a call is there, its jump is inside its block, and its route leads through live
+// stubs to its target, with every jump in range. So no jump leads into bytes that have been freed.
+pub proof fn every_route_works(code: Allocator, caller: BlockId, number: Int) {
+  claim if code.call(caller, number) is some(live) {
+    call = Call { target: live.target, offset: live.offset }
+    code.address_of(caller) is some(address)
+      and code.is_inside(call, code.size_asked(caller))
+      and code.is_sound(live.route, call, address, code.size_asked(caller))
+      and is_written(code.jumps(), live.route.stubs, live.route.target)
+  }
+
+  live = code.call(caller, number) else return
+  call_is_counted(code.layout, code.blocks, code.stubs, code.links.calls, (row_of(caller), number))
+  stubs.way_is_written(code.stubs, live.hop, way_of(live.route, row_of(live.target)))
+  stubs.jumps_are_sound(code.stubs)
+}
+
+// A call's number is one that its block has used, so `link` never gives it to another.
+pub proof fn numbers_are_used(code: Allocator, caller: BlockId, number: Int) {
+  claim code.call(caller, number) is none or 0 <= number < code.numbers_used(caller)
 }
 
 // There's a stub at an address exactly when some call goes through it. So a stub is freed with its
 // last user, and no sooner.
 pub proof fn stubs_are_those_in_use(code: Allocator, address: Size) {
   claim code.jumps().has(address) == code.calls().any(call => call.route.stubs.has(address))
+
+  prove every _, call in code.links.calls {
+    is_written(code.jumps(), call.route.stubs, call.route.target)
+  } by {
+    stubs.way_is_written(code.stubs, call.hop, way_of(call.route, row_of(call.target)))
+  }
+
+  if code.jumps().has(address) {
+    some_call_lands_on(code.stubs, code.links.calls, code.stubs.call_at(address))
+  }
 }
 
 spec fn Allocator.was_freed(self, id: BlockId) -> Bool {
@@ -134,9 +223,21 @@ spec fn Allocator.is_direct_hole(self, address: Int, size: Int, calls: [Call]) -
     and (every byte in address..address + @layout.machine.padded(size) { @is_vacant(byte) })
     and every call in calls {
       @address_of(call.target) is some(target)
-        and 0 <= (call.offset else 0) <= size - @layout.machine.jump_size
+        and @is_inside(call, size)
         and @reaches(call, address, size, target)
     }
+}
+
+spec fn Allocator.is_inside(self, call: Call, size: Int) -> Bool {
+  0 <= (call.offset else 0) <= size - @layout.machine.jump_size
+}
+
+// Whether a block that has been placed could call another with no stub.
+spec fn Allocator.is_direct(self, caller: BlockId, call: Call) -> Bool {
+  @address_of(caller) is some(address)
+    and @address_of(call.target) is some(target)
+    and @is_inside(call, @size_asked(caller))
+    and @reaches(call, address, @size_asked(caller), target)
 }
 
 spec fn Allocator.is_vacant(self, byte: Int) -> Bool {
@@ -158,6 +259,25 @@ spec fn loses_jumps(before: SpecMap<Int, Int>, lost: [Int], after: SpecMap<Int, 
   (every from, to in after { before.get(from) == to }) and every from: Int {
     lost.count_of(from) == Int(before.has(from) and not after.has(from))
   }
+}
+
+// Whether the stubs are those that there were, with these added where there was none, and less
+// these.
+spec fn swaps_jumps(
+  before: SpecMap<Int, Int>,
+  added: [Jump],
+  lost: [Int],
+  after: SpecMap<Int, Int>,
+) -> Bool {
+  (every jump in added {
+    not before.has(jump.from) and after.get(jump.from) == jump.to
+  })
+    and (every from, to in after {
+      before.get(from) == to or any jump in added { jump.from == from }
+    })
+    and every from: Int {
+      lost.count_of(from) == Int(before.has(from) and not after.has(from))
+    }
 }
 
 // Whether a route ends at a call's target, and each of its jumps is in range.

@@ -32,7 +32,13 @@ pub type Runs<n> {
   }
 
 // The length of a run, which is 0 unless it's in use.
-pub spec fn Runs.length(self, run: Int) -> Int { @held.get(run) else 0 }
+pub spec fn Runs.length(self, run: Int) -> Int {
+  opaque
+
+  claim run != 0 or result == 0
+
+  @held.get(run) else 0
+}
 
 // Whether a cell is in a run that's in use.
 pub spec fn Runs.is_taken(self, cell: Int) -> Bool {
@@ -56,7 +62,8 @@ pub spec fn Runs.is_update_of(self, before: Runs<n>, run: Int, length: Int) -> B
           or (before.is_taken(cell) and not run <= cell < run + before.length(run)))
     })
     and every cell: Int, column: Int {
-      not @is_taken(cell) or @at(cell, column) == before.at(cell, column)
+      not (@is_taken(cell) and before.is_taken(cell))
+        or @at(cell, column) == before.at(cell, column)
     }
 }
 
@@ -70,12 +77,20 @@ pub fn Runs.new() -> Runs<n> {
 
 // Returns a new run, whose cells may hold anything.
 pub inline fn Runs.add(edit self, length: Size) -> Int {
-  claim (old self).length(result) == 0, @is_update_of(old self, result, length)
+  claim (result == 0) == (length == 0),
+    (old self).length(result) == 0,
+    @is_update_of(old self, result, length)
   claim every cell in result..result + length { not (old self).is_taken(cell) }
 
   if length == 0 { return 0 }
   run = @claim_cells(length)
   @held = proof_only(@held.with_entry(run, length))
+  prove every cell in run..run + length { not (old self).is_taken(cell) and @is_taken(cell) }
+  prove every cell: Int { not (old self).is_taken(cell) or @is_taken(cell) }
+  prove every cell: Int {
+    not @is_taken(cell) or (old self).is_taken(cell) or run <= cell < run + length
+  }
+
   run
 }
 

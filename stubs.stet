@@ -155,6 +155,7 @@ pub spec fn Stubs.has_more_calls(self, fewer: Stubs, hops: [Int]) -> Bool {
 // Whether a call from a block at this address can jump to a hop, and then follows this route.
 pub spec fn Stubs.routes(self, block: Int, branch: Branch, hop: Int, route: Route) -> Bool {
   route.target == branch.target
+    and (route.stubs.is_empty() or not is_direct(@layout, block, branch))
     and @leads(hop, way_of(route, branch.target_row))
     and covers_from_all(
       @layout.machine.short_reach,
@@ -498,7 +499,11 @@ pub inline fn Stubs.disconnect(
     and first >= 0
     and (not is_to_stub(first) or @calls_via(first) > 0)
   claim result == ((old self).way(first)?.target_row else first / 2)
-  claim (old self).includes(self), @moves_call(old self, first, 0)
+  claim (old self).includes(self)
+  claim every hop: Int {
+    hop % 2 != 1 or @calls_via(hop) == (old self).calls_via(hop) - Int(hop == first)
+  }
+
   claim removes_jumps(old @jumps, old freed, @jumps, freed)
 
   target_row = @target_row(first)

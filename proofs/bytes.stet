@@ -98,3 +98,23 @@ proof fn gives_back_bytes(
     new_holes.is_free(byte) == (old_holes.is_free(byte) or covers(layout, before, row, byte))
   }
 }
+
+proof fn keeps_bytes(layout: Layout, free_bytes: Holes, before: Blocks, table: Blocks) {
+  require shares_bytes(layout, free_bytes, before), keeps_entries(table, before)
+  claim shares_bytes(layout, free_bytes, table)
+
+  prove every row: Int, byte: Int {
+    covers(layout, table, row, byte) == covers(layout, before, row, byte)
+  }
+}
+
+proof fn addresses_differ(layout: Layout, free_bytes: Holes, table: Blocks, a: Size, b: Size) {
+  require shares_bytes(layout, free_bytes, table),
+    table.entry(a).is_live(),
+    table.entry(b).is_live(),
+    a != b
+  claim table.entry(a).address != table.entry(b).address
+
+  prove covers(layout, table, a, table.entry(a).address)
+    and covers(layout, table, b, table.entry(b).address)
+}
