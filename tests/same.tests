@@ -40,6 +40,44 @@ fn Pair.free_at_random(edit self, edit rng: Rng) -> Bool {
   is_freed
 }
 
+// Returns an operation's answer or its refusal, in a form that can be compared.
+fn outcome<T: Shown, E: Equal + Owned>(operation: fn() -> T fails E) -> (Text, E?) {
+  ("{operation()}", none) catch refusal { ("", refusal) }
+}
+
+// Links, unlinks, redirects or frees a group, at random.
+fn Pair.edit_calls(edit self, edit rng: Rng, unit: Int) {
+  [a, b] = List.filled_by(2, _ => {
+    if rng.chance(0.05) {
+      @doubtful_id(edit rng)
+    } else {
+      rng.choice(@live.last_items(12)) else @doubtful_id(edit rng)
+    }
+  }) else panic("there are two")
+
+  match rng.below(8) {
+    0..=3 => {
+      offset = if rng.chance(0.7) { some(rng.below(10 * unit)) } else { none }
+      expect outcome(() => @fast.link(a, b, offset)) == outcome(() => @plain.link(a, b, offset))
+    }
+    4..=5 => {
+      number = rng.below(6)
+      expect outcome(() => @fast.unlink(a, number)) == outcome(() => @plain.unlink(a, number))
+    }
+    6 => {
+      expect outcome(() => @fast.redirect(a, b)) == outcome(() => @plain.redirect(a, b))
+    }
+    else => {
+      group = [a][..] + (@plain.callers_of(a) else []).map(call => call.caller)
+      expect outcome(() => @fast.free_group(group)) == outcome(() => @plain.free_group(group))
+      @gone.append(@live.filter(id => @plain.address_of(id) is none))
+      @live.retain(id => @plain.address_of(id) is not none)
+    }
+  }
+
+  expect @fast.callers_of(b) == @plain.callers_of(b) and @fast.stub_count() == @plain.stub_count()
+}
+
 // An id that was freed, or one that's made up and may never have been given out.
 fn Pair.doubtful_id(self, edit rng: Rng) -> BlockId {
   if rng.chance(0.5) and rng.choice(@gone) is some(id) { return id }
@@ -64,13 +102,16 @@ fn random_machine(edit rng: Rng, unit: Int) -> Machine {
   }
 }
 
-test "random machines give the plain allocator's answers" (seed: u32) {
+// Gives both allocators a random machine and requests, with `edits` changes to the calls before
+// each.
+fn random_pair(seed: u32, edits: Int) -> Pair {
   var rng = random.new(seed)
   unit = if rng.chance(0.3) { 1 << rng.below(44) } else { 1 }
   machine = random_machine(edit rng, unit)
   most_calls = if rng.chance(0.2) { 40 } else { 9 }
   var pair = Pair.new(machine)
   for _ in 0..300 {
+    for _ in 0..edits { pair.edit_calls(edit rng, unit) }
     if rng.chance(0.4) and not pair.live.is_empty() {
       _ = pair.free_at_random(edit rng)
       continue
@@ -93,7 +134,18 @@ test "random machines give the plain allocator's answers" (seed: u32) {
     if not pair.live.has(doubtful) { _ = pair.free(doubtful) }
   }
 
+  pair
+}
+
+test "random machines give the plain allocator's answers" (seed: u32) {
+  var pair = random_pair(seed, edits: 0)
   for id in reverse copy pair.live { expect pair.free(id) }
+}
+
+test "calls that are changed after placement get the plain allocator's answers" (seed: u32) {
+  var pair = random_pair(seed, edits: 2)
+  expect pair.fast.free_group(pair.live) == pair.plain.free_group(pair.live)
+  expect pair.fast.stub_count() == 0
 }
 
 fn Pair.place_routine(edit self, edit rng: Rng, helper_count: Int) {

@@ -2,17 +2,26 @@
 // package has to give the same answers, down to which slot each stub gets and each id's number. All
 // that they share is spans and the ranges of a jump, which are proved.
 import idmap { IdMap }
-import /reach { BlockId, Call, FreeRefusal, Machine, Placement, Refusal, Route }
+import /reach {
+  BlockId, Call, FreeRefusal, GroupRefusal, Jump, LinkRefusal, Linked, ListedCall, Machine,
+  Placement, RedirectRefusal, Redirection, Refusal, Route, UnlinkRefusal,
+}
 import /machine { Sites }
 import ./holes { Holes }
 import ./layout { Layout }
 import ./search { Partner, Search, Wish }
 import ./stubs { Branch, Routing, Stubs }
 
-type Block { address: Size, padded_size: Size, incoming_calls: Size = 0, links: List<Link> }
+type Block {
+  address: Size,
+  size: Size,
+  padded_size: Size,
+  incoming_calls: Size = 0,
+  links: List<Link> = [],
+  next_number: Int,
+}
 
-// What a block has to remember of a call, to undo it.
-type Link { target: BlockId, first_hop: Size }
+type Link { number: Int, target: BlockId, offset: Int?, route: Route }
 
 pub type Allocator { layout: Layout, holes: Holes, stubs: Stubs, blocks: IdMap<Block> }
 
@@ -33,29 +42,111 @@ pub fn Allocator.allocate(edit self, size: Int, calls: [Call] = [], near: Int? =
   Routing { address, routes, new_stubs } = @find_routing(wish, branches)
 
   @holes.occupy(address, wish.size)
-  for call in calls { @blocks.at(key(call.target)).incoming_calls += 1 }
-  links = List.filled_by(calls.size, index => Link {
-    target: calls[index].target,
-    first_hop: routes[index].first_hop(),
-  })
+  added = @blocks.add(Block { address, size, padded_size: wish.size, next_number: calls.size })
+  block = BlockId.from_number(added.number())
+  for number, call in calls {
+    @add_link(block, Link {
+      number,
+      target: call.target,
+      offset: call.offset,
+      route: routes[number],
+    })
+  }
 
-  block = @blocks.add(Block { address, padded_size: wish.size, links })
-  Placement { block: BlockId.from_number(block.number()), address, routes, new_stubs }
+  Placement { block, address, routes, new_stubs }
+}
+
+pub fn Allocator.link(edit self, caller: BlockId, target: BlockId, offset: Int?) -> Linked
+    fails LinkRefusal {
+  var new_stubs = List<Jump>()
+  route = @route(caller, target, offset, edit new_stubs)
+  number = @blocks.at(key(caller)).next_number
+  @blocks.at(key(caller)).next_number += 1
+  @add_link(caller, Link { number, target, offset, route })
+  Linked { number, route, new_stubs }
+}
+
+pub fn Allocator.unlink(edit self, caller: BlockId, number: Int) -> List<Size> fails UnlinkRefusal {
+  edit block = @blocks.get(key(caller)) else fail :unknown_block
+  gone = block.links.remove(
+    block.links.find_where(link => link.number == number) else fail :unknown_call
+  )
+  if gone.target != caller { @blocks.at(key(gone.target)).incoming_calls -= 1 }
+  var freed = List<Size>()
+  @stubs.disconnect(gone.route.first_hop(), gone.route.target, edit freed)
+  freed
+}
+
+pub fn Allocator.callers_of(self, id: BlockId) -> List<ListedCall>? {
+  _ = try @address_of(id)
+  var listed = List<ListedCall>()
+  for caller in @blocks.ids().sorted_by(other => @blocks.at(other).address) {
+    for link in @blocks.at(caller).links.filter(link => link.target == id) {
+      Link { number, offset, route, .. } = link
+      listed.push(ListedCall {
+        caller: BlockId.from_number(caller.number()),
+        number,
+        offset,
+        route,
+      })
+    }
+  }
+
+  listed
+}
+
+// It works on a copy, which a refusal throws away.
+pub fn Allocator.redirect(edit self, source: BlockId, target: BlockId) -> Redirection
+    fails RedirectRefusal {
+  listed = @callers_of(source) else fail :unknown_source
+  _ = @address_of(target) else fail :unknown_target
+  var draft = copy self, moved = Redirection {}
+  if source == target { return moved }
+  for call in listed {
+    route = draft.route(call.caller, target, call.offset, edit moved.new_stubs) catch refusal {
+      if refusal == :jump_trapped { fail :jump_trapped(call.caller, call.number) }
+      fail :no_stub_room(call.caller, call.number)
+    }
+
+    moved.calls.push(ListedCall { ..call, route })
+  }
+
+  for call in moved.calls {
+    ListedCall { caller, number, offset, route } = call
+    moved.freed_stubs.append(draft.unlink(caller, number) catch _ { panic("the call was listed") })
+    draft.add_link(caller, Link { number, target, offset, route })
+  }
+
+  self = draft
+  moved
+}
+
+pub fn Allocator.free_group(edit self, group: [BlockId]) -> List<Size> fails GroupRefusal {
+  lists = List.filled_by(
+    group.size,
+    position => @callers_of(group[position]) else fail GroupRefusal.unknown_block(position),
+  )
+  for position, listed in lists {
+    outside = listed.count(call => not group.has(call.caller))
+    if outside > 0 { fail :still_called(position, outside) }
+  }
+
+  members = Set.of(group).keys()
+  freed = members.flat_map(id => @unlink_all(id))
+  for id in members {
+    @free(id) catch _ { panic("nothing calls the block") }
+  }
+
+  freed
 }
 
 pub fn Allocator.free(edit self, id: BlockId) -> ignorable List<Size> fails FreeRefusal {
   calls = @incoming_calls(id) else fail :unknown_block
   if calls > 0 { fail :still_called(calls) }
 
+  freed = @unlink_all(id)
   block = @blocks.remove(key(id)) else panic("the block was just found")
   @holes.release(block.address, block.padded_size)
-  var freed = List<Size>()
-  for link in block.links {
-    edit target = @blocks.at(key(link.target))
-    target.incoming_calls -= 1
-    @stubs.disconnect(link.first_hop, target.address, edit freed)
-  }
-
   freed
 }
 
@@ -64,6 +155,45 @@ pub fn Allocator.address_of(self, id: BlockId) -> Size? { @blocks.get(key(id))?.
 pub fn Allocator.incoming_calls(self, id: BlockId) -> Size? { @blocks.get(key(id))?.incoming_calls }
 
 pub fn Allocator.stub_count(self) -> Size { @stubs.count() }
+
+fn Allocator.add_link(edit self, caller: BlockId, take added: Link) {
+  if added.target != caller { @blocks.at(key(added.target)).incoming_calls += 1 }
+  edit links = @blocks.at(key(caller)).links
+  links.insert(links.partition_point(link => link.number < added.number), added)
+}
+
+fn Allocator.unlink_all(edit self, id: BlockId) -> List<Size> {
+  numbers = @blocks.at(key(id)).links.map(link => link.number)
+  numbers.flat_map(number => @unlink(id, number) catch _ { panic("the block has the call") })
+}
+
+// Makes the stubs for a call from a block that has been placed.
+fn Allocator.route(
+  edit self,
+  caller: BlockId,
+  target: BlockId,
+  offset: Int?,
+  edit new_stubs: List<Jump>,
+) -> Route fails LinkRefusal {
+  address = @address_of(caller) else fail :unknown_caller
+  to = @address_of(target) else fail :unknown_target
+  size = @blocks.at(key(caller)).size
+  branches = @checked_branches(size, [Call { target, offset }]) catch refusal {
+    if refusal is :jump_outside_block(_) { fail :jump_outside_block }
+
+    // A jump that can't leave its block may still get back to its start.
+    last_site = offset else size - @layout.machine.jump_size
+    if caller == target and last_site <= @layout.machine.short_reach.back {
+      return Route { target: to }
+    }
+
+    fail :jump_trapped
+  }
+
+  routing = @stubs.connect_all(@layout, address, branches) catch _ { fail :no_stub_room }
+  new_stubs.extend(routing.new_stubs)
+  routing.routes[0]
+}
 
 fn Allocator.checked_branches(self, size: Size, calls: [Call]) -> List<Branch> fails Refusal {
   var branches = List<Branch>()
