@@ -162,7 +162,6 @@ fn move_calls(
 
   var freed = List<Size>()
   for index, listed in calls {
-    invariant agree(layout, table, relays, known)
     invariant awaits(relays, known.calls, hops[index..]),
       known.keeps_numbers(old known),
       keeps_entries(table, old table)
@@ -288,11 +287,7 @@ fn Allocator.count_outside_calls(self, group: [BlockId]) -> Map<Size, Int> {
   }
 
   var counts = Map<Size, Int>()
-  for done, id in group {
-    invariant every row: Size {
-      counts.has(row) == any earlier in group[..done] { row_of(earlier) == row }
-    }
-
+  for id in group {
     invariant every row, count in counts { count == calls_to(@links.calls, row) }
 
     counts[row_of(id)] = @blocks.incoming_calls(row_of(id))
@@ -300,7 +295,6 @@ fn Allocator.count_outside_calls(self, group: [BlockId]) -> Map<Size, Int> {
 
   rows = counts.keys()
   for done, row in rows {
-    invariant counts.keys() == rows
     invariant every member, count in counts {
       count == calls_from_outside(@links.calls, member, rows[..done])
     }

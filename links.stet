@@ -196,12 +196,7 @@ pub inline fn Links.open(edit self, row: Size, count: Size) {
 
   prove @is_sound_row(row) and not @next_numbers.has(row) and @placed.at(row, length) == 0
   first = @cells.add(count)
-  for cell in first..first + count {
-    invariant @cells.is_update_of(old @cells, first, count)
-    invariant every done in first..cell { @cells.at(done, tag) == 4 * row }
-
-    @cells.set(cell, tag, 4 * row + vacant)
-  }
+  for cell in first..first + count { @cells.set(cell, tag, 4 * row + vacant) }
 
   @placed.grow_to(row + 1)
   @placed.set(row, run, first)
@@ -217,7 +212,6 @@ pub fn Links.take_number(edit self, row: Size) -> Int {
 
   number = @next_numbers.get(row) else @placed.get(row, length)
   @next_numbers[row] = number + 1
-  proof takes_number(old self, self, row, number + 1)
   number
 }
 
@@ -226,7 +220,6 @@ pub inline fn Links.close(edit self, row: Size) {
   proved require @is_valid() and every key, _ in @calls { key.0 != row }
   claim @is_valid(), identical(@calls, old @calls), @renumbers(old self, row, 0)
 
-  prove @is_sound_row(row)
   @cells.remove(@placed.get(row, run), @placed.get(row, length))
   @placed.set(row, run, 0)
   @placed.set(row, length, 0)

@@ -195,7 +195,6 @@ pub fn Allocator.new(description: Machine) -> Allocator fails BadMachine {
   prove counts_calls(layout, table, known.calls)
   prove routes_calls(relays, known.calls)
   prove shares_bytes(layout, free_bytes, table)
-  prove known.calls.entry_list().is_empty()
   Allocator { layout, holes: free_bytes, stubs: relays, blocks: table, links: known }
 }
 
@@ -355,7 +354,6 @@ pub fn Allocator.link(edit self, caller: BlockId, target: BlockId, offset: Int? 
     branches,
     edit hops,
   ) catch _ {
-    proof keeps_routes(old @stubs, @stubs, @links.calls, [])
     if @is_trapped(size, sites, row_of(target)) { fail :jump_trapped }
     fail :no_stub_room
   }
@@ -399,10 +397,7 @@ pub fn Allocator.unlink(edit self, caller: BlockId, number: Int) -> ignorable Li
   found = @links.get(row_of(caller), number) else fail :unknown_call
   var freed = List<Size>()
   remove_call(@layout, edit @blocks, edit @stubs, edit @links, found, edit freed)
-  proof {
-    keeps_bytes(@layout, @holes, old @blocks, @blocks)
-    blocks.only_one_id_matches(caller)
-  }
+  proof { keeps_bytes(@layout, @holes, old @blocks, @blocks) }
 
   freed
 }
@@ -605,7 +600,6 @@ fn Allocator.free_uncalled(edit self, id: BlockId) -> List<Size> fails FreeRefus
 
   var freed = List<Size>()
   @remove_block(row_of(id), edit freed)
-  proof blocks.only_one_id_matches(id)
   freed
 }
 
@@ -642,7 +636,6 @@ inline fn Allocator.listed_call(self, found: Link, target: Size) -> ListedCall {
   var route = Route { target }
   @stubs.follow(found.hop, edit route.stubs)
   caller = @blocks.id_in(found.caller_row)
-  proof blocks.only_one_id_matches(caller)
   ListedCall { caller, number: found.number, offset: found.offset, route }
 }
 

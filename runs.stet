@@ -85,11 +85,6 @@ pub inline fn Runs.add(edit self, length: Size) -> Int {
   if length == 0 { return 0 }
   run = @claim_cells(length)
   @held = proof_only(@held.with_entry(run, length))
-  prove every cell in run..run + length { not (old self).is_taken(cell) and @is_taken(cell) }
-  prove every cell: Int { not (old self).is_taken(cell) or @is_taken(cell) }
-  prove every cell: Int {
-    not @is_taken(cell) or (old self).is_taken(cell) or run <= cell < run + length
-  }
 
   run
 }

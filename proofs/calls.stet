@@ -210,10 +210,6 @@ proof fn keeps_routes(before: Stubs, relays: Stubs, calls: LiveCalls, hops: [Int
   require routes_calls(before, calls), records_routes(before, calls)
   require relays.includes(before), relays.has_more_calls(before, hops)
   claim routes_calls(relays, calls), awaits(relays, calls, hops)
-
-  prove every hop: Int {
-    unrecorded(before, calls, hop) == 0 and unrecorded(relays, calls, hop) >= 0
-  }
 }
 
 proof fn adds_call(
@@ -261,7 +257,6 @@ proof fn call_is_counted(
   claim key.0 == row or table.entry(row).calls > 0
 
   counts_every_call(calls)
-  prove unrecorded(relays, calls, call.hop) >= 0
 }
 
 proof fn uncounts_call(
@@ -300,9 +295,7 @@ proof fn unroutes_call(before: Stubs, relays: Stubs, calls: LiveCalls, key: (Int
     unrecorded(relays, fewer, hop) == unrecorded(before, calls, hop) >= 0
   }
 
-  prove every _, call in fewer { follows_route(relays, call) } by {
-    prove follows_route(before, call) and unrecorded(relays, fewer, call.hop) >= 0
-  }
+  prove every _, call in fewer { follows_route(relays, call) }
 }
 
 // A row that no call names can get a block, or lose one.
@@ -320,7 +313,6 @@ proof fn changes_unused_row(
   claim counts_calls(layout, table, calls)
 
   counts_every_call(calls)
-  prove every _, call in calls { row_of(call.caller) != row and row_of(call.target) != row }
 }
 
 proof fn sites_reach(layout: Layout, address: Int, size: Int, offset: Int?, sites: Sites, to: Int) {
@@ -352,5 +344,4 @@ proof fn only_own_calls_lead_to(
 
   counts_every_call(old_calls)
   prove every key, call in calls { not is_incoming(key.0, call, row) }
-  prove calls_to(calls, row) == 0
 }

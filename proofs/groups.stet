@@ -29,13 +29,6 @@ proof fn passes_next_call(calls: LiveCalls, next: (Int, Int), lowest: Int) {
   claim every to: Int {
     calls_between(calls, next.0, to, lowest)
       == calls_between(calls, next.0, to, next.1 + 1) + Int(is_incoming(next.0, calls[next], to))
-  } by {
-    rest = calls.without(next)
-    prove calls_between(calls, next.0, to, lowest)
-      == calls_between(rest, next.0, to, lowest) + Int(is_incoming(next.0, calls[next], to))
-    prove calls_between(calls, next.0, to, next.1 + 1)
-      == calls_between(rest, next.0, to, next.1 + 1)
-    prove calls_between(rest, next.0, to, lowest) == calls_between(rest, next.0, to, next.1 + 1)
   }
 }
 
@@ -49,8 +42,6 @@ proof fn discounts_member(calls: LiveCalls, rows: [Int], done: Int) {
   claim every row: Int {
     calls_from_outside(calls, row, rows[..done])
       == calls_from_outside(calls, row, rows[..done + 1]) + calls_between(calls, rows[done], row, 0)
-  } by {
-    prove not rows[..done].has(rows[done]) and rows[..done + 1] == rows[..done] + [rows[done]]
   }
 }
 
@@ -62,8 +53,6 @@ proof fn rows_name_group(code: Allocator, group: [BlockId], rows: [Size]) {
 
   claim every id: BlockId {
     group.has(id) == (code.blocks.has(id) and rows.has(row_of(id)))
-  } by {
-    blocks.only_one_id_matches(id)
   }
 
   claim every id in group {
@@ -74,8 +63,6 @@ proof fn rows_name_group(code: Allocator, group: [BlockId], rows: [Size]) {
         == (is_incoming(key.0, call, row_of(id)) and not rows.has(key.0))
     } by {
       call_is_counted(code.layout, code.blocks, code.stubs, code.links.calls, key)
-      blocks.only_one_id_matches(id)
-      blocks.only_one_id_matches(call.caller)
     }
   }
 }
@@ -92,7 +79,5 @@ proof fn member_is_uncalled(
   require calls_from_outside(old_calls, row, rows) == 0
   claim table.entry(row).calls == 0
 
-  prove every key, call in old_calls { rows.has(key.0) or not is_incoming(key.0, call, row) }
   prove every key, call in calls { not is_incoming(key.0, call, row) }
-  prove calls_to(calls, row) == 0
 }

@@ -86,8 +86,6 @@ proof fn key_has_cell(known: Links, key: (Int, Int)) {
   claim if known.calls.get(key) is some(call) {
     known.stores(cell, call) and 0 <= key.1 < known.numbers_used(key.0)
   }
-
-  prove known.is_sound_key(key) and known.is_sound_row(key.0)
 }
 
 proof fn cell_has_key(known: Links, cell: Int) {
@@ -99,9 +97,6 @@ proof fn cell_has_key(known: Links, cell: Int) {
   claim if known.callers.list_of(cell) != -1 {
     known.calls.has(key) and known.cell_of(key) == cell and known.cells.is_taken(cell)
   }
-
-  prove known.is_sound_cell(cell)
-  if known.callers.list_of(cell) != -1 { key_has_cell(known, key) }
 }
 
 // Adding or removing a call only changes its own key and cell.
@@ -198,7 +193,6 @@ proof fn edits_run(before: Links, after: Links, row: Size) {
 
   claim after.is_valid(), after.renumbers(before, row, after.numbers_used(row))
 
-  prove after.renumbers(before, row, after.numbers_used(row))
   prove every cell: Int {
     if old_first <= cell < old_first + old_count {
       before.cells.at(cell, tag) / 4 == row and not before.numbers.has(cell)
@@ -224,26 +218,5 @@ proof fn edits_run(before: Links, after: Links, row: Size) {
     }
   }
 
-  prove every cell: Int { after.is_sound_cell(cell) } by {
-    cell_has_key(before, cell)
-    if before.callers.list_of(cell) != -1 {
-      prove before.key_in(cell).0 != row and after.keeps_cell(before, cell)
-      prove after.key_in(cell) == before.key_in(cell) and after.cell_of(before.key_in(cell)) == cell
-    }
-  }
-}
-
-proof fn takes_number(before: Links, after: Links, row: Size, next: Int) {
-  require before.is_valid(), identical(after, Links { ..before, next_numbers: after.next_numbers })
-  require next == before.numbers_used(row) + 1, after.next_numbers.get(row) == next
-  require every other: Int {
-    other == row or after.next_numbers.get(other) == before.next_numbers.get(other)
-  }
-
-  claim after.is_valid(), after.renumbers(before, row, next), next > 0
-
-  prove before.is_sound_row(row) and after.renumbers(before, row, next)
-  prove every other: Int { after.is_sound_row(other) } by { prove before.is_sound_row(other) }
-  prove every key: (Int, Int) { after.is_sound_key(key) } by { prove before.is_sound_key(key) }
-  prove every cell: Int { after.is_sound_cell(cell) } by { prove before.is_sound_cell(cell) }
+  prove every cell: Int { after.is_sound_cell(cell) } by { cell_has_key(before, cell) }
 }
