@@ -191,6 +191,17 @@ pub proof fn every_route_works(code: Allocator, caller: BlockId, number: Int) {
   stubs.jumps_are_sound(code.stubs)
 }
 
+// The calls that are counted, and that keep stubs in use, are just those of allocated blocks.
+pub proof fn calls_have_callers(code: Allocator) {
+  claim every call in code.calls() {
+    any number: Int { code.call(call.caller, number) == call }
+  }
+
+  prove every key, call in code.links.calls { code.call(call.caller, key.1) == call } by {
+    call_is_counted(code.layout, code.blocks, code.stubs, code.links.calls, key)
+  }
+}
+
 // A call's number is one that its block has used, so `link` never gives it to another.
 pub proof fn numbers_are_used(code: Allocator, caller: BlockId, number: Int) {
   claim code.call(caller, number) is none or 0 <= number < code.numbers_used(caller)
