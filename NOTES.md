@@ -1,7 +1,10 @@
 # Notes
 
 ## Open questions about the spec
-None.
+- **On which loads does "three times the memory" have to hold?** It's taken to mean loads like the
+  benchmarks', where the code cache takes 1.7 times what it did before calls could be linked. A call
+  took 4 bytes, and now takes 20, so that it can be listed and removed in constant time. So blocks
+  that average eight or more calls, all direct, go over: 3.1 times at eight, and 3.8 at sixteen.
 
 ## Rules that must always hold
 1. Every jump that I'm given, from a block or from a stub, is within its range to the byte, and each

@@ -2,8 +2,9 @@
 
 An allocator for simulated machine code, as a Stet package. It places each block within short-branch
 distance of the blocks that it calls. When no hole reaches them all, it keeps the heaviest set of
-calls direct, and relays the rest through shared stubs in reserved islands. It only hands out
-addresses, and writing the code is up to you.
+calls direct, and relays the rest through shared stubs in reserved islands. Calls can also be
+linked, unlinked and redirected later. It only hands out addresses, and writing the code is up to
+you.
 
 Add it to a project with `stet add PATH/TO/THIS/FOLDER local/reach`.
 
@@ -29,7 +30,17 @@ fn main() {
   for route in placed.routes { Console.print("jump to {route.first_hop()}") }  // 64, then 56
   for stub in placed.new_stubs { Console.print("stub at {stub.from} to {stub.to}") }  // 56 to 50000
 
-  code.free(placed.block)  // The stub goes too, and now hot and cold can be freed.
+  // Move cold's callers to a better translation. Write the new stubs, patch the calls, and only
+  // then erase the stubs that went.
+  better = code.allocate(64).block
+  moved = code.redirect(cold, better)
+  for call in moved.calls { Console.print("patch call {call.number}: {call.route.first_hop()}") }
+  Console.print("erase {moved.freed_stubs}")  // [56]
+  code.free(cold)
+
+  // This makes a cycle, which has to be freed as a group.
+  Console.print("hot's call {code.link(hot, placed.block, offset: 16).number}")  // 0
+  code.free_group([hot, placed.block])
 }
 ```
 
@@ -39,7 +50,12 @@ demo/main.stet is a longer example, with a chain of stubs that two routines shar
 |-|-|
 | `Allocator.new(machine)` | Starts with an empty region, or fails with a `BadMachine`. |
 | `allocate(size, calls, near)` | Returns the block's id and address, a route for each call, and the new stubs to write. It fails with a `Refusal`. |
-| `free(block)` | Returns the addresses of the stubs that were freed with it. It fails if the block is still called, or is already free. |
+| `link(caller, target, offset)` | Adds a call to a block that has been placed. Returns its number, its route and the new stubs to write. It fails with a `LinkRefusal`. |
+| `unlink(caller, number)` | Removes a call, and returns the addresses of the stubs that were freed with it. It fails with an `UnlinkRefusal`. |
+| `callers_of(block)` | Lists each call to the block, with its caller, number, offset and route, by the caller's address and then by number. Returns none once the block has been freed. |
+| `redirect(source, target)` | Moves all the calls to one block over to another, or none. Returns the moved calls, the new stubs and the freed stubs. It fails with a `RedirectRefusal`. |
+| `free(block)` | Returns the addresses of the stubs that were freed with it. It fails if another block still calls it, or it's already free. |
+| `free_group(blocks)` | Does the same for blocks that only call each other. It fails with a `GroupRefusal`. |
 | `address_of(block)`, `incoming_calls(block)` | Return none once the block has been freed. |
 | `stub_count()` | Counts the stubs in use. |
 
@@ -47,78 +63,100 @@ demo/main.stet is a longer example, with a chain of stubs that two routines shar
   measures from the end of an n-byte jump, take n from `back` and add it to `forward`.
 - **A call's `offset`** says where its jump is in the block. Without one, the route works for a jump
   anywhere in the block, which leaves fewer places for it.
+- **A call's number** counts from 0 in its block: first the calls that it was placed with, then each
+  that's linked. It never shifts, and is never reused.
+- **A block may call itself.** That's listed and redirected like any other call, but isn't counted
+  by `incoming_calls`, and doesn't stop a free.
 - **A stub** reaches the whole region, unless the machine has a `stub_reach`. Then a route may be a
   chain of stubs.
 - **An island** starts at each multiple of `island_spacing`, and a block has to fit between two. So
   make the spacing larger than your largest block, and no larger than the short reach.
-- **`no_stub_room`** means that the islands were too full near every hole that was tried, or on a
-  chain's way from it. The best hole is always tried, but the rest are sampled, so that a request
-  never walks the region. More `stubs_per_island` is the cure, unless a jump or a stub is too short
-  to get to the next island.
+- **`no_stub_room`** from `allocate` means that the islands were too full near every hole that was
+  tried, or on a chain's way from it. The best hole is always tried, but the rest are sampled, so
+  that a request never walks the region. From `link`, it means that no route exists. In a redirect,
+  the old routes and those of earlier calls hold their slots. More `stubs_per_island` is the cure,
+  unless a jump or a stub is too short to get to the next island.
 - **A block's id** is only good in the allocator that gave it out. Another may take it for one of
   its own blocks.
 
 ## Speed
 Finding a hole takes logarithmic time. With a million blocks of up to four calls each, a request
-takes about 0.25 µs when its calls are local, and about 0.45 µs when half are distant. Freeing takes
+takes about 0.3 µs when its calls are local, and about 0.5 µs when half are distant. Freeing takes
 a third as long. A large request that's refused can cost a few hundred times as much as granting it
 would: 40 ms for a thousand calls, or 2 s if each needs a chain of a hundred stubs.
 
-A block takes 25 bytes, a call 4 and a stub about 20. They take up to twice as much in a region of
-over 4 GiB. A new allocator takes about 0.1 µs and 20 bytes for each island, and a bit for each
-slot, however little of the region you use.
+Linking and unlinking take logarithmic time, about 0.3 µs each. Listing and redirecting take about
+0.2 and 0.6 µs for each call to the block. `free_group` takes time in proportion to the group's own
+calls, even if it's refused, however many come from outside. It and `free` also step over each call
+that a block was placed with and has since lost.
+
+A block takes 33 bytes, a call that it's placed with 20, a linked call about 100 and a stub about
+20. They take up to twice as much in a region of over 4 GiB. An unlinked call's memory is reused,
+though that of one from placement waits until its block is freed. A new allocator takes about 0.1 µs
+and 20 bytes for each island, and a bit for each slot, however little of the region you use.
 
 bench/cache.stet is a translator's code cache of a million routines, run with and without a limit on
 a stub's reach. These times are from a machine where they vary by half between runs.
 
 | Step | Stubs reach anywhere | Stubs reach 32 MiB |
 |-|-|-|
-| Place a million routines | 0.6 s | 0.8 s |
-| Replace the first 200,000, each after freeing one at random | 0.5 s | 0.8 s |
-| Replace two million | 13 minutes | 13 minutes |
-| Peak memory, with the caller's list of ids | about 70 MB | 85 to 100 MB |
+| Place a million routines | 0.7 s | 0.9 s |
+| Replace the first 200,000, each after freeing one at random | 0.6 s | 0.8 s |
+
+Its memory peaks at about 145 MB, with the caller's list of ids.
 
 **Don't look for a block to free by trying ids at random.** After some 260,000 replacements, fewer
-than twenty of those million routines are uncalled, and finding one takes 60,000 tries. A refused
-`free` adds only 1 or 2 ns to the 4 or 5 that it takes to pick the id (or 10, if you look at the
-reason), but the last row has 100 billion of them. Instead, keep a list of the uncalled blocks: a
-new block is one, and after a `free`, so is each of its targets whose `incoming_calls` is 0.
+than twenty of those million routines are uncalled, and finding one takes 60,000 tries. Instead,
+evict the block that you want: unlink or redirect each call in `callers_of`, and then free it.
+bench/linking.stet does that 200,000 times among 50,000 routines in 0.4 s.
 
     mkdir -p tmp && stet build bench/main.stet -o tmp/bench && tmp/bench 1000000
     stet build bench/cache.stet -o tmp/cache && tmp/cache 1000000 200000
+    stet build bench/linking.stet -o tmp/linking && tmp/linking
 
 ## What's proved, checked and tested
 **Proved,** for every machine and any series of operations, by claims in reach.stet and rules.stet:
-- **Jumps are in range.** Each call gets a route that ends at its target, and every jump on it is in
-  range to the byte, including the jumps in `new_stubs`.
-- **The stubs that you write form the routes.** If you write each of `new_stubs`, and erase those
-  that `free` returns, every route works for as long as its block is allocated. A new stub never
-  overwrites one that's in use.
+- **Jumps are in range.** Each call's jump is inside its block, its route ends at its target, and
+  every jump on it is in range to the byte, including the jumps in `new_stubs`.
+- **The stubs that you write form the routes.** If you write each new stub, and erase those that are
+  returned as freed, every route works for as long as its call is there. A new stub never overwrites
+  one that's in use, even one that the same redirect frees.
 - **No stub is used when some hole reaches all the targets directly,** however many there are, and
   such a request is never refused. A hole here is any aligned run of bytes that's in no block or
   island and has room for the padded block.
+- **A call that's in range is direct** when it's linked or redirected, and such a link is never
+  refused.
 - **Blocks and stubs never overlap** or leave the region. Stubs are in islands, and blocks never
   are. A block never moves.
-- **A stub is freed with its last user, and no sooner.** `free` returns exactly the stubs that went,
-  and `stub_count` counts those that are left.
-- **`incoming_calls` is right.** It's the number of calls to the block from blocks that are
+- **A stub is freed with its last user, and no sooner.** Each operation returns exactly the stubs
+  that went, once each, and `stub_count` counts those that are left.
+- **`callers_of` is exactly the calls that lead to the block,** in order, with their offsets and
+  routes. No call leads to a block that has been freed.
+- **A call keeps its number,** and `link` never reuses one. `unlink` removes just the call that you
+  name, and succeeds exactly when it's there.
+- **A redirect moves every call to its source or none,** returns those that it moved, and changes
+  no other.
+- **`incoming_calls` is right.** It's the number of calls to the block from others that are
   allocated. `free` succeeds exactly when the block is allocated and that number is zero, and
-  otherwise gives the right reason.
+  `free_group` when its blocks are all allocated and no other calls them. Otherwise they give the
+  right reason, position and count.
 - **A freed block's id never finds anything again,** and no other block moves or goes.
-- **A refusal changes nothing.** After `no_stub_room`, that means the same blocks, holes, routes and
-  stubs.
+- **A refusal changes nothing.** After a failed attempt at routing, that means the same blocks,
+  holes, calls, routes and stubs.
 
 **Where the proofs stop:**
 - They're about operations that return. It isn't proved that one always ends, or never panics. Some
   things are still checked at run time, and it's only tested that they pass: indexes, overflow, and
   the tables' consistency, such as that a stub that's being freed is listed under its target.
-- They promise that a request is granted if all its calls can be direct. Granting one that needs
-  stubs is only tested, and so is the reason that `allocate` gives for a refusal, and which machines
-  `Allocator.new` accepts.
+- They promise that a request or a link is granted if all its calls can be direct. Granting one that
+  needs stubs is only tested, and so is granting a redirect, and which machines `Allocator.new`
+  accepts.
+- The reason that `allocate` gives for a refusal is only tested. So is when `link` or `redirect`
+  says `jump_trapped` or `no_stub_room`, and which call a redirect names.
 - They say that a block's bytes were free, but not which free bytes it gets, or that its address is
   aligned.
-- `no_stub_room` may leave the stubs' private tables arranged differently. It's only tested that no
-  later answer shows this, against a twin that's never given the refused requests.
+- A failed attempt at routing may leave the stubs' private tables arranged differently. It's only
+  tested that no later answer shows this, against a twin that's never given the refused requests.
 
 **Only tested,** by the model in tests/model.tests, which also checks the rules above:
 - A block goes at the aligned address where the most weight is direct, if its stubs are sure to fit
@@ -129,9 +167,12 @@ new block is one, and after a `free`, so is each of its targets whose `incoming_
 - A stub that's in reach is shared.
 - `no_hole` means that no hole fits, and `no_stub_room` that the best one may lack room for stubs.
 - `jump_trapped` means that a call could land on neither its target nor a stub, wherever they were.
+- A link is only refused for `no_stub_room` if a search of every slot finds no route.
+- A redirect gives just what linking each call in turn, and then unlinking the old ones, would.
 
 The model's requests have up to twelve calls. It tries every byte of 400 small random machines. On
-200 large ones, of up to 2^55 bytes, it tries each address at which anything changes.
+200 large ones, of up to 2^55 bytes, it tries each address at which anything changes. On 500 more
+of both kinds, it mixes in links, unlinks, redirects and groups.
 
 Every answer is also compared with that of the plain allocator in tests/plain, on random machines
 and a small code cache. That has its own islands, slots and holes, and shares only the arithmetic of
@@ -139,4 +180,5 @@ spans and of a jump's range. test/cache.sh compares a digest of a full-size cach
 
 That requests don't walk the region is tested by a time limit, on half a million holes. Other
 tests check that the sampling visits every part of the region, and that its work only grows in
-proportion to the block's jumps.
+proportion to the block's jumps. test/linking.sh puts a time limit on the other operations, beside
+blocks with 200,000 calls. That linking and unlinking don't grow the tables is only tested too.
