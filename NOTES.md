@@ -1,14 +1,15 @@
 # Notes
 
 ## Open questions about the spec
-- **On which loads does "three times the memory" have to hold?** It's taken to mean loads like the
-  benchmarks', where the code cache takes 1.7 times what it did before calls could be linked. A call
-  took 4 bytes, and now takes 20, so that it can be listed and removed in constant time. So blocks
-  that average eight or more calls, all direct, go over: 3.1 times at eight, and 3.8 at sixteen.
+- **What should a resize do if one of the block's own calls wouldn't work at the new size?** The
+  ticket keeps every offset and route, so it's refused, to keep rule 1. That happens when a trim
+  would cut off a call's jump, or when a block would grow so far that a call with no offset could be
+  out of range. Unlink that call, or link it again with an offset, and the resize is granted.
 
 ## Rules that must always hold
 1. Every jump that I'm given, from a block or from a stub, is within its range to the byte, and each
-   route ends at the block that I asked to call.
+   route ends at the block that I asked to call. A call's jump stays inside its block and in range,
+   however the block is resized.
 2. When I place a block, I get no stub if some hole reaches all my targets directly. When I link or
    redirect a call, I get none if it's in range from where its block is.
 3. Nothing overwrites my code: blocks and stubs never overlap or leave the region, and only stubs
@@ -24,6 +25,8 @@
 10. No stub that a redirect makes takes the slot of one that it frees.
 11. A link is only refused for `no_stub_room` if no route exists.
 12. Endless linking and unlinking doesn't grow memory.
+13. A resized block never moves, and never takes a byte of another block or of an island.
+14. No byte is lost: what a block gives up, by shrinking or by being freed, can be allocated again.
 
 ## Other rules
 - Jumps within a block are the translator's business, unless it links the block to itself.
@@ -45,13 +48,18 @@
   covers a chain's first stub. A redirect never shares them out afresh.
 - Islands keep no slots back for chains that are passing through. If stubs have a limited reach, a
   run of full islands that's longer than that walls in the blocks behind it.
-- A block's size is rounded up to the alignment. A call's offset needn't be aligned.
+- A block's size is rounded up to the alignment, when it's placed or resized. Its jumps have to fit
+  in the size that was last asked for, without that padding. A call's offset needn't be aligned.
 - There's no island where only part of one would fit, and none at all if `stubs_per_island` is 0.
 - A call is refused as `jump_trapped` if its jump may be too deep in its block to reach its target
   or a stub, even one that's right beside the block. Giving the jump's offset often cures that.
 - If several reasons for a refusal apply, a link gives the first of: unknown caller, unknown target,
   jump outside the block, trapped jump, no stub room. A redirect names an unknown source before an
   unknown target, and is refused even if they're the same block.
+- A resize gives the first of: unknown block, bad size, no room, jump outside the block, jump out of
+  range. If several jumps would be outside, it names the deepest, and of equals the last to be
+  numbered. Calls with no offset come before any that has one, by where their jumps land. If several
+  would be out of range, it names the one that lands lowest, and of equals the first.
 - A group's positions count its repeats. Its outside calls are those from blocks that aren't in it.
 - Stubs that go are listed call by call: by number for a block, block by block for a group, and in
   the list's order for a redirect.
