@@ -194,6 +194,15 @@ pub fn Blocks.add(edit self, address: Int, size: Int) -> Id<Block> {
   Id<Block>.from_number((u64(generation) << 32) + u64(row))
 }
 
+pub inline fn Blocks.resize(edit self, row: Size, size: Int) {
+  spec was = (old self).entry(row)
+
+  proved require was.is_live()
+  claim @is_update_of(old self, row, Entry { ..was, size })
+
+  @rows.set(row, last_byte, @address(row) + size - 1)
+}
+
 // Removes a block that nothing calls.
 pub fn Blocks.remove(edit self, row: Size) {
   spec was = (old self).entry(row)

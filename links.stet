@@ -12,10 +12,11 @@ import ./rows { Rows }
 import ./runs { Runs }
 import ./stubs { Hop, Route }
 
-// The columns of a cell. `tag` is 4 times the caller's row, plus one of the kinds below.
+// The columns of a cell. `tag` is 4 times the caller's row, plus one of the kinds below, and
+// `position` is that of the call's Mark.
 const tag = 0
 const hop = 1
-const offset = 2
+const position = 2
 
 const vacant = 0
 const anywhere = 1
@@ -38,6 +39,14 @@ pub type Link {
   pub readonly hop: Hop,
   pub readonly offset: Int?,
 }
+
+// How a call limits its block's size. If it has an offset, that's its position, and the block can't
+// shrink past it. If not, its position is the address where its jump lands, and the block can't
+// grow out of reach of that. So a block's least mark limits its growth most, and its greatest a
+// trim.
+pub data Mark { row: Int, has_offset: Bool, position: Int, number: Int }
+
+pub Mark is Ordered
 
 pub type Links {
   cells: Runs<3> = Runs.new(),
@@ -189,6 +198,12 @@ pub fn Links.leading_to(self, target_row: Size) -> List<Link> {
   found
 }
 
+// Returns the least and the greatest mark of a block's calls, if it has any.
+pub fn Links.outer_marks(self, row: Size) -> (Mark, Mark)? {
+  marks = @marks_of(row)
+  (try marks.min(), try marks.max())
+}
+
 // Takes the first numbers of a new block, for the calls that it's placed with.
 pub inline fn Links.open(edit self, row: Size, count: Size) {
   proved require @is_valid() and @numbers_used(row) == 0
@@ -235,10 +250,10 @@ pub inline fn Links.add(
   target: Id<Block>,
   site: Int?,
   landing: Hop,
-  _route: Route,
+  route: Route,
 ) {
   spec key = (row_of(caller), number)
-  spec call = LiveCall { caller, target, offset: site, route: _route, hop: landing }
+  spec call = LiveCall { caller, target, offset: site, route, hop: landing }
 
   proved require @is_valid() and 0 <= number < @numbers_used(key.0) and not @calls.has(key)
   claim @is_valid(), identical(@calls, (old @calls).with_entry(key, call)), @keeps_numbers(old self)
@@ -258,7 +273,7 @@ pub inline fn Links.add(
 
   @cells.set(cell, tag, 4 * row + if site is none { anywhere } else { at_offset })
   @cells.set(cell, hop, landing)
-  @cells.set(cell, offset, site else 0)
+  @cells.set(cell, position, site else route.first_hop())
   @callers.add(row_of(target), cell)
   @calls = proof_only(@calls.with_entry(key, call))
   prove @cell_of(key) == cell and @key_in(cell) == key and @stores(cell, call)
@@ -280,6 +295,25 @@ pub inline fn Links.remove(edit self, link: Link, target_row: Size) {
 
   @calls = proof_only(@calls.without(link.key()))
   proof edits_call(old self, self, link.key(), link.cell)
+}
+
+fn Links.marks_of(self, row: Size) -> List<Mark> {
+  var marks = List<Mark>(), lowest = 0
+  while @first_from(row, lowest) is some(link) {
+    marks.push(@mark_in(link.cell, link.number))
+    lowest = link.number + 1
+  }
+
+  marks
+}
+
+inline fn Links.mark_in(self, cell: Int, number: Int) -> Mark {
+  Mark {
+    row: @cells.get(cell, tag) >> 2,
+    has_offset: @cells.get(cell, tag) & 3 == at_offset,
+    position: @cells.get(cell, position),
+    number,
+  }
 }
 
 fn Links.listed_link(self, cell: Int) -> Link {
@@ -304,6 +338,6 @@ inline fn Links.link_in(self, cell: Int, number: Int) -> Link? {
     caller_row,
     number,
     hop: @cells.get(cell, hop),
-    offset: if kind == at_offset { some(Int(@cells.get(cell, offset))) } else { none },
+    offset: if kind == at_offset { some(Int(@cells.get(cell, position))) } else { none },
   }
 }

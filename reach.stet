@@ -11,6 +11,7 @@ import ./holes { Holes }
 import ./links { Link, Links, LiveCall, LiveCalls }
 import ./machine { Branch, Layout, Sites }
 import ./search { Partner, Search, Wish }
+import ./span { Span }
 import ./stubs { Hop, Routing, Stubs, adds_jumps, is_to_stub, is_written, way_of }
 
 pub type Machine = machine.Machine
@@ -140,6 +141,27 @@ pub RedirectRefusal is Shown {
       :jump_trapped(_, call) =>
         "call {call} of a caller may be too far inside its block to leave it"
       :no_stub_room(_, call) => "call {call} of a caller needs a stub where there's no room for one"
+    }
+  }
+}
+
+// Why a block wasn't resized. The last two cases have the number of a call that would stop working.
+pub type ResizeRefusal =
+  | unknown_block
+  | bad_size
+  | no_room
+  | jump_outside_block(Int)
+  | jump_out_of_range(Int)
+
+pub ResizeRefusal is Shown {
+  fn text(self) -> Text {
+    match self {
+      :unknown_block => "the block isn't allocated"
+      :bad_size => "a block must have at least one byte"
+      :no_room => "the block would run into another block, an island or the region's end"
+      :jump_outside_block(call) => "the jump of call {call} would no longer fit inside its block"
+      :jump_out_of_range(call) =>
+        "call {call} has no offset, and its jump would be out of range from the block's end"
     }
   }
 }
@@ -311,6 +333,37 @@ pub fn Allocator.allocate(edit self, size: Int, calls: [Call] = [], near: Int? =
   }
 
   Placement { block, address, routes, new_stubs }
+}
+
+// Moves a block's end. Its calls keep their offsets and routes, so they have to work at the new
+// size.
+pub fn Allocator.resize(edit self, id: BlockId, size: Int) fails ResizeRefusal {
+  address = @address_of(id) else fail :unknown_block
+  if size < 1 { fail :bad_size }
+  if size > @layout.machine.region_size { fail :no_room }
+  row = row_of(id)
+  if size == @blocks.size(row) { return }
+
+  (end, new_end) = (address + @layout.padded(@blocks.size(row)), address + @layout.padded(size))
+  if new_end > end and @holes.first_fit(Span { low: end, high: end }, new_end - end) is none {
+    fail :no_room
+  }
+
+  if @links.outer_marks(row) is some((least, greatest)) {
+    last_site = size - @layout.machine.jump_size
+    deepest_site = if greatest.has_offset { greatest.position } else { 0 }
+    if deepest_site > last_site { fail :jump_outside_block(greatest.number) }
+
+    // Growing only adds sites at the end, so it's only the reach back that can fall short.
+    lowest_landing = address + last_site - @layout.machine.short_reach.back
+    if not least.has_offset and least.position < lowest_landing {
+      fail :jump_out_of_range(least.number)
+    }
+  }
+
+  if new_end > end { @holes.occupy(end, new_end - end) }
+  if new_end < end { @holes.release(new_end, end - new_end) }
+  @blocks.resize(row, size)
 }
 
 // Adds a call to a block that has been placed, which may be its own target. The call is direct if

@@ -55,7 +55,7 @@ spec fn Links.is_sound_key(self, key: (Int, Int)) -> Bool {
 spec fn Links.stores(self, cell: Int, call: LiveCall) -> Bool {
   @cells.at(cell, tag) % 4 == (if call.offset is none { anywhere } else { at_offset })
     and @cells.at(cell, hop) == call.hop
-    and @cells.at(cell, offset) == (call.offset else 0)
+    and @cells.at(cell, position) == (call.offset else call.route.first_hop())
     and @callers.list_of(cell) == row_of(call.target)
 }
 
@@ -72,7 +72,7 @@ spec fn Links.keeps_cell(self, before: Links, cell: Int) -> Bool {
   @cells.is_taken(cell)
     and @cells.at(cell, tag) == before.cells.at(cell, tag)
     and @cells.at(cell, hop) == before.cells.at(cell, hop)
-    and @cells.at(cell, offset) == before.cells.at(cell, offset)
+    and @cells.at(cell, position) == before.cells.at(cell, position)
 }
 
 proof fn key_has_cell(known: Links, key: (Int, Int)) {
