@@ -444,6 +444,54 @@ fn Model.check_free_group(edit self, edit code: Allocator, group: [BlockId]) -> 
   true
 }
 
+// Whether a block of this size would end in the region, and overlap no other block and no island.
+fn Model.has_room(self, id: BlockId, size: Int) -> Bool {
+  address = @blocks[id].address
+  var walls = @slots() + [@machine.region_size]
+  for _, block in @blocks { walls.push(block.address) }
+  not walls.any(wall => address < wall < address + size + (-size).floor_mod(@machine.alignment))
+}
+
+// Returns true if the resize wasn't refused.
+fn Model.check_resize(edit self, edit code: Allocator, id: BlockId, size: Int) -> Bool {
+  was = copy @blocks.get(id) else {
+    expect code.resize(id, size) fails :unknown_block
+    @outcomes.increment("resize: unknown block")
+    return false
+  }
+
+  if size < 1 or not @has_room(id, size) {
+    expect code.resize(id, size) fails refusal
+      and refusal == if size < 1 { :bad_size } else { :no_room }
+    @outcomes.increment(if size < 1 { "resize: bad size" } else { "resize: no room" })
+    return false
+  }
+
+  own = @calls.filter(routed => routed.caller == id)
+  outside = own.filter(routed => (routed.call.offset else 0) + @machine.jump_size > size)
+  if not outside.is_empty() {
+    expect code.resize(id, size) fails :jump_outside_block(number)
+      and outside.any(routed => routed.number == number)
+    @outcomes.increment("resize: jump outside")
+    return false
+  }
+
+  too_far = own.filter(
+    routed => not @call_reaches(was.address, size, routed.call, routed.route.first_hop())
+  )
+  if not too_far.is_empty() {
+    expect code.resize(id, size) fails :jump_out_of_range(number)
+      and too_far.any(routed => routed.number == number)
+    @outcomes.increment("resize: out of range")
+    return false
+  }
+
+  code.resize(id, size)
+  @blocks[id].size = size
+  @outcomes.increment("resize: {["smaller", "same", "larger"][1 + (size - was.size).sign()]}")
+  true
+}
+
 // Asks about every block that there has ever been.
 fn Model.check_state(self, code: Allocator) {
   in_use = Set.of(@calls.flat_map(routed => routed.route.stubs.map(stub => Int(stub))))
@@ -545,6 +593,26 @@ fn Model.edit_calls(edit self, edit rng: Rng, edit code: Allocator, edit twin: A
   }
 }
 
+// It's often within a byte of a size at which the answer changes.
+fn Model.random_size(self, edit rng: Rng, id: BlockId) -> Int {
+  Block { address, size, .. } = @blocks.get(id) else return rng.below(3)
+  if rng.chance(0.3) { return rng.below(2 * size) }
+
+  var edges: List<Int> = [1, size]
+  for (low, high) in @ranges_that_fit(@machine.alignment) {
+    if address < low < address + size + @machine.alignment {
+      edges.push(high + @machine.alignment - address)
+    }
+  }
+
+  for routed in @calls.filter(routed => routed.caller == id) {
+    last_in_range = routed.route.first_hop() + @machine.short_reach.back - address
+    edges.push((routed.call.offset else last_in_range) + @machine.jump_size)
+  }
+
+  edges[rng.below(edges.size)] + rng.between(-1, 1)
+}
+
 // Lengths grow with the unit, but aren't multiples of it. `spread` adds islands.
 data Scale { unit: Int = 1, spread: Int = 1 }
 
@@ -566,8 +634,8 @@ fn random_machine(edit rng: Rng, scale: Scale) -> Machine {
 
 // Runs a random machine, and returns how often each outcome came up. The twin is never given a
 // request that's refused, so it would drift if a refusal changed anything. `edits` is how often
-// calls are changed after each block that comes or goes.
-fn run(seed: Int, scale: Scale, edits: Int = 0) -> Map<Text, Int> {
+// calls are changed after each block that comes or goes, and `resizes` how often a size is.
+fn run(seed: Int, scale: Scale, edits: Int = 0, resizes: Int = 0) -> Map<Text, Int> {
   var rng = random.new(seed), model = Model { machine: random_machine(edit rng, scale) }
   var code = Allocator.new(model.machine), twin = Allocator.new(model.machine)
   if model.slots().size > 64 { model.outcomes.increment("over 64 slots") }
@@ -588,6 +656,13 @@ fn run(seed: Int, scale: Scale, edits: Int = 0) -> Map<Text, Int> {
     model.check_state(code)
     for _ in 0..edits {
       model.edit_calls(edit rng, edit code, edit twin)
+      model.check_state(code)
+    }
+
+    for _ in 0..resizes {
+      id = model.random_block(edit rng)
+      size = model.random_size(edit rng, id)
+      if model.check_resize(edit code, id, size) { twin.resize(id, size) }
       model.check_state(code)
     }
   }
@@ -638,4 +713,15 @@ test "every answer is what the spec asks for when calls are changed after placem
   refusals = ["unknown block", "trapped", "no stub room", "stubs made in vain"]
   expect_outcomes(runs, "redirect", refusals[..] + ["stubs come and go"])
   expect_outcomes(runs, "group", ["unknown block", "still called", "cycle"])
+}
+
+test "every answer is what the spec asks for when blocks are resized" {
+  set_time_limit(120s)
+  runs = List.filled_by(300, seed => {
+    unit = 1 << [0, 0, 0, 12, 24, 42][seed % 6]
+    run(seed, Scale { unit }, edits: seed % 5, resizes: 2)
+  })
+
+  refusals = ["unknown block", "bad size", "no room", "jump outside", "out of range"]
+  expect_outcomes(runs, "resize", refusals[..] + ["smaller", "same", "larger"])
 }

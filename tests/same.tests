@@ -78,6 +78,15 @@ fn Pair.edit_calls(edit self, edit rng: Rng, unit: Int) {
   expect @fast.callers_of(b) == @plain.callers_of(b) and @fast.stub_count() == @plain.stub_count()
 }
 
+fn Pair.resize(edit self, id: BlockId, size: Int) {
+  expect refusal_of(() => @fast.resize(id, size)) == refusal_of(() => @plain.resize(id, size))
+}
+
+fn refusal_of<E: Owned>(operation: fn() fails E) -> E? {
+  operation() catch refusal { return refusal }
+  none
+}
+
 // An id that was freed, or one that's made up and may never have been given out.
 fn Pair.doubtful_id(self, edit rng: Rng) -> BlockId {
   if rng.chance(0.5) and rng.choice(@gone) is some(id) { return id }
@@ -102,9 +111,9 @@ fn random_machine(edit rng: Rng, unit: Int) -> Machine {
   }
 }
 
-// Gives both allocators a random machine and requests, with `edits` changes to the calls before
-// each.
-fn random_pair(seed: u32, edits: Int) -> Pair {
+// Gives both allocators a random machine and requests, with `edits` changes to the calls and
+// `resizes` to the sizes before each.
+fn random_pair(seed: u32, edits: Int, resizes: Int = 0) -> Pair {
   var rng = random.new(seed)
   unit = if rng.chance(0.3) { 1 << rng.below(44) } else { 1 }
   machine = random_machine(edit rng, unit)
@@ -112,6 +121,11 @@ fn random_pair(seed: u32, edits: Int) -> Pair {
   var pair = Pair.new(machine)
   for _ in 0..300 {
     for _ in 0..edits { pair.edit_calls(edit rng, unit) }
+    for _ in 0..resizes {
+      id = rng.choice(pair.live.last_items(12)) else pair.doubtful_id(edit rng)
+      pair.resize(id, rng.below(unit * [4, 20, 120][rng.below(3)]))
+    }
+
     if rng.chance(0.4) and not pair.live.is_empty() {
       _ = pair.free_at_random(edit rng)
       continue
@@ -146,6 +160,11 @@ test "calls that are changed after placement get the plain allocator's answers" 
   var pair = random_pair(seed, edits: 2)
   expect pair.fast.free_group(pair.live) == pair.plain.free_group(pair.live)
   expect pair.fast.stub_count() == 0
+}
+
+test "blocks that are resized get the plain allocator's answers" (seed: u32) {
+  var pair = random_pair(seed, edits: 2, resizes: 2)
+  expect pair.fast.free_group(pair.live) == pair.plain.free_group(pair.live)
 }
 
 fn Pair.place_routine(edit self, edit rng: Rng, helper_count: Int) {

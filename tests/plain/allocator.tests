@@ -4,9 +4,10 @@
 import idmap { IdMap }
 import /reach {
   BlockId, Call, FreeRefusal, GroupRefusal, Jump, LinkRefusal, Linked, ListedCall, Machine,
-  Placement, RedirectRefusal, Redirection, Refusal, Route, UnlinkRefusal,
+  Placement, RedirectRefusal, Redirection, Refusal, ResizeRefusal, Route, UnlinkRefusal,
 }
 import /machine { Sites }
+import /span { Span }
 import ./holes { Holes }
 import ./layout { Layout }
 import ./search { Partner, Search, Wish }
@@ -54,6 +55,37 @@ pub fn Allocator.allocate(edit self, size: Int, calls: [Call] = [], near: Int? =
   }
 
   Placement { block, address, routes, new_stubs }
+}
+
+// It frees the block's bytes in a copy of the holes, and takes the new ones from there.
+pub fn Allocator.resize(edit self, id: BlockId, size: Int) fails ResizeRefusal {
+  edit block = @blocks.get(key(id)) else fail :unknown_block
+  if size < 1 { fail :bad_size }
+  var draft = copy @holes
+  draft.release(block.address, block.padded_size)
+  padded_size = @layout.padded(size)
+  _ = draft.first_fit(Span { low: block.address, high: block.address }, padded_size)
+    else fail :no_room
+  draft.occupy(block.address, padded_size)
+
+  last_site = size - @layout.machine.jump_size
+  outside = block.links.filter(link => (link.offset else 0) > last_site)
+  deepest = outside.max_by(
+    link => (link.offset else -1, link.offset else link.route.first_hop(), link.number)
+  )
+  if deepest is some(link) { fail :jump_outside_block(link.number) }
+
+  too_far = block.links.filter(link => {
+    site = block.address + (link.offset else last_site)
+    not @layout.machine.short_reach.covers(site, link.route.first_hop())
+  })
+
+  if too_far.min_by(link => (link.route.first_hop(), link.number)) is some(link) {
+    fail :jump_out_of_range(link.number)
+  }
+
+  (block.size, block.padded_size) = (size, padded_size)
+  @holes = draft
 }
 
 pub fn Allocator.link(edit self, caller: BlockId, target: BlockId, offset: Int?) -> Linked
