@@ -26,6 +26,9 @@ const at_offset = 2
 const run = 0
 const length = 1
 
+// A block that has used no more numbers than this has its calls walked each time that it's resized.
+const few_calls = 16
+
 // A call, with the route that it was given, and where its jump lands. Only proofs have these.
 pub data LiveCall { caller: Id<Block>, target: Id<Block>, offset: Int?, route: Route, hop: Hop }
 
@@ -42,8 +45,7 @@ pub type Link {
 
 // How a call limits its block's size. If it has an offset, that's its position, and the block can't
 // shrink past it. If not, its position is the address where its jump lands, and the block can't
-// grow out of reach of that. So a block's least mark limits its growth most, and its greatest a
-// trim.
+// grow out of reach of that. So only a block's least and greatest marks matter to a resize.
 pub data Mark { row: Int, has_offset: Bool, position: Int, number: Int }
 
 pub Mark is Ordered
@@ -58,6 +60,9 @@ pub type Links {
   next_numbers: Map<Int, Int> = Map(),
   // Each block's row has a list of the cells whose calls lead to it.
   callers: Lists = Lists.new(),
+  // Once a block with many calls is resized, its row is indexed, and its marks are kept in order.
+  indexed: Set<Int> = Set(),
+  marks: SortedMap<Mark, ()> = SortedMap.new(),
   pub readonly calls: ProofOnly<LiveCalls> = proof_only(SpecMap<(Int, Int), LiveCall>()),
 }
 
@@ -199,9 +204,16 @@ pub fn Links.leading_to(self, target_row: Size) -> List<Link> {
 }
 
 // Returns the least and the greatest mark of a block's calls, if it has any.
-pub fn Links.outer_marks(self, row: Size) -> (Mark, Mark)? {
-  marks = @marks_of(row)
-  (try marks.min(), try marks.max())
+pub fn Links.outer_marks(edit self, row: Size) -> (Mark, Mark)? {
+  if not @indexed.has(row) {
+    walked = @marks_of(row)
+    if @next_number(row) <= few_calls { return (try walked.min(), try walked.max()) }
+    for mark in walked { _ = @marks.put(mark, ()) }
+    @indexed.add(row)
+  }
+
+  own = @marks.iter().at_least(start_of(row)).less_than(start_of(row + 1))
+  ((try own.first()).key, (try own.descending().first()).key)
 }
 
 // Takes the first numbers of a new block, for the calls that it's placed with.
@@ -225,7 +237,7 @@ pub fn Links.take_number(edit self, row: Size) -> Int {
   claim result == (old self).numbers_used(row) >= 0, @renumbers(old self, row, result + 1)
   claim @is_valid(), identical(@calls, old @calls)
 
-  number = @next_numbers.get(row) else @placed.get(row, length)
+  number = @next_number(row)
   @next_numbers[row] = number + 1
   number
 }
@@ -239,6 +251,7 @@ pub inline fn Links.close(edit self, row: Size) {
   @placed.set(row, run, 0)
   @placed.set(row, length, 0)
   @next_numbers.swap_remove(row)
+  @indexed.swap_remove(row)
   proof edits_run(old self, self, row)
 }
 
@@ -275,6 +288,7 @@ pub inline fn Links.add(
   @cells.set(cell, hop, landing)
   @cells.set(cell, position, site else route.first_hop())
   @callers.add(row_of(target), cell)
+  if @indexed.has(row) { _ = @marks.put(@mark_in(cell, number), ()) }
   @calls = proof_only(@calls.with_entry(key, call))
   prove @cell_of(key) == cell and @key_in(cell) == key and @stores(cell, call)
   proof edits_call(old self, self, key, cell)
@@ -286,6 +300,7 @@ pub inline fn Links.remove(edit self, link: Link, target_row: Size) {
 
   proof key_has_cell(self, link.key())
   @callers.remove(target_row, link.cell)
+  if @indexed.has(link.caller_row) { _ = @marks.remove(@mark_in(link.cell, link.number)) }
   @cells.set(link.cell, tag, 4 * link.caller_row + vacant)
   if link.number >= @placed.get(link.caller_row, length) {
     _ = @linked.remove((link.caller_row, link.number))
@@ -296,6 +311,13 @@ pub inline fn Links.remove(edit self, link: Link, target_row: Size) {
   @calls = proof_only(@calls.without(link.key()))
   proof edits_call(old self, self, link.key(), link.cell)
 }
+
+inline fn Links.next_number(self, row: Size) -> Int {
+  @next_numbers.get(row) else @placed.get(row, length)
+}
+
+// No mark of the row is less than this, and every mark of an earlier row is.
+fn start_of(row: Int) -> Mark { Mark { row, has_offset: false, position: 0, number: 0 } }
 
 fn Links.marks_of(self, row: Size) -> List<Mark> {
   var marks = List<Mark>(), lowest = 0

@@ -15,3 +15,20 @@ test "endless linking and unlinking leaves the tables no larger" {
   expect links.linked.size == 10 and links.numbers.size == 10 and links.next_numbers.size == 3
   expect links.leading_to(0).size == 10 and links.leading_to(0).all(link => link.cell <= 11)
 }
+
+test "only a block with many calls is indexed, and its marks go with its calls" {
+  var links = Links.new()
+  id = Id<Block>.from_number(0)
+  links.open(0, 0)
+  for number in 0..100 {
+    links.add(id, links.take_number(0), id, 2 * number, 0, Route { target: 0 })
+    expect links.outer_marks(0) is some((least, greatest))
+      and (least.position, greatest.position) == (0, 2 * number)
+    expect links.marks.size == if number < few_calls { 0 } else { number + 1 }
+  }
+
+  while links.first_from(0, 0) is some(link) { links.remove(link, 0) }
+  expect links.outer_marks(0) is none and links.marks.is_empty()
+  links.close(0)
+  expect links.indexed.is_empty()
+}

@@ -46,7 +46,7 @@ fn outcome<T: Shown, E: Equal + Owned>(operation: fn() -> T fails E) -> (Text, E
 }
 
 // Links, unlinks, redirects or frees a group, at random.
-fn Pair.edit_calls(edit self, edit rng: Rng, unit: Int) {
+fn Pair.edit_calls(edit self, edit rng: Rng, unit: Int, frees_groups: Bool = true) {
   [a, b] = List.filled_by(2, _ => {
     if rng.chance(0.05) {
       @doubtful_id(edit rng)
@@ -55,7 +55,7 @@ fn Pair.edit_calls(edit self, edit rng: Rng, unit: Int) {
     }
   }) else panic("there are two")
 
-  match rng.below(8) {
+  match rng.below(if frees_groups { 8 } else { 7 }) {
     0..=3 => {
       offset = if rng.chance(0.7) { some(rng.below(10 * unit)) } else { none }
       expect outcome(() => @fast.link(a, b, offset)) == outcome(() => @plain.link(a, b, offset))
@@ -165,6 +165,38 @@ test "calls that are changed after placement get the plain allocator's answers" 
 test "blocks that are resized get the plain allocator's answers" (seed: u32) {
   var pair = random_pair(seed, edits: 2, resizes: 2)
   expect pair.fast.free_group(pair.live) == pair.plain.free_group(pair.live)
+}
+
+// Only a block with many calls has its marks indexed, so here a few blocks get all the calls.
+test "busy blocks that are resized get the plain allocator's answers" (seed: u32) {
+  var rng = random.new(seed)
+  var pair = Pair.new(Machine {
+    region_size: 2048,
+    short_reach: Reach { back: 100, forward: 100 },
+    jump_size: 2,
+    stub_size: 4,
+    island_spacing: 128,
+    stubs_per_island: 4,
+    alignment: 2,
+  })
+
+  for _ in 0..600 {
+    if pair.live.size < 3 {
+      calls = List.filled_by(rng.below(10) * pair.live.size, index => Call {
+        target: pair.live[index % pair.live.size],
+        offset: if rng.chance(0.7) { some(rng.below(9)) } else { none },
+      })
+
+      pair.allocate(10, calls, near: rng.below(2048))
+    }
+
+    id = rng.choice(pair.live) else panic("a block with no calls always fits")
+    if rng.chance(0.5) {
+      pair.resize(id, rng.below(if rng.chance(0.5) { 12 } else { 100 }))
+    }
+
+    pair.edit_calls(edit rng, 1, frees_groups: rng.chance(0.05))
+  }
 }
 
 fn Pair.place_routine(edit self, edit rng: Rng, helper_count: Int) {
