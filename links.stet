@@ -2,7 +2,7 @@
 //
 // The calls that a block was placed with have a run of cells, in order, so their numbers needn't be
 // stored. A call that's linked later has a run of one cell, which maps tie to its number.
-part proofs/links
+part proofs/links, proofs/marks
 
 import idmap { Id }
 import sorted { SortedMap }
@@ -67,7 +67,7 @@ pub type Links {
 }
 
 pub spec fn Links.is_valid(self) -> Bool {
-  @is_sound() and every key, call in @calls {
+  @is_sound() and indexes(@marks, @indexed, @calls) and every key, call in @calls {
     key.0 == row_of(call.caller) and 0 <= key.1 < @numbers_used(key.0)
   }
 }
@@ -86,6 +86,31 @@ pub spec fn Links.has(self, link: Link) -> Bool {
     and call.hop == link.hop
     and call.offset == link.offset
     and link.cell == @cell_of(link.key())
+}
+
+pub spec fn mark_of(key: (Int, Int), call: LiveCall) -> Mark {
+  Mark {
+    row: key.0,
+    has_offset: call.offset is not none,
+    position: call.offset else call.route.first_hop(),
+    number: key.1,
+  }
+}
+
+// Whether a mark is that of one of these calls.
+pub spec fn is_mark(calls: LiveCalls, mark: Mark) -> Bool {
+  calls.get((mark.row, mark.number)) is some(call)
+    and mark == mark_of((mark.row, mark.number), call)
+}
+
+// Whether these are the least and the greatest mark of a block's calls, or else it has none.
+pub spec fn are_outer_marks(calls: LiveCalls, row: Int, marks: (Mark, Mark)?) -> Bool {
+  (least, greatest) = marks else return every key, _ in calls { key.0 != row }
+  is_mark(calls, least)
+    and is_mark(calls, greatest)
+    and least.row == row
+    and greatest.row == row
+    and every key, call in calls { key.0 != row or least <= mark_of(key, call) <= greatest }
 }
 
 // Whether a block has now used this many numbers, and the others as many as before.
@@ -205,15 +230,23 @@ pub fn Links.leading_to(self, target_row: Size) -> List<Link> {
 
 // Returns the least and the greatest mark of a block's calls, if it has any.
 pub fn Links.outer_marks(edit self, row: Size) -> (Mark, Mark)? {
+  proved require @is_valid()
+  claim @is_valid(), identical(@calls, old @calls), @keeps_numbers(old self)
+  claim are_outer_marks(@calls, row, result)
+
   if not @indexed.has(row) {
     walked = @marks_of(row)
+    prove every key, call in @calls { key.0 != row or walked.has(mark_of(key, call)) }
     if @next_number(row) <= few_calls { return (try walked.min(), try walked.max()) }
-    for mark in walked { _ = @marks.put(mark, ()) }
+    add_marks(edit @marks, walked)
     @indexed.add(row)
+    proof keeps_cells(old self, self)
   }
 
-  own = @marks.iter().at_least(start_of(row)).less_than(start_of(row + 1))
-  ((try own.first()).key, (try own.descending().first()).key)
+  prove indexes(@marks, @indexed, @calls)
+  found = ends_of_row(@marks, row)
+  prove every key, call in @calls { key.0 != row or @marks.has(mark_of(key, call)) }
+  found
 }
 
 // Takes the first numbers of a new block, for the calls that it's placed with.
@@ -291,6 +324,7 @@ pub inline fn Links.add(
   if @indexed.has(row) { _ = @marks.put(@mark_in(cell, number), ()) }
   @calls = proof_only(@calls.with_entry(key, call))
   prove @cell_of(key) == cell and @key_in(cell) == key and @stores(cell, call)
+  proof indexes_call(old self, self, key)
   proof edits_call(old self, self, key, cell)
 }
 
@@ -309,6 +343,7 @@ pub inline fn Links.remove(edit self, link: Link, target_row: Size) {
   }
 
   @calls = proof_only(@calls.without(link.key()))
+  proof indexes_call(old self, self, link.key())
   proof edits_call(old self, self, link.key(), link.cell)
 }
 
@@ -316,12 +351,50 @@ inline fn Links.next_number(self, row: Size) -> Int {
   @next_numbers.get(row) else @placed.get(row, length)
 }
 
-// No mark of the row is less than this, and every mark of an earlier row is.
-fn start_of(row: Int) -> Mark { Mark { row, has_offset: false, position: 0, number: 0 } }
+fn add_marks(edit marks: SortedMap<Mark, ()>, more: [Mark]) {
+  proved require marks.is_valid()
+  claim marks.is_valid(),
+    every mark: Mark { marks.has(mark) == ((old marks).has(mark) or more.has(mark)) }
+
+  for done, next in more {
+    invariant marks.is_valid() and every mark: Mark {
+      marks.has(mark) == ((old marks).has(mark) or more[..done].has(mark))
+    }
+
+    _ = marks.put(next, ())
+  }
+}
+
+fn ends_of_row(marks: SortedMap<Mark, ()>, row: Size) -> (Mark, Mark)? {
+  proved require marks.is_valid()
+  claim if result is some((least, greatest)) {
+    marks.has(least) and marks.has(greatest) and least.row == row and greatest.row == row
+  }
+
+  claim every mark: Mark {
+    if marks.has(mark) and mark.row == row {
+      result is some((least, greatest)) and least <= mark <= greatest
+    }
+  }
+
+  start = Mark { row, has_offset: false, position: Int.min_value(), number: Int.min_value() }
+  own = marks.iter().at_least(start).less_than(Mark { ..start, row: row + 1 })
+  ((try own.first()).key, (try own.descending().first()).key)
+}
 
 fn Links.marks_of(self, row: Size) -> List<Mark> {
+  proved require @is_valid()
+  claim every mark: Mark {
+    result.has(mark) == (mark.row == row and is_mark(@calls, mark))
+  }
+
   var marks = List<Mark>(), lowest = 0
   while @first_from(row, lowest) is some(link) {
+    invariant lowest >= 0 and every mark: Mark {
+      marks.has(mark) == (mark.row == row and mark.number < lowest and is_mark(@calls, mark))
+    }
+
+    proof key_has_cell(self, link.key())
     marks.push(@mark_in(link.cell, link.number))
     lowest = link.number + 1
   }

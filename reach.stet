@@ -3,7 +3,14 @@
 
 pub module
 
-part bookkeeping, proofs/bytes, proofs/calls, proofs/direct, proofs/groups, proofs/redirect, rules
+part bookkeeping
+part proofs/bytes
+part proofs/calls
+part proofs/direct
+part proofs/groups
+part proofs/redirect
+part proofs/resize
+part rules
 
 import idmap
 import ./blocks { Blocks, row_of, stamp_of }
@@ -335,13 +342,44 @@ pub fn Allocator.allocate(edit self, size: Int, calls: [Call] = [], near: Int? =
   Placement { block, address, routes, new_stubs }
 }
 
-// Moves a block's end. Its calls keep their offsets and routes, so they have to work at the new
-// size.
+// Moves a block's end. Its calls keep their offsets and routes, which have to suit the new size.
 pub fn Allocator.resize(edit self, id: BlockId, size: Int) fails ResizeRefusal {
+  spec is_known = (old self).address_of(id) is not none
+
+  // The block gets its new size, and no other's changes. No block moves, and no call changes.
+  claim every other: BlockId {
+    @address_of(other) == (old self).address_of(other)
+      and @size_asked(other)
+        == if succeeds and other == id { size } else { (old self).size_asked(other) }
+  }
+
+  claim identical(@links.calls, old @links.calls), @links.keeps_numbers(old @links)
+  claim identical(@stubs, old @stubs)
+
+  // It only takes bytes that were vacant, and those that it gives up are vacant now.
+  claim every byte: Int {
+    @is_own_or_vacant(byte, id) == (old self).is_own_or_vacant(byte, id)
+  }
+
+  // It's only refused for these reasons.
+  claim (fails :unknown_block) == not is_known, (fails :bad_size) == (is_known and size < 1)
+  claim (fails :no_room) == (is_known and size > 0 and not (old self).has_room(id, size))
+  claim if fails :jump_outside_block(number) { (old self).would_cut_off(id, number, size) }
+  claim if fails :jump_out_of_range(number) { (old self).would_outgrow(id, number, size) }
+
+  // A refusal may have indexed the block's calls, but they're the same.
+  claim if fails { identical(self, Allocator { ..old self, links: @links }) }
+  claim if is_known and size == (old self).size_asked(id) { succeeds and identical(self, old self) }
+
   address = @address_of(id) else fail :unknown_block
   if size < 1 { fail :bad_size }
-  if size > @layout.machine.region_size { fail :no_room }
   row = row_of(id)
+  proof {
+    block_has_its_bytes(@layout, @holes, @blocks, row)
+    room_is_free(self, id, size)
+  }
+
+  if size > @layout.machine.region_size { fail :no_room }
   if size == @blocks.size(row) { return }
 
   (end, new_end) = (address + @layout.padded(@blocks.size(row)), address + @layout.padded(size))
@@ -349,21 +387,16 @@ pub fn Allocator.resize(edit self, id: BlockId, size: Int) fails ResizeRefusal {
     fail :no_room
   }
 
-  if @links.outer_marks(row) is some((least, greatest)) {
-    last_site = size - @layout.machine.jump_size
-    deepest_site = if greatest.has_offset { greatest.position } else { 0 }
-    if deepest_site > last_site { fail :jump_outside_block(greatest.number) }
-
-    // Growing only adds sites at the end, so it's only the reach back that can fall short.
-    lowest_landing = address + last_site - @layout.machine.short_reach.back
-    if not least.has_offset and least.position < lowest_landing {
-      fail :jump_out_of_range(least.number)
-    }
-  }
-
+  @check_calls(id, size)
   if new_end > end { @holes.occupy(end, new_end - end) }
   if new_end < end { @holes.release(new_end, end - new_end) }
   @blocks.resize(row, size)
+  proof {
+    moves_end(@layout, old @holes, @holes, old @blocks, @blocks, row)
+    resizes_caller(@layout, old @blocks, @blocks, @links.calls, row)
+    blocks.only_one_id_matches(id)
+    loses_no_byte(old self, self, id)
+  }
 }
 
 // Adds a call to a block that has been placed, which may be its own target. The call is direct if
@@ -679,6 +712,40 @@ fn Allocator.checked_branches(self, size: Size, calls: [Call]) -> List<Branch> f
   }
 
   branches
+}
+
+// Fails unless each of a block's calls would still work if the block had this size.
+fn Allocator.check_calls(edit self, id: BlockId, size: Size) fails ResizeRefusal {
+  proved require @blocks.has(id)
+  claim identical(self, Allocator { ..old self, links: @links })
+  claim identical(@links.calls, old @links.calls), @links.keeps_numbers(old @links)
+  claim if succeeds {
+    suits_calls(@layout, @blocks, @links.calls, row_of(id), size)
+  }
+
+  claim succeeds or (fails :jump_outside_block(_)) or (fails :jump_out_of_range(_))
+  claim if fails :jump_outside_block(number) { (old self).would_cut_off(id, number, size) }
+  claim if fails :jump_out_of_range(number) { (old self).would_outgrow(id, number, size) }
+
+  (least, greatest) = @links.outer_marks(row_of(id)) else return
+  last_site = size - @layout.machine.jump_size
+  deepest_site = if greatest.has_offset { greatest.position } else { 0 }
+  if deepest_site > last_site { fail :jump_outside_block(greatest.number) }
+
+  // Growing only adds sites at the end, so it's only the reach back that can fall short.
+  lowest_landing = @blocks.address(row_of(id)) + last_site - @layout.machine.short_reach.back
+  if not least.has_offset and least.position < lowest_landing {
+    fail :jump_out_of_range(least.number)
+  }
+
+  prove every key, call in @links.calls {
+    if key.0 == row_of(id) {
+      jump_reaches(@layout, @blocks.entry(key.0).address, size, call.offset, call.route.first_hop())
+    }
+  } by {
+    call_is_counted(@layout, @blocks, @stubs, @links.calls, key)
+    prove least <= links.mark_of(key, call) <= greatest
+  }
 }
 
 inline fn Allocator.listed_call(self, found: Link, target: Size) -> ListedCall {

@@ -251,6 +251,33 @@ spec fn Allocator.is_direct(self, caller: BlockId, call: Call) -> Bool {
     and @reaches(call, address, @size_asked(caller), target)
 }
 
+spec fn Allocator.is_own_or_vacant(self, byte: Int, id: BlockId) -> Bool {
+  @is_in_block(byte, id) or @is_vacant(byte)
+}
+
+// Whether a block could have every byte that it would take at this size.
+spec fn Allocator.has_room(self, id: BlockId, size: Int) -> Bool {
+  @address_of(id) is some(address)
+    and every byte in address..address + @layout.machine.padded(size) {
+      @is_own_or_vacant(byte, id)
+    }
+}
+
+// Whether a block has a call whose jump wouldn't fit inside it at this size.
+spec fn Allocator.would_cut_off(self, id: BlockId, number: Int, size: Int) -> Bool {
+  @call(id, number) is some(live)
+    and not @is_inside(Call { target: live.target, offset: live.offset }, size)
+}
+
+// Whether a block has a call with no offset, which would be out of range from its end at this size.
+spec fn Allocator.would_outgrow(self, id: BlockId, number: Int, size: Int) -> Bool {
+  @address_of(id) is some(address)
+    and @call(id, number) is some(live)
+    and live.offset is none
+    and address + size - @layout.machine.jump_size - live.route.first_hop()
+      > @layout.machine.short_reach.back
+}
+
 spec fn Allocator.is_vacant(self, byte: Int) -> Bool {
   0 <= byte < @layout.machine.region_size
     and not @layout.machine.is_in_island(byte)

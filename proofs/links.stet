@@ -101,7 +101,9 @@ proof fn cell_has_key(known: Links, cell: Int) {
 
 // Adding or removing a call only changes its own key and cell.
 proof fn edits_call(before: Links, after: Links, key: (Int, Int), cell: Size) {
-  require before.is_valid(), after.linked.is_valid()
+  require before.is_valid(),
+    after.linked.is_valid(),
+    indexes(after.marks, after.indexed, after.calls)
   require identical(after.placed, before.placed), identical(after.next_numbers, before.next_numbers)
   require if before.is_placed(key) or before.linked.has(key) {
     before.cell_of(key) == cell
@@ -169,7 +171,12 @@ proof fn edits_run(before: Links, after: Links, row: Size) {
     cells: after.cells,
     placed: after.placed,
     next_numbers: after.next_numbers,
+    indexed: after.indexed,
   })
+
+  require every other: Int {
+    other == row or after.indexed.has(other) == before.indexed.has(other)
+  }
 
   require every other: Int {
     other == row
@@ -219,4 +226,5 @@ proof fn edits_run(before: Links, after: Links, row: Size) {
   }
 
   prove every cell: Int { after.is_sound_cell(cell) } by { cell_has_key(before, cell) }
+  prove indexes(after.marks, after.indexed, after.calls)
 }
