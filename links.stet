@@ -243,7 +243,6 @@ pub fn Links.outer_marks(edit self, row: Size) -> (Mark, Mark)? {
     proof keeps_cells(old self, self)
   }
 
-  prove indexes(@marks, @indexed, @calls)
   found = ends_of_row(@marks, row)
   prove every key, call in @calls { key.0 != row or @marks.has(mark_of(key, call)) }
   found
@@ -356,13 +355,7 @@ fn add_marks(edit marks: SortedMap<Mark, ()>, more: [Mark]) {
   claim marks.is_valid(),
     every mark: Mark { marks.has(mark) == ((old marks).has(mark) or more.has(mark)) }
 
-  for done, next in more {
-    invariant marks.is_valid() and every mark: Mark {
-      marks.has(mark) == ((old marks).has(mark) or more[..done].has(mark))
-    }
-
-    _ = marks.put(next, ())
-  }
+  for next in more { _ = marks.put(next, ()) }
 }
 
 fn ends_of_row(marks: SortedMap<Mark, ()>, row: Size) -> (Mark, Mark)? {

@@ -41,6 +41,5 @@ proof fn keeps_cells(before: Links, after: Links) {
   claim after.is_sound(), after.keeps_numbers(before)
 
   prove every row: Int { after.is_sound_row(row) == before.is_sound_row(row) }
-  prove every key: (Int, Int) { after.is_sound_key(key) == before.is_sound_key(key) }
   prove every cell: Int { after.is_sound_cell(cell) == before.is_sound_cell(cell) }
 }

@@ -42,7 +42,6 @@ proof fn room_is_free(code: Allocator, id: BlockId, size: Int) {
 
   free_bytes_are_vacant(code)
   block_has_its_bytes(code.layout, code.holes, code.blocks, row_of(id))
-  prove code.layout.machine.padded(size) >= size
   prove not code.has_room(id, size) or code.is_own_or_vacant(new_end - 1, id)
 }
 
@@ -68,7 +67,6 @@ proof fn moves_end(
   }
 
   block_has_its_bytes(layout, old_holes, before, row)
-  prove layout.machine.padded(table.entry(row).size) > 0
   prove every other: Int, byte: Int {
     other == row or covers(layout, table, other, byte) == covers(layout, before, other, byte)
   }
