@@ -57,9 +57,9 @@
   jump outside the block, trapped jump, no stub room. A redirect names an unknown source before an
   unknown target, and is refused even if they're the same block.
 - A resize gives the first of: unknown block, bad size, no room, jump outside the block, jump out of
-  range. If several jumps would be outside, it names the deepest, and of equals the last to be
-  numbered. Calls with no offset come before any that has one, by where their jumps land. If several
-  would be out of range, it names the one that lands lowest, and of equals the first.
+  range. Of several jumps outside, it names the one with the largest offset, or else the one that
+  lands highest, with ties to the higher number. Of several out of range, it names the one that
+  lands lowest, with ties to the lower number.
 - A group's positions count its repeats. Its outside calls are those from blocks that aren't in it.
 - Stubs that go are listed call by call: by number for a block, block by block for a group, and in
   the list's order for a redirect.

@@ -3,8 +3,8 @@
 An allocator for simulated machine code, as a Stet package. It places each block within short-branch
 distance of the blocks that it calls. When no hole reaches them all, it keeps the heaviest set of
 calls direct, and relays the rest through shared stubs in reserved islands. Calls can also be
-linked, unlinked and redirected later. It only hands out addresses, and writing the code is up to
-you.
+linked, unlinked and redirected later, and a block can be resized where it stands. It only hands out
+addresses, and writing the code is up to you.
 
 Add it to a project with `stet add PATH/TO/THIS/FOLDER local/reach`.
 
@@ -30,6 +30,9 @@ fn main() {
   for route in placed.routes { Console.print("jump to {route.first_hop()}") }  // 64, then 56
   for stub in placed.new_stubs { Console.print("stub at {stub.from} to {stub.to}") }  // 56 to 50000
 
+  // The routine turned out to be shorter, so give the rest back.
+  code.resize(placed.block, 32)
+
   // Move cold's callers to a better translation. Write the new stubs, patch the calls, and only
   // then erase the stubs that went.
   better = code.allocate(64).block
@@ -50,6 +53,7 @@ demo/main.stet is a longer example, with a chain of stubs that two routines shar
 |-|-|
 | `Allocator.new(machine)` | Starts with an empty region, or fails with a `BadMachine`. |
 | `allocate(size, calls, near)` | Returns the block's id and address, a route for each call, and the new stubs to write. It fails with a `Refusal`. |
+| `resize(block, size)` | Moves the block's end, to give bytes back or to grow into the hole after it. Its address and all calls stay as they are. It fails with a `ResizeRefusal`. |
 | `link(caller, target, offset)` | Adds a call to a block that has been placed. Returns its number, its route and the new stubs to write. It fails with a `LinkRefusal`. |
 | `unlink(caller, number)` | Removes a call, and returns the addresses of the stubs that were freed with it. It fails with an `UnlinkRefusal`. |
 | `callers_of(block)` | Lists each call to the block, with its caller, number, offset and route, by the caller's address and then by number. Returns none once the block has been freed. |
@@ -63,6 +67,9 @@ demo/main.stet is a longer example, with a chain of stubs that two routines shar
   measures from the end of an n-byte jump, take n from `back` and add it to `forward`.
 - **A call's `offset`** says where its jump is in the block. Without one, the route works for a jump
   anywhere in the block, which leaves fewer places for it.
+- **A resize has to suit the block's own calls.** It's refused as `jump_outside_block` if it would
+  cut off a jump, and as `jump_out_of_range` if a call with no offset would be out of range from the
+  block's new end. Each names a call, which you can unlink, or link again with another offset.
 - **A call's number** counts from 0 in its block: first the calls that it was placed with, then each
   that's linked. It never shifts, and is never reused.
 - **A block may call itself.** That's listed and redirected like any other call, but isn't counted
@@ -90,6 +97,10 @@ Linking and unlinking take logarithmic time, about 0.3 µs each. Listing and red
 calls, even if it's refused, however many come from outside. It and `free` also step over each call
 that a block was placed with and has since lost.
 
+Resizing takes logarithmic time, about 0.2 µs. A block that has had up to 16 calls has them walked.
+One with more has them indexed by its first resize, even one that's refused because of a call. That
+takes up to about 1 µs and 60 bytes for each, and so does each call that it gains later.
+
 A block takes 33 bytes, a call that it's placed with 20, a linked call about 100 and a stub about
 20. They take up to twice as much in a region of over 4 GiB. An unlinked call's memory is reused,
 though that of one from placement waits until its block is freed. A new allocator takes about 0.1 µs
@@ -113,6 +124,7 @@ bench/linking.stet does that 200,000 times among 50,000 routines in 0.4 s.
     mkdir -p tmp && stet build bench/main.stet -o tmp/bench && tmp/bench 1000000
     stet build bench/cache.stet -o tmp/cache && tmp/cache 1000000 200000
     stet build bench/linking.stet -o tmp/linking && tmp/linking
+    stet build bench/resizing.stet -o tmp/resizing && tmp/resizing
 
 ## What's proved, checked and tested
 **Proved,** for every machine and any series of operations, by claims in reach.stet and rules.stet:
@@ -128,6 +140,10 @@ bench/linking.stet does that 200,000 times among 50,000 routines in 0.4 s.
   refused.
 - **Blocks and stubs never overlap** or leave the region. Stubs are in islands, and blocks never
   are. A block never moves.
+- **A resize changes one block's size, and no address, call or stub.** The block only takes bytes
+  that were in no block or island, and those that it gives up, then or when it's freed, are in a
+  hole again. A resize is only refused if the block is unknown, the size is below 1 or there's no
+  room, in that order, or else if the call that it names would stop working.
 - **A stub is freed with its last user, and no sooner.** Each operation returns exactly the stubs
   that went, once each, and `stub_count` counts those that are left.
 - **`callers_of` is exactly the calls that lead to the block,** in order, with their offsets and
@@ -141,8 +157,8 @@ bench/linking.stet does that 200,000 times among 50,000 routines in 0.4 s.
   `free_group` when its blocks are all allocated and no other calls them. Otherwise they give the
   right reason, position and count.
 - **A freed block's id never finds anything again,** and no other block moves or goes.
-- **A refusal changes nothing.** After a failed attempt at routing, that means the same blocks,
-  holes, calls, routes and stubs.
+- **A refusal changes nothing.** After a failed attempt at routing, or a resize, that means the
+  same blocks, holes, calls, routes and stubs.
 
 **Where the proofs stop:**
 - They're about operations that return. It isn't proved that one always ends, or never panics. Some
@@ -152,11 +168,13 @@ bench/linking.stet does that 200,000 times among 50,000 routines in 0.4 s.
   needs stubs is only tested, and so is granting a redirect, and which machines `Allocator.new`
   accepts.
 - The reason that `allocate` gives for a refusal is only tested. So is when `link` or `redirect`
-  says `jump_trapped` or `no_stub_room`, and which call a redirect names.
+  says `jump_trapped` or `no_stub_room`, and which call a redirect names. So is which call a resize
+  names, if several would stop working.
 - They say that a block's bytes were free, but not which free bytes it gets, or that its address is
   aligned.
-- A failed attempt at routing may leave the stubs' private tables arranged differently. It's only
-  tested that no later answer shows this, against a twin that's never given the refused requests.
+- A failed attempt at routing may leave the stubs' private tables arranged differently, and a
+  refused resize may index a block's calls. It's only tested that no later answer shows this,
+  against a twin or a plain allocator that keeps nothing from a refused request.
 
 **Only tested,** by the model in tests/model.tests, which also checks the rules above:
 - A block goes at the aligned address where the most weight is direct, if its stubs are sure to fit
@@ -172,7 +190,7 @@ bench/linking.stet does that 200,000 times among 50,000 routines in 0.4 s.
 
 The model's requests have up to twelve calls. It tries every byte of 400 small random machines. On
 200 large ones, of up to 2^55 bytes, it tries each address at which anything changes. On 500 more
-of both kinds, it mixes in links, unlinks, redirects and groups.
+of both kinds, it mixes in links, unlinks, redirects and groups, and on another 300, resizes too.
 
 Every answer is also compared with that of the plain allocator in tests/plain, on random machines
 and a small code cache. That has its own islands, slots and holes, and shares only the arithmetic of
@@ -181,4 +199,5 @@ spans and of a jump's range. test/cache.sh compares a digest of a full-size cach
 That requests don't walk the region is tested by a time limit, on half a million holes. Other
 tests check that the sampling visits every part of the region, and that its work only grows in
 proportion to the block's jumps. test/linking.sh puts a time limit on the other operations, beside
-blocks with 200,000 calls. That linking and unlinking don't grow the tables is only tested too.
+blocks with 200,000 calls, and test/resizing.sh does the same for resizing. That linking and
+unlinking don't grow the tables is only tested too.
