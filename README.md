@@ -133,48 +133,47 @@ bench/linking.stet does that 200,000 times among 50,000 routines in 0.4 s.
 - **The stubs that you write form the routes.** If you write each new stub, and erase those that are
   returned as freed, every route works for as long as its call is there. A new stub never overwrites
   one that's in use, even one that the same redirect frees.
-- **No stub is used when some hole reaches all the targets directly,** however many there are, and
-  such a request is never refused. A hole here is any aligned run of bytes that's in no block or
-  island and has room for the padded block.
+- **A new block uses no stub if some hole reaches all its targets directly,** and such a request is
+  never refused. A hole here is any aligned run of bytes that's in no block or island and has room
+  for the padded block.
 - **A call that's in range is direct** when it's linked or redirected, and such a link is never
   refused.
 - **Blocks and stubs never overlap** or leave the region. Stubs are in islands, and blocks never
   are. A block never moves.
-- **A resize changes one block's size, and no address, call or stub.** The block only takes bytes
-  that were in no block or island, and those that it gives up, then or when it's freed, are in a
-  hole again. A resize is only refused if the block is unknown, the size is below 1 or there's no
-  room, in that order, or else if the call that it names would stop working.
+- **A resize changes one block's size, and no address, call or stub.** It only grows into free
+  bytes. It's only refused if the block is unknown, the size is below 1 or there's no room, in that
+  order, or else if the call that it names would stop working.
+- **No byte is lost.** What a block gives up, by shrinking or by being freed, is in a hole again.
 - **A stub is freed with its last user, and no sooner.** Each operation returns exactly the stubs
   that went, once each, and `stub_count` counts those that are left.
 - **`callers_of` is exactly the calls that lead to the block,** in order, with their offsets and
   routes. No call leads to a block that has been freed.
 - **A call keeps its number,** and `link` never reuses one. `unlink` removes just the call that you
   name, and succeeds exactly when it's there.
-- **A redirect moves every call to its source or none,** returns those that it moved, and changes
-  no other.
-- **`incoming_calls` is right.** It's the number of calls to the block from others that are
-  allocated. `free` succeeds exactly when the block is allocated and that number is zero, and
-  `free_group` when its blocks are all allocated and no other calls them. Otherwise they give the
-  right reason, position and count.
-- **A freed block's id never finds anything again,** and no other block moves or goes.
-- **A refusal changes nothing.** After a failed attempt at routing, or a resize, that means the
-  same blocks, holes, calls, routes and stubs.
+- **A redirect moves every call that leads to a block, or none.** It returns the calls that it
+  moved, and changes no other.
+- **You can free a block exactly when no other calls it,** and a group when no block outside it
+  calls in. The blocks have to be allocated. A refusal gives the right reason, position and count,
+  and `incoming_calls` is the number of calls from other blocks.
+- **Freeing removes only the blocks that you name,** and their ids never find anything again.
+- **A refusal changes no block, hole, call, route or stub.**
 
 **Where the proofs stop:**
 - They're about operations that return. It isn't proved that one always ends, or never panics. Some
   things are still checked at run time, and it's only tested that they pass: indexes, overflow, and
   the tables' consistency, such as that a stub that's being freed is listed under its target.
-- They promise that a request or a link is granted if all its calls can be direct. Granting one that
-  needs stubs is only tested, and so is granting a redirect, and which machines `Allocator.new`
-  accepts.
+- They only promise that a request or a link is granted if all its calls can be direct. `allocate`
+  can refuse a block whose stubs would fit, and REVIEWS.md has examples. Granting anything that
+  needs stubs is only tested, as is granting a redirect, and which machines `Allocator.new` accepts.
+- They take an id to mean whichever block it names in this allocator. If you pass `free` or `resize`
+  an id from another, it may give away the bytes of a block that you're still using.
 - The reason that `allocate` gives for a refusal is only tested. So is when `link` or `redirect`
   says `jump_trapped` or `no_stub_room`, and which call a redirect names. So is which call a resize
   names, if several would stop working.
 - They say that a block's bytes were free, but not which free bytes it gets, or that its address is
   aligned.
-- A failed attempt at routing may leave the stubs' private tables arranged differently, and a
-  refused resize may index a block's calls. It's only tested that no later answer shows this,
-  against a twin or a plain allocator that keeps nothing from a refused request.
+- A refusal may rearrange the allocator's private tables. That this never affects a later answer is
+  only tested, against an allocator that keeps nothing from a refused request.
 
 **Only tested,** by the model in tests/model.tests, which also checks the rules above:
 - A block goes at the aligned address where the most weight is direct, if its stubs are sure to fit
@@ -197,7 +196,7 @@ and a small code cache. That has its own islands, slots and holes, and shares on
 spans and of a jump's range. test/cache.sh compares a digest of a full-size cache's answers.
 
 That requests don't walk the region is tested by a time limit, on half a million holes. Other
-tests check that the sampling visits every part of the region, and that its work only grows in
-proportion to the block's jumps. test/linking.sh puts a time limit on the other operations, beside
-blocks with 200,000 calls, and test/resizing.sh does the same for resizing. That linking and
-unlinking don't grow the tables is only tested too.
+tests check that the sampling's work only grows in proportion to the block's jumps, and that it
+visits every part of the region if no part is skipped for having full islands. test/linking.sh puts
+a time limit on the other operations, beside blocks with 200,000 calls, and test/resizing.sh does
+the same for resizing. That linking and unlinking don't grow the tables is only tested too.
