@@ -64,3 +64,58 @@ three before there was a `resize`, and the fourth is the open question in NOTES.
   is refused, and is granted with the calls the other way round.
 - **A large region costs memory before it's used.** A new allocator for 256 GiB, with 256 slots
   every 16 KiB, took 2 s and about 1.2 GB.
+
+## 2027-01-09, at 0eb06d4
+
+Two more bugs: a program that imports the package can't be released, and one `allocate` can take
+minutes. I looked where the review above didn't, and didn't retry its bugs, since the code is the
+same.
+
+**Tried.** I added the package to other projects, and built, proved and released them. A separate
+model followed 1,230 small machines for 2,500 steps each, with over 600 stubs to one target, and
+checked sharing, the order of freed stubs and which call a resize names. I ran the code cache with
+fewer slots and shorter stubs, and tested some 2,000 of its refusals by placing the block and then
+linking its calls, at 1,000 addresses each. Two had room, in less than the hundredth of the region
+that sampling may miss. I also reused one id's row over 2^32 times. Memory stayed flat while 40
+million calls were redirected, and over 20 million resizes of a busy block. None of that showed a
+bug.
+
+### Bug 1: a program that imports the package can't be released
+- **Input.** With Stet 55, run `stet new app tool`. In app, remove the sample's rules and tests, and
+  make README.md's example its src/main.stet. Run `stet add PATH/TO/THIS/FOLDER local/reach`, and
+  then `stet release`. A program that only calls `Allocator.new` and `allocate(40)` shows it too.
+- **Right answer.** It's released. The spec asks for "a package that other programs import", and a
+  release is how a Stet program ships. The smaller program is released with the package as it was at
+  5bbdbcf, before linking, but not as it was at 7973447.
+- **What it did.** It built nothing, and said `release: FAILED: 2 claims aren't proved
+  (deps/local.reach/proofs/calls.stet:234, deps/local.reach/proofs/links.stet:83)`. The program's
+  `stet prove` fails on the same two. It's no better with `--fresh` or `--thorough`, or with this
+  project's proofs/found copied in.
+- **The gate doesn't show it.** `stet prove --thorough` and `stet release` pass in this project. In
+  the program, `stet prove deps` passes, and `stet run` and `stet build` work. I haven't settled
+  whether the package or the toolchain is at fault.
+
+### Bug 2: placing one block takes over three minutes, where half a second would do
+- **Input.** The region is 1 GiB, with an alignment of 4, jumps of 4 bytes, and an island of 256
+  stubs of 8 bytes every 16 KiB. Both jumps and stubs reach 32 KiB each way. For i from 0 to 599,
+  place B[i], of 64 bytes, near 1,789,569 i. Then ask for a dispatcher of 2400 bytes that calls each
+  B[i] at offset 4 i, with weight 1 and no `near`.
+- **Right answer.** It's granted in seconds at most, as it is with `near: 536_870_912`, which takes
+  0.4 s. The region is all but empty, and has no stub. README.md only warns of such a cost for a
+  request that's refused, and the worst time that it gives is 2 s.
+- **What it did.** It granted the request after 194 s, in an optimized build. The same layout in
+  256 MiB takes 45 s, or 0.1 s with `near` in the middle. There, 500 targets take 0.2 s without
+  `near`, and 520 take 20 s.
+
+### For the owner to decide
+README.md or NOTES.md names the first three, so they aren't counted as bugs.
+- **A refusal can take over a minute, and still miss room.** In bug 2's layout in 256 MiB, a
+  dispatcher for 1020 targets was refused after 90 s. With `near` in the middle, it's granted in
+  0.2 s.
+- **Walls of full islands come up in the ordinary cache load.** In bench/cache.stet, if stubs reach
+  1 MiB, 7,800 of the first 200,000 routines are refused, with 11% of the slots in use. Of the whole
+  million, 13% are. None of the 336 refusals that I probed had room at any address that I tried.
+- **A refused `free_group` keeps paying for calls that are gone.** For a block that was placed with
+  200,000 calls and has lost them all, each refusal takes 150 µs. That bends rule 7 in NOTES.md.
+- **With chains, linking and unlinking aren't logarithmic,** as README.md says they are. Through a
+  shared chain of 8,191 stubs, each takes about 18 µs, even an unlink that frees nothing.
