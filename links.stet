@@ -7,6 +7,7 @@ part proofs/links, proofs/marks
 import idmap { Id }
 import sorted { SortedMap }
 import ./blocks { Block, row_of }
+import ./limits { is_int }
 import ./lists { Lists }
 import ./rows { Rows }
 import ./runs { Runs }
@@ -77,6 +78,8 @@ pub spec fn Links.numbers_used(self, row: Int) -> Int {
   opaque
   @next_numbers.get(row) else @placed.at(row, length)
 }
+
+pub spec fn is_key(key: (Int, Int)) -> Bool { is_int(key.0) and is_int(key.1) }
 
 pub spec fn Link.key(self) -> (Int, Int) { (@caller_row, @number) }
 
@@ -214,7 +217,21 @@ pub fn Links.leading_to(self, target_row: Size) -> List<Link> {
   }
 
   listed = @callers.items_of(target_row)
-  found = listed.map(cell => @listed_link(cell))
+
+  // An importer's release can't prove this function if it uses `map` here.
+  var found = List<Link>()
+  found.reserve_exact(listed.size)
+  for done, cell in listed {
+    invariant found.size == done and every index, link in found {
+      @has(link)
+        and link.cell == listed[index]
+        and link.key() == @key_in(link.cell)
+        and row_of(@calls[link.key()].target) == target_row
+    }
+
+    found.push(@listed_link(cell))
+  }
+
   prove every key, call in @calls {
     if row_of(call.target) == target_row {
       any link in found { link.key() == key }

@@ -15,7 +15,8 @@ part rules
 import idmap
 import ./blocks { Blocks, row_of, stamp_of }
 import ./holes { Holes }
-import ./links { Link, Links, LiveCall, LiveCalls }
+import ./limits { is_int }
+import ./links { Link, Links, LiveCall, LiveCalls, is_key }
 import ./machine { Branch, Layout, Sites }
 import ./search { Partner, Search, Wish }
 import ./span { Span }

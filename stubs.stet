@@ -2,6 +2,7 @@
 // it or to another of its stubs that's nearer. So a target's stubs form a tree, with no cycles.
 part proofs/stubs
 
+import ./limits { is_int }
 import ./machine { Branch, Layout, Sites, covers_from_all }
 import ./slots { Slots }
 import ./span { Span }

@@ -148,7 +148,7 @@ spec fn keeps_entries(table: Blocks, before: Blocks) -> Bool {
 }
 
 proof fn counts_new_call(calls: LiveCalls, key: (Int, Int), call: LiveCall) {
-  require not calls.has(key)
+  require is_key(key), not calls.has(key)
   claim every row: Int {
     calls_to(calls.with_entry(key, call), row)
       == calls_to(calls, row) + Int(is_incoming(key.0, call, row))
@@ -223,6 +223,7 @@ proof fn adds_call(
 ) {
   spec more = calls.with_entry(key, call)
 
+  require is_key(key)
   require counts_calls(layout, before, calls), routes_calls(relays, calls), not calls.has(key)
   require joins_blocks(layout, before, call), follows_route(relays, call)
   require call.hop % 2 != 1 or unrecorded(relays, calls, call.hop) > 0

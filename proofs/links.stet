@@ -78,7 +78,7 @@ spec fn Links.keeps_cell(self, before: Links, cell: Int) -> Bool {
 proof fn key_has_cell(known: Links, key: (Int, Int)) {
   spec cell = known.cell_of(key)
 
-  require known.is_valid()
+  require is_key(key), known.is_valid()
 
   claim known.is_sound_key(key), known.is_sound_row(key.0)
   claim cell == 0 or (known.cells.is_taken(cell) and known.key_in(cell) == key)
@@ -91,7 +91,7 @@ proof fn key_has_cell(known: Links, key: (Int, Int)) {
 proof fn cell_has_key(known: Links, cell: Int) {
   spec key = known.key_in(cell)
 
-  require known.is_valid(), -(1 << 63) <= cell < 1 << 63
+  require known.is_valid(), is_int(cell)
 
   claim known.cells.is_taken(cell) or not known.numbers.has(cell)
   claim if known.callers.list_of(cell) != -1 {
@@ -101,7 +101,8 @@ proof fn cell_has_key(known: Links, cell: Int) {
 
 // Adding or removing a call only changes its own key and cell.
 proof fn edits_call(before: Links, after: Links, key: (Int, Int), cell: Size) {
-  require before.is_valid(),
+  require is_key(key),
+    before.is_valid(),
     after.linked.is_valid(),
     indexes(after.marks, after.indexed, after.calls)
   require identical(after.placed, before.placed), identical(after.next_numbers, before.next_numbers)

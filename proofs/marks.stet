@@ -14,7 +14,7 @@ spec fn indexes(marks: SortedMap<Mark, ()>, indexed: Set<Int>, calls: LiveCalls)
 
 // Adding or removing a call only changes its own mark.
 proof fn indexes_call(before: Links, after: Links, key: (Int, Int)) {
-  require indexes(before.marks, before.indexed, before.calls), after.marks.is_valid()
+  require is_key(key), indexes(before.marks, before.indexed, before.calls), after.marks.is_valid()
   require identical(after.indexed, before.indexed)
   require every other: (Int, Int) {
     other == key or after.calls.get(other) == before.calls.get(other)

@@ -124,6 +124,7 @@ proof fn routes_suit_calls(
   branches: [Branch],
   hops: [Hop],
 ) {
+  require every hop in hops { is_int(hop) }
   require code.lists_calls(listed, source), code.is_in_order(listed), code.blocks.has(target)
   require identical(relays.layout, code.layout),
     listed.size == moved.size == branches.size == hops.size
@@ -162,6 +163,7 @@ proof fn next_call_can_move(
 ) {
   spec live = moved_call(moved[index], target, hops[index])
 
+  require every hop in hops { is_int(hop) }
   require can_move(layout, old_table, old_relays, old_calls, moved, target, hops),
     0 <= index < moved.size
   require keeps_entries(table, old_table), old_relays.includes(relays)
@@ -181,6 +183,7 @@ proof fn moves_next_call(
 ) {
   spec key = key_of(moved[index])
 
+  require every hop in hops { is_int(hop) }
   require 0 <= index < moved.size,
     moved.size == hops.size,
     has_moved_calls(before, first, moved[..index], target, hops)
@@ -202,6 +205,7 @@ proof fn moves_listed_calls(
   target: BlockId,
   hops: [Hop],
 ) {
+  require every hop in hops { is_int(hop) }
   require before.lists_calls(listed, source), before.is_in_order(listed), listed.size == moved.size
   require every index, call in moved { call == ListedCall { ..listed[index], route: call.route } }
   require keeps_entries(code.blocks, before.blocks)

@@ -19,7 +19,7 @@ spec fn jumps_to(nexts: SpecMap<Int, Hop>, hop: Int) -> Int {
 }
 
 proof fn counts_new_entry(nexts: SpecMap<Int, Hop>, row: Int, next: Hop) {
-  require not nexts.has(row)
+  require is_int(row), is_int(next), not nexts.has(row)
   claim every hop in -(1 << 65)..1 << 65 {
     jumps_to(nexts.with_entry(row, next), hop) == jumps_to(nexts, hop) + Int(hop == next)
   }
