@@ -32,7 +32,9 @@ erase [56]
 hot's call 0
 END
 
-release smallest > "$work/printed" <<END
+# Releases a program that makes an allocator for the example's machine, and then runs these lines.
+release_lines() {
+  release "$1" > "$work/printed" <<END
 import local/reach { Allocator, Machine, Reach }
 
 fn main() {
@@ -46,7 +48,31 @@ fn main() {
     alignment: 4,
   })
 
-  Console.print("{code.allocate(40).address}")
+$2
 }
 END
+}
+
+release_lines smallest '  Console.print("{code.allocate(40).address}")'
 echo 64 | diff - "$work/printed"
+
+# What has to be proved depends on which operations a program uses, so try each, and then all.
+count=0
+all='  id = code.allocate(40).block'
+for line in \
+  '_ = code.link(id, id)' \
+  '_ = code.callers_of(id)' \
+  '_ = code.redirect(id, id)' \
+  '_ = code.unlink(id, 0) catch _ {}' \
+  'code.resize(id, 8)' \
+  'Log.line("{code.address_of(id) else 0} {code.incoming_calls(id) else 0} {code.stub_count()}")' \
+  'code.free(id)' \
+  '_ = code.free_group([id]) catch _ {}'
+do
+  count=$((count + 1))
+  release_lines "only_$count" "  id = code.allocate(40).block
+  $line"
+  all="$all
+  $line"
+done
+release_lines all "$all"
