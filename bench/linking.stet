@@ -64,6 +64,27 @@ fn work_beside_busy_blocks() {
   check(refusals == busy_count, "the helper is always called from outside")
 }
 
+// The block is placed with many calls to the other, and loses all of them or all but the last.
+fn refuse_a_group_that_lost_its_calls(kept: Int) {
+  var code = Allocator.new(Machine { ..cache, region_size: 1 << 20 })
+  other = code.allocate(64).block
+  block = code.allocate(64, List.filled(busy_count, Call { target: other, offset: 0 })).block
+  for number in 0..busy_count - kept { code.unlink(block, number) }
+  _ = code.link(other, block, 0)
+
+  for _ in 0..1_000_000 {
+    check(is_called_once(edit code, [block]), "the group is refused")
+  }
+
+  check(code.free_group([other, block]).is_empty(), "the two are freed together, with no stub")
+}
+
+// Whether a group is refused, for one call from outside to its first block.
+fn is_called_once(edit code: Allocator, group: [BlockId]) -> Bool {
+  code.free_group(group) catch refusal { return refusal == :still_called(0, 1) }
+  false
+}
+
 fn place_routine(edit code: Allocator, edit rng: Rng, edit live: List<BlockId>) {
   size = rng.between(16, 256)
   calls = List.filled_by(min(rng.below(5), live.size), _ => Call {
@@ -99,5 +120,7 @@ fn timed<E>(name: Str, load: fn() fails E) {
 fn main() {
   timed("take apart busy blocks", () => take_apart_busy_blocks())
   timed("work beside busy blocks", () => work_beside_busy_blocks())
+  timed("refuse a group with no calls left", () => refuse_a_group_that_lost_its_calls(0))
+  timed("refuse a group with one call left", () => refuse_a_group_that_lost_its_calls(1))
   timed("evict at random", () => evict_at_random())
 }
