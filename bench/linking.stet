@@ -79,6 +79,39 @@ fn refuse_a_group_that_lost_its_calls(kept: Int) {
   check(code.free_group([other, block]).is_empty(), "the two are freed together, with no stub")
 }
 
+// A block gets many calls, when it's placed or later. Some are redirected, and all but a few go, in
+// any order. The refusals should then take some 20 ms, whatever its history.
+fn refuse_a_group_with_any_history(edit rng: Rng) {
+  var code = Allocator.new(Machine { ..cache, region_size: 1 << 20 })
+  others = List.filled_by(3, _ => code.allocate(64).block)
+  calls = List.filled_by(busy_count, _ => Call { target: others[rng.below(2)] })
+  placed_count = if rng.chance(0.7) { busy_count } else { rng.below(busy_count) }
+  block = code.allocate(64, calls[..placed_count]).block
+  for call in calls[placed_count..] { _ = code.link(block, call.target) }
+  _ = code.link(others[0], block)
+
+  kept = List.filled_by(rng.below(6), _ => rng.below(busy_count))
+  var lost = List.filled_by(busy_count, number => number).filter(number => not kept.has(number))
+  match rng.below(3) {
+    0 => lost.reverse()
+    1 => rng.shuffle(edit lost)
+    else => {}
+  }
+
+  redirect_at = rng.below(lost.size)
+  for done, number in lost {
+    if done == redirect_at { _ = code.redirect(others[1], others[2]) }
+    code.unlink(block, number)
+  }
+
+  start = Clock.monotonic()
+  for _ in 0..50_000 {
+    check(is_called_once(edit code, [block]), "the group is refused")
+  }
+
+  check(Clock.monotonic() - start < 1s, "a refusal only pays for the calls that are left")
+}
+
 // Whether a group is refused, for one call from outside to its first block.
 fn is_called_once(edit code: Allocator, group: [BlockId]) -> Bool {
   code.free_group(group) catch refusal { return refusal == :still_called(0, 1) }
@@ -122,5 +155,10 @@ fn main() {
   timed("work beside busy blocks", () => work_beside_busy_blocks())
   timed("refuse a group with no calls left", () => refuse_a_group_that_lost_its_calls(0))
   timed("refuse a group with one call left", () => refuse_a_group_that_lost_its_calls(1))
+  var rng = random.new(1)
+  timed("refuse groups with any history", () => {
+    for _ in 0..12 { refuse_a_group_with_any_history(edit rng) }
+  })
+
   timed("evict at random", () => evict_at_random())
 }
