@@ -19,7 +19,7 @@
    free any other block or group. A block's calls to itself don't count.
 6. A refused operation changes nothing, so a redirect moves every call or none.
 7. Finding a hole never walks the whole region, and no other operation is slowed much by blocks or
-   calls that it doesn't touch.
+   calls that it doesn't touch, including calls that have gone.
 8. A block's list of callers is exactly the calls that lead to it.
 9. A call's number never shifts, and its block never gives that number to another.
 10. No stub that a redirect makes takes the slot of one that it frees.

@@ -94,8 +94,7 @@ would: 40 ms for a thousand calls, or 2 s if each needs a chain of a hundred stu
 
 Linking and unlinking take logarithmic time, about 0.3 µs each. Listing and redirecting take about
 0.2 and 0.6 µs for each call to the block. `free_group` takes time in proportion to the group's own
-calls, even if it's refused, however many come from outside. It and `free` also step over each call
-that a block was placed with and has since lost.
+calls, even if it's refused, however many come from outside and however many its blocks have lost.
 
 Resizing takes logarithmic time, about 0.2 µs. A block that has had up to 16 calls has them walked.
 One with more has them indexed by its first resize, even one that's refused because of a call. That

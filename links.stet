@@ -2,7 +2,7 @@
 //
 // The calls that a block was placed with have a run of cells, in order, so their numbers needn't be
 // stored. A call that's linked later has a run of one cell, which maps tie to its number.
-part proofs/links, proofs/marks
+part proofs/links, proofs/marks, proofs/pages
 
 import idmap { Id }
 import sorted { SortedMap }
@@ -30,6 +30,9 @@ const length = 1
 // A block that has used no more numbers than this has its calls walked each time that it's resized.
 const few_calls = 16
 
+// A block's run is split into pages of this many cells, so that a walk can skip the vacant ones.
+const page_size = 64
+
 // A call, with the route that it was given, and where its jump lands. Only proofs have these.
 pub data LiveCall { caller: Id<Block>, target: Id<Block>, offset: Int?, route: Route, hop: Hop }
 
@@ -54,6 +57,8 @@ pub Mark is Ordered
 pub type Links {
   cells: Runs<3> = Runs.new(),
   placed: Rows<2> = Rows.new(),
+  // The row and the page number of each page that still has a call, apart from a run's first.
+  pages: SortedMap<(Int, Int), ()> = SortedMap.new(),
   // The cell of each linked call, and the number of the call in each such cell.
   linked: SortedMap<(Int, Int), Int> = SortedMap.new(),
   numbers: Map<Int, Int> = Map(),
@@ -68,9 +73,12 @@ pub type Links {
 }
 
 pub spec fn Links.is_valid(self) -> Bool {
-  @is_sound() and indexes(@marks, @indexed, @calls) and every key, call in @calls {
-    key.0 == row_of(call.caller) and 0 <= key.1 < @numbers_used(key.0)
-  }
+  @is_sound()
+    and indexes(@marks, @indexed, @calls)
+    and lists_pages(@pages, @placed, @calls)
+    and every key, call in @calls {
+      key.0 == row_of(call.caller) and 0 <= key.1 < @numbers_used(key.0)
+    }
 }
 
 // The number that a block's next call would get.
@@ -140,11 +148,11 @@ pub inline fn Links.prefetch_target(self, row: Size) { @callers.prefetch_list(ro
 
 pub inline fn Links.prefetch_caller_of(self, row: Size) { @callers.prefetch_first(row) }
 
-// Starts loading what it takes to remove the calls that a block was placed with. `prefetch_hop`
+// Starts loading what it takes to remove the calls in a block's first page. `prefetch_hop`
 // gets where each lands, or last landed.
 pub inline fn Links.prefetch_calls(self, row: Size, prefetch_hop: fn(Hop)) {
   first = @placed.get(row, run)
-  for cell in first..first + @placed.get(row, length) {
+  for cell in first..first + min(@placed.get(row, length), page_size) {
     prefetch_hop(@cells.get(cell, hop))
     @callers.prefetch_neighbors(cell)
   }
@@ -177,11 +185,17 @@ pub inline fn Links.first_from(self, row: Size, lowest: Int) -> Link? {
     if key.0 == row and key.1 >= lowest { result is some(link) and link.number <= key.1 }
   }
 
-  for number in lowest..@placed.get(row, length) {
-    invariant every key, _ in @calls { not (key.0 == row and lowest <= key.1 < number) }
+  var number = lowest
+  while number < @placed.get(row, length) {
+    invariant number >= lowest
+    invariant every key, _ in @calls {
+      not (key.0 == row and @is_placed(key) and lowest <= key.1 < number)
+    }
 
     proof key_has_cell(self, (row, number))
     if @link_in(@placed.get(row, run) + number, number) is some(link) { return link }
+    number += 1
+    if number % page_size == 0 { number = @skip_vacant_pages(row, number) }
   }
 
   prove every key, _ in @calls {
@@ -325,12 +339,15 @@ pub inline fn Links.add(
   cell = if is_placed { @placed.get(row, run) + number } else { @cells.add(1) }
   proof {
     key_has_cell(old self, key)
+    key_has_cell(old self, (row, max(number - 1, 0)))
     cell_has_key(old self, cell)
   }
 
   if not is_placed {
     _ = @linked.put((row, number), cell)
     @numbers[cell] = number
+  } else if number >= page_size and (number % page_size == 0 or @is_vacant(cell - 1)) {
+    _ = @pages.put((row, number / page_size), ())
   }
 
   @cells.set(cell, tag, 4 * row + if site is none { anywhere } else { at_offset })
@@ -341,6 +358,7 @@ pub inline fn Links.add(
   @calls = proof_only(@calls.with_entry(key, call))
   prove @cell_of(key) == cell and @key_in(cell) == key and @stores(cell, call)
   proof indexes_call(old self, self, key)
+  proof pages_call(old self, self, key)
   proof edits_call(old self, self, key, cell)
 }
 
@@ -349,6 +367,10 @@ pub inline fn Links.remove(edit self, link: Link, target_row: Size) {
   claim @is_valid(), identical(@calls, (old @calls).without(link.key())), @keeps_numbers(old self)
 
   proof key_has_cell(self, link.key())
+  if page_size <= link.number < @placed.get(link.caller_row, length) and @is_alone_in_page(link) {
+    _ = @pages.remove((link.caller_row, link.number / page_size))
+  }
+
   @callers.remove(target_row, link.cell)
   if @indexed.has(link.caller_row) { _ = @marks.remove(@mark_in(link.cell, link.number)) }
   @cells.set(link.cell, tag, 4 * link.caller_row + vacant)
@@ -360,12 +382,58 @@ pub inline fn Links.remove(edit self, link: Link, target_row: Size) {
 
   @calls = proof_only(@calls.without(link.key()))
   proof indexes_call(old self, self, link.key())
+  proof pages_call(old self, self, link.key())
   proof edits_call(old self, self, link.key(), link.cell)
 }
 
 inline fn Links.next_number(self, row: Size) -> Int {
   @next_numbers.get(row) else @placed.get(row, length)
 }
+
+// Goes on from the start of a page to that of the first with a call, or else to the run's end.
+fn Links.skip_vacant_pages(self, row: Size, start: Int) -> Int {
+  proved require @is_valid() and 0 < start <= @placed.at(row, length) and start % page_size == 0
+  claim result >= start
+  claim every key, _ in @calls {
+    not (key.0 == row and @is_placed(key) and start <= key.1 < result)
+  }
+
+  page = (row, start / page_size)
+  next = @pages.iter().at_least(page).first()
+  prove if next is some(entry) { entry.key >= page }
+  prove every key: (Int, Int) {
+    if @pages.has(key) and key >= page { next is some(entry) and entry.key <= key }
+  }
+
+  prove every key, _ in @calls {
+    if key.0 == row and start <= key.1 < @placed.at(row, length) {
+      @pages.has(page_of(key)) and page_of(key) >= page
+    }
+  }
+
+  if next is some(entry) and entry.key.0 == row {
+    entry.key.1 * page_size
+  } else {
+    @placed.get(row, length)
+  }
+}
+
+// It looks from the page's end, since a block's calls are mostly removed from the start.
+fn Links.is_alone_in_page(self, link: Link) -> Bool {
+  proved require @is_valid() and @has(link) and @is_placed(link.key())
+  claim if result {
+    every key, _ in @calls { key == link.key() or not @share_page(key, link.key()) }
+  }
+
+  (first, start) = (link.cell - link.number, link.number - link.number % page_size)
+  for number in reverse start..min(start + page_size, @placed.get(link.caller_row, length)) {
+    if number != link.number and not @is_vacant(first + number) { return false }
+  }
+
+  true
+}
+
+inline fn Links.is_vacant(self, cell: Int) -> Bool { @cells.get(cell, tag) & 3 == vacant }
 
 fn add_marks(edit marks: SortedMap<Mark, ()>, more: [Mark]) {
   proved require marks.is_valid()

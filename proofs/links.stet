@@ -104,7 +104,8 @@ proof fn edits_call(before: Links, after: Links, key: (Int, Int), cell: Size) {
   require is_key(key),
     before.is_valid(),
     after.linked.is_valid(),
-    indexes(after.marks, after.indexed, after.calls)
+    indexes(after.marks, after.indexed, after.calls),
+    lists_pages(after.pages, after.placed, after.calls)
   require identical(after.placed, before.placed), identical(after.next_numbers, before.next_numbers)
   require if before.is_placed(key) or before.linked.has(key) {
     before.cell_of(key) == cell
@@ -228,4 +229,5 @@ proof fn edits_run(before: Links, after: Links, row: Size) {
 
   prove every cell: Int { after.is_sound_cell(cell) } by { cell_has_key(before, cell) }
   prove indexes(after.marks, after.indexed, after.calls)
+  prove lists_pages(after.pages, after.placed, after.calls)
 }
