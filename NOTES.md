@@ -1,10 +1,7 @@
 # Notes
 
 ## Open questions about the spec
-- **What should a resize do if one of the block's own calls wouldn't work at the new size?** The
-  ticket keeps every offset and route, so it's refused, to keep rule 1. That happens when a trim
-  would cut off a call's jump, or when a block would grow so far that a call with no offset could be
-  out of range. Unlink that call, or link it again with an offset, and the resize is granted.
+None.
 
 ## Rules that must always hold
 1. Every jump that I'm given, from a block or from a stub, is within its range to the byte, and each
@@ -56,6 +53,7 @@
 - If several reasons for a refusal apply, a link gives the first of: unknown caller, unknown target,
   jump outside the block, trapped jump, no stub room. A redirect names an unknown source before an
   unknown target, and is refused even if they're the same block.
+- A resize that would cut off a call's jump, or put one out of range, is refused, to keep rule 1.
 - A resize gives the first of: unknown block, bad size, no room, jump outside the block, jump out of
   range. Of several jumps outside, it names the one with the largest offset, or else the one that
   lands highest, with ties to the higher number. Of several out of range, it names the one that
