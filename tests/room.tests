@@ -1,0 +1,56 @@
+// Blocks whose stubs only fit in one way, or in one part of the region.
+import reach { Allocator, Call, Machine, Reach }
+import ./four_blocks { place_at }
+
+const scarce = Machine {
+  region_size: 4096,
+  short_reach: Reach { back: 300, forward: 300 },
+  jump_size: 4,
+  stub_size: 8,
+  island_spacing: 256,
+  stubs_per_island: 1,
+  alignment: 4,
+}
+
+// Fills the first four gaps with the blocks T, U, V and W, and returns five calls to them.
+fn place_targets(edit code: Allocator) -> List<Call> {
+  targets = [8, 264, 520, 776].map(address => place_at(edit code, address, 248))
+  [(0, 0), (1, 12), (0, 92), (2, 112), (3, 100)].map(((target, offset)) => Call {
+    target: targets[target],
+    offset,
+  })
+}
+
+// Each number below the factorial of the list's size gives another order.
+fn in_order(calls: [Call], order: Int) -> List<Call> {
+  var left = copy calls, digits = order, ordered = List<Call>()
+  for count in reverse 1..=calls.size {
+    ordered.push(left.remove(digits % count))
+    digits /= count
+  }
+
+  ordered
+}
+
+test "two calls share a new stub so that all four fit, in any order" {
+  var code = Allocator.new(Machine { ..scarce, region_size: each(4096, 64 << 20) })
+  calls = in_order(place_targets(edit code)[..4], each(0..24))
+  placed = code.allocate(248, calls)
+  expect placed.address == 1032
+  stubs = placed.new_stubs.map(stub => (stub.from, stub.to)).sorted()
+  expect stubs == [(768, 264), (1024, 8), (1280, 520)]
+    or stubs == [(768, 264), (1024, 520), (1280, 8)]
+  for index, route in placed.routes {
+    expect code.address_of(calls[index].target) == route.target
+    expect route.stubs.size == 1 and stubs.has((route.stubs[0], route.target))
+  }
+
+  expect code.free(placed.block).sorted() == [768, 1024, 1280]
+}
+
+test "four distant targets don't fit in three slots, in any order" {
+  var code = Allocator.new(scarce)
+  calls = in_order(place_targets(edit code), each(0..120))
+  expect code.allocate(248, calls) fails :no_stub_room
+  expect code.stub_count() == 0 and code.allocate(248).address == 1032
+}
