@@ -157,38 +157,34 @@ fn Model.has_route(self, address: Int, size: Int, call: Call) -> Bool {
   false
 }
 
-// Finds a call one of its choices of slot, if need be by moving the calls that have those.
-// allow(may-not-terminate): each call has tried one more slot
-fn seat(call: Int, choices: [List<Int>], edit owners: Map<Int, Int>, edit tried: Set<Int>) -> Bool {
-  for slot in choices[call] {
-    if tried.has(slot) { continue }
-    tried.add(slot)
-    owner = copy owners.get(slot)
-    if owner is some(other) and not seat(other, choices, edit owners, edit tried) { continue }
-    owners[slot] = call
-    return true
-  }
-
-  false
+fn Model.stubs_reach_anywhere(self) -> Bool {
+  @stub_reaches(0, @machine.region_size - 1) and @stub_reaches(@machine.region_size - 1, 0)
 }
 
 // Whether there's a route from an address for the only distant call. Or, if stubs reach anywhere,
-// whether each such call can have a stub that's already there or a free slot of its own.
+// whether any choice of a target for each free slot leaves every such call with a stub in reach.
 fn Model.is_surely_routable(self, request: Request, address: Int) -> Bool {
   distant = @distant_calls(request, address)
   if distant.size == 1 { return @has_route(address, request.size, distant[0]) }
-  if @machine.stub_reach is not none { return distant.is_empty() }
+  if not @stubs_reach_anywhere() { return distant.is_empty() }
 
-  var choices = List<List<Int>>(), owners = Map<Int, Int>()
-  for call in distant {
-    slots = @slots().filter(slot => @call_reaches(address, request.size, call, slot))
-    if slots.any(slot => @stubs.get(slot) == @blocks[call.target].address) { continue }
-    choices.push(slots.filter(slot => not @stubs.has(slot)))
-    var tried = Set<Int>()
-    if not seat(choices.size - 1, choices, edit owners, edit tried) { return false }
+  // Each choice so far is known by the calls that it serves, with a bit for each.
+  var choices = Set.of([0])
+  for slot in @slots() {
+    var served = Map<Int, Int>()
+    for index, call in distant {
+      target = @blocks[call.target].address
+      if @call_reaches(address, request.size, call, slot)
+          and (@stubs.get(slot) else target) == target {
+        served.get_or_insert(target, 0) += 1 << index
+      }
+    }
+
+    if served.is_empty() { continue }
+    choices = Set.of(choices.keys().flat_map(calls => served.values().map(more => calls | more)))
   }
 
-  true
+  choices.has((1 << distant.size) - 1)
 }
 
 // Whether a call would reach its target or a stub that was right beside its block, on either side.
@@ -724,4 +720,56 @@ test "every answer is what the spec asks for when blocks are resized" {
 
   refusals = ["unknown block", "bad size", "no room", "jump outside", "out of range"]
   expect_outcomes(runs, "resize", refusals[..] + ["smaller", "same", "larger"])
+}
+
+// The targets are out of reach of every hole, and there are about as many of them as a block has
+// slots in reach. So a request often only fits if the right calls share each stub.
+fn run_short_of_slots(seed: Int) -> Map<Text, Int> {
+  var rng = random.new(seed)
+  machine = Machine {
+    region_size: 64 * 24,
+    short_reach: Reach { back: rng.between(60, 150), forward: rng.between(60, 150) },
+    stub_reach: if seed % 4 == 0 {
+      some(Reach { back: 64 * 24 - 1, forward: 1 << 56 })
+    } else {
+      none
+    },
+    stub_size: 2,
+    island_spacing: 64,
+    stubs_per_island: rng.between(1, 2),
+  }
+
+  var code = Allocator.new(machine), model = Model { machine }
+  gap = Request { size: 64 - 2 * machine.stubs_per_island, calls: [], near: 0 }
+  for _ in 0..13 { model.check_placement(gap, code.allocate(gap.size)) }
+  targets = model.blocks.keys()
+  slots = machine.stubs_per_island * (machine.short_reach.back + machine.short_reach.forward) / 64
+  for _ in 0..40 {
+    (size, target_count) = (rng.between(40, gap.size), slots + rng.between(0, 1))
+    calls = List.filled_by(rng.between(target_count, 12), index => Call {
+      target: targets[if index < target_count { index } else { rng.below(target_count) }],
+      offset: if rng.chance(0.9) { some(rng.below(size)) } else { none },
+    })
+
+    var request = Request { size, calls, near: rng.between(64 * 13, machine.region_size) }
+    rng.shuffle(edit request.calls)
+    placed = code.allocate(size, request.calls, request.near) catch refusal {
+      model.check_refusal(request, refusal)
+      continue
+    }
+
+    model.check_placement(request, placed)
+    model.check_state(code)
+    if rng.chance(0.9) { expect model.check_free(edit code, placed.block) }
+  }
+
+  model.outcomes
+}
+
+test "up to twelve calls get the best hole whenever their stubs fit there" {
+  set_time_limit(120s)
+  runs = List.filled_by(300, seed => run_short_of_slots(seed))
+  for outcome in ["one stub", "shared", "many calls, some distant", "no stub room"] {
+    expect runs.sum(outcomes => outcomes.get(outcome) else 0) >= 50
+  }
 }
