@@ -24,6 +24,8 @@ None.
 12. Endless linking and unlinking doesn't grow memory.
 13. A resized block never moves, and never takes a byte of another block or of an island.
 14. No byte is lost: what a block gives up, by shrinking or by being freed, can be allocated again.
+15. Where stubs reach anywhere, a block of up to twelve calls is never turned away from a hole
+    that's tried, if its stubs fit there, whatever the order of its calls.
 
 ## Other rules
 - Jumps within a block are the translator's business, unless it links the block to itself.
@@ -41,8 +43,9 @@ None.
   first of the heaviest calls, or 0 for a block with no calls.
 - A call shares a stub that's in reach, even if a new one would make a shorter chain. Calls take
   the nearest free slots in the order that they're listed. If that leaves a call of a new block
-  without one, the slots are shared out afresh, so that each has one if that's possible. That only
-  covers a chain's first stub. A redirect never shares them out afresh.
+  without one, the slots are shared out afresh, so that each has its own if that's possible. That
+  only covers a chain's first stub. A redirect never shares them out afresh.
+- For rule 15, a `stub_reach` that spans the region both ways counts as reaching anywhere.
 - Islands keep no slots back for chains that are passing through. If stubs have a limited reach, a
   run of full islands that's longer than that walls in the blocks behind it.
 - A block's size is rounded up to the alignment, when it's placed or resized. Its jumps have to fit

@@ -83,6 +83,9 @@ demo/main.stet is a longer example, with a chain of stubs that two routines shar
   that a request never walks the region. From `link`, it means that no route exists. In a redirect,
   the old routes and those of earlier calls hold their slots. More `stubs_per_island` is the cure,
   unless a jump or a stub is too short to get to the next island.
+- **The order of a block's calls** can't get it turned away from a hole, if it has up to twelve and
+  stubs reach anywhere. Calls to one target share a new stub if that's what makes them fit. With more
+  calls, or with chains, a hole may be passed over that another order would have got.
 - **A block's id** is only good in the allocator that gave it out. Another may take it for one of
   its own blocks.
 
@@ -176,9 +179,9 @@ bench/linking.stet does that 200,000 times among 50,000 routines in 0.4 s.
 
 **Only tested,** by the model in tests/model.tests, which also checks the rules above:
 - A block goes at the aligned address where the most weight is direct, if its stubs are sure to fit
-  there. They are if it has one distant call and that has a route, or if stubs reach anywhere and
-  each distant call can have an existing stub or a slot of its own. Ties are broken by `near`, or by
-  its default.
+  there. They are if it has one distant call and that has a route, or if it has up to twelve calls,
+  stubs reach anywhere, and some choice of targets for the free slots serves them all. Ties are
+  broken by `near`, or by its default.
 - A call that can be direct from there is, even when the block's other calls need stubs.
 - A stub that's in reach is shared.
 - `no_hole` means that no hole fits, and `no_stub_room` that the best one may lack room for stubs.
@@ -189,6 +192,7 @@ bench/linking.stet does that 200,000 times among 50,000 routines in 0.4 s.
 The model's requests have up to twelve calls. It tries every byte of 400 small random machines. On
 200 large ones, of up to 2^55 bytes, it tries each address at which anything changes. On 500 more
 of both kinds, it mixes in links, unlinks, redirects and groups, and on another 300, resizes too.
+On 300 more, each request has about as many distant targets as it has slots in reach.
 
 Every answer is also compared with that of the plain allocator in tests/plain, on random machines
 and a small code cache. That has its own islands, slots and holes, and shares only the arithmetic of

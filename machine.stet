@@ -193,6 +193,10 @@ pub fn Layout.stub_reach(self) -> Reach {
   @machine.stub_reach else Reach { back: @machine.region_size, forward: @machine.region_size }
 }
 
+pub fn Layout.stubs_reach_anywhere(self) -> Bool {
+  min(@stub_reach().back, @stub_reach().forward) >= @machine.region_size - 1
+}
+
 // A slot is room for one stub. The slots of all the islands are numbered in order of address.
 pub fn Layout.slot_count(self) -> Size { @island_count * @machine.stubs_per_island }
 

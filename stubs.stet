@@ -296,10 +296,32 @@ data Need { call: Int, target_row: Size, window: Span }
 
 fn is_more_urgent(a: Need, b: Need) -> Bool { (a.window.high, a.call) < (b.window.high, b.call) }
 
+// For a block with no more calls than this, every way of sharing new stubs can be tried.
+const few_calls = 12
+
 // Returns where each call's first new stub should go, so that none takes a slot that another needs.
-// From the lowest up, each free slot goes to the call whose window ends first. That only fails if
-// there's no way to give each call a slot of its own.
+// If the calls are few and stubs reach anywhere, it only fails if there's no way.
 pub fn Stubs.share_out(self, layout: Layout, block: Size, branches: [Branch]) -> List<Span>? {
+  needs = @needs(layout, block, branches)
+  if @share_by_urgency(layout, needs, branches.size) is some(shares) { return shares }
+  if branches.size > few_calls or not layout.stubs_reach_anywhere() { return none }
+
+  // Urgency only goes wrong where calls could share, so most failures are settled without a search.
+  unshared = one_per_target(needs)
+  if unshared.size == needs.size { return none }
+  _ = try @share_by_urgency(layout, unshared, branches.size)
+
+  var shares = List.filled(branches.size, layout.region()), dead_ends = Set<(Int, Int)>()
+  everyone = (1 << needs.size) - 1
+  if @share_by_search(layout, needs, everyone, 0, edit shares, edit dead_ends) {
+    shares
+  } else {
+    none
+  }
+}
+
+// Returns the needs of a block at this address, by where their windows start.
+fn Stubs.needs(self, layout: Layout, block: Size, branches: [Branch]) -> List<Need> {
   var needs = List<Need>()
   for call, branch in branches {
     window = branch.sites.destinations(layout.machine.short_reach, block)
@@ -309,7 +331,23 @@ pub fn Stubs.share_out(self, layout: Layout, block: Size, branches: [Branch]) ->
   }
 
   needs.sort_by(need => need.window.low)
-  var shares = List.filled(branches.size, layout.region()), latest_for = Map<Int, Int>()
+  needs
+}
+
+fn one_per_target(needs: [Need]) -> List<Need> {
+  var targets = Set<Int>(), firsts = List<Need>()
+  for need in needs {
+    if not targets.has(need.target_row) { firsts.push(need) }
+    targets.add(need.target_row)
+  }
+
+  firsts
+}
+
+// From the lowest up, each free slot goes to the call whose window ends first. That only fails if
+// there's no way to give each call a slot of its own.
+fn Stubs.share_by_urgency(self, layout: Layout, needs: [Need], call_count: Size) -> List<Span>? {
+  var shares = List.filled(call_count, layout.region()), latest_for = Map<Int, Int>()
   var unused = layout.region(), waiting = Heap<Need>(), arrived = 0
   for _ in 0..needs.size {
     if waiting.is_empty() { unused = unused.after(needs[arrived].window.low - 1) }
@@ -329,6 +367,41 @@ pub fn Stubs.share_out(self, layout: Layout, block: Size, branches: [Branch]) ->
   }
 
   shares
+}
+
+// Finds slots from `lowest` up for the needs that have a bit in `waiting`. It tries the first slot
+// that any of them can use for each of their targets, since leaving it free would help nobody.
+// allow(may-not-terminate): each call has fewer needs waiting
+fn Stubs.share_by_search(
+  self,
+  layout: Layout,
+  needs: [Need],
+  waiting: Int,
+  lowest: Int,
+  edit shares: List<Span>,
+  edit dead_ends: Set<(Int, Int)>,
+) -> Bool {
+  if waiting == 0 { return true }
+  window = needs[waiting.trailing_zeros()].window
+  slot = @first_free(layout, window.after(lowest - 1)) else return false
+  if dead_ends.has((waiting, slot)) { return false }
+
+  for chosen, need in needs {
+    if waiting & (1 << chosen) == 0 or not need.window.has(slot) { continue }
+    var left = waiting
+    for index, other in needs {
+      is_served = other.target_row == need.target_row and other.window.has(slot)
+      if is_served and left & (1 << index) != 0 {
+        left -= 1 << index
+        shares[other.call] = Span { low: slot, high: slot }
+      }
+    }
+
+    if @share_by_search(layout, needs, left, slot + 1, edit shares, edit dead_ends) { return true }
+  }
+
+  dead_ends.add((waiting, slot))
+  false
 }
 
 // Returns the addresses around a block's at which one of its calls would be just as stuck. If that

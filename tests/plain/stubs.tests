@@ -56,15 +56,50 @@ pub fn Stubs.connect_all(
   routing
 }
 
-// Chooses a slot for each call that needs one. From the lowest up, each goes to the call whose
-// window ends first, unless that can share the latest slot that was chosen for its target.
+// Chooses a slot for each call that needs one.
 pub fn Stubs.share_out(self, layout: Layout, block: Size, branches: [Branch]) -> Map<Int, Int>? {
   windows = branches.map(branch => branch.sites.destinations(layout.machine.short_reach, block))
-  var needy = List.filled_by(branches.size, call => call).filter(call => {
+  needy = List.filled_by(branches.size, call => call).filter(call => {
     not windows[call].has(branches[call].target)
       and @first_stub(windows[call], branches[call].target) is none
   })
 
+  if @share_by_urgency(layout, branches, windows, needy) is some(shares) { return shares }
+  last = layout.region().high
+  is_anywhere = layout.stub_reach().covers(0, last) and layout.stub_reach().covers(last, 0)
+  if branches.size > 12 or not is_anywhere { return none }
+
+  // Each free slot in turn goes to each target that can use it. Of the ways that leave the same
+  // calls waiting, only the first is kept.
+  var ways = Map.of_pairs([(needy.sorted_by(call => windows[call].low), Map<Int, Int>())])
+  for slot in @free.filter(slot => needy.any(call => windows[call].has(slot))) {
+    for waiting, shares in replace(edit ways, Map()) {
+      users = waiting.filter(call => windows[call].has(slot))
+      if waiting.any(call => windows[call].high < slot) { continue }
+      if users.is_empty() { _ = ways.get_or_insert(waiting, shares) }
+      for user in users {
+        served = users.filter(call => branches[call].target == branches[user].target)
+        _ = ways.get_or_insert_by(waiting.filter(call => not served.has(call)), () => {
+          var more = copy shares
+          for call in served { more[call] = slot }
+          more
+        })
+      }
+    }
+  }
+
+  copy ways.get(List<Int>())
+}
+
+// From the lowest up, each slot goes to the call whose window ends first, unless that can share the
+// latest slot that was chosen for its target.
+fn Stubs.share_by_urgency(
+  self,
+  layout: Layout,
+  branches: [Branch],
+  windows: [Span],
+  take needy: List<Int>,
+) -> Map<Int, Int>? {
   var shares = Map<Int, Int>(), latest_for = Map<Int, Int>(), unused = layout.region()
   while needy.map(call => windows[call].low).min() is some(lowest) {
     free = @first_free(unused.after(lowest - 1)) else Int.max_value()
