@@ -1,5 +1,5 @@
 // Blocks whose stubs only fit in one way, or in one part of the region.
-import reach { Allocator, Call, Machine, Reach }
+import reach { Allocator, Call, Machine, Reach, Route }
 import ./four_blocks { place_at }
 
 const scarce = Machine {
@@ -53,4 +53,30 @@ test "four distant targets don't fit in three slots, in any order" {
   calls = in_order(place_targets(edit code), each(0..120))
   expect code.allocate(248, calls) fails :no_stub_room
   expect code.stub_count() == 0 and code.allocate(248).address == 1032
+}
+
+test "a block with any number of calls finds the 6% of the region where it needs no new stub" {
+  var code = Allocator.new(Machine {
+    ..scarce,
+    region_size: 1 << 20,
+    short_reach: Reach { back: 32_768, forward: 32_768 },
+    island_spacing: 16_384,
+  })
+
+  blocks =
+    List.filled_by(64, i => place_at(edit code, if i == 16 { 266_144 } else { 16_384 * i + 8 }, 64))
+  for i, block in blocks { _ = code.link(block, blocks[(i + 32) % 64], 0) }
+  last_target = place_at(edit code, 790_000, 64)
+
+  (count, lowest, highest) =
+    each((256, 756_208, 818_172), (300, 756_032, 817_996), (1000, 753_736, 815_196))
+  calls = List.filled_by(count + 1, index => Call {
+    target: if index < count { blocks[16] } else { last_target },
+    offset: 4 * index,
+  })
+
+  placed = code.allocate(4 * calls.size, calls)
+  expect lowest <= placed.address <= highest and placed.new_stubs.is_empty()
+  expect placed.routes
+    == List.filled(count, Route { stubs: [786_432], target: 266_144 }) + [Route { target: 790_000 }]
 }
