@@ -57,6 +57,22 @@ pub fn Allocator.allocate(edit self, size: Int, calls: [Call] = [], near: Int? =
   Placement { block, address, routes, new_stubs }
 }
 
+// Whether a block's stubs would fit at every hole from one to another that's over `width` further.
+pub fn Allocator.has_wide_room(self, size: Size, calls: [Call], width: Int) -> Bool {
+  branches = @checked_branches(size, calls)
+  fits = List.filled_by(@layout.machine.region_size, address => address).filter(address => {
+    @holes.first_fit(@layout.aligned(Span { low: address, high: address }), @layout.padded(size)) is not none
+  })
+
+  var first = 0
+  while fits.get(first) is some(low) and fits.find_where(high => high > low + width) is some(last) {
+    stuck = fits[first..=last].find_last_where(address => not @stubs.fit_at(@layout, address, branches))
+    first += 1 + (stuck else return true)
+  }
+
+  false
+}
+
 // It frees the block's bytes in a copy of the holes, and takes the new ones from there.
 pub fn Allocator.resize(edit self, id: BlockId, size: Int) fails ResizeRefusal {
   edit block = @blocks.get(key(id)) else fail :unknown_block

@@ -56,6 +56,17 @@ pub fn Stubs.connect_all(
   routing
 }
 
+// Whether a block would be granted, if this address were tried.
+pub fn Stubs.fit_at(self, layout: Layout, address: Size, branches: [Branch]) -> Bool {
+  var draft = copy self
+  _ = draft.connect_all(layout, address, branches) catch _ {
+    shares = @share_out(layout, address, branches) else return false
+    draft.connect_all(layout, address, branches, shares) catch _ { return false }
+  }
+
+  true
+}
+
 // Chooses a slot for each call that needs one.
 pub fn Stubs.share_out(self, layout: Layout, block: Size, branches: [Branch]) -> Map<Int, Int>? {
   windows = branches.map(branch => branch.sites.destinations(layout.machine.short_reach, block))
