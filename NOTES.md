@@ -26,19 +26,22 @@ None.
 14. No byte is lost: what a block gives up, by shrinking or by being freed, can be allocated again.
 15. Where stubs reach anywhere, a block of up to twelve calls is never turned away from a hole
     that's tried, if its stubs fit there, whatever the order of its calls.
+16. However many calls a block has, it's granted if it would be granted at every hole from one to
+    another that's more than the gap between samples away.
 
 ## Other rules
 - Jumps within a block are the translator's business, unless it links the block to itself.
 - Blocks and stubs never move, and a call's route only changes when it's redirected.
 - Among addresses with the same direct weight, the one with the most direct calls wins, then the
   one nearest to `near`, then the lower. So a call of weight 0 is still direct where that's free.
-- Once the best hole's islands prove full, the others are sampled, at steps of up to about a
-  hundredth of the region (or one spacing, if that's more). So `allocate` can miss room that lies
-  between two samples, even in an empty region if the block only fits at a few distances from an
-  island.
+- Once the best hole's islands prove full, the others are sampled. The gap between samples is at
+  most a hundredth of the region, rounded down to whole spacings, plus 8/13 of a spacing. So
+  `allocate` can miss room that lies between two samples, even in an empty region if the block only
+  fits at a few distances from an island.
 - If many holes turn out to have no room for a block's stubs (at least 32, at a cost of 65,536
   jumps), the search stops going by weight, and tries where the most calls are direct. After as many
   again, it takes any room that it finds, working outward from `near`.
+- Holes that bring no new slot or stub into reach are only sampled once all the others have failed.
 - Otherwise `near` only breaks ties. It may be outside the region. By default it's the target of the
   first of the heaviest calls, or 0 for a block with no calls.
 - A call shares a stub that's in reach, even if a new one would make a shorter chain. Calls take

@@ -80,7 +80,8 @@ demo/main.stet is a longer example, with a chain of stubs that two routines shar
   make the spacing larger than your largest block, and no larger than the short reach.
 - **`no_stub_room`** from `allocate` means that the islands were too full near every hole that was
   tried, or on a chain's way from it. The best hole is always tried, but the rest are sampled, so
-  that a request never walks the region. From `link`, it means that no route exists. In a redirect,
+  that a request never walks the region. That can only miss room that's narrower than about a
+  hundredth of the region, or one spacing, however many calls the block has. From `link`, it means that no route exists. In a redirect,
   the old routes and those of earlier calls hold their slots. More `stubs_per_island` is the cure,
   unless a jump or a stub is too short to get to the next island.
 - **The order of a block's calls** can't get it turned away from a hole, if it has up to twelve and

@@ -861,8 +861,7 @@ fn find_routing(
       }
 
       candidates.restrict(layout, relays.past_dead_end(layout, address, blocked.branch))
-      hopeless = relays.hopeless_around(layout, address, blocked.branch, branches)
-      candidates.reject(layout, hopeless, jumps)
+      candidates.reject(layout, relays.outlook(layout, address, blocked.branch, branches), jumps)
       refusal = :no_stub_room
       continue
     }

@@ -213,7 +213,13 @@ type Stretch {
   distance: Int = 0,
   // How far to move on if that address is rejected.
   stride: Int = 1,
+  // A sweep comes after all else, and takes the longest strides that can't miss much room.
+  is_sweep: Bool = false,
 }
+
+// Two spans around an address that had no room for a block's stubs. Those that are hopeless are
+// sure to have none either. Those that are unpromising only bring no new slot or stub into reach.
+pub data Outlook { hopeless: Span, unpromising: Span }
 
 // Where a window opens or closes, and what that adds to the totals of the direct calls.
 type Edge { address: Int, weight: Int, calls: Int }
@@ -282,19 +288,37 @@ pub fn Search.restrict(edit self, layout: Layout, span: Span) {
 }
 
 // Moves on from the address that `best` returned, which had no room for stubs, and past the
-// addresses around it that are known to be no better off. `jumps` is how many the try planned.
+// unpromising addresses around it. `jumps` is how many the try planned.
 //
 // Trying every other hole could walk the whole region, so a stretch's stride doubles with each
 // rejection, up to a limit. It never takes more than half of what's left, so that room at the far
 // end is found. A stretch of n bytes thus gets about 2 log n tries, and the limit adds about a
-// hundred to the whole search.
-pub fn Search.reject(edit self, layout: Layout, hopeless: Span, jumps: Int) {
+// hundred to the whole search. If it passes over more than that limit, and not all of it is
+// hopeless, it leaves a sweep there.
+pub fn Search.reject(edit self, layout: Layout, outlook: Outlook, jumps: Int) {
   best = @pop()
-  known = (if best.address > @anchor { hopeless.high } else { hopeless.low }) - best.address
+  safe_step = layout.padded(max(@way_out(best, outlook.hopeless), longest_stride(layout)))
+  if best.is_sweep { return @add_rest(best, safe_step) }
+
   stride = min(best.stride, best.span.intersection(@allowed).size() / 2)
-  rest = Stretch { ..best, stride: min(2 * stride, longest_stride(layout)) }
-  @add_rest(rest, layout.padded(max(known.abs() + 1, stride)))
+  step = layout.padded(max(@way_out(best, outlook.unpromising), stride))
+  @add_rest(Stretch { ..best, stride: min(2 * stride, longest_stride(layout)) }, step)
+  if step > safe_step {
+    passed = layout.aligned(Span { low: best.address - step + 1, high: best.address + step - 1 })
+    @add_rest(Stretch { ..best, span: best.span.intersection(passed), is_sweep: true }, safe_step)
+  }
+
   @charge(layout, jumps)
+}
+
+// Returns how far a stretch has to move on, to get out of a span that's around its address.
+fn Search.way_out(self, stretch: Stretch, span: Span) -> Int {
+  1
+    + if stretch.address > @anchor {
+      span.high - stretch.address
+    } else {
+      stretch.address - span.low
+    }
 }
 
 // Counts a rejected try, and turns to the next ranking if this one has cost enough.
@@ -350,6 +374,6 @@ fn Search.add(edit self, stretch: Stretch) {
 }
 
 fn is_better(a: Stretch, b: Stretch) -> Bool {
-  (b.direct_weight, b.direct_calls, a.distance, a.address)
-    < (a.direct_weight, a.direct_calls, b.distance, b.address)
+  (a.is_sweep, b.direct_weight, b.direct_calls, a.distance, a.address)
+    < (b.is_sweep, a.direct_weight, a.direct_calls, b.distance, b.address)
 }

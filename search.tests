@@ -19,7 +19,12 @@ fn offers(machine: Machine, wish: Wish, jumps_per_call: Int = 1) -> List<Int> {
   holes.release(0, machine.region_size)
   while search.best(holes) is some(address) {
     offered.push(address)
-    search.reject(layout, Span { low: address, high: address }, wish.partners.size * jumps_per_call)
+    here = Span { low: address, high: address }
+    search.reject(
+      layout,
+      Outlook { hopeless: here, unpromising: here },
+      wish.partners.size * jumps_per_call,
+    )
   }
 
   offered
@@ -64,4 +69,27 @@ test "a search's work only grows in proportion to the block's jumps" (seed: u32)
   wish = random_wish(edit rng, region_size, calls)
   tries = offers(Machine { ..wide, region_size }, wish, jumps_per_call).size
   expect tries * calls * jumps_per_call <= 150_000 + 400 * calls * jumps_per_call
+}
+
+test "only hopeless addresses are ever passed over by more than the longest stride" (seed: u32) {
+  var rng = random.new(seed)
+  region_size = 1 << rng.between(10, 40)
+  layout = Layout.new(Machine { ..wide, region_size })
+  wish = random_wish(edit rng, region_size, rng.below(1 << rng.below(10)))
+  var holes = Holes.new(), search = Search.new(layout, wish), known = List<Span>()
+  holes.release(0, region_size)
+  jumps = 1 << rng.below(14)
+  while search.best(holes) is some(address) {
+    (sure, guessed) = (rng.below(region_size >> 8), rng.below(region_size >> rng.below(8)))
+    hopeless = Span { low: address - sure, high: address + sure }
+    unpromising = Span { low: hopeless.low - guessed, high: hopeless.high + guessed }
+    known.push(hopeless)
+    search.reject(layout, Outlook { hopeless, unpromising }, jumps)
+  }
+
+  var covered = 0
+  for span in known.sorted_by(span => span.low) + [Span { low: region_size, high: region_size }] {
+    expect span.low - covered <= layout.padded(region_size / 100)
+    covered = max(covered, span.high + 1)
+  }
 }

@@ -4,6 +4,7 @@ part proofs/stubs
 
 import ./limits { is_int }
 import ./machine { Branch, Layout, Sites, covers_from_all }
+import ./search { Outlook }
 import ./slots { Slots }
 import ./span { Span }
 import ./tries { Stub, Tries }
@@ -404,25 +405,35 @@ fn Stubs.share_by_search(
   false
 }
 
-// Returns the addresses around a block's at which one of its calls would be just as stuck. If that
-// only lost its slots to the other calls, then a new one for any of them may be enough.
-pub fn Stubs.hopeless_around(
+// Says what a call that's stuck means for the addresses around its block's. If it only lost its
+// slots to the other calls, then a new one for any of them may be enough, and so may another way of
+// sharing them out.
+pub fn Stubs.outlook(
   self,
   layout: Layout,
   block: Size,
   stuck: Branch,
   branches: [Branch],
-) -> Span {
+) -> Outlook {
   short_reach = layout.machine.short_reach
-  var hopeless = @nothing_new_around(layout, block, stuck)
-  if @first_free(layout, stuck.sites.destinations(short_reach, block)) is none { return hopeless }
+  var unpromising = @nothing_new_around(layout, block, stuck)
+  if @first_free(layout, stuck.sites.destinations(short_reach, block)) is none {
+    direct = stuck.sites.origins(short_reach, stuck.target)
+    hopeless = if block < direct.low {
+      unpromising.up_to(direct.low - 1)
+    } else {
+      unpromising.after(direct.high)
+    }
+
+    return Outlook { hopeless, unpromising }
+  }
 
   for branch in branches {
     if branch.sites.destinations(short_reach, block).has(branch.target) { continue }
-    hopeless = hopeless.intersection(@nothing_new_around(layout, block, branch))
+    unpromising = unpromising.intersection(@nothing_new_around(layout, block, branch))
   }
 
-  hopeless
+  Outlook { hopeless: Span { low: block, high: block }, unpromising }
 }
 
 // Returns the addresses around a block's from which a call would have no free slot or stub in reach
@@ -431,18 +442,18 @@ fn Stubs.nothing_new_around(self, layout: Layout, block: Size, branch: Branch) -
   window = branch.sites.destinations(layout.machine.short_reach, block)
   below = layout.region().up_to(window.low - 1)
   above = layout.region().after(window.high)
-  var hopeless = layout.region()
+  var around = layout.region()
   stub_below = @live.last_in(branch.target_row, below)
   for usable in [@last_free(layout, below), stub_below.map(stub => Int(@live.address(stub)))] {
-    if usable is some(slot) { hopeless = hopeless.after(block - (window.low - slot)) }
+    if usable is some(slot) { around = around.after(block - (window.low - slot)) }
   }
 
   stub_above = @live.first_in(branch.target_row, above)
   for usable in [@first_free(layout, above), stub_above.map(stub => Int(@live.address(stub)))] {
-    if usable is some(slot) { hopeless = hopeless.up_to(block + (slot - window.high) - 1) }
+    if usable is some(slot) { around = around.up_to(block + (slot - window.high) - 1) }
   }
 
-  hopeless
+  around
 }
 
 // If a call's chain runs into full islands that no stub can jump over, returns the addresses from

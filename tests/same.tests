@@ -217,7 +217,7 @@ fn crowded_pair(edit rng: Rng, machine: Machine) -> Pair {
 test "however many calls a block has, it isn't refused if it has room for a whole spacing" {
   set_time_limit(120s)
   var rng = random.new(1), refusals = 0, grants = 0
-  for _ in 0..100 {
+  for _ in 0..200 {
     machine = Machine {
       region_size: 128 * rng.between(16, 32),
       short_reach: Reach { back: rng.between(130, 300), forward: rng.between(130, 300) },

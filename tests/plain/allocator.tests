@@ -61,12 +61,14 @@ pub fn Allocator.allocate(edit self, size: Int, calls: [Call] = [], near: Int? =
 pub fn Allocator.has_wide_room(self, size: Size, calls: [Call], width: Int) -> Bool {
   branches = @checked_branches(size, calls)
   fits = List.filled_by(@layout.machine.region_size, address => address).filter(address => {
-    @holes.first_fit(@layout.aligned(Span { low: address, high: address }), @layout.padded(size)) is not none
+    @holes.first_fit(@layout.aligned(Span { low: address, high: address }), @layout.padded(size))
+      is not none
   })
 
   var first = 0
   while fits.get(first) is some(low) and fits.find_where(high => high > low + width) is some(last) {
-    stuck = fits[first..=last].find_last_where(address => not @stubs.fit_at(@layout, address, branches))
+    stuck =
+      fits[first..=last].find_last_where(address => not @stubs.fit_at(@layout, address, branches))
     first += 1 + (stuck else return true)
   }
 
@@ -300,8 +302,7 @@ fn Allocator.find_routing(edit self, wish: Wish, branches: [Branch]) -> Routing 
       }
 
       candidates.restrict(@layout, @stubs.past_dead_end(@layout, address, blocked.branch))
-      hopeless = @stubs.hopeless_around(@layout, address, blocked.branch, branches)
-      candidates.reject(@layout, hopeless, jumps)
+      candidates.reject(@layout, @stubs.outlook(@layout, address, blocked.branch, branches), jumps)
       refusal = :no_stub_room
       continue
     }
