@@ -1,0 +1,73 @@
+// Loads for test/dispatchers.sh. A dispatcher calls hundreds of distant blocks, each by a chain of
+// thousands of stubs. Trying all those chains at each hole would take minutes.
+import reach { Allocator, Call, Machine, Placement, Reach }
+
+const short_stubs = Machine {
+  region_size: 256 << 20,
+  short_reach: Reach { back: 32_768, forward: 32_768 },
+  jump_size: 4,
+  stub_reach: Reach { back: 32_768, forward: 32_768 },
+  stub_size: 8,
+  island_spacing: 16_384,
+  stubs_per_island: 256,
+  alignment: 4,
+}
+
+data Wrong { what: Text }
+
+fn check(holds: Bool, what: Str) {
+  if not holds { fail Wrong { what } }
+}
+
+fn place_targets(edit code: Allocator, addresses: [Int]) -> List<Call> {
+  List.filled_by(addresses.size, index => Call {
+    target: code.allocate(64, near: addresses[index]).block,
+    offset: 4 * index,
+  })
+}
+
+// Asks for a block with these calls, and checks the answer and its time. Returns the block's
+// address, or none if it's refused.
+fn dispatch(edit code: Allocator, machine: Machine, calls: [Call], near: Int? = none) -> Size? {
+  (start, stubs_before) = (Clock.monotonic(), code.stub_count())
+  answer = some(code.allocate(4 * calls.size, calls, near)) catch refusal {
+    check(refusal == :no_stub_room, "only stubs run short")
+    none
+  }
+
+  time = Clock.monotonic() - start
+  outcome = if answer is some(placed) { "{placed.new_stubs.size} new stubs" } else { "refused" }
+  Console.print("{calls.size} calls in {machine.region_size >> 20} MiB: {outcome}, {time.ms()} ms")
+  check(time < 10s, "the answer comes within ten seconds")
+  check(code.stub_count() == stubs_before + (answer?.new_stubs.size else 0), "no stub is left over")
+
+  placed = try answer
+  check_jumps(code, machine, calls, placed)
+  placed.address
+}
+
+fn check_jumps(code: Allocator, machine: Machine, calls: [Call], placed: Placement) {
+  for index, route in placed.routes {
+    check(code.address_of(calls[index].target) == route.target, "a route ends at its target")
+    var from = placed.address + (calls[index].offset else 0), limit = machine.short_reach
+    for to in route.stubs + [route.target] {
+      check(-limit.back <= to - from <= limit.forward, "every jump is in range")
+      (from, limit) = (to, machine.stub_reach else panic("these stubs have a reach"))
+    }
+  }
+}
+
+fn evenly_spread(region_size: Size, count: Size, step: Int, near: Int? = none) -> Size? {
+  machine = Machine { ..short_stubs, region_size }
+  var code = Allocator.new(machine)
+  calls = place_targets(edit code, List.filled_by(count, index => step * index))
+  dispatch(edit code, machine, calls, near)
+}
+
+fn main() {
+  check(evenly_spread(256 << 20, 520, 516_222) is not none, "520 calls are granted")
+  check(evenly_spread(1 << 30, 600, 1_789_569) is not none, "600 calls are granted")
+  _ = evenly_spread(256 << 20, 1020, 263_172)
+  middle = evenly_spread(256 << 20, 1020, 263_172, near: 134_217_728)
+  check(middle == 134_219_776, "1020 calls are granted in the middle")
+}
