@@ -1,5 +1,6 @@
 // Loads for test/dispatchers.sh. A dispatcher calls hundreds of distant blocks, each by a chain of
 // thousands of stubs. Trying all those chains at each hole would take minutes.
+import random { Rng }
 import reach { Allocator, Call, Machine, Placement, Reach }
 
 const short_stubs = Machine {
@@ -28,7 +29,12 @@ fn place_targets(edit code: Allocator, addresses: [Int]) -> List<Call> {
 
 // Asks for a block with these calls, and checks the answer and its time. Returns the block's
 // address, or none if it's refused.
-fn dispatch(edit code: Allocator, machine: Machine, calls: [Call], near: Int? = none) -> Size? {
+fn dispatch(
+  edit code: Allocator,
+  machine: Machine,
+  calls: [Call],
+  near: Int? = none,
+) -> ignorable Size? {
   (start, stubs_before) = (Clock.monotonic(), code.stub_count())
   answer = some(code.allocate(4 * calls.size, calls, near)) catch refusal {
     check(refusal == :no_stub_room, "only stubs run short")
@@ -64,7 +70,48 @@ fn evenly_spread(region_size: Size, count: Size, step: Int, near: Int? = none) -
   dispatch(edit code, machine, calls, near)
 }
 
+// The targets are scattered, or packed in a few clusters.
+fn random_calls(edit code: Allocator, edit rng: Rng, machine: Machine) -> List<Call> {
+  count = rng.between(400, 1200)
+  centers = List.filled_by(if rng.chance(0.5) { count } else { rng.between(2, 8) }, _ => {
+    rng.below(machine.region_size)
+  })
+
+  var calls =
+    place_targets(edit code, List.filled_by(count, i => centers[i % centers.size]).sorted())
+  match rng.below(3) {
+    0 => calls.reverse()
+    1 => rng.shuffle(edit calls)
+    else => {}
+  }
+
+  if rng.chance(0.3) { calls[rng.below(count)].weight = 1000 }
+  if rng.chance(0.3) {
+    calls.append(calls[..100].map(call => Call { ..call, offset: none }))
+  }
+
+  calls
+}
+
+// Some ask for two dispatchers, so that the second meets the chains of the first.
+fn random_dispatchers(seed: Int) {
+  var rng = random.new(seed)
+  limits = List.filled_by(2, _ => [32_768, 32_768, 40_000, 65_536, 131_072][rng.below(5)])
+  machine = Machine {
+    ..short_stubs,
+    stub_reach: Reach { back: limits[0], forward: limits[rng.below(2)] },
+  }
+
+  var code = Allocator.new(machine)
+  for _ in 0..rng.between(1, 2) {
+    calls = random_calls(edit code, edit rng, machine)
+    dispatch(edit code, machine, calls)
+  }
+}
+
+// Its argument is how many random machines to try.
 fn main() {
+  for seed in 0..(Env.args().first()?.to_int() else 8) { random_dispatchers(seed) }
   check(evenly_spread(256 << 20, 520, 516_222) is not none, "520 calls are granted")
   check(evenly_spread(1 << 30, 600, 1_789_569) is not none, "600 calls are granted")
   _ = evenly_spread(256 << 20, 1020, 263_172)
