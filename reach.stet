@@ -18,7 +18,7 @@ import ./holes { Holes }
 import ./limits { is_int }
 import ./links { Link, Links, LiveCall, LiveCalls, is_key }
 import ./machine { Branch, Layout, Sites }
-import ./search { Partner, Search, Wish }
+import ./search { Outlook, Partner, Search, Wish }
 import ./span { Span }
 import ./stubs { Hop, Routing, Stubs, adds_jumps, is_to_stub, is_written, way_of }
 
@@ -843,26 +843,41 @@ fn find_routing(
   }
 
   prove not wish.can_be_met(free_bytes, layout)
-  var candidates = Search.new(layout, wish)
+  var candidates = Search.new(layout, wish), is_costly = false
   while candidates.best(free_bytes) is some(address) {
     invariant relays.is_same_as(old relays) and candidates.size == wish.size
     invariant refusal is :no_stub_room or identical(relays, old relays)
 
+    refusal = :no_stub_room
+    if not is_costly
+        and candidates.would_be_costly(stubs.chain_lengths(layout, address, branches)) {
+      is_costly = true
+      candidates.restrict(layout, relays.past_bottlenecks(layout, branches))
+      continue
+    }
+
+    if is_costly and relays.lacks_first_slots(layout, address, branches) {
+      here = Span { low: address, high: address }
+      candidates.reject(layout, Outlook { hopeless: here, unpromising: here }, branches.size)
+      continue
+    }
+
     return relays.connect_all(layout, address, branches, edit hops) catch blocked {
-      var jumps = branches.size + blocked.stubs_made
+      var wasted = blocked.stubs_made
 
       // The calls before it may have taken slots that they could have done without.
       if blocked.stubs_made > 0 and relays.share_out(layout, address, branches) is some(shares) {
         {
           return relays.connect_all(layout, address, branches, edit hops, shares)
         } catch again {
-          jumps += again.stubs_made
+          wasted += again.stubs_made
         }
       }
 
       candidates.restrict(layout, relays.past_dead_end(layout, address, blocked.branch))
-      candidates.reject(layout, relays.outlook(layout, address, blocked.branch, branches), jumps)
-      refusal = :no_stub_room
+      outlook = relays.outlook(layout, address, blocked.branch, branches)
+      candidates.reject(layout, outlook, branches.size + wasted)
+      candidates.count_waste(wasted)
       continue
     }
   }

@@ -194,6 +194,8 @@ pub type Search {
   // The tries that have been rejected under this ranking, and the jumps that they planned.
   tries: Int = 0,
   jumps: Int = 0,
+  // The stubs that all the rejected tries made in vain.
+  wasted: Int = 0,
 }
 
 // After the most direct weight, it looks for the most direct calls, and then for any room at all.
@@ -202,6 +204,9 @@ type Ranking = by_weight | by_calls | by_distance
 // A ranking is kept until it has cost both this many tries and this many jumps.
 const least_tries = 32
 const least_jumps = 1 << 16
+
+// It takes about a second to make this many stubs and take them down again.
+const many_stubs = 1 << 23
 
 // A stretch is all on one side of the anchor.
 type Stretch {
@@ -310,6 +315,11 @@ pub fn Search.reject(edit self, layout: Layout, outlook: Outlook, jumps: Int) {
 
   @charge(layout, jumps)
 }
+
+// Whether the search would have wasted many stubs, if a try made these in vain too.
+pub fn Search.would_be_costly(self, stubs: i128) -> Bool { @wasted + stubs >= many_stubs }
+
+pub fn Search.count_waste(edit self, stubs: Int) { @wasted += stubs }
 
 // Returns how far a stretch has to move on, to get out of a span that's around its address.
 fn Search.way_out(self, stretch: Stretch, span: Span) -> Int {

@@ -80,6 +80,32 @@ pub fn Slots.last_free(self, span: Span) -> Int? {
   if high >= span.low { high } else { none }
 }
 
+// Returns the nth lowest free slot in a span of existing slots, counting from 1.
+pub fn Slots.nth_free(self, span: Span, n: Size) -> Int? {
+  var slot = try @first_free(span), skips = n - 1
+  loop {
+    free = (@levels[0][slot >> 6] >> (slot & 63)).count_ones()
+    if skips < free { break }
+    (slot, skips) = (try @first_free(span.after(slot | 63)), skips - free)
+  }
+
+  for _ in 0..skips { slot = try @first_free(span.after(slot)) }
+  slot
+}
+
+// Returns the nth highest free slot in a span of existing slots, counting from 1.
+pub fn Slots.nth_last_free(self, span: Span, n: Size) -> Int? {
+  var slot = try @last_free(span), skips = n - 1
+  loop {
+    free = (@levels[0][slot >> 6] <<% (63 - (slot & 63))).count_ones()
+    if skips < free { break }
+    (slot, skips) = (try @last_free(span.up_to((slot & -64) - 1)), skips - free)
+  }
+
+  for _ in 0..skips { slot = try @last_free(span.up_to(slot - 1)) }
+  slot
+}
+
 pub fn Slots.occupy(edit self, slot: Size) {
   claim every other: Int {
     @is_free(other) == ((old self).is_free(other) and other != slot)

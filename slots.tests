@@ -36,3 +36,18 @@ test "a few free slots among many are found as a plain list finds them" {
     expect slots.first_free(span) == inside.min() and slots.last_free(span) == inside.max()
   }
 }
+
+test "the nth free slot from either end is the one that a plain list has there" (seed: u32) {
+  var rng = random.new(seed), slots = Slots.new(600), free = List<Int>()
+  one_in = 1 << rng.below(8)
+  for slot in 0..600 {
+    if rng.below(one_in) == 0 { free.push(slot) } else { slots.occupy(slot) }
+  }
+
+  span = Span { low: rng.below(600), high: rng.below(600) }
+  inside = free.filter(slot => span.has(slot))
+  for n in 1..inside.size + 3 {
+    expect slots.nth_free(span, n) == inside.get(n - 1)
+    expect slots.nth_last_free(span, n) == inside.get(inside.size - n)
+  }
+}

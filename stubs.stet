@@ -1,6 +1,6 @@
 // The stubs in the islands, and the routes through them. Each stub serves one target, and jumps to
 // it or to another of its stubs that's nearer. So a target's stubs form a tree, with no cycles.
-part proofs/stubs
+part bottlenecks, proofs/stubs
 
 import ./limits { is_int }
 import ./machine { Branch, Layout, Sites, covers_from_all }

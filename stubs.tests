@@ -1,3 +1,4 @@
+import random
 import ./machine { Machine, Reach }
 
 // There are slots at 0, 4, 100, 104, 200, 204 and so on.
@@ -105,5 +106,43 @@ test "a dead end rules out the addresses behind it, and no others" {
   expect upward == Span { low: 515 - 60, high: 999 } and downward == Span { low: 0, high: 489 + 60 }
   for (block, target) in [(120, 350), (500, 850)] {
     expect rig.stubs.past_dead_end(rig.layout, block, branch_to(target)) == rig.layout.region()
+  }
+}
+
+test "a bottleneck rules out the addresses from which too many chains would cross it" {
+  // A stub reaches two islands, so four chains can go each way.
+  var rig = Rig(Reach { back: 200, forward: 200 })
+  branches = [50, 150, 250, 450, 550, 750, 850, 950].map(target => branch_to(target))
+  expect rig.stubs.past_bottlenecks(rig.layout, branches) == Span { low: 450 - 60, high: 550 + 60 }
+
+  // Calls to one target only need one chain.
+  expect rig.stubs.past_bottlenecks(rig.layout, branches + branches) == Span { low: 390, high: 610 }
+}
+
+// Other calls have taken some slots, and left stubs that can be shared.
+test "an address is only ruled out unbuilt if the block's stubs don't fit there" (seed: u32) {
+  var rng = random.new(seed), hops = List<Hop>()
+  var rig = Rig(Reach { back: rng.below(450), forward: rng.below(450) })
+  targets = List.filled_by(rng.between(1, 9), _ => 10 + 100 * rng.below(10) + rng.below(90))
+  for _ in 0..rng.below(4) {
+    _ = rig.connect(rng.below(1000), targets[rng.below(targets.size)])
+  }
+
+  branches = List.filled_by(rng.between(1, 6), _ => {
+    (target, site) = (targets[rng.below(targets.size)], rng.below(40))
+    Branch { ..branch_to(target), sites: Sites { first: site, last: site + rng.below(20) } }
+  })
+
+  passable = rig.stubs.past_bottlenecks(rig.layout, branches)
+  for block in 0..1000 {
+    if passable.has(block) and not rig.stubs.lacks_first_slots(rig.layout, block, branches) {
+      continue
+    }
+
+    shares = rig.stubs.share_out(rig.layout, block, branches) else []
+    expect rig.stubs.connect_all(rig.layout, block, branches, edit hops) fails Blocked { .. }
+    expect rig.stubs.connect_all(rig.layout, block, branches, edit hops, shares) fails Blocked {
+      ..,
+    }
   }
 }
