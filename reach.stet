@@ -865,6 +865,15 @@ fn find_routing(
     return relays.connect_all(layout, address, branches, edit hops) catch blocked {
       var wasted = blocked.stubs_made
 
+      // A chain that ends in the first slot that it can may block those that run beside it.
+      if is_costly {
+        {
+          return relays.connect_all(layout, address, branches, edit hops, longest_hops: true)
+        } catch again {
+          wasted += again.stubs_made
+        }
+      }
+
       // The calls before it may have taken slots that they could have done without.
       if blocked.stubs_made > 0 and relays.share_out(layout, address, branches) is some(shares) {
         {

@@ -226,6 +226,7 @@ pub inline fn Stubs.prefetch_hop(self, hop: Hop) { @live.prefetch_stub(hop >> 1)
 
 // Routes all the calls of a block at this address, or else none of them. Fills `hops` with where
 // the block's own jumps land. Calls take free slots in turn, unless `share_out` has chosen them.
+// With `longest_hops`, each takes the furthest, which leaves the most room for other chains.
 pub fn Stubs.connect_all(
   edit self,
   layout: Layout,
@@ -233,6 +234,7 @@ pub fn Stubs.connect_all(
   branches: [Branch],
   edit hops: List<Hop>,
   shares: [Span] = [],
+  longest_hops: Bool = false,
 ) -> Routing fails Blocked {
   proved require identical(layout, @layout) and @agrees_with_all(branches)
   claim if succeeds {
@@ -275,6 +277,7 @@ pub fn Stubs.connect_all(
         address,
         branch,
         share,
+        longest_hops,
         edit route.stubs,
         edit routing.new_stubs,
       ) else {
@@ -462,7 +465,10 @@ pub fn Stubs.past_dead_end(self, layout: Layout, block: Size, branch: Branch) ->
   proved require identical(layout, @layout)
 
   var path = List<Size>()
-  if @plan(layout, block, branch, layout.region(), edit path) is not none { return layout.region() }
+  if @plan(layout, block, branch, layout.region(), false, edit path) is not none {
+    return layout.region()
+  }
+
   last = path.last() else return layout.region()
 
   full = stub_sites.destinations(layout.stub_reach(), last)
@@ -483,6 +489,7 @@ fn Stubs.connect(
   block: Size,
   branch: Branch,
   share: Span,
+  longest_hops: Bool,
   edit path: List<Size>,
   edit created: List<Jump>,
 ) -> Hop? {
@@ -499,7 +506,7 @@ fn Stubs.connect(
   claim (old created).is_prefix_of(created),
     adds_jumps(old @jumps, created[old created.size..], @jumps)
 
-  end = try @plan(layout, block, branch, share, edit path)
+  end = try @plan(layout, block, branch, share, longest_hops, edit path)
   spec onward = @way_for(end, branch)
   if is_to_stub(end) { @add_calls(end, 1) }
   var first = end
@@ -706,6 +713,7 @@ inline fn Stubs.plan(
   block: Size,
   branch: Branch,
   share: Span,
+  longest_hops: Bool,
   edit path: List<Size>,
 ) -> Hop? {
   proved require identical(layout, @layout) and path.is_empty()
@@ -763,7 +771,7 @@ inline fn Stubs.plan(
 
     if shared is some(stub) { return hop_to_stub(stub) }
     choices = if path.is_empty() { window.intersection(share) } else { window }
-    from = try @best_free_slot(layout, choices, from, target)
+    from = try @best_free_slot(layout, choices, from, target, longest_hops)
     path.push(from)
 
     onward = stub_sites.destinations(layout.stub_reach(), from)
@@ -775,23 +783,33 @@ inline fn Stubs.plan(
 
 // Of the slots in the window that reach the target, the nearest to the jump is the likeliest to be
 // shared by its neighbors. If none does, the nearest to the target makes the shortest chain.
-fn Stubs.best_free_slot(self, layout: Layout, window: Span, from: Size, target: Size) -> Int? {
+fn Stubs.best_free_slot(
+  self,
+  layout: Layout,
+  window: Span,
+  from: Size,
+  target: Size,
+  longest_hops: Bool,
+) -> Int? {
   proved require identical(layout, @layout)
   claim if result is some(address) {
     window.has(address) and is_numbered(layout, address) and not @jumps.has(address)
   }
 
   proof slots_are_numbered(layout)
-  finishing = window.intersection(stub_sites.origins(layout.stub_reach(), target))
-  slots = layout.slots_in(finishing)
-  last_below = layout.slots_before(from + 1) - 1
-  below = @slots.last_free(slots.up_to(last_below)).map(slot => Int(layout.slot_address(slot)))
-  above = @slots.first_free(slots.after(last_below)).map(slot => Int(layout.slot_address(slot)))
-  if below is some(low) and above is some(high) {
-    return if from - low <= high - from { low } else { high }
+  if not longest_hops {
+    finishing = window.intersection(stub_sites.origins(layout.stub_reach(), target))
+    slots = layout.slots_in(finishing)
+    last_below = layout.slots_before(from + 1) - 1
+    below = @slots.last_free(slots.up_to(last_below)).map(slot => Int(layout.slot_address(slot)))
+    above = @slots.first_free(slots.after(last_below)).map(slot => Int(layout.slot_address(slot)))
+    if below is some(low) and above is some(high) {
+      return if from - low <= high - from { low } else { high }
+    }
+
+    if (below else above) is some(address) { return address }
   }
 
-  if (below else above) is some(address) { return address }
   if target > window.high { @last_free(layout, window) } else { @first_free(layout, window) }
 }
 

@@ -29,6 +29,7 @@ fn Rig.connect(edit self, from: Size, target: Size) -> List<Size>? {
     from,
     branch_to(target),
     @layout.region(),
+    false,
     edit path,
     edit @created,
   )
@@ -96,6 +97,14 @@ test "a block that's refused says how many stubs were made in vain" {
   expect rig.stubs.count() == 0
 }
 
+test "chains with the longest hops don't take each other's last slots" {
+  var rig = Rig(Reach { back: 100, forward: 100 }), hops = List<Hop>()
+  branches = [390, 395].map(target => branch_to(target))
+  expect rig.stubs.connect_all(rig.layout, 120, branches, edit hops) fails Blocked { .. }
+  routing = rig.stubs.connect_all(rig.layout, 120, branches, edit hops, longest_hops: true)
+  expect routing.routes.map(route => route.stubs) == [[104, 204, 304], [100, 200, 300]]
+}
+
 test "a dead end rules out the addresses behind it, and no others" {
   var rig = Rig(Reach { back: 110, forward: 110 })
   expect rig.connect(480, 560) == [500] and rig.connect(480, 570) == [504]
@@ -139,6 +148,13 @@ test "an address is only ruled out unbuilt if the block's stubs don't fit there"
       continue
     }
 
+    expect rig.stubs.connect_all(
+      rig.layout,
+      block,
+      branches,
+      edit hops,
+      longest_hops: true,
+    ) fails Blocked { .. }
     shares = rig.stubs.share_out(rig.layout, block, branches) else []
     expect rig.stubs.connect_all(rig.layout, block, branches, edit hops) fails Blocked { .. }
     expect rig.stubs.connect_all(rig.layout, block, branches, edit hops, shares) fails Blocked {
