@@ -886,7 +886,7 @@ fn find_routing(
       candidates.restrict(layout, relays.past_dead_end(layout, address, blocked.branch))
       outlook = relays.outlook(layout, address, blocked.branch, branches)
       candidates.reject(layout, outlook, branches.size + wasted)
-      candidates.count_waste(wasted)
+      candidates.count_waste(layout, wasted)
       continue
     }
   }

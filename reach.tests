@@ -1,3 +1,5 @@
+import random
+
 const no_islands = Machine {
   region_size: 1000,
   short_reach: Reach { back: 100, forward: 60 },
@@ -306,4 +308,58 @@ test "a block's callers are listed by address and then by number, until it's fre
   expect code.callers_of(far) == []
   code.free(far)
   expect code.callers_of(far) is none
+}
+
+// Whether a block would be granted if this address were tried, by a search that isn't costly.
+fn Allocator.has_stub_room(self, address: Size, branches: [Branch]) -> Bool {
+  shares = @stubs.share_out(@layout, address, branches) else []
+  [[], shares].any(chosen => {
+    var draft = copy @stubs, hops = List<Hop>()
+    _ = draft.connect_all(@layout, address, branches, edit hops, chosen) catch _ { return false }
+    true
+  })
+}
+
+// Here it takes only a few stubs to make a request costly.
+test "a costly request is only refused if its room is narrower than a spacing" (seed: u32) {
+  var rng = random.new(seed), hops = List<Hop>()
+  var code = Allocator.new(Machine {
+    ..with_islands,
+    region_size: 3000,
+    short_reach: Reach { back: rng.between(60, 200), forward: rng.between(60, 200) },
+    stub_reach: Reach { back: rng.between(100, 300), forward: rng.between(100, 300) },
+    alignment: 4,
+  })
+
+  blocks = List.filled_by(rng.between(2, 12), _ => code.allocate(4, near: rng.below(3000)).block)
+  for _ in 0..rng.below(5) {
+    _ = code.link(blocks[rng.below(blocks.size)], blocks[rng.below(blocks.size)]) catch _ {
+      continue
+    }
+  }
+
+  calls = List.filled_by(rng.between(2, 12), _ => Call {
+    target: blocks[rng.below(blocks.size)],
+    offset: rng.below(40),
+  })
+
+  branches = code.checked_branches(40, calls)
+  wish = Wish { ..code.wish(40, calls, branches, none), many_stubs: rng.below(100) }
+  var relays = copy code.stubs
+  _ = find_routing(code.layout, code.holes, edit relays, wish, branches, edit hops) catch refusal {
+    expect refusal == :no_stub_room and relays.count() == code.stub_count()
+    var room_start: Int? = none
+    for address in 0..3000 by 4 {
+      if code.holes.first_fit(Span { low: address, high: address }, 40) is none { continue }
+      room_start = if code.has_stub_room(address, branches) {
+        room_start else address
+      } else {
+        none
+      }
+
+      expect address - (room_start else address) < 100
+    }
+
+    return
+  }
 }

@@ -11,6 +11,8 @@ pub data Wish {
   size: Size,
   anchor: Size,
   partners: List<Partner>,
+  // How many stubs it may make in vain before it's costly. These take about a second.
+  many_stubs: Size = 1 << 23,
 }
 
 // A call is direct exactly if the block starts in its window.
@@ -188,6 +190,7 @@ fn Wish.rank(self, address: Int) -> (Int, Int) { ((address - @anchor).abs(), add
 pub type Search {
   pub readonly size: Size,
   anchor: Size,
+  middle: Size,
   allowed: Span,
   stretches: Heap<Stretch>,
   ranking: Ranking = :by_weight,
@@ -196,17 +199,17 @@ pub type Search {
   jumps: Int = 0,
   // The stubs that all the rejected tries made in vain.
   wasted: Int = 0,
+  many_stubs: Size,
 }
 
 // After the most direct weight, it looks for the most direct calls, and then for any room at all.
-type Ranking = by_weight | by_calls | by_distance
+// If its tries cost too much for that, it sweeps outward from the middle of the block's targets,
+// where the fewest chains go the same way.
+type Ranking = by_weight | by_calls | by_distance | from_middle
 
 // A ranking is kept until it has cost both this many tries and this many jumps.
 const least_tries = 32
 const least_jumps = 1 << 16
-
-// It takes about a second to make this many stubs and take them down again.
-const many_stubs = 1 << 23
 
 // A stretch is all on one side of the anchor.
 type Stretch {
@@ -247,8 +250,10 @@ pub fn Search.new(layout: Layout, wish: Wish) -> Search {
   var search = Search {
     size: wish.size,
     anchor: wish.anchor,
+    middle: edges[edges.size / 2].address,
     allowed: layout.aligned(layout.region()),
     stretches: Heap(),
+    many_stubs: wish.many_stubs,
   }
 
   var low = 0, direct_weight: i128 = 0, direct_calls = 0
@@ -317,9 +322,17 @@ pub fn Search.reject(edit self, layout: Layout, outlook: Outlook, jumps: Int) {
 }
 
 // Whether the search would have wasted many stubs, if a try made these in vain too.
-pub fn Search.would_be_costly(self, stubs: i128) -> Bool { @wasted + stubs >= many_stubs }
+pub fn Search.would_be_costly(self, stubs: i128) -> Bool { @wasted + stubs >= @many_stubs }
 
-pub fn Search.count_waste(edit self, stubs: Int) { @wasted += stubs }
+// Counts the stubs that a rejected try made, and turns to the last ranking if there have been many
+// even since the search became costly.
+pub fn Search.count_waste(edit self, layout: Layout, stubs: Int) {
+  @wasted += stubs
+  if @wasted < 2 * @many_stubs or @ranking is :from_middle { return }
+
+  (@ranking, @anchor, @stretches) = (:from_middle, @middle, Heap())
+  @add_sides(layout, Stretch { span: @allowed, direct_weight: 0, direct_calls: 0, is_sweep: true })
+}
 
 // Returns how far a stretch has to move on, to get out of a span that's around its address.
 fn Search.way_out(self, stretch: Stretch, span: Span) -> Int {

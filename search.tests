@@ -93,3 +93,21 @@ test "only hopeless addresses are ever passed over by more than the longest stri
     covered = max(covered, span.high + 1)
   }
 }
+
+test "a search that wastes many stubs sweeps the region once, from the middle of its targets" {
+  layout = Layout.new(wide)
+  partners =
+    [100, 700, 800].map(at => Partner { window: Span { low: at << 20, high: at << 20 }, weight: 1 })
+  wish = Wish { size: 4, anchor: 0, partners, many_stubs: 5 }
+  var holes = Holes.new(), search = Search.new(layout, wish), offered = List<Int>()
+  holes.release(0, wide.region_size)
+  while search.best(holes) is some(address) {
+    offered.push(address)
+    here = Span { low: address, high: address }
+    search.reject(layout, Outlook { hopeless: here, unpromising: here }, 10)
+    search.count_waste(layout, 10)
+  }
+
+  expect offered[..2] == [100 << 20, 700 << 20] and offered.size <= 103
+  expect Set.of(offered.map(at => at * 80 / wide.region_size)).size == 80
+}
