@@ -17,9 +17,9 @@ pub fn chain_lengths(layout: Layout, block: Size, branches: [Branch]) -> i128 {
   total
 }
 
-// Whether a block at this address has too few slots in reach to give even one to each target.
+// Whether a block at this address has too few slots in reach, however its calls share them.
 pub fn Stubs.lacks_first_slots(self, layout: Layout, block: Size, branches: [Branch]) -> Bool {
-  unshared = one_per_target(@needs(layout, block, branches))
+  unshared = @without_sharers(layout, @needs(layout, block, branches))
   @share_by_urgency(layout, unshared, branches.size) is none
 }
 

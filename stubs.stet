@@ -311,7 +311,7 @@ pub fn Stubs.share_out(self, layout: Layout, block: Size, branches: [Branch]) ->
   if branches.size > few_calls or not layout.stubs_reach_anywhere() { return none }
 
   // Urgency only goes wrong where calls could share, so most failures are settled without a search.
-  unshared = one_per_target(needs)
+  unshared = @without_sharers(layout, needs)
   if unshared.size == needs.size { return none }
   _ = try @share_by_urgency(layout, unshared, branches.size)
 
@@ -338,14 +338,18 @@ fn Stubs.needs(self, layout: Layout, block: Size, branches: [Branch]) -> List<Ne
   needs
 }
 
-fn one_per_target(needs: [Need]) -> List<Need> {
-  var targets = Set<Int>(), firsts = List<Need>()
+// Leaves out each need that might share a new stub with an earlier one. So the rest each have to
+// have a slot of their own.
+fn Stubs.without_sharers(self, layout: Layout, needs: [Need]) -> List<Need> {
+  var latest_end_for = Map<Int, Int>(), kept = List<Need>()
   for need in needs {
-    if not targets.has(need.target_row) { firsts.push(need) }
-    targets.add(need.target_row)
+    end = latest_end_for.get(need.target_row) else -1
+    if @first_free(layout, need.window.up_to(end)) is not none { continue }
+    latest_end_for[need.target_row] = need.window.high
+    kept.push(need)
   }
 
-  firsts
+  kept
 }
 
 // From the lowest up, each free slot goes to the call whose window ends first. That only fails if

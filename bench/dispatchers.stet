@@ -70,6 +70,20 @@ fn evenly_spread(region_size: Size, count: Size, step: Int, near: Int? = none) -
   dispatch(edit code, machine, calls, near)
 }
 
+// The block fills a gap, and the jumps at each end only reach the island there. There are enough
+// slots for one stub to each target, but those that are called from both ends need two.
+fn call_from_both_ends() {
+  machine = Machine { ..short_stubs, short_reach: Reach { back: 8192, forward: 8192 } }
+  var code = Allocator.new(machine)
+  calls = place_targets(edit code, List.filled_by(400, index => 671_088 * index))
+  from_start = List.filled_by(200, index => Call { ..calls[2 * index], offset: 0 })
+  from_end = List.filled_by(3384, index => Call { ..calls[index % 400], offset: 14_332 })
+  check(
+    dispatch(edit code, machine, from_start + from_end) is none,
+    "400 stubs don't fit in an island",
+  )
+}
+
 // The targets are scattered, or packed in a few clusters.
 fn random_calls(edit code: Allocator, edit rng: Rng, machine: Machine) -> List<Call> {
   count = rng.between(400, 1200)
@@ -117,4 +131,5 @@ fn main() {
   _ = evenly_spread(256 << 20, 1020, 263_172)
   middle = evenly_spread(256 << 20, 1020, 263_172, near: 134_217_728)
   check(middle == 134_219_776, "1020 calls are granted in the middle")
+  call_from_both_ends()
 }
