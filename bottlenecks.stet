@@ -1,17 +1,23 @@
 // Rules out addresses for a block with many long chains, without making any of their stubs.
 part of stubs
 
-// Estimates how many stubs there would be on the routes of a block at this address.
+// Estimates how many stubs there would be in the chains of a block at this address.
 pub fn chain_lengths(layout: Layout, block: Size, branches: [Branch]) -> i128 {
+  if layout.stubs_reach_anywhere() { return 0 }
+
+  // A chain has about one stub in an island at most, however short their reach.
+  spacing = max(layout.machine.island_spacing, 1)
+  up = max(layout.stub_reach().forward, spacing)
+  down = max(layout.stub_reach().back, spacing)
   var total: i128 = 0
   for branch in branches {
-    reach = if branch.target > block {
-      layout.stub_reach().forward
+    length = if branch.target > block {
+      (branch.target - block) / up
     } else {
-      layout.stub_reach().back
+      (block - branch.target) / down
     }
 
-    total += (branch.target - block).abs() / max(reach, max(layout.machine.island_spacing, 1))
+    total += length
   }
 
   total
