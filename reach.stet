@@ -862,31 +862,11 @@ fn find_routing(
       continue
     }
 
-    return relays.connect_all(layout, address, branches, edit hops) catch blocked {
-      var wasted = blocked.stubs_made
-
-      // A chain that ends in the first slot that it can may block those that run beside it.
-      if is_costly {
-        {
-          return relays.connect_all(layout, address, branches, edit hops, longest_hops: true)
-        } catch again {
-          wasted += again.stubs_made
-        }
-      }
-
-      // The calls before it may have taken slots that they could have done without.
-      if blocked.stubs_made > 0 and relays.share_out(layout, address, branches) is some(shares) {
-        {
-          return relays.connect_all(layout, address, branches, edit hops, shares)
-        } catch again {
-          wasted += again.stubs_made
-        }
-      }
-
+    return relays.connect_somehow(layout, address, branches, edit hops, is_costly) catch blocked {
       candidates.restrict(layout, relays.past_dead_end(layout, address, blocked.branch))
       outlook = relays.outlook(layout, address, blocked.branch, branches)
-      candidates.reject(layout, outlook, branches.size + wasted)
-      candidates.count_waste(layout, wasted)
+      candidates.reject(layout, outlook, branches.size + blocked.stubs_made)
+      candidates.count_waste(layout, blocked.stubs_made)
       continue
     }
   }

@@ -312,12 +312,9 @@ test "a block's callers are listed by address and then by number, until it's fre
 
 // Whether a block would be granted if this address were tried, by a search that isn't costly.
 fn Allocator.has_stub_room(self, address: Size, branches: [Branch]) -> Bool {
-  shares = @stubs.share_out(@layout, address, branches) else []
-  [[], shares].any(chosen => {
-    var draft = copy @stubs, hops = List<Hop>()
-    _ = draft.connect_all(@layout, address, branches, edit hops, chosen) catch _ { return false }
-    true
-  })
+  var draft = copy @stubs, hops = List<Hop>()
+  _ = draft.connect_somehow(@layout, address, branches, edit hops, false) catch _ { return false }
+  true
 }
 
 // Here it takes only a few stubs to make a request costly.

@@ -199,8 +199,13 @@ proof fn targets_are_known(code: Allocator, branches: [Branch]) {
   prove every hop: Int {
     if code.stubs.way(hop) is some(way) { code.blocks.entry(way.target_row).address == way.target }
   } by {
-    if code.stubs.way(hop) is not none {
+    if code.stubs.way(hop) is some(way) {
       some_call_lands_on(code.stubs, code.links.calls, code.stubs.call_through(hop))
+      prove any _, call in code.links.calls {
+        row_of(call.target) == way.target_row and call.route.target == way.target
+      }
+
+      prove every _, call in code.links.calls { joins_blocks(code.layout, code.blocks, call) }
     }
   }
 }
