@@ -400,15 +400,8 @@ fn Links.skip_vacant_pages(self, row: Size, start: Int) -> Int {
 
   page = (row, start / page_size)
   next = @pages.iter().at_least(page).first()
-  prove if next is some(entry) { entry.key >= page }
   prove every key: (Int, Int) {
     if @pages.has(key) and key >= page { next is some(entry) and entry.key <= key }
-  }
-
-  prove every key, _ in @calls {
-    if key.0 == row and start <= key.1 < @placed.at(row, length) {
-      @pages.has(page_of(key)) and page_of(key) >= page
-    }
   }
 
   if next is some(entry) and entry.key.0 == row {

@@ -197,9 +197,7 @@ pub proof fn calls_have_callers(code: Allocator) {
     any number: Int { code.call(call.caller, number) == call }
   }
 
-  prove every key, call in code.links.calls { code.call(call.caller, key.1) == call } by {
-    call_is_counted(code.layout, code.blocks, code.stubs, code.links.calls, key)
-  }
+  prove every key, call in code.links.calls { code.call(call.caller, key.1) == call }
 }
 
 // A call's number is one that its block has used, so `link` never gives it to another.

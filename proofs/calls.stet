@@ -201,10 +201,6 @@ proof fn targets_are_known(code: Allocator, branches: [Branch]) {
   } by {
     if code.stubs.way(hop) is some(way) {
       some_call_lands_on(code.stubs, code.links.calls, code.stubs.call_through(hop))
-      prove any _, call in code.links.calls {
-        row_of(call.target) == way.target_row and call.route.target == way.target
-      }
-
       prove every _, call in code.links.calls { joins_blocks(code.layout, code.blocks, call) }
     }
   }

@@ -216,6 +216,7 @@ proof fn edits_run(before: Links, after: Links, row: Size) {
     key_has_cell(before, (other, 0))
   }
 
+  // Another block's key keeps its cell, and this block's can only have one of the new vacant ones.
   prove every key: (Int, Int) { after.is_sound_key(key) } by {
     key_has_cell(before, key)
     if key.0 != row {
@@ -229,5 +230,4 @@ proof fn edits_run(before: Links, after: Links, row: Size) {
 
   prove every cell: Int { after.is_sound_cell(cell) } by { cell_has_key(before, cell) }
   prove indexes(after.marks, after.indexed, after.calls)
-  prove lists_pages(after.pages, after.placed, after.calls)
 }

@@ -143,8 +143,6 @@ proof fn routes_suit_calls(
   prove every index, call in moved {
     code.links.calls.has(key_of(call))
       and joins_blocks(code.layout, code.blocks, moved_call(call, target, hops[index]))
-  } by {
-    prove code.call(listed[index].caller, listed[index].number) is not none
   }
 }
 

@@ -75,10 +75,6 @@ proof fn moves_end(
     (new_holes.is_free(byte) or covers(layout, table, row, byte))
       == (old_holes.is_free(byte) or covers(layout, before, row, byte))
   }
-
-  prove every byte: Int {
-    not (new_holes.is_free(byte) and covers(layout, table, row, byte))
-  }
 }
 
 proof fn resizes_caller(
