@@ -23,10 +23,82 @@ pub fn chain_lengths(layout: Layout, block: Size, branches: [Branch]) -> i128 {
   total
 }
 
-// Whether a block at this address has too few slots in reach, however its calls share them.
-pub fn Stubs.lacks_first_slots(self, layout: Layout, block: Size, branches: [Branch]) -> Bool {
-  unshared = @without_sharers(layout, @needs(layout, block, branches))
-  @share_by_urgency(layout, unshared, branches.size) is none
+// A copy of the free slots, in which the start of each of a block's chains can be tried.
+pub type Rehearsal { slots: Slots }
+
+// A rehearsal follows chains for this many times a stub's reach.
+const rehearsed_hops = 16
+
+pub fn Stubs.rehearsal(self) -> Rehearsal { Rehearsal { slots: @slots } }
+
+// Whether each of `connect_somehow`'s attempts is sure to get stuck near the block.
+pub fn Rehearsal.always_sticks(
+  edit self,
+  relays: Stubs,
+  layout: Layout,
+  block: Size,
+  branches: [Branch],
+) -> Bool {
+  if not @sticks(relays, layout, block, branches, [], true) { return false }
+  if not @sticks(relays, layout, block, branches, [], false) { return false }
+  shares = relays.share_out(layout, block, branches) else return true
+  @sticks(relays, layout, block, branches, shares, false)
+}
+
+// Takes the slots that `connect_all` would, as far as that can be known without following any chain
+// to its end, and then gives them back. Returns true if a call gets stuck.
+fn Rehearsal.sticks(
+  edit self,
+  relays: Stubs,
+  layout: Layout,
+  block: Size,
+  branches: [Branch],
+  shares: [Span],
+  longest_hops: Bool,
+) -> Bool {
+  (short_reach, stub_reach) = (layout.machine.short_reach, layout.stub_reach())
+  var made = Map<Int, List<Int>>(), is_stuck = false
+  var known = Span {
+    low: block - short_reach.back - rehearsed_hops * stub_reach.back,
+    high: block + short_reach.forward + rehearsed_hops * stub_reach.forward,
+  }
+
+  for call, branch in branches {
+    Branch { sites, target, target_row } = branch
+    var from = block + sites.first, window = sites.destinations(short_reach, block)
+    if is_stuck or not known.contains(window) { break }
+
+    var choices = window.intersection(shares.get(call) else layout.region())
+    edit own = made.get_or_insert(target_row, [])
+    while not window.has(target)
+        and not own.any(stub => window.has(stub))
+        and relays.live.first_in(target_row, window) is none {
+      choice =
+        best_free_slot(layout, @slots, choices.intersection(known), from, target, longest_hops)
+
+      // This is the only slot in the known span that the rest of the chain might take.
+      if not known.contains(window) {
+        if choice is some(slot) {
+          known = if target > from { known.up_to(slot - 1) } else { known.after(slot) }
+        }
+
+        break
+      }
+
+      is_stuck = choice is none
+      from = choice else break
+      @slots.occupy(layout.slots_before(from))
+      own.push(from)
+      window = onward_from(layout, from, target)
+      choices = window
+    }
+  }
+
+  for _, stubs in made {
+    for stub in stubs { @slots.release(layout.slots_before(stub)) }
+  }
+
+  is_stuck
 }
 
 // Returns the addresses from which a block's chains needn't cross a bottleneck. That's a stretch as

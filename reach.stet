@@ -843,20 +843,24 @@ fn find_routing(
   }
 
   prove not wish.can_be_met(free_bytes, layout)
-  var candidates = Search.new(layout, wish), is_costly = false
+  var candidates = Search.new(layout, wish)
+
+  // There's one as soon as the request is costly.
+  var rehearsal: stubs.Rehearsal? = none
   while candidates.best(free_bytes) is some(address) {
     invariant relays.is_same_as(old relays) and candidates.size == wish.size
     invariant refusal is :no_stub_room or identical(relays, old relays)
 
     refusal = :no_stub_room
+    is_costly = rehearsal is not none
     if not is_costly
         and candidates.would_be_costly(stubs.chain_lengths(layout, address, branches)) {
-      is_costly = true
+      rehearsal = relays.rehearsal()
       candidates.restrict(layout, relays.past_bottlenecks(layout, branches))
       continue
     }
 
-    if is_costly and relays.lacks_first_slots(layout, address, branches) {
+    if edit rehearsal is some(draft) and draft.always_sticks(relays, layout, address, branches) {
       here = Span { low: address, high: address }
       candidates.reject(layout, Outlook { hopeless: here, unpromising: here }, branches.size)
       continue

@@ -7,6 +7,8 @@ pub fn Span.size(self) -> Int { max(@high - @low + 1, 0) }
 
 pub fn Span.has(self, number: Int) -> Bool { @low <= number <= @high }
 
+pub fn Span.contains(self, other: Span) -> Bool { @low <= other.low and other.high <= @high }
+
 pub fn Span.intersection(self, other: Span) -> Span {
   claim every number: Int { result.has(number) == (@has(number) and other.has(number)) }
 

@@ -821,29 +821,34 @@ inline fn Stubs.plan(
 
     if shared is some(stub) { return hop_to_stub(stub) }
     choices = if path.is_empty() { window.intersection(share) } else { window }
-    from = try @best_free_slot(layout, choices, from, target, longest_hops)
+    from = try best_free_slot(layout, @slots, choices, from, target, longest_hops)
     path.push(from)
-
-    onward = stub_sites.destinations(layout.stub_reach(), from)
-    window = if target > from { onward.after(from) } else { onward.up_to(from - 1) }
+    window = onward_from(layout, from, target)
   }
 
   hop_to_block(branch.target_row)
 }
 
+// Returns the addresses that a stub can jump to, on the side of its target.
+inline fn onward_from(layout: Layout, stub: Int, target: Size) -> Span {
+  onward = stub_sites.destinations(layout.stub_reach(), stub)
+  if target > stub { onward.after(stub) } else { onward.up_to(stub - 1) }
+}
+
 // Of the slots in the window that reach the target, the nearest to the jump is the likeliest to be
 // shared by its neighbors. If none does, the nearest to the target makes the shortest chain.
-fn Stubs.best_free_slot(
-  self,
+fn best_free_slot(
   layout: Layout,
+  free: Slots,
   window: Span,
   from: Size,
   target: Size,
   longest_hops: Bool,
 ) -> Int? {
-  proved require identical(layout, @layout)
   claim if result is some(address) {
-    window.has(address) and is_numbered(layout, address) and not @jumps.has(address)
+    window.has(address)
+      and is_numbered(layout, address)
+      and free.is_free(layout.count_before(address))
   }
 
   proof slots_are_numbered(layout)
@@ -851,8 +856,8 @@ fn Stubs.best_free_slot(
     finishing = window.intersection(stub_sites.origins(layout.stub_reach(), target))
     slots = layout.slots_in(finishing)
     last_below = layout.slots_before(from + 1) - 1
-    below = @slots.last_free(slots.up_to(last_below)).map(slot => Int(layout.slot_address(slot)))
-    above = @slots.first_free(slots.after(last_below)).map(slot => Int(layout.slot_address(slot)))
+    below = free.last_free(slots.up_to(last_below)).map(slot => Int(layout.slot_address(slot)))
+    above = free.first_free(slots.after(last_below)).map(slot => Int(layout.slot_address(slot)))
     if below is some(low) and above is some(high) {
       return if from - low <= high - from { low } else { high }
     }
@@ -860,7 +865,9 @@ fn Stubs.best_free_slot(
     if (below else above) is some(address) { return address }
   }
 
-  if target > window.high { @last_free(layout, window) } else { @first_free(layout, window) }
+  slots = layout.slots_in(window)
+  furthest = if target > window.high { free.last_free(slots) } else { free.first_free(slots) }
+  layout.slot_address(try furthest)
 }
 
 fn Stubs.first_free(self, layout: Layout, span: Span) -> Int? {

@@ -144,21 +144,63 @@ test "an address is only ruled out unbuilt if the block's stubs don't fit there"
 
   passable = rig.stubs.past_bottlenecks(rig.layout, branches)
   for block in 0..1000 {
-    if passable.has(block) and not rig.stubs.lacks_first_slots(rig.layout, block, branches) {
-      continue
-    }
-
-    expect rig.stubs.connect_all(
-      rig.layout,
-      block,
-      branches,
-      edit hops,
-      longest_hops: true,
-    ) fails Blocked { .. }
-    shares = rig.stubs.share_out(rig.layout, block, branches) else []
-    expect rig.stubs.connect_all(rig.layout, block, branches, edit hops) fails Blocked { .. }
-    expect rig.stubs.connect_all(rig.layout, block, branches, edit hops, shares) fails Blocked {
+    if passable.has(block) { continue }
+    expect rig.stubs.connect_somehow(rig.layout, block, branches, edit hops, true) fails Blocked {
       ..,
     }
   }
+}
+
+// Most chains are far longer than a rehearsal, and run through islands that are partly taken.
+test "a rehearsal only gets stuck if the real attempt does, and leaves its slots as they were" {
+  set_time_limit(120s)
+  var rng = random.new(1), hops = List<Hop>(), foreseen = 0, granted = 0
+  for _ in 0..300 {
+    layout = Layout.new(Machine {
+      region_size: 10_000,
+      short_reach: Reach { back: rng.between(60, 300), forward: rng.between(60, 300) },
+      stub_reach: Reach { back: rng.between(100, 220), forward: rng.between(100, 220) },
+      stub_size: 4,
+      island_spacing: 100,
+      stubs_per_island: rng.between(1, 6),
+    })
+
+    var rig = Rig { layout, stubs: Stubs.new(layout) }
+    targets = List.filled_by(rng.between(2, 16), _ => 100 * rng.below(100) + rng.between(24, 99))
+    for _ in 0..rng.below(4) {
+      _ = rig.connect(rng.below(10_000), targets[rng.below(targets.size)])
+    }
+
+    branches = List.filled_by(rng.between(2, 20), _ => {
+      (target, site) = (targets[rng.below(targets.size)], rng.below(70))
+      Branch { ..branch_to(target), sites: Sites { first: site, last: site } }
+    })
+
+    var rehearsal = rig.stubs.rehearsal()
+    for _ in 0..20 {
+      (block, longest_hops) = (rng.below(10_000), rng.chance(0.5))
+      shares = if rng.chance(0.3) {
+        rig.stubs.share_out(layout, block, branches) else []
+      } else {
+        List<Span>()
+      }
+
+      sticks = rehearsal.sticks(rig.stubs, layout, block, branches, shares, longest_hops)
+      foreseen += Int(sticks)
+      _ = rig.stubs.connect_all(layout, block, branches, edit hops, shares, longest_hops) catch _ {
+        continue
+      }
+
+      expect not sticks
+      rig.stubs.disconnect_all(layout, hops)
+      granted += 1
+    }
+
+    for slot in 0..layout.slot_count() {
+      only = Span { low: slot, high: slot }
+      expect rehearsal.slots.first_free(only) == rig.stubs.slots.first_free(only)
+    }
+  }
+
+  expect min(foreseen, granted) >= 1000
 }

@@ -84,6 +84,24 @@ fn call_from_both_ends() {
   )
 }
 
+// Each target is called three times, and there are just as many as a jump has slots in reach. The
+// chains get in each other's way beside the block, but only for the last few calls.
+fn crowd_every_slot() {
+  machine = Machine {
+    ..short_stubs,
+    short_reach: Reach { back: 24_576, forward: 24_576 },
+    stub_reach: Reach { back: 32_768, forward: 20_000 },
+  }
+
+  var code = Allocator.new(machine), rng = random.new(1)
+  centers = [100_000, 1_000_000, machine.region_size - 100_000]
+  once = place_targets(edit code, List.filled_by(768, index => centers[index / 256]))
+  var calls = once + once + once
+  rng.shuffle(edit calls)
+  for index in 0..calls.size { calls[index].offset = 4 * index }
+  dispatch(edit code, machine, calls)
+}
+
 // The targets are scattered, or packed in a few clusters.
 fn random_calls(edit code: Allocator, edit rng: Rng, machine: Machine) -> List<Call> {
   count = rng.between(400, 1200)
@@ -132,4 +150,5 @@ fn main() {
   middle = evenly_spread(256 << 20, 1020, 263_172, near: 134_217_728)
   check(middle == 134_219_776, "1020 calls are granted in the middle")
   call_from_both_ends()
+  crowd_every_slot()
 }
