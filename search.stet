@@ -336,12 +336,8 @@ pub fn Search.count_waste(edit self, layout: Layout, stubs: Int) {
 
 // Returns how far a stretch has to move on, to get out of a span that's around its address.
 fn Search.way_out(self, stretch: Stretch, span: Span) -> Int {
-  1
-    + if stretch.address > @anchor {
-      span.high - stretch.address
-    } else {
-      stretch.address - span.low
-    }
+  end = if stretch.address > @anchor { span.high } else { span.low }
+  (end - stretch.address).abs() + 1
 }
 
 // Counts a rejected try, and turns to the next ranking if this one has cost enough.

@@ -82,28 +82,32 @@ pub fn Slots.last_free(self, span: Span) -> Int? {
 
 // Returns the nth lowest free slot in a span of existing slots, counting from 1.
 pub fn Slots.nth_free(self, span: Span, n: Size) -> Int? {
-  var slot = try @first_free(span), skips = n - 1
+  var rest = span, left: Int = n
   loop {
-    free = (@levels[0][slot >> 6] >> (slot & 63)).count_ones()
-    if skips < free { break }
-    (slot, skips) = (try @first_free(span.after(slot | 63)), skips - free)
-  }
+    first = try @first_free(rest)
+    word = @levels[0][first >> 6] >> (first & 63)
+    if left <= word.count_ones() {
+      slot = first + nth_bit(word, left)
+      return if span.has(slot) { slot } else { none }
+    }
 
-  for _ in 0..skips { slot = try @first_free(span.after(slot)) }
-  slot
+    (rest, left) = (rest.after(first | 63), left - word.count_ones())
+  }
 }
 
 // Returns the nth highest free slot in a span of existing slots, counting from 1.
 pub fn Slots.nth_last_free(self, span: Span, n: Size) -> Int? {
-  var slot = try @last_free(span), skips = n - 1
+  var rest = span, left: Int = n
   loop {
-    free = (@levels[0][slot >> 6] <<% (63 - (slot & 63))).count_ones()
-    if skips < free { break }
-    (slot, skips) = (try @last_free(span.up_to((slot & -64) - 1)), skips - free)
-  }
+    last = try @last_free(rest)
+    word = @levels[0][last >> 6] <<% (63 - (last & 63))
+    if left <= word.count_ones() {
+      slot = last - 63 + nth_bit(word, word.count_ones() + 1 - left)
+      return if span.has(slot) { slot } else { none }
+    }
 
-  for _ in 0..skips { slot = try @last_free(span.up_to(slot - 1)) }
-  slot
+    (rest, left) = (rest.up_to((last & -64) - 1), left - word.count_ones())
+  }
 }
 
 pub fn Slots.occupy(edit self, slot: Size) {
@@ -156,6 +160,13 @@ pub fn Slots.release(edit self, slot: Size) {
     set_bit(edit @levels[level], bit)
     bit >>= 6
   }
+}
+
+// Returns the position of a word's nth lowest bit that's set, counting from 1.
+fn nth_bit(word: u64, n: Int) -> Int {
+  var rest = word
+  for _ in 1..n { rest &= rest - 1 }
+  rest.trailing_zeros()
 }
 
 // Returns words in which the first `count` bits are set.
