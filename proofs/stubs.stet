@@ -74,7 +74,7 @@ spec fn with_way(ways: [Way], row: Int, way: Way) -> [Way] {
 proof fn slots_are_numbered(layout: Layout) {
   claim every slot: Int {
     if layout.has_slot(slot) {
-      is_numbered(layout, layout.start_of(slot)) and 0 <= layout.start_of(slot) < 1 << 56
+      layout.count_before(layout.start_of(slot)) == slot and 0 <= layout.start_of(slot) < 1 << 56
     }
   } by {
     machine.slot_is_in_place(layout, slot)
