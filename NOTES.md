@@ -42,6 +42,12 @@ None.
   jumps), the search stops going by weight, and tries where the most calls are direct. After as many
   again, it takes any room that it finds, working outward from `near`.
 - Holes that bring no new slot or stub into reach are only sampled once all the others have failed.
+- A request is costly once its chains at the next hole, with the stubs that it has made in vain,
+  come to 2^23. If its calls then get stuck at a hole, each stub takes the furthest free slot
+  instead. After 2^24 stubs in vain, it takes any room that it finds, working outward from the
+  middle of its targets.
+- A dispatcher with a thousand chains across 1 GiB is answered within ten seconds, with no `near`.
+  Rule 16 comes first, though, so no search is cut short for its time.
 - Otherwise `near` only breaks ties. It may be outside the region. By default it's the target of the
   first of the heaviest calls, or 0 for a block with no calls.
 - A call shares a stub that's in reach, even if a new one would make a shorter chain. Calls take

@@ -6,7 +6,8 @@ calls direct, and relays the rest through shared stubs in reserved islands. Call
 linked, unlinked and redirected later, and a block can be resized where it stands. It only hands out
 addresses, and writing the code is up to you.
 
-Add it to a project with `stet add PATH/TO/THIS/FOLDER local/reach`.
+Add it to a project with `stet add PATH/TO/THIS/FOLDER local/reach`. Your first `stet release`
+proves the package's claims again, which takes a couple of minutes.
 
 ```stet
 import local/reach { Allocator, Call, Machine, Reach }
@@ -81,20 +82,40 @@ demo/main.stet is a longer example, with a chain of stubs that two routines shar
 - **`no_stub_room`** from `allocate` means that the islands were too full near every hole that was
   tried, or on a chain's way from it. The best hole is always tried, but the rest are sampled, so
   that a request never walks the region. That can only miss room that's narrower than about a
-  hundredth of the region, or one spacing, however many calls the block has. From `link`, it means that no route exists. In a redirect,
-  the old routes and those of earlier calls hold their slots. More `stubs_per_island` is the cure,
-  unless a jump or a stub is too short to get to the next island.
-- **The order of a block's calls** can't get it turned away from a hole, if it has up to twelve and
-  stubs reach anywhere. Calls to one target share a new stub if that's what makes them fit. With more
-  calls, or with chains, a hole may be passed over that another order would have got.
+  hundredth of the region, or one spacing, however many calls the block has. From `link`, it means
+  that no route exists. In a redirect, the old routes and those of earlier calls hold their slots.
+  More `stubs_per_island` is the cure, unless a jump or a stub is too short to get to the next
+  island.
+- **A block of up to twelve calls** takes any hole that's tried if its stubs fit there, in any order
+  of its calls, as long as stubs reach anywhere. Calls to one target share a new stub if that makes
+  them fit. With more calls, or with chains, a hole may be passed over that another order would get.
 - **A block's id** is only good in the allocator that gave it out. Another may take it for one of
   its own blocks.
 
 ## Speed
 Finding a hole takes logarithmic time. With a million blocks of up to four calls each, a request
 takes about 0.3 µs when its calls are local, and about 0.5 µs when half are distant. Freeing takes
-a third as long. A large request that's refused can cost a few hundred times as much as granting it
-would: 40 ms for a thousand calls, or 2 s if each needs a chain of a hundred stubs.
+a third as long.
+
+**A large request can take seconds, whether it's granted or refused.** It may try a few hundred
+holes, and each try costs up to 0.2 µs for each call and each stub. Once it would waste about a
+second on stubs, it counts slots and rehearses its chains first, so that it seldom builds them at a
+hole where they won't fit. Here jumps reach 32 KiB, with 256 slots every 16 KiB.
+
+| Request | Stubs reach | Answer | Time |
+|-|-|-|-|
+| 1300 targets across 256 MiB | anywhere | refused | 0.06 s |
+| The same, with 200,000 calls | anywhere or 1 MiB | refused | up to 9 s |
+| 1020 targets across 256 MiB | 32 KiB | 2 million stubs | 1.5 s |
+| 600 targets across 1 GiB | 32 KiB | 7 million stubs | 3 s |
+| 512 targets at each end of 1 GiB | 32 KiB | 17 million stubs, in every slot | 8 s |
+| 600 targets across 4 GiB | 32 KiB | 30 million stubs | 11 s |
+
+The 9 s refusal is the slowest that's known, and the 8 s grant is the slowest known in 1 GiB. Both
+grow in proportion to the calls and the stubs, and a request needs about 50 bytes for each stub. No
+time limit is enforced. If chains passed both checks and still got stuck far from the block, about a
+hundred holes could be tried in full, which would take minutes at these sizes. No such request has
+been found, in over 2,000 random ones.
 
 Linking and unlinking take logarithmic time, about 0.3 µs each. Listing and redirecting take about
 0.2 and 0.6 µs for each call to the block. `free_group` takes time in proportion to the group's own
@@ -128,6 +149,7 @@ bench/linking.stet does that 200,000 times among 50,000 routines in 0.4 s.
     stet build bench/cache.stet -o tmp/cache && tmp/cache 1000000 200000
     stet build bench/linking.stet -o tmp/linking && tmp/linking
     stet build bench/resizing.stet -o tmp/resizing && tmp/resizing
+    stet build bench/dispatchers.stet -o tmp/dispatchers && tmp/dispatchers 100
 
 ## What's proved, checked and tested
 **Proved,** for every machine and any series of operations, by claims in reach.stet and rules.stet:
@@ -166,8 +188,9 @@ bench/linking.stet does that 200,000 times among 50,000 routines in 0.4 s.
   things are still checked at run time, and it's only tested that they pass: indexes, overflow, and
   the tables' consistency, such as that a stub that's being freed is listed under its target.
 - They only promise that a request or a link is granted if all its calls can be direct. `allocate`
-  can refuse a block whose stubs would fit, and REVIEWS.md has examples. Granting anything that
-  needs stubs is only tested, as is granting a redirect, and which machines `Allocator.new` accepts.
+  can refuse a block whose stubs would fit, if its room lies between two samples, or it has chains
+  or over twelve calls. Granting anything that needs stubs is only tested, as is granting a
+  redirect, and which machines `Allocator.new` accepts.
 - They take an id to mean whichever block it names in this allocator. If you pass `free` or `resize`
   an id from another, it may give away the bytes of a block that you're still using.
 - The reason that `allocate` gives for a refusal is only tested. So is when `link` or `redirect`
@@ -199,8 +222,16 @@ Every answer is also compared with that of the plain allocator in tests/plain, o
 and a small code cache. That has its own islands, slots and holes, and shares only the arithmetic of
 spans and of a jump's range. test/cache.sh compares a digest of a full-size cache's answers.
 
+That sampling misses no wide room is tested on crowded machines, for blocks of up to 2050 calls, by
+trying every hole after a refusal. The plain allocator leaves out what's done for requests with
+millions of stubs. That's tested on small machines with a lower limit, and test/dispatchers.sh gives
+full-size ones ten seconds each.
+
+slow/release.sh releases programs that import the package, including the example above. The gate
+doesn't run it, so run it after any change to the code or its proofs.
+
 That requests don't walk the region is tested by a time limit, on half a million holes. Other
 tests check that the sampling's work only grows in proportion to the block's jumps, and that it
-visits every part of the region if no part is skipped for having full islands. test/linking.sh puts
-a time limit on the other operations, beside blocks with 200,000 calls, and test/resizing.sh does
+leaves no wide part unsampled unless that's sure to fail. test/linking.sh puts a time limit on the
+other operations, beside blocks that have 200,000 calls or have lost them, and test/resizing.sh does
 the same for resizing. That linking and unlinking don't grow the tables is only tested too.
