@@ -63,11 +63,21 @@ fn check_jumps(code: Allocator, machine: Machine, calls: [Call], placed: Placeme
   }
 }
 
-fn evenly_spread(region_size: Size, count: Size, step: Int, near: Int? = none) -> Size? {
+// Returns the block's address and the number of its stubs, or none if it's refused.
+fn evenly_spread(region_size: Size, count: Size, step: Int, near: Int? = none) -> (Int, Int)? {
   machine = Machine { ..short_stubs, region_size }
   var code = Allocator.new(machine)
   calls = place_targets(edit code, List.filled_by(count, index => step * index))
-  dispatch(edit code, machine, calls, near)
+  (try dispatch(edit code, machine, calls, near), code.stub_count())
+}
+
+fn spread_targets_evenly() {
+  check(evenly_spread(256 << 20, 520, 516_222) == (3_580_756, 2_069_867), "520 calls are granted")
+  check(evenly_spread(256 << 20, 1020, 263_172) == (133_393_408, 2_089_012), "1020 are granted")
+  check(evenly_spread(256 << 20, 1030, 260_616) is none, "1030 are refused")
+  check(evenly_spread(1 << 30, 600, 1_789_569) == (155_659_388, 7_381_754), "600 are granted")
+  middle = evenly_spread(256 << 20, 1020, 263_172, near: 134_217_728)
+  check(middle is some((134_219_776, _)), "1020 calls are granted in the middle")
 }
 
 // The block fills a gap, and the jumps at each end only reach the island there. There are enough
@@ -144,11 +154,7 @@ fn random_dispatchers(seed: Int) {
 // Its argument is how many random machines to try.
 fn main() {
   for seed in 0..(Env.args().first()?.to_int() else 8) { random_dispatchers(seed) }
-  check(evenly_spread(256 << 20, 520, 516_222) is not none, "520 calls are granted")
-  check(evenly_spread(1 << 30, 600, 1_789_569) is not none, "600 calls are granted")
-  _ = evenly_spread(256 << 20, 1020, 263_172)
-  middle = evenly_spread(256 << 20, 1020, 263_172, near: 134_217_728)
-  check(middle == 134_219_776, "1020 calls are granted in the middle")
+  spread_targets_evenly()
   call_from_both_ends()
   crowd_every_slot()
 }

@@ -187,3 +187,37 @@ test "a group's repeats have positions, but neither they nor its calls to itself
   code.free(s)
   expect code.free_group([q, s]) fails :unknown_block(1)
 }
+
+test "a block's stubs go in the order of their calls' numbers" {
+  var code = Allocator.new(Machine { ..machine, stubs_per_island: 4 })
+  [n, e, f, g, h] = [1056, 2080, 2336, 2592, 2848].map(address => place_at(edit code, address))
+    else panic("there are five")
+  var calls = List.filled(200, Call { target: n, offset: 0 })
+  (calls[10].target, calls[70].target, calls[199].target) = (e, f, g)
+  placed = code.allocate(40, calls)
+  expect placed.address == 1096
+  expect placed.new_stubs.map(stub => (stub.from, stub.to))
+    == [(1048, 2080), (1040, 2336), (1032, 2592)]
+
+  t = placed.block
+  expect code.link(t, h, 0) == by_new_stub(200, 1024, 2848)
+  for number in 0..=198 {
+    if number == 70 { continue }
+    freed: List<Size> = if number == 10 { [1048] } else { [] }
+    expect code.unlink(t, number) == freed
+  }
+
+  expect code.link(t, e, 0) == by_new_stub(201, 1048, 2080)
+  expect code.free(t) == [1040, 1032, 1024, 1048]
+}
+
+test "a wall of full islands comes down with its chain" {
+  var code = Allocator.new(Machine { ..machine, stub_reach: Reach { back: 256, forward: 256 } })
+  [p, q, r, s] =
+    [8, 140, 1032, 2056].map(address => place_at(edit code, address)) else panic("there are four")
+  expect code.link(p, r, 0).route.stubs == [0, 256, 512, 768, 1024]
+  expect code.link(s, q, 0) fails :no_stub_room
+  expect code.unlink(p, 0) == [0, 256, 512, 768, 1024]
+  linked = code.link(s, q, 0)
+  expect linked.number == 0 and linked.route.stubs == [2048, 1792, 1536, 1280, 1024, 768, 512, 256]
+}

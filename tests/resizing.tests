@@ -135,3 +135,20 @@ test "a block can grow to fill the largest region, and give it all back" {
   code.resize(whole, 1)
   _ = place_at(edit code, 4, most - 4)
 }
+
+// A block that has had many calls finds the one to name in an index, and any other walks them.
+test "of several calls that would stop working, a resize names the one that limits it most" {
+  var code = Allocator.new(machine)
+  (a, b, t) = (place_at(edit code, 1032), place_at(edit code, 1072), place_at(edit code, 1112))
+  for target in [b, a, a, b] { _ = code.link(t, target) }
+  for (target, offset) in [(a, 20), (b, 20), (b, 8)] { _ = code.link(t, target, offset) }
+  for number in List.filled_by(each(0, 20), _ => code.link(t, t, 0).number) {
+    code.unlink(t, number)
+  }
+
+  expect code.resize(t, 23) fails :jump_outside_block(5)
+  for size in [93, 53] { expect code.resize(t, size) fails :jump_out_of_range(1) }
+  code.resize(t, 52)
+  for number in 4..=6 { code.unlink(t, number) }
+  expect code.resize(t, 3) fails :jump_outside_block(3)
+}
