@@ -143,13 +143,13 @@ Its memory peaks at about 145 MB, with the caller's list of ids.
 **Don't look for a block to free by trying ids at random.** After some 260,000 replacements, fewer
 than twenty of those million routines are uncalled, and finding one takes 60,000 tries. Instead,
 evict the block that you want: unlink or redirect each call in `callers_of`, and then free it.
-bench/linking.stet does that 200,000 times among 50,000 routines in 0.4 s.
+test/loads/linking.stet does that 200,000 times among 50,000 routines in 0.4 s.
 
     mkdir -p tmp && stet build bench/main.stet -o tmp/bench && tmp/bench 1000000
     stet build bench/cache.stet -o tmp/cache && tmp/cache 1000000 200000
-    stet build bench/linking.stet -o tmp/linking && tmp/linking
-    stet build bench/resizing.stet -o tmp/resizing && tmp/resizing
-    stet build bench/dispatchers.stet -o tmp/dispatchers && tmp/dispatchers 100
+    stet build test/loads/linking.stet -o tmp/linking && tmp/linking
+    stet build test/loads/resizing.stet -o tmp/resizing && tmp/resizing
+    stet build test/loads/dispatchers.stet -o tmp/dispatchers && tmp/dispatchers 100
 
 ## What's proved, checked and tested
 **Proved,** for every machine and any series of operations, by claims in reach.stet and rules.stet:

@@ -6,19 +6,10 @@
 // and from then on it takes tens of thousands of tries to find one.
 import random { Rng }
 import reach { Allocator, BlockId, Call, Machine, Placement, Reach }
+import ./machines { code_cache }
 
 const helper_count = 200
 const recent_count = 50
-
-const machine = Machine {
-  region_size: 256 << 20,
-  short_reach: Reach { back: 32 << 10, forward: 32 << 10 },
-  jump_size: 4,
-  stub_size: 8,
-  island_spacing: 16 << 10,
-  stubs_per_island: 256,
-  alignment: 4,
-}
 
 type Cache {
   code: Allocator,
@@ -91,7 +82,7 @@ fn Cache.free_routine(edit self) {
 
 fn run(name: Str, stub_reach: Reach?, routines: Int, replacements: Int) {
   start = Clock.monotonic()
-  var cache = Cache { code: Allocator.new(Machine { ..machine, stub_reach }) }
+  var cache = Cache { code: Allocator.new(Machine { ..code_cache, stub_reach }) }
   for _ in 0..helper_count {
     cache.helpers.push(cache.code.allocate(cache.pick_size()).block)
   }

@@ -1,17 +1,15 @@
 // Times the allocator on a translator's kind of load. Its argument is the number of blocks.
 import random { Rng }
 import reach { Allocator, BlockId, Call, Machine, Reach }
+import ./machines { code_cache }
 
-// Jumps reach 32 KiB either way, and a sixteenth of the region is kept for stubs.
+// The region grows with the load, and a sixteenth of it is kept for stubs.
 fn machine_for(blocks: Int) -> Machine {
   Machine {
+    ..code_cache,
     region_size: (blocks * 256).round_up(16_384),
     short_reach: Reach { back: 32_768, forward: 32_764 },
-    jump_size: 4,
-    stub_size: 8,
-    island_spacing: 16_384,
     stubs_per_island: 128,
-    alignment: 4,
   }
 }
 

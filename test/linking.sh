@@ -3,5 +3,5 @@
 set -e
 
 mkdir -p tmp
-stet build bench/linking.stet -o tmp/linking
+stet build test/loads/linking.stet -o tmp/linking
 timeout 20 tmp/linking

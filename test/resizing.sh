@@ -4,5 +4,5 @@
 set -e
 
 mkdir -p tmp
-stet build bench/resizing.stet -o tmp/resizing
+stet build test/loads/resizing.stet -o tmp/resizing
 timeout 20 tmp/resizing

@@ -1,24 +1,11 @@
 // Loads for test/resizing.sh. Each takes under a second, and would take many minutes if a resize
 // walked the blocks or the calls that it doesn't touch.
 import reach { Allocator, BlockId, Call, Machine, Reach }
+import /bench/machines { code_cache }
+import ./checks { check, timed }
 
-const cache = Machine {
-  region_size: 64 << 20,
-  short_reach: Reach { back: 32 << 10, forward: 32 << 10 },
-  jump_size: 4,
-  stub_size: 8,
-  island_spacing: 16 << 10,
-  stubs_per_island: 256,
-  alignment: 4,
-}
-
+const cache = Machine { ..code_cache, region_size: 64 << 20 }
 const busy_count = 200_000
-
-data Wrong { what: Text }
-
-fn check(holds: Bool, what: Str) {
-  if not holds { fail Wrong { what } }
-}
 
 fn count_pages(take code: Allocator) -> Int {
   var count = 0
@@ -61,12 +48,6 @@ fn resize_a_busy_block() {
   }
 
   check(refusals == busy_count - 1, "a trim has to wait until its last call is unlinked")
-}
-
-fn timed<E>(name: Str, load: fn() fails E) {
-  start = Clock.monotonic()
-  load()
-  Console.print("{name}: {(Clock.monotonic() - start).ms()} ms")
 }
 
 fn main() {

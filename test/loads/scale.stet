@@ -2,21 +2,13 @@
 // walked the region's holes or its islands.
 import random
 import reach { Allocator, BlockId, Call, Machine, Reach }
+import /bench/machines { code_cache }
+import ./checks { Wrong, check }
 
 const large = Machine {
-  region_size: 1 << 28,
+  ..code_cache,
   short_reach: Reach { back: 32_768, forward: 32_764 },
-  jump_size: 4,
-  stub_size: 8,
-  island_spacing: 16_384,
   stubs_per_island: 1,
-  alignment: 4,
-}
-
-data Wrong { what: Text }
-
-fn check(holds: Bool, what: Str) {
-  if not holds { fail Wrong { what } }
 }
 
 fn pass_small_holes() {

@@ -2,24 +2,11 @@
 // walked the calls or the blocks that it doesn't touch.
 import random { Rng }
 import reach { Allocator, BlockId, Call, Machine, Reach }
+import /bench/machines { code_cache }
+import ./checks { Wrong, check, timed }
 
-const cache = Machine {
-  region_size: 64 << 20,
-  short_reach: Reach { back: 32 << 10, forward: 32 << 10 },
-  jump_size: 4,
-  stub_size: 8,
-  island_spacing: 16 << 10,
-  stubs_per_island: 256,
-  alignment: 4,
-}
-
+const cache = Machine { ..code_cache, region_size: 64 << 20 }
 const busy_count = 200_000
-
-data Wrong { what: Text }
-
-fn check(holds: Bool, what: Str) {
-  if not holds { fail Wrong { what } }
-}
 
 // Every block calls the helper, and the dispatcher is linked to every block.
 type Busy { code: Allocator, helper: BlockId, dispatcher: BlockId, blocks: List<BlockId> }
@@ -142,12 +129,6 @@ fn evict_at_random() {
   stubs = code.stub_count()
   check(stubs > 10_000 and code.free_group(live).size == stubs, "every stub is returned")
   check(code.stub_count() == 0, "no stub outlives its users")
-}
-
-fn timed<E>(name: Str, load: fn() fails E) {
-  start = Clock.monotonic()
-  load()
-  Console.print("{name}: {(Clock.monotonic() - start).ms()} ms")
 }
 
 fn main() {

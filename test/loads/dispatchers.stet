@@ -2,23 +2,10 @@
 // thousands of stubs. Trying all those chains at each hole would take minutes.
 import random { Rng }
 import reach { Allocator, Call, Machine, Placement, Reach }
+import /bench/machines { code_cache }
+import ./checks { check }
 
-const short_stubs = Machine {
-  region_size: 256 << 20,
-  short_reach: Reach { back: 32_768, forward: 32_768 },
-  jump_size: 4,
-  stub_reach: Reach { back: 32_768, forward: 32_768 },
-  stub_size: 8,
-  island_spacing: 16_384,
-  stubs_per_island: 256,
-  alignment: 4,
-}
-
-data Wrong { what: Text }
-
-fn check(holds: Bool, what: Str) {
-  if not holds { fail Wrong { what } }
-}
+const short_stubs = Machine { ..code_cache, stub_reach: Reach { back: 32_768, forward: 32_768 } }
 
 fn place_targets(edit code: Allocator, addresses: [Int]) -> List<Call> {
   List.filled_by(addresses.size, index => Call {
