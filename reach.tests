@@ -1,4 +1,5 @@
 import random
+import ./tests/helpers { place_at }
 
 const no_islands = Machine {
   region_size: 1000,
@@ -8,12 +9,6 @@ const no_islands = Machine {
   stubs_per_island: 0,
 }
 
-fn Allocator.place_at(edit self, address: Int, size: Int = 10) -> BlockId {
-  placement = @allocate(size, near: address)
-  expect placement.address == address
-  placement.block
-}
-
 test "blocks with no calls are packed from the start, and padded to the alignment" {
   var code = Allocator.new(Machine { ..no_islands, alignment: 4 })
   expect [5, 4, 1].map(size => code.allocate(size).address) == [0, 8, 12]
@@ -21,29 +16,29 @@ test "blocks with no calls are packed from the start, and padded to the alignmen
 
 test "a block goes beside the target of its heaviest call, or the first of those" {
   var code = Allocator.new(no_islands)
-  low = code.place_at(500)
-  high = code.place_at(540)
+  low = place_at(edit code, 500, 10)
+  high = place_at(edit code, 540, 10)
   expect code.allocate(4, [Call { target: low }, Call { target: high, weight: 2 }]).address == 536
   expect code.allocate(4, [Call { target: low }, Call { target: high }]).address == 496
 }
 
 test "a jump at a given offset can use its whole reach, to the byte" {
   var code = Allocator.new(no_islands)
-  calls = [Call { target: code.place_at(500), offset: 7 }]
+  calls = [Call { target: place_at(edit code, 500, 10), offset: 7 }]
   expect code.allocate(20, calls, near: Int.min_value()).address == 500 - 60 - 7
   expect code.allocate(20, calls, near: Int.max_value()).address == 500 + 100 - 7
 }
 
 test "a call with no offset is in reach from both ends of its block" {
   var code = Allocator.new(Machine { ..no_islands, jump_size: 3 })
-  calls = [Call { target: code.place_at(500) }]
+  calls = [Call { target: place_at(edit code, 500, 10) }]
   expect code.allocate(20, calls, near: 0).address == 500 - 60
   expect code.allocate(20, calls, near: 999).address == 500 + 100 - 17
 }
 
 test "a block can't be freed until its last caller has been" {
   var code = Allocator.new(no_islands)
-  target = code.place_at(500)
+  target = place_at(edit code, 500, 10)
   twice = code.allocate(8, [Call { target }, Call { target }]).block
   once = code.allocate(8, [Call { target }]).block
   expect code.free(target) fails :still_called(3)
@@ -56,9 +51,9 @@ test "a block can't be freed until its last caller has been" {
 
 test "a freed block's id isn't mistaken for the block that takes its place" {
   var code = Allocator.new(no_islands)
-  freed = code.place_at(0)
+  freed = place_at(edit code, 0, 10)
   code.free(freed)
-  live = code.place_at(0)
+  live = place_at(edit code, 0, 10)
   expect code.address_of(freed) is none and code.address_of(live) == 0
   expect code.free(freed) fails :unknown_block
   expect code.allocate(8, [Call { target: live }, Call { target: freed }]) fails :unknown_target(1)
@@ -66,7 +61,7 @@ test "a freed block's id isn't mistaken for the block that takes its place" {
 
 test "sizes and offsets that can't be right are refused" {
   var code = Allocator.new(Machine { ..no_islands, jump_size: 3 })
-  target = code.place_at(0)
+  target = place_at(edit code, 0, 10)
   for size in [0, -1, Int.min_value()] { expect code.allocate(size) fails :bad_size }
   for size in [991, 1001, Int.max_value()] { expect code.allocate(size) fails :no_hole }
   for offset in [-1, 6, Int.min_value(), Int.max_value()] {
@@ -84,28 +79,28 @@ fn call_at_start(target: BlockId, weight: Size = 1) -> Call { Call { target, wei
 
 test "one byte decides between the only direct address and a stub" {
   var code = Allocator.new(with_islands)
-  low = call_at_start(code.place_at(320))
-  just_in_reach = code.allocate(10, [low, call_at_start(code.place_at(480, 1))])
+  low = call_at_start(place_at(edit code, 320, 10))
+  just_in_reach = code.allocate(10, [low, call_at_start(place_at(edit code, 480, 1))])
   expect just_in_reach.address == 420 and code.stub_count() == 0
 
   code.free(just_in_reach.block)
-  too_far = code.allocate(10, [low, call_at_start(code.place_at(481))])
+  too_far = code.allocate(10, [low, call_at_start(place_at(edit code, 481, 10))])
   expect too_far.routes == [Route { target: 320 }, Route { stubs: [304], target: 481 }]
   expect too_far.new_stubs == [Jump { from: 304, to: 481 }]
 }
 
 test "the side with more weight stays direct, even against the heaviest call" {
   var code = Allocator.new(with_islands)
-  heaviest = call_at_start(code.place_at(120), 3)
-  pair = [820, 840].map(address => call_at_start(code.place_at(address), 2))
+  heaviest = call_at_start(place_at(edit code, 120, 10), 3)
+  pair = [820, 840].map(address => call_at_start(place_at(edit code, address, 10), 2))
   placed = code.allocate(10, [heaviest] + pair)
   expect placed.address == 780 and placed.routes.map(route => route.first_hop()) == [800, 820, 840]
 }
 
 test "weights too large to add up in an Int are still compared exactly" {
   var code = Allocator.new(with_islands)
-  heavy = call_at_start(code.place_at(120), 1 << 56)
-  heavier = call_at_start(code.place_at(820), 1 << 56)
+  heavy = call_at_start(place_at(edit code, 120, 10), 1 << 56)
+  heavier = call_at_start(place_at(edit code, 820, 10), 1 << 56)
   calls = List.filled(200, heavy)
     + List.filled(199, heavier)
     + [Call { ..heavier, weight: (1 << 56) - 1 }, Call { ..heavier, weight: 2 }]
@@ -114,7 +109,10 @@ test "weights too large to add up in an Int are still compared exactly" {
 
 test "a shared stub is freed with its last user, and keeps its target alive until then" {
   var code = Allocator.new(with_islands)
-  calls = [call_at_start(code.place_at(120), 9), call_at_start(code.place_at(820))]
+  calls = [
+    call_at_start(place_at(edit code, 120, 10), 9),
+    call_at_start(place_at(edit code, 820, 10)),
+  ]
   first = code.allocate(10, calls)
   second = code.allocate(10, calls)
   expect second.routes == first.routes and second.new_stubs.is_empty()
@@ -125,8 +123,9 @@ test "a shared stub is freed with its last user, and keeps its target alive unti
 
 test "a block whose stubs fit nowhere takes none of them" {
   var code = Allocator.new(with_islands)
-  calls = [20, 220, 420, 620, 820, 980].map(address => call_at_start(code.place_at(address)))
-  extra = [240, 640].map(address => call_at_start(code.place_at(address)))
+  calls =
+    [20, 220, 420, 620, 820, 980].map(address => call_at_start(place_at(edit code, address, 10)))
+  extra = [240, 640].map(address => call_at_start(place_at(edit code, address, 10)))
   expect code.allocate(10, calls + extra) fails :no_stub_room
   expect code.stub_count() == 0 and calls.all(call => code.incoming_calls(call.target) == 0)
   expect code.allocate(93, calls) fails :no_hole
@@ -134,8 +133,8 @@ test "a block whose stubs fit nowhere takes none of them" {
 
 test "a call leaves a slot to another that can reach no other, whichever is listed first" {
   var code = Allocator.new(Machine { ..with_islands, stubs_per_island: 1 })
-  reaches_both = Call { target: code.place_at(104, 96), offset: 40 }
-  reaches_one = Call { target: code.place_at(4, 96), offset: 0 }
+  reaches_both = Call { target: place_at(edit code, 104, 96), offset: 40 }
+  reaches_one = Call { target: place_at(edit code, 4, 96), offset: 0 }
   calls = each([reaches_one, reaches_both], [reaches_both, reaches_one])
   placed = code.allocate(90, calls, near: 504)
   expect placed.address == 504
@@ -144,22 +143,22 @@ test "a call leaves a slot to another that can reach no other, whichever is list
 
 test "calls that leave a slot to another still share a stub" {
   var code = Allocator.new(Machine { ..with_islands, stubs_per_island: 1 })
-  shared_target = code.place_at(104, 96)
+  shared_target = place_at(edit code, 104, 96)
   calls = [40, 42, 44].map(offset => Call { target: shared_target, offset })
-  placed = code.allocate(90, calls + [call_at_start(code.place_at(4, 96))], near: 504)
+  placed = code.allocate(90, calls + [call_at_start(place_at(edit code, 4, 96))], near: 504)
   expect placed.routes.map(route => route.first_hop()) == [600, 600, 600, 500]
 }
 
 test "a block whose calls want the same slot moves until either has another" {
   var code = Allocator.new(Machine { ..with_islands, stubs_per_island: 1 })
-  ahead = Call { target: code.place_at(104, 96), offset: 9 }
-  behind = call_at_start(code.place_at(4, 96))
+  ahead = Call { target: place_at(edit code, 104, 96), offset: 9 }
+  behind = call_at_start(place_at(edit code, 4, 96))
   expect code.allocate(62, each([ahead, behind], [behind, ahead]), near: 0).address == 300 - 60 - 9
 }
 
 test "a jump that can't get out of its own block is refused" {
   var code = Allocator.new(no_islands)
-  target = code.place_at(500)
+  target = place_at(edit code, 500, 10)
   expect code.allocate(102, [Call { target }]) fails :jump_trapped(0)
   expect code.allocate(161, [Call { target, offset: 100 }]) fails :jump_trapped(0)
   expect code.allocate(160, [Call { target, offset: 100 }]).address == 340
@@ -167,7 +166,7 @@ test "a jump that can't get out of its own block is refused" {
 
 test "a jump that only gets as far as its padding, or the end of a neighbor, is trapped too" {
   var code = Allocator.new(Machine { ..with_islands, island_spacing: 400, alignment: 4 })
-  target = code.place_at(500, 12)
+  target = place_at(edit code, 500, 12)
 
   // These jumps get from byte 1 to the padding, and from 3 bytes before the block to its last byte.
   expect code.allocate(161, [Call { target, offset: 101 }]) fails :jump_trapped(0)
@@ -180,8 +179,8 @@ type Crowded { code: Allocator, target: BlockId }
 
 fn Crowded.new() -> Crowded {
   var code = Allocator.new(Machine { ..with_islands, region_size: 20_000, stubs_per_island: 1 })
-  target = code.place_at(4, 96)
-  _ = code.place_at(104, 96)
+  target = place_at(edit code, 4, 96)
+  _ = place_at(edit code, 104, 96)
   Crowded { code, target }
 }
 
@@ -254,11 +253,11 @@ test "a block with thousands of calls to one cluster goes there, despite heavier
 test "a block moves to its target's side of an island that no chain can pass" {
   var code =
     Allocator.new(Machine { ..with_islands, stub_reach: Reach { back: 110, forward: 110 } })
-  target = call_at_start(code.place_at(908, 92))
-  _ = code.place_at(808, 92)
-  beside = call_at_start(code.place_at(480), 9)
+  target = call_at_start(place_at(edit code, 908, 92))
+  _ = place_at(edit code, 808, 92)
+  beside = call_at_start(place_at(edit code, 480, 10), 9)
   for address in [680, 690] {
-    _ = code.allocate(1, [beside, call_at_start(code.place_at(address))])
+    _ = code.allocate(1, [beside, call_at_start(place_at(edit code, address, 10))])
   }
 
   expect code.stub_count() == 4  // They fill the islands at 500 and 600.
@@ -276,7 +275,10 @@ test "the largest region works up to its last byte" {
     stub_reach: each(none, some(Reach { back: most, forward: most })),
   })
 
-  calls = [call_at_start(code.place_at(most - 1, 1), 0), call_at_start(code.place_at(8, 1))]
+  calls = [
+    call_at_start(place_at(edit code, most - 1, 1), 0),
+    call_at_start(place_at(edit code, 8, 1)),
+  ]
   placed = code.allocate(10, calls)
   expect placed.address == 9 and placed.new_stubs == [Jump { from: 4, to: most - 1 }]
   expect code.allocate(most) fails :no_hole
@@ -290,7 +292,7 @@ test "one block can fill the largest region" {
 
 test "a block's callers are listed by address and then by number, until it's freed" {
   var code = Allocator.new(with_islands)
-  (near, far) = (code.place_at(120), code.place_at(820))
+  (near, far) = (place_at(edit code, 120, 10), place_at(edit code, 820, 10))
   high = code.allocate(10, [Call { target: far }, call_at_start(near, 9), call_at_start(far)]).block
   low = code.allocate(10, [call_at_start(near, 9), Call { target: far, offset: 3 }], near: 20).block
   last = code.allocate(10, [call_at_start(far)]).block

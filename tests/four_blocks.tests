@@ -1,5 +1,6 @@
 // The small machine and the four blocks with which the tests of linking and resizing start.
 import reach { Allocator, BlockId, Jump, Linked, Machine, Reach, Route }
+import ./helpers { place_at }
 
 // There are slots at 0, 256, 512 and so on.
 pub const machine = Machine {
@@ -10,12 +11,6 @@ pub const machine = Machine {
   island_spacing: 256,
   stubs_per_island: 1,
   alignment: 4,
-}
-
-pub fn place_at(edit code: Allocator, address: Int, size: Int = 40) -> BlockId {
-  placed = code.allocate(size, near: address)
-  expect placed.address == address
-  placed.block
 }
 
 // Places the blocks P, Q, R and S, with which most tests start.

@@ -1,6 +1,7 @@
 // Calls that are added, removed and moved after their blocks have been placed.
 import reach { Allocator, Call, Jump, Linked, ListedCall, Machine, Reach, Redirection, Route }
-import ./four_blocks { by_new_stub, direct, machine, place_at, place_four }
+import ./four_blocks { by_new_stub, direct, machine, place_four }
+import ./helpers { place_at }
 
 test "links are numbered in order, and are direct or inside their block to the byte" {
   var code = Allocator.new(machine)

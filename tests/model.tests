@@ -197,13 +197,13 @@ fn Model.can_get_out(self, size: Int, call: Call) -> Bool {
 fn Model.check_refusal(edit self, request: Request, refusal: Refusal) {
   if request.calls.find_where(call => not @can_get_out(request.size, call)) is some(index) {
     expect refusal == :jump_trapped(index)
-    @outcomes.increment("trapped")
+    @outcomes.increment("allocate: trapped")
   } else if @best(request, @fits(request)) is some(best) {
     expect refusal == :no_stub_room and not @is_surely_routable(request, best)
-    @outcomes.increment("no stub room")
+    @outcomes.increment("allocate: no stub room")
   } else {
     expect refusal == :no_hole
-    @outcomes.increment("no hole")
+    @outcomes.increment("allocate: no hole")
   }
 }
 
@@ -215,15 +215,15 @@ fn Model.check_placement(edit self, request: Request, placed: Placement) {
   expect not @blocks.has(placed.block) and not @freed.has(placed.block)
   if fits.any(address => @distant_calls(request, address).is_empty()) {
     expect placed.routes.all(route => route.stubs.is_empty())
-    if request.calls.size > 7 { @outcomes.increment("many calls, all direct") }
+    if request.calls.size > 7 { @outcomes.increment("allocate: many calls, all direct") }
   } else if request.calls.size > 7 {
-    @outcomes.increment("many calls, some distant")
+    @outcomes.increment("allocate: many calls, some distant")
   }
 
   best = @best(request, fits) else panic("the block's own address fits")
   if @is_surely_routable(request, best) {
     expect placed.address == best
-    if request.near is none { @outcomes.increment("no near") }
+    if request.near is none { @outcomes.increment("allocate: no near") }
   }
 
   @blocks[placed.block] = Block {
@@ -273,10 +273,10 @@ fn Model.add_call(edit self, routed: Routed, older_stubs: [Int]) {
 
   if can_share {
     expect @calls.any(earlier => earlier.route.stubs.has(route.first_hop()))
-    @outcomes.increment("shared")
+    @outcomes.increment("route: shared")
   }
 
-  @outcomes.increment(["direct", "one stub", "chain"][min(route.stubs.size, 2)])
+  @outcomes.increment("route: {["direct", "one stub", "chain"][min(route.stubs.size, 2)]}")
   @calls.push(routed)
 }
 
@@ -666,18 +666,28 @@ fn run(seed: Int, scale: Scale, edits: Int = 0, resizes: Int = 0) -> Map<Text, I
   model.outcomes
 }
 
-// The runs would show little if they never got to some outcome.
-fn expect_every_outcome(runs: [Map<Text, Int>]) {
-  routes = ["direct", "one stub", "chain", "shared"]
-  requests = ["no near", "many calls, all direct", "many calls, some distant"]
-  for outcome in routes[..] + requests + ["no hole", "no stub room", "trapped"] {
-    expect runs.sum(outcomes => outcomes.get(outcome) else 0) >= 50
-  }
+// The runs would show little if they seldom got to some outcome.
+fn expect_outcomes(runs: [Map<Text, Int>], operation: Str, names: [Str]) {
+  expect names.filter(name => runs.sum(outcomes => outcomes.get("{operation}: {name}") else 0) < 50)
+    == []
 }
+
+const route_outcomes = ["direct", "one stub", "chain", "shared"]
+
+const request_outcomes = [
+  "no near",
+  "many calls, all direct",
+  "many calls, some distant",
+  "no hole",
+  "no stub room",
+  "trapped",
+]
 
 test "every answer on a small machine is what the spec asks for" {
   set_time_limit(120s)
-  expect_every_outcome(List.filled_by(400, seed => run(seed, Scale {})))
+  runs = List.filled_by(400, seed => run(seed, Scale {}))
+  expect_outcomes(runs, "route", route_outcomes)
+  expect_outcomes(runs, "allocate", request_outcomes)
 }
 
 // The regions have up to 2^55 bytes, and some straddle 2^32.
@@ -687,13 +697,9 @@ test "every answer on a large machine is what the spec asks for" {
     run(seed, Scale { unit: 1 << [4, 12, 22, 24, 32, 42][seed % 6], spread: 1 + seed % 13 })
   })
 
-  expect_every_outcome(runs)
+  expect_outcomes(runs, "route", route_outcomes)
+  expect_outcomes(runs, "allocate", request_outcomes)
   expect runs.count(outcomes => outcomes.has("over 64 slots")) >= 50
-}
-
-fn expect_outcomes(runs: [Map<Text, Int>], operation: Str, names: [Str]) {
-  expect names.filter(name => runs.sum(outcomes => outcomes.get("{operation}: {name}") else 0) < 50)
-    == []
 }
 
 test "every answer is what the spec asks for when calls are changed after placement" {
@@ -769,7 +775,6 @@ fn run_short_of_slots(seed: Int) -> Map<Text, Int> {
 test "up to twelve calls get the best hole whenever their stubs fit there" {
   set_time_limit(120s)
   runs = List.filled_by(300, seed => run_short_of_slots(seed))
-  for outcome in ["one stub", "shared", "many calls, some distant", "no stub room"] {
-    expect runs.sum(outcomes => outcomes.get(outcome) else 0) >= 50
-  }
+  expect_outcomes(runs, "route", ["one stub", "shared"])
+  expect_outcomes(runs, "allocate", ["many calls, some distant", "no stub room"])
 }

@@ -1,6 +1,7 @@
 // Which of several good addresses a block takes.
 import reach { Allocator, Call, Jump }
-import ./four_blocks { machine, place_at }
+import ./four_blocks { machine }
+import ./helpers { place_at }
 
 test "a call of weight 0 breaks a tie" {
   var code = Allocator.new(machine)

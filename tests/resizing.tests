@@ -1,6 +1,7 @@
 // Blocks that shrink or grow where they stand.
 import reach { Allocator, Call, Machine, Reach, Route }
-import ./four_blocks { by_new_stub, direct, machine, place_at, place_four }
+import ./four_blocks { by_new_stub, direct, machine, place_four }
+import ./helpers { place_at }
 
 test "a trim frees its bytes at once, and they join the hole that follows" {
   var code = Allocator.new(machine)

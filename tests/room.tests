@@ -1,6 +1,6 @@
 // Blocks whose stubs only fit in one way, or in one part of the region.
 import reach { Allocator, Call, Machine, Reach, Route }
-import ./four_blocks { place_at }
+import ./helpers { place_at }
 
 const scarce = Machine {
   region_size: 4096,
