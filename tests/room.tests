@@ -1,6 +1,8 @@
 // Blocks whose stubs only fit in one way, or in one part of the region.
+import random { Rng }
 import reach { Allocator, Call, Machine, Reach, Route }
 import ./helpers { place_at }
+import ./pair { Pair, outcome }
 
 const scarce = Machine {
   region_size: 4096,
@@ -79,4 +81,60 @@ test "a block with any number of calls finds the 6% of the region where it needs
   expect lowest <= placed.address <= highest and placed.new_stubs.is_empty()
   expect placed.routes
     == List.filled(count, Route { stubs: [786_432], target: 266_144 }) + [Route { target: 790_000 }]
+}
+
+// Links take most of the slots, so a block mostly has to find stubs that are already there.
+fn crowded_pair(edit rng: Rng, machine: Machine) -> Pair {
+  var pair = Pair.new(machine)
+  for island in 0..machine.region_size by machine.island_spacing {
+    pair.allocate(1, [], near: island)
+  }
+
+  for _ in 0..rng.between(1, 5) * machine.stubs_per_island * pair.live.size {
+    (a, b) = (pair.live[rng.below(pair.live.size)], pair.live[rng.below(pair.live.size)])
+    expect outcome(() => pair.fast.link(a, b, 0)) == outcome(() => pair.plain.link(a, b, 0))
+  }
+
+  pair
+}
+
+test "however many calls a block has, it isn't refused if it has room for a whole spacing" {
+  set_time_limit(120s)
+  var rng = random.new(1), refusals = 0, grants = 0
+  for _ in 0..200 {
+    machine = Machine {
+      region_size: 128 * rng.between(16, 32),
+      short_reach: Reach { back: rng.between(130, 300), forward: rng.between(130, 300) },
+      stub_reach: if rng.chance(0.3) { some(Reach { back: 1000, forward: 700 }) } else { none },
+      stub_size: 1,
+      island_spacing: 128,
+      stubs_per_island: rng.between(1, 2),
+    }
+
+    var pair = crowded_pair(edit rng, machine)
+    for _ in 0..4 {
+      (size, usual) = (rng.between(60, 120), pair.live[rng.below(pair.live.size)])
+      count = 1 << if rng.chance(0.5) { rng.below(9) } else { rng.between(9, 11) }
+      var calls = List.filled_by(count, _ => Call { target: usual, offset: rng.below(size) })
+
+      // There's often a stub for the usual target beside a block that calls it.
+      callers = (pair.plain.callers_of(usual) else []).map(call => call.caller)
+      for _ in 0..rng.between(1, 2) {
+        target = rng.choice(if rng.chance(0.8) { callers } else { pair.live }) else usual
+        calls.insert(rng.below(calls.size + 1), Call { target, offset: rng.below(size) })
+      }
+
+      before = pair.live.size
+      pair.allocate(size, calls)
+      if pair.live.size > before {
+        expect pair.free(pair.live.remove(before))
+        grants += 1
+      } else {
+        expect not pair.plain.has_wide_room(size, calls, machine.island_spacing)
+        refusals += 1
+      }
+    }
+  }
+
+  expect min(refusals, grants) >= 50
 }

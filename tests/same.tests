@@ -1,48 +1,13 @@
 // Gives the same requests to the package and to the plain allocator, and compares every answer.
 import random { Rng }
-import reach { Allocator, BlockId, Call, FreeRefusal, Machine, Placement, Reach, Refusal }
-import ./plain/allocator as plain
-
-type Answer = placed(Placement) | refused(Refusal) | freed(List<Size>) | kept(FreeRefusal)
-
-type Pair {
-  fast: Allocator,
-  plain: plain.Allocator,
-  live: List<BlockId> = [],
-  gone: List<BlockId> = [],
-}
-
-fn Pair.new(machine: Machine) -> Pair {
-  Pair { fast: Allocator.new(machine), plain: plain.Allocator.new(machine) }
-}
-
-fn Pair.allocate(edit self, size: Int, calls: [Call], near: Int? = none) {
-  answer = Answer.placed(@fast.allocate(size, calls, near)) catch refusal { :refused(refusal) }
-  expected = Answer.placed(@plain.allocate(size, calls, near)) catch refusal { :refused(refusal) }
-  expect answer == expected and @fast.stub_count() == @plain.stub_count()
-  if answer is :placed(placed) { @live.push(placed.block) }
-}
-
-// Returns true if the block was freed.
-fn Pair.free(edit self, id: BlockId) -> Bool {
-  expect @fast.address_of(id) == @plain.address_of(id)
-  expect @fast.incoming_calls(id) == @plain.incoming_calls(id)
-  answer = Answer.freed(@fast.free(id)) catch refusal { :kept(refusal) }
-  expected = Answer.freed(@plain.free(id)) catch refusal { :kept(refusal) }
-  expect answer == expected and @fast.stub_count() == @plain.stub_count()
-  answer is :freed(_)
-}
+import reach { BlockId, Call, Machine, Reach }
+import ./pair { Pair, outcome }
 
 fn Pair.free_at_random(edit self, edit rng: Rng) -> Bool {
   index = rng.below(@live.size)
   is_freed = @free(@live[index])
   if is_freed { @gone.push(@live.remove(index)) }
   is_freed
-}
-
-// Returns an operation's answer or its refusal, in a form that can be compared.
-fn outcome<T: Shown, E: Equal + Owned>(operation: fn() -> T fails E) -> (Text, E?) {
-  ("{operation()}", none) catch refusal { ("", refusal) }
 }
 
 // Links, unlinks, redirects or frees a group, at random.
@@ -197,62 +162,6 @@ test "busy blocks that are resized get the plain allocator's answers" (seed: u32
 
     pair.edit_calls(edit rng, 1, frees_groups: rng.chance(0.05))
   }
-}
-
-// Links take most of the slots, so a block mostly has to find stubs that are already there.
-fn crowded_pair(edit rng: Rng, machine: Machine) -> Pair {
-  var pair = Pair.new(machine)
-  for island in 0..machine.region_size by machine.island_spacing {
-    pair.allocate(1, [], near: island)
-  }
-
-  for _ in 0..rng.between(1, 5) * machine.stubs_per_island * pair.live.size {
-    (a, b) = (pair.live[rng.below(pair.live.size)], pair.live[rng.below(pair.live.size)])
-    expect outcome(() => pair.fast.link(a, b, 0)) == outcome(() => pair.plain.link(a, b, 0))
-  }
-
-  pair
-}
-
-test "however many calls a block has, it isn't refused if it has room for a whole spacing" {
-  set_time_limit(120s)
-  var rng = random.new(1), refusals = 0, grants = 0
-  for _ in 0..200 {
-    machine = Machine {
-      region_size: 128 * rng.between(16, 32),
-      short_reach: Reach { back: rng.between(130, 300), forward: rng.between(130, 300) },
-      stub_reach: if rng.chance(0.3) { some(Reach { back: 1000, forward: 700 }) } else { none },
-      stub_size: 1,
-      island_spacing: 128,
-      stubs_per_island: rng.between(1, 2),
-    }
-
-    var pair = crowded_pair(edit rng, machine)
-    for _ in 0..4 {
-      (size, usual) = (rng.between(60, 120), pair.live[rng.below(pair.live.size)])
-      count = 1 << if rng.chance(0.5) { rng.below(9) } else { rng.between(9, 11) }
-      var calls = List.filled_by(count, _ => Call { target: usual, offset: rng.below(size) })
-
-      // There's often a stub for the usual target beside a block that calls it.
-      callers = (pair.plain.callers_of(usual) else []).map(call => call.caller)
-      for _ in 0..rng.between(1, 2) {
-        target = rng.choice(if rng.chance(0.8) { callers } else { pair.live }) else usual
-        calls.insert(rng.below(calls.size + 1), Call { target, offset: rng.below(size) })
-      }
-
-      before = pair.live.size
-      pair.allocate(size, calls)
-      if pair.live.size > before {
-        expect pair.free(pair.live.remove(before))
-        grants += 1
-      } else {
-        expect not pair.plain.has_wide_room(size, calls, machine.island_spacing)
-        refusals += 1
-      }
-    }
-  }
-
-  expect min(refusals, grants) >= 50
 }
 
 fn Pair.place_routine(edit self, edit rng: Rng, helper_count: Int) {

@@ -1,6 +1,7 @@
-// The allocator as it was before it was tuned, but with plain lists of holes and of slots. The
-// package has to give the same answers, down to which slot each stub gets and each id's number. All
-// that they share is spans and the ranges of a jump, which are proved.
+// A slow and obvious allocator, with plain lists of holes, slots and calls. The package has to give
+// the same answers, down to which slot each stub gets and each id's number, so a change of behavior
+// is made in both. It leaves out what's done for a costly request. All that they share is spans and
+// the ranges of a jump, which are proved.
 import idmap { IdMap }
 import /reach {
   BlockId, Call, FreeRefusal, GroupRefusal, Jump, LinkRefusal, Linked, ListedCall, Machine,
