@@ -7,8 +7,8 @@ part proofs/links, proofs/marks, proofs/pages
 import idmap { Id }
 import sorted { SortedMap }
 import ./blocks { Block, row_of }
-import ./limits { is_int }
 import ./lists { Lists }
+import ./proofs/terms { is_int }
 import ./rows { Rows }
 import ./runs { Runs }
 import ./stubs { Hop, Route }
@@ -226,9 +226,7 @@ pub fn Links.leading_to(self, target_row: Size) -> List<Link> {
     row_of(call.target) != target_row or any link in result { link.key() == key }
   }
 
-  claim every j in 0..result.size {
-    every i in 0..j { result[i].key() != result[j].key() }
-  }
+  claim result.all_distinct(link => link.key())
 
   listed = @callers.items_of(target_row)
 

@@ -1,5 +1,6 @@
 // Many doubly linked lists, which share two tables. Lists are numbered from 0 and items from 1. An
 // item is on at most one list, and joins or leaves it in constant time.
+import ./proofs/terms { are_distinct }
 import ./rows { Rows }
 
 // The columns of an item's row. Item 0 stands for none, and what's written to its row is ignored.
@@ -71,9 +72,7 @@ pub inline fn Lists.remove(edit self, list: Size, item: Int) {
 // Returns a list's items, with the latest to join it first.
 pub fn Lists.items_of(self, list: Size) -> List<Int> {
   claim every item: Int { result.has(item) == (@list_of(item) == list) }
-  claim every j in 0..result.size {
-    every i in 0..j { result[i] != result[j] }
-  }
+  claim are_distinct(result)
 
   var found = List<Int>()
   var item = if list < @firsts.count() { @firsts.get(list, 0) } else { 0 }

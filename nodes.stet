@@ -1,5 +1,6 @@
 // The nodes of the tree of holes: how they're stored, and which is whose child. What their entries
 // mean is left to holes.stet.
+import ./proofs/terms { are_distinct }
 import ./rows { Rows }
 
 // A node's starts then fill one cache line, and are compared all at once. So are its sizes.
@@ -484,10 +485,7 @@ spec fn Nodes.are_spare(self, ids: [u32], are_leaves: Bool) -> Bool {
       and node.count == 0
       and (node.children_row is none) == are_leaves
       and @indexes.get(id) == -1
-  })
-    and every j in 0..ids.size {
-      every i in 0..j { ids[i] != ids[j] }
-    }
+  }) and are_distinct(ids)
 }
 
 inline fn entry_in(entries: Rows<fanout>, at: Position) -> Entry {

@@ -15,9 +15,9 @@ part rules
 import idmap
 import ./blocks { Blocks, row_of, stamp_of }
 import ./holes { Holes }
-import ./limits { is_int }
 import ./links { Link, Links, LiveCall, LiveCalls, is_key }
 import ./machine { Branch, Layout, Sites }
+import ./proofs/terms { are_distinct, is_int }
 import ./search { Outlook, Partner, Search, Wish }
 import ./span { Span }
 import ./stubs { Hop, Routing, Stubs, adds_jumps, is_to_stub, is_written, way_of }
@@ -279,11 +279,8 @@ pub fn Allocator.allocate(edit self, size: Int, calls: [Call] = [], near: Int? =
       and every route in result.routes { route.stubs.is_empty() }
   }
 
-  // A refusal changes nothing. If it tried some stubs, it leaves exactly those that there were.
-  claim if fails {
-    identical(self, Allocator { ..old self, stubs: @stubs }) and @jumps() == (old self).jumps()
-  }
-
+  // A refusal changes nothing.
+  claim if fails { @is_unchanged_from(old self) }
   claim if fails and not (fails :no_stub_room) { identical(self, old self) }
 
   proof direct_hole_is_usable(self, size, calls)
@@ -424,9 +421,7 @@ pub fn Allocator.link(edit self, caller: BlockId, target: BlockId, offset: Int? 
     not (old self).is_inside(Call { target, offset }, (old self).size_asked(caller))
   }
 
-  claim if fails {
-    identical(self, Allocator { ..old self, stubs: @stubs }) and @jumps() == (old self).jumps()
-  }
+  claim if fails { @is_unchanged_from(old self) }
 
   address = @address_of(caller) else fail :unknown_caller
   target_address = @address_of(target) else fail :unknown_target
@@ -515,9 +510,7 @@ pub fn Allocator.redirect(edit self, source: BlockId, target: BlockId) -> Redire
 
   claim (fails :unknown_source) == ((old self).address_of(source) is none)
   claim if fails :unknown_target { (old self).address_of(target) is none }
-  claim if fails {
-    identical(self, Allocator { ..old self, stubs: @stubs }) and @jumps() == (old self).jumps()
-  }
+  claim if fails { @is_unchanged_from(old self) }
 
   if not @blocks.has(source) { fail :unknown_source }
   if not @blocks.has(target) { fail :unknown_target }
@@ -648,9 +641,7 @@ pub fn Allocator.callers_of(self, id: BlockId) -> List<ListedCall>? {
     call_is_counted(@layout, @blocks, @stubs, @links.calls, link.key())
   }
 
-  prove every j in 0..found.size {
-    every i in 0..j { found[i].key() != found[j].key() }
-  }
+  prove found.all_distinct(link => link.key())
 
   prove every j in 0..found.size {
     every i in 0..j {

@@ -1,5 +1,6 @@
 // A table of numbers with n columns, in half the memory that Ints would take. The upper halves of
 // the numbers are only stored once one of them needs more than 32 bits, which few machines do.
+import ./proofs/terms { are_distinct }
 
 // Any address fits, and so does any index.
 pub type Cell = Int where 0 <= it < 1 << 56
@@ -49,9 +50,7 @@ pub spec fn Rows.links_spares(self, spares: [Int], first: Int, column: Int, end:
         and row != end
         and @at(row, column) == if i > 0 { spares[i - 1] } else { end }
     })
-    and every j in 0..spares.size {
-      every i in 0..j { spares[i] != spares[j] }
-    }
+    and are_distinct(spares)
 }
 
 // A table's spare rows, which are linked by their first column. Row 0 ends them, so is never spare.

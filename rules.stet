@@ -24,6 +24,12 @@ spec fn Allocator.has_call(
     and call.route == route
 }
 
+// Whether nothing has changed. Any stubs that were tried have gone again, though they may have left
+// the spare rows of their table in another order.
+spec fn Allocator.is_unchanged_from(self, before: Allocator) -> Bool {
+  identical(self, Allocator { ..before, stubs: @stubs }) and @jumps() == before.jumps()
+}
+
 // Whether every call but one is as it was.
 spec fn Allocator.keeps_other_calls(
   self,
@@ -95,8 +101,8 @@ spec fn Allocator.keeps_calls_apart_from(self, before: Allocator, gone: [BlockId
   }
 }
 
-// Where the stub at each address jumps, for a translator that writes the new stubs that `allocate`
-// returns, and erases those that `free` returns.
+// Where the stub at each address jumps, for a translator that writes each stub that an operation
+// returns as new, and erases each that it returns as freed.
 spec fn Allocator.jumps(self) -> SpecMap<Int, Int> { @stubs.jumps }
 
 // The size that a block was given, or 0 if it isn't allocated.

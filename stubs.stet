@@ -2,8 +2,8 @@
 // it or to another of its stubs that's nearer. So a target's stubs form a tree, with no cycles.
 part bottlenecks, proofs/stubs
 
-import ./limits { is_int }
 import ./machine { Branch, Layout, Sites, covers_from_all }
+import ./proofs/terms { are_distinct, is_int }
 import ./search { Outlook }
 import ./slots { Slots }
 import ./span { Span }
@@ -766,9 +766,7 @@ inline fn Stubs.plan(
 ) -> Hop? {
   proved require identical(layout, @layout) and path.is_empty()
   claim every address in path { is_numbered(layout, address) and not @jumps.has(address) }
-  claim every j in 0..path.size {
-    every i in 0..j { path[i] != path[j] }
-  }
+  claim are_distinct(path)
 
   claim if result is some(end) and @agrees_with(branch) {
     last = @way_for(end, branch).first_hop()
@@ -783,13 +781,9 @@ inline fn Stubs.plan(
   var from = block + branch.sites.first
   var window = branch.sites.destinations(layout.machine.short_reach, block)
   while not window.has(target) {
-    // The path so far takes only free slots.
+    // The path so far takes only free slots, and none of them twice.
     invariant every address in path { is_numbered(layout, address) and not @jumps.has(address) }
-
-    // It takes none of them twice.
-    invariant every j in 0..path.size {
-      every i in 0..j { path[i] != path[j] }
-    }
+    invariant are_distinct(path)
 
     invariant every index in 1..path.size {
       layout.machine.stub_reaches(path[index - 1], path[index])

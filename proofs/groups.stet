@@ -1,12 +1,6 @@
 // Why a group's count of calls from outside is right.
 part of reach
 
-spec fn are_distinct(rows: [Int]) -> Bool {
-  every j in 0..rows.size {
-    every i in 0..j { rows[i] != rows[j] }
-  }
-}
-
 // Counts the calls that lead to a row from others, apart from these.
 spec fn calls_from_outside(calls: LiveCalls, row: Int, rows: [Int]) -> Int {
   calls.entry_list()

@@ -46,9 +46,7 @@ spec fn can_move(
       live = moved_call(call, target, hops[index])
       calls.has(key_of(call)) and joins_blocks(layout, table, live) and follows_route(relays, live)
     })
-    and every j in 0..moved.size {
-      every i in 0..j { key_of(moved[i]) != key_of(moved[j]) }
-    }
+    and moved.all_distinct(call => key_of(call))
 }
 
 spec fn has_moved_calls(
@@ -80,11 +78,11 @@ proof fn links_are_listed(code: Allocator, id: BlockId, found: [Link], listed: [
     row_of(call.target) != row_of(id) or any link in found { link.key() == key }
   }
 
+  require found.all_distinct(link => link.key())
   require every j in 0..found.size {
     every i in 0..j {
-      found[i].key() != found[j].key()
-        and (code.blocks.entry(found[i].caller_row).address, found[i].number)
-          <= (code.blocks.entry(found[j].caller_row).address, found[j].number)
+      (code.blocks.entry(found[i].caller_row).address, found[i].number)
+        <= (code.blocks.entry(found[j].caller_row).address, found[j].number)
     }
   }
 
