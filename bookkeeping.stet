@@ -156,8 +156,7 @@ fn move_calls(
     known.keeps_numbers(old known),
     keeps_entries(table, old table)
   claim has_moved_calls(known.calls, old known.calls, calls, target, hops)
-  claim (old relays).includes(relays),
-    stubs.removes_jumps(old relays.jumps, [], relays.jumps, result)
+  claim (old relays).includes(relays), removes_jumps(old relays.jumps, [], relays.jumps, result)
   claim every hop in hops { hop % 2 != 1 or relays.calls_via(hop) > 0 }
 
   var freed = List<Size>()
@@ -167,7 +166,7 @@ fn move_calls(
       keeps_entries(table, old table)
     invariant has_moved_calls(known.calls, old known.calls, calls[..index], target, hops)
     invariant (old relays).includes(relays),
-      stubs.removes_jumps(old relays.jumps, [], relays.jumps, freed)
+      removes_jumps(old relays.jumps, [], relays.jumps, freed)
 
     ListedCall { caller, number, offset, route } = listed
     found = known.get(row_of(caller), number) else panic("the call was just listed")
@@ -216,7 +215,7 @@ inline fn Allocator.remove_block(edit self, row: Size, edit freed: List<Size>) {
   proved require @blocks.entry(row).is_live() and @blocks.entry(row).calls == 0
   claim lacks_blocks(self, old self, [row]), lacks_calls_of(@links.calls, old @links.calls, [row])
   claim (old @stubs).includes(@stubs),
-    stubs.removes_jumps(old @stubs.jumps, old freed, @stubs.jumps, freed)
+    removes_jumps(old @stubs.jumps, old freed, @stubs.jumps, freed)
 
   @links.prefetch_calls(row, hop => {
     if is_to_stub(hop) {
@@ -265,7 +264,7 @@ fn Allocator.remove_blocks(edit self, rows: [Size]) -> List<Size> {
     invariant lacks_blocks(self, old self, rows[..done]),
       lacks_calls_of(@links.calls, old @links.calls, rows)
     invariant (old @stubs).includes(@stubs),
-      stubs.removes_jumps(old @stubs.jumps, [], @stubs.jumps, freed)
+      removes_jumps(old @stubs.jumps, [], @stubs.jumps, freed)
 
     proof member_is_uncalled(@layout, @blocks, old @links.calls, @links.calls, rows, row)
     @remove_block(row, edit freed)

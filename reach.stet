@@ -15,18 +15,19 @@ part rules
 import idmap
 import ./blocks { Blocks, row_of, stamp_of }
 import ./holes { Holes }
+import ./jumps { Jumps, adds_jumps, is_written, loses_jumps, removes_jumps, swaps_jumps }
 import ./links { Link, Links, LiveCall, LiveCalls, is_key }
 import ./machine { Branch, Layout, Sites }
 import ./proofs/terms { are_distinct, is_int }
 import ./search { Outlook, Partner, Search, Wish }
 import ./span { Span }
-import ./stubs { Hop, Routing, Stubs, adds_jumps, is_to_stub, is_written, way_of }
+import ./stubs { Hop, Routing, Stubs, is_to_stub, way_of }
 
 pub type Machine = machine.Machine
 pub type Reach = machine.Reach
 pub type BadMachine = machine.BadMachine
 pub type Route = stubs.Route
-pub type Jump = stubs.Jump
+pub type Jump = jumps.Jump
 pub type Block = blocks.Block
 
 // Names a block in the allocator that placed it. Once the block is freed, its id finds nothing.

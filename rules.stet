@@ -103,7 +103,7 @@ spec fn Allocator.keeps_calls_apart_from(self, before: Allocator, gone: [BlockId
 
 // Where the stub at each address jumps, for a translator that writes each stub that an operation
 // returns as new, and erases each that it returns as freed.
-spec fn Allocator.jumps(self) -> SpecMap<Int, Int> { @stubs.jumps }
+spec fn Allocator.jumps(self) -> Jumps { @stubs.jumps }
 
 // The size that a block was given, or 0 if it isn't allocated.
 spec fn Allocator.size_asked(self, id: BlockId) -> Int {
@@ -294,32 +294,6 @@ spec fn Allocator.reaches(self, call: Call, address: Int, size: Int, to: Int) ->
   every offset in (call.offset else 0)..=(call.offset else size - @layout.machine.jump_size) {
     -limit.back <= to - (address + offset) <= limit.forward
   }
-}
-
-// Whether the stubs are those that there were, less these, each of which is listed once.
-spec fn loses_jumps(before: SpecMap<Int, Int>, lost: [Int], after: SpecMap<Int, Int>) -> Bool {
-  (every from, to in after { before.get(from) == to }) and every from: Int {
-    lost.count_of(from) == Int(before.has(from) and not after.has(from))
-  }
-}
-
-// Whether the stubs are those that there were, with these added where there was none, and less
-// these.
-spec fn swaps_jumps(
-  before: SpecMap<Int, Int>,
-  added: [Jump],
-  lost: [Int],
-  after: SpecMap<Int, Int>,
-) -> Bool {
-  (every jump in added {
-    not before.has(jump.from) and after.get(jump.from) == jump.to
-  })
-    and (every from, to in after {
-      before.get(from) == to or any jump in added { jump.from == from }
-    })
-    and every from: Int {
-      lost.count_of(from) == Int(before.has(from) and not after.has(from))
-    }
 }
 
 // Whether a route ends at a call's target, and each of its jumps is in range.

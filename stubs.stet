@@ -2,6 +2,7 @@
 // it or to another of its stubs that's nearer. So a target's stubs form a tree, with no cycles.
 part bottlenecks, proofs/stubs
 
+import ./jumps { Jump, Jumps, adds_jumps, is_written, removes_jumps }
 import ./machine { Branch, Layout, Sites, covers_from_all }
 import ./proofs/terms { are_distinct, is_int }
 import ./search { Outlook }
@@ -14,9 +15,6 @@ pub data Route { stubs: List<Size> = [], target: Size }
 
 // Returns the address that the block's own jump has to go to.
 pub fn Route.first_hop(self) -> Size { @stubs.first() else @target }
-
-// The stub at `from` is a jump to `to`.
-pub data Jump { from: Size, to: Size }
 
 // A block's address, and the routes of its calls from there.
 pub data Routing { address: Size, routes: List<Route> = [], new_stubs: List<Jump> = [] }
@@ -43,7 +41,7 @@ pub type Stubs {
   live: Tries,
   pub readonly layout: ProofOnly<Layout>,
   // Where the stub at each address jumps, as a translator would have written it.
-  pub readonly jumps: ProofOnly<SpecMap<Int, Int>> = proof_only(SpecMap<Int, Int>()),
+  pub readonly jumps: ProofOnly<Jumps> = proof_only(SpecMap<Int, Int>()),
   // The row of the stub at each address, and for each such row, its next hop and its whole way.
   rows: ProofOnly<SpecMap<Int, Int>> = proof_only(SpecMap<Int, Int>()),
   nexts: ProofOnly<SpecMap<Int, Hop>> = proof_only(SpecMap<Int, Hop>()),
@@ -169,35 +167,6 @@ pub spec fn Stubs.routes(self, block: Int, branch: Branch, hop: Int, route: Rout
 
 pub spec fn is_direct(layout: Layout, block: Int, branch: Branch) -> Bool {
   covers_from_all(layout.machine.short_reach, block, branch.sites, branch.target)
-}
-
-// Whether the stubs are those that there were, and these new ones at other addresses.
-pub spec fn adds_jumps(before: SpecMap<Int, Int>, added: [Jump], after: SpecMap<Int, Int>) -> Bool {
-  after.size() == before.size() + added.size
-    and (every from, to in before { after.get(from) == to })
-    and (every jump in added {
-      not before.has(jump.from) and after.get(jump.from) == jump.to
-    })
-    and every from, _ in after {
-      before.has(from) or any jump in added { jump.from == from }
-    }
-}
-
-// Whether the addresses that were added to a list are exactly those of the stubs that went.
-pub spec fn removes_jumps(
-  before: SpecMap<Int, Int>,
-  listed: [Int],
-  after: SpecMap<Int, Int>,
-  freed: [Int],
-) -> Bool {
-  every from: Int {
-    freed.count_of(from) + Int(after.has(from)) == listed.count_of(from) + Int(before.has(from))
-  }
-}
-
-// Whether each of a way's stubs has been written, as a jump to the next or else to the target.
-pub spec fn is_written(jumps: SpecMap<Int, Int>, stubs: [Int], target: Int) -> Bool {
-  every index, stub in stubs { jumps.get(stub) == (stubs.get(index + 1) else target) }
 }
 
 // A stub's jump is at its first byte.

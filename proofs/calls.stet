@@ -93,7 +93,7 @@ spec fn gives_up_routes(
   old_freed: [Int],
 ) -> Bool {
   old_relays.includes(relays)
-    and stubs.removes_jumps(old_relays.jumps, old_freed, relays.jumps, freed)
+    and removes_jumps(old_relays.jumps, old_freed, relays.jumps, freed)
     and every hop: Int {
       unrecorded(relays, calls, hop) == unrecorded(old_relays, old_calls, hop)
     }

@@ -242,7 +242,7 @@ proof fn new_stubs_stay(
   require fullest.includes(before),
     fullest.has_more_calls(before, hops),
     adds_jumps(before.jumps, added, fullest.jumps)
-  require fullest.includes(after), stubs.removes_jumps(fullest.jumps, [], after.jumps, freed)
+  require fullest.includes(after), removes_jumps(fullest.jumps, [], after.jumps, freed)
   require every hop in hops { hop % 2 != 1 or after.calls_via(hop) > 0 }
   claim swaps_jumps(before.jumps, added, freed, after.jumps)
 
