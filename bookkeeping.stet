@@ -19,12 +19,12 @@ inline fn add_call(
   proved require agree(_layout, table, _relays, known)
   proved require 0 <= number < known.numbers_used(key.0) and not known.calls.has(key)
   proved require joins_blocks(_layout, table, live) and follows_route(_relays, live)
-  proved require hop % 2 != 1 or unrecorded(_relays, known.calls, hop) > 0
+  proved require not is_stub_hop(hop) or unrecorded(_relays, known.calls, hop) > 0
   claim agree(_layout, table, _relays, known)
   claim identical(known.calls, (old known.calls).with_entry(key, live))
   claim known.keeps_numbers(old known), keeps_entries(table, old table)
-  claim every other: Int {
-    other % 2 != 1
+  claim every other: Hop {
+    not is_stub_hop(other)
       or unrecorded(_relays, known.calls, other)
         == unrecorded(_relays, old known.calls, other) - Int(other == hop)
   }
@@ -157,7 +157,7 @@ fn move_calls(
     keeps_entries(table, old table)
   claim has_moved_calls(known.calls, old known.calls, calls, target, hops)
   claim (old relays).includes(relays), removes_jumps(old relays.jumps, [], relays.jumps, result)
-  claim every hop in hops { hop % 2 != 1 or relays.calls_via(hop) > 0 }
+  claim every hop in hops { not is_stub_hop(hop) or relays.calls_via(hop) > 0 }
 
   var freed = List<Size>()
   for index, listed in calls {
@@ -203,7 +203,7 @@ fn move_calls(
     proof moves_next_call(old known.calls, earlier, known.calls, calls, target, hops, index)
   }
 
-  prove every index, hop in hops { hop % 2 != 1 or relays.calls_via(hop) > 0 } by {
+  prove every index, hop in hops { not is_stub_hop(hop) or relays.calls_via(hop) > 0 } by {
     call_is_counted(layout, table, relays, known.calls, key_of(calls[index]))
   }
 
@@ -221,8 +221,8 @@ inline fn Allocator.remove_block(edit self, row: Size, edit freed: List<Size>) {
     if is_to_stub(hop) {
       @stubs.prefetch_hop(hop)
     } else {
-      @blocks.prefetch(hop >> 1)
-      @links.prefetch_target(hop >> 1)
+      @blocks.prefetch(row_at(hop))
+      @links.prefetch_target(row_at(hop))
     }
   })
 

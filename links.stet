@@ -7,11 +7,12 @@ part proofs/links, proofs/marks, proofs/pages
 import idmap { Id }
 import sorted { SortedMap }
 import ./blocks { Block, row_of }
+import ./hops { Hop }
 import ./lists { Lists }
 import ./proofs/terms { is_int }
 import ./rows { Rows }
 import ./runs { Runs }
-import ./stubs { Hop, Route }
+import ./stubs { Route }
 
 // The columns of a cell. `tag` is 4 times the caller's row, plus one of the kinds below, and
 // `position` is that of the call's Mark.

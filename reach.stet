@@ -15,13 +15,14 @@ part rules
 import idmap
 import ./blocks { Blocks, row_of, stamp_of }
 import ./holes { Holes }
+import ./hops { Hop, is_stub_hop, is_to_stub, row_at }
 import ./jumps { Jumps, adds_jumps, is_written, loses_jumps, removes_jumps, swaps_jumps }
 import ./links { Link, Links, LiveCall, LiveCalls, is_key }
 import ./machine { Branch, Layout, Sites }
 import ./proofs/terms { are_distinct, is_int }
 import ./search { Outlook, Partner, Search, Wish }
 import ./span { Span }
-import ./stubs { Hop, Routing, Stubs, is_to_stub, way_of }
+import ./stubs { Routing, Stubs, way_of }
 
 pub type Machine = machine.Machine
 pub type Reach = machine.Reach

@@ -1,7 +1,11 @@
 // The stubs in the islands, and the routes through them. Each stub serves one target, and jumps to
 // it or to another of its stubs that's nearer. So a target's stubs form a tree, with no cycles.
+// A target outlives its stubs, since each is on the route of some call to it.
 part bottlenecks, proofs/stubs
 
+import ./hops {
+  Hop, block_hop, hop_row, hop_to_block, hop_to_stub, is_stub_hop, is_to_stub, row_at, stub_hop,
+}
 import ./jumps { Jump, Jumps, adds_jumps, is_written, removes_jumps }
 import ./machine { Branch, Layout, Sites, covers_from_all }
 import ./proofs/terms { are_distinct, is_int }
@@ -21,20 +25,6 @@ pub data Routing { address: Size, routes: List<Route> = [], new_stubs: List<Jump
 
 // The call that found no route, its position, and how many stubs were made for the calls before it.
 pub data Blocked { branch: Branch, position: Size, stubs_made: Size }
-
-// What a jump lands on, as one number: twice the row of a block, or twice that of a stub, plus 1.
-// A target outlives its stubs, since each is on the route of some call to it.
-pub type Hop = Int
-
-fn hop_to_block(row: Int) -> Hop { 2 * row }
-
-fn hop_to_stub(row: Int) -> Hop { 2 * row + 1 }
-
-pub fn is_to_stub(hop: Hop) -> Bool {
-  claim hop < 0 or result == (hop % 2 == 1)
-
-  hop & 1 == 1
-}
 
 pub type Stubs {
   slots: Slots,
@@ -71,16 +61,16 @@ pub type Stubs {
 pub spec data Way { stubs: List<Int> = [], target_row: Int = 0, target: Int = 0 }
 
 // The way from a live stub onward.
-pub spec fn Stubs.way(self, hop: Int) -> Way? {
-  if hop % 2 == 1 and @nexts.has(hop / 2) { @ways.get(hop / 2) } else { none }
+pub spec fn Stubs.way(self, hop: Hop) -> Way? {
+  if is_stub_hop(hop) and @nexts.has(hop_row(hop)) { @ways.get(hop_row(hop)) } else { none }
 }
 
 // Whether a jump that lands on a hop goes on by this way.
-pub spec fn Stubs.leads(self, hop: Int, way: Way) -> Bool {
-  if hop % 2 == 1 {
+pub spec fn Stubs.leads(self, hop: Hop, way: Way) -> Bool {
+  if is_stub_hop(hop) {
     @way(hop) == way
   } else {
-    hop == 2 * way.target_row >= 0 and way.stubs.is_empty()
+    hop == block_hop(way.target_row) >= 0 and way.stubs.is_empty()
   }
 }
 
@@ -89,22 +79,22 @@ pub spec fn way_of(route: Route, target_row: Int) -> Way {
 }
 
 // Counts the calls whose own jumps land on a stub.
-pub spec fn Stubs.calls_via(self, hop: Int) -> Int {
+pub spec fn Stubs.calls_via(self, hop: Hop) -> Int {
   claim result >= 0, result == 0 or @way(hop) is not none
 
-  if hop % 2 == 1 { @live.stub(hop / 2).users - @feeders(hop / 2) } else { 0 }
+  if is_stub_hop(hop) { @live.stub(hop_row(hop)).users - @feeders(hop_row(hop)) } else { 0 }
 }
 
 // Whether every stub of `fewer` is here too, and leads the same way.
 pub spec fn Stubs.includes(self, fewer: Stubs) -> Bool {
   identical(@layout, fewer.layout)
-    and (every hop: Int { fewer.way(hop) is none or @way(hop) == fewer.way(hop) })
+    and (every hop: Hop { fewer.way(hop) is none or @way(hop) == fewer.way(hop) })
     and every from, to in fewer.jumps { @jumps.get(from) == to }
 }
 
 // Whether any stubs that serve a call's target have its address right.
 pub spec fn Stubs.agrees_with(self, branch: Branch) -> Bool {
-  every hop: Int {
+  every hop: Hop {
     if @way(hop) is some(way) and way.target_row == branch.target_row {
       way.target == branch.target
     }
@@ -133,7 +123,7 @@ pub spec fn Stubs.has_connected(
   self,
   before: Stubs,
   branches: [Branch],
-  hops: [Int],
+  hops: [Hop],
   routing: Routing,
 ) -> Bool {
   hops.size == branches.size == routing.routes.size
@@ -146,14 +136,14 @@ pub spec fn Stubs.has_connected(
 }
 
 // Whether the calls are those of `fewer`, and one more for each of these hops.
-pub spec fn Stubs.has_more_calls(self, fewer: Stubs, hops: [Int]) -> Bool {
-  every hop: Int {
-    hop % 2 != 1 or @calls_via(hop) == fewer.calls_via(hop) + hops.count_of(hop)
+pub spec fn Stubs.has_more_calls(self, fewer: Stubs, hops: [Hop]) -> Bool {
+  every hop: Hop {
+    not is_stub_hop(hop) or @calls_via(hop) == fewer.calls_via(hop) + hops.count_of(hop)
   }
 }
 
 // Whether a call from a block at this address can jump to a hop, and then follows this route.
-pub spec fn Stubs.routes(self, block: Int, branch: Branch, hop: Int, route: Route) -> Bool {
+pub spec fn Stubs.routes(self, block: Int, branch: Branch, hop: Hop, route: Route) -> Bool {
   route.target == branch.target
     and (route.stubs.is_empty() or not is_direct(@layout, block, branch))
     and @leads(hop, way_of(route, branch.target_row))
@@ -174,7 +164,7 @@ const stub_sites = Sites { first: 0, last: 0 }
 
 pub fn Stubs.new(layout: Layout) -> Stubs {
   claim identical(result.layout, layout), result.jumps.is_empty()
-  claim every hop: Int { result.calls_via(hop) == 0 }
+  claim every hop: Hop { result.calls_via(hop) == 0 }
 
   Stubs {
     slots: Slots.new(layout.slot_count()),
@@ -191,7 +181,7 @@ pub fn Stubs.count(self) -> Size {
 
 pub inline fn Stubs.prefetch_target(self, row: Size) { @live.prefetch_root(row) }
 
-pub inline fn Stubs.prefetch_hop(self, hop: Hop) { @live.prefetch_stub(hop >> 1) }
+pub inline fn Stubs.prefetch_hop(self, hop: Hop) { @live.prefetch_stub(row_at(hop)) }
 
 // Routes all the calls of a block at this address, or else none of them. Fills `hops` with where
 // the block's own jumps land. Calls take free slots in turn, unless `share_out` has chosen them.
@@ -516,7 +506,7 @@ fn Stubs.connect(
     route = Route { stubs: path, target: branch.target }
     @leads(first, way_of(route, branch.target_row))
       and covers_from_all(layout.machine.short_reach, block, branch.sites, route.first_hop())
-      and @moves_call(old self, 0, first)
+      and @moves_call(old self, block_hop(branch.target_row), first)
   }
 
   claim @includes(old self), @adds_only_for(old self, branch)
@@ -530,7 +520,9 @@ fn Stubs.connect(
   for index, address in reverse path {
     invariant @leads(first, Way { ..onward, stubs: path[index..] + onward.stubs }),
       @leads(end, onward)
-    invariant @includes(old self), @adds_only_for(old self, branch), @moves_call(old self, 0, first)
+    invariant @includes(old self),
+      @adds_only_for(old self, branch),
+      @moves_call(old self, block_hop(branch.target_row), first)
     invariant every at in 0..index { not @jumps.has(path[at]) }
     invariant every from, _ in @jumps {
       (old @jumps).has(from) or any at in index..path.size { path[at] == from }
@@ -573,27 +565,27 @@ pub inline fn Stubs.follow(self, first: Hop, edit path: List<Size>) {
     invariant hop >= 0 and (not is_to_stub(hop) or @way(hop) is not none)
     invariant path + (@way(hop)?.stubs else []) == old path + onward
 
-    prove @has_true_way(hop / 2)
-    path.push(@live.address(hop >> 1))
-    hop = @live.next(hop >> 1)
+    prove @has_true_way(hop_row(hop))
+    path.push(@live.address(row_at(hop)))
+    hop = @live.next(row_at(hop))
   }
 }
 
 // Returns the row of the block that a call leads to, from where its jump lands.
 pub inline fn Stubs.target_row(self, first: Hop) -> Size {
-  spec row = @way(first)?.target_row else first / 2
+  spec row = @way(first)?.target_row else hop_row(first)
 
   proved require first >= 0 and (not is_to_stub(first) or @way(first) is not none)
   claim result == row
 
   var last = first
   while is_to_stub(last) {
-    invariant if is_to_stub(last) { @way(last)?.target_row == row } else { last / 2 == row }
+    invariant if is_to_stub(last) { @way(last)?.target_row == row } else { hop_row(last) == row }
 
-    last = @live.next(last >> 1)
+    last = @live.next(row_at(last))
   }
 
-  last >> 1
+  row_at(last)
 }
 
 // Undoes `connect`, and adds the addresses of the stubs that lost their last user to `freed`.
@@ -607,21 +599,21 @@ pub inline fn Stubs.disconnect(
   proved require identical(layout, @layout)
     and first >= 0
     and (not is_to_stub(first) or @calls_via(first) > 0)
-  claim result == ((old self).way(first)?.target_row else first / 2)
+  claim result == ((old self).way(first)?.target_row else hop_row(first))
   claim (old self).includes(self)
-  claim every hop: Int {
-    hop % 2 != 1 or @calls_via(hop) == (old self).calls_via(hop) - Int(hop == first)
+  claim every hop: Hop {
+    not is_stub_hop(hop) or @calls_via(hop) == (old self).calls_via(hop) - Int(hop == first)
   }
 
   claim removes_jumps(old @jumps, old freed, @jumps, freed)
 
   target_row = @target_row(first)
   var hop = first
-  while is_to_stub(hop) and @live.users(hop >> 1) == 1 {
+  while is_to_stub(hop) and @live.users(row_at(hop)) == 1 {
     invariant (old self).includes(self), @moves_call(old self, first, hop)
     invariant removes_jumps(old @jumps, old freed, @jumps, freed)
 
-    freed.push(@live.address(hop >> 1))
+    freed.push(@live.address(row_at(hop)))
     hop = @take_from_front(layout, hop, target_row)
   }
 
@@ -631,7 +623,10 @@ pub inline fn Stubs.disconnect(
 
 fn Stubs.disconnect_all(edit self, layout: Layout, hops: [Hop]) {
   proved require identical(layout, @layout)
-  proved require every hop: Int { hop % 2 != 1 or @calls_via(hop) >= hops.count_of(hop) }
+  proved require every hop: Hop {
+    not is_stub_hop(hop) or @calls_via(hop) >= hops.count_of(hop)
+  }
+
   proved require every hop in hops { hop >= 0 }
   claim (old self).includes(self), (old self).has_more_calls(self, hops)
 
@@ -645,13 +640,13 @@ fn Stubs.disconnect_all(edit self, layout: Layout, hops: [Hop]) {
 
 inline fn Stubs.add_calls(edit self, hop: Hop, change: Int) {
   proved require @way(hop) is not none and @calls_via(hop) + change >= 0
-  proved require @live.stub(hop / 2).users + change > 0
+  proved require @live.stub(hop_row(hop)).users + change > 0
   claim @includes(old self), (old self).includes(self), identical(@jumps, old @jumps)
-  claim every other: Int {
+  claim every other: Hop {
     @calls_via(other) == (old self).calls_via(other) + if other == hop { change } else { 0 }
   }
 
-  @live.add_users(hop >> 1, change)
+  @live.add_users(row_at(hop), change)
 }
 
 // Makes a stub that jumps to a hop, and has a call that landed there land on the stub instead.
@@ -666,11 +661,11 @@ fn Stubs.put_in_front(edit self, layout: Layout, address: Size, branch: Branch, 
   claim @includes(old self), identical(@jumps, (old @jumps).with_entry(address, onward.first_hop()))
   claim (old self).way(result) is none,
     @way(result) == Way { ..onward, stubs: [address] + onward.stubs }
-  claim every other: Int { other == result or @way(other) == (old self).way(other) }
+  claim every other: Hop { other == result or @way(other) == (old self).way(other) }
   claim @moves_call(old self, hop, result)
 
   prove every row: Int {
-    @feeders(row) + Int(2 * row + 1 == hop) <= @live.stub(row).users
+    @feeders(row) + Int(stub_hop(row) == hop) <= @live.stub(row).users
   }
 
   @slots.occupy(layout.slots_before(address))
@@ -681,9 +676,9 @@ fn Stubs.put_in_front(edit self, layout: Layout, address: Size, branch: Branch, 
   @ways = proof_only(with_way(@ways, stub, Way { ..onward, stubs: [address] + onward.stubs }))
   proof slots_differ(layout, address)
   proof counts_new_entry(old @nexts, stub, hop)
-  prove (old self).feeders(stub) == 0 and hop != 2 * stub + 1
+  prove (old self).feeders(stub) == 0 and hop != stub_hop(stub)
   prove every row: Int {
-    @feeders(row) == (old self).feeders(row) + Int(2 * row + 1 == hop)
+    @feeders(row) == (old self).feeders(row) + Int(stub_hop(row) == hop)
   }
 
   prove every row: Int {
@@ -695,7 +690,7 @@ fn Stubs.put_in_front(edit self, layout: Layout, address: Size, branch: Branch, 
 
 // Frees a stub whose only user is a call, and has the call land on the stub's next hop instead.
 fn Stubs.take_from_front(edit self, layout: Layout, hop: Hop, target_row: Int) -> Hop {
-  spec was = (old self).live.stub(hop / 2)
+  spec was = (old self).live.stub(hop_row(hop))
 
   proved require identical(layout, @layout) and @calls_via(hop) > 0 and was.users == 1
   claim (old self).includes(self), identical(@jumps, (old @jumps).without(was.address))
@@ -703,7 +698,7 @@ fn Stubs.take_from_front(edit self, layout: Layout, hop: Hop, target_row: Int) -
 
   proof counts_every_entry(@nexts)
   prove every _, other in @nexts { other != hop }
-  stub = hop >> 1
+  stub = row_at(hop)
   address = @live.address(stub)
   next = @live.next(stub)
   @live.remove(target_row, stub)

@@ -163,7 +163,7 @@ proof fn next_call_can_move(
   require can_move(layout, old_table, old_relays, old_calls, moved, target, hops),
     0 <= index < moved.size
   require keeps_entries(table, old_table), old_relays.includes(relays)
-  require hops[index] % 2 != 1 or unrecorded(relays, calls, hops[index]) > 0
+  require not is_stub_hop(hops[index]) or unrecorded(relays, calls, hops[index]) > 0
 
   claim joins_blocks(layout, table, live), follows_route(relays, live)
 }
@@ -243,7 +243,7 @@ proof fn new_stubs_stay(
     fullest.has_more_calls(before, hops),
     adds_jumps(before.jumps, added, fullest.jumps)
   require fullest.includes(after), removes_jumps(fullest.jumps, [], after.jumps, freed)
-  require every hop in hops { hop % 2 != 1 or after.calls_via(hop) > 0 }
+  require every hop in hops { not is_stub_hop(hop) or after.calls_via(hop) > 0 }
   claim swaps_jumps(before.jumps, added, freed, after.jumps)
 
   prove every jump in added { after.jumps.has(jump.from) } by {

@@ -8,9 +8,9 @@ spec fn is_numbered(layout: Layout, address: Int) -> Bool {
 }
 
 // Counts the stubs that jump straight to the one in a row.
-spec fn Stubs.feeders(self, row: Int) -> Int { jumps_to(@nexts, 2 * row + 1) }
+spec fn Stubs.feeders(self, row: Int) -> Int { jumps_to(@nexts, stub_hop(row)) }
 
-spec fn jumps_to(nexts: SpecMap<Int, Hop>, hop: Int) -> Int {
+spec fn jumps_to(nexts: SpecMap<Int, Hop>, hop: Hop) -> Int {
   opaque
 
   claim result >= 0
@@ -50,19 +50,20 @@ spec fn Stubs.has_true_way(self, row: Int) -> Bool {
 }
 
 // The way that a call takes if its jump lands on a hop.
-spec fn Stubs.way_for(self, hop: Int, branch: Branch) -> Way {
+spec fn Stubs.way_for(self, hop: Hop, branch: Branch) -> Way {
   @way(hop) else Way { target_row: branch.target_row, target: branch.target }
 }
 
-spec fn Stubs.serves(self, hop: Int, branch: Branch) -> Bool {
+spec fn Stubs.serves(self, hop: Hop, branch: Branch) -> Bool {
   way = @way_for(hop, branch)
   @leads(hop, way) and way.target_row == branch.target_row and way.target == branch.target
 }
 
 // Whether one call that landed on `from` now lands on `to`. A block's calls aren't counted here.
-spec fn Stubs.moves_call(self, before: Stubs, from: Int, to: Int) -> Bool {
-  every hop: Int {
-    hop % 2 != 1 or @calls_via(hop) == before.calls_via(hop) - Int(hop == from) + Int(hop == to)
+spec fn Stubs.moves_call(self, before: Stubs, from: Hop, to: Hop) -> Bool {
+  every hop: Hop {
+    not is_stub_hop(hop)
+      or @calls_via(hop) == before.calls_via(hop) - Int(hop == from) + Int(hop == to)
   }
 }
 
@@ -93,7 +94,7 @@ proof fn slots_differ(layout: Layout, address: Int) {
 
 // Whether any new stubs serve a call's target.
 spec fn Stubs.adds_only_for(self, before: Stubs, branch: Branch) -> Bool {
-  every hop: Int {
+  every hop: Hop {
     if before.way(hop) is none and @way(hop) is some(way) {
       way.target_row == branch.target_row and way.target == branch.target
     }
@@ -108,19 +109,19 @@ pub proof fn jumps_are_sound(stubs: Stubs) {
   }
 }
 
-pub proof fn way_is_written(stubs: Stubs, hop: Int, way: Way) {
+pub proof fn way_is_written(stubs: Stubs, hop: Hop, way: Way) {
   require stubs.leads(hop, way)
   decreases way.stubs.size
   claim is_written(stubs.jumps, way.stubs, way.target)
 
-  if hop % 2 == 1 {
-    prove stubs.has_true_way(hop / 2)
-    way_is_written(stubs, stubs.live.stub(hop / 2).next, Way { ..way, stubs: way.stubs[1..] })
+  if is_stub_hop(hop) {
+    prove stubs.has_true_way(hop_row(hop))
+    way_is_written(stubs, stubs.live.stub(hop_row(hop)).next, Way { ..way, stubs: way.stubs[1..] })
   }
 }
 
 // Every stub has a user, so going back from user to user ends at a call. This is where it lands.
-pub spec fn Stubs.call_through(self, hop: Int) -> Int {
+pub spec fn Stubs.call_through(self, hop: Hop) -> Hop {
   require @way(hop) is not none
   decreases @ways.sum(way => way.stubs.size) - (@way(hop)?.stubs.size else 0)
   claim @calls_via(result) > 0 and 0 <= result < 1 << 57
@@ -131,18 +132,18 @@ pub spec fn Stubs.call_through(self, hop: Int) -> Int {
     and every stub in short.stubs { long.stubs.has(stub) }
 
   feeder = @nexts.entry_list().first_where(entry => entry.value == hop) else return hop
-  @call_through(2 * feeder.key + 1)
+  @call_through(stub_hop(feeder.key))
 }
 
 // Returns where a call lands that goes through the stub at an address.
-pub spec fn Stubs.call_at(self, address: Int) -> Int {
+pub spec fn Stubs.call_at(self, address: Int) -> Hop {
   opaque
 
   require @jumps.has(address)
   claim @calls_via(result) > 0 and 0 <= result < 1 << 57
   claim @way(result) is some(way) and way.stubs.has(address)
 
-  @call_through(2 * @rows[address] + 1)
+  @call_through(stub_hop(@rows[address]))
 }
 
 proof fn keeps_used_stubs(before: Stubs, after: Stubs, both: Stubs) {
@@ -166,15 +167,15 @@ proof fn keeps_ways(before: Stubs, after: Stubs, both: Stubs) {
   require both.includes(before),
     both.includes(after),
     every from, _ in before.jumps { after.jumps.has(from) }
-  claim every hop: Int { before.way(hop) is none or after.way(hop) == before.way(hop) } by {
+  claim every hop: Hop { before.way(hop) is none or after.way(hop) == before.way(hop) } by {
     if before.way(hop) is some(way) {
-      prove before.has_true_way(hop / 2) and both.has_true_way(hop / 2)
+      prove before.has_true_way(hop_row(hop)) and both.has_true_way(hop_row(hop))
       address = way.stubs[0]
       prove before.jumps.has(address)
       row = after.rows[address]
-      prove after.has_true_way(row) and after.way(2 * row + 1) is not none
-      prove both.way(2 * row + 1) == after.way(2 * row + 1) and both.has_true_way(row)
-      prove row == hop / 2
+      prove after.has_true_way(row) and after.way(stub_hop(row)) is not none
+      prove both.way(stub_hop(row)) == after.way(stub_hop(row)) and both.has_true_way(row)
+      prove row == hop_row(hop)
     }
   }
 }
