@@ -2,7 +2,7 @@
 //
 // The calls that a block was placed with have a run of cells, in order, so their numbers needn't be
 // stored. A call that's linked later has a run of one cell, which maps tie to its number.
-part proofs/links, proofs/marks, proofs/pages
+part cells, proofs/links, proofs/marks, proofs/pages
 
 import idmap { Id }
 import sorted { SortedMap }
@@ -13,16 +13,6 @@ import ./proofs/terms { is_int }
 import ./rows { Rows }
 import ./runs { Runs }
 import ./stubs { Route }
-
-// The columns of a cell. `tag` is 4 times the caller's row, plus one of the kinds below, and
-// `position` is that of the call's Mark.
-const tag = 0
-const hop = 1
-const position = 2
-
-const vacant = 0
-const anywhere = 1
-const at_offset = 2
 
 // The columns of a block's row in `placed`.
 const run = 0
@@ -285,7 +275,7 @@ pub inline fn Links.open(edit self, row: Size, count: Size) {
 
   prove @is_sound_row(row) and not @next_numbers.has(row) and @placed.at(row, length) == 0
   first = @cells.add(count)
-  for cell in first..first + count { @cells.set(cell, tag, 4 * row + vacant) }
+  for cell in first..first + count { @vacate(cell, row) }
 
   @placed.grow_to(row + 1)
   @placed.set(row, run, first)
@@ -349,9 +339,7 @@ pub inline fn Links.add(
     _ = @pages.put((row, number / page_size), ())
   }
 
-  @cells.set(cell, tag, 4 * row + if site is none { anywhere } else { at_offset })
-  @cells.set(cell, hop, landing)
-  @cells.set(cell, position, site else route.first_hop())
+  @fill(cell, row, site, landing, route)
   @callers.add(row_of(target), cell)
   if @indexed.has(row) { _ = @marks.put(@mark_in(cell, number), ()) }
   @calls = proof_only(@calls.with_entry(key, call))
@@ -372,7 +360,7 @@ pub inline fn Links.remove(edit self, link: Link, target_row: Size) {
 
   @callers.remove(target_row, link.cell)
   if @indexed.has(link.caller_row) { _ = @marks.remove(@mark_in(link.cell, link.number)) }
-  @cells.set(link.cell, tag, 4 * link.caller_row + vacant)
+  @vacate(link.cell, link.caller_row)
   if link.number >= @placed.get(link.caller_row, length) {
     _ = @linked.remove((link.caller_row, link.number))
     @numbers.swap_remove(link.cell)
@@ -425,8 +413,6 @@ fn Links.is_alone_in_page(self, link: Link) -> Bool {
   true
 }
 
-inline fn Links.is_vacant(self, cell: Int) -> Bool { @cells.get(cell, tag) & 3 == vacant }
-
 fn add_marks(edit marks: SortedMap<Mark, ()>, more: [Mark]) {
   proved require marks.is_valid()
   claim marks.is_valid(),
@@ -474,9 +460,9 @@ fn Links.marks_of(self, row: Size) -> List<Mark> {
 
 inline fn Links.mark_in(self, cell: Int, number: Int) -> Mark {
   Mark {
-    row: @cells.get(cell, tag) >> 2,
-    has_offset: @cells.get(cell, tag) & 3 == at_offset,
-    position: @cells.get(cell, position),
+    row: @row_in(cell),
+    has_offset: @kind_in(cell) == at_offset,
+    position: @cells.get(cell, detail),
     number,
   }
 }
@@ -491,18 +477,6 @@ fn Links.listed_link(self, cell: Int) -> Link {
     key_has_cell(self, @key_in(cell))
   }
 
-  number = @numbers.get(cell) else (cell - @placed.get(@cells.get(cell, tag) >> 2, run))
+  number = @numbers.get(cell) else (cell - @placed.get(@row_in(cell), run))
   @link_in(cell, number) else panic("a cell that's on a list has a call")
-}
-
-inline fn Links.link_in(self, cell: Int, number: Int) -> Link? {
-  (caller_row, kind) = (@cells.get(cell, tag) >> 2, @cells.get(cell, tag) & 3)
-  if kind == vacant { return none }
-  Link {
-    cell,
-    caller_row,
-    number,
-    hop: @cells.get(cell, hop),
-    offset: if kind == at_offset { some(Int(@cells.get(cell, position))) } else { none },
-  }
 }

@@ -10,7 +10,7 @@ spec fn Links.is_placed(self, key: (Int, Int)) -> Bool { 0 <= key.1 < @placed.at
 
 // The inverse of `cell_of`.
 spec fn Links.key_in(self, cell: Int) -> (Int, Int) {
-  row = @cells.at(cell, tag) / 4
+  row = @row_of_cell(cell)
   (row, @numbers.get(cell) else (cell - @placed.at(row, run)))
 }
 
@@ -39,7 +39,7 @@ spec fn Links.is_sound_key(self, key: (Int, Int)) -> Bool {
   cell = @cell_of(key)
   if not @is_placed(key) and not @linked.has(key) { return not @calls.has(key) }
   @cells.is_taken(cell)
-    and @cells.at(cell, tag) / 4 == key.0
+    and @row_of_cell(cell) == key.0
     and (if @is_placed(key) {
       not @numbers.has(cell) and not @linked.has(key)
     } else {
@@ -48,14 +48,14 @@ spec fn Links.is_sound_key(self, key: (Int, Int)) -> Bool {
     and if @calls.get(key) is some(call) {
       @stores(cell, call)
     } else {
-      @cells.at(cell, tag) % 4 == vacant
+      @kind_of_cell(cell) == vacant
     }
 }
 
 spec fn Links.stores(self, cell: Int, call: LiveCall) -> Bool {
-  @cells.at(cell, tag) % 4 == (if call.offset is none { anywhere } else { at_offset })
+  @kind_of_cell(cell) == (if call.offset is none { anywhere } else { at_offset })
     and @cells.at(cell, hop) == call.hop
-    and @cells.at(cell, position) == (call.offset else call.route.first_hop())
+    and @cells.at(cell, detail) == (call.offset else call.route.first_hop())
     and @callers.list_of(cell) == row_of(call.target)
 }
 
@@ -72,7 +72,7 @@ spec fn Links.keeps_cell(self, before: Links, cell: Int) -> Bool {
   @cells.is_taken(cell)
     and @cells.at(cell, tag) == before.cells.at(cell, tag)
     and @cells.at(cell, hop) == before.cells.at(cell, hop)
-    and @cells.at(cell, position) == before.cells.at(cell, position)
+    and @cells.at(cell, detail) == before.cells.at(cell, detail)
 }
 
 proof fn key_has_cell(known: Links, key: (Int, Int)) {
@@ -82,7 +82,7 @@ proof fn key_has_cell(known: Links, key: (Int, Int)) {
 
   claim known.is_sound_key(key), known.is_sound_row(key.0)
   claim cell == 0 or (known.cells.is_taken(cell) and known.key_in(cell) == key)
-  claim known.calls.has(key) == (cell != 0 and known.cells.at(cell, tag) % 4 != vacant)
+  claim known.calls.has(key) == (cell != 0 and known.kind_of_cell(cell) != vacant)
   claim if known.calls.get(key) is some(call) {
     known.stores(cell, call) and 0 <= key.1 < known.numbers_used(key.0)
   }
@@ -191,7 +191,8 @@ proof fn edits_run(before: Links, after: Links, row: Size) {
   require every cell in first..first + count {
     after.cells.is_taken(cell)
       and not before.cells.is_taken(cell)
-      and after.cells.at(cell, tag) == 4 * row + vacant
+      and after.row_of_cell(cell) == row
+      and after.kind_of_cell(cell) == vacant
   }
 
   require every cell: Int {
@@ -204,7 +205,7 @@ proof fn edits_run(before: Links, after: Links, row: Size) {
 
   prove every cell: Int {
     if old_first <= cell < old_first + old_count {
-      before.cells.at(cell, tag) / 4 == row and not before.numbers.has(cell)
+      before.row_of_cell(cell) == row and not before.numbers.has(cell)
     }
   } by {
     key_has_cell(before, (row, cell - old_first))
