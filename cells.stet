@@ -1,4 +1,4 @@
-// What a cell says about its call. Only this file knows how a cell's tag is packed.
+// Which cell a call gets, and what that says about it. Only this file knows how a tag is packed.
 part of links
 
 // The columns of a cell. `tag` holds the caller's row and one of the kinds below. A call that's
@@ -25,6 +25,27 @@ inline fn Links.row_in(self, cell: Int) -> Size { @cells.get(cell, tag) >> 2 }
 inline fn Links.kind_in(self, cell: Int) -> Int { @cells.get(cell, tag) & 3 }
 
 inline fn Links.is_vacant(self, cell: Int) -> Bool { @kind_in(cell) == vacant }
+
+// Returns the cell for a new call. That's in its block's run, or else a new one, which is tied to
+// the call's number.
+inline fn Links.take_cell(edit self, row: Size, number: Int) -> Int {
+  if number < @placed.get(row, length) { return @placed.get(row, run) + number }
+
+  cell = @cells.add(1)
+  _ = @linked.put((row, number), cell)
+  @numbers[cell] = number
+  cell
+}
+
+// Undoes `take_cell` and `fill`.
+inline fn Links.give_up_cell(edit self, link: Link) {
+  @vacate(link.cell, link.caller_row)
+  if link.number < @placed.get(link.caller_row, length) { return }
+
+  _ = @linked.remove((link.caller_row, link.number))
+  @numbers.swap_remove(link.cell)
+  @cells.remove(link.cell, 1)
+}
 
 inline fn Links.fill(edit self, cell: Int, row: Size, site: Int?, landing: Hop, route: Route) {
   proved require @cells.is_taken(cell)

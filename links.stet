@@ -2,7 +2,10 @@
 //
 // The calls that a block was placed with have a run of cells, in order, so their numbers needn't be
 // stored. A call that's linked later has a run of one cell, which maps tie to its number.
-part cells, proofs/links, proofs/marks, proofs/pages
+//
+// The cells are in cells.stet. Three indexes lead to them: the lists of callers here, the pages in
+// pages.stet and the marks in marks.stet. `add` and `remove` tell each about every call.
+part cells, marks, pages, proofs/links, proofs/marks, proofs/pages
 
 import idmap { Id }
 import sorted { SortedMap }
@@ -18,12 +21,6 @@ import ./stubs { Route }
 const run = 0
 const length = 1
 
-// A block that has used no more numbers than this has its calls walked each time that it's resized.
-const few_calls = 16
-
-// A block's run is split into pages of this many cells, so that a walk can skip the vacant ones.
-const page_size = 64
-
 // A call, with the route that it was given, and where its jump lands. Only proofs have these.
 pub data LiveCall { caller: Id<Block>, target: Id<Block>, offset: Int?, route: Route, hop: Hop }
 
@@ -37,13 +34,6 @@ pub type Link {
   pub readonly hop: Hop,
   pub readonly offset: Int?,
 }
-
-// How a call limits its block's size. If it has an offset, that's its position, and the block can't
-// shrink past it. If not, its position is the address where its jump lands, and the block can't
-// grow out of reach of that. So only a block's least and greatest marks matter to a resize.
-pub data Mark { row: Int, has_offset: Bool, position: Int, number: Int }
-
-pub Mark is Ordered
 
 pub type Links {
   cells: Runs<3> = Runs.new(),
@@ -88,31 +78,6 @@ pub spec fn Links.has(self, link: Link) -> Bool {
     and call.hop == link.hop
     and call.offset == link.offset
     and link.cell == @cell_of(link.key())
-}
-
-pub spec fn mark_of(key: (Int, Int), call: LiveCall) -> Mark {
-  Mark {
-    row: key.0,
-    has_offset: call.offset is not none,
-    position: call.offset else call.route.first_hop(),
-    number: key.1,
-  }
-}
-
-// Whether a mark is that of one of these calls.
-pub spec fn is_mark(calls: LiveCalls, mark: Mark) -> Bool {
-  calls.get((mark.row, mark.number)) is some(call)
-    and mark == mark_of((mark.row, mark.number), call)
-}
-
-// Whether these are the least and the greatest mark of a block's calls, or else it has none.
-pub spec fn are_outer_marks(calls: LiveCalls, row: Int, marks: (Mark, Mark)?) -> Bool {
-  (least, greatest) = marks else return every key, _ in calls { key.0 != row }
-  is_mark(calls, least)
-    and is_mark(calls, greatest)
-    and least.row == row
-    and greatest.row == row
-    and every key, call in calls { key.0 != row or least <= mark_of(key, call) <= greatest }
 }
 
 // Whether a block has now used this many numbers, and the others as many as before.
@@ -248,26 +213,6 @@ pub fn Links.leading_to(self, target_row: Size) -> List<Link> {
   found
 }
 
-// Returns the least and the greatest mark of a block's calls, if it has any.
-pub fn Links.outer_marks(edit self, row: Size) -> (Mark, Mark)? {
-  proved require @is_valid()
-  claim @is_valid(), identical(@calls, old @calls), @keeps_numbers(old self)
-  claim are_outer_marks(@calls, row, result)
-
-  if not @indexed.has(row) {
-    walked = @marks_of(row)
-    prove every key, call in @calls { key.0 != row or walked.has(mark_of(key, call)) }
-    if @next_number(row) <= few_calls { return (try walked.min(), try walked.max()) }
-    add_marks(edit @marks, walked)
-    @indexed.add(row)
-    proof keeps_cells(old self, self)
-  }
-
-  found = ends_of_row(@marks, row)
-  prove every key, call in @calls { key.0 != row or @marks.has(mark_of(key, call)) }
-  found
-}
-
 // Takes the first numbers of a new block, for the calls that it's placed with.
 pub inline fn Links.open(edit self, row: Size, count: Size) {
   proved require @is_valid() and @numbers_used(row) == 0
@@ -324,24 +269,18 @@ pub inline fn Links.add(
   claim @is_valid(), identical(@calls, (old @calls).with_entry(key, call)), @keeps_numbers(old self)
 
   row = row_of(caller)
-  is_placed = number < @placed.get(row, length)
-  cell = if is_placed { @placed.get(row, run) + number } else { @cells.add(1) }
+  cell = @take_cell(row, number)
   proof {
     key_has_cell(old self, key)
     key_has_cell(old self, (row, max(number - 1, 0)))
     cell_has_key(old self, cell)
   }
 
-  if not is_placed {
-    _ = @linked.put((row, number), cell)
-    @numbers[cell] = number
-  } else if number >= page_size and (number % page_size == 0 or @is_vacant(cell - 1)) {
-    _ = @pages.put((row, number / page_size), ())
-  }
-
   @fill(cell, row, site, landing, route)
   @callers.add(row_of(target), cell)
-  if @indexed.has(row) { _ = @marks.put(@mark_in(cell, number), ()) }
+  @list_page(row, number, cell)
+  @add_mark(row, number, cell)
+
   @calls = proof_only(@calls.with_entry(key, call))
   prove @cell_of(key) == cell and @key_in(cell) == key and @stores(cell, call)
   proof indexes_call(old self, self, key)
@@ -354,18 +293,10 @@ pub inline fn Links.remove(edit self, link: Link, target_row: Size) {
   claim @is_valid(), identical(@calls, (old @calls).without(link.key())), @keeps_numbers(old self)
 
   proof key_has_cell(self, link.key())
-  if page_size <= link.number < @placed.get(link.caller_row, length) and @is_alone_in_page(link) {
-    _ = @pages.remove((link.caller_row, link.number / page_size))
-  }
-
+  @unlist_page(link)
+  @remove_mark(link)
   @callers.remove(target_row, link.cell)
-  if @indexed.has(link.caller_row) { _ = @marks.remove(@mark_in(link.cell, link.number)) }
-  @vacate(link.cell, link.caller_row)
-  if link.number >= @placed.get(link.caller_row, length) {
-    _ = @linked.remove((link.caller_row, link.number))
-    @numbers.swap_remove(link.cell)
-    @cells.remove(link.cell, 1)
-  }
+  @give_up_cell(link)
 
   @calls = proof_only(@calls.without(link.key()))
   proof indexes_call(old self, self, link.key())
@@ -375,96 +306,6 @@ pub inline fn Links.remove(edit self, link: Link, target_row: Size) {
 
 inline fn Links.next_number(self, row: Size) -> Int {
   @next_numbers.get(row) else @placed.get(row, length)
-}
-
-// Goes on from the start of a page to that of the first with a call, or else to the run's end.
-fn Links.skip_vacant_pages(self, row: Size, start: Int) -> Int {
-  proved require @is_valid() and 0 < start <= @placed.at(row, length) and start % page_size == 0
-  claim result >= start
-  claim every key, _ in @calls {
-    not (key.0 == row and @is_placed(key) and start <= key.1 < result)
-  }
-
-  page = (row, start / page_size)
-  next = @pages.iter().at_least(page).first()
-  prove every key: (Int, Int) {
-    if @pages.has(key) and key >= page { next is some(entry) and entry.key <= key }
-  }
-
-  if next is some(entry) and entry.key.0 == row {
-    entry.key.1 * page_size
-  } else {
-    @placed.get(row, length)
-  }
-}
-
-// It looks from the page's end, since a block's calls are mostly removed from the start.
-fn Links.is_alone_in_page(self, link: Link) -> Bool {
-  proved require @is_valid() and @has(link) and @is_placed(link.key())
-  claim if result {
-    every key, _ in @calls { key == link.key() or not @share_page(key, link.key()) }
-  }
-
-  (first, start) = (link.cell - link.number, link.number - link.number % page_size)
-  for number in reverse start..min(start + page_size, @placed.get(link.caller_row, length)) {
-    if number != link.number and not @is_vacant(first + number) { return false }
-  }
-
-  true
-}
-
-fn add_marks(edit marks: SortedMap<Mark, ()>, more: [Mark]) {
-  proved require marks.is_valid()
-  claim marks.is_valid(),
-    every mark: Mark { marks.has(mark) == ((old marks).has(mark) or more.has(mark)) }
-
-  for next in more { _ = marks.put(next, ()) }
-}
-
-fn ends_of_row(marks: SortedMap<Mark, ()>, row: Size) -> (Mark, Mark)? {
-  proved require marks.is_valid()
-  claim if result is some((least, greatest)) {
-    marks.has(least) and marks.has(greatest) and least.row == row and greatest.row == row
-  }
-
-  claim every mark: Mark {
-    if marks.has(mark) and mark.row == row {
-      result is some((least, greatest)) and least <= mark <= greatest
-    }
-  }
-
-  start = Mark { row, has_offset: false, position: Int.min_value(), number: Int.min_value() }
-  own = marks.iter().at_least(start).less_than(Mark { ..start, row: row + 1 })
-  ((try own.first()).key, (try own.descending().first()).key)
-}
-
-fn Links.marks_of(self, row: Size) -> List<Mark> {
-  proved require @is_valid()
-  claim every mark: Mark {
-    result.has(mark) == (mark.row == row and is_mark(@calls, mark))
-  }
-
-  var marks = List<Mark>(), lowest = 0
-  while @first_from(row, lowest) is some(link) {
-    invariant lowest >= 0 and every mark: Mark {
-      marks.has(mark) == (mark.row == row and mark.number < lowest and is_mark(@calls, mark))
-    }
-
-    proof key_has_cell(self, link.key())
-    marks.push(@mark_in(link.cell, link.number))
-    lowest = link.number + 1
-  }
-
-  marks
-}
-
-inline fn Links.mark_in(self, cell: Int, number: Int) -> Mark {
-  Mark {
-    row: @row_in(cell),
-    has_offset: @kind_in(cell) == at_offset,
-    position: @cells.get(cell, detail),
-    number,
-  }
 }
 
 fn Links.listed_link(self, cell: Int) -> Link {

@@ -1,4 +1,4 @@
-// How the index of marks in links.stet agrees with its calls.
+// How the index of marks in marks.stet agrees with its calls.
 part of links
 
 // The index has just the marks of the calls whose rows are indexed.

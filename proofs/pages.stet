@@ -1,4 +1,4 @@
-// Why a walk that skips the pages which aren't listed in links.stet misses no call.
+// Why a walk that skips the pages which aren't listed in pages.stet misses no call.
 part of links
 
 spec fn page_of(key: (Int, Int)) -> (Int, Int) { (key.0, key.1 / page_size) }
