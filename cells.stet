@@ -73,3 +73,12 @@ inline fn Links.link_in(self, cell: Int, number: Int) -> Link? {
     offset: if kind == at_offset { some(Int(@cells.get(cell, detail))) } else { none },
   }
 }
+
+inline fn Links.mark_in(self, cell: Int, number: Int) -> Mark {
+  (row, value) = (@row_in(cell), @cells.get(cell, detail))
+  if @kind_in(cell) == at_offset {
+    Mark { row, offset: value, number }
+  } else {
+    Mark { row, landing: value, number }
+  }
+}

@@ -279,10 +279,12 @@ pub inline fn Links.add(
   @fill(cell, row, site, landing, route)
   @callers.add(row_of(target), cell)
   @list_page(row, number, cell)
+  prove @mark_in(cell, number) == mark_of(key, call)
   @add_mark(row, number, cell)
 
   @calls = proof_only(@calls.with_entry(key, call))
-  prove @cell_of(key) == cell and @key_in(cell) == key and @stores(cell, call)
+  prove @cell_of(key) == cell
+  prove @key_in(cell) == key and @stores(cell, call)
   proof indexes_call(old self, self, key)
   proof pages_call(old self, self, key)
   proof edits_call(old self, self, key, cell)

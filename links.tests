@@ -25,7 +25,7 @@ test "only a block with many calls is indexed, and its marks go with its calls" 
   for number in 0..100 {
     links.add(id, links.take_number(0), id, 2 * number, 0, Route { target: 0 })
     expect links.outer_marks(0) is some((least, greatest))
-      and (least.position, greatest.position) == (0, 2 * number)
+      and (least.offset, greatest.offset) == (0, 2 * number)
     expect links.marks.size == if number < few_calls { 0 } else { number + 1 }
   }
 

@@ -1,23 +1,31 @@
 // Finds the calls that limit a block's size, without walking all those of a busy block.
 part of links
 
-// How a call limits its block's size. If it has an offset, that's its position, and the block can't
-// shrink past it. If not, its position is the address where its jump lands, and the block can't
-// grow out of reach of that. So only a block's least and greatest marks matter to a resize.
-pub data Mark { row: Int, has_offset: Bool, position: Int, number: Int }
+// How a call limits its block's size. The block can't shrink past a call's offset, or grow out of
+// reach of where a jump with no offset lands. A block's marks are ordered with the second kind
+// first, so only its least and its greatest matter to a resize.
+pub data Mark {
+  row: Int,
+  offset: Int = no_offset,
+  // The address where the jump lands. It limits nothing if the call has an offset, so it's then 0.
+  landing: Int = 0,
+  number: Int,
+}
 
 pub Mark is Ordered
+
+// This stands for none, since an optional can't be ordered.
+const no_offset = -1
+
+pub fn Mark.has_offset(self) -> Bool { @offset != no_offset }
 
 // A block that has used no more numbers than this has its calls walked each time that it's resized.
 const few_calls = 16
 
 pub spec fn mark_of(key: (Int, Int), call: LiveCall) -> Mark {
-  Mark {
-    row: key.0,
-    has_offset: call.offset is not none,
-    position: call.offset else call.route.first_hop(),
-    number: key.1,
-  }
+  (row, number) = key
+  offset = call.offset else return Mark { row, landing: call.route.first_hop(), number }
+  Mark { row, offset, number }
 }
 
 // Whether a mark is that of one of these calls.
@@ -86,7 +94,7 @@ fn ends_of_row(marks: SortedMap<Mark, ()>, row: Size) -> (Mark, Mark)? {
     }
   }
 
-  start = Mark { row, has_offset: false, position: Int.min_value(), number: Int.min_value() }
+  start = Mark { row, offset: Int.min_value(), landing: Int.min_value(), number: Int.min_value() }
   own = marks.iter().at_least(start).less_than(Mark { ..start, row: row + 1 })
   ((try own.first()).key, (try own.descending().first()).key)
 }
@@ -109,13 +117,4 @@ fn Links.marks_of(self, row: Size) -> List<Mark> {
   }
 
   marks
-}
-
-inline fn Links.mark_in(self, cell: Int, number: Int) -> Mark {
-  Mark {
-    row: @row_in(cell),
-    has_offset: @kind_in(cell) == at_offset,
-    position: @cells.get(cell, detail),
-    number,
-  }
 }

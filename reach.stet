@@ -723,12 +723,13 @@ fn Allocator.check_calls(edit self, id: BlockId, size: Size) fails ResizeRefusal
 
   (least, greatest) = @links.outer_marks(row_of(id)) else return
   last_site = size - @layout.machine.jump_size
-  deepest_site = if greatest.has_offset { greatest.position } else { 0 }
+  deepest_site = if greatest.has_offset() { greatest.offset } else { 0 }
   if deepest_site > last_site { fail :jump_outside_block(greatest.number) }
 
   // Growing only adds sites at the end, so it's only the reach back that can fall short.
   lowest_landing = @blocks.address(row_of(id)) + last_site - @layout.machine.short_reach.back
-  if not least.has_offset and least.position < lowest_landing {
+  if not least.has_offset() and least.landing < lowest_landing {
+    proof call_is_counted(@layout, @blocks, @stubs, @links.calls, (least.row, least.number))
     fail :jump_out_of_range(least.number)
   }
 
