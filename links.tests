@@ -26,7 +26,7 @@ test "only a block with many calls is indexed, and its marks go with its calls" 
     links.add(id, links.take_number(0), id, 2 * number, 0, Route { target: 0 })
     expect links.outer_marks(0) is some((least, greatest))
       and (least.offset, greatest.offset) == (0, 2 * number)
-    expect links.marks.size == if number < few_calls { 0 } else { number + 1 }
+    expect links.marks.size == if number < most_calls_walked { 0 } else { number + 1 }
   }
 
   while links.first_from(0, 0) is some(link) { links.remove(link, 0) }

@@ -20,7 +20,7 @@ const no_offset = -1
 pub fn Mark.has_offset(self) -> Bool { @offset != no_offset }
 
 // A block that has used no more numbers than this has its calls walked each time that it's resized.
-const few_calls = 16
+const most_calls_walked = 16
 
 pub spec fn mark_of(key: (Int, Int), call: LiveCall) -> Mark {
   (row, number) = key
@@ -53,7 +53,7 @@ pub fn Links.outer_marks(edit self, row: Size) -> (Mark, Mark)? {
   if not @indexed.has(row) {
     walked = @marks_of(row)
     prove every key, call in @calls { key.0 != row or walked.has(mark_of(key, call)) }
-    if @next_number(row) <= few_calls { return (try walked.min(), try walked.max()) }
+    if @next_number(row) <= most_calls_walked { return (try walked.min(), try walked.max()) }
     add_marks(edit @marks, walked)
     @indexed.add(row)
     proof keeps_cells(old self, self)

@@ -32,7 +32,7 @@ pub spec fn Wish.can_be_met(self, holes: Holes, layout: Layout) -> Bool {
 }
 
 // With this many calls, both ends of every window have a lane, and a score fits in an Int.
-const few_calls = 7
+const most_calls_in_lanes = 7
 const lane_count = 16
 
 // Returns the best free address, without the sorting and the heap that a Search needs. For a block
@@ -42,7 +42,7 @@ pub inline fn quick_address(holes: Holes, layout: Layout, wish: Wish) -> Int? {
   claim if result is some(address) { holes.fits(address, wish.size) }
   claim if wish.can_be_met(holes, layout) { result is some(address) and wish.is_direct_at(address) }
 
-  if wish.partners.size <= few_calls { return best_for_few(holes, layout, wish) }
+  if wish.partners.size <= most_calls_in_lanes { return best_for_few(holes, layout, wish) }
 
   var common = layout.region()
   for done, partner in wish.partners {
@@ -58,7 +58,7 @@ pub inline fn quick_address(holes: Holes, layout: Layout, wish: Wish) -> Int? {
 // score of the calls that are direct just after it, and the span in which they all are. The spans
 // are searched from the highest score down.
 simd fn best_for_few(holes: Holes, layout: Layout, wish: Wish) -> Int? {
-  require wish.partners.size <= few_calls
+  require wish.partners.size <= most_calls_in_lanes
   proved require holes.is_valid()
   claim if result is some(address) { holes.fits(address, wish.size) }
   claim if wish.can_be_met(holes, layout) { result is some(address) and wish.is_direct_at(address) }
@@ -90,7 +90,7 @@ simd fn best_for_few(holes: Holes, layout: Layout, wish: Wish) -> Int? {
     }
 
     (low, high) = (partner.window.low, partner.window.high)
-    score = partner.weight * (few_calls + 1) + 1
+    score = partner.weight * (most_calls_in_lanes + 1) + 1
     spec full += score
     spec common = common.intersection(partner.window)
     for lane in 0..lane_count {

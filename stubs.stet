@@ -304,14 +304,14 @@ data Need { call: Int, target_row: Size, window: Span }
 fn is_more_urgent(a: Need, b: Need) -> Bool { (a.window.high, a.call) < (b.window.high, b.call) }
 
 // For a block with no more calls than this, every way of sharing new stubs can be tried.
-const few_calls = 12
+const most_calls_searched = 12
 
 // Returns where each call's first new stub should go, so that none takes a slot that another needs.
 // If the calls are few and stubs reach anywhere, it only fails if there's no way.
 pub fn Stubs.share_out(self, layout: Layout, block: Size, branches: [Branch]) -> List<Span>? {
   needs = @needs(layout, block, branches)
   if @share_by_urgency(layout, needs, branches.size) is some(shares) { return shares }
-  if branches.size > few_calls or not layout.stubs_reach_anywhere() { return none }
+  if branches.size > most_calls_searched or not layout.stubs_reach_anywhere() { return none }
 
   // Urgency only goes wrong where calls could share, so most failures are settled without a search.
   unshared = @without_sharers(layout, needs)

@@ -23,7 +23,7 @@ const users = 3
 type Trie = Int
 
 // Where a trie hangs: from a target's root, from a digit of a node, or after a stub in a list.
-type Link = root(Int) | child(Int, Int) | after(Int)
+type Hook = root(Int) | child(Int, Int) | after(Int)
 
 // A target is named by a small number, which is its index in `roots`.
 pub type Tries {
@@ -39,12 +39,12 @@ pub type Tries {
   root_shift: Shift,
   pub readonly count: Size = 0,
 }
-  // A link only leads to something of the same target's, and no two lead to the same thing. So a
-  // stub can't be found once it has been taken off its link. That every stub can be found is only
+  // A hook only leads to something of the same target's, and no two lead to the same thing. So a
+  // stub can't be found once it has been taken off its hook. That every stub can be found is only
   // tested.
-  claim every link: Link { @linked(link) == 0 or @is_for(@linked(link), @owner(link)) }
-  claim every link: Link, other: Link {
-    @linked(link) == 0 or @linked(link) != @linked(other) or link == other
+  claim every hook: Hook { @trie_on(hook) == 0 or @is_for(@trie_on(hook), @owner(hook)) }
+  claim every hook: Hook, other: Hook {
+    @trie_on(hook) == 0 or @trie_on(hook) != @trie_on(other) or hook == other
   }
   claim @stubs.count() > 0, @nodes.count() > 0
   claim every trie, target in @targets {
@@ -243,7 +243,7 @@ fn Tries.last_under(self, trie: Trie, shift: Shift, span: Span) -> Int {
   0
 }
 
-// Puts a stub in a trie, and returns what now stands for the trie. Neither may be on a link.
+// Puts a stub in a trie, and returns what now stands for the trie. Neither may be on a hook.
 // allow(may-not-terminate): each call is one level further down the trie, or follows a burst
 fn Tries.with_stub(edit self, trie: Trie, shift: Shift, stub: Int) -> Trie {
   spec target = (old @targets).get(2 * stub)
@@ -256,9 +256,9 @@ fn Tries.with_stub(edit self, trie: Trie, shift: Shift, stub: Int) -> Trie {
 
   at = @address(stub)
   if is_node(trie) {
-    link = Link.child(trie >> 1, digit_of(at, shift))
-    child = @detach(link)
-    @attach(link, @with_stub(child, shift_below(shift), stub))
+    hook = Hook.child(trie >> 1, digit_of(at, shift))
+    child = @detach(hook)
+    @attach(hook, @with_stub(child, shift_below(shift), stub))
     return trie
   }
 
@@ -303,7 +303,7 @@ fn Tries.burst(edit self, first: Int, shift: Shift) -> Trie {
   node
 }
 
-// Takes a stub out of a trie that's on no link, and returns what now stands for the trie. An empty
+// Takes a stub out of a trie that's on no hook, and returns what now stands for the trie. An empty
 // node is dropped.
 // allow(may-not-terminate): each call is one level further down the trie
 fn Tries.without_stub(edit self, trie: Trie, shift: Shift, stub: Int) -> Trie {
@@ -315,9 +315,9 @@ fn Tries.without_stub(edit self, trie: Trie, shift: Shift, stub: Int) -> Trie {
   claim @is_rearranged(old self, trie, 0, result)
 
   if is_node(trie) {
-    link = Link.child(trie >> 1, digit_of(@address(stub), shift))
-    child = @without_stub(@detach(link), shift_below(shift), stub)
-    @attach(link, child)
+    hook = Hook.child(trie >> 1, digit_of(@address(stub), shift))
+    child = @without_stub(@detach(hook), shift_below(shift), stub)
+    @attach(hook, child)
     for other in 0..fanout {
       if child != 0 or @nodes.get(trie >> 1, other) != 0 { return trie }
     }
@@ -343,42 +343,42 @@ fn Tries.without_stub(edit self, trie: Trie, shift: Shift, stub: Int) -> Trie {
 
 inline fn Tries.sibling(self, stub: Int) -> Int { @follow(:after(stub)) >> 1 }
 
-inline fn Tries.follow(self, link: Link) -> Trie {
-  proved require @owner(link) is not none
-  claim result == @linked(link), if link is :after(_) { not is_node(result) }
+inline fn Tries.follow(self, hook: Hook) -> Trie {
+  proved require @owner(hook) is not none
+  claim result == @trie_on(hook), if hook is :after(_) { not is_node(result) }
 
-  match link {
+  match hook {
     :root(target) => @roots.get(target, 0)
     :child(node, digit) => @nodes.get(node, digit)
     :after(stub) => 2 * @stubs.get(stub, sibling)
   }
 }
 
-// Hangs a trie from a link, in place of whatever was there.
-inline fn Tries.attach(edit self, link: Link, trie: Trie) {
-  proved require @owner(link) is not none and (trie == 0 or @is_loose(trie, @owner(link)))
-  proved require if link is :after(_) { not is_node(trie) }
+// Hangs a trie from a hook, in place of whatever was there.
+inline fn Tries.attach(edit self, hook: Hook, trie: Trie) {
+  proved require @owner(hook) is not none and (trie == 0 or @is_loose(trie, @owner(hook)))
+  proved require if hook is :after(_) { not is_node(trie) }
   claim @has_same_stubs(old self), identical(@targets, old @targets)
-  claim every other: Link {
-    @linked(other) == if other == link { trie } else { (old self).linked(other) }
+  claim every other: Hook {
+    @trie_on(other) == if other == hook { trie } else { (old self).trie_on(other) }
   }
 
-  match link {
+  match hook {
     :root(target) => @roots.set(target, 0, trie)
     :child(node, digit) => @nodes.set(node, digit, trie)
     :after(stub) => @stubs.set(stub, sibling, trie >> 1)
   }
 }
 
-// Takes a trie off its link, and returns it.
-inline fn Tries.detach(edit self, link: Link) -> Trie {
-  proved require @owner(link) is not none
-  claim result == (old self).linked(link), if link is :after(_) { not is_node(result) }
-  claim result == 0 or @is_loose(result, @owner(link))
+// Takes a trie off its hook, and returns it.
+inline fn Tries.detach(edit self, hook: Hook) -> Trie {
+  proved require @owner(hook) is not none
+  claim result == (old self).trie_on(hook), if hook is :after(_) { not is_node(result) }
+  claim result == 0 or @is_loose(result, @owner(hook))
   claim @is_rearranged(old self, 0, 0, result), identical(@targets, old @targets)
 
-  trie = @follow(link)
-  @attach(link, 0)
+  trie = @follow(hook)
+  @attach(hook, 0)
   trie
 }
 
@@ -392,7 +392,7 @@ inline fn Tries.new_stub(edit self, target: Size, at: Size, hop: Int) -> Int {
   @stubs.set(stub, next, hop)
   @stubs.set(stub, users, 1)
   @targets = proof_only(@targets.with_entry(2 * stub, target))
-  prove every link: Link { @linked(link) == (old self).linked(link) }
+  prove every hook: Hook { @trie_on(hook) == (old self).trie_on(hook) }
   stub
 }
 
@@ -407,7 +407,7 @@ inline fn Tries.new_node(edit self, _stub: Int) -> Trie {
   node = @nodes.reuse(edit @spare_nodes)
   @nodes.set(node, 0, 0)  // A spare node is empty, apart from its link to the next.
   @targets = proof_only(@targets.with_entry(2 * node + 1, @targets[2 * _stub]))
-  prove every link: Link { @linked(link) == (old self).linked(link) }
+  prove every hook: Hook { @trie_on(hook) == (old self).trie_on(hook) }
   2 * node + 1
 }
 
@@ -415,7 +415,7 @@ inline fn Tries.add_roots(edit self, count: Size) {
   claim @is_rearranged(old self, 0, 0, 0)
 
   @roots.add_many(count)
-  prove every link: Link { @linked(link) == (old self).linked(link) }
+  prove every hook: Hook { @trie_on(hook) == (old self).trie_on(hook) }
 }
 
 inline fn Tries.discard_stub(edit self, stub: Int) {
@@ -424,8 +424,8 @@ inline fn Tries.discard_stub(edit self, stub: Int) {
 
   @stubs.discard(stub, edit @spare_stubs)
   @targets = proof_only(@targets.without(2 * stub))
-  prove every link: Link {
-    @linked(link) == 0 or @linked(link) == (old self).linked(link)
+  prove every hook: Hook {
+    @trie_on(hook) == 0 or @trie_on(hook) == (old self).trie_on(hook)
   }
 }
 
@@ -436,7 +436,7 @@ inline fn Tries.discard_node(edit self, node: Int) {
 
   @nodes.discard(node, edit @spare_nodes)
   @targets = proof_only(@targets.without(2 * node + 1))
-  prove every link: Link { @linked(link) == (old self).linked(link) }
+  prove every hook: Hook { @trie_on(hook) == (old self).trie_on(hook) }
 }
 
 fn is_node(trie: Trie) -> Bool { trie & 1 == 1 }

@@ -1,20 +1,20 @@
-// The words in which the tries' helpers say what they do to the links.
+// The words in which the tries' helpers say what they do to the hooks.
 part of tries
 
-// What a link leads to, which is 0 if it's empty or isn't in use.
-spec fn Tries.linked(self, link: Link) -> Int {
+// What a hook leads to, which is 0 if it's empty or isn't in use.
+spec fn Tries.trie_on(self, hook: Hook) -> Int {
   opaque
-  if @owner(link) is none { return 0 }
-  match link {
+  if @owner(hook) is none { return 0 }
+  match hook {
     :root(target) => @roots.at(target, 0)
     :child(node, digit) => @nodes.at(node, digit)
     :after(stub) => 2 * @stubs.at(stub, sibling)
   }
 }
 
-// The target whose trie a link is in.
-spec fn Tries.owner(self, link: Link) -> Int? {
-  match link {
+// The target whose trie a hook is in.
+spec fn Tries.owner(self, hook: Hook) -> Int? {
+  match hook {
     :root(target) => target
     :child(node, _) => @targets.get(2 * node + 1)
     :after(stub) => @targets.get(2 * stub)
@@ -25,13 +25,13 @@ spec fn Tries.is_for(self, trie: Int, target: Int?) -> Bool {
   target is not none and @targets.get(trie) == target
 }
 
-// Whether a stub or a node is in use for a target, and no link leads to it.
+// Whether a stub or a node is in use for a target, and no hook leads to it.
 spec fn Tries.is_loose(self, trie: Int, target: Int?) -> Bool {
-  @is_for(trie, target) and @is_unlinked(trie)
+  @is_for(trie, target) and @is_unhooked(trie)
 }
 
-spec fn Tries.is_unlinked(self, trie: Int) -> Bool {
-  every link: Link { @linked(link) != trie }
+spec fn Tries.is_unhooked(self, trie: Int) -> Bool {
+  every hook: Hook { @trie_on(hook) != trie }
 }
 
 spec fn Tries.has_same_stubs(self, before: Tries) -> Bool {
@@ -41,7 +41,7 @@ spec fn Tries.has_same_stubs(self, before: Tries) -> Bool {
 // Whether two loose tries became `made`, with no change to a stub or to anything else that's loose.
 spec fn Tries.is_rearranged(self, before: Tries, first: Int, second: Int, made: Int) -> Bool {
   @has_same_stubs(before) and every trie, target in before.targets {
-    if trie != first and trie != second and before.is_unlinked(trie) {
+    if trie != first and trie != second and before.is_unhooked(trie) {
       @is_loose(trie, target) and trie != made
     }
   }
