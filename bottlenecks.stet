@@ -39,10 +39,11 @@ pub fn Rehearsal.always_sticks(
   block: Size,
   branches: [Branch],
 ) -> Bool {
-  if not @sticks(relays, layout, block, branches, [], true) { return false }
-  if not @sticks(relays, layout, block, branches, [], false) { return false }
+  furthest = List.filled(branches.size, SlotChoice.furthest)
+  if not @sticks(relays, layout, block, branches, furthest) { return false }
+  if not @sticks(relays, layout, block, branches, []) { return false }
   shares = relays.share_out(layout, block, branches) else return true
-  @sticks(relays, layout, block, branches, shares, false)
+  @sticks(relays, layout, block, branches, shares)
 }
 
 // Takes the slots that `connect_all` would, as far as that can be known without following any chain
@@ -53,8 +54,7 @@ fn Rehearsal.sticks(
   layout: Layout,
   block: Size,
   branches: [Branch],
-  shares: [Span],
-  longest_hops: Bool,
+  choices: [SlotChoice],
 ) -> Bool {
   (short_reach, stub_reach) = (layout.machine.short_reach, layout.stub_reach())
   var made = Map<Int, List<Int>>(), is_stuck = false
@@ -68,29 +68,27 @@ fn Rehearsal.sticks(
     var from = block + sites.first, window = sites.destinations(short_reach, block)
     if is_stuck or not known.contains(window) { break }
 
-    var choices = window.intersection(shares.get(call) else layout.region())
+    var choice = choices.get(call) else :nearest
     edit own = made.get_or_insert(target_row, [])
     while not window.has(target)
         and not own.any(stub => window.has(stub))
         and relays.live.first_in(target_row, window) is none {
-      choice =
-        best_free_slot(layout, @slots, choices.intersection(known), from, target, longest_hops)
+      best = choice.best_slot(layout, @slots, window.intersection(known), from, target)
 
       // This is the only slot in the known span that the rest of the chain might take.
       if not known.contains(window) {
-        if choice is some(slot) {
+        if best is some(slot) {
           known = if target > from { known.up_to(slot - 1) } else { known.after(slot) }
         }
 
         break
       }
 
-      is_stuck = choice is none
-      from = choice else break
+      is_stuck = best is none
+      from = best else break
       @slots.occupy(layout.slots_before(from))
       own.push(from)
-      window = onward_from(layout, from, target)
-      choices = window
+      (window, choice) = (layout.onward_from(from, target), choice.onward())
     }
   }
 

@@ -66,6 +66,9 @@ pub BadMachine is Shown {
 // The offsets in a block at which a call's jump may start.
 pub data Sites { first: Size, last: Size } where first <= last
 
+// A stub's jump is at its first byte.
+pub const stub_sites = Sites { first: 0, last: 0 }
+
 // A call as the processor sees it: where its jump may be in the block, and the address it's for.
 // The block at that address has this row in the table of blocks.
 pub data Branch { sites: Sites, target: Size, target_row: Size }
@@ -193,6 +196,12 @@ pub fn Layout.stub_reach(self) -> Reach {
   @machine.stub_reach else Reach { back: @machine.region_size, forward: @machine.region_size }
 }
 
+// Returns the addresses that a stub can jump to, on the side of its target.
+pub inline fn Layout.onward_from(self, stub: Int, target: Size) -> Span {
+  onward = stub_sites.destinations(@stub_reach(), stub)
+  if target > stub { onward.after(stub) } else { onward.up_to(stub - 1) }
+}
+
 pub fn Layout.stubs_reach_anywhere(self) -> Bool {
   min(@stub_reach().back, @stub_reach().forward) >= @machine.region_size - 1
 }
@@ -221,11 +230,27 @@ pub spec fn Layout.count_before(self, address: Int) -> Int {
   island * @machine.stubs_per_island + min(in_island, @machine.stubs_per_island)
 }
 
+// Whether an address is that of one of the layout's slots.
+pub spec fn is_numbered(layout: Layout, address: Int) -> Bool {
+  layout.has_slot(layout.count_before(address))
+    and layout.start_of(layout.count_before(address)) == address
+}
+
 pub proof fn slot_is_in_place(layout: Layout, slot: Int) {
   require layout.has_slot(slot)
   claim layout.machine.is_slot(layout.start_of(slot)),
     0 <= layout.start_of(slot) < layout.machine.region_size
   claim layout.count_before(layout.start_of(slot)) == slot
+}
+
+pub proof fn slots_are_numbered(layout: Layout) {
+  claim every slot: Int {
+    if layout.has_slot(slot) {
+      layout.count_before(layout.start_of(slot)) == slot and 0 <= layout.start_of(slot) < 1 << 56
+    }
+  } by {
+    slot_is_in_place(layout, slot)
+  }
 }
 
 pub proof fn slots_are_in_order(layout: Layout, slot: Int, address: Int) {

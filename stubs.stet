@@ -3,11 +3,12 @@
 // A target outlives its stubs, since each is on the route of some call to it.
 part bottlenecks, proofs/stubs
 
+import ./choices { SlotChoice }
 import ./hops {
   Hop, block_hop, hop_row, hop_to_block, hop_to_stub, is_stub_hop, is_to_stub, row_at, stub_hop,
 }
 import ./jumps { Jump, Jumps, adds_jumps, is_written, removes_jumps }
-import ./machine { Branch, Layout, Sites, covers_from_all }
+import ./machine { Branch, Layout, covers_from_all, is_numbered, stub_sites }
 import ./proofs/terms { are_distinct, is_int }
 import ./search { Outlook }
 import ./slots { Slots }
@@ -159,9 +160,6 @@ pub spec fn is_direct(layout: Layout, block: Int, branch: Branch) -> Bool {
   covers_from_all(layout.machine.short_reach, block, branch.sites, branch.target)
 }
 
-// A stub's jump is at its first byte.
-const stub_sites = Sites { first: 0, last: 0 }
-
 pub fn Stubs.new(layout: Layout) -> Stubs {
   claim identical(result.layout, layout), result.jumps.is_empty()
   claim every hop: Hop { result.calls_via(hop) == 0 }
@@ -184,16 +182,15 @@ pub inline fn Stubs.prefetch_target(self, row: Size) { @live.prefetch_root(row) 
 pub inline fn Stubs.prefetch_hop(self, hop: Hop) { @live.prefetch_stub(row_at(hop)) }
 
 // Routes all the calls of a block at this address, or else none of them. Fills `hops` with where
-// the block's own jumps land. Calls take free slots in turn, unless `share_out` has chosen them.
-// With `longest_hops`, each takes the furthest, which leaves the most room for other chains.
+// the block's own jumps land. Calls take free slots in turn, each by its own choice if there is
+// one, and otherwise the nearest.
 pub fn Stubs.connect_all(
   edit self,
   layout: Layout,
   address: Size,
   branches: [Branch],
   edit hops: List<Hop>,
-  shares: [Span] = [],
-  longest_hops: Bool = false,
+  choices: [SlotChoice] = [],
 ) -> Routing fails Blocked {
   proved require identical(layout, @layout) and @agrees_with_all(branches)
   claim if succeeds {
@@ -230,13 +227,12 @@ pub fn Stubs.connect_all(
 
     var route = Route { target: branch.target }, hop = hop_to_block(branch.target_row)
     if not branch.sites.destinations(layout.machine.short_reach, address).has(branch.target) {
-      share = shares.get(done) else layout.region()
+      choice = choices.get(done) else :nearest
       hop = @connect(
         layout,
         address,
         branch,
-        share,
-        longest_hops,
+        choice,
         edit route.stubs,
         edit routing.new_stubs,
       ) else {
@@ -277,7 +273,8 @@ pub fn Stubs.connect_somehow(
     // A chain that ends in the first slot that it can may block those that run beside it.
     if is_costly {
       {
-        return @connect_all(layout, address, branches, edit hops, longest_hops: true)
+        choices = List.filled(branches.size, SlotChoice.furthest)
+        return @connect_all(layout, address, branches, edit hops, choices)
       } catch again {
         stubs_made += again.stubs_made
       }
@@ -308,7 +305,7 @@ const most_calls_searched = 12
 
 // Returns where each call's first new stub should go, so that none takes a slot that another needs.
 // If the calls are few and stubs reach anywhere, it only fails if there's no way.
-pub fn Stubs.share_out(self, layout: Layout, block: Size, branches: [Branch]) -> List<Span>? {
+pub fn Stubs.share_out(self, layout: Layout, block: Size, branches: [Branch]) -> List<SlotChoice>? {
   needs = @needs(layout, block, branches)
   if @share_by_urgency(layout, needs, branches.size) is some(shares) { return shares }
   if branches.size > most_calls_searched or not layout.stubs_reach_anywhere() { return none }
@@ -318,7 +315,7 @@ pub fn Stubs.share_out(self, layout: Layout, block: Size, branches: [Branch]) ->
   if unshared.size == needs.size { return none }
   _ = try @share_by_urgency(layout, unshared, branches.size)
 
-  var shares = List.filled(branches.size, layout.region()), dead_ends = Set<(Int, Int)>()
+  var shares = List.filled(branches.size, SlotChoice.nearest), dead_ends = Set<(Int, Int)>()
   everyone = (1 << needs.size) - 1
   if @share_by_search(layout, needs, everyone, 0, edit shares, edit dead_ends) {
     shares
@@ -357,8 +354,13 @@ fn Stubs.without_sharers(self, layout: Layout, needs: [Need]) -> List<Need> {
 
 // From the lowest up, each free slot goes to the call whose window ends first. That only fails if
 // there's no way to give each call a slot of its own.
-fn Stubs.share_by_urgency(self, layout: Layout, needs: [Need], call_count: Size) -> List<Span>? {
-  var shares = List.filled(call_count, layout.region()), latest_for = Map<Int, Int>()
+fn Stubs.share_by_urgency(
+  self,
+  layout: Layout,
+  needs: [Need],
+  call_count: Size,
+) -> List<SlotChoice>? {
+  var shares = List.filled(call_count, SlotChoice.nearest), latest_for = Map<Int, Int>()
   var unused = layout.region(), waiting = Heap<Need>(), arrived = 0
   for _ in 0..needs.size {
     if waiting.is_empty() { unused = unused.after(needs[arrived].window.low - 1) }
@@ -373,7 +375,7 @@ fn Stubs.share_by_urgency(self, layout: Layout, needs: [Need], call_count: Size)
     if not need.window.has(slot) { slot = free }
     if not need.window.has(slot) { return none }
     latest_for[need.target_row] = slot
-    shares[need.call] = Span { low: slot, high: slot }
+    shares[need.call] = :starting_at(slot)
     unused = unused.after(slot)
   }
 
@@ -389,7 +391,7 @@ fn Stubs.share_by_search(
   needs: [Need],
   waiting: Int,
   lowest: Int,
-  edit shares: List<Span>,
+  edit shares: List<SlotChoice>,
   edit dead_ends: Set<(Int, Int)>,
 ) -> Bool {
   if waiting == 0 { return true }
@@ -404,7 +406,7 @@ fn Stubs.share_by_search(
       is_served = other.target_row == need.target_row and other.window.has(slot)
       if is_served and left & (1 << index) != 0 {
         left -= 1 << index
-        shares[other.call] = Span { low: slot, high: slot }
+        shares[other.call] = :starting_at(slot)
       }
     }
 
@@ -472,9 +474,7 @@ pub fn Stubs.past_dead_end(self, layout: Layout, block: Size, branch: Branch) ->
   proved require identical(layout, @layout)
 
   var path = List<Size>()
-  if @plan(layout, block, branch, layout.region(), false, edit path) is not none {
-    return layout.region()
-  }
+  if @plan(layout, block, branch, :nearest, edit path) is not none { return layout.region() }
 
   last = path.last() else return layout.region()
 
@@ -495,8 +495,7 @@ fn Stubs.connect(
   layout: Layout,
   block: Size,
   branch: Branch,
-  share: Span,
-  longest_hops: Bool,
+  choice: SlotChoice,
   edit path: List<Size>,
   edit created: List<Jump>,
 ) -> Hop? {
@@ -513,7 +512,7 @@ fn Stubs.connect(
   claim (old created).is_prefix_of(created),
     adds_jumps(old @jumps, created[old created.size..], @jumps)
 
-  end = try @plan(layout, block, branch, share, longest_hops, edit path)
+  end = try @plan(layout, block, branch, choice, edit path)
   spec onward = @way_for(end, branch)
   if is_to_stub(end) { @add_calls(end, 1) }
   var first = end
@@ -718,14 +717,12 @@ fn Stubs.take_from_front(edit self, layout: Layout, hop: Hop, target_row: Int) -
 
 // Adds the free slots that a call would go through to `path`, and returns where it would get to
 // from the last of them. That's its target or a stub that's already there, or none at a dead end.
-// The first of the slots has to be in the call's share of the region.
 inline fn Stubs.plan(
   self,
   layout: Layout,
   block: Size,
   branch: Branch,
-  share: Span,
-  longest_hops: Bool,
+  choice: SlotChoice,
   edit path: List<Size>,
 ) -> Hop? {
   proved require identical(layout, @layout) and path.is_empty()
@@ -742,7 +739,7 @@ inline fn Stubs.plan(
   }
 
   target = branch.target
-  var from = block + branch.sites.first
+  var from = block + branch.sites.first, next_choice = choice
   var window = branch.sites.destinations(layout.machine.short_reach, block)
   while not window.has(target) {
     // The path so far takes only free slots, and none of them twice.
@@ -778,54 +775,12 @@ inline fn Stubs.plan(
     }
 
     if shared is some(stub) { return hop_to_stub(stub) }
-    choices = if path.is_empty() { window.intersection(share) } else { window }
-    from = try best_free_slot(layout, @slots, choices, from, target, longest_hops)
+    from = try next_choice.best_slot(layout, @slots, window, from, target)
     path.push(from)
-    window = onward_from(layout, from, target)
+    (window, next_choice) = (layout.onward_from(from, target), choice.onward())
   }
 
   hop_to_block(branch.target_row)
-}
-
-// Returns the addresses that a stub can jump to, on the side of its target.
-inline fn onward_from(layout: Layout, stub: Int, target: Size) -> Span {
-  onward = stub_sites.destinations(layout.stub_reach(), stub)
-  if target > stub { onward.after(stub) } else { onward.up_to(stub - 1) }
-}
-
-// Of the slots in the window that reach the target, the nearest to the jump is the likeliest to be
-// shared by its neighbors. If none does, the nearest to the target makes the shortest chain.
-fn best_free_slot(
-  layout: Layout,
-  free: Slots,
-  window: Span,
-  from: Size,
-  target: Size,
-  longest_hops: Bool,
-) -> Int? {
-  claim if result is some(address) {
-    window.has(address)
-      and is_numbered(layout, address)
-      and free.is_free(layout.count_before(address))
-  }
-
-  proof slots_are_numbered(layout)
-  if not longest_hops {
-    finishing = window.intersection(stub_sites.origins(layout.stub_reach(), target))
-    slots = layout.slots_in(finishing)
-    last_below = layout.slots_before(from + 1) - 1
-    below = free.last_free(slots.up_to(last_below)).map(slot => Int(layout.slot_address(slot)))
-    above = free.first_free(slots.after(last_below)).map(slot => Int(layout.slot_address(slot)))
-    if below is some(low) and above is some(high) {
-      return if from - low <= high - from { low } else { high }
-    }
-
-    if (below else above) is some(address) { return address }
-  }
-
-  slots = layout.slots_in(window)
-  furthest = if target > window.high { free.last_free(slots) } else { free.first_free(slots) }
-  layout.slot_address(try furthest)
 }
 
 fn Stubs.first_free(self, layout: Layout, span: Span) -> Int? {

@@ -1,5 +1,5 @@
 import random
-import ./machine { Machine, Reach }
+import ./machine { Machine, Reach, Sites }
 
 // There are slots at 0, 4, 100, 104, 200, 204 and so on.
 // A target's row is the same as its address.
@@ -24,15 +24,7 @@ fn branch_to(target: Size) -> Branch {
 
 fn Rig.connect(edit self, from: Size, target: Size) -> List<Size>? {
   var path = List<Size>()
-  _ = try @stubs.connect(
-    @layout,
-    from,
-    branch_to(target),
-    @layout.region(),
-    false,
-    edit path,
-    edit @created,
-  )
+  _ = try @stubs.connect(@layout, from, branch_to(target), :nearest, edit path, edit @created)
   path
 }
 
@@ -101,7 +93,7 @@ test "chains with the longest hops don't take each other's last slots" {
   var rig = Rig(Reach { back: 100, forward: 100 }), hops = List<Hop>()
   branches = [390, 395].map(target => branch_to(target))
   expect rig.stubs.connect_all(rig.layout, 120, branches, edit hops) fails Blocked { .. }
-  routing = rig.stubs.connect_all(rig.layout, 120, branches, edit hops, longest_hops: true)
+  routing = rig.stubs.connect_all(rig.layout, 120, branches, edit hops, [:furthest, :furthest])
   expect routing.routes.map(route => route.stubs) == [[104, 204, 304], [100, 200, 300]]
 }
 
@@ -178,18 +170,16 @@ test "a rehearsal only gets stuck if the real attempt does, and leaves its slots
 
     var rehearsal = rig.stubs.rehearsal()
     for _ in 0..20 {
-      (block, longest_hops) = (rng.below(10_000), rng.chance(0.5))
-      shares = if rng.chance(0.3) {
-        rig.stubs.share_out(layout, block, branches) else []
-      } else {
-        List<Span>()
+      (block, usual) =
+        (rng.below(10_000), if rng.chance(0.5) { SlotChoice.furthest } else { :nearest })
+      var choices = List.filled(branches.size, usual)
+      if rng.chance(0.3) and rig.stubs.share_out(layout, block, branches) is some(shares) {
+        choices = shares.map(share => if share is :nearest { usual } else { share })
       }
 
-      sticks = rehearsal.sticks(rig.stubs, layout, block, branches, shares, longest_hops)
+      sticks = rehearsal.sticks(rig.stubs, layout, block, branches, choices)
       foreseen += Int(sticks)
-      _ = rig.stubs.connect_all(layout, block, branches, edit hops, shares, longest_hops) catch _ {
-        continue
-      }
+      _ = rig.stubs.connect_all(layout, block, branches, edit hops, choices) catch _ { continue }
 
       expect not sticks
       rig.stubs.disconnect_all(layout, hops)

@@ -1,12 +1,6 @@
 // The words and lemmas behind the claims in stubs.stet.
 part of stubs
 
-// Whether an address is that of one of the layout's slots.
-spec fn is_numbered(layout: Layout, address: Int) -> Bool {
-  layout.has_slot(layout.count_before(address))
-    and layout.start_of(layout.count_before(address)) == address
-}
-
 // Counts the stubs that jump straight to the one in a row.
 spec fn Stubs.feeders(self, row: Int) -> Int { jumps_to(@nexts, stub_hop(row)) }
 
@@ -70,16 +64,6 @@ spec fn Stubs.moves_call(self, before: Stubs, from: Hop, to: Hop) -> Bool {
 spec fn with_way(ways: [Way], row: Int, way: Way) -> [Way] {
   range_list(0, max(ways.size, row + 1))
     .map(at => if at == row { way } else { ways.get(at) else Way {} })
-}
-
-proof fn slots_are_numbered(layout: Layout) {
-  claim every slot: Int {
-    if layout.has_slot(slot) {
-      layout.count_before(layout.start_of(slot)) == slot and 0 <= layout.start_of(slot) < 1 << 56
-    }
-  } by {
-    machine.slot_is_in_place(layout, slot)
-  }
 }
 
 proof fn slots_differ(layout: Layout, address: Int) {
