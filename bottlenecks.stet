@@ -42,7 +42,7 @@ pub fn Rehearsal.always_sticks(
   furthest = List.filled(branches.size, SlotChoice.furthest)
   if not @sticks(relays, layout, block, branches, furthest) { return false }
   if not @sticks(relays, layout, block, branches, []) { return false }
-  shares = relays.share_out(layout, block, branches) else return true
+  shares = share_out(relays, layout, block, branches) else return true
   @sticks(relays, layout, block, branches, shares)
 }
 

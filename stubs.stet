@@ -11,6 +11,7 @@ import ./jumps { Jump, Jumps, adds_jumps, is_written, removes_jumps }
 import ./machine { Branch, Layout, covers_from_all, is_numbered, stub_sites }
 import ./proofs/terms { are_distinct, is_int }
 import ./search { Outlook }
+import ./sharing { share_out }
 import ./slots { Slots }
 import ./span { Span }
 import ./tries { Stub, Tries }
@@ -28,7 +29,7 @@ pub data Routing { address: Size, routes: List<Route> = [], new_stubs: List<Jump
 pub data Blocked { branch: Branch, position: Size, stubs_made: Size }
 
 pub type Stubs {
-  slots: Slots,
+  pub readonly slots: Slots,
   live: Tries,
   pub readonly layout: ProofOnly<Layout>,
   // Where the stub at each address jumps, as a translator would have written it.
@@ -177,6 +178,19 @@ pub fn Stubs.count(self) -> Size {
   @live.count
 }
 
+// These return the address of the first or the last free slot in a span.
+pub fn Stubs.first_free(self, layout: Layout, span: Span) -> Int? {
+  layout.slot_address(try @slots.first_free(layout.slots_in(span)))
+}
+
+pub fn Stubs.last_free(self, layout: Layout, span: Span) -> Int? {
+  layout.slot_address(try @slots.last_free(layout.slots_in(span)))
+}
+
+pub inline fn Stubs.has_stub(self, target_row: Size, span: Span) -> Bool {
+  @live.first_in(target_row, span) is not none
+}
+
 pub inline fn Stubs.prefetch_target(self, row: Size) { @live.prefetch_root(row) }
 
 pub inline fn Stubs.prefetch_hop(self, hop: Hop) { @live.prefetch_stub(row_at(hop)) }
@@ -283,7 +297,7 @@ pub fn Stubs.connect_somehow(
     prove @is_same_as(old self)
 
     // The calls before it may have taken slots that they could have done without.
-    if blocked.stubs_made > 0 and @share_out(layout, address, branches) is some(shares) {
+    if blocked.stubs_made > 0 and share_out(self, layout, address, branches) is some(shares) {
       {
         return @connect_all(layout, address, branches, edit hops, shares)
       } catch again {
@@ -293,128 +307,6 @@ pub fn Stubs.connect_somehow(
 
     fail Blocked { ..blocked, stubs_made }
   }
-}
-
-// A call that has neither its target nor a stub in its window, which is what its jump reaches.
-data Need { call: Int, target_row: Size, window: Span }
-
-fn is_more_urgent(a: Need, b: Need) -> Bool { (a.window.high, a.call) < (b.window.high, b.call) }
-
-// For a block with no more calls than this, every way of sharing new stubs can be tried.
-const most_calls_searched = 12
-
-// Returns where each call's first new stub should go, so that none takes a slot that another needs.
-// If the calls are few and stubs reach anywhere, it only fails if there's no way.
-pub fn Stubs.share_out(self, layout: Layout, block: Size, branches: [Branch]) -> List<SlotChoice>? {
-  needs = @needs(layout, block, branches)
-  if @share_by_urgency(layout, needs, branches.size) is some(shares) { return shares }
-  if branches.size > most_calls_searched or not layout.stubs_reach_anywhere() { return none }
-
-  // Urgency only goes wrong where calls could share, so most failures are settled without a search.
-  unshared = @without_sharers(layout, needs)
-  if unshared.size == needs.size { return none }
-  _ = try @share_by_urgency(layout, unshared, branches.size)
-
-  var shares = List.filled(branches.size, SlotChoice.nearest), dead_ends = Set<(Int, Int)>()
-  everyone = (1 << needs.size) - 1
-  if @share_by_search(layout, needs, everyone, 0, edit shares, edit dead_ends) {
-    shares
-  } else {
-    none
-  }
-}
-
-// Returns the needs of a block at this address, by where their windows start.
-fn Stubs.needs(self, layout: Layout, block: Size, branches: [Branch]) -> List<Need> {
-  var needs = List<Need>()
-  for call, branch in branches {
-    window = branch.sites.destinations(layout.machine.short_reach, block)
-    if not window.has(branch.target) and @live.first_in(branch.target_row, window) is none {
-      needs.push(Need { call, target_row: branch.target_row, window })
-    }
-  }
-
-  needs.sort_by(need => need.window.low)
-  needs
-}
-
-// Leaves out each need that might share a new stub with an earlier one. So the rest each have to
-// have a slot of their own.
-fn Stubs.without_sharers(self, layout: Layout, needs: [Need]) -> List<Need> {
-  var latest_end_for = Map<Int, Int>(), kept = List<Need>()
-  for need in needs {
-    end = latest_end_for.get(need.target_row) else -1
-    if @first_free(layout, need.window.up_to(end)) is not none { continue }
-    latest_end_for[need.target_row] = need.window.high
-    kept.push(need)
-  }
-
-  kept
-}
-
-// From the lowest up, each free slot goes to the call whose window ends first. That only fails if
-// there's no way to give each call a slot of its own.
-fn Stubs.share_by_urgency(
-  self,
-  layout: Layout,
-  needs: [Need],
-  call_count: Size,
-) -> List<SlotChoice>? {
-  var shares = List.filled(call_count, SlotChoice.nearest), latest_for = Map<Int, Int>()
-  var unused = layout.region(), waiting = Heap<Need>(), arrived = 0
-  for _ in 0..needs.size {
-    if waiting.is_empty() { unused = unused.after(needs[arrived].window.low - 1) }
-    free = @first_free(layout, unused) else Int.max_value()
-    while arrived < needs.size and needs[arrived].window.low <= free {
-      waiting.push(needs[arrived], is_more_urgent)
-      arrived += 1
-    }
-
-    need = waiting.pop(is_more_urgent) else panic("some call's window starts by the free slot")
-    var slot = latest_for.get(need.target_row) else free
-    if not need.window.has(slot) { slot = free }
-    if not need.window.has(slot) { return none }
-    latest_for[need.target_row] = slot
-    shares[need.call] = :starting_at(slot)
-    unused = unused.after(slot)
-  }
-
-  shares
-}
-
-// Finds slots from `lowest` up for the needs that have a bit in `waiting`. It tries the first slot
-// that any of them can use for each of their targets, since leaving it free would help nobody.
-// allow(may-not-terminate): each call has fewer needs waiting
-fn Stubs.share_by_search(
-  self,
-  layout: Layout,
-  needs: [Need],
-  waiting: Int,
-  lowest: Int,
-  edit shares: List<SlotChoice>,
-  edit dead_ends: Set<(Int, Int)>,
-) -> Bool {
-  if waiting == 0 { return true }
-  window = needs[waiting.trailing_zeros()].window
-  slot = @first_free(layout, window.after(lowest - 1)) else return false
-  if dead_ends.has((waiting, slot)) { return false }
-
-  for chosen, need in needs {
-    if waiting & (1 << chosen) == 0 or not need.window.has(slot) { continue }
-    var left = waiting
-    for index, other in needs {
-      is_served = other.target_row == need.target_row and other.window.has(slot)
-      if is_served and left & (1 << index) != 0 {
-        left -= 1 << index
-        shares[other.call] = :starting_at(slot)
-      }
-    }
-
-    if @share_by_search(layout, needs, left, slot + 1, edit shares, edit dead_ends) { return true }
-  }
-
-  dead_ends.add((waiting, slot))
-  false
 }
 
 // Says what a call that's stuck means for the addresses around its block's. If it only lost its
@@ -781,12 +673,4 @@ inline fn Stubs.plan(
   }
 
   hop_to_block(branch.target_row)
-}
-
-fn Stubs.first_free(self, layout: Layout, span: Span) -> Int? {
-  layout.slot_address(try @slots.first_free(layout.slots_in(span)))
-}
-
-fn Stubs.last_free(self, layout: Layout, span: Span) -> Int? {
-  layout.slot_address(try @slots.last_free(layout.slots_in(span)))
 }

@@ -173,7 +173,7 @@ test "a rehearsal only gets stuck if the real attempt does, and leaves its slots
       (block, usual) =
         (rng.below(10_000), if rng.chance(0.5) { SlotChoice.furthest } else { :nearest })
       var choices = List.filled(branches.size, usual)
-      if rng.chance(0.3) and rig.stubs.share_out(layout, block, branches) is some(shares) {
+      if rng.chance(0.3) and share_out(rig.stubs, layout, block, branches) is some(shares) {
         choices = shares.map(share => if share is :nearest { usual } else { share })
       }
 
