@@ -13,6 +13,7 @@ part proofs/resize
 part rules
 
 import idmap
+import ./advice
 import ./blocks { Blocks, row_of, stamp_of }
 import ./holes { Holes }
 import ./hops { Hop, is_stub_hop, is_to_stub, row_at }
@@ -20,6 +21,7 @@ import ./jumps { Jumps, adds_jumps, is_written, loses_jumps, removes_jumps, swap
 import ./links { Link, Links, LiveCall, LiveCalls, is_key }
 import ./machine { Branch, Layout, Sites }
 import ./proofs/terms { are_distinct, is_int }
+import ./rehearsal { Rehearsal }
 import ./search { Outlook, Partner, Search, Wish }
 import ./span { Span }
 import ./stubs { Routing, Stubs, way_of }
@@ -840,29 +842,29 @@ fn find_routing(
   var candidates = Search.new(layout, wish)
 
   // There's one as soon as the request is costly.
-  var rehearsal: stubs.Rehearsal? = none
+  var draft_slots: Rehearsal? = none
   while candidates.best(free_bytes) is some(address) {
     invariant relays.is_same_as(old relays) and candidates.size == wish.size
     invariant refusal is :no_stub_room or identical(relays, old relays)
 
     refusal = :no_stub_room
-    is_costly = rehearsal is not none
+    is_costly = draft_slots is not none
     if not is_costly
-        and candidates.would_be_costly(stubs.chain_lengths(layout, address, branches)) {
-      rehearsal = relays.rehearsal()
-      candidates.restrict(layout, relays.past_bottlenecks(layout, branches))
+        and candidates.would_be_costly(advice.chain_lengths(layout, address, branches)) {
+      draft_slots = Rehearsal.new(relays)
+      candidates.restrict(layout, advice.past_bottlenecks(relays, layout, branches))
       continue
     }
 
-    if edit rehearsal is some(draft) and draft.always_sticks(relays, layout, address, branches) {
+    if edit draft_slots is some(draft) and draft.always_sticks(relays, layout, address, branches) {
       here = Span { low: address, high: address }
       candidates.reject(layout, Outlook { hopeless: here, unpromising: here }, branches.size)
       continue
     }
 
     return relays.connect_somehow(layout, address, branches, edit hops, is_costly) catch blocked {
-      candidates.restrict(layout, relays.past_dead_end(layout, address, blocked.branch))
-      outlook = relays.outlook(layout, address, blocked.branch, branches)
+      candidates.restrict(layout, advice.past_dead_end(relays, layout, address, blocked.branch))
+      outlook = advice.outlook(relays, layout, address, blocked.branch, branches)
       candidates.reject(layout, outlook, branches.size + blocked.stubs_made)
       candidates.count_waste(layout, blocked.stubs_made)
       continue

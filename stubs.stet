@@ -1,16 +1,15 @@
 // The stubs in the islands, and the routes through them. Each stub serves one target, and jumps to
 // it or to another of its stubs that's nearer. So a target's stubs form a tree, with no cycles.
 // A target outlives its stubs, since each is on the route of some call to it.
-part bottlenecks, proofs/stubs
+part proofs/stubs
 
 import ./choices { SlotChoice }
 import ./hops {
   Hop, block_hop, hop_row, hop_to_block, hop_to_stub, is_stub_hop, is_to_stub, row_at, stub_hop,
 }
 import ./jumps { Jump, Jumps, adds_jumps, is_written, removes_jumps }
-import ./machine { Branch, Layout, covers_from_all, is_numbered, stub_sites }
+import ./machine { Branch, Layout, covers_from_all, is_numbered }
 import ./proofs/terms { are_distinct, is_int }
-import ./search { Outlook }
 import ./sharing { share_out }
 import ./slots { Slots }
 import ./span { Span }
@@ -187,6 +186,15 @@ pub fn Stubs.last_free(self, layout: Layout, span: Span) -> Int? {
   layout.slot_address(try @slots.last_free(layout.slots_in(span)))
 }
 
+// These return the address of the first or the last of a target's stubs in a span.
+pub inline fn Stubs.first_stub(self, target_row: Size, span: Span) -> Int? {
+  @live.address(try @live.first_in(target_row, span))
+}
+
+pub inline fn Stubs.last_stub(self, target_row: Size, span: Span) -> Int? {
+  @live.address(try @live.last_in(target_row, span))
+}
+
 pub inline fn Stubs.has_stub(self, target_row: Size, span: Span) -> Bool {
   @live.first_in(target_row, span) is not none
 }
@@ -309,74 +317,12 @@ pub fn Stubs.connect_somehow(
   }
 }
 
-// Says what a call that's stuck means for the addresses around its block's. If it only lost its
-// slots to the other calls, then a new one for any of them may be enough, and so may another way of
-// sharing them out.
-pub fn Stubs.outlook(
-  self,
-  layout: Layout,
-  block: Size,
-  stuck: Branch,
-  branches: [Branch],
-) -> Outlook {
-  short_reach = layout.machine.short_reach
-  var unpromising = @nothing_new_around(layout, block, stuck)
-  if @first_free(layout, stuck.sites.destinations(short_reach, block)) is none {
-    direct = stuck.sites.origins(short_reach, stuck.target)
-    hopeless = if block < direct.low {
-      unpromising.up_to(direct.low - 1)
-    } else {
-      unpromising.after(direct.high)
-    }
-
-    return Outlook { hopeless, unpromising }
-  }
-
-  for branch in branches {
-    if branch.sites.destinations(short_reach, block).has(branch.target) { continue }
-    unpromising = unpromising.intersection(@nothing_new_around(layout, block, branch))
-  }
-
-  Outlook { hopeless: Span { low: block, high: block }, unpromising }
-}
-
-// Returns the addresses around a block's from which a call would have no free slot or stub in reach
-// that it doesn't have there.
-fn Stubs.nothing_new_around(self, layout: Layout, block: Size, branch: Branch) -> Span {
-  window = branch.sites.destinations(layout.machine.short_reach, block)
-  below = layout.region().up_to(window.low - 1)
-  above = layout.region().after(window.high)
-  var around = layout.region()
-  stub_below = @live.last_in(branch.target_row, below)
-  for usable in [@last_free(layout, below), stub_below.map(stub => Int(@live.address(stub)))] {
-    if usable is some(slot) { around = around.after(block - (window.low - slot)) }
-  }
-
-  stub_above = @live.first_in(branch.target_row, above)
-  for usable in [@first_free(layout, above), stub_above.map(stub => Int(@live.address(stub)))] {
-    if usable is some(slot) { around = around.up_to(block + (slot - window.high) - 1) }
-  }
-
-  around
-}
-
-// If a call's chain runs into full islands that no stub can jump over, returns the addresses from
-// which the block's own jump would land beyond them. Otherwise it returns the whole region.
-pub fn Stubs.past_dead_end(self, layout: Layout, block: Size, branch: Branch) -> Span {
+// If a call's chain would run into full islands, returns the last slot that it could get to.
+pub fn Stubs.dead_end(self, layout: Layout, block: Size, branch: Branch) -> Size? {
   proved require identical(layout, @layout)
 
   var path = List<Size>()
-  if @plan(layout, block, branch, :nearest, edit path) is not none { return layout.region() }
-
-  last = path.last() else return layout.region()
-
-  full = stub_sites.destinations(layout.stub_reach(), last)
-  short_reach = layout.machine.short_reach
-  if branch.target > last {
-    Span { ..layout.region(), low: branch.sites.origins(short_reach, full.high + 1).low }
-  } else {
-    Span { ..layout.region(), high: branch.sites.origins(short_reach, full.low - 1).high }
-  }
+  if @plan(layout, block, branch, :nearest, edit path) is none { path.last() } else { none }
 }
 
 // Routes a call from a block at this address, and returns where the block's own jump lands. It puts
