@@ -1,4 +1,5 @@
 import random
+import ./attempts { Attempt, connect_somehow }
 import ./hops { Hop }
 import ./machine { Reach, Sites }
 import ./stubs { Blocked, Rig, branch_to }
@@ -44,8 +45,13 @@ test "an address is only ruled out unbuilt if the block's stubs don't fit there"
   passable = past_bottlenecks(rig.stubs, rig.layout, branches)
   for block in 0..1000 {
     if passable.has(block) { continue }
-    expect rig.stubs.connect_somehow(rig.layout, block, branches, edit hops, true) fails Blocked {
-      ..,
-    }
+    expect connect_somehow(
+      edit rig.stubs,
+      rig.layout,
+      block,
+      branches,
+      edit hops,
+      Attempt.all,
+    ) fails Blocked { .. }
   }
 }

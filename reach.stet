@@ -14,6 +14,7 @@ part rules
 
 import idmap
 import ./advice
+import ./attempts { Attempt, connect_somehow, ordinary_attempts }
 import ./blocks { Blocks, row_of, stamp_of }
 import ./holes { Holes }
 import ./hops { Hop, is_stub_hop, is_to_stub, row_at }
@@ -856,13 +857,15 @@ fn find_routing(
       continue
     }
 
-    if edit draft_slots is some(draft) and draft.always_sticks(relays, layout, address, branches) {
+    tried = if is_costly { Attempt.all[..] } else { ordinary_attempts[..] }
+    if edit draft_slots is some(draft)
+        and draft.always_sticks(relays, layout, address, branches, tried) {
       here = Span { low: address, high: address }
       candidates.reject(layout, Outlook { hopeless: here, unpromising: here }, branches.size)
       continue
     }
 
-    return relays.connect_somehow(layout, address, branches, edit hops, is_costly) catch blocked {
+    return connect_somehow(edit relays, layout, address, branches, edit hops, tried) catch blocked {
       candidates.restrict(layout, advice.past_dead_end(relays, layout, address, blocked.branch))
       outlook = advice.outlook(relays, layout, address, blocked.branch, branches)
       candidates.reject(layout, outlook, branches.size + blocked.stubs_made)

@@ -315,7 +315,17 @@ test "a block's callers are listed by address and then by number, until it's fre
 // Whether a block would be granted if this address were tried, by a search that isn't costly.
 fn Allocator.has_stub_room(self, address: Size, branches: [Branch]) -> Bool {
   var draft = copy @stubs, hops = List<Hop>()
-  _ = draft.connect_somehow(@layout, address, branches, edit hops, false) catch _ { return false }
+  _ = connect_somehow(
+    edit draft,
+    @layout,
+    address,
+    branches,
+    edit hops,
+    ordinary_attempts,
+  ) catch _ {
+    return false
+  }
+
   true
 }
 

@@ -1,7 +1,7 @@
 // Rules out an address for a block with many long chains, without making any of their stubs.
+import ./attempts { Attempt }
 import ./choices { SlotChoice }
 import ./machine { Branch, Layout }
-import ./sharing { share_out }
 import ./slots { Slots }
 import ./span { Span }
 import ./stubs { Stubs }
@@ -14,19 +14,21 @@ const rehearsed_hops = 16
 
 pub fn Rehearsal.new(relays: Stubs) -> Rehearsal { Rehearsal { slots: relays.slots } }
 
-// Whether each of `connect_somehow`'s attempts is sure to get stuck near the block.
+// Whether each of these attempts is sure to get stuck near the block.
 pub fn Rehearsal.always_sticks(
   edit self,
   relays: Stubs,
   layout: Layout,
   block: Size,
   branches: [Branch],
+  attempts: [Attempt],
 ) -> Bool {
-  furthest = List.filled(branches.size, SlotChoice.furthest)
-  if not @sticks(relays, layout, block, branches, furthest) { return false }
-  if not @sticks(relays, layout, block, branches, []) { return false }
-  shares = share_out(relays, layout, block, branches) else return true
-  @sticks(relays, layout, block, branches, shares)
+  for attempt in attempts {
+    choices = attempt.choices(relays, layout, block, branches) else continue
+    if not @sticks(relays, layout, block, branches, choices) { return false }
+  }
+
+  true
 }
 
 // Takes the slots that `connect_all` would, as far as that can be known without following any chain

@@ -1,6 +1,7 @@
 import random
 import ./hops { Hop }
 import ./machine { Machine, Reach, Sites }
+import ./sharing { share_out }
 import ./stubs { Rig, branch_to }
 
 // Most chains are far longer than a rehearsal, and run through islands that are partly taken.

@@ -10,7 +10,6 @@ import ./hops {
 import ./jumps { Jump, Jumps, adds_jumps, is_written, removes_jumps }
 import ./machine { Branch, Layout, covers_from_all, is_numbered }
 import ./proofs/terms { are_distinct, is_int }
-import ./sharing { share_out }
 import ./slots { Slots }
 import ./span { Span }
 import ./tries { Stub, Tries }
@@ -270,51 +269,6 @@ pub fn Stubs.connect_all(
   }
 
   routing
-}
-
-// Routes a new block's calls in turn, and if one is stuck, tries other choices of slots. A failure
-// has the call that was stuck at first, and counts the stubs of every attempt.
-pub fn Stubs.connect_somehow(
-  edit self,
-  layout: Layout,
-  address: Size,
-  branches: [Branch],
-  edit hops: List<Hop>,
-  is_costly: Bool,
-) -> Routing fails Blocked {
-  proved require identical(layout, @layout) and @agrees_with_all(branches)
-  claim if succeeds {
-    result.address == address and @has_connected(old self, branches, hops, result)
-  }
-
-  claim if fails { @is_same_as(old self) }
-
-  @connect_all(layout, address, branches, edit hops) catch blocked {
-    var stubs_made = blocked.stubs_made
-
-    // A chain that ends in the first slot that it can may block those that run beside it.
-    if is_costly {
-      {
-        choices = List.filled(branches.size, SlotChoice.furthest)
-        return @connect_all(layout, address, branches, edit hops, choices)
-      } catch again {
-        stubs_made += again.stubs_made
-      }
-    }
-
-    prove @is_same_as(old self)
-
-    // The calls before it may have taken slots that they could have done without.
-    if blocked.stubs_made > 0 and share_out(self, layout, address, branches) is some(shares) {
-      {
-        return @connect_all(layout, address, branches, edit hops, shares)
-      } catch again {
-        stubs_made += again.stubs_made
-      }
-    }
-
-    fail Blocked { ..blocked, stubs_made }
-  }
 }
 
 // If a call's chain would run into full islands, returns the last slot that it could get to.
