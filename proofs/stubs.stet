@@ -1,4 +1,4 @@
-// The words and lemmas behind the claims in stubs.stet.
+// The words and lemmas behind the claims in stubs.stet and routing.stet.
 part of stubs
 
 // Counts the stubs that jump straight to the one in a row.
