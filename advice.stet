@@ -1,13 +1,54 @@
 // Tells a search which addresses it needn't try, from where the stubs and the free slots are.
 import ./machine { Branch, Layout, stub_sites }
-import ./search { Outlook }
 import ./span { Span }
-import ./stubs { Stubs }
+import ./stubs { Blocked, Stubs }
+
+// All that a search learns from an address that had no room for a block's stubs.
+pub data Setback {
+  // No address outside this span has room.
+  passable: Span,
+  outlook: Outlook,
+  // What the try cost.
+  calls: Size,
+  stubs_made: Size = 0,
+}
+
+// Two spans around such an address. Those that are hopeless are sure to have no room either. Those
+// that are unpromising only bring no new slot or stub into reach.
+pub data Outlook { hopeless: Span, unpromising: Span }
+
+// The setback of a block whose calls were blocked at this address.
+pub fn Setback.new(
+  relays: Stubs,
+  layout: Layout,
+  block: Size,
+  branches: [Branch],
+  blocked: Blocked,
+) -> Setback {
+  proved require identical(layout, relays.layout)
+
+  Setback {
+    passable: past_dead_end(relays, layout, block, blocked.branch),
+    outlook: outlook(relays, layout, block, blocked.branch, branches),
+    calls: branches.size,
+    stubs_made: blocked.stubs_made,
+  }
+}
+
+// A setback that says nothing about any other address.
+pub fn Setback.only_at(layout: Layout, block: Size, calls: Size) -> Setback {
+  here = Span { low: block, high: block }
+  Setback {
+    passable: layout.region(),
+    outlook: Outlook { hopeless: here, unpromising: here },
+    calls,
+  }
+}
 
 // Says what a call that's stuck means for the addresses around its block's. If it only lost its
 // slots to the other calls, then a new one for any of them may be enough, and so may another way of
 // sharing them out.
-pub fn outlook(
+fn outlook(
   relays: Stubs,
   layout: Layout,
   block: Size,
@@ -57,7 +98,7 @@ fn nothing_new_around(relays: Stubs, layout: Layout, block: Size, branch: Branch
 
 // If a call's chain runs into full islands that no stub can jump over, returns the addresses from
 // which the block's own jump would land beyond them. Otherwise it returns the whole region.
-pub fn past_dead_end(relays: Stubs, layout: Layout, block: Size, branch: Branch) -> Span {
+fn past_dead_end(relays: Stubs, layout: Layout, block: Size, branch: Branch) -> Span {
   proved require identical(layout, relays.layout)
 
   last = relays.dead_end(layout, block, branch) else return layout.region()

@@ -13,8 +13,8 @@ part proofs/resize
 part rules
 
 import idmap
-import ./advice
-import ./attempts { Attempt, connect_somehow, ordinary_attempts }
+import ./advice { Setback }
+import ./attempts { connect_somehow }
 import ./blocks { Blocks, row_of, stamp_of }
 import ./holes { Holes }
 import ./hops { Hop, is_stub_hop, is_to_stub, row_at }
@@ -22,8 +22,7 @@ import ./jumps { Jumps, adds_jumps, is_written, loses_jumps, removes_jumps, swap
 import ./links { Link, Links, LiveCall, LiveCalls, is_key }
 import ./machine { Branch, Layout, Sites }
 import ./proofs/terms { are_distinct, is_int }
-import ./rehearsal { Rehearsal }
-import ./search { Outlook, Partner, Search, Wish }
+import ./search { Partner, Search, Wish }
 import ./span { Span }
 import ./stubs { Routing, Stubs, way_of }
 
@@ -811,6 +810,7 @@ fn find_routing(
   wish: Wish,
   branches: [Branch],
   edit hops: List<Hop>,
+  stub_budget: Size = search.usual_stub_budget,
 ) -> Routing fails Refusal {
   proved require free_bytes.is_valid()
   proved require identical(layout, relays.layout) and relays.agrees_with_all(branches)
@@ -840,37 +840,17 @@ fn find_routing(
   }
 
   prove not wish.can_be_met(free_bytes, layout)
-  var candidates = Search.new(layout, wish)
-
-  // There's one as soon as the request is costly.
-  var draft_slots: Rehearsal? = none
+  var candidates = Search.new(layout, wish, stub_budget)
   while candidates.best(free_bytes) is some(address) {
     invariant relays.is_same_as(old relays) and candidates.size == wish.size
     invariant refusal is :no_stub_room or identical(relays, old relays)
 
     refusal = :no_stub_room
-    is_costly = draft_slots is not none
-    if not is_costly
-        and candidates.would_be_costly(advice.chain_lengths(layout, address, branches)) {
-      draft_slots = Rehearsal.new(relays)
-      candidates.restrict(layout, advice.past_bottlenecks(relays, layout, branches))
-      continue
-    }
-
-    tried = if is_costly { Attempt.all[..] } else { ordinary_attempts[..] }
-    if edit draft_slots is some(draft)
-        and draft.always_sticks(relays, layout, address, branches, tried) {
-      here = Span { low: address, high: address }
-      candidates.reject(layout, Outlook { hopeless: here, unpromising: here }, branches.size)
-      continue
-    }
-
-    return connect_somehow(edit relays, layout, address, branches, edit hops, tried) catch blocked {
-      candidates.restrict(layout, advice.past_dead_end(relays, layout, address, blocked.branch))
-      outlook = advice.outlook(relays, layout, address, blocked.branch, branches)
-      candidates.reject(layout, outlook, branches.size + blocked.stubs_made)
-      candidates.count_waste(layout, blocked.stubs_made)
-      continue
+    attempts = candidates.attempts_at(relays, layout, address, branches) else continue
+    {
+      return connect_somehow(edit relays, layout, address, branches, edit hops, attempts)
+    } catch blocked {
+      candidates.reject(layout, Setback.new(relays, layout, address, branches, blocked))
     }
   }
 

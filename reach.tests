@@ -1,4 +1,5 @@
 import random
+import ./attempts { ordinary_attempts }
 import ./tests/helpers { place_at }
 
 const no_islands = Machine {
@@ -353,9 +354,17 @@ test "a costly request is only refused if its room is narrower than a spacing" (
   })
 
   branches = code.checked_branches(40, calls)
-  wish = Wish { ..code.wish(40, calls, branches, none), many_stubs: rng.below(100) }
+  (wish, budget) = (code.wish(40, calls, branches, none), rng.below(100))
   var relays = copy code.stubs
-  _ = find_routing(code.layout, code.holes, edit relays, wish, branches, edit hops) catch refusal {
+  _ = find_routing(
+    code.layout,
+    code.holes,
+    edit relays,
+    wish,
+    branches,
+    edit hops,
+    budget,
+  ) catch refusal {
     expect refusal == :no_stub_room and relays.count() == code.stub_count()
     var room_start: Int? = none
     for address in 0..3000 by 4 {

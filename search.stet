@@ -1,8 +1,12 @@
 // Chooses among the holes that a block could go in.
 import masks
+import ./advice { Setback, chain_lengths, past_bottlenecks }
+import ./attempts { Attempt, ordinary_attempts }
 import ./holes { Holes }
-import ./machine { Layout }
+import ./machine { Branch, Layout }
+import ./rehearsal { Rehearsal }
 import ./span { Span }
+import ./stubs { Stubs }
 
 // What a block asks of its address. Of two that are equally good, it takes the one that's nearer
 // to the anchor, and then the lower.
@@ -11,8 +15,6 @@ pub data Wish {
   size: Size,
   anchor: Size,
   partners: List<Partner>,
-  // How many stubs it may make in vain before it's costly. These take about a second.
-  many_stubs: Size = 1 << 23,
 }
 
 // A call is direct exactly if the block starts in its window.
@@ -199,8 +201,15 @@ pub type Search {
   jumps: Int = 0,
   // The stubs that all the rejected tries made in vain.
   wasted: Int = 0,
-  many_stubs: Size,
+  stub_budget: Size,
+  effort: Effort = :ordinary,
 }
+
+// How many stubs a search may make in vain before it's costly. These take about a second.
+pub const usual_stub_budget = 1 << 23
+
+// A costly search rehearses its attempts at each hole before it makes any stub there.
+type Effort = ordinary | costly(Rehearsal)
 
 // After the most direct weight, it looks for the most direct calls, and then for any room at all.
 // If its tries cost too much for that, it sweeps outward from the middle of the block's targets,
@@ -225,14 +234,10 @@ type Stretch {
   is_sweep: Bool = false,
 }
 
-// Two spans around an address that had no room for a block's stubs. Those that are hopeless are
-// sure to have none either. Those that are unpromising only bring no new slot or stub into reach.
-pub data Outlook { hopeless: Span, unpromising: Span }
-
 // Where a window opens or closes, and what that adds to the totals of the direct calls.
 type Edge { address: Int, weight: Int, calls: Int }
 
-pub fn Search.new(layout: Layout, wish: Wish) -> Search {
+pub fn Search.new(layout: Layout, wish: Wish, stub_budget: Size) -> Search {
   claim result.size == wish.size
 
   var edges = List<Edge>()
@@ -253,7 +258,7 @@ pub fn Search.new(layout: Layout, wish: Wish) -> Search {
     middle: edges[edges.size / 2].address,
     allowed: layout.aligned(layout.region()),
     stretches: Heap(),
-    many_stubs: wish.many_stubs,
+    stub_budget,
   }
 
   var low = 0, direct_weight: i128 = 0, direct_calls = 0
@@ -292,43 +297,76 @@ pub fn Search.best(edit self, holes: Holes) -> Int? {
   none
 }
 
-// Rules out every address that's outside a span.
-pub fn Search.restrict(edit self, layout: Layout, span: Span) {
-  @allowed = @allowed.intersection(layout.aligned(span))
+// Returns the attempts that are worth making at the address that `best` returned. If it returns
+// none, the search has moved on, and `best` has to be asked again.
+pub fn Search.attempts_at(
+  edit self,
+  relays: Stubs,
+  layout: Layout,
+  address: Size,
+  branches: [Branch],
+) -> [Attempt]? {
+  from constants
+  claim @size == old @size
+
+  if edit @effort is :costly(rehearsal) {
+    if not rehearsal.always_sticks(relays, layout, address, branches, Attempt.all) {
+      return Attempt.all
+    }
+
+    @reject(layout, Setback.only_at(layout, address, branches.size))
+    return none
+  }
+
+  if @wasted + chain_lengths(layout, address, branches) < @stub_budget { return ordinary_attempts }
+
+  @effort = :costly(Rehearsal.new(relays))
+  @restrict(layout, past_bottlenecks(relays, layout, branches))
+  none
 }
 
-// Moves on from the address that `best` returned, which had no room for stubs, and past the
-// unpromising addresses around it. `jumps` is how many the try planned.
+// Takes in that the address which `best` returned had no room for the block's stubs.
+pub fn Search.reject(edit self, layout: Layout, setback: Setback) {
+  claim @size == old @size
+
+  @restrict(layout, setback.passable)
+  @move_on(layout, setback)
+  @count_waste(layout, setback.stubs_made)
+}
+
+// Moves on from the best address, and past the unpromising addresses around it.
 //
 // Trying every other hole could walk the whole region, so a stretch's stride doubles with each
 // rejection, up to a limit. It never takes more than half of what's left, so that room at the far
 // end is found. A stretch of n bytes thus gets about 2 log n tries, and the limit adds about a
 // hundred to the whole search. If it passes over more than that limit, and not all of it is
 // hopeless, it leaves a sweep there.
-pub fn Search.reject(edit self, layout: Layout, outlook: Outlook, jumps: Int) {
+fn Search.move_on(edit self, layout: Layout, setback: Setback) {
   best = @pop()
-  safe_step = layout.padded(max(@way_out(best, outlook.hopeless), longest_stride(layout)))
+  safe_step = layout.padded(max(@way_out(best, setback.outlook.hopeless), longest_stride(layout)))
   if best.is_sweep { return @add_rest(best, safe_step) }
 
   stride = min(best.stride, best.span.intersection(@allowed).size() / 2)
-  step = layout.padded(max(@way_out(best, outlook.unpromising), stride))
+  step = layout.padded(max(@way_out(best, setback.outlook.unpromising), stride))
   @add_rest(Stretch { ..best, stride: min(2 * stride, longest_stride(layout)) }, step)
   if step > safe_step {
     passed = layout.aligned(Span { low: best.address - step + 1, high: best.address + step - 1 })
     @add_rest(Stretch { ..best, span: best.span.intersection(passed), is_sweep: true }, safe_step)
   }
 
-  @charge(layout, jumps)
+  @charge(layout, setback.calls + setback.stubs_made)
 }
 
-// Whether the search would have wasted many stubs, if a try made these in vain too.
-pub fn Search.would_be_costly(self, stubs: i128) -> Bool { @wasted + stubs >= @many_stubs }
+// Rules out every address that's outside a span.
+fn Search.restrict(edit self, layout: Layout, span: Span) {
+  @allowed = @allowed.intersection(layout.aligned(span))
+}
 
-// Counts the stubs that a rejected try made, and turns to the last ranking if there have been many
-// even since the search became costly.
-pub fn Search.count_waste(edit self, layout: Layout, stubs: Int) {
-  @wasted += stubs
-  if @wasted < 2 * @many_stubs or @ranking is :from_middle { return }
+// Counts stubs that were made in vain, and turns to the last ranking once they come to twice the
+// budget.
+fn Search.count_waste(edit self, layout: Layout, stubs_made: Size) {
+  @wasted += stubs_made
+  if @wasted < 2 * @stub_budget or @ranking is :from_middle { return }
 
   (@ranking, @anchor, @stretches) = (:from_middle, @middle, Heap())
   @add_sides(layout, Stretch { span: @allowed, direct_weight: 0, direct_calls: 0, is_sweep: true })

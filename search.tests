@@ -1,4 +1,5 @@
 import random
+import ./advice { Outlook }
 import ./machine { Machine, Reach }
 
 const wide = Machine {
@@ -12,19 +13,24 @@ const wide = Machine {
 
 const unreachable = Partner { window: Span { low: -9, high: -1 }, weight: 1 }
 
+// No search here gets through this many stubs.
+const endless_budget = 1 << 56
+
 // Returns what a search offers if every byte is free, and every address is rejected.
-fn offers(machine: Machine, wish: Wish, jumps_per_call: Int = 1) -> List<Int> {
+fn offers(
+  machine: Machine,
+  wish: Wish,
+  stubs_per_call: Int = 0,
+  stub_budget: Size = endless_budget,
+) -> List<Int> {
   layout = Layout.new(machine)
-  var holes = Holes.new(), search = Search.new(layout, wish), offered = List<Int>()
+  var holes = Holes.new(), search = Search.new(layout, wish, stub_budget), offered = List<Int>()
   holes.release(0, machine.region_size)
+  calls = wish.partners.size
   while search.best(holes) is some(address) {
     offered.push(address)
-    here = Span { low: address, high: address }
-    search.reject(
-      layout,
-      Outlook { hopeless: here, unpromising: here },
-      wish.partners.size * jumps_per_call,
-    )
+    setback = Setback.only_at(layout, address, calls)
+    search.reject(layout, Setback { ..setback, stubs_made: calls * stubs_per_call })
   }
 
   offered
@@ -67,7 +73,7 @@ test "a search's work only grows in proportion to the block's jumps" (seed: u32)
   calls = rng.below(1 << rng.below(13))
   jumps_per_call = if rng.chance(0.5) { 1 } else { 1 << rng.below(14) }
   wish = random_wish(edit rng, region_size, calls)
-  tries = offers(Machine { ..wide, region_size }, wish, jumps_per_call).size
+  tries = offers(Machine { ..wide, region_size }, wish, jumps_per_call - 1).size
   expect tries * calls * jumps_per_call <= 150_000 + 400 * calls * jumps_per_call
 }
 
@@ -76,7 +82,7 @@ test "only hopeless addresses are ever passed over by more than the longest stri
   region_size = 1 << rng.between(10, 40)
   layout = Layout.new(Machine { ..wide, region_size })
   wish = random_wish(edit rng, region_size, rng.below(1 << rng.below(10)))
-  var holes = Holes.new(), search = Search.new(layout, wish), known = List<Span>()
+  var holes = Holes.new(), search = Search.new(layout, wish, endless_budget), known = List<Span>()
   holes.release(0, region_size)
   jumps = 1 << rng.below(14)
   while search.best(holes) is some(address) {
@@ -84,7 +90,8 @@ test "only hopeless addresses are ever passed over by more than the longest stri
     hopeless = Span { low: address - sure, high: address + sure }
     unpromising = Span { low: hopeless.low - guessed, high: hopeless.high + guessed }
     known.push(hopeless)
-    search.reject(layout, Outlook { hopeless, unpromising }, jumps)
+    outlook = Outlook { hopeless, unpromising }
+    search.reject(layout, Setback { passable: layout.region(), outlook, calls: jumps })
   }
 
   var covered = 0
@@ -95,19 +102,9 @@ test "only hopeless addresses are ever passed over by more than the longest stri
 }
 
 test "a search that wastes many stubs sweeps the region once, from the middle of its targets" {
-  layout = Layout.new(wide)
   partners =
     [100, 700, 800].map(at => Partner { window: Span { low: at << 20, high: at << 20 }, weight: 1 })
-  wish = Wish { size: 4, anchor: 0, partners, many_stubs: 5 }
-  var holes = Holes.new(), search = Search.new(layout, wish), offered = List<Int>()
-  holes.release(0, wide.region_size)
-  while search.best(holes) is some(address) {
-    offered.push(address)
-    here = Span { low: address, high: address }
-    search.reject(layout, Outlook { hopeless: here, unpromising: here }, 10)
-    search.count_waste(layout, 10)
-  }
-
+  offered = offers(wide, Wish { size: 4, anchor: 0, partners }, stubs_per_call: 4, stub_budget: 6)
   expect offered[..2] == [100 << 20, 700 << 20] and offered.size <= 103
   expect Set.of(offered.map(at => at * 80 / wide.region_size)).size == 80
 }
