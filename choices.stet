@@ -19,7 +19,7 @@ pub inline fn SlotChoice.onward(self) -> SlotChoice {
 }
 
 // Returns the address of the slot to take, for a jump at `from` that reaches this window.
-pub fn SlotChoice.best_slot(
+pub inline fn SlotChoice.best_slot(
   self,
   layout: Layout,
   free: Slots,

@@ -138,7 +138,7 @@ pub fn Stubs.dead_end(self, layout: Layout, block: Size, branch: Branch) -> Size
 // Routes a call from a block at this address, and returns where the block's own jump lands. It puts
 // the route's stubs in `path`, which starts empty, and adds those that it makes to `created`. If
 // there's no route, no stub changes.
-fn Stubs.connect(
+inline fn Stubs.connect(
   edit self,
   layout: Layout,
   block: Size,
