@@ -162,24 +162,7 @@ inline fn Stubs.connect(
 
   end = try @plan(layout, block, branch, choice, edit path)
   spec onward = @way_for(end, branch)
-  if is_to_stub(end) { @add_calls(end, 1) }
-  var first = end
-  for index, address in reverse path {
-    invariant @leads(first, Way { ..onward, stubs: path[index..] + onward.stubs }),
-      @leads(end, onward)
-    invariant @includes(old self),
-      @adds_only_for(old self, branch),
-      @moves_call(old self, block_hop(branch.target_row), first)
-    invariant every at in 0..index { not @jumps.has(path[at]) }
-    invariant every from, _ in @jumps {
-      (old @jumps).has(from) or any at in index..path.size { path[at] == from }
-    }
-
-    invariant @jumps.size() == (old @jumps).size() + path.size - index
-
-    first = @put_in_front(layout, address, branch, first)
-  }
-
+  first = @make_chain(layout, path, branch, end)
   spec made = path
   spec whole = Way { ..onward, stubs: made + onward.stubs }
   proof way_is_written(self, first, whole)
@@ -195,6 +178,50 @@ inline fn Stubs.connect(
     }
 
     created.push(Jump { from: path[index], to: path.get(index + 1) else branch.target })
+  }
+
+  first
+}
+
+// Makes a stub in each of a path's slots, with the last jumping to `end`, and counts one call
+// through them. Returns where that call's own jump lands.
+inline fn Stubs.make_chain(
+  edit self,
+  layout: Layout,
+  path: [Size],
+  branch: Branch,
+  end: Hop,
+) -> Hop {
+  spec onward = (old self).way_for(end, branch)
+
+  proved require identical(layout, @layout) and @serves(end, branch) and are_distinct(path)
+  proved require every address in path { is_numbered(layout, address) and not @jumps.has(address) }
+  proved require every index, address in path {
+    layout.machine.stub_reaches(address, path.get(index + 1) else onward.first_hop())
+  }
+
+  claim @leads(result, Way { ..onward, stubs: path + onward.stubs }), @leads(end, onward)
+  claim @includes(old self), @adds_only_for(old self, branch)
+  claim @moves_call(old self, block_hop(branch.target_row), result)
+  claim @jumps.size() == (old @jumps).size() + path.size
+  claim every from, _ in @jumps { (old @jumps).has(from) or path.has(from) }
+
+  if is_to_stub(end) { @add_calls(end, 1) }
+  var first = end
+  for index, address in reverse path {
+    invariant @leads(first, Way { ..onward, stubs: path[index..] + onward.stubs }),
+      @leads(end, onward)
+    invariant @includes(old self), @adds_only_for(old self, branch)
+    invariant @moves_call(old self, block_hop(branch.target_row), first)
+    invariant every at in 0..index { not @jumps.has(path[at]) }
+    invariant every from, _ in @jumps {
+      (old @jumps).has(from) or any at in index..path.size { path[at] == from }
+    }
+
+    invariant @jumps.size() == (old @jumps).size() + path.size - index
+
+    prove every at in 0..index { path[at] != address }
+    first = @put_in_front(layout, address, branch, first)
   }
 
   first
