@@ -248,8 +248,6 @@ pub proof fn slots_are_numbered(layout: Layout) {
     if layout.has_slot(slot) {
       layout.count_before(layout.start_of(slot)) == slot and 0 <= layout.start_of(slot) < 1 << 56
     }
-  } by {
-    slot_is_in_place(layout, slot)
   }
 }
 

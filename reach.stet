@@ -461,10 +461,7 @@ pub fn Allocator.link(edit self, caller: BlockId, target: BlockId, offset: Int? 
     hops[0],
     routes[0],
   )
-  proof {
-    keeps_bytes(@layout, @holes, old @blocks, @blocks)
-    blocks.only_one_id_matches(caller)
-  }
+  proof { keeps_bytes(@layout, @holes, old @blocks, @blocks) }
 
   Linked { number, route: routes[0], new_stubs }
 }

@@ -254,8 +254,10 @@ inline fn Stubs.plan(
   var from = block + branch.sites.first, next_choice = choice
   var window = branch.sites.destinations(layout.machine.short_reach, block)
   while not window.has(target) {
-    // The path so far takes only free slots, and none of them twice.
+    // The path so far takes only free slots.
     invariant every address in path { is_numbered(layout, address) and not @jumps.has(address) }
+
+    // It takes none of them twice.
     invariant are_distinct(path)
 
     invariant every index in 1..path.size {

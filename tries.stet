@@ -318,6 +318,10 @@ fn Tries.without_stub(edit self, trie: Trie, shift: Shift, stub: Int) -> Trie {
     hook = Hook.child(trie >> 1, digit_of(@address(stub), shift))
     child = @without_stub(@detach(hook), shift_below(shift), stub)
     @attach(hook, child)
+
+    // Without these two steps, the proof only just passes, and an importer has to find it afresh.
+    prove @is_loose(2 * stub, target)
+    prove 2 * stub == trie or not (old self).is_loose(2 * stub, target)
     for other in 0..fanout {
       if child != 0 or @nodes.get(trie >> 1, other) != 0 { return trie }
     }

@@ -221,10 +221,8 @@ proof fn edits_run(before: Links, after: Links, row: Size) {
   prove every key: (Int, Int) { after.is_sound_key(key) } by {
     key_has_cell(before, key)
     if key.0 != row {
-      prove after.cell_of(key) == before.cell_of(key)
       prove before.cell_of(key) == 0 or after.keeps_cell(before, before.cell_of(key))
     } else {
-      prove not before.calls.has(key) and not before.linked.has(key)
       if after.is_placed(key) { cell_has_key(before, first + key.1) }
     }
   }
