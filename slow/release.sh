@@ -21,16 +21,10 @@ release() {
   )
 }
 
-sed -n '/^```stet$/,/^```$/p' README.md | grep -v '^```' | release example > "$work/printed"
-diff - "$work/printed" <<END
-block at 264
-jump to 64
-jump to 56
-stub at 56 to 50000
-patch call 1: 296
-erase [56]
-hot's call 0
-END
+fenced() { sed -n "/^\`\`\`$1\$/,/^\`\`\`\$/p" README.md | grep -v '^```'; }
+
+fenced stet | release example > "$work/printed"
+fenced text | diff - "$work/printed"
 
 # Releases a program that makes an allocator for the example's machine, and then runs these lines.
 release_lines() {
