@@ -172,7 +172,7 @@ links.stet.
 Run `stet prove --thorough` and `stet test --thorough --scripts`. The tests check the answers on
 random machines against the model in tests/model.tests and the plain allocator in tests/plain. Keep
 both apart from the code that they check. The scripts in test/ put time limits on the full-size
-loads in test/loads. Then run slow/release.sh, which checks that programs that import the package
+loads in tests/loads. Then run slow/release.sh, which checks that programs that import the package
 can still be released.
 
 bench/ has two benchmarks, which time single operations and a translator's code cache.

@@ -1,4 +1,4 @@
-// The machine that the benchmarks here and the loads in test/loads start from.
+// The machine that the benchmarks here and the loads in tests/loads start from.
 import reach { Machine, Reach }
 
 // Jumps reach 32 KiB either way, and an eighth of the region is kept for stubs.

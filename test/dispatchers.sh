@@ -4,5 +4,5 @@
 set -e
 
 mkdir -p tmp
-stet build test/loads/dispatchers.stet -o tmp/dispatchers
+stet build tests/loads/dispatchers.stet -o tmp/dispatchers
 timeout 120 tmp/dispatchers

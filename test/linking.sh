@@ -3,5 +3,5 @@
 set -e
 
 mkdir -p tmp
-stet build test/loads/linking.stet -o tmp/linking
+stet build tests/loads/linking.stet -o tmp/linking
 timeout 20 tmp/linking

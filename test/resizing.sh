@@ -4,5 +4,5 @@
 set -e
 
 mkdir -p tmp
-stet build test/loads/resizing.stet -o tmp/resizing
+stet build tests/loads/resizing.stet -o tmp/resizing
 timeout 20 tmp/resizing

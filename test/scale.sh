@@ -3,5 +3,5 @@
 set -e
 
 mkdir -p tmp
-stet build test/loads/scale.stet -o tmp/scale
+stet build tests/loads/scale.stet -o tmp/scale
 timeout 60 tmp/scale
